@@ -1,0 +1,25 @@
+// A server that turns a boat's sonar pings into depths, drop-offs and fish schools. README.md has
+// the protocol.
+import cli
+import net
+import tasks
+import server/listener
+import ./talk
+
+data Options is cli.Cli {
+  listen: net.Address,  // where sounders connect
+}
+
+// The exit code is 2 for a bad option, and 1 for any other failure.
+fn main() {
+  Options { listen: address } = cli.read<Options>("seabed")
+  has_listened = listener.serve(
+    address.host,
+    address.port,
+    talk.options,
+    port => Console.line("listening on {address.line_with_port(port)}"),
+    connection => talk.handle_connection(edit connection),
+    talk.send_goodbye,
+  )
+  if not has_listened { tasks.quit(1) }
+}

@@ -1,0 +1,65 @@
+// These tests run the real main on a simulated network and clock.
+import server/scenarios { checkpoint, send_sigterm, wait, write_bytes }
+
+fn with_server(scenario: fn()) {
+  scenarios.run(main, settings: ["--listen", "127.0.0.1:8090"], scenario)
+}
+
+// Sends text on the named connection, which stays open, and returns what arrives within a second.
+fn send(connection: Str, text: Str) -> Text {
+  write_bytes(connection, text, 1s).bytes().utf8_lossy()
+}
+
+fn receive(connection: Str) -> Text { send(connection, "") }
+
+test "each ping gets one answer, in order, even if it can't be read" with scenarios {
+  with_server(() => {
+    expect send("a", "PING 0 100 0 0\r\n\nPING 200 100 0 x\nPING 400 100 0 0\n").lines()
+      == ["DEPTH 1 unknown no-echo", "DEPTH 2 unknown bad-strength", "DEPTH 3 unknown no-echo"]
+  })
+}
+
+test "a ping that arrives in pieces is answered once" with scenarios {
+  with_server(() => {
+    expect send("a", "PI") == ""
+    expect send("a", "NG 0 100 0") == ""
+    expect send("a", " 0\n") == "DEPTH 1 unknown no-echo\n"
+  })
+}
+
+test "an overlong ping is answered, and so is the next" with scenarios {
+  with_server(() => {
+    expect send("a", "PING 0 100{" 0".repeat(20_000)}\nPING 200 100 0\n")
+      == "DEPTH 1 unknown too-long\nDEPTH 2 unknown no-echo\n"
+  })
+}
+
+test "END, or a line that isn't a command, closes the connection" with scenarios {
+  with_server(() => {
+    for (line, goodbye) in [("END", "BYE end\n"), ("HELLO", "BYE bad-command\n")] {
+      reply = write_bytes(line, "{line}\n", 1s)
+      expect reply.bytes() == goodbye
+      expect reply.is_closed()
+    }
+  })
+}
+
+test "a sounder that falls silent is told so" with scenarios {
+  with_server(() => {
+    _ = send("a", "PING 0 100 0\n")
+    wait(61s)
+    expect receive("a") == "BYE idle\n"
+  })
+}
+
+test "a shutdown doesn't wait for an idle client" with scenarios {
+  with_server(() => {
+    _ = send("a", "PING 0 100 0\n")
+    since = checkpoint()
+    send_sigterm()
+    expect since.exit_codes() == [0]
+    elapsed_ms = checkpoint().at - since.at
+    expect elapsed_ms < 1000
+    expect receive("a") == "BYE shutdown\n"
+  })
+}

@@ -1,0 +1,17 @@
+// What the sounder sends, and the units that it's measured in.
+
+pub const max_samples = 4096
+pub const max_spacing = 100
+pub const max_strength = 255
+
+pub type Strength = Int where 0 <= it <= max_strength
+
+// The centimeters of water that one sample covers.
+pub type Spacing = Int where 1 <= it <= max_spacing
+
+// Centimeters below the transducer. Every length in this program is in centimeters.
+pub type Depth = Int where 0 <= it <= max_samples * max_spacing
+
+// Sample i begins at the depth `i * spacing`. The time is by the sounder's own clock.
+pub data Ping { time: Moment, spacing: Spacing, strengths: List<Strength> }
+  where strengths.size <= max_samples

@@ -1,0 +1,45 @@
+// The lines that a client sends.
+import ./ping { Ping, Spacing, Strength, max_samples }
+
+// What was wrong with a ping that couldn't be read.
+pub table Flaw | word: Str {
+  time         | "bad-time"
+  spacing      | "bad-spacing"
+  strength     | "bad-strength"
+  no_samples   | "no-samples"
+  too_long     | "too-long"
+  cut_off      | "cut-off"
+}
+
+pub type Request = ping(Ping) | bad_ping(Flaw) | blank | end | unknown
+
+pub fn parse(line: [u8]) -> Request {
+  words = line.words().list()
+  command = words.first() else return :blank
+  if command == "END" and words.size == 1 { return :end }
+  if command != "PING" { return :unknown }
+  :ping(parse_ping(words[1..]) catch flaw { return :bad_ping(flaw) })
+}
+
+// Reads the start of a line that didn't arrive whole. If it's a ping, it's still owed an answer.
+pub fn parse_partial(start: [u8], flaw: Flaw) -> Request {
+  match parse(start) {
+    :ping(_) | :bad_ping(_) => :bad_ping(flaw)
+    :end => :end
+    :blank | :unknown => :unknown
+  }
+}
+
+fn parse_ping(fields: [[u8]]) -> Ping {
+  time = parse_time(fields.get(0) else fail Flaw.time) else fail Flaw.time
+  spacing = parse_spacing(fields.get(1) else fail Flaw.spacing) else fail Flaw.spacing
+  samples = fields[2..]
+  if samples.is_empty() { fail Flaw.no_samples }
+  if samples.size > max_samples { fail Flaw.too_long }
+  strengths = samples.map(sample => parse_strength(sample) else fail Flaw.strength)
+  Ping { time, spacing, strengths }
+}
+
+fn parse_time(field: [u8]) -> Moment? { Moment.checked_from_ms(try Int.of(try field.to_u64())) }
+fn parse_spacing(field: [u8]) -> Spacing? { Spacing.of(try field.to_u64()) }
+fn parse_strength(field: [u8]) -> Strength? { Strength.of(try field.to_u64()) }

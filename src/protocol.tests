@@ -1,0 +1,20 @@
+expect parse("PING 1500 10 0 255  7")
+  == :ping(Ping { time: Moment.from_ms(1500), spacing: 10, strengths: [0, 255, 7] })
+
+expect parse("END") == :end
+expect parse(" ") == :blank
+expect parse(each("ping 0 10 0", "PINGS 0 10 0", "END now")) == :unknown
+
+expect parse(each("PING", "PING -1 10 0", "PING 9223372036854775808 10 0")) == :bad_ping(:time)
+expect parse(each("PING 0", "PING 0 0 0", "PING 0 101 0")) == :bad_ping(:spacing)
+expect parse(each("PING 0 10 256", "PING 0 10 -1", "PING 0 10 1.5")) == :bad_ping(:strength)
+expect parse("PING 0 10") == :bad_ping(:no_samples)
+expect parse("PING 0 100" + " 255".repeat(4096)) is :ping(_)
+expect parse("PING 0 100" + " 255".repeat(4097)) == :bad_ping(:too_long)
+
+expect parse_partial("PING 0 10 0 25", :cut_off) == :bad_ping(:cut_off)
+expect parse_partial("HELLO", :cut_off) == :unknown
+
+test "whatever follows the word PING, the line counts as a ping" (rest: List<u8>) {
+  expect parse(concat(["PING ", rest])) is :ping(_) | :bad_ping(_)
+}
