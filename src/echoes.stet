@@ -5,9 +5,13 @@ const surface_zone = 100  // The transducer rings this far down, even in calm wa
 const clear_water = 50    // This much quiet water ends the bubbles.
 const min_thickness = 15  // A real echo is at least as long as the sounder's pulse.
 
+pub const usual_echo_level = 48
+pub const usual_seabed_level = 128
+
 // How the sounder is calibrated. A sample weaker than `echo` is noise, and only one that reaches
 // `seabed` can be the seabed.
-pub data Levels { echo: Strength = 48, seabed: Strength = 128 } where 0 < echo <= seabed
+pub data Levels { echo: Strength = usual_echo_level, seabed: Strength = usual_seabed_level }
+  where 0 < echo <= seabed
 
 // A run of samples that are stronger than the noise. It includes its top and not its bottom.
 pub data Echo {

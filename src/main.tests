@@ -19,6 +19,19 @@ test "each ping gets one answer, in order, even if it can't be read" with scenar
   })
 }
 
+test "the depth is found between the bubbles and the second bottom" with scenarios {
+  with_server(() => {
+    expect send("a", "PING 0 100 255 180 0 0 220 90 0 0 150 60\n") == "DEPTH 1 4.00\n"
+  })
+}
+
+test "the levels can be set for a sounder with weak echoes" with scenarios {
+  settings = ["--listen", "127.0.0.1:8090", "--echo-level", "10", "--seabed-level", "40"]
+  scenarios.run(main, settings: settings, () => {
+    expect send("a", "PING 0 100 60 0 0 0 40 0 0 0 10\n") == "DEPTH 1 4.00\n"
+  })
+}
+
 test "a ping that arrives in pieces is answered once" with scenarios {
   with_server(() => {
     expect send("a", "PI") == ""

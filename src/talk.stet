@@ -2,7 +2,10 @@
 import net
 import tasks
 import server/listener
+import ./echoes { Levels }
 import ./protocol { Request }
+import ./replies
+import ./survey { Survey }
 
 const max_line_size = 32 << 10  // about twice what the largest ping needs
 
@@ -13,19 +16,13 @@ pub const options: listener.Options = listener.Options {
   limits: tasks.Limits { cpu: :per_slice(10s), memory: 8 << 20 },
 }
 
-pub fn handle_connection(edit connection: listener.Connection) {
-  var pings = 0
+pub fn handle_connection(edit connection: listener.Connection, levels: Levels) {
+  var trip = Survey(levels)
   loop {
     connection.mark_idle()  // A shutdown doesn't wait for a connection that is between requests.
     match read_request(edit connection) {
-      :ping(_) => {
-        pings += 1
-        connection.send("DEPTH {pings} unknown no-echo\n")
-      }
-      :bad_ping(flaw) => {
-        pings += 1
-        connection.send("DEPTH {pings} unknown {flaw.word}\n")
-      }
+      :ping(ping) => connection.send(replies.format_answer(trip.hear(ping)))
+      :bad_ping(flaw) => connection.send(replies.format_answer(trip.miss(flaw)))
       :blank => {}
       :end => return connection.send("BYE end\n")
       // The client may be speaking some other protocol.

@@ -1,0 +1,27 @@
+// Sound that comes up from the seabed bounces off the surface and goes down again. So a false
+// bottom shows at twice the depth, and fainter ones at three times and more.
+import ./echoes { Echo, Profile }
+
+const max_draft = 50  // A bounce comes later by the transducer's own depth below the surface.
+
+// Whether a bounce that's due at the depth `due` could show as this echo.
+pub fn lines_up(profile: Profile, echo: Echo, due: Int) -> Bool {
+  slack = profile.spacing + 20 + echo.face * 3 / 100
+  echo.face - max_draft - slack <= due <= echo.face + slack
+}
+
+// Whether the echo is a repeat of those above it. A repeat is no stronger than what it repeats, and
+// its depth is the sum of theirs: the seabed's twice over, or the seabed's and an earlier repeat's.
+pub fn is_repeat(profile: Profile, echo: Echo) -> Bool {
+  sources = profile.echoes.filter(above => above.face < echo.face and above.peak >= echo.peak)
+  sources.any(first => sources.any(second => lines_up(profile, echo, first.face + second.face)))
+}
+
+// Whether something shows at twice the echo's depth. Fish seldom reflect enough for that.
+pub fn has_repeat(profile: Profile, echo: Echo) -> Bool {
+  profile.echoes.any(
+    below => below.face > echo.face
+      and not below.is_blip()
+      and lines_up(profile, below, 2 * echo.face)
+  )
+}
