@@ -5,7 +5,7 @@ import ./echoes { Echo, Profile }
 const max_draft = 50  // A bounce comes later by the transducer's own depth below the surface.
 
 // Whether a bounce that's due at the depth `due` could show as this echo.
-pub fn lines_up(profile: Profile, echo: Echo, due: Int) -> Bool {
+fn lines_up(profile: Profile, echo: Echo, due: Int) -> Bool {
   slack = profile.spacing + 20 + echo.face * 3 / 100
   echo.face - max_draft - slack <= due <= echo.face + slack
 }
@@ -19,9 +19,16 @@ pub fn is_repeat(profile: Profile, echo: Echo) -> Bool {
 
 // Whether something shows at twice the echo's depth. Fish seldom reflect enough for that.
 pub fn has_repeat(profile: Profile, echo: Echo) -> Bool {
-  profile.echoes.any(
-    below => below.face > echo.face
-      and not below.is_blip()
-      and lines_up(profile, below, 2 * echo.face)
-  )
+  profile.echoes.any(below => is_under(below, echo) and lines_up(profile, below, 2 * echo.face))
 }
+
+// Whether something shows where the third bottom would be, if this echo were the second.
+pub fn has_third(profile: Profile, echo: Echo) -> Bool {
+  profile.echoes.any(below => {
+    is_under(below, echo)
+      and lines_up(profile, below, echo.face * 3 / 2)
+      and not lines_up(profile, below, 2 * echo.face)
+  })
+}
+
+fn is_under(below: Echo, echo: Echo) -> Bool { below.face > echo.face and not below.is_blip() }

@@ -1,7 +1,7 @@
 import ./sketch
 
 fn chosen(marks: [(Int, Int)], bubbles: Int = 50) -> Int {
-  choose(sketch.profile(marks, bubbles)).face
+  choose(sketch.profile(marks, bubbles), none).face
 }
 
 test "a second bottom is passed over, even when it's as strong as the first" {

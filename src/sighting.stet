@@ -1,0 +1,20 @@
+// Where the seabed was seen, and so where to look for it next. A sighting only helps to choose
+// among a later ping's echoes, and is never itself reported.
+import ./ping { Depth, Spacing, Strength }
+
+pub data Sighting {
+  time: Moment,
+  depth: Depth,
+  peak: Strength,
+  step: Int = 0,  // how much deeper it was than in the ping before
+}
+
+// On a slope the seabed may level out, or get up to twice as steep, by the next ping.
+fn Sighting.leads_to(self, depth: Depth, spacing: Spacing) -> Bool {
+  slack = spacing + 50 + @depth / 20
+  min(0, 2 * @step) - slack <= depth - @depth <= max(0, 2 * @step) + slack
+}
+
+pub fn is_expected(after: Sighting?, depth: Depth, spacing: Spacing) -> Bool {
+  after is some(sighting) and sighting.leads_to(depth, spacing)
+}

@@ -1,0 +1,46 @@
+// Follows the seabed from ping to ping.
+import ./bounces
+import ./echoes { Echo, Profile }
+import ./ping { Depth }
+import ./seabed { Loss }
+import ./sighting { Sighting, is_expected }
+
+const max_slope_step = 1500  // A larger change in one ping is a jump, and not a slope that goes on.
+
+pub type Tracker {
+  followed: Sighting? = none,  // the last seabed that was believed
+  latest: Sighting? = none,    // what the last ping showed, whether or not it was believed
+}
+
+pub fn Tracker.new() -> Tracker { Tracker {} }
+
+// Returns this ping's echo of the seabed. An echo in an unexpected place is only believed if it has
+// a second bottom, or once the next ping bears it out.
+pub fn Tracker.follow(edit self, time: Moment, profile: Profile) -> Echo fails Loss {
+  previous = if_recent(@latest.take(), time)
+  @followed = if_recent(@followed, time)
+  if seabed.repeat_of_hidden(profile, @followed) is some(repeat) {
+    // Keep up with the seabed by its repeat, for however long the bubbles last.
+    @followed = Sighting { time, depth: repeat.face / 2, peak: repeat.peak }
+    fail Loss.bubbles
+  }
+
+  echo = seabed.choose(profile, @followed)
+  @latest = Sighting { time, depth: echo.face, peak: echo.peak, step: step(previous, echo.face) }
+  is_confirmed = is_expected(@followed, echo.face, profile.spacing)
+    or is_expected(previous, echo.face, profile.spacing)
+    or bounces.has_repeat(profile, echo)
+  if not is_confirmed { fail Loss.unconfirmed }
+
+  @followed = @latest
+  echo
+}
+
+fn if_recent(seen: Sighting?, now: Moment) -> Sighting? {
+  if ping.follows_closely((try seen).time, now) { seen } else { none }
+}
+
+fn step(previous: Sighting?, depth: Depth) -> Int {
+  change = depth - (previous else return 0).depth
+  if change.abs() <= max_slope_step { change } else { 0 }
+}

@@ -1,0 +1,87 @@
+import ./sketch
+
+type Marks = List<(Int, Int)>
+
+fn Tracker.say(edit self, ms: Int, marks: [(Int, Int)], bubbles: Int = 50) -> Text {
+  echo = @follow(Moment.from_ms(ms), sketch.profile(marks, bubbles)) catch loss { return loss.word }
+  "{echo.face}"
+}
+
+// Returns what's made of each ping, at five pings a second.
+fn readings(pings: [Marks]) -> Text {
+  var tracker = Tracker(), said = List<Text>()
+  for at, marks in pings { said.push(tracker.say(200 * at, marks)) }
+  said.join(" ")
+}
+
+// The same, for a bare seabed at these depths.
+fn over(depths: [Int]) -> Text { readings(depths.map(depth => List.filled(1, (depth, 200)))) }
+
+test "a first sighting needs a second bottom or a second ping" {
+  expect over([1000, 1025]) == "unconfirmed 1025"
+  expect readings([[(1000, 200), (2000, 80)]]) == "1000"
+}
+
+test "a cliff costs one ping, down or up" {
+  expect over([500, 500, 4000, 4000, 600, 600])
+    == "unconfirmed 500 unconfirmed 4000 unconfirmed 600"
+}
+
+test "a cliff to exactly twice the depth is real" {
+  expect over([1000, 1000, 2000, 2000]) == "unconfirmed 1000 unconfirmed 2000"
+}
+
+test "a steep wall is followed all the way" {
+  expect over([500, 500, 800, 1300, 2100, 3000, 3100])
+    == "unconfirmed 500 unconfirmed 1300 2100 3000 3100"
+  expect over([3000, 3000, 2200, 1400, 700]) == "unconfirmed 3000 unconfirmed 1400 700"
+}
+
+test "when the seabed rises by half, its second bottom doesn't take its place" {
+  deep: Marks = [(2000, 200), (4000, 80)]
+  expect readings([deep, [(1000, 240), (2000, 150)]]) == "2000 1000"
+  expect readings([deep, [(1000, 240), (2000, 200)]]) == "2000 ambiguous"
+}
+
+test "a lost bottom is unknown, and is picked up again at once" {
+  bottom: Marks = [(1000, 200)]
+  expect readings([bottom, bottom, [], [(6000, 255)], [(1000, 90)], bottom])
+    == "unconfirmed 1000 no-echo unconfirmed no-echo 1000"
+}
+
+test "a dense school doesn't take the place of the seabed below it" {
+  bottom: Marks = [(2000, 200)]
+  expect readings([bottom, bottom, [(700, 255), (2000, 200)], [(1000, 255), (2000, 200)]])
+    == "unconfirmed 2000 2000 ambiguous"
+}
+
+test "a school that hangs off the edge of a reef isn't more reef" {
+  reef: Marks = [(800, 230), (1600, 140)]
+  beyond: Marks = [(800, 150), (3000, 200)]
+  expect readings([reef, beyond, beyond]) == "800 unconfirmed 3000"
+}
+
+test "a second bottom isn't the depth, however long bubbles hide the first" {
+  var tracker = Tracker()
+  marks = [(300, 240), (600, 180)]
+  expect tracker.say(0, marks) == "300"
+  for second in 1..60 {
+    expect tracker.say(1000 * second, marks, bubbles: 400) == "bubbles"
+  }
+
+  expect tracker.say(60_000, marks) == "300"
+}
+
+test "a third bottom gives away a seabed that bubbles have hidden from the start" {
+  var tracker = Tracker()
+  for ms in [0, 200] {
+    expect tracker.say(ms, [(600, 180), (900, 110)], bubbles: 400) == "bubbles"
+  }
+}
+
+test "the seabed is forgotten after five seconds, or when the clock goes back" {
+  var tracker = Tracker()
+  expect tracker.say(1000, [(1000, 200), (2000, 80)]) == "1000"
+  (ms, expected) = each((6000, "1000"), (6001, "unconfirmed"), (999, "unconfirmed"))
+  expect tracker.say(ms, [(1000, 200)]) == expected
+}
