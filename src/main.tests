@@ -76,3 +76,15 @@ test "a shutdown doesn't wait for an idle client" with scenarios {
     expect receive("a") == "BYE shutdown\n"
   })
 }
+
+test "an unfinished drop-off is reported however the stream ends" with scenarios {
+  ending = each("end", "idle", "shutdown")
+  with_server(() => {
+    expect send("a", "PING 0 100 255 0 0 220 0 0 90\n") == "DEPTH 1 3.00\n"
+    expect send("a", "PING 200 100 255 0 0 0 0 0 0 220 0 0 0 0 0 0 90\n") == "DEPTH 2 7.00\n"
+    if ending == "idle" { wait(61s) }
+    if ending == "shutdown" { send_sigterm() }
+    expect send("a", if ending == "end" { "END\n" } else { "" })
+      == "DROPOFF down pings=1-2 from=3.00 to=7.00\nBYE {ending}\n"
+  })
+}

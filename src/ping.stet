@@ -16,6 +16,9 @@ pub type Depth = Int where 0 <= it <= max_samples * max_spacing
 pub data Ping { time: Moment, spacing: Spacing, strengths: List<Strength> }
   where strengths.size <= max_samples
 
+// The depth that was measured from the ping with this number.
+pub data Sounding { number: Int, time: Moment, depth: Depth }
+
 // Whether the boat can be taken to be in about the same place at both times. It can't after a long
 // pause, or if the clock was set back.
 pub fn follows_closely(earlier: Moment, later: Moment) -> Bool { 0s <= later - earlier <= 5s }

@@ -18,17 +18,36 @@ pub const options: listener.Options = listener.Options {
 
 pub fn handle_connection(edit connection: listener.Connection, levels: Levels) {
   var trip = Survey(levels)
+  goodbye = answer_pings(edit connection, edit trip) catch reason {
+    // The client may still be listening in these cases.
+    if reason is :closed | :idle | :draining { send_last_news(edit connection, edit trip) }
+    fail reason
+  }
+
+  send_last_news(edit connection, edit trip)
+  connection.send(goodbye)
+}
+
+// Returns the last line to send, once a request ends the stream.
+fn answer_pings(edit connection: listener.Connection, edit trip: Survey) -> Text {
   loop {
     connection.mark_idle()  // A shutdown doesn't wait for a connection that is between requests.
-    match read_request(edit connection) {
-      :ping(ping) => connection.send(replies.format_answer(trip.hear(ping)))
-      :bad_ping(flaw) => connection.send(replies.format_answer(trip.miss(flaw)))
-      :blank => {}
-      :end => return connection.send("BYE end\n")
-      // The client may be speaking some other protocol.
-      :unknown => return connection.send("BYE bad-command\n")
+    answer = match read_request(edit connection) {
+      :ping(ping) => trip.hear(ping)
+      :bad_ping(flaw) => trip.miss(flaw)
+      :blank => continue
+      :end => return "BYE end\n"
+      :unknown => return "BYE bad-command\n"  // The client may be speaking some other protocol.
     }
+
+    connection.send(replies.format_answer(answer))
   }
+}
+
+fn send_last_news(edit connection: listener.Connection, edit trip: Survey) {
+  connection.send(replies.format_news(trip.finish()))
+  connection.flush()
+  connection.mark_idle()
 }
 
 fn read_request(edit connection: listener.Connection) -> Request {

@@ -1,0 +1,65 @@
+// Finds the stretches where the measured depth changes steeply, whichever way the boat crosses
+// them.
+import ./ping { Sounding, follows_closely }
+
+const min_height = 300
+const max_time_per_centimeter = 20ms  // half a meter a second
+
+// A slope ends when it has stalled for this long, or has turned back by this much.
+// the time that a slope which is only just steep takes to cross the coarsest sample
+const stall = 2s
+const reversal = 100
+
+pub data Slope { from: Sounding, to: Sounding }
+
+pub fn Slope.is_down(self) -> Bool { @to.depth > @from.depth }
+fn Slope.height(self) -> Int { (@to.depth - @from.depth).abs() }
+
+fn Slope.is_steep(self) -> Bool {
+  @height() > 0
+    and follows_closely(@from.time, @to.time)
+    and @to.time - @from.time <= max_time_per_centimeter * @height()
+}
+
+// How far the sounding carries the slope on. It's negative if the sounding turns back.
+fn Slope.progress(self, next: Sounding) -> Int {
+  if @is_down() { next.depth - @to.depth } else { @to.depth - next.depth }
+}
+
+fn Slope.has_stalled(self, now: Moment) -> Bool { not (0s <= now - @to.time < stall) }
+
+// Each method returns the drop-off that has just ended, if there is one.
+pub type Finder { last: Sounding? = none, open: Slope? = none }
+
+pub fn Finder.new() -> Finder { Finder {} }
+
+pub fn Finder.add(edit self, next: Sounding) -> Slope? {
+  var start = replace(edit @last, next) else return none
+  if @open is some(slope) {
+    progress = slope.progress(next)
+    if progress > 0 and Slope { from: slope.to, to: next }.is_steep() {
+      @open = Slope { from: slope.from, to: next }
+      return none
+    }
+
+    if not slope.has_stalled(next.time) {
+      if progress > -reversal { return none }
+      start = slope.to
+    }
+  }
+
+  ended = @finish()
+  fresh = Slope { from: start, to: next }
+  if fresh.is_steep() { @open = fresh }
+  ended
+}
+
+// Notes a ping that gave no depth.
+pub fn Finder.skip(edit self, now: Moment) -> Slope? {
+  if @open is some(slope) and slope.has_stalled(now) { @finish() } else { none }
+}
+
+pub fn Finder.finish(edit self) -> Slope? {
+  slope = try @open.take()
+  if slope.height() >= min_height { slope } else { none }
+}

@@ -1,0 +1,61 @@
+const lost = -1
+
+// Returns the depths at the ends of each drop-off, for pings that are `ms` apart.
+fn found(depths: [Int], ms: Int = 200) -> List<(Int, Int)> {
+  var finder = Finder(), ended = List<Slope?>()
+  for number, depth in depths {
+    time = Moment.from_ms(number * ms)
+    ended.push(
+      if depth == lost { finder.skip(time) } else { finder.add(Sounding { number, time, depth }) }
+    )
+  }
+
+  ended.push(finder.finish())
+  ended.filter_map(slope => slope).map(slope => (Int(slope.from.depth), Int(slope.to.depth)))
+}
+
+test "a wall is one drop-off, despite a ledge, a wobble or a lost ping" {
+  expect found([500, 500, 700, 700, 1200, 1180, lost, 3000, 3000]) == [(500, 3000)]
+}
+
+test "a channel has a side down and a side up" {
+  expect found([500, 1000, 2000, 1200, 600]) == [(500, 2000), (2000, 600)]
+}
+
+test "a cliff is found across a short loss, whatever came before it" {
+  expect found([560, 500, 500, lost, lost, lost, lost, 3000], ms: 1000) == [(500, 3000)]
+}
+
+test "a terrace divides two drop-offs" {
+  expect found([500, 1000, 1000, 1000, 2000], ms: 1000) == [(500, 1000), (1000, 2000)]
+}
+
+test "a drop-off is at least three meters high" {
+  expect found([500, 799]) == []
+  expect found([500, 800]) == [(500, 800)]
+}
+
+test "a gentle slope isn't one, even in coarse samples" {
+  expect found(List.filled_by(100, at => 500 + 9 * at)) == []
+  expect found(List.filled_by(100, at => 500 + at / 12 * 100)) == []
+  expect found(List.filled_by(100, at => 500 + 10 * at)) == [(500, 1490)]
+}
+
+test "a steep slope is one, even in coarse samples" {
+  expect found(List.filled_by(40, at => 500 + at / 8 * 100)) == [(500, 900)]
+}
+
+test "nothing is made up across a long loss, a pause or a change of the clock" {
+  expect found([500, lost, lost, 3000], ms: 2000) == []
+  expect found([500, 3000], ms: each(5001, -1)) == []
+}
+
+test "a wall that goes out of range is reported as far as it was measured" {
+  var finder = Finder()
+  top = Sounding { number: 1, time: Moment.from_ms(0), depth: 500 }
+  foot = Sounding { number: 2, time: Moment.from_ms(200), depth: 1500 }
+  expect finder.add(top) is none and finder.add(foot) is none
+  expect finder.skip(Moment.from_ms(2199)) is none
+  expect finder.skip(Moment.from_ms(2200)) == Slope { from: top, to: foot }
+  expect finder.finish() is none
+}
