@@ -1,0 +1,34 @@
+// The midwater echoes of one ping.
+import ./echoes { Profile }
+import ./ping { Depth, Sounding }
+
+pub const reach = 100  // Fish with no more than this between them are together.
+
+// A stretch of water with fish in it, over the seabed that was measured in the same ping.
+pub type Patch { pub readonly over: Sounding, pub readonly top: Depth, pub readonly bottom: Depth }
+
+pub fn Patch.thickness(self) -> Size { @bottom - @top }
+pub fn Patch.height_above_seabed(self) -> Size { @over.depth - @bottom }
+
+// The length that both cover. If they're apart, it's negative by the gap between them.
+pub fn Patch.overlap(self, other: Patch) -> Int {
+  min(@bottom, other.bottom) - max(@top, other.top)
+}
+
+// An echo only counts if there's quiet water between it and both the bubbles and the seabed.
+pub fn find(profile: Profile, over: Sounding) -> List<Patch> {
+  var patches = List<Patch>()
+  for echo in profile.echoes {
+    if echo.top <= profile.bubbles_end or echo.bottom >= over.depth or echo.is_blip() { continue }
+
+    var top = echo.top
+    if patches.last() is some(above) and 0 <= echo.top - above.bottom <= reach {
+      top = above.top
+      _ = patches.pop()
+    }
+
+    patches.push(Patch { over, top, bottom: echo.bottom })
+  }
+
+  patches
+}
