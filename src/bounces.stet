@@ -14,12 +14,25 @@ fn lines_up(profile: Profile, echo: Echo, due: Int) -> Bool {
 // its depth is the sum of theirs: the seabed's twice over, or the seabed's and an earlier repeat's.
 pub fn is_repeat(profile: Profile, echo: Echo) -> Bool {
   sources = profile.echoes.filter(above => above.face < echo.face and above.peak >= echo.peak)
-  sources.any(first => sources.any(second => lines_up(profile, echo, first.face + second.face)))
+  sources.any(first => {
+    lines_up(profile, echo, 2 * first.face)
+      or (sources.any(second => is_double(profile, second, first))
+        and sources.any(later => lines_up(profile, echo, first.face + later.face)))
+  })
 }
 
 // Whether something shows at twice the echo's depth. Fish seldom reflect enough for that.
 pub fn has_repeat(profile: Profile, echo: Echo) -> Bool {
-  profile.echoes.any(below => is_under(below, echo) and lines_up(profile, below, 2 * echo.face))
+  profile.echoes.any(below => is_double(profile, below, echo))
+}
+
+// The same, but firmer, since what's there is no stronger than the echo.
+pub fn has_fading_repeat(profile: Profile, echo: Echo) -> Bool {
+  profile.echoes.any(below => is_double(profile, below, echo) and below.peak <= echo.peak)
+}
+
+pub fn is_double(profile: Profile, second: Echo, first: Echo) -> Bool {
+  is_under(second, first) and lines_up(profile, second, 2 * first.face)
 }
 
 // Whether something shows where the third bottom would be, if this echo were the second.
@@ -27,7 +40,7 @@ pub fn has_third(profile: Profile, echo: Echo) -> Bool {
   profile.echoes.any(below => {
     is_under(below, echo)
       and lines_up(profile, below, echo.face * 3 / 2)
-      and not lines_up(profile, below, 2 * echo.face)
+      and not is_double(profile, below, echo)
   })
 }
 

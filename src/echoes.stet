@@ -19,11 +19,18 @@ pub data Echo {
   face: Depth,  // where it first comes near its peak, which is the depth of what made it
   bottom: Depth,
   peak: Strength,
-  is_hard: Bool,  // whether the face is strong enough to be the seabed
+  is_hard: Bool,   // whether the face is strong enough to be the seabed
+  is_spike: Bool,  // whether just one of its samples is that strong
 } where top <= face < bottom
 
 // A blip is interference, as from the engine or another boat's sounder.
 pub fn Echo.is_blip(self) -> Bool { @bottom - @top < min_thickness }
+
+// Where samples are coarse, interference and a real seabed can both be one sample thick. But
+// interference doesn't come at the same depth in two pings running.
+pub fn Echo.may_be_stray(self, previous: [Echo], spacing: Spacing) -> Bool {
+  @is_spike and not previous.any(echo => echo.is_hard and (echo.face - @face).abs() <= spacing)
+}
 
 // The echoes are in order from the surface down, and include those of the bubbles.
 pub data Profile { spacing: Spacing, bubbles_end: Depth, echoes: List<Echo> }
@@ -74,17 +81,32 @@ fn find_echoes(ping: Ping, levels: Levels, from: Int, to: Int) -> List<Echo> {
 }
 
 fn measure(ping: Ping, levels: Levels, start: Int, end: Int) -> Echo {
-  peak = ping.strengths[start..end].max() else panic("an echo has at least one sample")
+  samples = ping.strengths[start..end]
+  hard_samples = samples.count(strength => strength >= levels.seabed)
+  peak = find_peak(samples, levels)
   near_peak = (peak * 4).ceil_div(5)
-  face_level = if peak >= levels.seabed { max(near_peak, levels.seabed) } else { near_peak }
-  var face = start
-  while ping.strengths[face] < face_level { face += 1 }
+  face_level = if hard_samples > 0 { max(near_peak, levels.seabed) } else { near_peak }
+  face = samples.find_where(strength => strength >= face_level)
+    else panic("the peak is at least at the face's level")
 
   Echo {
     top: start * ping.spacing,
-    face: face * ping.spacing,
+    face: (start + face) * ping.spacing,
     bottom: end * ping.spacing,
     peak,
-    is_hard: peak >= levels.seabed,
+    is_hard: hard_samples > 0,
+    is_spike: hard_samples == 1,
   }
+}
+
+// An echo rises within two samples. After that, a strength only counts if it lasts for two, so that
+// interference in the seabed's tail doesn't pull the face down.
+fn find_peak(samples: [Strength], levels: Levels) -> Strength {
+  onset = samples.find_where(strength => strength >= levels.seabed) else 0
+  var peak: Strength = 0
+  for at, strength in samples {
+    peak = max(peak, if at < onset + 2 { strength } else { min(strength, samples[at - 1]) })
+  }
+
+  peak
 }

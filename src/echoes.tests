@@ -9,14 +9,19 @@ fn targets(spacing: Spacing, strengths: List<Strength>) -> List<Echo> {
 
 test "quiet water separates echoes, and a faint fringe isn't the face" {
   expect targets(100, [255, 0, 48, 47, 60, 190, 220, 90]) == [
-    Echo { top: 200, face: 200, bottom: 300, peak: 48, is_hard: false },
-    Echo { top: 400, face: 500, bottom: 800, peak: 220, is_hard: true },
+    Echo { top: 200, face: 200, bottom: 300, peak: 48, is_hard: false, is_spike: false },
+    Echo { top: 400, face: 500, bottom: 800, peak: 220, is_hard: true, is_spike: false },
   ]
 }
 
 test "the face of a hard echo is itself at the seabed level" {
   expect targets(100, [0, 0, 127, 128]).map(echo => (echo.face, echo.is_hard)) == [(300, true)]
   expect targets(100, [0, 0, 127, 127]).map(echo => (echo.face, echo.is_hard)) == [(200, false)]
+}
+
+test "interference in an echo's tail moves neither its face nor its peak" {
+  expect targets(100, [0, 0, 180, 170, 150, 255, 110]).map(echo => (echo.face, echo.peak))
+    == [(200, 180)]
 }
 
 test "the top meter counts as bubbles even when it's quiet" {

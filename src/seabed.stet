@@ -6,10 +6,8 @@ import ./sighting { Sighting, is_expected }
 const max_hard_echoes = 16   // A ping with more is taken to be noise.
 const masking_bubbles = 200  // Bubbles that reach deeper than this get the blame for a lost bottom.
 
-// An echo's score is its peak strength, plus these for each sign that it's the seabed.
-const repeat_bonus = 50
-const expected_bonus = 50
-const deepest_bonus = 40  // Sound passes through fish, but not through rock.
+// An echo's score is its peak strength, plus a bonus for each sign that it's the seabed.
+const sign_bonus = 50
 const winning_margin = 25
 
 const flicker = 20  // how much the same seabed's peak may fall between pings
@@ -23,12 +21,24 @@ pub table Loss | word: Str {
   unconfirmed  | "unconfirmed"
 }
 
-// Returns the echo that's most like the seabed, given the one that was being followed.
-pub fn choose(profile: Profile, followed: Sighting?) -> Echo fails Loss {
+// Returns the echo that's most like the seabed, given the one that was being followed and the
+// echoes of the previous ping.
+pub fn choose(profile: Profile, followed: Sighting?, previous: [Echo]) -> Echo fails Loss {
   if is_noise(profile) { fail Loss.noise }
 
-  choices = candidates(profile)
-  scores = choices.map(echo => score(profile, followed, echo, is_deepest: choices.last() == echo))
+  is_holding = profile.echoes.any(echo => {
+    echo.is_hard
+      and profile.is_target(echo)
+      and not echo.may_be_stray(previous, profile.spacing)
+      and is_expected(followed, echo.face, profile.spacing)
+  })
+
+  var choices = candidates(profile)
+  if is_holding {
+    choices.retain(echo => not echo.may_be_stray(previous, profile.spacing))
+  }
+
+  scores = choices.map(echo => score(profile, followed, echo, choices))
   best = scores.find_max_by(points => points) else {
     fail if profile.bubbles_end > masking_bubbles { Loss.bubbles } else { Loss.no_echo }
   }
@@ -62,12 +72,16 @@ fn candidates(profile: Profile) -> List<Echo> {
   })
 }
 
-fn score(profile: Profile, followed: Sighting?, echo: Echo, is_deepest: Bool) -> Int {
-  var points: Int = echo.peak
-  if bounces.has_repeat(profile, echo) { points += repeat_bonus }
-  if is_expected(followed, echo.face, profile.spacing) { points += expected_bonus }
-  if is_deepest { points += deepest_bonus }
-  points
+fn score(profile: Profile, followed: Sighting?, echo: Echo, choices: [Echo]) -> Int {
+  is_in_place = is_expected(followed, echo.face, profile.spacing)
+
+  // A second bottom can come out stronger than the first, and would then have the other signs too.
+  may_be_second = choices.any(first => bounces.is_double(profile, echo, first))
+  if may_be_second and not is_in_place { return echo.peak }
+
+  is_deepest = choices.last() == echo  // Sound passes through fish, but not through rock.
+  signs = [is_in_place, is_deepest, bounces.has_repeat(profile, echo)]
+  echo.peak + sign_bonus * signs.count(is_there => is_there)
 }
 
 // Whether the echo is new, and the followed seabed still shows below it as strongly as before. It

@@ -1,11 +1,15 @@
 import ./sketch
 
 fn chosen(marks: [(Int, Int)], bubbles: Int = 50) -> Int {
-  choose(sketch.profile(marks, bubbles), none).face
+  choose(sketch.profile(marks, bubbles), none, []).face
 }
 
 test "a second bottom is passed over, even when it's as strong as the first" {
   expect chosen([(1000, 255), (each(1950, 2000, 2050), each(100, 200, 255))]) == 1000
+}
+
+test "so is one that comes out stronger, with a fourth bottom to back it up" {
+  expect chosen([(1000, 200), (2000, 220), (4000, 80)]) == 1000
 }
 
 test "so is a whole train of repeats in shallow water" {
@@ -14,6 +18,10 @@ test "so is a whole train of repeats in shallow water" {
 
 test "a school at half the depth doesn't make the seabed a repeat" {
   expect chosen([(1000, each(90, 150)), (2000, 230)]) == 2000
+}
+
+test "nor does a stronger school just above it" {
+  expect chosen([(3850, 220), (4000, 200)]) == 4000
 }
 
 test "a second bottom tells the seabed from a stronger school" {

@@ -10,6 +10,7 @@ const max_slope_step = 1500  // A larger change in one ping is a jump, and not a
 pub type Tracker {
   followed: Sighting? = none,  // the last seabed that was believed
   latest: Sighting? = none,    // what the last ping showed, whether or not it was believed
+  echoes: List<Echo> = [],     // all those of the last ping
 }
 
 pub fn Tracker.new() -> Tracker { Tracker {} }
@@ -18,18 +19,22 @@ pub fn Tracker.new() -> Tracker { Tracker {} }
 // a second bottom, or once the next ping bears it out.
 pub fn Tracker.follow(edit self, time: Moment, profile: Profile) -> Echo fails Loss {
   previous = if_recent(@latest.take(), time)
+  previous_echoes = replace(edit @echoes, profile.echoes)
   @followed = if_recent(@followed, time)
   if seabed.repeat_of_hidden(profile, @followed) is some(repeat) {
     // Keep up with the seabed by its repeat, for however long the bubbles last.
-    @followed = Sighting { time, depth: repeat.face / 2, peak: repeat.peak }
+    @followed = Sighting { ..Sighting(time, repeat), depth: repeat.face / 2 }
     fail Loss.bubbles
   }
 
-  echo = seabed.choose(profile, @followed)
-  @latest = Sighting { time, depth: echo.face, peak: echo.peak, step: step(previous, echo.face) }
-  is_confirmed = is_expected(@followed, echo.face, profile.spacing)
+  echo = seabed.choose(profile, @followed, previous_echoes)
+  @latest = Sighting { ..Sighting(time, echo), step: step(previous, echo.face) }
+  is_in_place = is_expected(@followed, echo.face, profile.spacing)
     or is_expected(previous, echo.face, profile.spacing)
-    or bounces.has_repeat(profile, echo)
+
+  // A stray spike can't carry on from a seabed that looked solid, or from nothing.
+  is_alike = previous?.is_spike == true or not echo.may_be_stray(previous_echoes, profile.spacing)
+  is_confirmed = (is_in_place and is_alike) or bounces.has_fading_repeat(profile, echo)
   if not is_confirmed { fail Loss.unconfirmed }
 
   @followed = @latest

@@ -85,3 +85,35 @@ test "the seabed is forgotten after five seconds, or when the clock goes back" {
   (ms, expected) = each((6000, "1000"), (6001, "unconfirmed"), (999, "unconfirmed"))
   expect tracker.say(ms, [(1000, 200)]) == expected
 }
+
+// Like `say`, with one sample of full strength at the depth `spike`.
+fn Tracker.say_with_spike(edit self, ms: Int, marks: [(Int, Int)], spike: Int) -> Text {
+  var noisy = sketch.ping(ms, marks)
+  noisy.strengths[spike / 25] = 255
+  echo = @follow(noisy.time, Profile(noisy, echoes.Levels {})) catch loss { return loss.word }
+  "{echo.face}"
+}
+
+test "a stray spike doesn't draw the depth away from a seabed that's still there" {
+  var tracker = Tracker()
+  for ms in [0, 200] { _ = tracker.say(ms, [(4000, 150)]) }
+  expect tracker.say_with_spike(400, [(4000, 150)], each(700, 3850, 4200, 5500)) == "4000"
+}
+
+test "a stray spike doesn't stand in for a seabed that's gone" {
+  var tracker = Tracker()
+  for ms in [0, 200] { _ = tracker.say(ms, [(4000, 150)]) }
+  expect tracker.say_with_spike(400, [], 4100) == "unconfirmed"
+}
+
+test "a stray spike isn't the second bottom that confirms a school" {
+  var tracker = Tracker()
+  expect tracker.say_with_spike(0, [(1000, 240)], 2000) == "unconfirmed"
+}
+
+test "a seabed that's one sample thick is followed" {
+  var tracker = Tracker()
+  expect tracker.say_with_spike(0, [], 1000) == "unconfirmed"
+  expect tracker.say_with_spike(200, [], 1100) == "1100"
+  expect tracker.say_with_spike(400, [], 1300) == "1300"
+}
