@@ -1,4 +1,5 @@
 // These tests run the real main on a simulated network and clock.
+import tasks
 import server/scenarios { checkpoint, send_sigterm, wait, write_bytes }
 
 fn with_server(scenario: fn()) {
@@ -58,8 +59,9 @@ test "END, or a line that isn't a command, closes the connection" with scenarios
 }
 
 test "a sounder that falls silent is told so" with scenarios {
+  last_words = each("PING 0 100 0\n", "PING 0 100 0\nPING 2")
   with_server(() => {
-    _ = send("a", "PING 0 100 0\n")
+    _ = send("a", last_words)
     wait(61s)
     expect receive("a") == "BYE idle\n"
   })
@@ -86,5 +88,18 @@ test "an unfinished drop-off is reported however the stream ends" with scenarios
     if ending == "shutdown" { send_sigterm() }
     expect send("a", if ending == "end" { "END\n" } else { "" })
       == "DROPOFF down pings=1-2 from=3.00 to=7.00\nBYE {ending}\n"
+  })
+}
+
+test "boats that send at once each get their own answers" with scenarios {
+  with_server(() => {
+    answers = simulate(only: [], () => tasks.map_index(3, boat => {
+      samples = "255 0 0{" 0".repeat(boat)} 220 150"
+      send("boat-{boat}", "PING 0 100 {samples}\nPING 200 100 {samples}\n")
+    }))
+
+    for boat, text in answers {
+      expect text == "DEPTH 1 unknown unconfirmed\nDEPTH 2 {3 + boat}.00\n"
+    }
   })
 }

@@ -32,7 +32,8 @@ pub fn handle_connection(edit connection: listener.Connection, levels: Levels) {
 fn answer_pings(edit connection: listener.Connection, edit trip: Survey) -> Text {
   loop {
     connection.mark_idle()  // A shutdown doesn't wait for a connection that is between requests.
-    answer = match read_request(edit connection) {
+    (request, is_overlong) = read_request(edit connection)
+    answer = match request {
       :ping(ping) => trip.hear(ping)
       :bad_ping(flaw) => trip.miss(flaw)
       :blank => continue
@@ -41,6 +42,9 @@ fn answer_pings(edit connection: listener.Connection, edit trip: Survey) -> Text
     }
 
     connection.send(replies.format_answer(answer))
+
+    // This comes after the answer, since the line may never end.
+    if is_overlong { discard_line(edit connection) }
   }
 }
 
@@ -50,24 +54,34 @@ fn send_last_news(edit connection: listener.Connection, edit trip: Survey) {
   connection.mark_idle()
 }
 
-fn read_request(edit connection: listener.Connection) -> Request {
+// Also returns whether the line was too long, in which case it's left unread.
+fn read_request(edit connection: listener.Connection) -> (Request, Bool) {
   line = connection.read_line(max_line_size) catch reason {
     if reason is :too_long {
-      request = protocol.parse_partial(connection.buffered().first_items(max_line_size), :too_long)
-
-      // If the stream ends inside this line, the next read says so, once this ping has its answer.
-      connection.skip_line() catch :closed {}
-      return request
+      start = connection.buffered().first_items(max_line_size)
+      return (protocol.parse_partial(start, :too_long), true)
     }
 
     if reason is :closed and not connection.buffered().trim().is_empty() {
-      return protocol.parse_partial(connection.read_exact(connection.buffered_size()), :cut_off)
+      start = connection.read_exact(connection.buffered_size())
+      return (protocol.parse_partial(start, :cut_off), false)
     }
 
     fail reason
   }
 
-  protocol.parse(line)
+  (protocol.parse(line), false)
+}
+
+// With `Connection.skip_line`, a stream that ended inside the line would be reset, and the client
+// could lose its last answers.
+fn discard_line(edit connection: listener.Connection) {
+  loop {
+    if connection.buffered().find('\n') is some(end) { return connection.skip(end + 1) }
+    connection.skip(connection.buffered_size())
+    connection.mark_idle()
+    connection.fill_buffer()
+  }
 }
 
 // The listener calls this whenever a connection ends, unless handle_connection returned normally.

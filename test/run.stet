@@ -1,0 +1,71 @@
+// Checks the built server for what a simulation can't show: half-closed sockets, the largest pings
+// and many boats at once. The program's path is in PROGRAM, and a free port is in PORT.
+import exec
+import net
+import settings
+import tasks
+
+// Sends the text and closes that direction, and returns the lines that come back.
+fn exchange(port: net.Port, text: Str) -> List<Text> {
+  socket = net.connect("127.0.0.1", port)
+  socket.add(text.bytes)
+  Net.shutdown(socket)
+  var received = List<u8>()
+  while socket.next() is some(bytes) { received.extend(bytes) }
+  received.utf8_lossy().lines().map(line => "{line}")
+}
+
+fn check(what: Str, actual: [Text], expected: [Text]) {
+  if actual != expected { panic("{what}: got {actual}") }
+}
+
+fn check_endings(port: net.Port) {
+  cliff = "PING 0 100 255 0 0 220 0 0 90\nPING 200 100 255 0 0 0 0 0 0 220 0 0 0 0 0 0 90\n"
+  check("a ping that's cut off", exchange(port, cliff + "PING 400 100 255 0 0 22"), [
+    "DEPTH 1 3.00",
+    "DEPTH 2 7.00",
+    "DEPTH 3 unknown cut-off",
+    "DROPOFF down pings=1-2 from=3.00 to=7.00",
+  ])
+
+  endless = "PING 0 100" + " 0".repeat(10_000_000)
+  check("a ping with no end", exchange(port, endless), ["DEPTH 1 unknown too-long"])
+}
+
+fn full_pings(count: Int, spacing: Int, strength: fn(Int) -> Int) -> Text {
+  samples = List.filled_by(4096, at => "{strength(at)}").join(" ")
+  List.filled_by(count, at => "PING {200 * at} {spacing} {samples}\n").join("")
+}
+
+fn check_many_boats(port: net.Port) {
+  _ = tasks.map_index(100, boat => {
+    meters = 200 + boat
+    pings = full_pings(20, 10, at => if at / 10 == meters { 200 } else { 20 })
+    expected = List.filled_by(19, at => "DEPTH {at + 2} {meters}.00")
+    check("boat {boat}", exchange(port, pings)[1..], expected)
+  })
+}
+
+// Every third sample is a school of its own, which is as many as a ping can hold.
+fn check_most_schools(port: net.Port) {
+  pings = full_pings(10, 100, at => if at >= 4094 { 200 } else if at % 3 == 0 { 100 } else { 0 })
+  lines = exchange(port, pings)
+  expected = List.filled_by(9, at => "DEPTH {at + 2} 4094.00")
+  check("the most schools", lines.filter(line => line.starts_with("DEPTH"))[1..], expected)
+  if lines.count(line => line.contains("passed")) != 1364 { panic("wrong number of schools") }
+}
+
+fn main() {
+  program = Env.get("PROGRAM") else panic("PROGRAM isn't set")
+  port = settings.port("PORT") else panic("PORT isn't set")
+  command = exec.any_program(program, ["--listen", "127.0.0.1:{port}"])
+  :started(server) = exec.start(command, exec.Start { output: :pipe, error: :inherit })
+    else panic("the server didn't start")
+  if Exec.stream(server, :output)?.next() is none { panic("the server didn't start") }
+
+  check_endings(port)
+  check_many_boats(port)
+  check_most_schools(port)
+
+  if exec.stop(server, :term, 10s) is not :exited(0) { panic("the server didn't stop cleanly") }
+}
