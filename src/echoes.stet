@@ -35,7 +35,16 @@ pub fn Echo.may_be_stray(self, previous: [Echo], spacing: Spacing) -> Bool {
 // The echoes are in order from the surface down, and include those of the bubbles.
 pub data Profile { spacing: Spacing, bubbles_end: Depth, echoes: List<Echo> }
 
+// Whether the ping's own sample at this depth is strong enough to be the seabed.
+pub spec fn is_hard_at(ping: Ping, levels: Levels, depth: Int) -> Bool {
+  ping.strengths.get(depth / ping.spacing) is some(strength) and strength >= levels.seabed
+}
+
 pub fn Profile.new(ping: Ping, levels: Levels) -> Profile {
+  claim every echo in result.echoes {
+    if echo.is_hard { is_hard_at(ping, levels, echo.face) }
+  }
+
   bubbles = count_bubble_samples(ping, levels)
   Profile {
     spacing: ping.spacing,
@@ -68,6 +77,10 @@ fn count_bubble_samples(ping: Ping, levels: Levels) -> Int {
 }
 
 fn find_echoes(ping: Ping, levels: Levels, from: Int, to: Int) -> List<Echo> {
+  claim every echo in result {
+    if echo.is_hard { is_hard_at(ping, levels, echo.face) }
+  }
+
   var echoes = List<Echo>(), start = from
   for at in from..to {
     if ping.strengths[at] < levels.echo {
@@ -81,6 +94,8 @@ fn find_echoes(ping: Ping, levels: Levels, from: Int, to: Int) -> List<Echo> {
 }
 
 fn measure(ping: Ping, levels: Levels, start: Int, end: Int) -> Echo {
+  claim if result.is_hard { is_hard_at(ping, levels, result.face) }
+
   samples = ping.strengths[start..end]
   hard_samples = samples.count(strength => strength >= levels.seabed)
   peak = find_peak(samples, levels)

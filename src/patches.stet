@@ -6,6 +6,8 @@ pub const reach = 100  // Fish with no more than this between them are together.
 
 // A stretch of water with fish in it, over the seabed that was measured in the same ping.
 pub type Patch { pub readonly over: Sounding, pub readonly top: Depth, pub readonly bottom: Depth }
+  // Nothing at or below the seabed is fish.
+  claim @top < @bottom < @over.depth
 
 pub fn Patch.thickness(self) -> Size { @bottom - @top }
 pub fn Patch.height_above_seabed(self) -> Size { @over.depth - @bottom }
@@ -17,6 +19,8 @@ pub fn Patch.overlap(self, other: Patch) -> Int {
 
 // An echo only counts if there's quiet water between it and both the bubbles and the seabed.
 pub fn find(profile: Profile, over: Sounding) -> List<Patch> {
+  claim every patch in result { patch.over == over and patch.top > profile.bubbles_end }
+
   var patches = List<Patch>()
   for echo in profile.echoes {
     if echo.top <= profile.bubbles_end or echo.bottom >= over.depth or echo.is_blip() { continue }

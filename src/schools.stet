@@ -24,6 +24,10 @@ pub fn Finder.new() -> Finder { Finder {} }
 
 // Takes the patches of the ping with this number.
 pub fn Finder.add(edit self, number: Int, found: [Patch]) -> List<Event> {
+  claim every event in result {
+    if event is :below(_, school) { found.has(school.latest) }
+  }
+
   var events = List<Event>(), groups = List<Group>()
   var continued = List.filled(found.size, List<Group>())
   for group in @groups {
@@ -77,6 +81,8 @@ fn Group.successor(self, found: [Patch]) -> Int? {
 
 // Makes one group of a patch and the groups that it carries on. It keeps the oldest id.
 fn combine(parts: [Group], patch: Patch) -> Group {
+  claim result.school.latest == patch
+
   var school = School { first: patch.over, latest: patch, thickest: patch }, hits = 1
   for part in parts {
     School { first, thickest, .. } = part.school

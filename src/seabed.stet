@@ -21,9 +21,25 @@ pub table Loss | word: Str {
   unconfirmed  | "unconfirmed"
 }
 
+// Whether the echo is within 20 cm of twice the depth of another that's at least as strong.
+spec fn is_second_bottom(profile: Profile, echo: Echo) -> Bool {
+  any first in profile.echoes {
+    first.face < echo.face and first.peak >= echo.peak and -20 <= echo.face - 2 * first.face <= 20
+  }
+}
+
+// What's true of any echo that's taken for the seabed, however the scores fall.
+pub spec fn may_be_seabed(profile: Profile, echo: Echo) -> Bool {
+  echo.is_hard and echo.top >= profile.bubbles_end and not is_second_bottom(profile, echo)
+}
+
 // Returns the echo that's most like the seabed, given the one that was being followed and the
 // echoes of the previous ping.
 pub fn choose(profile: Profile, followed: Sighting?, previous: [Echo]) -> Echo fails Loss {
+  claim if succeeds {
+    profile.echoes.has(result) and may_be_seabed(profile, result)
+  }
+
   if is_noise(profile) { fail Loss.noise }
 
   is_holding = profile.echoes.any(echo => {
@@ -67,6 +83,8 @@ fn is_noise(profile: Profile) -> Bool {
 
 // The work is cubic in the number of hard echoes, so rule out noise first.
 fn candidates(profile: Profile) -> List<Echo> {
+  claim every echo in result { profile.echoes.has(echo) and may_be_seabed(profile, echo) }
+
   profile.echoes.filter(echo => {
     echo.is_hard and profile.is_target(echo) and not bounces.is_repeat(profile, echo)
   })

@@ -13,6 +13,10 @@ pub type Reading = known(Depth) | lost(Loss) | unreadable(Flaw)
 // What there is to tell besides the depth.
 pub data News { dropoff: Slope?, schools: List<schools.Event> }
 
+spec fn News.has_no_small_dropoff(self) -> Bool {
+  if @dropoff is some(slope) { (slope.to.depth - slope.from.depth).abs() >= 300 } else { true }
+}
+
 // Pings are numbered from 1, in the order that they arrive.
 pub data Answer { number: Int, depth: Reading, news: News }
 
@@ -27,6 +31,28 @@ pub type Survey {
 pub fn Survey.new(levels: Levels) -> Survey { Survey { levels } }
 
 pub fn Survey.hear(edit self, ping: Ping) -> Answer {
+  claim result.number == @pings == old @pings + 1
+
+  // A depth is never an old one: this very ping has a hard echo there.
+  claim if result.depth is :known(depth) { echoes.is_hard_at(ping, @levels, depth) }
+
+  // That echo is neither bubbles nor a second bottom.
+  claim if result.depth is :known(depth) {
+    heard = Profile(ping, @levels)
+    any echo in heard.echoes { echo.face == depth and seabed.may_be_seabed(heard, echo) }
+  }
+
+  // Fish are only shown between this ping's bubbles and the depth that it's answered with.
+  claim every event in result.news.schools {
+    if event is :below(_, school) {
+      result.depth is :known(depth)
+        and Profile(ping, @levels).bubbles_end < school.latest.top
+        and school.latest.bottom < depth
+    }
+  }
+
+  claim result.news.has_no_small_dropoff()
+
   @pings += 1
   profile = Profile(ping, @levels)
   bottom = @tracker.follow(ping.time, profile) catch loss {
@@ -46,6 +72,10 @@ pub fn Survey.hear(edit self, ping: Ping) -> Answer {
 
 // Answers a ping that couldn't be read.
 pub fn Survey.miss(edit self, flaw: Flaw) -> Answer {
+  claim result.number == @pings == old @pings + 1
+  claim result.depth is not :known(_) and result.news.dropoff is none
+  claim every event in result.news.schools { event is not :below(_, _) }
+
   @pings += 1
   news = News { dropoff: none, schools: @fish.add(@pings, []) }
   Answer { number: @pings, depth: :unreadable(flaw), news }
@@ -53,5 +83,7 @@ pub fn Survey.miss(edit self, flaw: Flaw) -> Answer {
 
 // Returns what was still in progress when the pings stopped.
 pub fn Survey.finish(edit self) -> News {
+  claim result.has_no_small_dropoff()
+
   News { dropoff: @slopes.finish(), schools: @fish.finish() }
 }

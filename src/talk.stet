@@ -30,6 +30,11 @@ pub fn handle_connection(edit connection: listener.Connection, levels: Levels) {
 
 // Returns the last line to send, once a request ends the stream.
 fn answer_pings(edit connection: listener.Connection, edit trip: Survey) -> Text {
+  // Every ping so far has had exactly one answer before another line is read.
+  claim before read_request(_) {
+    listener.Connection.send.calls.size == Survey.hear.calls.size + Survey.miss.calls.size
+  }
+
   loop {
     connection.mark_idle()  // A shutdown doesn't wait for a connection that is between requests.
     (request, is_overlong) = read_request(edit connection)

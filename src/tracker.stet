@@ -18,6 +18,10 @@ pub fn Tracker.new() -> Tracker { Tracker {} }
 // Returns this ping's echo of the seabed. An echo in an unexpected place is only believed if it has
 // a second bottom, or once the next ping bears it out.
 pub fn Tracker.follow(edit self, time: Moment, profile: Profile) -> Echo fails Loss {
+  claim if succeeds {
+    profile.echoes.has(result) and seabed.may_be_seabed(profile, result)
+  }
+
   previous = if_recent(@latest.take(), time)
   previous_echoes = replace(edit @echoes, profile.echoes)
   @followed = if_recent(@followed, time)
