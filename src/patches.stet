@@ -3,6 +3,7 @@ import ./echoes { Profile }
 import ./ping { Depth, Sounding }
 
 pub const reach = 100  // Fish with no more than this between them are together.
+const surf_zone = 200  // An echo that begins above this is taken for loose bubbles.
 
 // A stretch of water with fish in it, over the seabed that was measured in the same ping.
 pub type Patch { pub readonly over: Sounding, pub readonly top: Depth, pub readonly bottom: Depth }
@@ -23,7 +24,8 @@ pub fn find(profile: Profile, over: Sounding) -> List<Patch> {
 
   var patches = List<Patch>()
   for echo in profile.echoes {
-    if echo.top <= profile.bubbles_end or echo.bottom >= over.depth or echo.is_blip() { continue }
+    is_bubbles = echo.top <= profile.bubbles_end or echo.top < surf_zone
+    if is_bubbles or echo.bottom >= over.depth or echo.is_blip() { continue }
 
     var top = echo.top
     if patches.last() is some(above) and 0 <= echo.top - above.bottom <= reach {

@@ -19,3 +19,8 @@ test "nothing that touches the seabed or lies below it is a patch" {
 test "the fringe of the bubbles isn't a patch" {
   expect spans([(325, 70), (500, 70)], bubbles: 300) == [(500, 550)]
 }
+
+test "nor is a cloud that has come loose from the surface" {
+  expect spans([(175, 200), (225, 150)]) == []
+  expect spans([(200, 200)]) == [(200, 250)]
+}

@@ -81,7 +81,7 @@ fn is_noise(profile: Profile) -> Bool {
   profile.echoes.count(echo => echo.is_hard) > max_hard_echoes
 }
 
-// The work is cubic in the number of hard echoes, so rule out noise first.
+// This compares the hard echoes with each other, so rule out noise first.
 fn candidates(profile: Profile) -> List<Echo> {
   claim every echo in result { profile.echoes.has(echo) and may_be_seabed(profile, echo) }
 
