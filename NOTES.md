@@ -4,11 +4,28 @@
 - **What does the real sounder send?** SPEC.md gives no format, and there are no recordings. Strengths are taken to be 0 to 255, already corrected for range, with depths counted from the transducer. Every threshold here needs a trial at sea.
 - **Should fish be shown while the depth is unknown?** They aren't, since a faint echo could then be the seabed itself. So no school is reported over water that's deeper than the sounder's range.
 - **How long is a school, and how steep is a drop-off?** A ping has no position or speed, so both are measured against time, and not against distance.
+- **Can the sounder tell more than strengths?** Without that, some things look alike. A school or a loose cloud of bubbles that's as hard as rock can be given as the depth, if the seabed is weaker or out of range. So can interference, now and then, in samples of 15 cm or more. A wall's echo from the side of the beam can be given as fish. And if bubbles hide the seabed from the start, a second bottom with no third can be given as the depth.
 
 ## Rules that always hold
 1. Every ping gets exactly one depth answer, in order.
 2. When the bottom is lost, I'm told that the depth is unknown. An old depth is never passed off as current.
 3. Nothing at or below the seabed is shown as fish.
 4. The false second bottom is never given as the depth when the real one shows above it, at least as strongly.
-5. The bubbles under the surface are never shown as the seabed, or as fish.
+5. The bubbles that hang from the surface are never shown as the seabed, or as fish.
 6. A drop-off is a real change between two depths that were measured.
+
+## Other rules
+- The top meter always counts as bubbles, so no depth is under 1 m. They go on down to 50 cm of quiet water, or to a sample at the seabed level that's twice as strong as the 50 cm above it.
+- An echo under 15 cm thick is interference, and is neither seabed nor fish.
+- A ping with over 16 echoes at the seabed level is `noise`.
+- A lost bottom is blamed on `bubbles` if they reach below 2 m, or if only the second bottom shows under them.
+- A seabed in a new place, as in a connection's first ping, is believed at once only if its second bottom shows.
+- Nothing is carried across a gap of over 5 s, or a clock that goes back: not the seabed's place, a slope or a school.
+- A drop-off changes by at least 0.5 m a second. It's reported once it has stalled for 2 s or turned back by 1 m, and its range of pings may take in some nearly level ground at either end.
+- A wall that runs out of range is reported as far as it was measured. A sheer one with no depth beyond its lip gives only `unknown`.
+- Fish begin at least 2 m down, and have quiet water between them and both the bubbles and the seabed.
+- Echoes within 1 m of each other, in a ping or from one ping to the next, are one group. It's a school once it has shown in 3 pings and been 50 cm thick, and has passed once 3 pings in a row have missed it.
+- Schools that meet keep the lower id. When one splits, the part that overlaps it most keeps the id.
+- An unfinished drop-off or school is reported when the stream ends, if the client can still be reached.
+- A blank line is ignored. Any other that isn't `PING …` or `END` closes the connection, and nothing after it is read.
+- A ping without its newline is answered `cut-off` if the client closes its side. If the client just falls silent, or the server shuts down, it never arrived, and has no answer.
