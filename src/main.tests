@@ -103,3 +103,78 @@ test "boats that send at once each get their own answers" with scenarios {
     }
   })
 }
+
+// Sends these pings half a second apart, and then END. Returns the depths, and apart from them the
+// lines about schools and drop-offs.
+fn play(spacing: Int, pings: [Str]) -> (List<Text>, List<Text>) {
+  var text = "", depths = List<Text>(), news = List<Text>()
+  for at, strengths in pings { text += "PING {500 * at} {spacing} {strengths}\n" }
+  for line in send("boat", text + "END\n").lines() {
+    if line.strip_prefix("DEPTH {depths.size + 1} ") is some(depth) {
+      depths.push(depth)
+    } else if line != "BYE end" {
+      news.push(line)
+    }
+  }
+
+  (depths, news)
+}
+
+// In samples of a meter.
+const bare_at_10 = "255 0 0 0 0 0 0 0 0 0 220 120 0 0 0 0 0 0 0 0 160 80"
+const bare_at_20 = "255 0 0 0 0 0 0 0 0 0 0 0 0 0 0 0 0 0 0 0 220 120"
+const school_over = "255 0 0 0 0 0 150 150 150 0 220 120 0 0 0 0 0 0 0 0 160 80"
+
+fn school_on(strength: Int) -> Text {
+  "255 0 0 0 0 0 0{" {strength}".repeat(3)} 220 120 0 0 0 0 0 0 0 0 160 80"
+}
+
+test "a school that lies on the seabed leaves the depth as it was" with scenarios {
+  (a, b) = (bare_at_10, school_on(each(150, 180)))
+  with_server(() => {
+    (depths, news) = play(100, [a, a, b, b, b, b, b, a, a])
+    expect depths == List.filled(9, "10.00")
+    expect news == []
+  })
+}
+
+test "the seabed is found under a school that's there from the start" with scenarios {
+  b = school_on(150)
+  with_server(() => {
+    (depths, news) = play(100, [b, b, b, b])
+    expect depths == List.filled(4, "10.00")
+    expect news == []
+  })
+}
+
+test "a school that can't be told from the seabed under it gives no depth" with scenarios {
+  (a, b) = (bare_at_10, school_on(each(200, 220, 255)))
+  unsure = "unknown ambiguous"
+  with_server(() => {
+    (depths, news) = play(100, [a, a, b, b, b, a])
+    expect depths == ["10.00", "10.00", unsure, unsure, unsure, "10.00"]
+    expect news == []
+  })
+}
+
+test "a school with quiet water under it is reported" with scenarios {
+  (a, d) = (bare_at_10, school_over)
+  with_server(() => {
+    (depths, news) = play(100, [a, a, d, d, d, d])
+    expect depths == List.filled(6, "10.00")
+    expect news == [
+      "SCHOOL 1 below pings=3-5 seconds=1.0 top=6.00 thickness=3.00 above-bottom=1.00",
+      "SCHOOL 1 below pings=3-6 seconds=1.5 top=6.00 thickness=3.00 above-bottom=1.00",
+      "SCHOOL 1 passed pings=3-6 seconds=1.5 top=6.00 thickness=3.00 above-bottom=1.00",
+    ]
+  })
+}
+
+test "a real drop to twice the depth is reported" with scenarios {
+  (a, e) = (bare_at_10, bare_at_20)
+  with_server(() => {
+    (depths, news) = play(100, [a, a, e, e, e, e])
+    expect depths == ["10.00", "10.00", "unknown unconfirmed", "20.00", "20.00", "20.00"]
+    expect news == ["DROPOFF down pings=2-4 from=10.00 to=20.00"]
+  })
+}
