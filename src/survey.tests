@@ -1,4 +1,5 @@
 import random
+import ./flat { Bottom, Grain }
 import ./schools { School }
 import ./sea
 
@@ -85,4 +86,77 @@ test "any pings keep the rules" (steps: List<Step>) {
 test "pings at any times, scales and levels are each answered" (pings: List<Ping>, levels: Levels) {
   var trip = Survey(levels)
   for at, ping in pings { expect trip.hear(ping).number == at + 1 }
+}
+
+// The errors that a level seabed must never give, whatever lies on it.
+fn expect_no_news(answers: [Answer], last: News) {
+  for news in answers.map(answer => answer.news) + [last] {
+    expect news.dropoff is none and news.schools.is_empty()
+  }
+}
+
+type Meters = Int where 6 <= it <= 25
+type Density = Int where 80 <= it <= 255
+type Percent = Int where 0 <= it <= 100
+
+// A school that lies on the seabed for 7 s. Its height is a share of the water under 3 m.
+data Carpet { strength: Density, height: Percent, is_domed: Bool, is_there_at_first: Bool }
+
+fn sail_over(bottom: Bottom, spacing: Int, depth: Int, school: Carpet, seed: Int) -> List<Answer> {
+  var rng = random.new(seed), trip = Survey(Levels {})
+  first = if school.is_there_at_first { 0 } else { 3 }
+  answers = List.filled_by(first + 17, at => {
+    along = at - first
+    share = if school.is_domed { min(min(along + 1, 14 - along), 5) } else { 5 }
+    height = if 0 <= along < 14 { (depth - 300) * school.height * share / 500 } else { 0 }
+    trip.hear(bottom.ping(edit rng, at, spacing, depth, down => {
+      if down < 50 { 255 } else if depth - height <= down < depth { school.strength } else { 0 }
+    }))
+  })
+
+  expect_no_news(answers, trip.finish())
+  answers
+}
+
+test "any school on a level seabed gives the seabed's depth or none, and no news" (
+  bottom: Bottom,
+  grain: Grain,
+  meters: Meters,
+  school: Carpet,
+  seed: u16,
+) {
+  set_time_limit(120s)
+  (spacing, truth) = (grain.spacing, 100 * meters)
+  answers = sail_over(bottom, spacing, truth, school, seed)
+
+  // A thin layer of fish passes for part of the seabed if it's about as hard, or harder. It can in
+  // the first ping too, where a thin crest under it looks like interference.
+  is_clear = school.strength + 70 <= bottom.strength
+  for answer in answers {
+    shallowest = truth - spacing - if is_clear and answer.number > 1 { 20 } else { 200 }
+    if answer.depth is :known(depth) { expect shallowest <= depth <= truth + spacing + 20 }
+  }
+
+  known = answers.count(answer => answer.depth is :known(_))
+  if is_clear { expect known >= answers.size - 3 }
+  expect answers.last()?.depth is some(:known(_))
+}
+
+test "the depth holds through a long stop over a noisy school" {
+  set_time_limit(120s)
+  (spacing, shape) = (each(5, 10, 25), each(flat.Shape.all))
+  bottom = Bottom { shape, strength: 220, fall: 60, bounces: 2, draft: 30, is_noisy: true }
+  var rng = random.new(1), trip = Survey(Levels {})
+  answers = List.filled_by(177, at => {
+    trip.hear(bottom.ping(edit rng, at, spacing, 2500, down => if 2200 <= down < 2500 {
+      150
+    } else {
+      0
+    }))
+  })
+
+  expect_no_news(answers, trip.finish())
+  for answer in answers {
+    expect answer.depth is :known(depth) and (depth - 2500).abs() <= spacing + 20
+  }
 }
