@@ -4,21 +4,25 @@
 - **What does the real sounder send?** SPEC.md gives no format, and there are no recordings. Strengths are taken to be 0 to 255, already corrected for range, with depths counted from the transducer. Every threshold here needs a trial at sea.
 - **Should fish be shown while the depth is unknown?** They aren't, since a faint echo could then be the seabed itself. So no school is reported over water that's deeper than the sounder's range.
 - **How long is a school, and how steep is a drop-off?** A ping has no position or speed, so both are measured against time, and not against distance.
-- **Can the sounder tell more than strengths?** Without that, some things look alike. A school or a loose cloud of bubbles that's as hard as rock can be given as the depth, if the seabed is weaker or out of range. So can interference, now and then, in samples of 15 cm or more. A wall's echo from the side of the beam can be given as fish. And if bubbles hide the seabed from the start, a second bottom with no third can be given as the depth.
+- **Can the sounder tell more than strengths?** Without that, some things look alike. A school or a loose cloud of bubbles that's as hard as rock can be given as the depth, if the seabed is weaker or out of range, though a thick one is mostly `ambiguous`. So can interference, now and then, in samples of 15 cm or more. A wall's echo from the side of the beam can be given as fish. And if bubbles hide the seabed from the start, a second bottom with no third can be given as the depth.
+- **Does a bare seabed's echo fade within a meter?** It's taken to, since one that doesn't looks just like a school lying on the bottom. A seabed that's long and level in the ping gets a depth only while its second bottom shows.
 
 ## Rules that always hold
 1. Every ping gets exactly one depth answer, in order.
 2. When the bottom is lost, I'm told that the depth is unknown. An old depth is never passed off as current.
 3. Nothing at or below the seabed is shown as fish.
-4. The false second bottom is never given as the depth when the real one shows above it, at least as strongly.
+4. The false second bottom is never given as the depth when the real one shows above it, at least as strongly, even if fish touch the seabed.
 5. The bubbles that hang from the surface are never shown as the seabed, or as fish.
-6. A drop-off is a real change between two depths that were measured.
+6. A drop-off is a real change between two depths that were measured. A school that lies on a level seabed never makes one.
 
 ## Other rules
 - The top meter always counts as bubbles, so no depth is under 1 m. They go on down to 50 cm of quiet water, or to a sample at the seabed level that's twice as strong as the 50 cm above it.
 - An echo under 15 cm thick is interference, and is neither seabed nor fish.
 - A ping with over 16 echoes at the seabed level is `noise`.
 - A lost bottom is blamed on `bubbles` if they reach below 2 m, or if only the second bottom shows under them.
+- Under a school that lies on it, the seabed begins where the echo steps up by over 30. The step has to last for two samples, have shown in the ping before, or have a second bottom.
+- An echo that hasn't begun to fade 1 m below its face (or two samples, if that's more) is `ambiguous`, unless that face has a second bottom.
+- An echo is `ambiguous` if a school at half its depth is anywhere as strong, since the same ping could be a school on the seabed and a second bottom. It's still believed if it has a second bottom of its own and no third, or is the followed seabed with at least four fifths of its strength.
 - A seabed in a new place, as in a connection's first ping, is believed at once only if its second bottom shows.
 - Nothing is carried across a gap of over 5 s, or a clock that goes back: not the seabed's place, a slope or a school.
 - A drop-off changes by at least 0.5 m a second. It's reported once it has stalled for 2 s or turned back by 1 m, and its range of pings may take in some nearly level ground at either end.

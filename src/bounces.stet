@@ -2,13 +2,14 @@
 // bottom shows at twice the depth, and fainter ones at three times and more.
 import ./echoes { Echo, Profile }
 
-const max_draft = 50  // A bounce comes later by the transducer's own depth below the surface.
+pub const max_draft = 50  // A bounce comes later by the transducer's own depth below the surface.
 
 // Whether a bounce that's due at the depth `due` could show as this echo.
 fn lines_up(profile: Profile, echo: Echo, due: Int) -> Bool {
-  slack = profile.spacing + 20 + echo.face * 3 / 100
-  echo.face - max_draft - slack <= due <= echo.face + slack
+  -max_draft - slack(profile, echo) <= due - echo.face <= slack(profile, echo)
 }
+
+fn slack(profile: Profile, echo: Echo) -> Int { profile.spacing + 20 + echo.face * 3 / 100 }
 
 // Whether the echo is a repeat of those above it. A repeat is no stronger than what it repeats, and
 // its depth is the sum of theirs: the seabed's twice over, or the seabed's and an earlier repeat's.
@@ -37,11 +38,40 @@ pub fn is_double(profile: Profile, second: Echo, first: Echo) -> Bool {
 
 // Whether something shows where the third bottom would be, if this echo were the second.
 pub fn has_third(profile: Profile, echo: Echo) -> Bool {
-  profile.echoes.any(below => {
-    is_under(below, echo)
-      and lines_up(profile, below, echo.face * 3 / 2)
-      and not is_double(profile, below, echo)
-  })
+  profile.echoes.any(below => not below.is_blip() and is_third(profile, below, echo))
+}
+
+fn is_third(profile: Profile, below: Echo, second: Echo) -> Bool {
+  below.face > second.face
+    and lines_up(profile, below, second.face * 3 / 2)
+    and not is_double(profile, below, second)
+}
+
+// Whether the echo could be the second or third bottom of a seabed that has no echo of its own,
+// and begins at a sample that `may_be_face` accepts.
+pub fn repeats_buried(profile: Profile, echo: Echo, may_be_face: fn(Int) -> Bool) -> Bool {
+  has_source(profile, echo, 1, 2, may_be_face)
+    or (has_source(profile, echo, 1, 3, may_be_face)
+      and has_source(profile, echo, 2, 3, at => profile.strengths[at] >= echo.peak))
+}
+
+// Whether `accepts` takes any sample at this fraction of the echo's depth.
+fn has_source(
+  profile: Profile,
+  echo: Echo,
+  part: Int,
+  whole: Int,
+  accepts: fn(Int) -> Bool,
+) -> Bool {
+  from = max(echo.face - max_draft - slack(profile, echo), 0) * part / whole
+  to = min((echo.face + slack(profile, echo)) * part / whole + 1, echo.top)
+  profile.any_sample(from, to, accepts)
+}
+
+// Whether the echo has a second bottom, and nothing between them to make it a second itself.
+pub fn is_first_bottom(profile: Profile, echo: Echo) -> Bool {
+  has_fading_repeat(profile, echo)
+    and not profile.echoes.any(below => is_third(profile, below, echo))
 }
 
 fn is_under(below: Echo, echo: Echo) -> Bool { below.face > echo.face and not below.is_blip() }

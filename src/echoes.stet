@@ -5,6 +5,8 @@ const surface_zone = 100  // The transducer rings this far down, even in calm wa
 const clear_water = 50    // This much quiet water ends the bubbles.
 const min_thickness = 15  // A real echo is at least as long as the sounder's pulse.
 
+pub const clear_rise = 30  // Noise alone doesn't make an echo grow by more than this.
+
 pub const usual_echo_level = 48
 pub const usual_seabed_level = 128
 
@@ -19,8 +21,9 @@ pub data Echo {
   face: Depth,  // where it first comes near its peak, which is the depth of what made it
   bottom: Depth,
   peak: Strength,
-  is_hard: Bool,   // whether the face is strong enough to be the seabed
-  is_spike: Bool,  // whether just one of its samples is that strong
+  is_hard: Bool,             // whether the face is strong enough to be the seabed
+  is_spike: Bool,            // whether just one of its samples is that strong
+  is_blurred: Bool = false,  // whether a seabed could begin anywhere in it, as under a dense school
 } where top <= face < bottom
 
 // A blip is interference, as from the engine or another boat's sounder.
@@ -33,7 +36,12 @@ pub fn Echo.may_be_stray(self, previous: [Echo], spacing: Spacing) -> Bool {
 }
 
 // The echoes are in order from the surface down, and include those of the bubbles.
-pub data Profile { spacing: Spacing, bubbles_end: Depth, echoes: List<Echo> }
+pub data Profile {
+  spacing: Spacing,
+  strengths: List<Strength>,
+  bubbles_end: Depth,
+  echoes: List<Echo>,
+}
 
 // Whether the ping's own sample at this depth is strong enough to be the seabed.
 pub spec fn is_hard_at(ping: Ping, levels: Levels, depth: Int) -> Bool {
@@ -48,6 +56,7 @@ pub fn Profile.new(ping: Ping, levels: Levels) -> Profile {
   bubbles = count_bubble_samples(ping, levels)
   Profile {
     spacing: ping.spacing,
+    strengths: ping.strengths,
     bubbles_end: bubbles * ping.spacing,
     echoes: find_echoes(ping, levels, 0, bubbles)
       + find_echoes(ping, levels, bubbles, ping.strengths.size),
@@ -57,6 +66,17 @@ pub fn Profile.new(ping: Ping, levels: Levels) -> Profile {
 // Whether the echo is of something in the water, as opposed to bubbles or interference.
 pub fn Profile.is_target(self, echo: Echo) -> Bool {
   echo.top >= @bubbles_end and not echo.is_blip()
+}
+
+// Whether `accepts` takes the position of any sample that begins in this range of depths.
+pub fn Profile.any_sample(self, from: Size, to: Size, accepts: fn(Int) -> Bool) -> Bool {
+  claim result == any at: Int { from <= at * @spacing < to and accepts(at) }
+
+  for at in from.ceil_div(@spacing)..to.ceil_div(@spacing) {
+    if accepts(at) { return true }
+  }
+
+  false
 }
 
 // Bubbles hang from the surface, with small gaps, and fade with depth. So they end at clear water,
@@ -99,8 +119,7 @@ fn measure(ping: Ping, levels: Levels, start: Int, end: Int) -> Echo {
   samples = ping.strengths[start..end]
   hard_samples = samples.count(strength => strength >= levels.seabed)
   peak = find_peak(samples, levels)
-  near_peak = (peak * 4).ceil_div(5)
-  face_level = if hard_samples > 0 { max(near_peak, levels.seabed) } else { near_peak }
+  face_level = if hard_samples > 0 { max(near_peak(peak), levels.seabed) } else { near_peak(peak) }
   face = samples.find_where(strength => strength >= face_level)
     else panic("the peak is at least at the face's level")
 
@@ -113,6 +132,8 @@ fn measure(ping: Ping, levels: Levels, start: Int, end: Int) -> Echo {
     is_spike: hard_samples == 1,
   }
 }
+
+pub fn near_peak(peak: Strength) -> Strength { (peak * 4).ceil_div(5) }
 
 // An echo rises within two samples. After that, a strength only counts if it lasts for two, so that
 // interference in the seabed's tail doesn't pull the face down.

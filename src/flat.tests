@@ -3,11 +3,11 @@ import random { Rng }
 import ./ping { Ping, Spacing }
 
 pub table Grain | spacing: Spacing {
-  finest   | 5
-  fine     | 10
-  medium   | 25
-  coarse   | 50
-  coarsest | 100
+  finest        | 5
+  fine          | 10
+  medium        | 25
+  coarse        | 50
+  coarsest      | 100
 }
 
 // An echo is a thin crest, a block of half a meter, or a tail that fades over two meters.

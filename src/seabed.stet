@@ -1,6 +1,6 @@
 // Decides which of a ping's echoes is the seabed.
 import ./bounces
-import ./echoes { Echo, Profile }
+import ./echoes { Echo, Profile, clear_rise, near_peak }
 import ./sighting { Sighting, is_expected }
 
 const max_hard_echoes = 16   // A ping with more is taken to be noise.
@@ -60,8 +60,11 @@ pub fn choose(profile: Profile, followed: Sighting?, previous: [Echo]) -> Echo f
   }
 
   has_rival = scores.count(points => scores[best] - points < winning_margin) > 1
-  if has_rival or hangs_over(profile, followed, choices[best]) { fail Loss.ambiguous }
-  choices[best]
+  chosen = choices[best]
+  if has_rival or hangs_over(profile, followed, chosen) { fail Loss.ambiguous }
+  if chosen.is_blurred or may_cover(profile, chosen, choices) { fail Loss.ambiguous }
+  if repeats_covered(profile, followed, chosen) { fail Loss.ambiguous }
+  chosen
 }
 
 // Where bubbles reach the seabed, the first thing to show below them is the second bottom. Returns
@@ -75,6 +78,32 @@ pub fn repeat_of_hidden(profile: Profile, followed: Sighting?) -> Echo? {
     and not is_expected(followed, echo.face, profile.spacing)
     and (is_expected(followed, half, profile.spacing) or bounces.has_third(profile, echo))
   if is_hidden { echo } else { none }
+}
+
+// Whether the echo may be the repeat of a seabed that can't be told from the school that lies on
+// it.
+fn repeats_covered(profile: Profile, followed: Sighting?, echo: Echo) -> Bool {
+  is_suspect =
+    is_expected(followed, echo.face / 2, profile.spacing) or bounces.has_third(profile, echo)
+  is_as_before = is_expected(followed, echo.face, profile.spacing)
+    and followed is some(seen)
+    and echo.peak >= near_peak(seen.peak)
+  if bounces.is_first_bottom(profile, echo) or (is_as_before and not is_suspect) { return false }
+
+  level = if is_suspect { echo.peak - clear_rise } else { echo.peak }
+  bounces.repeats_buried(profile, echo, at => {
+    profile.strengths[at] >= level and at * profile.spacing >= profile.bubbles_end
+  })
+}
+
+// Whether one of the others may be the second bottom of a seabed that's further down in this echo.
+// If the echo reaches to twice its own depth, what's down there is likelier to be its own repeat.
+fn may_cover(profile: Profile, echo: Echo, others: [Echo]) -> Bool {
+  echo.bottom < 2 * echo.face and others.any(second => {
+    bounces.repeats_buried(profile, second, at => {
+      echo.face < at * profile.spacing < echo.bottom and profile.strengths[at] >= second.peak
+    }) and not bounces.is_first_bottom(profile, second)
+  })
 }
 
 fn is_noise(profile: Profile) -> Bool {

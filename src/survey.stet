@@ -1,4 +1,5 @@
 // All that's known about one stream of pings, and the answer to each of them.
+import ./cover
 import ./dropoffs { Slope }
 import ./echoes { Levels, Profile }
 import ./patches
@@ -23,6 +24,7 @@ pub data Answer { number: Int, depth: Reading, news: News }
 pub type Survey {
   pub readonly levels: Levels,
   pub readonly pings: Int = 0,
+  last_ping: Ping? = none,
   tracker: Tracker = Tracker(),
   slopes: dropoffs.Finder = dropoffs.Finder(),
   fish: schools.Finder = schools.Finder(),
@@ -38,7 +40,7 @@ pub fn Survey.hear(edit self, ping: Ping) -> Answer {
 
   // That echo is neither bubbles nor a second bottom.
   claim if result.depth is :known(depth) {
-    heard = Profile(ping, @levels)
+    heard = cover.look_under(ping, @levels, old @last_ping)
     any echo in heard.echoes { echo.face == depth and seabed.may_be_seabed(heard, echo) }
   }
 
@@ -54,7 +56,8 @@ pub fn Survey.hear(edit self, ping: Ping) -> Answer {
   claim result.news.has_no_small_dropoff()
 
   @pings += 1
-  profile = Profile(ping, @levels)
+  profile = cover.look_under(ping, @levels, @last_ping)
+  @last_ping = ping
   bottom = @tracker.follow(ping.time, profile) catch loss {
     // Without a depth, any echo might be at or below the seabed, so none counts as fish.
     news = News { dropoff: @slopes.skip(ping.time), schools: @fish.add(@pings, []) }

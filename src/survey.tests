@@ -142,6 +142,22 @@ test "any school on a level seabed gives the seabed's depth or none, and no news
   expect answers.last()?.depth is some(:known(_))
 }
 
+test "a noisy school that reaches half way up isn't a seabed with its second bottom" {
+  bottom = Bottom { shape: :block, strength: 200, fall: 30, bounces: 1, draft: 0, is_noisy: true }
+  school = Carpet { strength: 155, height: 95, is_domed: false, is_there_at_first: false }
+  for answer in sail_over(bottom, 5, 700, school, 29_194) {
+    if answer.depth is :known(depth) { expect 700 <= depth <= 725 }
+  }
+}
+
+test "nor is a strong one that's only three samples thick" {
+  bottom = Bottom { shape: :tail, strength: 200, fall: 30, bounces: 4, draft: 0, is_noisy: true }
+  school = Carpet { strength: 227, height: 100, is_domed: true, is_there_at_first: false }
+  for answer in sail_over(bottom, 100, 600, school, 19) {
+    if answer.depth is :known(depth) { expect 400 <= depth <= 600 }
+  }
+}
+
 test "the depth holds through a long stop over a noisy school" {
   set_time_limit(120s)
   (spacing, shape) = (each(5, 10, 25), each(flat.Shape.all))

@@ -55,6 +55,23 @@ test "a dense school doesn't take the place of the seabed below it" {
     == "unconfirmed 2000 2000 ambiguous"
 }
 
+// A school that's a meter and a half thick, and covers the depth of 10 m.
+fn school_at_half(strength: Int) -> Marks { [(900, strength), (950, strength), (1000, strength)] }
+
+test "a seabed under a hard school at half its depth needs a past, or its own second bottom" {
+  bottom: Marks = [(2000, 180)]
+  under_school = school_at_half(200) + bottom
+  expect readings([under_school, under_school]) == "ambiguous ambiguous"
+  expect readings([bottom, bottom, under_school]) == "unconfirmed 2000 2000"
+  expect readings([under_school + [(4000, 100)]]) == "2000"
+}
+
+test "a ledge at half the depth, with a school on it, doesn't leave its second bottom as the depth" {
+  deep: Marks = [(2000, 240), (4000, 100)]
+  ledge: Marks = [(800, 200), (850, 200)] + school_at_half(200) + [(2000, 180)]
+  expect readings([deep, ledge, ledge]) == "2000 ambiguous ambiguous"
+}
+
 test "a school that hangs off the edge of a reef isn't more reef" {
   reef: Marks = [(800, 230), (1600, 140)]
   beyond: Marks = [(800, 150), (3000, 200)]
