@@ -178,3 +178,34 @@ test "a real drop to twice the depth is reported" with scenarios {
     expect news == ["DROPOFF down pings=2-4 from=10.00 to=20.00"]
   })
 }
+
+// In samples of 25 cm.
+const reef_at_125 = "255 140 0 0 0 240 120 0 0 0 170 90 0 0"
+const reef_at_100 = "255 140 0 0 240 120 0 0 170 90 0 0 0 0"
+const reef_at_75 = "255 140 90 240 120 0 170 90 0 0 0 0 0 0"
+const reef_at_150 = "255 240 200 140 0 0 220 120 0 0 0 0 160 90"
+
+test "running up onto a reef flat doesn't deepen the water" with scenarios {
+  (f, g, h) = (reef_at_125, reef_at_100, reef_at_75)
+  with_server(() => {
+    (depths, _) = play(25, [f, f, g, g, h, h, h, h, h, h])
+    expect depths[..4] == ["1.25", "1.25", "1.00", "1.00"]
+    expect depths[4..] == List.filled(6, "unknown bubbles")
+  })
+}
+
+test "water that's under a meter deep from the start has no depth" with scenarios {
+  h = reef_at_75
+  with_server(() => {
+    expect play(25, [h, h, h, h]).0 == List.filled(4, "unknown bubbles")
+  })
+}
+
+test "a shallow seabed is found under a surface echo that only fades" with scenarios {
+  (before, i) = (each(reef_at_150, reef_at_75), reef_at_150)
+  with_server(() => {
+    (depths, _) = play(25, [before, before, i, i, i, i])
+    expect depths[2..] == List.filled(4, "1.50")
+    if before == i { expect depths[..2] == ["1.50", "1.50"] }
+  })
+}
