@@ -28,9 +28,23 @@ spec fn is_second_bottom(profile: Profile, echo: Echo) -> Bool {
   }
 }
 
+// Whether the echo is within 20 cm of twice the depth of a sample among the bubbles that's at least
+// as strong, and is over 30 stronger than the sample above it.
+spec fn is_second_of_buried(profile: Profile, echo: Echo) -> Bool {
+  any at in 1..profile.strengths.size {
+    at * profile.spacing < profile.bubbles_end
+      and profile.strengths[at] >= echo.peak
+      and profile.strengths[at] > profile.strengths[at - 1] + 30
+      and -20 <= echo.face - 2 * at * profile.spacing <= 20
+  }
+}
+
 // What's true of any echo that's taken for the seabed, however the scores fall.
 pub spec fn may_be_seabed(profile: Profile, echo: Echo) -> Bool {
-  echo.is_hard and echo.top >= profile.bubbles_end and not is_second_bottom(profile, echo)
+  echo.is_hard
+    and echo.top >= profile.bubbles_end
+    and not is_second_bottom(profile, echo)
+    and not is_second_of_buried(profile, echo)
 }
 
 // Returns the echo that's most like the seabed, given the one that was being followed and the

@@ -176,3 +176,50 @@ test "the depth holds through a long stop over a noisy school" {
     expect answer.depth is :known(depth) and (depth - 2500).abs() <= spacing + 20
   }
 }
+
+type Shallow = Int where 25 <= it < 200
+type Ring = Int where 25 <= it <= 300
+
+// The surface's echo fades to nothing at the depth `ring`. The boat stays over one depth and then
+// over another, for four pings each.
+fn sail_shallows(
+  bottom: Bottom,
+  spacing: Int,
+  ring: Int,
+  depths: [Int],
+  seed: Int,
+) -> List<(Ping, Reading)> {
+  var rng = random.new(seed), trip = Survey(Levels {})
+  List.filled_by(4 * depths.size, at => {
+    heard = bottom.ping(edit rng, at, spacing, depths[at / 4], down => 255 - 255 * down / ring)
+    (heard, trip.hear(heard).depth)
+  })
+}
+
+test "a seabed that shows through the surface's echo gives its own depth or none" (
+  bottom: Bottom,
+  grain: Grain,
+  ring: Ring,
+  before: Shallow,
+  after: Shallow,
+  seed: u16,
+) {
+  spacing = grain.spacing
+  for at, (heard, reading) in sail_shallows(bottom, spacing, ring, [before, after], seed) {
+    face = (if at < 4 { before } else { after }) / spacing
+    shows = face > 0 and heard.strengths[face] > heard.strengths[face - 1] + 30
+    if shows and reading is :known(depth) {
+      expect face * spacing >= 100 and (depth - face * spacing).abs() <= spacing + 20
+    }
+  }
+}
+
+test "a seabed at 1 to 2 m gets its depth, however shallow it was before" (
+  bottom: Bottom,
+  before: Shallow,
+) {
+  (spacing, ring, after) = (each(5, 10, 25), each(50, 100), each(100, 125, 150, 175, 190))
+  clean = Bottom { ..bottom, shape: :crest, bounces: max(bottom.bounces, 2), is_noisy: false }
+  (_, reading) = sail_shallows(clean, spacing, ring, [before, after], 0)[7]
+  expect reading == :known(after / spacing * spacing)
+}
