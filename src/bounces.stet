@@ -63,7 +63,9 @@ fn has_source(
   whole: Int,
   accepts: fn(Int) -> Bool,
 ) -> Bool {
-  from = max(echo.face - max_draft - slack(profile, echo), 0) * part / whole
+  // Each bounce since then has added the draft, and up to a sample that was lost in rounding.
+  delay = (whole - part) * (max_draft + profile.spacing)
+  from = max(echo.face - delay - slack(profile, echo), 0) * part / whole
   to = min((echo.face + slack(profile, echo)) * part / whole + 1, echo.top)
   profile.any_sample(from, to, accepts)
 }

@@ -1,9 +1,9 @@
 // Divides one ping into its separate echoes, and finds where the surface bubbles end.
 import ./ping { Depth, Ping, Spacing, Strength }
 
-const surface_zone = 100  // The transducer rings this far down, even in calm water.
-const clear_water = 50    // This much quiet water ends the bubbles.
-const min_thickness = 15  // A real echo is at least as long as the sounder's pulse.
+pub const surface_zone = 100  // The transducer rings this far down, even in calm water.
+const clear_water = 50        // This much quiet water ends the bubbles.
+const min_thickness = 15      // A real echo is at least as long as the sounder's pulse.
 
 pub const clear_rise = 30  // Noise alone doesn't make an echo grow by more than this.
 
@@ -79,6 +79,13 @@ pub fn Profile.any_sample(self, from: Size, to: Size, accepts: fn(Int) -> Bool) 
   false
 }
 
+// How much the echo has grown over the last half meter, if it's still growing at this sample.
+pub fn Profile.rise_at(self, at: Int) -> Int {
+  above = @strengths[..at].last_items(clear_water.ceil_div(@spacing))
+  is_growing = above.last() is some(last) and @strengths[at] > last
+  if is_growing and above.min() is some(low) { @strengths[at] - low } else { 0 }
+}
+
 // Bubbles hang from the surface, with small gaps, and fade with depth. So they end at clear water,
 // or where the strength leaps, as it does at a seabed that they reach all the way down to.
 fn count_bubble_samples(ping: Ping, levels: Levels) -> Int {
@@ -88,7 +95,11 @@ fn count_bubble_samples(ping: Ping, levels: Levels) -> Int {
   for at in first..ping.strengths.size {
     strength = ping.strengths[at]
     above = ping.strengths[..at].last_items(window)
-    is_leap = strength >= levels.seabed and strength * above.size >= 2 * above.sum()
+
+    // A seabed that was already this strong in the top meter doesn't begin again below it.
+    is_leap = strength >= levels.seabed
+      and strength * above.size >= 2 * above.sum()
+      and ping.strengths[first - 1..at].any(earlier => earlier < near_peak(strength))
     if is_leap or at - count >= window { break }
     if strength >= levels.echo { count = at + 1 }
   }

@@ -41,6 +41,14 @@ test "a seabed stands out from bubbles that reach it" {
   expect targets(50, [255, 200, 150, 100, 80, 230, 150, 0]).map(echo => echo.face) == [250]
 }
 
+test "a seabed that begins in the top meter has no face below it" {
+  expect targets(25, [255, 0, 0, 240, 240, 120, 0]) == []
+  ragged: List<Strength> =
+    List.filled(13, 0) + [40, 30, 20, 10, 210, 215, 212, 185, 185, 215, 100, 0]
+  expect targets(5, ragged) == []
+  expect targets(25, [255, 0, 0, 130, 240, 120, 0]).map(echo => echo.face) == [100]
+}
+
 test "a blip isn't a target" {
   quiet: List<Strength> = List.filled(20, 0)
   expect targets(10, quiet + [255, 0, 90, 90]).map(echo => echo.top) == [220]

@@ -1,6 +1,6 @@
 // Decides which of a ping's echoes is the seabed.
 import ./bounces
-import ./echoes { Echo, Profile, clear_rise, near_peak }
+import ./echoes { Echo, Profile, clear_rise, near_peak, surface_zone }
 import ./sighting { Sighting, is_expected }
 
 const max_hard_echoes = 16   // A ping with more is taken to be noise.
@@ -64,13 +64,17 @@ pub fn choose(profile: Profile, followed: Sighting?, previous: [Echo]) -> Echo f
   })
 
   var choices = candidates(profile)
+  is_masked = profile.bubbles_end > masking_bubbles
+    or choices.any(echo => repeats_surface_rise(profile, echo))
+  choices.retain(echo => not repeats_surface_rise(profile, echo))
+  prove every echo in choices { profile.echoes.has(echo) and may_be_seabed(profile, echo) }
   if is_holding {
     choices.retain(echo => not echo.may_be_stray(previous, profile.spacing))
   }
 
   scores = choices.map(echo => score(profile, followed, echo, choices))
   best = scores.find_max_by(points => points) else {
-    fail if profile.bubbles_end > masking_bubbles { Loss.bubbles } else { Loss.no_echo }
+    fail if is_masked { Loss.bubbles } else { Loss.no_echo }
   }
 
   has_rival = scores.count(points => scores[best] - points < winning_margin) > 1
@@ -88,14 +92,35 @@ pub fn repeat_of_hidden(profile: Profile, followed: Sighting?) -> Echo? {
 
   echo = try candidates(profile).first()
   half = echo.face / 2
-  is_hidden = half < profile.bubbles_end
-    and not is_expected(followed, echo.face, profile.spacing)
-    and (is_expected(followed, half, profile.spacing) or bounces.has_third(profile, echo))
+  if half >= profile.bubbles_end { return none }
+
+  is_new = not is_expected(followed, echo.face, profile.spacing)
+  was_at_half = is_new and is_expected(followed, half, profile.spacing)
+  has_third = bounces.has_third(profile, echo)
+  is_hidden = if half >= surface_zone {
+    was_at_half or (is_new and has_third)
+  } else {
+    // Here a seabed and its second bottom are so close that either can pass for the followed one.
+    bounces.repeats_buried(profile, echo, at => profile.strengths[at] >= echo.peak - flicker)
+      and (has_third or (was_at_half and not bounces.has_fading_repeat(profile, echo)))
+  }
+
   if is_hidden { echo } else { none }
 }
 
-// Whether the echo may be the repeat of a seabed that can't be told from the school that lies on
-// it.
+// Bubbles fade with depth. Where they clearly grow again, a seabed may be showing through them.
+fn repeats_surface_rise(profile: Profile, echo: Echo) -> Bool {
+  claim if echo.top >= profile.bubbles_end and is_second_of_buried(profile, echo) { result }
+
+  bounces.repeats_buried(profile, echo, at => {
+    at * profile.spacing < profile.bubbles_end
+      and profile.strengths[at] >= echo.peak - flicker
+      and profile.rise_at(at) > clear_rise
+  })
+}
+
+// Whether the echo may be the repeat of a seabed that can't be told from the school or the bubbles
+// that lie on it.
 fn repeats_covered(profile: Profile, followed: Sighting?, echo: Echo) -> Bool {
   is_suspect =
     is_expected(followed, echo.face / 2, profile.spacing) or bounces.has_third(profile, echo)
@@ -106,7 +131,8 @@ fn repeats_covered(profile: Profile, followed: Sighting?, echo: Echo) -> Bool {
 
   level = if is_suspect { echo.peak - clear_rise } else { echo.peak }
   bounces.repeats_buried(profile, echo, at => {
-    profile.strengths[at] >= level and at * profile.spacing >= profile.bubbles_end
+    profile.strengths[at] >= level
+      and (at * profile.spacing >= profile.bubbles_end or profile.rise_at(at) > 0)
   })
 }
 
@@ -126,7 +152,12 @@ fn is_noise(profile: Profile) -> Bool {
 
 // This compares the hard echoes with each other, so rule out noise first.
 fn candidates(profile: Profile) -> List<Echo> {
-  claim every echo in result { profile.echoes.has(echo) and may_be_seabed(profile, echo) }
+  claim every echo in result {
+    profile.echoes.has(echo)
+      and echo.is_hard
+      and echo.top >= profile.bubbles_end
+      and not is_second_bottom(profile, echo)
+  }
 
   profile.echoes.filter(echo => {
     echo.is_hard and profile.is_target(echo) and not bounces.is_repeat(profile, echo)

@@ -96,6 +96,47 @@ test "a third bottom gives away a seabed that bubbles have hidden from the start
   }
 }
 
+// Returns what's made of the same samples of 25 cm, in the third ping running.
+fn settled(strengths: List<ping.Strength>) -> Text {
+  var tracker = Tracker(), said = ""
+  profile = Profile(ping.Ping { time: Moment.epoch(), spacing: 25, strengths }, echoes.Levels {})
+  for at in 0..3 {
+    said = "{tracker.follow(Moment.from_ms(200 * at), profile).face}" catch loss { loss.word }
+  }
+
+  said
+}
+
+test "a third bottom gives away a seabed that's buried in the top meter, and nothing else does" {
+  expect settled([255, 250, 245, 240, 120, 0, 170, 90, 0, 110, 0]) == "bubbles"
+  expect settled([255, 250, 245, 240, 120, 0, 170, 90, 0, 0, 0]) == "150"
+}
+
+test "a third bottom isn't the depth when the surface's echo takes in the first two" {
+  expect settled([
+    255, 140, 90, 60, 60, 100, 150, 240, 170, 120, 100, 90, 100, 120, 190, 120, 60, 0, 0, 0, 0, 140,
+    70,
+  ]) == "bubbles"
+}
+
+test "nor when each bounce is late by the draft" {
+  var tracker = Tracker()
+  third: List<ping.Strength> = each([132, 72], [0, 140, 77])
+  late = ping.Ping {
+    time: Moment.epoch(),
+    spacing: 50,
+    strengths: [255, 101, 200, 110, 0, 0, 166, 91, 0] + third,
+  }
+
+  expect tracker.follow(late.time, Profile(late, echoes.Levels {})) fails :bubbles
+}
+
+test "a slight rise in the surface's echo is overlooked if the seabed has its own second bottom" {
+  shallow: List<ping.Strength> = [255, 230, 240, 140, 0, 0, 220, 120, 0, 0, 0, 0]
+  expect settled(shallow) == "ambiguous"
+  expect settled(shallow + [160, 90]) == "150"
+}
+
 test "the seabed is forgotten after five seconds, or when the clock goes back" {
   var tracker = Tracker()
   expect tracker.say(1000, [(1000, 200), (2000, 80)]) == "1000"
