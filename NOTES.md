@@ -17,6 +17,7 @@
 
 ## Other rules
 - The top meter always counts as bubbles, so no depth is under 1 m. They go on down to 50 cm of quiet water, or to a sample at the seabed level that's twice as strong as the 50 cm above it, and wasn't already that strong in the top meter.
+- They also end at a seabed between 1 and 2 m that's their only rise of over 30 from one sample to the next, if it has a second bottom.
 - An echo under 15 cm thick is interference, and is neither seabed nor fish.
 - A ping with over 16 echoes at the seabed level is `noise`.
 - A rise in the bubbles of over 30 within 50 cm may be a seabed, so its second and third bottoms are never the depth, unless they're over 20 stronger than it. A smaller rise counts as a school would, in the rule on half depths below.

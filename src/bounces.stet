@@ -38,13 +38,11 @@ pub fn is_double(profile: Profile, second: Echo, first: Echo) -> Bool {
 
 // Whether something shows where the third bottom would be, if this echo were the second.
 pub fn has_third(profile: Profile, echo: Echo) -> Bool {
-  profile.echoes.any(below => not below.is_blip() and is_third(profile, below, echo))
-}
-
-fn is_third(profile: Profile, below: Echo, second: Echo) -> Bool {
-  below.face > second.face
-    and lines_up(profile, below, second.face * 3 / 2)
-    and not is_double(profile, below, second)
+  profile.echoes.any(below => {
+    is_under(below, echo)
+      and lines_up(profile, below, echo.face * 3 / 2)
+      and not is_double(profile, below, echo)
+  })
 }
 
 // Whether the echo could be the second or third bottom of a seabed that has no echo of its own,
@@ -72,8 +70,10 @@ fn has_source(
 
 // Whether the echo has a second bottom, and nothing between them to make it a second itself.
 pub fn is_first_bottom(profile: Profile, echo: Echo) -> Bool {
-  has_fading_repeat(profile, echo)
-    and not profile.echoes.any(below => is_third(profile, below, echo))
+  has_fading_repeat(profile, echo) and not profile.echoes.any(below => {
+    echo.face < below.face < 2 * echo.face - profile.spacing
+      and lines_up(profile, below, echo.face * 3 / 2)
+  })
 }
 
 fn is_under(below: Echo, echo: Echo) -> Bool { below.face > echo.face and not below.is_blip() }

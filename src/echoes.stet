@@ -1,8 +1,10 @@
 // Divides one ping into its separate echoes, and finds where the surface bubbles end.
+import ./bounces
 import ./ping { Depth, Ping, Spacing, Strength }
 
 pub const surface_zone = 100  // The transducer rings this far down, even in calm water.
 const clear_water = 50        // This much quiet water ends the bubbles.
+const shallows = 200          // A seabed down to here may touch the surface's echo on a calm day.
 const min_thickness = 15      // A real echo is at least as long as the sounder's pulse.
 
 pub const clear_rise = 30  // Noise alone doesn't make an echo grow by more than this.
@@ -104,7 +106,25 @@ fn count_bubble_samples(ping: Ping, levels: Levels) -> Int {
     if strength >= levels.echo { count = at + 1 }
   }
 
-  count
+  find_shallow_seabed(ping, levels, count) else count
+}
+
+// A shallow seabed can't leap out of a surface echo that's still strong. But it shows as the one
+// clear rise in the first `count` samples, which has a second bottom below them.
+fn find_shallow_seabed(ping: Ping, levels: Levels, count: Int) -> Int? {
+  var rises = List<Int>()
+  for at in 1..count {
+    if ping.strengths[at] > ping.strengths[at - 1] + clear_rise { rises.push(at) }
+  }
+
+  [face] = rises else return none
+  strength = ping.strengths[face]
+  is_shallow = surface_zone <= face * ping.spacing <= shallows and count < 2 * face
+  if not is_shallow or strength < levels.seabed { return none }
+
+  due = ping.strengths[min(2 * face, ping.strengths.size)..]
+  second = try due.first_items(bounces.max_draft / ping.spacing + 2).max()
+  if levels.echo <= second <= strength { face } else { none }
 }
 
 fn find_echoes(ping: Ping, levels: Levels, from: Int, to: Int) -> List<Echo> {

@@ -49,6 +49,13 @@ test "a seabed that begins in the top meter has no face below it" {
   expect targets(25, [255, 0, 0, 130, 240, 120, 0]).map(echo => echo.face) == [100]
 }
 
+test "a shallow seabed stands out from a surface echo that only fades, if it has a second bottom" {
+  touching: List<Strength> = [255, 240, 200, 140, 220, 120, 0, 0]
+  expect profile(25, touching + [160, 90]).bubbles_end == 100
+  expect profile(25, touching + [each(0, 230), 0]).bubbles_end == 150
+  expect profile(25, [255, 150, 200, 140, 220, 120, 0, 0, 160, 90]).bubbles_end == 150
+}
+
 test "a blip isn't a target" {
   quiet: List<Strength> = List.filled(20, 0)
   expect targets(10, quiet + [255, 0, 90, 90]).map(echo => echo.top) == [220]

@@ -218,8 +218,12 @@ test "a seabed at 1 to 2 m gets its depth, however shallow it was before" (
   bottom: Bottom,
   before: Shallow,
 ) {
-  (spacing, ring, after) = (each(5, 10, 25), each(50, 100), each(100, 125, 150, 175, 190))
+  (spacing, ring, after) = (each(5, 10, 25), each(50, 100, 150), each(100, 125, 150, 175, 190))
   clean = Bottom { ..bottom, shape: :crest, bounces: max(bottom.bounces, 2), is_noisy: false }
-  (_, reading) = sail_shallows(clean, spacing, ring, [before, after], 0)[7]
-  expect reading == :known(after / spacing * spacing)
+  trip = sail_shallows(clean, spacing, ring, [before, after, after, after], 0)
+  truth = Reading.known(after / spacing * spacing)
+
+  // A seabed that was too buried to show may have left a false depth, which takes 5 s to forget.
+  was_misled = trip[3].1 is :known(depth) and depth > before + spacing + 20
+  expect trip[15].1 == truth and (was_misled or trip[7].1 == truth)
 }

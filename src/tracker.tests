@@ -135,6 +135,9 @@ test "a slight rise in the surface's echo is overlooked if the seabed has its ow
   shallow: List<ping.Strength> = [255, 230, 240, 140, 0, 0, 220, 120, 0, 0, 0, 0]
   expect settled(shallow) == "ambiguous"
   expect settled(shallow + [160, 90]) == "150"
+
+  // A third bottom that's late by the draft falls near there too.
+  expect settled([255, 213, 170, 200, 110, 43, 0, 0, 170, 93, 0, 0, 0, 0, 140, 77]) == "ambiguous"
 }
 
 test "the seabed is forgotten after five seconds, or when the clock goes back" {
