@@ -55,6 +55,16 @@ fn check_most_schools(port: net.Port) {
   if lines.count(line => line.contains("passed")) != 1364 { panic("wrong number of schools") }
 }
 
+// A school fills nearly all the water, and every third sample of it is a step to look into.
+fn check_thickest_school(port: net.Port) {
+  pings = full_pings(10, 100, at => {
+    if at < 6 { 0 } else if at >= 4094 { 240 } else if at % 3 == 2 { 170 } else { 130 }
+  })
+
+  expected = List.filled_by(9, at => "DEPTH {at + 2} 4094.00")
+  check("the thickest school", exchange(port, pings)[1..], expected)
+}
+
 fn main() {
   program = Env.get("PROGRAM") else panic("PROGRAM isn't set")
   port = settings.port("PORT") else panic("PORT isn't set")
@@ -66,6 +76,7 @@ fn main() {
   check_endings(port)
   check_many_boats(port)
   check_most_schools(port)
+  check_thickest_school(port)
 
   if exec.stop(server, :term, 10s) is not :exited(0) { panic("the server didn't stop cleanly") }
 }
