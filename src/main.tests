@@ -209,3 +209,83 @@ test "a shallow seabed is found under a surface echo that only fades" with scena
     if before == i { expect depths[..2] == ["1.50", "1.50"] }
   })
 }
+
+// Returns a ping of 44 m in samples of a meter. Each part is a depth and the strengths from there.
+fn column(parts: [(Int, Str)]) -> Text {
+  var samples = List.filled_by(44, at => "{if at == 0 { 255 } else { 0 }}")
+  for (depth, strengths) in parts {
+    for at, strength in strengths.words().list().first_items(44 - depth) {
+      samples[depth + at] = strength
+    }
+  }
+
+  samples.join(" ")
+}
+
+fn columns(strengths: Str, depths: [Int]) -> List<Text> {
+  depths.map(depth => column([(depth, strengths)]))
+}
+
+fn level(depths: [Int]) -> List<Text> { columns("220 110", depths) }
+fn wall(depths: [Int]) -> List<Text> { columns("220 220 220 220 110", depths) }
+fn open_water() -> List<Text> { List.filled(2, column([])) }
+
+// Like `play`, with the depths on one line and each loss as just its reason.
+fn cross(pings: [Text]) -> (Text, List<Text>) {
+  (depths, news) = play(100, pings.map(strengths => strengths[..]))
+  (depths.map(depth => depth.trim_prefix("unknown ")).join(" "), news)
+}
+
+test "a wall is followed down, with no second bottom in range" with scenarios {
+  with_server(() => {
+    (depths, news) = cross(level([23, 23, 23]) + wall([24, 25, 26, 27, 28, 29]) + level([30, 30]))
+    expect depths
+      == "unconfirmed 23.00 23.00 ambiguous ambiguous 26.00 27.00 28.00 29.00 30.00 30.00"
+    expect news == ["DROPOFF down pings=3-10 from=23.00 to=30.00"]
+  })
+}
+
+test "and up" with scenarios {
+  with_server(() => {
+    (depths, news) = cross(level([30, 30, 30]) + wall([29, 28, 27, 26, 25, 24]) + level([23, 23]))
+    expect depths
+      == "unconfirmed 30.00 30.00 ambiguous ambiguous 27.00 26.00 25.00 24.00 23.00 23.00"
+    expect news == ["DROPOFF up pings=3-10 from=30.00 to=23.00"]
+  })
+}
+
+test "a wall is followed until it's out of range" with scenarios {
+  fading = columns("220 210 200 190 150 110 70", [25, 27, 29, 31, 33, 35, 37])
+  with_server(() => {
+    (depths, news) = cross(level([23, 23, 23]) + fading + open_water())
+    expect depths
+      == "unconfirmed 23.00 23.00 ambiguous 27.00 29.00 31.00 33.00 35.00 37.00 no-echo no-echo"
+    expect news == ["DROPOFF down pings=3-10 from=23.00 to=37.00"]
+  })
+}
+
+test "and from when it comes into range" with scenarios {
+  with_server(() => {
+    (depths, news) = cross(open_water() + wall([40, 38, 36, 34, 32, 30, 28, 26]) + level([24, 24]))
+    expect depths
+      == "no-echo no-echo ambiguous unconfirmed 36.00 34.00 32.00 30.00 28.00 26.00 unconfirmed 24.00"
+    expect news == ["DROPOFF up pings=5-12 from=36.00 to=24.00"]
+  })
+}
+
+test "a mound of fish on a level seabed isn't a wall" with scenarios {
+  mound = [27, 26, 25, 24, 25, 26, 27].map(top => column([(top, "220 ".repeat(31 - top) + "110")]))
+  with_server(() => {
+    (depths, news) = cross(level([30, 30, 30]) + mound + level([30, 30]))
+    expect depths == "unconfirmed 30.00 30.00{" ambiguous".repeat(7)} unconfirmed 30.00"
+    expect news == []
+  })
+}
+
+test "nor is a hard school over deep water" with scenarios {
+  with_server(() => {
+    (depths, news) = cross(open_water() + columns("150 150 150 150 150 150", [15; 6]))
+    expect depths == "no-echo no-echo{" ambiguous".repeat(6)}"
+    expect news == []
+  })
+}
