@@ -2,6 +2,7 @@ import random
 import ./flat { Bottom, Grain }
 import ./schools { School }
 import ./sea
+import ./voyage { Layer, level_ground }
 
 // Interference is only added where samples are fine enough to tell it from a real echo. The tests
 // of the tracker have the cases that can be told apart in coarse ones.
@@ -226,4 +227,58 @@ test "a seabed at 1 to 2 m gets its depth, however shallow it was before" (
   // A seabed that was too buried to show may have left a false depth, which takes 5 s to forget.
   was_misled = trip[3].1 is :known(depth) and depth > before + spacing + 20
   expect trip[15].1 == truth and (was_misled or trip[7].1 == truth)
+}
+
+type WallEnd = Int where 800 <= it <= 6400
+type Pace = Int where 20 <= it <= 150
+
+// The seabed falls by `pace` in each ping. Its echo is level for a tenth of its depth, or else
+// fades over three tenths.
+data Wall { top: WallEnd, foot: WallEnd, pace: Pace, is_fading: Bool, has_second: Bool }
+  where top + 1200 <= foot
+
+fn Wall.ground(self) -> List<Layer> {
+  var ground = List.filled(8, level_ground(@top, 220))
+  for top in @top + @pace..@foot by @pace {
+    (flat, fade) = if @is_fading { (0, top * 3 / 10) } else { (top / 10, 100) }
+    ground.push(Layer { top, flat, fade, strength: 220 })
+  }
+
+  ground + List.filled(8, level_ground(@foot, 220))
+}
+
+// Returns how many of the pings that had the wall in range got no depth.
+fn cross_wall(wall: Wall, is_down: Bool, spacing: Int, seed: Int) -> Int {
+  ground = if is_down { wall.ground() } else { wall.ground().reversed() }
+  water = ground.map(layer => layer.with_second(if wall.has_second { 70 } else { 0 }))
+  trip = voyage.sail(water, spacing, seed)
+
+  var missed = 0
+  for at, layer in ground {
+    if trip.depths[at] is some(depth) {
+      expect (depth - layer.top).abs() <= 150
+    } else if wall.top < layer.top < min(wall.foot, voyage.range) {
+      missed += 1
+    }
+  }
+
+  expect trip.dropoffs.map(slope => slope.is_down()) == [is_down]
+  ends = [trip.dropoffs[0].from.depth, trip.dropoffs[0].to.depth].sorted()
+  unseen = if wall.foot + 100 > voyage.range { 200 + 4 * wall.pace } else { 0 }
+  expect (ends[0] - wall.top).abs() <= 100
+  expect min(wall.foot, voyage.range) - unseen - 100 <= ends[1] <= wall.foot + 100
+  missed
+}
+
+test "nine in ten pings of the outer wall get their depth, going out or coming home" {
+  set_time_limit(120s)
+  (is_fading, has_second) = (each(false, true), each(false, true))
+  wall = Wall { top: 800, foot: 6400, pace: 40, is_fading, has_second }
+  expect cross_wall(wall, each(false, true), each(5, 10, 25), each(0..3)) <= 12
+}
+
+test "any wall gives its depths and one drop-off" (wall: Wall, is_down: Bool, seed: u16) {
+  set_time_limit(120s)
+  pings = (wall.foot - wall.top) / wall.pace
+  expect cross_wall(wall, is_down, [5, 10, 25][seed % 3], seed) <= 6 + pings / 10
 }

@@ -1,0 +1,49 @@
+// Sails over made-up water, with a range of 60 m and five noisy pings a second.
+import random
+import ./dropoffs { Slope }
+import ./echoes { Levels }
+import ./ping { Ping, Spacing, Strength }
+import ./survey { Survey }
+
+pub const range = 6000
+
+// An echo that keeps its strength for the length `flat`, and then fades evenly over `fade`.
+pub data Layer { top: Int, flat: Int, fade: Int = 0, strength: Int }
+
+pub fn level_ground(depth: Int, strength: Int) -> Layer {
+  Layer { top: depth, flat: 30, fade: 60, strength }
+}
+
+// Adds a second bottom, with this percentage of the layer's strength.
+pub fn Layer.with_second(self, percent: Int) -> List<Layer> {
+  [self, Layer { ..self, top: 2 * @top + 30, strength: @strength * percent / 100 }]
+}
+
+fn Layer.strength_at(self, depth: Int) -> Int {
+  left = @top + @flat + @fade - depth
+  if depth < @top or left <= 0 { return 0 }
+  if left >= @fade { @strength } else { @strength * left / @fade }
+}
+
+pub data Voyage { depths: List<Int?>, dropoffs: List<Slope> }
+
+// `water` has the layers of each ping. The noise is bell-shaped, with a standard deviation of 15.
+pub fn sail(water: [List<Layer>], spacing: Spacing, seed: Int) -> Voyage {
+  var rng = random.new(seed), trip = Survey(Levels {})
+  var depths = List<Int?>(), ended = List<Slope?>()
+  for number, layers in water {
+    strengths = List.filled_by(range / spacing, at => {
+      var signal = 0
+      for layer in layers { signal = max(signal, layer.strength_at(at * spacing)) }
+      for _ in 0..3 { signal += rng.between(-15, 15) }
+      Strength(signal.clamp(0, 255))
+    })
+
+    answer = trip.hear(Ping { time: Moment.from_ms(200 * number), spacing, strengths })
+    depths.push(if answer.depth is :known(depth) { some(Int(depth)) } else { none })
+    ended.push(answer.news.dropoff)
+  }
+
+  ended.push(trip.finish().dropoff)
+  Voyage { depths, dropoffs: ended.filter_map(slope => slope) }
+}
