@@ -20,7 +20,9 @@ pub data Levels { echo: Strength = usual_echo_level, seabed: Strength = usual_se
 // A run of samples that are stronger than the noise. It includes its top and not its bottom.
 pub data Echo {
   top: Depth,
-  face: Depth,  // where it first comes near its peak, which is the depth of what made it
+  onset: Depth,  // where it first reaches the seabed level, or its top if it never does
+  face: Depth,   // where it first comes near its peak, which is the depth of what made it
+  foot: Depth,   // the middle of its last fade, from the seabed level to the noise
   bottom: Depth,
   peak: Strength,
   is_hard: Bool,             // whether the face is strong enough to be the seabed
@@ -149,14 +151,17 @@ fn measure(ping: Ping, levels: Levels, start: Int, end: Int) -> Echo {
 
   samples = ping.strengths[start..end]
   hard_samples = samples.count(strength => strength >= levels.seabed)
-  peak = find_peak(samples, levels)
+  onset = samples.find_where(strength => strength >= levels.seabed) else 0
+  peak = find_peak(samples, onset)
   face_level = if hard_samples > 0 { max(near_peak(peak), levels.seabed) } else { near_peak(peak) }
   face = samples.find_where(strength => strength >= face_level)
     else panic("the peak is at least at the face's level")
 
   Echo {
     top: start * ping.spacing,
+    onset: (start + onset) * ping.spacing,
     face: (start + face) * ping.spacing,
+    foot: start * ping.spacing + find_foot(samples, levels, ping.spacing),
     bottom: end * ping.spacing,
     peak,
     is_hard: hard_samples > 0,
@@ -164,12 +169,19 @@ fn measure(ping: Ping, levels: Levels, start: Int, end: Int) -> Echo {
   }
 }
 
+// Each sample after the last hard one counts for a share of its length, by its strength. Noise
+// moves that sum much less than it moves the place where the echo crosses any one level.
+fn find_foot(samples: [Strength], levels: Levels, spacing: Spacing) -> Int {
+  hard_end = (samples.find_last_where(strength => strength >= levels.seabed) else -1) + 1
+  tail = samples[hard_end..].sum(strength => strength - levels.echo)
+  hard_end * spacing + if tail > 0 { tail * spacing / (levels.seabed - levels.echo) } else { 0 }
+}
+
 pub fn near_peak(peak: Strength) -> Strength { (peak * 4).ceil_div(5) }
 
 // An echo rises within two samples. After that, a strength only counts if it lasts for two, so that
 // interference in the seabed's tail doesn't pull the face down.
-fn find_peak(samples: [Strength], levels: Levels) -> Strength {
-  onset = samples.find_where(strength => strength >= levels.seabed) else 0
+fn find_peak(samples: [Strength], onset: Size) -> Strength {
   var peak: Strength = 0
   for at, strength in samples {
     peak = max(peak, if at < onset + 2 { strength } else { min(strength, samples[at - 1]) })

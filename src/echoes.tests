@@ -9,8 +9,26 @@ fn targets(spacing: Spacing, strengths: List<Strength>) -> List<Echo> {
 
 test "quiet water separates echoes, and a faint fringe isn't the face" {
   expect targets(100, [255, 0, 48, 47, 60, 190, 220, 90]) == [
-    Echo { top: 200, face: 200, bottom: 300, peak: 48, is_hard: false, is_spike: false },
-    Echo { top: 400, face: 500, bottom: 800, peak: 220, is_hard: true, is_spike: false },
+    Echo {
+      top: 200,
+      onset: 200,
+      face: 200,
+      foot: 200,
+      bottom: 300,
+      peak: 48,
+      is_hard: false,
+      is_spike: false,
+    },
+    Echo {
+      top: 400,
+      onset: 500,
+      face: 500,
+      foot: 752,
+      bottom: 800,
+      peak: 220,
+      is_hard: true,
+      is_spike: false,
+    },
   ]
 }
 
@@ -22,6 +40,11 @@ test "the face of a hard echo is itself at the seabed level" {
 test "interference in an echo's tail moves neither its face nor its peak" {
   expect targets(100, [0, 0, 180, 170, 150, 255, 110]).map(echo => (echo.face, echo.peak))
     == [(200, 180)]
+}
+
+test "a sample that just crosses a level hardly moves the foot" {
+  [echo] = targets(100, [0, 0, 220, each(127, 128), 88, each(47, 48)]) else panic("not one echo")
+  expect 448 <= echo.foot <= 450
 }
 
 test "the top meter counts as bubbles even when it's quiet" {
