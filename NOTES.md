@@ -5,7 +5,6 @@
 - **Should fish be shown while the depth is unknown?** They aren't, since a faint echo could then be the seabed itself. So no school is reported over water that's deeper than the sounder's range.
 - **How long is a school, and how steep is a drop-off?** A ping has no position or speed, so both are measured against time, and not against distance.
 - **Can the sounder tell more than strengths?** Without that, some things look alike. A school or a loose cloud of bubbles that's as hard as rock can be given as the depth, if the seabed is weaker or out of range, though a thick one is mostly `ambiguous`. So can interference, now and then, in samples of 15 cm or more. A wall's echo from the side of the beam can be given as fish. And if bubbles hide the seabed from the start, and it makes no rise in them, a second bottom with no third can be given as the depth.
-- **Does a bare seabed's echo fade within a meter?** It's taken to, since one that doesn't looks just like a school lying on the bottom. A seabed that's long and level in the ping gets a depth only while its second bottom shows.
 
 ## Rules that always hold
 1. Every ping gets exactly one depth answer, in order.
@@ -14,6 +13,7 @@
 4. The false second bottom is never given as the depth when the real one shows above it, at least as strongly, even if fish or the surface's echo touch the seabed.
 5. The bubbles that hang from the surface are never shown as the seabed, or as fish.
 6. A drop-off is a real change between two depths that were measured. A school that lies on a level seabed never makes one.
+7. When I cross a steep reef edge, I get its depths and one drop-off, whether or not its second bottom is in range.
 
 ## Other rules
 - The top meter always counts as bubbles, so no depth is under 1 m. They go on down to 50 cm of quiet water, or to a sample at the seabed level that's twice as strong as the 50 cm above it, and wasn't already that strong in the top meter.
@@ -24,7 +24,10 @@
 - A seabed that's buried in the top meter with no rise is given away by a third bottom, or by having been followed there.
 - A lost bottom is blamed on `bubbles` if they reach below 2 m, or if only the second bottom shows under them.
 - Under a school that lies on it, the seabed begins where the echo steps up by over 30. The step has to last for two samples, have shown in the ping before, or have a second bottom.
-- An echo that hasn't begun to fade 1 m below its face (or two samples, if that's more) is `ambiguous`, unless that face has a second bottom.
+- An echo that hasn't begun to fade 1 m below its face (or two samples, if that's more) is `ambiguous`, unless that face has a second bottom, or the echo is a wall's.
+- An echo is a wall's if its start has moved by 1 m and two samples, at a meter in 3 s or faster, and its end has moved the same way by half to twice as much. If its end is out of range, its start is enough.
+- An echo that has grown by over 2 m while its end stayed in place is a school on the seabed. It isn't a wall until that end has moved by 3 m.
+- On a slope, a face that's suddenly 1 m further into its echo is `ambiguous` for three pings.
 - An echo is `ambiguous` if a school at half its depth is anywhere as strong, since the same ping could be a school on the seabed and a second bottom. It's still believed if it has a second bottom of its own and no third, or is the followed seabed with at least four fifths of its strength.
 - A seabed in a new place, as in a connection's first ping, is believed at once only if its second bottom shows.
 - Nothing is carried across a gap of over 5 s, or a clock that goes back: not the seabed's place, a slope or a school.

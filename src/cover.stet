@@ -4,7 +4,7 @@ import ./bounces
 import ./echoes { Echo, Levels, Profile, clear_rise, is_hard_at, near_peak }
 import ./ping { Ping, Strength, follows_closely }
 
-const fading_length = 100  // A bare seabed's echo has begun to fade this far below its face,
+const fading_length = 100  // Level ground's echo has begun to fade this far below its face,
 const slowest_fade = 1200  // and does so fast enough to be gone within this.
 
 // A sample that's clearly stronger than the `cover`, which is the peak of the echo above it.
@@ -90,8 +90,8 @@ fn is_real(profile: Profile, echo: Echo, step: Step, previous: Ping?) -> Bool {
     })
 }
 
-// Whether the echo goes on too long without fading to be a bare seabed, and no second bottom shows
-// that it is one.
+// Whether the echo goes on too long without fading to be bare, level ground, and no second bottom
+// shows that its face is the seabed's.
 fn is_blurred(profile: Profile, echo: Echo, previous: Ping?) -> Bool {
   face = echo.face / profile.spacing
   from = face + max(fading_length.ceil_div(profile.spacing), 2)

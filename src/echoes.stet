@@ -6,6 +6,7 @@ pub const surface_zone = 100  // The transducer rings this far down, even in cal
 const clear_water = 50        // This much quiet water ends the bubbles.
 const shallows = 200          // A seabed down to here may touch the surface's echo on a calm day.
 const min_thickness = 15      // A real echo is at least as long as the sounder's pulse.
+const foot_wander = 150       // A level seabed's foot may seem to move this far, in coarse samples.
 
 pub const clear_rise = 30  // Noise alone doesn't make an echo grow by more than this.
 
@@ -27,8 +28,15 @@ pub data Echo {
   peak: Strength,
   is_hard: Bool,             // whether the face is strong enough to be the seabed
   is_spike: Bool,            // whether just one of its samples is that strong
-  is_blurred: Bool = false,  // whether a seabed could begin anywhere in it, as under a dense school
+  is_blurred: Bool = false,  // whether it's too long for bare, level ground
 } where top <= face < bottom
+
+// How much of the echo is hard above its face, as fish that lie on the seabed are.
+pub fn Echo.cover(self) -> Int { @face - @onset }
+
+pub fn Echo.length(self) -> Int { @foot - @face }
+pub fn Echo.touches(self, other: Echo) -> Bool { @top <= other.bottom and other.top <= @bottom }
+pub fn Echo.ends_near(self, foot: Depth) -> Bool { (@foot - foot).abs() <= foot_wander }
 
 // A blip is interference, as from the engine or another boat's sounder.
 pub fn Echo.is_blip(self) -> Bool { @bottom - @top < min_thickness }

@@ -268,8 +268,8 @@ test "and from when it comes into range" with scenarios {
   with_server(() => {
     (depths, news) = cross(open_water() + wall([40, 38, 36, 34, 32, 30, 28, 26]) + level([24, 24]))
     expect depths
-      == "no-echo no-echo ambiguous unconfirmed 36.00 34.00 32.00 30.00 28.00 26.00 unconfirmed 24.00"
-    expect news == ["DROPOFF up pings=5-12 from=36.00 to=24.00"]
+      == "no-echo no-echo ambiguous 38.00 36.00 34.00 32.00 30.00 28.00 26.00 unconfirmed 24.00"
+    expect news == ["DROPOFF up pings=4-12 from=38.00 to=24.00"]
   })
 }
 

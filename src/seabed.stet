@@ -80,7 +80,7 @@ pub fn choose(profile: Profile, followed: Sighting?, previous: [Echo]) -> Echo f
   has_rival = scores.count(points => scores[best] - points < winning_margin) > 1
   chosen = choices[best]
   if has_rival or hangs_over(profile, followed, chosen) { fail Loss.ambiguous }
-  if chosen.is_blurred or may_cover(profile, chosen, choices) { fail Loss.ambiguous }
+  if may_cover(profile, chosen, choices) { fail Loss.ambiguous }
   if repeats_covered(profile, followed, chosen) { fail Loss.ambiguous }
   chosen
 }

@@ -253,20 +253,27 @@ fn cross_wall(wall: Wall, is_down: Bool, spacing: Int, seed: Int) -> Int {
   water = ground.map(layer => layer.with_second(if wall.has_second { 70 } else { 0 }))
   trip = voyage.sail(water, spacing, seed)
 
+  // Rising from a floor at the very end of the range, a wall looks like a mound of fish until the
+  // end of its echo has come well into range.
+  is_like_fish = not is_down and voyage.range - 200 < wall.foot < voyage.range
+  reach = if is_like_fish { voyage.range - 1200 } else { min(wall.foot, voyage.range) }
+
   var missed = 0
   for at, layer in ground {
     if trip.depths[at] is some(depth) {
       expect (depth - layer.top).abs() <= 150
-    } else if wall.top < layer.top < min(wall.foot, voyage.range) {
+    } else if wall.top < layer.top < reach {
       missed += 1
     }
   }
+
+  if wall.top + 1000 > reach and is_like_fish and trip.dropoffs.is_empty() { return missed }
 
   expect trip.dropoffs.map(slope => slope.is_down()) == [is_down]
   ends = [trip.dropoffs[0].from.depth, trip.dropoffs[0].to.depth].sorted()
   unseen = if wall.foot + 100 > voyage.range { 200 + 4 * wall.pace } else { 0 }
   expect (ends[0] - wall.top).abs() <= 100
-  expect min(wall.foot, voyage.range) - unseen - 100 <= ends[1] <= wall.foot + 100
+  expect reach - unseen - 100 <= ends[1] <= wall.foot + 100
   missed
 }
 
@@ -281,4 +288,14 @@ test "any wall gives its depths and one drop-off" (wall: Wall, is_down: Bool, se
   set_time_limit(120s)
   pings = (wall.foot - wall.top) / wall.pace
   expect cross_wall(wall, is_down, [5, 10, 25][seed % 3], seed) <= 6 + pings / 10
+}
+
+test "a wall's first long echo isn't taken for level ground at the end of the range" {
+  wall = Wall { top: 1494, foot: 5842, pace: 27, is_fading: false, has_second: false }
+  expect cross_wall(wall, false, 10, 4) <= 4
+}
+
+test "nor is noise in it taken for a seabed under a school" {
+  wall = Wall { top: 866, foot: 2167, pace: 20, is_fading: false, has_second: false }
+  expect cross_wall(wall, false, 25, 2) <= 6
 }

@@ -4,6 +4,7 @@ import ./echoes { Echo, Profile }
 import ./ping { Depth }
 import ./seabed { Loss }
 import ./sighting { Sighting, is_expected }
+import ./trail { Trail }
 
 const max_slope_step = 1500  // A larger change in one ping is a jump, and not a slope that goes on.
 
@@ -11,6 +12,7 @@ pub type Tracker {
   followed: Sighting? = none,  // the last seabed that was believed
   latest: Sighting? = none,    // what the last ping showed, whether or not it was believed
   echoes: List<Echo> = [],     // all those of the last ping
+  trail: Trail = Trail(),
 }
 
 pub fn Tracker.new() -> Tracker { Tracker {} }
@@ -32,9 +34,12 @@ pub fn Tracker.follow(edit self, time: Moment, profile: Profile) -> Echo fails L
   }
 
   echo = seabed.choose(profile, @followed, previous_echoes)
+  if not @trail.add(time, profile, echo) { fail Loss.ambiguous }
+
   @latest = Sighting { ..Sighting(time, echo), step: step(previous, echo.face) }
   is_in_place = is_expected(@followed, echo.face, profile.spacing)
     or is_expected(previous, echo.face, profile.spacing)
+    or echo.is_blurred  // The trail only takes such an echo if it has followed it here, as a wall.
 
   // A stray spike can't carry on from a seabed that looked solid, or from nothing.
   is_alike = previous?.is_spike == true or not echo.may_be_stray(previous_echoes, profile.spacing)

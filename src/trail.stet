@@ -1,0 +1,103 @@
+// A wall's echo is long, and so is that of a school that lies on the seabed. The last few seconds
+// tell them apart, since a wall's echo moves as a whole, and under a school the foot stays put.
+import ./echoes { Echo, Profile }
+import ./ping { Spacing, follows_closely }
+
+const min_move = 100                  // A wall moves at least this far, and two samples,
+const max_time_per_centimeter = 30ms  // at a meter in 3 s or faster.
+
+const thin_layer = 200  // Fish up to this thick may pass for part of the seabed.
+const swell = 300       // The boat may rise and fall by this much over a school.
+const settling = 1s     // A seabed that keeps its depth for this long is level.
+
+const mark_interval = 100ms  // Pings that come faster than this don't lengthen the trail.
+
+// The echo that was most like the seabed in one ping.
+data Mark {
+  time: Moment,
+  echo: Echo,
+  is_cut: Bool,      // whether the ping ended before it did
+  is_covered: Bool,  // whether it has grown upward from the bare seabed, as under a school
+  is_wall: Bool = false,
+  is_clear: Bool = false,  // whether its face was taken for the seabed's own
+}
+
+pub type Trail {
+  marks: List<Mark> = [],  // oldest first
+  bare: Echo? = none,      // the shortest echo that the seabed has had since its foot last moved
+}
+
+pub fn Trail.new() -> Trail { Trail {} }
+
+// Takes the echo that's most like the seabed, and returns whether its face is the seabed's own.
+pub fn Trail.add(edit self, time: Moment, profile: Profile, echo: Echo) -> Bool {
+  @forget(time, echo)
+  var now = Mark {
+    time,
+    echo,
+    is_cut: echo.bottom == profile.strengths.size * profile.spacing,
+    is_covered: @bare is some(bare) and echo.length() > bare.length() + thin_layer,
+  }
+
+  now.is_wall = not now.is_covered and @has_moved_whole(now, profile.spacing)
+  now.is_clear = (now.is_wall or not echo.is_blurred) and not @has_slipped(now)
+  if now.is_clear and @is_barest(now) { @bare = echo }
+
+  if @marks.last_items(2) is [kept, last] and last.time - kept.time < mark_interval {
+    _ = @marks.pop()
+  }
+
+  @marks.push(now)
+  now.is_clear
+}
+
+fn Trail.forget(edit self, time: Moment, echo: Echo) {
+  last = @marks.last() else return
+  if not follows_closely(last.time, time) { self = Trail() }
+  if @bare is some(bare) and not is_on_same_ground(echo, last, bare) { @bare = none }
+  @marks.retain(mark => follows_closely(mark.time, time))
+}
+
+fn is_on_same_ground(echo: Echo, last: Mark, bare: Echo) -> Bool {
+  if last.is_covered { return (echo.foot - bare.foot).abs() < swell }
+
+  // A wall lengthens the echo downward, even as it rises. Fish can't.
+  echo.ends_near(bare.foot) and echo.foot <= last.echo.bottom + min_move / 2
+}
+
+// Whether the foot has kept up with the onset, over the onset's latest move.
+fn Trail.has_moved_whole(self, now: Mark, spacing: Spacing) -> Bool {
+  least = max(min_move, 2 * spacing)
+  before =
+    @marks.last_where(mark => (now.echo.onset - mark.echo.onset).abs() >= least) else return false
+
+  fall = now.echo.onset - before.echo.onset
+  (moved, foot_moved) = (fall.abs(), (now.echo.foot - before.echo.foot) * fall.sign())
+  is_steep = now.time - before.time <= max_time_per_centimeter * moved
+  is_same_echo = moved <= now.echo.bottom - now.echo.onset + least
+
+  // A wall's foot is the first of it to go out of range, and the last to come in.
+  is_foot_hidden = [before, now].any(mark => {
+    mark.is_cut and (before.is_wall or mark.echo.foot == mark.echo.bottom)
+  })
+
+  is_steep and is_same_echo and (is_foot_hidden or moved / 2 <= foot_moved <= 2 * moved)
+}
+
+// Whether the face has suddenly gone further into the echo, to where no seabed was seen. In an echo
+// as long as a wall's, noise now and then makes a step like that of a seabed under a school.
+fn Trail.has_slipped(self, now: Mark) -> Bool {
+  deepest = @marks.filter(mark => mark.is_clear).map(mark => mark.echo.face).max()
+  is_new = now.is_wall or (deepest is some(face) and now.echo.face > face + min_move / 2)
+  is_new and @marks.last_items(3).any(mark => {
+    now.echo.touches(mark.echo) and now.echo.cover() >= mark.echo.cover() + min_move
+  })
+}
+
+// A wall that's coming into range is short too, so a cut echo only counts once it has settled.
+fn Trail.is_barest(self, now: Mark) -> Bool {
+  if @bare is some(bare) and bare.length() <= now.echo.length() { return false }
+  not now.is_cut or @marks.any(mark => {
+    mark.is_cut and mark.echo.onset == now.echo.onset and now.time - mark.time >= settling
+  })
+}
