@@ -289,3 +289,47 @@ test "nor is a hard school over deep water" with scenarios {
     expect news == []
   })
 }
+
+fn sand(above: [(Int, Str)] = []) -> Text { column([(20, "170 90"), (40, "100 60")] + above) }
+
+test "a midwater school isn't the depth when the seabed under it flickers" with scenarios {
+  (x, y) = (sand(), sand([(7, "170 170 170 170 170")]))
+  z = column([(7, "170 170 170 205 205"), (20, "145 90"), (40, "100 60")])
+  with_server(() => {
+    (depths, news) = cross([x, x, y, y, y, z, y, y, x, x])
+    expect depths == "20.00 20.00 20.00 20.00 20.00 ambiguous 20.00 20.00 20.00 20.00"
+    expect news.filter(line => not line.starts_with("SCHOOL 1 below"))
+      == ["SCHOOL 1 passed pings=3-8 seconds=2.5 top=7.00 thickness=5.00 above-bottom=8.00"]
+  })
+}
+
+test "a coral head gets its depth and its drop-offs, even if the sand still shows" with scenarios {
+  (depth, head) = each(
+    (10, column([(10, "220 200 110"), (20, "145 90")])),
+    (10, column([(10, "220 200 110"), (20, "145 90"), (30, "100 60"), (40, "60")])),
+    (10, column([(10, "220 220 220 220 110"), (20, "145 145 145 90")])),
+    (14, column([(14, "220 200 110"), (28, "145 90")])),
+    (14, column([(14, "240 200 110"), (20, "130 60"), (28, "120 90")])),
+    (6, column([(6, "240 200 110"), (12, "120 90"), (20, "130 60")])),
+  )
+
+  width = each(1, 4)
+  with_server(() => {
+    (depths, news) = cross([sand(), sand()] + List.filled(width, head) + [sand(), sand()])
+    expect depths == "20.00 20.00{" {depth}.00".repeat(width)} 20.00 20.00"
+    expect news == [
+      "DROPOFF up pings=2-3 from=20.00 to={depth}.00",
+      "DROPOFF down pings={if width == 1 { "3-4" } else { "6-7" }} from={depth}.00 to=20.00",
+    ]
+  })
+}
+
+test "so does one whose second bottom is all that shows at the old depth" with scenarios {
+  head = column([(15, "220 110"), (30, "150 90")])
+  with_server(() => {
+    (depths, news) = cross(level([30, 30]) + [head, head, head] + level([30, 30]))
+    expect depths == "unconfirmed 30.00 no-echo 15.00 15.00 unconfirmed 30.00"
+    expect news
+      == ["DROPOFF up pings=2-4 from=30.00 to=15.00", "DROPOFF down pings=4-7 from=15.00 to=30.00"]
+  })
+}
