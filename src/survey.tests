@@ -299,3 +299,55 @@ test "nor is noise in it taken for a seabed under a school" {
   wall = Wall { top: 866, foot: 2167, pace: 20, is_fading: false, has_second: false }
   expect cross_wall(wall, false, 25, 2) <= 6
 }
+
+type Sand = Int where 160 <= it <= 230
+type Floor = Int where 1200 <= it <= 5900
+type Thickness = Int where 30 <= it <= 600
+type Dive = Int where -40 <= it <= 40
+
+// A school that stays for 10 s. It begins at a percentage of the depth, and dives or rises in each
+// ping, until it's 3 m from the surface or lies on the seabed.
+data Passerby { strength: Density, start: Percent, thickness: Thickness, dive: Dive }
+
+fn expect_level_under(school: Passerby, seabed: Layer, has_second: Bool, spacing: Int, seed: Int) {
+  bare = seabed.with_second(if has_second { 65 } else { 0 })
+  passing = List.filled_by(50, at => {
+    top = (seabed.top * school.start / 100 + at * school.dive).clamp(
+      300,
+      seabed.top - school.thickness,
+    )
+    bare + [Layer { top, flat: school.thickness, strength: school.strength }]
+  })
+
+  trip = voyage.sail(List.filled(10, bare) + passing + List.filled(5, bare), spacing, seed)
+  expect trip.dropoffs == []
+  for depth in trip.depths.filter_map(depth => depth) {
+    expect seabed.top - 250 <= depth <= seabed.top + 50  // A thin layer may pass for the seabed.
+  }
+
+  expect trip.depths.last_items(5).any(depth => depth is not none)
+}
+
+test "no school makes a drop-off on a level seabed that's being followed" (
+  school: Passerby,
+  depth: Floor,
+  strength: Sand,
+  has_second: Bool,
+  seed: u16,
+) {
+  set_time_limit(120s)
+  expect_level_under(school, level_ground(depth, strength), has_second, [5, 10, 25][seed % 3], seed)
+}
+
+test "nor does one that stays at half the depth" {
+  set_time_limit(120s)
+  (start, thickness) = each((40, 400), (50, 400), (50, 60))
+  school = Passerby { strength: 170, start, thickness, dive: 0 }
+  expect_level_under(school, level_ground(2500, 160), true, each(10, 25), each(0..20))
+}
+
+test "nor one that lies on sand, however the noise falls" {
+  set_time_limit(120s)
+  school = Passerby { strength: each(150, 220), start: 100, thickness: 500, dive: 0 }
+  expect_level_under(school, level_ground(2500, 160), true, 25, each(0..20))
+}

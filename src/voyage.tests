@@ -33,7 +33,7 @@ pub fn sail(water: [List<Layer>], spacing: Spacing, seed: Int) -> Voyage {
   var depths = List<Int?>(), ended = List<Slope?>()
   for number, layers in water {
     strengths = List.filled_by(range / spacing, at => {
-      var signal = 0
+      var signal = 7  // With the noise, quiet water now and then reaches the echo level.
       for layer in layers { signal = max(signal, layer.strength_at(at * spacing)) }
       for _ in 0..3 { signal += rng.between(-15, 15) }
       Strength(signal.clamp(0, 255))
