@@ -36,13 +36,28 @@ pub fn is_double(profile: Profile, second: Echo, first: Echo) -> Bool {
   is_under(second, first) and lines_up(profile, second, 2 * first.face)
 }
 
+pub fn is_firm_double(profile: Profile, second: Echo, first: Echo) -> Bool {
+  is_double(profile, second, first) and is_firm(profile, second, first)
+}
+
 // Whether something shows where the third bottom would be, if this echo were the second.
 pub fn has_third(profile: Profile, echo: Echo) -> Bool {
-  profile.echoes.any(below => {
-    is_under(below, echo)
-      and lines_up(profile, below, echo.face * 3 / 2)
-      and not is_double(profile, below, echo)
-  })
+  profile.echoes.any(below => is_third(profile, below, echo))
+}
+
+pub fn has_firm_third(profile: Profile, echo: Echo) -> Bool {
+  profile.echoes.any(below => is_third(profile, below, echo) and is_firm(profile, below, echo))
+}
+
+fn is_third(profile: Profile, third: Echo, second: Echo) -> Bool {
+  is_under(third, second)
+    and lines_up(profile, third, second.face * 3 / 2)
+    and not is_double(profile, third, second)
+}
+
+// Whether there's more to the repeat than a stray sample of noise or interference.
+fn is_firm(profile: Profile, repeat: Echo, source: Echo) -> Bool {
+  repeat.bottom - repeat.top > profile.spacing or source.peak * 2 / 5 <= repeat.peak <= source.peak
 }
 
 // Whether the echo could be the second or third bottom of a seabed that has no echo of its own,

@@ -1,6 +1,7 @@
 // Follows the seabed from ping to ping.
 import ./bounces
 import ./echoes { Echo, Profile }
+import ./floor { Floor }
 import ./ping { Depth }
 import ./seabed { Loss }
 import ./sighting { Sighting, is_expected }
@@ -10,6 +11,7 @@ const max_slope_step = 1500  // A larger change in one ping is a jump, and not a
 
 pub type Tracker {
   followed: Sighting? = none,  // the last seabed that was believed
+  floor: Floor? = none,        // what it looks like
   latest: Sighting? = none,    // what the last ping showed, whether or not it was believed
   echoes: List<Echo> = [],     // all those of the last ping
   trail: Trail = Trail(),
@@ -27,17 +29,22 @@ pub fn Tracker.follow(edit self, time: Moment, profile: Profile) -> Echo fails L
   previous = if_recent(@latest.take(), time)
   previous_echoes = replace(edit @echoes, profile.echoes)
   @followed = if_recent(@followed, time)
+  if @followed is none { @floor = none }
   if seabed.repeat_of_hidden(profile, @followed) is some(repeat) {
     // Keep up with the seabed by its repeat, for however long the bubbles last.
     @followed = Sighting { ..Sighting(time, repeat), depth: repeat.face / 2 }
+    @floor = none
     fail Loss.bubbles
   }
 
-  echo = seabed.choose(profile, @followed, previous_echoes)
-  if not @trail.add(time, profile, echo) { fail Loss.ambiguous }
+  echo = @choose(time, profile, previous_echoes) catch loss {
+    if loss is :ambiguous { @keep_place(time, profile) }
+    fail loss
+  }
 
   @latest = Sighting { ..Sighting(time, echo), step: step(previous, echo.face) }
-  is_in_place = is_expected(@followed, echo.face, profile.spacing)
+  is_followed = is_expected(@followed, echo.face, profile.spacing)
+  is_in_place = is_followed
     or is_expected(previous, echo.face, profile.spacing)
     or echo.is_blurred  // The trail only takes such an echo if it has followed it here, as a wall.
 
@@ -47,7 +54,23 @@ pub fn Tracker.follow(edit self, time: Moment, profile: Profile) -> Echo fails L
   if not is_confirmed { fail Loss.unconfirmed }
 
   @followed = @latest
+  @floor = Floor(profile, echo, if is_followed { @floor } else { none })
   echo
+}
+
+// Returns the echo that's most like the seabed, unless earlier pings show that it may be a school.
+fn Tracker.choose(edit self, time: Moment, profile: Profile, previous: [Echo]) -> Echo fails Loss {
+  echo = seabed.choose(profile, @followed, previous)
+  if @floor is some(ground) and ground.lies_under(profile, echo) { fail Loss.ambiguous }
+  if not @trail.add(time, profile, echo) { fail Loss.ambiguous }
+  echo
+}
+
+// A seabed that still shows isn't forgotten, however long a school keeps its depth in doubt.
+fn Tracker.keep_place(edit self, time: Moment, profile: Profile) {
+  if edit @floor is some(ground) and ground.look_again(profile) {
+    @followed = @followed.map(seen => Sighting { ..seen, time })
+  }
 }
 
 fn if_recent(seen: Sighting?, now: Moment) -> Sighting? {

@@ -72,6 +72,35 @@ test "a ledge at half the depth, with a school on it, doesn't leave its second b
   expect readings([deep, ledge, ledge]) == "2000 ambiguous ambiguous"
 }
 
+test "a seabed that still shows isn't forgotten, however long a school stays at half its depth" {
+  bottom: Marks = each([(2000, 180)], [(2000, 180), (4000, 100)])
+  said = readings([bottom, bottom] + List.filled(40, bottom + [(1000, 200)]) + [bottom])
+  expect said.ends_with(" 2000{" ambiguous".repeat(40)} 2000")
+}
+
+test "but a ledge there takes its place in five seconds, if the later bounces have changed" {
+  bottom: Marks = [(2000, 180), (4000, 100)]
+  later: Marks = each([], [(3000, 120), (4000, 80)])
+  said = readings([bottom] + List.filled(26, later + [(1000, 240), (2000, 180)]))
+  expect said == "2000{" ambiguous".repeat(25)} 1000"
+}
+
+test "and so does a seabed that bubbles hid from the start" {
+  var tracker = Tracker()
+  marks = [(300, 240), (600, 180)]
+  for second in 0..7 {
+    _ = tracker.say(1000 * second, marks, if second < 2 { 400 } else { 50 })
+  }
+
+  expect tracker.say(7000, marks) == "300"
+}
+
+test "a hard school that lifts off the seabed doesn't take the depth with it" {
+  bottom: Marks = [(2000, 160)]
+  rising = [1900, 1800, 1700, 1600].map(depth => bottom + [(depth, 255)])
+  expect readings([bottom, bottom] + rising) == "unconfirmed 2000{" ambiguous".repeat(4)}"
+}
+
 test "a school that hangs off the edge of a reef isn't more reef" {
   reef: Marks = [(800, 230), (1600, 140)]
   beyond: Marks = [(800, 150), (3000, 200)]

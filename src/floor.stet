@@ -1,0 +1,81 @@
+// What the followed seabed looks like, so that it keeps its place while fish pass over it.
+import ./bounces
+import ./echoes { Echo, Profile, near_peak }
+import ./ping { Depth, Strength }
+
+// A bare coral head's echo has at most this much above its face, and is at most this long.
+const head_cover = 100
+const head_length = 300
+
+pub type Floor {
+  foot: Depth,
+  usual: Strength,  // its peak, averaged over the last few pings
+  has_second: Bool,
+  may_be_second: Bool,  // whether bubbles could have hidden a real seabed at half its depth
+  fish: List<Echo>,     // the hard echoes above it, when it last showed well
+}
+
+// `before` is what was known of the same seabed, if it hasn't jumped since.
+pub fn Floor.new(profile: Profile, seabed: Echo, before: Floor?) -> Floor {
+  Floor {
+    foot: seabed.foot,
+    usual: (3 * (before?.usual else seabed.peak) + seabed.peak) / 4,
+    has_second: profile.echoes.any(second => bounces.is_firm_double(profile, second, seabed)),
+    may_be_second: seabed.face / 2 <= profile.bubbles_end + bounces.max_draft,
+    fish: hard_echoes_above(profile, seabed),
+  }
+}
+
+// Notes a ping that gave no depth, and returns whether the seabed still shows in it.
+pub fn Floor.look_again(edit self, profile: Profile) -> Bool {
+  seabed = profile.echoes.last_where(echo => @shows_as(profile, echo)) else return false
+  if @is_undimmed(seabed) { @fish = hard_echoes_above(profile, seabed) }
+  true
+}
+
+// Whether the seabed still shows under this echo, which may then be a school.
+pub fn Floor.lies_under(self, profile: Profile, echo: Echo) -> Bool {
+  seabed = profile.echoes.last_where(below => @shows_as(profile, below)) else return false
+  is_under = seabed.face > echo.face and (seabed.foot - @foot).abs() <= (echo.foot - @foot).abs()
+  is_under and not @is_coral_head(profile, echo, seabed)
+}
+
+// A coral head has a second bottom, but other things can pass for that.
+fn Floor.is_coral_head(self, profile: Profile, echo: Echo, seabed: Echo) -> Bool {
+  is_like_fish = echo.cover() > head_cover
+    or echo.foot - echo.onset > head_length
+    or @fish.any(before => before.touches(echo))
+
+  // At half the depth, it's the seabed itself that can.
+  if bounces.is_double(profile, seabed, echo) {
+    return not (is_like_fish or @is_undimmed(seabed) or bounces.is_first_bottom(profile, seabed))
+  }
+
+  // So can the seabed's own second bottom, a shred of its tail, or more fish above it.
+  profile.echoes.any(second => {
+    bounces.is_firm_double(profile, second, echo)
+      and not bounces.is_double(profile, second, seabed)
+      and not second.ends_near(seabed.bottom)
+      and (second.face > seabed.face or not is_like_fish)
+  })
+}
+
+// Fish may shade the seabed, or lie on it, but its foot stays in place. A ledge at half the depth
+// has its second bottom there too, and is given away by how the later bounces have changed.
+fn Floor.shows_as(self, profile: Profile, echo: Echo) -> Bool {
+  is_strong = echo.is_hard or echo.peak >= @usual * 3 / 5
+  if not is_strong or not profile.is_target(echo) or not echo.ends_near(@foot) { return false }
+
+  is_suspect = @may_be_second
+    or bounces.has_firm_third(profile, echo)
+    or (@has_second and not bounces.has_repeat(profile, echo))
+  not (is_suspect and profile.echoes.any(first => {
+    first.peak >= echo.peak and bounces.is_double(profile, echo, first)
+  }))
+}
+
+fn Floor.is_undimmed(self, seabed: Echo) -> Bool { seabed.peak >= near_peak(@usual) }
+
+fn hard_echoes_above(profile: Profile, seabed: Echo) -> List<Echo> {
+  profile.echoes.filter(echo => echo.is_hard and profile.is_target(echo) and echo.top < seabed.top)
+}
