@@ -36,6 +36,10 @@ pub fn is_double(profile: Profile, second: Echo, first: Echo) -> Bool {
   is_under(second, first) and lines_up(profile, second, 2 * first.face)
 }
 
+pub fn has_firm_repeat(profile: Profile, echo: Echo) -> Bool {
+  profile.echoes.any(below => is_firm_double(profile, below, echo))
+}
+
 pub fn is_firm_double(profile: Profile, second: Echo, first: Echo) -> Bool {
   is_double(profile, second, first) and is_firm(profile, second, first)
 }

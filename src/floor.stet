@@ -20,7 +20,7 @@ pub fn Floor.new(profile: Profile, seabed: Echo, before: Floor?) -> Floor {
   Floor {
     foot: seabed.foot,
     usual: (3 * (before?.usual else seabed.peak) + seabed.peak) / 4,
-    has_second: profile.echoes.any(second => bounces.is_firm_double(profile, second, seabed)),
+    has_second: bounces.has_firm_repeat(profile, seabed),
     may_be_second: seabed.face / 2 <= profile.bubbles_end + bounces.max_draft,
     fish: hard_echoes_above(profile, seabed),
   }

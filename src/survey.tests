@@ -300,6 +300,11 @@ test "nor is noise in it taken for a seabed under a school" {
   expect cross_wall(wall, false, 25, 2) <= 6
 }
 
+test "a wall that looks like a mound of fish at first isn't broken in two" {
+  wall = Wall { top: 800, foot: 5840, pace: 35, is_fading: true, has_second: false }
+  expect cross_wall(wall, false, 25, 1199) <= 6
+}
+
 type Sand = Int where 160 <= it <= 230
 type Floor = Int where 1200 <= it <= 5900
 type Thickness = Int where 30 <= it <= 600

@@ -1,5 +1,6 @@
 // A wall's echo is long, and so is that of a school that lies on the seabed. The last few seconds
 // tell them apart, since a wall's echo moves as a whole, and under a school the foot stays put.
+import ./bounces
 import ./echoes { Echo, Profile }
 import ./ping { Spacing, follows_closely }
 
@@ -40,7 +41,7 @@ pub fn Trail.add(edit self, time: Moment, profile: Profile, echo: Echo) -> Bool 
   }
 
   now.is_wall = not now.is_covered and @has_moved_whole(now, profile.spacing)
-  now.is_clear = (now.is_wall or not echo.is_blurred) and not @has_slipped(now)
+  now.is_clear = (now.is_wall or now.looks_bare(profile)) and not @has_slipped(now)
   if now.is_clear and @is_barest(now) { @bare = echo }
 
   if @marks.last_items(2) is [kept, last] and last.time - kept.time < mark_interval {
@@ -49,6 +50,11 @@ pub fn Trail.add(edit self, time: Moment, profile: Profile, echo: Echo) -> Bool 
 
   @marks.push(now)
   now.is_clear
+}
+
+// Noise can make a school seem to fade, so over a seabed that was seen bare, that isn't enough.
+fn Mark.looks_bare(self, profile: Profile) -> Bool {
+  not @echo.is_blurred and (not @is_covered or bounces.has_firm_repeat(profile, @echo))
 }
 
 fn Trail.forget(edit self, time: Moment, echo: Echo) {
