@@ -7,6 +7,7 @@ const clear_water = 50        // This much quiet water ends the bubbles.
 const shallows = 200          // A seabed down to here may touch the surface's echo on a calm day.
 const min_thickness = 15      // A real echo is at least as long as the sounder's pulse.
 const foot_wander = 150       // A level seabed's foot may seem to move this far, in coarse samples.
+const drift = 100             // An echo may be this far from where it was in the last ping.
 
 pub const clear_rise = 30  // Noise alone doesn't make an echo grow by more than this.
 
@@ -35,8 +36,12 @@ pub data Echo {
 pub fn Echo.cover(self) -> Int { @face - @onset }
 
 pub fn Echo.length(self) -> Int { @foot - @face }
-pub fn Echo.touches(self, other: Echo) -> Bool { @top <= other.bottom and other.top <= @bottom }
 pub fn Echo.ends_near(self, foot: Depth) -> Bool { (@foot - foot).abs() <= foot_wander }
+
+// Whether an echo of another ping could be of the same thing.
+pub fn Echo.is_near(self, other: Echo) -> Bool {
+  @top <= other.bottom + drift and other.top <= @bottom + drift
+}
 
 // A blip is interference, as from the engine or another boat's sounder.
 pub fn Echo.is_blip(self) -> Bool { @bottom - @top < min_thickness }

@@ -12,7 +12,7 @@ pub type Floor {
   usual: Strength,  // its peak, averaged over the last few pings
   has_second: Bool,
   may_be_second: Bool,  // whether bubbles could have hidden a real seabed at half its depth
-  fish: List<Echo>,     // the hard echoes above it, when it last showed well
+  fish: List<Echo>,     // the strong echoes above it, when it last showed well
 }
 
 // `before` is what was known of the same seabed, if it hasn't jumped since.
@@ -22,14 +22,14 @@ pub fn Floor.new(profile: Profile, seabed: Echo, before: Floor?) -> Floor {
     usual: (3 * (before?.usual else seabed.peak) + seabed.peak) / 4,
     has_second: bounces.has_firm_repeat(profile, seabed),
     may_be_second: seabed.face / 2 <= profile.bubbles_end + bounces.max_draft,
-    fish: hard_echoes_above(profile, seabed),
+    fish: strong_echoes_above(profile, seabed),
   }
 }
 
 // Notes a ping that gave no depth, and returns whether the seabed still shows in it.
 pub fn Floor.look_again(edit self, profile: Profile) -> Bool {
   seabed = profile.echoes.last_where(echo => @shows_as(profile, echo)) else return false
-  if @is_undimmed(seabed) { @fish = hard_echoes_above(profile, seabed) }
+  if @is_undimmed(seabed) { @fish = strong_echoes_above(profile, seabed) }
   true
 }
 
@@ -44,7 +44,7 @@ pub fn Floor.lies_under(self, profile: Profile, echo: Echo) -> Bool {
 fn Floor.is_coral_head(self, profile: Profile, echo: Echo, seabed: Echo) -> Bool {
   is_like_fish = echo.cover() > head_cover
     or echo.foot - echo.onset > head_length
-    or @fish.any(before => before.touches(echo))
+    or @fish.any(before => before.is_near(echo))
 
   // At half the depth, it's the seabed itself that can.
   if bounces.is_double(profile, seabed, echo) {
@@ -63,8 +63,7 @@ fn Floor.is_coral_head(self, profile: Profile, echo: Echo, seabed: Echo) -> Bool
 // Fish may shade the seabed, or lie on it, but its foot stays in place. A ledge at half the depth
 // has its second bottom there too, and is given away by how the later bounces have changed.
 fn Floor.shows_as(self, profile: Profile, echo: Echo) -> Bool {
-  is_strong = echo.is_hard or echo.peak >= @usual * 3 / 5
-  if not is_strong or not profile.is_target(echo) or not echo.ends_near(@foot) { return false }
+  if not is_strong(profile, echo, @usual) or not echo.ends_near(@foot) { return false }
 
   is_suspect = @may_be_second
     or bounces.has_firm_third(profile, echo)
@@ -76,6 +75,11 @@ fn Floor.shows_as(self, profile: Profile, echo: Echo) -> Bool {
 
 fn Floor.is_undimmed(self, seabed: Echo) -> Bool { seabed.peak >= near_peak(@usual) }
 
-fn hard_echoes_above(profile: Profile, seabed: Echo) -> List<Echo> {
-  profile.echoes.filter(echo => echo.is_hard and profile.is_target(echo) and echo.top < seabed.top)
+fn strong_echoes_above(profile: Profile, seabed: Echo) -> List<Echo> {
+  profile.echoes.filter(echo => echo.top < seabed.top and is_strong(profile, echo, seabed.peak))
+}
+
+// Whether the echo is hard, or near enough to the strength `usual` that the next ping's may be.
+fn is_strong(profile: Profile, echo: Echo, usual: Strength) -> Bool {
+  profile.is_target(echo) and (echo.is_hard or echo.peak >= usual * 3 / 5)
 }

@@ -356,3 +356,8 @@ test "nor one that lies on sand, however the noise falls" {
   school = Passerby { strength: each(150, 220), start: 100, thickness: 500, dive: 0 }
   expect_level_under(school, level_ground(2500, 160), true, 25, each(0..20))
 }
+
+test "nor one that's only hard in the ping in which the sand isn't" {
+  school = Passerby { strength: 119, start: 0, thickness: 30, dive: 38 }
+  expect_level_under(school, level_ground(1201, 160), false, 25, 11)
+}

@@ -96,7 +96,7 @@ fn Trail.has_slipped(self, now: Mark) -> Bool {
   deepest = @marks.filter(mark => mark.is_clear).map(mark => mark.echo.face).max()
   is_new = now.is_wall or (deepest is some(face) and now.echo.face > face + min_move / 2)
   is_new and @marks.last_items(3).any(mark => {
-    now.echo.touches(mark.echo) and now.echo.cover() >= mark.echo.cover() + min_move
+    now.echo.is_near(mark.echo) and now.echo.cover() >= mark.echo.cover() + min_move
   })
 }
 
