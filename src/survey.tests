@@ -361,3 +361,8 @@ test "nor one that's only hard in the ping in which the sand isn't" {
   school = Passerby { strength: 119, start: 0, thickness: 30, dive: 38 }
   expect_level_under(school, level_ground(1201, 160), false, 25, 11)
 }
+
+test "a stray sample doesn't bear out the second bottom of a seabed under a faint school" {
+  school = Passerby { strength: 100, start: 0, thickness: 445, dive: 16 }
+  expect_level_under(school, level_ground(1220, 165), true, 25, 15_362)
+}
