@@ -272,8 +272,9 @@ fn cross_wall(wall: Wall, is_down: Bool, spacing: Int, seed: Int) -> Int {
   expect trip.dropoffs.map(slope => slope.is_down()) == [is_down]
   ends = [trip.dropoffs[0].from.depth, trip.dropoffs[0].to.depth].sorted()
   unseen = if wall.foot + 100 > voyage.range { 200 + 4 * wall.pace } else { 0 }
-  expect (ends[0] - wall.top).abs() <= 100
-  expect reach - unseen - 100 <= ends[1] <= wall.foot + 100
+  slack = 100 + 2 * spacing  // A wall's first meter may pass for a wobble in the level ground.
+  expect (ends[0] - wall.top).abs() <= slack
+  expect reach - unseen - slack <= ends[1] <= wall.foot + 100
   missed
 }
 
