@@ -306,6 +306,11 @@ test "a wall that looks like a mound of fish at first isn't broken in two" {
   expect cross_wall(wall, false, 25, 1199) <= 6
 }
 
+test "a wall is followed though its tail is out of range from the start" {
+  wall = Wall { top: 4994, foot: 6194, pace: 22, is_fading: true, has_second: false }
+  expect cross_wall(wall, true, 10, 1) <= 6
+}
+
 type Sand = Int where 160 <= it <= 230
 type Floor = Int where 1200 <= it <= 5900
 type Thickness = Int where 30 <= it <= 600

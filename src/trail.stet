@@ -23,6 +23,9 @@ data Mark {
   is_clear: Bool = false,  // whether its face was taken for the seabed's own
 }
 
+// Whether the echo was still hard when the ping ended.
+fn Mark.is_open_ended(self) -> Bool { @is_cut and @echo.foot == @echo.bottom }
+
 pub type Trail {
   marks: List<Mark> = [],  // oldest first
   bare: Echo? = none,      // the shortest echo that the seabed has had since its foot last moved
@@ -82,9 +85,10 @@ fn Trail.has_moved_whole(self, now: Mark, spacing: Spacing) -> Bool {
   is_steep = now.time - before.time <= max_time_per_centimeter * moved
   is_same_echo = moved <= now.echo.bottom - now.echo.onset + least
 
-  // A wall's foot is the first of it to go out of range, and the last to come in.
+  // A wall's foot is the first of it to go out of range, and the last to come in. It lags as
+  // soon as the tail is cut, which is excused if the seabed has been seen.
   is_foot_hidden = [before, now].any(mark => {
-    mark.is_cut and (before.is_wall or mark.echo.foot == mark.echo.bottom)
+    mark.is_open_ended() or (mark.is_cut and @marks.any(seen => seen.is_clear))
   })
 
   is_steep and is_same_echo and (is_foot_hidden or moved / 2 <= foot_moved <= 2 * moved)
@@ -100,10 +104,13 @@ fn Trail.has_slipped(self, now: Mark) -> Bool {
   })
 }
 
-// A wall that's coming into range is short too, so a cut echo only counts once it has settled.
+// A wall that's coming into range is short too. So a cut echo only counts if it fades as soon as
+// level ground's does, or once it has settled.
 fn Trail.is_barest(self, now: Mark) -> Bool {
   if @bare is some(bare) and bare.length() <= now.echo.length() { return false }
-  not now.is_cut or @marks.any(mark => {
+
+  has_faded = not now.is_open_ended() and now.echo.length() <= thin_layer
+  not now.is_cut or has_faded or @marks.any(mark => {
     mark.is_cut and mark.echo.onset == now.echo.onset and now.time - mark.time >= settling
   })
 }
