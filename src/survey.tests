@@ -372,3 +372,8 @@ test "a stray sample doesn't bear out the second bottom of a seabed under a fain
   school = Passerby { strength: 100, start: 0, thickness: 445, dive: 16 }
   expect_level_under(school, level_ground(1220, 165), true, 25, 15_362)
 }
+
+test "a thin school isn't forgotten when it flickers" {
+  school = Passerby { strength: 136, start: 21, thickness: 40, dive: 22 }
+  expect_level_under(school, level_ground(1976, 160), false, 25, 2)
+}
