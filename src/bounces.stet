@@ -59,11 +59,12 @@ fn is_third(profile: Profile, third: Echo, second: Echo) -> Bool {
     and not is_double(profile, third, second)
 }
 
-// Whether there's more to the repeat than a stray sample of noise or interference. A lone sample's
-// foot tells how far it is on the way from the noise to the seabed level.
+// Whether there's more to the repeat than a stray sample or two of noise, or one of interference.
+// A faint echo's foot tells how far over the noise it is.
 fn is_firm(profile: Profile, repeat: Echo, source: Echo) -> Bool {
+  samples = (repeat.bottom - repeat.top) / profile.spacing
   is_over_noise = 5 * (repeat.foot - repeat.top) >= profile.spacing
-  repeat.bottom - repeat.top > profile.spacing or (is_over_noise and repeat.peak <= source.peak)
+  (samples > 2 or is_over_noise) and (samples > 1 or repeat.peak <= source.peak)
 }
 
 // Whether the echo could be the second or third bottom of a seabed that has no echo of its own,

@@ -377,3 +377,8 @@ test "a thin school isn't forgotten when it flickers" {
   school = Passerby { strength: 136, start: 21, thickness: 40, dive: 22 }
   expect_level_under(school, level_ground(1976, 160), false, 25, 2)
 }
+
+test "two stray samples aren't a second bottom for a school on the sand" {
+  school = Passerby { strength: 123, start: 56, thickness: 423, dive: 3 }
+  expect_level_under(school, level_ground(1200, 160), false, 10, 250)
+}
