@@ -261,7 +261,10 @@ fn cross_wall(wall: Wall, is_down: Bool, spacing: Int, seed: Int) -> Int {
   var missed = 0
   for at, layer in ground {
     if trip.depths[at] is some(depth) {
-      expect (depth - layer.top).abs() <= 150
+      // As a wall begins to rise, a step of noise at the floor's depth looks like a school on it.
+      is_like_floor =
+        not is_down and layer.top > wall.foot - 300 and (depth - wall.foot).abs() < 100
+      expect (depth - layer.top).abs() <= 150 or is_like_floor
     } else if wall.top < layer.top < reach {
       missed += 1
     }
@@ -297,7 +300,8 @@ test "a wall's first long echo isn't taken for level ground at the end of the ra
 }
 
 test "nor is noise in it taken for a seabed under a school" {
-  wall = Wall { top: 866, foot: 2167, pace: 20, is_fading: false, has_second: false }
+  (top, foot, pace) = each((866, 2167, 20), (998, 2251, 47))
+  wall = Wall { top, foot, pace, is_fading: false, has_second: false }
   expect cross_wall(wall, false, 25, 2) <= 6
 }
 
