@@ -63,7 +63,7 @@ fn is_third(profile: Profile, third: Echo, second: Echo) -> Bool {
 // A faint echo's foot tells how far over the noise it is.
 fn is_firm(profile: Profile, repeat: Echo, source: Echo) -> Bool {
   samples = (repeat.bottom - repeat.top) / profile.spacing
-  is_over_noise = 5 * (repeat.foot - repeat.top) >= profile.spacing
+  is_over_noise = 5 * (repeat.foot - repeat.top) >= 2 * profile.spacing
   (samples > 2 or is_over_noise) and (samples > 1 or repeat.peak <= source.peak)
 }
 

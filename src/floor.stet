@@ -48,7 +48,9 @@ fn Floor.is_coral_head(self, profile: Profile, echo: Echo, seabed: Echo) -> Bool
 
   // At half the depth, it's the seabed itself that can.
   if bounces.is_double(profile, seabed, echo) {
-    return not (is_like_fish or @is_undimmed(seabed) or bounces.is_first_bottom(profile, seabed))
+    has_own_second =
+      bounces.is_first_bottom(profile, seabed) and bounces.has_firm_repeat(profile, seabed)
+    return not (is_like_fish or @is_undimmed(seabed) or has_own_second)
   }
 
   // So can the seabed's own second bottom, a shred of its tail, or more fish above it.

@@ -303,6 +303,18 @@ test "a midwater school isn't the depth when the seabed under it flickers" with 
   })
 }
 
+test "nor when a stray sample falls where its second or third bottom would" with scenarios {
+  x = column([(30, "170 140")])
+  (top, stray) = each((11, 22), (17, 34), (14, 43))
+  y = column([(top, "250 250"), (30, "170 140")])
+  z = column([(top, "250 250"), (30, "135 130"), (stray, "75")])
+  with_server(() => {
+    (depths, news) = cross([x, x, y, z, x])
+    expect depths == "unconfirmed 30.00 ambiguous ambiguous 30.00"
+    expect news == []
+  })
+}
+
 test "a coral head gets its depth and its drop-offs, even if the sand still shows" with scenarios {
   (depth, head) = each(
     (10, column([(10, "220 200 110"), (20, "145 90")])),

@@ -382,6 +382,11 @@ test "a thin school isn't forgotten when it flickers" {
   expect_level_under(school, level_ground(1976, 160), false, 25, 2)
 }
 
+test "nor when it first comes as one sample, which is passed over as a stray" {
+  school = Passerby { strength: 161, start: 48, thickness: 30, dive: 0 }
+  expect_level_under(school, level_ground(5732, 160), false, 25, 32)
+}
+
 test "two stray samples aren't a second bottom for a school on the sand" {
   school = Passerby { strength: 123, start: 56, thickness: 423, dive: 3 }
   expect_level_under(school, level_ground(1200, 160), false, 10, 250)

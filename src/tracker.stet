@@ -38,7 +38,7 @@ pub fn Tracker.follow(edit self, time: Moment, profile: Profile) -> Echo fails L
   }
 
   echo = @choose(time, profile, previous_echoes) catch loss {
-    if loss is :ambiguous { @keep_place(time, profile) }
+    if loss is not :noise { @keep_place(time, profile) }
     fail loss
   }
 
