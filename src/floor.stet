@@ -12,7 +12,7 @@ pub type Floor {
   usual: Strength,  // its peak, averaged over the last few pings
   has_second: Bool,
   may_be_second: Bool,  // whether bubbles could have hidden a real seabed at half its depth
-  fish: List<Echo>,     // the strong echoes above it, when it last showed well
+  fish: List<Echo>,     // the strong echoes above it, when it last showed
 }
 
 // `before` is what was known of the same seabed, if it hasn't jumped since.
@@ -29,7 +29,10 @@ pub fn Floor.new(profile: Profile, seabed: Echo, before: Floor?) -> Floor {
 // Notes a ping that gave no depth, and returns whether the seabed still shows in it.
 pub fn Floor.look_again(edit self, profile: Profile) -> Bool {
   seabed = profile.echoes.last_where(echo => @shows_as(profile, echo)) else return false
-  if @is_undimmed(seabed) { @fish = strong_echoes_above(profile, seabed) }
+
+  // An echo that comes just as the seabed dims may be a coral head.
+  @fish = strong_echoes_above(profile, seabed)
+    .filter(echo => @is_undimmed(seabed) or @is_known_fish(echo))
   true
 }
 
@@ -42,9 +45,8 @@ pub fn Floor.lies_under(self, profile: Profile, echo: Echo) -> Bool {
 
 // A coral head has a second bottom, but other things can pass for that.
 fn Floor.is_coral_head(self, profile: Profile, echo: Echo, seabed: Echo) -> Bool {
-  is_like_fish = echo.cover() > head_cover
-    or echo.foot - echo.onset > head_length
-    or @fish.any(before => before.is_near(echo))
+  is_like_fish =
+    echo.cover() > head_cover or echo.foot - echo.onset > head_length or @is_known_fish(echo)
 
   // At half the depth, it's the seabed itself that can.
   if bounces.is_double(profile, seabed, echo) {
@@ -75,6 +77,7 @@ fn Floor.shows_as(self, profile: Profile, echo: Echo) -> Bool {
   }))
 }
 
+fn Floor.is_known_fish(self, echo: Echo) -> Bool { @fish.any(before => before.is_near(echo)) }
 fn Floor.is_undimmed(self, seabed: Echo) -> Bool { seabed.peak >= near_peak(@usual) }
 
 fn strong_echoes_above(profile: Profile, seabed: Echo) -> List<Echo> {

@@ -391,3 +391,8 @@ test "two stray samples aren't a second bottom for a school on the sand" {
   school = Passerby { strength: 123, start: 56, thickness: 423, dive: 3 }
   expect_level_under(school, level_ground(1200, 160), false, 10, 250)
 }
+
+test "a thin school that lifts off the sand is still known at half the depth" {
+  school = Passerby { strength: 229, start: 100, thickness: 96, dive: -32 }
+  expect_level_under(school, level_ground(1201, 160), false, 25, 128)
+}
