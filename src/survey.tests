@@ -159,6 +159,12 @@ test "nor is a strong one that's only three samples thick" {
   }
 }
 
+test "a step that stays in place is believed, though the school over it is growing" {
+  bottom = Bottom { shape: :crest, strength: 200, fall: 30, bounces: 1, draft: 0, is_noisy: false }
+  school = Carpet { strength: 128, height: 19, is_domed: true, is_there_at_first: true }
+  expect sail_over(bottom, 10, 1900, school, 0)[3..].all(answer => answer.depth == :known(1900))
+}
+
 test "the depth holds through a long stop over a noisy school" {
   set_time_limit(120s)
   (spacing, shape) = (each(5, 10, 25), each(flat.Shape.all))

@@ -98,8 +98,9 @@ fn Trail.has_moved_whole(self, now: Mark, spacing: Spacing) -> Bool {
 // as long as a wall's, noise now and then makes a step like that of a seabed under a school.
 fn Trail.has_slipped(self, now: Mark) -> Bool {
   deepest = @marks.filter(mark => mark.is_clear).map(mark => mark.echo.face).max()
-  is_new = now.is_wall or (deepest is some(face) and now.echo.face > face + min_move / 2)
-  is_new and @marks.last_items(3).any(mark => {
+  is_deeper = deepest is some(face) and now.echo.face > face + min_move / 2
+  is_steady = @marks.last() is some(last) and last.echo.face == now.echo.face
+  (now.is_wall or (is_deeper and not is_steady)) and @marks.last_items(3).any(mark => {
     now.echo.is_near(mark.echo) and now.echo.cover() >= mark.echo.cover() + min_move
   })
 }
