@@ -36,7 +36,11 @@ pub data Echo {
 pub fn Echo.cover(self) -> Int { @face - @onset }
 
 pub fn Echo.length(self) -> Int { @foot - @face }
-pub fn Echo.ends_near(self, foot: Depth) -> Bool { (@foot - foot).abs() <= foot_wander }
+
+// Faint fish can draw the foot up, so anywhere in the echo's last fade is near.
+pub fn Echo.ends_near(self, depth: Depth) -> Bool {
+  @foot - foot_wander <= depth <= max(@foot + foot_wander, @bottom)
+}
 
 // Whether an echo of another ping could be of the same thing.
 pub fn Echo.is_near(self, other: Echo) -> Bool {

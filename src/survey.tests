@@ -402,3 +402,8 @@ test "a thin school that lifts off the sand is still known at half the depth" {
   school = Passerby { strength: 229, start: 100, thickness: 96, dive: -32 }
   expect_level_under(school, level_ground(1201, 160), false, 25, 128)
 }
+
+test "a spike in a faint school on the sand isn't new ground" {
+  school = Passerby { strength: 96, start: 87, thickness: 576, dive: 0 }
+  expect_level_under(school, level_ground(4201, 160), false, 25, 5)
+}
