@@ -3,6 +3,10 @@ import ./bounces
 import ./echoes { Echo, Profile, near_peak }
 import ./ping { Depth, Strength }
 
+// In less water than this, a seabed and its bounces are too close to tell apart by their feet. Nor
+// is there room over it for a drop-off.
+const min_depth = 400
+
 // A bare coral head's echo has at most this much above its face, and is at most this long.
 const head_cover = 100
 const head_length = 300
@@ -16,7 +20,9 @@ pub type Floor {
 }
 
 // `before` is what was known of the same seabed, if it hasn't jumped since.
-pub fn Floor.new(profile: Profile, seabed: Echo, before: Floor?) -> Floor {
+pub fn describe(profile: Profile, seabed: Echo, before: Floor?) -> Floor? {
+  if seabed.face < min_depth { return none }
+
   Floor {
     foot: seabed.foot,
     usual: (3 * (before?.usual else seabed.peak) + seabed.peak) / 4,

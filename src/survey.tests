@@ -235,6 +235,11 @@ test "a seabed at 1 to 2 m gets its depth, however shallow it was before" (
   expect trip[15].1 == truth and (was_misled or trip[7].1 == truth)
 }
 
+test "a false depth in the shallows isn't kept alive by the real seabed near it" {
+  bottom = Bottom { shape: :block, strength: 200, fall: 30, bounces: 3, draft: 29, is_noisy: false }
+  expect sail_shallows(bottom, 5, 150, [36, 100, 100, 100], 0)[15].1 == :known(100)
+}
+
 type WallEnd = Int where 800 <= it <= 6400
 type Pace = Int where 20 <= it <= 150
 

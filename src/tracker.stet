@@ -54,7 +54,7 @@ pub fn Tracker.follow(edit self, time: Moment, profile: Profile) -> Echo fails L
   if not is_confirmed { fail Loss.unconfirmed }
 
   @followed = @latest
-  @floor = Floor(profile, echo, if is_followed { @floor } else { none })
+  @floor = floor.describe(profile, echo, if is_followed { @floor } else { none })
   echo
 }
 
