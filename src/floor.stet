@@ -1,6 +1,6 @@
 // What the followed seabed looks like, so that it keeps its place while fish pass over it.
 import ./bounces
-import ./echoes { Echo, Profile, near_peak }
+import ./echoes { Echo, Profile, clear_rise, near_peak }
 import ./ping { Depth, Strength }
 
 // In less water than this, a seabed and its bounces are too close to tell apart by their feet. Nor
@@ -58,7 +58,8 @@ fn Floor.is_coral_head(self, profile: Profile, echo: Echo, seabed: Echo) -> Bool
   if bounces.is_double(profile, seabed, echo) {
     has_own_second =
       bounces.is_first_bottom(profile, seabed) and bounces.has_firm_repeat(profile, seabed)
-    return not (is_like_fish or @is_undimmed(seabed) or has_own_second)
+    is_weaker = not @is_undimmed(seabed) and seabed.peak + clear_rise < echo.peak
+    return is_weaker and not is_like_fish and not has_own_second
   }
 
   // So can the seabed's own second bottom, a shred of its tail, or more fish above it.

@@ -412,3 +412,8 @@ test "a spike in a faint school on the sand isn't new ground" {
   school = Passerby { strength: 96, start: 87, thickness: 576, dive: 0 }
   expect_level_under(school, level_ground(4201, 160), false, 25, 5)
 }
+
+test "a school at half the depth isn't a ledge if it's hardly stronger than the sand" {
+  school = Passerby { strength: 154, start: 49, thickness: 55, dive: 0 }
+  expect_level_under(school, level_ground(1626, 160), false, 25, 17)
+}
