@@ -326,6 +326,11 @@ test "a wall is followed though its tail is out of range from the start" {
   expect cross_wall(wall, true, 10, 1) <= 6
 }
 
+test "noise in a long fade doesn't keep losing a known wall" {
+  wall = Wall { top: 3005, foot: 4630, pace: 28, is_fading: true, has_second: false }
+  expect cross_wall(wall, false, 25, 23) <= 6
+}
+
 type Sand = Int where 160 <= it <= 230
 type Floor = Int where 1200 <= it <= 5900
 type Thickness = Int where 30 <= it <= 600

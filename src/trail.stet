@@ -91,7 +91,9 @@ fn Trail.has_moved_whole(self, now: Mark, spacing: Spacing) -> Bool {
     mark.is_open_ended() or (mark.is_cut and @marks.any(seen => seen.is_clear))
   })
 
-  is_steep and is_same_echo and (is_foot_hidden or moved / 2 <= foot_moved <= 2 * moved)
+  // Noise blurs the foot of a long fade, so a wall that's already known has more leeway.
+  leeway = if before.is_wall { 4 } else { 2 }
+  is_steep and is_same_echo and (is_foot_hidden or moved / leeway <= foot_moved <= leeway * moved)
 }
 
 // Whether the face has suddenly gone further into the echo, to where no seabed was seen. In an echo
