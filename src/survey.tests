@@ -351,6 +351,15 @@ fn expect_level_under(school: Passerby, seabed: Layer, has_second: Bool, spacing
   })
 
   trip = voyage.sail(List.filled(10, bare) + passing + List.filled(5, bare), spacing, seed)
+
+  // README.md's limit: a thin school that arrives at half the depth just as the seabed dims is the
+  // same ping as a coral head, unless the seabed's own second bottom shows.
+  is_like_ledge = school.thickness <= 300
+    and not (has_second and 2 * seabed.top + 100 < voyage.range)
+    and trip.depths[10] is some(first)
+    and (2 * first - seabed.top).abs() <= 100 + seabed.top * 3 / 100
+  if is_like_ledge { return }
+
   expect trip.dropoffs == []
   for depth in trip.depths.filter_map(depth => depth) {
     expect seabed.top - 250 <= depth <= seabed.top + 50  // A thin layer may pass for the seabed.
