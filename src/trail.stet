@@ -43,7 +43,10 @@ pub fn Trail.add(edit self, time: Moment, profile: Profile, echo: Echo) -> Bool 
     is_covered: @bare is some(bare) and echo.length() > bare.length() + thin_layer,
   }
 
-  now.is_wall = not now.is_covered and @has_moved_whole(now, profile.spacing)
+  // In a swell, level ground moves as a whole too, so an echo that's growing on it is no wall.
+  is_growing =
+    @bare is some(bare) and bare.length() <= thin_layer and echo.length() > bare.length() + min_move
+  now.is_wall = not now.is_covered and not is_growing and @has_moved_whole(now, profile.spacing)
   now.is_clear = (now.is_wall or now.looks_bare(profile)) and not @has_slipped(now)
   if now.is_clear and @is_barest(now) { @bare = echo }
 

@@ -56,6 +56,12 @@ test "a school that was seen to arrive isn't made a wall by the swell" {
   expect verdicts([(40, 41), (35, 41), (36, 42), (37, 43), (36, 42), (35, 41)]) == "+-----"
 }
 
+test "nor is one that's only beginning to grow" {
+  var trail = Trail()
+  expect trail.say(0, 4000, 4050) + trail.say(500, 3900, 3950) + trail.say(1000, 3725, 3900)
+    == "++-"
+}
+
 test "a step in a wall's echo is only believed once it has lasted" {
   var trail = Trail()
   fish = [0, 0, 200, 0, 200, 200, 200, 200]
