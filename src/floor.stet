@@ -13,7 +13,8 @@ const head_length = 300
 
 pub type Floor {
   foot: Depth,
-  usual: Strength,  // its peak, averaged over the last few pings
+  usual: Strength,     // its peak, averaged over the last few pings
+  faintest: Strength,  // the lowest that this has been, since fish that lie on it raise it
   has_second: Bool,
   may_be_second: Bool,  // whether bubbles could have hidden a real seabed at half its depth
   fish: List<Echo>,     // the strong echoes above it, when it last showed
@@ -23,12 +24,15 @@ pub type Floor {
 pub fn describe(profile: Profile, seabed: Echo, before: Floor?) -> Floor? {
   if seabed.face < min_depth { return none }
 
+  usual = (3 * (before?.usual else seabed.peak) + seabed.peak) / 4
+  faintest = min(usual, before?.faintest else usual)
   Floor {
     foot: seabed.foot,
-    usual: (3 * (before?.usual else seabed.peak) + seabed.peak) / 4,
+    usual,
+    faintest,
     has_second: bounces.has_firm_repeat(profile, seabed),
     may_be_second: seabed.face / 2 <= profile.bubbles_end + bounces.max_draft,
-    fish: strong_echoes_above(profile, seabed),
+    fish: strong_echoes_above(profile, seabed, faintest),
   }
 }
 
@@ -37,7 +41,7 @@ pub fn Floor.look_again(edit self, profile: Profile) -> Bool {
   seabed = profile.echoes.last_where(echo => @shows_as(profile, echo)) else return false
 
   // An echo that comes just as the seabed dims may be a coral head.
-  @fish = strong_echoes_above(profile, seabed)
+  @fish = strong_echoes_above(profile, seabed, @faintest)
     .filter(echo => @is_undimmed(seabed) or @is_known_fish(echo))
   true
 }
@@ -74,7 +78,7 @@ fn Floor.is_coral_head(self, profile: Profile, echo: Echo, seabed: Echo) -> Bool
 // Fish may shade the seabed, or lie on it, but its foot stays in place. A ledge at half the depth
 // has its second bottom there too, and is given away by how the later bounces have changed.
 fn Floor.shows_as(self, profile: Profile, echo: Echo) -> Bool {
-  if not is_strong(profile, echo, @usual) or not echo.ends_near(@foot) { return false }
+  if not is_strong(profile, echo, @faintest) or not echo.ends_near(@foot) { return false }
 
   is_suspect = @may_be_second
     or bounces.has_firm_third(profile, echo)
@@ -87,11 +91,11 @@ fn Floor.shows_as(self, profile: Profile, echo: Echo) -> Bool {
 fn Floor.is_known_fish(self, echo: Echo) -> Bool { @fish.any(before => before.is_near(echo)) }
 fn Floor.is_undimmed(self, seabed: Echo) -> Bool { seabed.peak >= near_peak(@usual) }
 
-fn strong_echoes_above(profile: Profile, seabed: Echo) -> List<Echo> {
-  profile.echoes.filter(echo => echo.top < seabed.top and is_strong(profile, echo, seabed.peak))
+fn strong_echoes_above(profile: Profile, seabed: Echo, level: Strength) -> List<Echo> {
+  profile.echoes.filter(echo => echo.top < seabed.top and is_strong(profile, echo, level))
 }
 
-// Whether the echo is hard, or near enough to the strength `usual` that the next ping's may be.
-fn is_strong(profile: Profile, echo: Echo, usual: Strength) -> Bool {
-  profile.is_target(echo) and (echo.is_hard or echo.peak >= usual * 3 / 5)
+// Whether the echo is hard, or near enough to a seabed's `level` that the next ping's may be.
+fn is_strong(profile: Profile, echo: Echo, level: Strength) -> Bool {
+  profile.is_target(echo) and (echo.is_hard or echo.peak >= level * 2 / 3)
 }

@@ -431,3 +431,8 @@ test "a school at half the depth isn't a ledge if it's hardly stronger than the 
   school = Passerby { strength: 154, start: 49, thickness: 55, dive: 0 }
   expect_level_under(school, level_ground(1626, 160), false, 25, 17)
 }
+
+test "the sand is judged by its own strength, and not that of a school that lay on it" {
+  school = Passerby { strength: 198, start: 93, thickness: 151, dive: -11 }
+  expect_level_under(school, level_ground(1726, 160), false, 25, 2)
+}
