@@ -436,3 +436,8 @@ test "the sand is judged by its own strength, and not that of a school that lay 
   school = Passerby { strength: 198, start: 93, thickness: 151, dive: -11 }
   expect_level_under(school, level_ground(1726, 160), false, 25, 2)
 }
+
+test "the bare sand is remembered until a hard school has dived onto it" {
+  school = Passerby { strength: 242, start: 3, thickness: 592, dive: 27 }
+  expect_level_under(school, level_ground(1501, 160), false, 25, 65)
+}

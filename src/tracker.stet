@@ -70,6 +70,7 @@ fn Tracker.choose(edit self, time: Moment, profile: Profile, previous: [Echo]) -
 fn Tracker.keep_place(edit self, time: Moment, profile: Profile) {
   if edit @floor is some(ground) and ground.look_again(profile) {
     @followed = @followed.map(seen => Sighting { ..seen, time })
+    @trail.renew(time)
   }
 }
 

@@ -58,6 +58,11 @@ pub fn Trail.add(edit self, time: Moment, profile: Profile, echo: Echo) -> Bool 
   now.is_clear
 }
 
+// Notes that the seabed is still where it was, though this ping's choice was in doubt.
+pub fn Trail.renew(edit self, time: Moment) {
+  if @marks.pop() is some(last) { @marks.push(Mark { ..last, time }) }
+}
+
 // Noise can make a school seem to fade, so over a seabed that was seen bare, that isn't enough.
 fn Mark.looks_bare(self, profile: Profile) -> Bool {
   not @echo.is_blurred and (not @is_covered or bounces.has_firm_repeat(profile, @echo))
