@@ -5,6 +5,7 @@
 - **Should fish be shown while the depth is unknown?** They aren't, since a faint echo could then be the seabed itself. So no school is reported over water that's deeper than the sounder's range.
 - **How long is a school, and how steep is a drop-off?** A ping has no position or speed, so both are measured against time, and not against distance.
 - **Can the sounder tell more than strengths?** Without that, some things look alike. A school or a loose cloud of bubbles that's as hard as rock can be given as the depth, if the seabed is weaker or out of range, though a thick one is mostly `ambiguous`. So can interference, now and then, in samples of 15 cm or more. A wall's echo from the side of the beam can be given as fish. And if bubbles hide the seabed from the start, and it makes no rise in them, a second bottom with no third can be given as the depth.
+- **Is it a ledge or a school at half the depth?** A coral head has to get its depth, and a school must never make a drop-off, but one ping can be either. It's taken for a ledge only if it's thin and new, and the old seabed has dimmed in that same ping.
 
 ## Rules that always hold
 1. Every ping gets exactly one depth answer, in order.

@@ -65,6 +65,19 @@ fn check_thickest_school(port: net.Port) {
   check("the thickest school", exchange(port, pings)[1..], expected)
 }
 
+// The wall's echo is 300 m long, and runs out of range.
+fn check_longest_wall(port: net.Port) {
+  pings = List.filled_by(100, at => {
+    face = 3700 + 2 * at
+    samples = List.filled_by(4096, depth => if face <= depth < face + 300 { "220" } else { "0" })
+    "PING {200 * at} 100 {samples.join(" ")}\n"
+  })
+
+  expected = List.filled_by(99, at => "DEPTH {at + 2} {3702 + 2 * at}.00")
+    + ["DROPOFF down pings=2-100 from=3702.00 to=3898.00"]
+  check("the longest wall", exchange(port, pings.join(""))[1..], expected)
+}
+
 fn main() {
   program = Env.get("PROGRAM") else panic("PROGRAM isn't set")
   port = settings.port("PORT") else panic("PORT isn't set")
@@ -77,6 +90,7 @@ fn main() {
   check_many_boats(port)
   check_most_schools(port)
   check_thickest_school(port)
+  check_longest_wall(port)
 
   if exec.stop(server, :term, 10s) is not :exited(0) { panic("the server didn't stop cleanly") }
 }
