@@ -56,14 +56,12 @@ pub fn Floor.lies_under(self, profile: Profile, echo: Echo) -> Bool {
 // A coral head has a second bottom, but other things can pass for that.
 fn Floor.is_coral_head(self, profile: Profile, echo: Echo, seabed: Echo) -> Bool {
   is_like_fish =
-    echo.cover() > head_cover or echo.foot - echo.onset > head_length or @is_known_fish(echo)
+    echo.cover() > head_cover or echo.bottom - echo.top > head_length or @is_known_fish(echo)
 
   // At half the depth, it's the seabed itself that can.
   if bounces.is_double(profile, seabed, echo) {
-    has_own_second =
-      bounces.is_first_bottom(profile, seabed) and bounces.has_firm_repeat(profile, seabed)
     is_weaker = not @is_undimmed(seabed) and seabed.peak + clear_rise < echo.peak
-    return is_weaker and not is_like_fish and not has_own_second
+    return is_weaker and not is_like_fish and not bounces.has_firm_repeat(profile, seabed)
   }
 
   // So can the seabed's own second bottom, a shred of its tail, or more fish above it.

@@ -354,7 +354,7 @@ fn expect_level_under(school: Passerby, seabed: Layer, has_second: Bool, spacing
 
   // README.md's limit: a thin school that arrives at half the depth just as the seabed dims is the
   // same ping as a coral head, unless the seabed's own second bottom shows.
-  is_like_ledge = school.thickness <= 300
+  is_like_ledge = school.thickness < 300 + spacing
     and not (has_second and 2 * seabed.top + 100 < voyage.range)
     and trip.depths[10] is some(first)
     and (2 * first - seabed.top).abs() <= 100 + seabed.top * 3 / 100
@@ -440,4 +440,14 @@ test "the sand is judged by its own strength, and not that of a school that lay 
 test "the bare sand is remembered until a hard school has dived onto it" {
   school = Passerby { strength: 242, start: 3, thickness: 592, dive: 27 }
   expect_level_under(school, level_ground(1501, 160), false, 25, 65)
+}
+
+test "a thick school is too thick for a ledge, even if it's barely hard" {
+  school = Passerby { strength: 141, start: 48, thickness: 325, dive: 0 }
+  expect_level_under(school, level_ground(2801, 160), false, 25, 2)
+}
+
+test "the sand's second bottom still counts when the sand dims below it" {
+  school = Passerby { strength: 145, start: 44, thickness: 30, dive: 0 }
+  expect_level_under(school, level_ground(1201, 160), true, 25, 5471)
 }
