@@ -451,3 +451,30 @@ test "the sand's second bottom still counts when the sand dims below it" {
   school = Passerby { strength: 145, start: 44, thickness: 30, dive: 0 }
   expect_level_under(school, level_ground(1201, 160), true, 25, 5471)
 }
+
+// A school on the seabed, which begins after `delay` pings. It grows by `growth` in each ping until
+// it's 6 m thick, and then shrinks again.
+fn mound(seabed: Layer, strength: Int, growth: Int, delay: Int) -> List<List<Layer>> {
+  length = 2 * (600 / growth)
+  List.filled_by(delay + length + 10, at => {
+    thickness = growth * max(min(at - delay, delay + length - at), 0)
+    [seabed, Layer { top: seabed.top - thickness, flat: thickness, strength }]
+  })
+}
+
+// The first layer of each ping is the seabed.
+fn expect_no_dropoff(water: [List<Layer>], spacing: Int, seed: Int, error: Int) {
+  trip = voyage.sail(water, spacing, seed)
+  expect trip.dropoffs == []
+  for at, layers in water {
+    if trip.depths[at] is some(depth) { expect -error <= depth - layers[0].top <= 75 }
+  }
+
+  expect trip.depths.last_items(5).any(depth => depth is not none)
+}
+
+test "a school that grows on the seabed in a swell isn't a wall" {
+  set_time_limit(120s)
+  water = mound(level_ground(3500, 220), each(150, 180), 10, 40)
+  expect_no_dropoff(voyage.in_swell(water, 100, 37.5), 10, each(0..20), error: 150)
+}

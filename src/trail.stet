@@ -2,7 +2,7 @@
 // tell them apart, since a wall's echo moves as a whole, and under a school the foot stays put.
 import ./bounces
 import ./echoes { Echo, Profile }
-import ./ping { Spacing, follows_closely }
+import ./ping { Depth, Spacing, follows_closely }
 
 const min_move = 100                  // A wall moves at least this far, and two samples,
 const max_time_per_centimeter = 30ms  // at a meter in 3 s or faster.
@@ -26,9 +26,32 @@ data Mark {
 // Whether the echo was still hard when the ping ended.
 fn Mark.is_open_ended(self) -> Bool { @is_cut and @echo.foot == @echo.bottom }
 
+// A stretch of level seabed. In a swell, its foot comes and goes between two depths.
+data Ground {
+  bare: Echo,  // the shortest echo that it has had
+  shallowest_foot: Depth,
+  deepest_foot: Depth,
+}
+
+fn Ground.new(bare: Echo) -> Ground {
+  Ground { bare, shallowest_foot: bare.foot, deepest_foot: bare.foot }
+}
+
+fn Ground.growth(self, echo: Echo) -> Int { echo.length() - @bare.length() }
+
+fn Ground.with_foot(self, foot: Depth) -> Ground {
+  Ground {
+    ..self,
+    shallowest_foot: min(@shallowest_foot, foot),
+    deepest_foot: max(@deepest_foot, foot),
+  }
+}
+
+fn Ground.heave(self) -> Int { @deepest_foot - @shallowest_foot }
+
 pub type Trail {
   marks: List<Mark> = [],  // oldest first
-  bare: Echo? = none,      // the shortest echo that the seabed has had since its foot last moved
+  ground: Ground? = none,
 }
 
 pub fn Trail.new() -> Trail { Trail {} }
@@ -40,15 +63,22 @@ pub fn Trail.add(edit self, time: Moment, profile: Profile, echo: Echo) -> Bool 
     time,
     echo,
     is_cut: echo.bottom == profile.strengths.size * profile.spacing,
-    is_covered: @bare is some(bare) and echo.length() > bare.length() + thin_layer,
+    is_covered: @ground is some(ground) and ground.growth(echo) > thin_layer,
   }
 
   // In a swell, level ground moves as a whole too, so an echo that's growing on it is no wall.
-  is_growing =
-    @bare is some(bare) and bare.length() <= thin_layer and echo.length() > bare.length() + min_move
+  is_growing = @ground is some(ground)
+    and ground.bare.length() <= thin_layer
+    and ground.growth(echo) > min_move
   now.is_wall = not now.is_covered and not is_growing and @has_moved_whole(now, profile.spacing)
   now.is_clear = (now.is_wall or now.looks_bare(profile)) and not @has_slipped(now)
-  if now.is_clear and @is_barest(now) { @bare = echo }
+  if now.is_clear {
+    if @is_barest(now) {
+      @ground = Ground { ..(@ground else Ground(echo)), bare: echo }
+    }
+
+    if not is_growing { @ground = @ground.map(ground => ground.with_foot(echo.foot)) }
+  }
 
   if @marks.last_items(2) is [kept, last] and last.time - kept.time < mark_interval {
     _ = @marks.pop()
@@ -71,15 +101,19 @@ fn Mark.looks_bare(self, profile: Profile) -> Bool {
 fn Trail.forget(edit self, time: Moment, echo: Echo) {
   last = @marks.last() else return
   if not follows_closely(last.time, time) { self = Trail() }
-  if @bare is some(bare) and not is_on_same_ground(echo, last, bare) { @bare = none }
+  if @ground is some(ground) and not ground.goes_on(echo, last) { @ground = none }
   @marks.retain(mark => follows_closely(mark.time, time))
 }
 
-fn is_on_same_ground(echo: Echo, last: Mark, bare: Echo) -> Bool {
-  if last.is_covered { return (echo.foot - bare.foot).abs() < swell }
+fn Ground.goes_on(self, echo: Echo, last: Mark) -> Bool {
+  if last.is_covered { return (echo.foot - @bare.foot).abs() < swell }
+
+  nearest = min(max(echo.foot, @shallowest_foot), @deepest_foot)
+  is_in_swell = echo.ends_near(nearest) and @with_foot(echo.foot).heave() < swell
 
   // A wall lengthens the echo downward, even as it rises. Fish can't.
-  echo.ends_near(bare.foot) and echo.foot <= last.echo.bottom + min_move / 2
+  (echo.ends_near(@bare.foot) or is_in_swell)
+    and echo.foot <= max(last.echo.bottom, @deepest_foot) + min_move / 2
 }
 
 // Whether the foot has kept up with the onset, over the onset's latest move.
@@ -118,7 +152,7 @@ fn Trail.has_slipped(self, now: Mark) -> Bool {
 // A wall that's coming into range is short too. So a cut echo only counts if it fades as soon as
 // level ground's does, or once it has settled.
 fn Trail.is_barest(self, now: Mark) -> Bool {
-  if @bare is some(bare) and bare.length() <= now.echo.length() { return false }
+  if @ground is some(ground) and ground.bare.length() <= now.echo.length() { return false }
 
   has_faded = not now.is_open_ended() and now.echo.length() <= thin_layer
   not now.is_cut or has_faded or @marks.any(mark => {

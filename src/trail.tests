@@ -62,6 +62,12 @@ test "nor is one that's only beginning to grow" {
     == "++-"
 }
 
+test "nor is one that grows at the other end of the swell from where the seabed was first seen" {
+  var trail = Trail()
+  for at, face in [4200, 4150, 4100, 4050] { _ = trail.say(500 * at, face, face + 50) }
+  expect trail.say(2000, 3850, 4050) == "-"
+}
+
 test "a step in a wall's echo is only believed once it has lasted" {
   var trail = Trail()
   fish = [0, 0, 200, 0, 200, 200, 200, 200]

@@ -1,4 +1,5 @@
 // Sails over made-up water, with a range of 60 m and five noisy pings a second.
+import math { tau }
 import random
 import ./dropoffs { Slope }
 import ./echoes { Levels }
@@ -23,6 +24,14 @@ fn Layer.strength_at(self, depth: Int) -> Int {
   left = @top + @flat + @fade - depth
   if depth < @top or left <= 0 { return 0 }
   if left >= @fade { @strength } else { @strength * left / @fade }
+}
+
+// The boat rises and falls by `reach` either way, once in every `period` pings.
+pub fn in_swell(water: [List<Layer>], reach: Int, period: F64) -> List<List<Layer>> {
+  List.filled_by(water.size, at => {
+    lift = (F64(reach) * (tau * F64(at) / period).sin()).to_int_clamped(-reach, reach)
+    water[at].map(layer => Layer { ..layer, top: layer.top + lift })
+  })
 }
 
 pub data Voyage { depths: List<Int?>, dropoffs: List<Slope> }
