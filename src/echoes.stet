@@ -38,7 +38,7 @@ pub fn Echo.cover(self) -> Int { @face - @onset }
 pub fn Echo.length(self) -> Int { @foot - @face }
 
 // Faint fish can draw the foot up, so anywhere in the echo's last fade is near.
-pub fn Echo.ends_near(self, depth: Depth) -> Bool {
+pub fn Echo.ends_near(self, depth: Int) -> Bool {
   @foot - foot_wander <= depth <= max(@foot + foot_wander, @bottom)
 }
 

@@ -11,8 +11,12 @@ const min_depth = 400
 const head_cover = 100
 const head_length = 300
 
+// A foot that keeps on moving is a slope's, or its second bottom's, and isn't followed.
+const max_heave = 150
+
 pub type Floor {
   foot: Depth,
+  heave: Int = 0,      // how much deeper a swell has since put that, while the depth was in doubt
   usual: Strength,     // its peak, averaged over the last few pings
   faintest: Strength,  // the lowest that this has been, since fish that lie on it raise it
   has_second: Bool,
@@ -40,6 +44,8 @@ pub fn describe(profile: Profile, seabed: Echo, before: Floor?) -> Floor? {
 pub fn Floor.look_again(edit self, profile: Profile) -> Bool {
   seabed = profile.echoes.last_where(echo => @shows_as(profile, echo)) else return false
 
+  @heave = (seabed.foot - @foot).clamp(-max_heave, max_heave)
+
   // An echo that comes just as the seabed dims may be a coral head.
   @fish = strong_echoes_above(profile, seabed, @faintest)
     .filter(echo => @is_undimmed(seabed) or @is_known_fish(echo))
@@ -49,7 +55,8 @@ pub fn Floor.look_again(edit self, profile: Profile) -> Bool {
 // Whether the seabed still shows under this echo, which may then be a school.
 pub fn Floor.lies_under(self, profile: Profile, echo: Echo) -> Bool {
   seabed = profile.echoes.last_where(below => @shows_as(profile, below)) else return false
-  is_under = seabed.face > echo.face and (seabed.foot - @foot).abs() <= (echo.foot - @foot).abs()
+  foot = @foot + @heave
+  is_under = seabed.face > echo.face and (seabed.foot - foot).abs() <= (echo.foot - foot).abs()
   is_under and not @is_coral_head(profile, echo, seabed)
 }
 
@@ -76,7 +83,8 @@ fn Floor.is_coral_head(self, profile: Profile, echo: Echo, seabed: Echo) -> Bool
 // Fish may shade the seabed, or lie on it, but its foot stays in place. A ledge at half the depth
 // has its second bottom there too, and is given away by how the later bounces have changed.
 fn Floor.shows_as(self, profile: Profile, echo: Echo) -> Bool {
-  if not is_strong(profile, echo, @faintest) or not echo.ends_near(@foot) { return false }
+  is_in_place = echo.ends_near(@foot) or echo.ends_near(@foot + @heave)
+  if not is_strong(profile, echo, @faintest) or not is_in_place { return false }
 
   is_suspect = @may_be_second
     or bounces.has_firm_third(profile, echo)

@@ -478,3 +478,11 @@ test "a school that grows on the seabed in a swell isn't a wall" {
   water = mound(level_ground(3500, 220), each(150, 180), 10, 40)
   expect_no_dropoff(voyage.in_swell(water, 100, 37.5), 10, each(0..20), error: 150)
 }
+
+test "a seabed that a swell moves still shows under a school at half its depth" {
+  set_time_limit(120s)
+  bare: List<Layer> = [level_ground(2500, 210)]
+  under = bare + [Layer { top: 1250, flat: 130, strength: 220 }]
+  water = List.filled(each(9, 28), bare) + List.filled(50, under) + List.filled(5, bare)
+  expect_no_dropoff(voyage.in_swell(water, 100, 37.5), 10, each(0..10), error: 50)
+}
