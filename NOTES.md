@@ -37,6 +37,7 @@
 - A seabed in a new place, as in a connection's first ping, is believed at once only if its second bottom shows.
 - Nothing is carried across a gap of over 5 s, or a clock that goes back: not the seabed's place, a slope or a school.
 - A drop-off changes by at least 0.5 m a second. It's reported once it has stalled for 2 s or turned back by 1 m, and its range of pings may take in some nearly level ground at either end.
+- A drop-off's 3 m don't include what may be a thin layer of fish at its shallow end. That's what the echo has grown by on the same ground, beyond 50 cm.
 - A wall that runs out of range is reported as far as it was measured. A sheer one with no depth beyond its lip gives only `unknown`.
 - Fish begin at least 2 m down, and have quiet water between them and both the bubbles and the seabed.
 - Echoes within 1 m of each other, in a ping or from one ping to the next, are one group. It's a school once it has shown in 3 pings and been 50 cm thick, and has passed once 3 pings in a row have missed it.

@@ -15,6 +15,11 @@ pub data Slope { from: Sounding, to: Sounding }
 pub fn Slope.is_down(self) -> Bool { @to.depth > @from.depth }
 fn Slope.height(self) -> Int { (@to.depth - @from.depth).abs() }
 
+// A swell and a thin layer of fish are each too low for a drop-off, and mustn't add up to one.
+fn Slope.sure_height(self) -> Int {
+  @height() - if @is_down() { @from.doubt } else { @to.doubt }
+}
+
 fn Slope.is_steep(self) -> Bool {
   @height() > 0
     and follows_closely(@from.time, @to.time)
@@ -61,5 +66,5 @@ pub fn Finder.skip(edit self, now: Moment) -> Slope? {
 
 pub fn Finder.finish(edit self) -> Slope? {
   slope = try @open.take()
-  if slope.height() >= min_height { slope } else { none }
+  if slope.sure_height() >= min_height { slope } else { none }
 }

@@ -35,6 +35,18 @@ test "a drop-off is at least three meters high" {
   expect found([500, 800]) == [(500, 800)]
 }
 
+test "even if its shallow end was measured on a thin layer of fish" {
+  (is_down, doubt) = (each(false, true), each(50, 51))
+  shallow = Sounding { number: 1, time: Moment.epoch(), depth: 500, doubt }
+  deep = Sounding { ..shallow, depth: 850, doubt: 100 }
+  var finder = Finder()
+  for sounding in if is_down { [shallow, deep] } else { [deep, shallow] } {
+    _ = finder.add(sounding)
+  }
+
+  expect (finder.finish() is none) == (doubt > 50)
+}
+
 test "a gentle slope isn't one, even in coarse samples" {
   expect found(List.filled_by(100, at => 500 + 9 * at)) == []
   expect found(List.filled_by(100, at => 500 + at / 12 * 100)) == []

@@ -17,7 +17,12 @@ pub data Ping { time: Moment, spacing: Spacing, strengths: List<Strength> }
   where strengths.size <= max_samples
 
 // The depth that was measured from the ping with this number.
-pub data Sounding { number: Int, time: Moment, depth: Depth }
+pub data Sounding {
+  number: Int,
+  time: Moment,
+  depth: Depth,
+  doubt: Size = 0,  // how much too shallow it is, if a thin layer of fish has passed for the seabed
+}
 
 // Whether the boat can be taken to be in about the same place at both times. It can't after a long
 // pause, or if the clock was set back.

@@ -64,7 +64,8 @@ pub fn Survey.hear(edit self, ping: Ping) -> Answer {
     return Answer { number: @pings, depth: :lost(loss), news }
   }
 
-  sounding = Sounding { number: @pings, time: ping.time, depth: bottom.face }
+  doubt = @tracker.doubt(bottom)
+  sounding = Sounding { number: @pings, time: ping.time, depth: bottom.face, doubt }
   news = News {
     dropoff: @slopes.add(sounding),
     schools: @fish.add(@pings, patches.find(profile, sounding)),

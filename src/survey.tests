@@ -486,3 +486,9 @@ test "a seabed that a swell moves still shows under a school at half its depth" 
   water = List.filled(each(9, 28), bare) + List.filled(50, under) + List.filled(5, bare)
   expect_no_dropoff(voyage.in_swell(water, 100, 37.5), 10, each(0..10), error: 50)
 }
+
+test "a swell and a thin layer of fish don't add up to a drop-off" {
+  set_time_limit(120s)
+  water = mound(level_ground(3500, 220), 250, 10, 40)
+  expect_no_dropoff(voyage.in_swell(water, 100, 37.5), 25, each(0..20), error: 200)
+}

@@ -58,6 +58,8 @@ pub fn Tracker.follow(edit self, time: Moment, profile: Profile) -> Echo fails L
   echo
 }
 
+pub fn Tracker.doubt(self, bottom: Echo) -> Size { @trail.doubt(bottom) }
+
 // Returns the echo that's most like the seabed, unless earlier pings show that it may be a school.
 fn Tracker.choose(edit self, time: Moment, profile: Profile, previous: [Echo]) -> Echo fails Loss {
   echo = seabed.choose(profile, @followed, previous)

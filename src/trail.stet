@@ -8,6 +8,7 @@ const min_move = 100                  // A wall moves at least this far, and two
 const max_time_per_centimeter = 30ms  // at a meter in 3 s or faster.
 
 const thin_layer = 200  // Fish up to this thick may pass for part of the seabed.
+const wobble = 50       // Noise alone can make a bare seabed's echo this much longer.
 const swell = 300       // The boat may rise and fall by this much over a school.
 const settling = 1s     // A seabed that keeps its depth for this long is level.
 
@@ -86,6 +87,14 @@ pub fn Trail.add(edit self, time: Moment, profile: Profile, echo: Echo) -> Bool 
 
   @marks.push(now)
   now.is_clear
+}
+
+// How much of the echo that was just believed may be a thin layer of fish on the same ground.
+pub fn Trail.doubt(self, echo: Echo) -> Size {
+  ground = @ground else return 0
+  growth = ground.growth(echo)
+  is_layer = wobble < growth <= thin_layer and echo.foot > ground.shallowest_foot - min_move
+  if is_layer { growth - wobble } else { 0 }
 }
 
 // Notes that the seabed is still where it was, though this ping's choice was in doubt.
