@@ -40,16 +40,16 @@ pub fn describe(profile: Profile, seabed: Echo, before: Floor?) -> Floor? {
   }
 }
 
-// Notes a ping that gave no depth, and returns whether the seabed still shows in it.
-pub fn Floor.look_again(edit self, profile: Profile) -> Bool {
-  seabed = profile.echoes.last_where(echo => @shows_as(profile, echo)) else return false
+// Notes a ping that gave no depth, and returns the seabed's echo if it still shows.
+pub fn Floor.look_again(edit self, profile: Profile) -> Echo? {
+  seabed = try profile.echoes.last_where(echo => @shows_as(profile, echo))
 
   @heave = (seabed.foot - @foot).clamp(-max_heave, max_heave)
 
   // An echo that comes just as the seabed dims may be a coral head.
   @fish = strong_echoes_above(profile, seabed, @faintest)
     .filter(echo => @is_undimmed(seabed) or @is_known_fish(echo))
-  true
+  seabed
 }
 
 // Whether the seabed still shows under this echo, which may then be a school.

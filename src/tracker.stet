@@ -70,9 +70,9 @@ fn Tracker.choose(edit self, time: Moment, profile: Profile, previous: [Echo]) -
 
 // A seabed that still shows isn't forgotten, however long a school keeps its depth in doubt.
 fn Tracker.keep_place(edit self, time: Moment, profile: Profile) {
-  if edit @floor is some(ground) and ground.look_again(profile) {
+  if edit @floor is some(ground) and ground.look_again(profile) is some(echo) {
     @followed = @followed.map(seen => Sighting { ..seen, time })
-    @trail.renew(time)
+    @trail.renew(time, echo.foot)
   }
 }
 

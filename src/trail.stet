@@ -2,15 +2,13 @@
 // tell them apart, since a wall's echo moves as a whole, and under a school the foot stays put.
 import ./bounces
 import ./echoes { Echo, Profile }
+import ./ground { Ground, thin_layer }
 import ./ping { Depth, Spacing, follows_closely }
 
 const min_move = 100                  // A wall moves at least this far, and two samples,
 const max_time_per_centimeter = 30ms  // at a meter in 3 s or faster.
 
-const thin_layer = 200  // Fish up to this thick may pass for part of the seabed.
-const wobble = 50       // Noise alone can make a bare seabed's echo this much longer.
-const swell = 300       // The boat may rise and fall by this much over a school.
-const settling = 1s     // A seabed that keeps its depth for this long is level.
+const settling = 1s  // A seabed that keeps its depth for this long is level.
 
 const mark_interval = 100ms  // Pings that come faster than this don't lengthen the trail.
 
@@ -27,29 +25,6 @@ data Mark {
 // Whether the echo was still hard when the ping ended.
 fn Mark.is_open_ended(self) -> Bool { @is_cut and @echo.foot == @echo.bottom }
 
-// A stretch of level seabed. In a swell, its foot comes and goes between two depths.
-data Ground {
-  bare: Echo,  // the shortest echo that it has had
-  shallowest_foot: Depth,
-  deepest_foot: Depth,
-}
-
-fn Ground.new(bare: Echo) -> Ground {
-  Ground { bare, shallowest_foot: bare.foot, deepest_foot: bare.foot }
-}
-
-fn Ground.growth(self, echo: Echo) -> Int { echo.length() - @bare.length() }
-
-fn Ground.with_foot(self, foot: Depth) -> Ground {
-  Ground {
-    ..self,
-    shallowest_foot: min(@shallowest_foot, foot),
-    deepest_foot: max(@deepest_foot, foot),
-  }
-}
-
-fn Ground.heave(self) -> Int { @deepest_foot - @shallowest_foot }
-
 pub type Trail {
   marks: List<Mark> = [],  // oldest first
   ground: Ground? = none,
@@ -64,22 +39,14 @@ pub fn Trail.add(edit self, time: Moment, profile: Profile, echo: Echo) -> Bool 
     time,
     echo,
     is_cut: echo.bottom == profile.strengths.size * profile.spacing,
-    is_covered: @ground is some(ground) and ground.growth(echo) > thin_layer,
+    is_covered: @ground is some(level) and level.is_covered_in(echo),
   }
 
   // In a swell, level ground moves as a whole too, so an echo that's growing on it is no wall.
-  is_growing = @ground is some(ground)
-    and ground.bare.length() <= thin_layer
-    and ground.growth(echo) > min_move
+  is_growing = @ground is some(level) and level.is_growing_in(echo)
   now.is_wall = not now.is_covered and not is_growing and @has_moved_whole(now, profile.spacing)
   now.is_clear = (now.is_wall or now.looks_bare(profile)) and not @has_slipped(now)
-  if now.is_clear {
-    if @is_barest(now) {
-      @ground = Ground { ..(@ground else Ground(echo)), bare: echo }
-    }
-
-    if not is_growing { @ground = @ground.map(ground => ground.with_foot(echo.foot)) }
-  }
+  if now.is_clear { @add_to_ground(now) }
 
   if @marks.last_items(2) is [kept, last] and last.time - kept.time < mark_interval {
     _ = @marks.pop()
@@ -89,16 +56,21 @@ pub fn Trail.add(edit self, time: Moment, profile: Profile, echo: Echo) -> Bool 
   now.is_clear
 }
 
-// How much of the echo that was just believed may be a thin layer of fish on the same ground.
-pub fn Trail.doubt(self, echo: Echo) -> Size {
-  ground = @ground else return 0
-  growth = ground.growth(echo)
-  is_layer = wobble < growth <= thin_layer and echo.foot > ground.shallowest_foot - min_move
-  if is_layer { growth - wobble } else { 0 }
+fn Trail.add_to_ground(edit self, now: Mark) {
+  is_barest = @is_barest(now)
+  if edit @ground is some(level) {
+    level.add(now.echo, is_barest)
+  } else if is_barest {
+    @ground = Ground(now.echo)
+  }
 }
 
-// Notes that the seabed is still where it was, though this ping's choice was in doubt.
-pub fn Trail.renew(edit self, time: Moment) {
+// How much of the echo that was just believed may be a thin layer of fish.
+pub fn Trail.doubt(self, echo: Echo) -> Size { @ground?.doubt(echo) else 0 }
+
+// Notes that the seabed still shows, with this foot, though this ping's choice was in doubt.
+pub fn Trail.renew(edit self, time: Moment, foot: Depth) {
+  if edit @ground is some(level) { level.keep_up(foot) }
   if @marks.pop() is some(last) { @marks.push(Mark { ..last, time }) }
 }
 
@@ -110,19 +82,8 @@ fn Mark.looks_bare(self, profile: Profile) -> Bool {
 fn Trail.forget(edit self, time: Moment, echo: Echo) {
   last = @marks.last() else return
   if not follows_closely(last.time, time) { self = Trail() }
-  if @ground is some(ground) and not ground.goes_on(echo, last) { @ground = none }
+  if @ground is some(level) and not level.goes_on(echo, last.echo) { @ground = none }
   @marks.retain(mark => follows_closely(mark.time, time))
-}
-
-fn Ground.goes_on(self, echo: Echo, last: Mark) -> Bool {
-  if last.is_covered { return (echo.foot - @bare.foot).abs() < swell }
-
-  nearest = min(max(echo.foot, @shallowest_foot), @deepest_foot)
-  is_in_swell = echo.ends_near(nearest) and @with_foot(echo.foot).heave() < swell
-
-  // A wall lengthens the echo downward, even as it rises. Fish can't.
-  (echo.ends_near(@bare.foot) or is_in_swell)
-    and echo.foot <= max(last.echo.bottom, @deepest_foot) + min_move / 2
 }
 
 // Whether the foot has kept up with the onset, over the onset's latest move.
@@ -161,7 +122,7 @@ fn Trail.has_slipped(self, now: Mark) -> Bool {
 // A wall that's coming into range is short too. So a cut echo only counts if it fades as soon as
 // level ground's does, or once it has settled.
 fn Trail.is_barest(self, now: Mark) -> Bool {
-  if @ground is some(ground) and ground.bare.length() <= now.echo.length() { return false }
+  if @ground is some(level) and level.bare.length() <= now.echo.length() { return false }
 
   has_faded = not now.is_open_ended() and now.echo.length() <= thin_layer
   not now.is_cut or has_faded or @marks.any(mark => {

@@ -68,6 +68,13 @@ test "nor is one that grows at the other end of the swell from where the seabed 
   expect trail.say(2000, 3850, 4050) == "-"
 }
 
+test "nor one that kept the depth in doubt while the swell went there" {
+  var trail = Trail()
+  _ = trail.say(0, 4200, 4250)
+  for at in 1..=4 { trail.renew(Moment.from_ms(500 * at), 4250 - 50 * at) }
+  expect trail.say(2500, 3600, 4050) + trail.say(3000, 3700, 4150) == "--"
+}
+
 test "a step in a wall's echo is only believed once it has lasted" {
   var trail = Trail()
   fish = [0, 0, 200, 0, 200, 200, 200, 200]

@@ -1,0 +1,76 @@
+// A stretch of level seabed, remembered so that fish which settle on it aren't taken for a rise.
+import ./echoes { Echo }
+import ./ping { Depth }
+
+pub const thin_layer = 200  // Fish up to this thick may pass for part of the seabed.
+const clear_layer = 100     // More than this is a sign of fish.
+const wobble = 50           // Noise alone can move a bare seabed's foot this far.
+const swell = 300           // The boat may rise and fall by less than this.
+
+pub type Ground {
+  pub readonly bare: Echo,  // the shortest echo that it has had
+  was_seen_bare: Bool,      // as opposed to only ever as a step in a longer echo
+
+  // In a swell, its foot comes and goes between these.
+  shallowest_foot: Depth,
+  deepest_foot: Depth,
+}
+
+pub fn Ground.new(bare: Echo) -> Ground {
+  was_seen_bare = bare.cover() <= clear_layer
+  Ground { bare, was_seen_bare, shallowest_foot: bare.foot, deepest_foot: bare.foot }
+}
+
+fn Ground.growth(self, echo: Echo) -> Int { echo.length() - @bare.length() }
+
+// Whether the echo has grown upward from the bare seabed, as under a school.
+pub fn Ground.is_covered_in(self, echo: Echo) -> Bool { @growth(echo) > thin_layer }
+
+pub fn Ground.is_growing_in(self, echo: Echo) -> Bool {
+  @bare.length() <= thin_layer and @growth(echo) > clear_layer
+}
+
+// How much of an echo that was believed may be a thin layer of fish.
+pub fn Ground.doubt(self, echo: Echo) -> Size {
+  growth = @growth(echo)
+  is_layer = wobble < growth <= thin_layer and echo.foot > @shallowest_foot - clear_layer
+  if is_layer { growth - wobble } else { 0 }
+}
+
+// Whether the echo is of this same ground, given the `last` one that was.
+pub fn Ground.goes_on(self, echo: Echo, last: Echo) -> Bool {
+  if @is_covered_in(last) { return (echo.foot - @bare.foot).abs() < swell }
+
+  nearest = min(max(echo.foot, @shallowest_foot), @deepest_foot)
+  is_in_place = echo.ends_near(@bare.foot) or (echo.ends_near(nearest) and @is_in_swell(echo.foot))
+
+  // A wall lengthens the echo downward, even as it rises. Fish can't.
+  is_in_place and echo.foot <= max(last.bottom, @deepest_foot) + wobble
+}
+
+// Notes an echo whose face was believed.
+pub fn Ground.add(edit self, echo: Echo, is_barest: Bool) {
+  if is_barest {
+    if @is_in_swell(echo.foot) { @bare = echo } else { self = Ground(echo) }
+  }
+
+  if @is_growing_in(echo) { return }
+  if echo.cover() <= clear_layer { @was_seen_bare = true }
+  @ride_to(echo.foot)
+}
+
+// Notes where the foot is while the face is in doubt. Ground that was never seen bare may be just
+// noise in a wall's echo, so it isn't followed then.
+pub fn Ground.keep_up(edit self, foot: Depth) {
+  if @was_seen_bare { @ride_to(foot) }
+}
+
+fn Ground.ride_to(edit self, foot: Depth) {
+  if not @is_in_swell(foot) { return }
+  @shallowest_foot = min(@shallowest_foot, foot)
+  @deepest_foot = max(@deepest_foot, foot)
+}
+
+fn Ground.is_in_swell(self, foot: Depth) -> Bool {
+  @deepest_foot - swell < foot < @shallowest_foot + swell
+}
