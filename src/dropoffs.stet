@@ -1,6 +1,6 @@
 // Finds the stretches where the measured depth changes steeply, whichever way the boat crosses
 // them.
-import ./ping { Sounding, follows_closely }
+import ./ping { Depth, Sounding, follows_closely }
 
 const min_height = 300
 const max_time_per_centimeter = 20ms  // half a meter a second
@@ -11,6 +11,11 @@ const stall = 2s
 const reversal = 100
 
 pub data Slope { from: Sounding, to: Sounding }
+
+// Whether it runs from one ping's answered depth to a later one's.
+pub spec fn Slope.is_in(self, answered: [Depth?]) -> Bool {
+  @from.is_in(answered) and @to.is_in(answered) and @from.number < @to.number
+}
 
 pub fn Slope.is_down(self) -> Bool { @to.depth > @from.depth }
 fn Slope.height(self) -> Int { (@to.depth - @from.depth).abs() }
@@ -37,6 +42,11 @@ fn Slope.has_stalled(self, now: Moment) -> Bool { not (0s <= now - @to.time < st
 pub type Finder { last: Sounding? = none, open: Slope? = none }
 
 pub fn Finder.new() -> Finder { Finder {} }
+
+pub spec fn Finder.is_in(self, answered: [Depth?]) -> Bool {
+  (if @last is some(sounding) { sounding.is_in(answered) } else { true })
+    and (if @open is some(slope) { slope.is_in(answered) } else { true })
+}
 
 pub fn Finder.add(edit self, next: Sounding) -> Slope? {
   var start = replace(edit @last, next) else return none

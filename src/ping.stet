@@ -24,6 +24,11 @@ pub data Sounding {
   doubt: Size = 0,  // how much too shallow it is, if a thin layer of fish has passed for the seabed
 }
 
+// `answered` has the depth that each ping so far was answered with, if it had one.
+pub spec fn Sounding.is_in(self, answered: [Depth?]) -> Bool {
+  1 <= @number <= answered.size and answered[@number - 1] == some(@depth)
+}
+
 // Whether the boat can be taken to be in about the same place at both times. It can't after a long
 // pause, or if the clock was set back.
 pub fn follows_closely(earlier: Moment, later: Moment) -> Bool { 0s <= later - earlier <= 5s }

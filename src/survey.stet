@@ -11,11 +11,17 @@ import ./tracker { Tracker }
 
 pub type Reading = known(Depth) | lost(Loss) | unreadable(Flaw)
 
+spec fn Reading.if_known(self) -> Depth? {
+  if self is :known(depth) { depth } else { none }
+}
+
 // What there is to tell besides the depth.
 pub data News { dropoff: Slope?, schools: List<schools.Event> }
 
-spec fn News.has_no_small_dropoff(self) -> Bool {
-  if @dropoff is some(slope) { (slope.to.depth - slope.from.depth).abs() >= 300 } else { true }
+// A drop-off's ends are the depths that its two pings were answered with, at least 3 m apart.
+spec fn News.has_only_real_dropoff(self, answered: [Depth?]) -> Bool {
+  slope = @dropoff else return true
+  slope.is_in(answered) and (slope.to.depth - slope.from.depth).abs() >= 300
 }
 
 // Pings are numbered from 1, in the order that they arrive.
@@ -24,16 +30,20 @@ pub data Answer { number: Int, depth: Reading, news: News }
 pub type Survey {
   pub readonly levels: Levels,
   pub readonly pings: Int = 0,
+  answered: ProofOnly<List<Depth?>> = proof_only([]),  // each ping's depth, if it had one
   last_ping: Ping? = none,
   tracker: Tracker = Tracker(),
   slopes: dropoffs.Finder = dropoffs.Finder(),
   fish: schools.Finder = schools.Finder(),
 }
+  claim @answered.size == @pings
+  claim @slopes.is_in(@answered)
 
 pub fn Survey.new(levels: Levels) -> Survey { Survey { levels } }
 
 pub fn Survey.hear(edit self, ping: Ping) -> Answer {
   claim result.number == @pings == old @pings + 1
+  claim @answered == old @answered + [result.depth.if_known()]
 
   // A depth is never an old one: this very ping has a hard echo there.
   claim if result.depth is :known(depth) { echoes.is_hard_at(ping, @levels, depth) }
@@ -53,17 +63,20 @@ pub fn Survey.hear(edit self, ping: Ping) -> Answer {
     }
   }
 
-  claim result.news.has_no_small_dropoff()
+  claim result.news.has_only_real_dropoff(@answered)
 
   @pings += 1
   profile = cover.look_under(ping, @levels, @last_ping)
   @last_ping = ping
   bottom = @tracker.follow(ping.time, profile) catch loss {
+    @answered = proof_only(@answered + [none])
+
     // Without a depth, any echo might be at or below the seabed, so none counts as fish.
     news = News { dropoff: @slopes.skip(ping.time), schools: @fish.add(@pings, []) }
     return Answer { number: @pings, depth: :lost(loss), news }
   }
 
+  @answered = proof_only(@answered + [some(bottom.face)])
   doubt = @tracker.doubt(bottom)
   sounding = Sounding { number: @pings, time: ping.time, depth: bottom.face, doubt }
   news = News {
@@ -77,17 +90,20 @@ pub fn Survey.hear(edit self, ping: Ping) -> Answer {
 // Answers a ping that couldn't be read.
 pub fn Survey.miss(edit self, flaw: Flaw) -> Answer {
   claim result.number == @pings == old @pings + 1
+  claim @answered == old @answered + [none]
   claim result.depth is not :known(_) and result.news.dropoff is none
   claim every event in result.news.schools { event is not :below(_, _) }
 
   @pings += 1
+  @answered = proof_only(@answered + [none])
   news = News { dropoff: none, schools: @fish.add(@pings, []) }
   Answer { number: @pings, depth: :unreadable(flaw), news }
 }
 
 // Returns what was still in progress when the pings stopped.
 pub fn Survey.finish(edit self) -> News {
-  claim result.has_no_small_dropoff()
+  claim @answered == old @answered
+  claim result.has_only_real_dropoff(@answered)
 
   News { dropoff: @slopes.finish(), schools: @fish.finish() }
 }
