@@ -1,6 +1,6 @@
 // Groups the patches of successive pings into schools.
 import ./patches { Patch }
-import ./ping { Sounding, follows_closely }
+import ./ping { Depth, Sounding, follows_closely }
 
 // A group is a school once it has shown in this many pings, and has been this thick in one.
 const min_hits = 3
@@ -10,10 +10,24 @@ const max_misses = 2  // the pings in a row that a group may be missing from
 
 pub data School { first: Sounding, latest: Patch, thickest: Patch }
 
+// Whether its patches are over depths that were answered, for pings that are in its span.
+pub spec fn School.is_in(self, answered: [Depth?]) -> Bool {
+  @latest.over.is_in(answered)
+    and @thickest.over.is_in(answered)
+    and @first.number <= @thickest.over.number <= @latest.over.number
+}
+
 pub type Event =
   | below(id: Int, school: School)
   | passed(id: Int, school: School)
   | joined(id: Int, into: Int)
+
+pub spec fn Event.is_in(self, answered: [Depth?]) -> Bool {
+  match self {
+    :below(_, school) | :passed(_, school) => school.is_in(answered)
+    :joined(_, _) => true
+  }
+}
 
 // A group gets its id when it's first reported.
 type Group { id: Int?, hits: Int, school: School }
@@ -22,8 +36,23 @@ pub type Finder { groups: List<Group> = [], last_id: Int = 0 }
 
 pub fn Finder.new() -> Finder { Finder {} }
 
-// Takes the patches of the ping with this number.
-pub fn Finder.add(edit self, number: Int, found: [Patch]) -> List<Event> {
+pub spec fn Finder.is_in(self, answered: [Depth?]) -> Bool {
+  every group in @groups { group.school.is_in(answered) }
+}
+
+// Takes the patches of the ping with this number. `answered` has the depths up to that ping's.
+pub fn Finder.add(
+  edit self,
+  number: Int,
+  found: [Patch],
+  answered: ProofOnly<List<Depth?>>,
+) -> List<Event> {
+  proved require @is_in(answered)
+  proved require every patch in found {
+    patch.over.is_in(answered) and patch.over.number == answered.size
+  }
+
+  claim @is_in(answered) and every event in result { event.is_in(answered) }
   claim every event in result {
     if event is :below(_, school) { found.has(school.latest) }
   }
@@ -31,6 +60,13 @@ pub fn Finder.add(edit self, number: Int, found: [Patch]) -> List<Event> {
   var events = List<Event>(), groups = List<Group>()
   var continued = List.filled(found.size, List<Group>())
   for group in @groups {
+    invariant every parts in continued {
+      every part in parts { part.school.is_in(answered) }
+    }
+
+    invariant every kept in groups { kept.school.is_in(answered) }
+    invariant every event in events { event.is_in(answered) }
+
     if group.successor(found) is some(at) {
       continued[at].push(group)
     } else if number - group.school.latest.over.number <= max_misses {
@@ -41,6 +77,9 @@ pub fn Finder.add(edit self, number: Int, found: [Patch]) -> List<Event> {
   }
 
   for at, patch in found {
+    invariant every kept in groups { kept.school.is_in(answered) }
+    invariant every event in events { event.is_in(answered) }
+
     var group = combine(continued[at], patch)
     if group.id is none and group.is_school() {
       @last_id += 1
@@ -82,6 +121,10 @@ fn Group.successor(self, found: [Patch]) -> Int? {
 // Makes one group of a patch and the groups that it carries on. It keeps the oldest id.
 fn combine(parts: [Group], patch: Patch) -> Group {
   claim result.school.latest == patch
+  claim result.school.thickest == patch
+    or any part in parts { result.school.thickest == part.school.thickest }
+  claim result.school.first.number <= patch.over.number
+  claim every part in parts { result.school.first.number <= part.school.first.number }
 
   var school = School { first: patch.over, latest: patch, thickest: patch }, hits = 1
   for part in parts {

@@ -19,7 +19,7 @@ fn story(pings: [Fish], ms: Int = 200) -> List<Text> {
   for at, fish in pings {
     over = Sounding { number: at + 1, time: Moment.from_ms(at * ms), depth: 3000 }
     found = patches.find(sketch.profile(fish.map(depth => (depth, 90))), over)
-    told.push(finder.add(over.number, found))
+    told.push(finder.add(over.number, found, proof_only([])))
   }
 
   told.push(finder.finish())
@@ -41,7 +41,7 @@ test "a lone fish isn't a school" {
   profile = echoes.Profile(lone, echoes.Levels {})
   for number in 1..10 {
     found = patches.find(profile, Sounding { number, time: lone.time, depth: 3000 })
-    expect found.size == 1 and finder.add(number, found).is_empty()
+    expect found.size == 1 and finder.add(number, found, proof_only([])).is_empty()
   }
 }
 
@@ -84,7 +84,7 @@ test "every school that's reported ends exactly once" (pings: List<List<u8>>) {
   for at, fish in pings {
     over = Sounding { number: at + 1, time: Moment.epoch(), depth: 3000 }
     profile = sketch.profile(fish.map(place => (500 + Int(place) % 8 * 100, 90)))
-    events += finder.add(over.number, patches.find(profile, over))
+    events += finder.add(over.number, patches.find(profile, over), proof_only([]))
   }
 
   var open = Set<Int>(), count = 0

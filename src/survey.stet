@@ -24,6 +24,11 @@ spec fn News.has_only_real_dropoff(self, answered: [Depth?]) -> Bool {
   slope.is_in(answered) and (slope.to.depth - slope.from.depth).abs() >= 300
 }
 
+// A patch lies wholly above its sounding, so each school lies above a depth that was answered.
+spec fn News.has_only_midwater_schools(self, answered: [Depth?]) -> Bool {
+  every event in @schools { event.is_in(answered) }
+}
+
 // Pings are numbered from 1, in the order that they arrive.
 pub data Answer { number: Int, depth: Reading, news: News }
 
@@ -37,7 +42,7 @@ pub type Survey {
   fish: schools.Finder = schools.Finder(),
 }
   claim @answered.size == @pings
-  claim @slopes.is_in(@answered)
+  claim @slopes.is_in(@answered) and @fish.is_in(@answered)
 
 pub fn Survey.new(levels: Levels) -> Survey { Survey { levels } }
 
@@ -64,6 +69,7 @@ pub fn Survey.hear(edit self, ping: Ping) -> Answer {
   }
 
   claim result.news.has_only_real_dropoff(@answered)
+  claim result.news.has_only_midwater_schools(@answered)
 
   @pings += 1
   profile = cover.look_under(ping, @levels, @last_ping)
@@ -72,7 +78,7 @@ pub fn Survey.hear(edit self, ping: Ping) -> Answer {
     @answered = proof_only(@answered + [none])
 
     // Without a depth, any echo might be at or below the seabed, so none counts as fish.
-    news = News { dropoff: @slopes.skip(ping.time), schools: @fish.add(@pings, []) }
+    news = News { dropoff: @slopes.skip(ping.time), schools: @fish.add(@pings, [], @answered) }
     return Answer { number: @pings, depth: :lost(loss), news }
   }
 
@@ -81,7 +87,7 @@ pub fn Survey.hear(edit self, ping: Ping) -> Answer {
   sounding = Sounding { number: @pings, time: ping.time, depth: bottom.face, doubt }
   news = News {
     dropoff: @slopes.add(sounding),
-    schools: @fish.add(@pings, patches.find(profile, sounding)),
+    schools: @fish.add(@pings, patches.find(profile, sounding), @answered),
   }
 
   Answer { number: @pings, depth: :known(bottom.face), news }
@@ -93,17 +99,18 @@ pub fn Survey.miss(edit self, flaw: Flaw) -> Answer {
   claim @answered == old @answered + [none]
   claim result.depth is not :known(_) and result.news.dropoff is none
   claim every event in result.news.schools { event is not :below(_, _) }
+  claim result.news.has_only_midwater_schools(@answered)
 
   @pings += 1
   @answered = proof_only(@answered + [none])
-  news = News { dropoff: none, schools: @fish.add(@pings, []) }
+  news = News { dropoff: none, schools: @fish.add(@pings, [], @answered) }
   Answer { number: @pings, depth: :unreadable(flaw), news }
 }
 
 // Returns what was still in progress when the pings stopped.
 pub fn Survey.finish(edit self) -> News {
   claim @answered == old @answered
-  claim result.has_only_real_dropoff(@answered)
+  claim result.has_only_real_dropoff(@answered) and result.has_only_midwater_schools(@answered)
 
   News { dropoff: @slopes.finish(), schools: @fish.finish() }
 }
