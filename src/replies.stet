@@ -1,41 +1,85 @@
 // The lines that the server sends about pings.
+part proofs/replies
+
 import ./dropoffs { Slope }
 import ./patches { Patch }
 import ./schools { Event, School }
 import ./survey { Answer, News, Reading }
 
+pub spec fn depth_lines(text: [u8]) -> List<List<u8>> {
+  text.parts('\n').filter(line => "DEPTH".bytes.is_prefix_of(line))
+}
+
+pub spec fn is_whole_lines(text: [u8]) -> Bool { text.size == 0 or text[text.size - 1] == '\n' }
+
+// Whole lines, none of which answers a ping.
+pub spec fn is_news(text: [u8]) -> Bool { is_whole_lines(text) and depth_lines(text).size == 0 }
+
+// A known depth is given in meters, and an unknown one has a reason in its place.
+pub spec fn depth_line(number: Int, reading: Reading) -> [u8] {
+  "DEPTH " + signed_decimal(number) + " " + match reading {
+    :known(depth) => signed_decimal(depth / 100) + "." + zero_padded(depth % 100, 2)
+    :lost(loss) => "unknown " + loss.word.bytes
+    :unreadable(flaw) => "unknown " + flaw.word.bytes
+  }
+}
+
 // The depth comes last, so that a client knows when it has the whole answer.
 pub fn format_answer(answer: Answer) -> Text {
-  "{format_news(answer.news)}DEPTH {answer.number} {format_reading(answer.depth)}\n"
+  claim is_whole_lines(result) and depth_lines(result) == [depth_line(answer.number, answer.depth)]
+
+  news = format_news(answer.news)
+  line = "DEPTH {answer.number} {format_reading(answer.depth)}"
+  prove line == depth_line(answer.number, answer.depth)
+  proof one_more_line(news, line)
+  "{news}{line}\n"
 }
 
 pub fn format_news(news: News) -> Text {
+  claim is_news(result)
+
   var lines = ""
-  if news.dropoff is some(slope) { lines += format_dropoff(slope) }
-  for event in news.schools { lines += format_event(event) }
+  if news.dropoff is some(slope) { add_news(edit lines, format_dropoff(slope)) }
+  for event in news.schools { add_news(edit lines, format_event(event)) }
   lines
 }
 
+spec fn is_news_line(line: [u8]) -> Bool {
+  not line.has('\n') and not "DEPTH".bytes.is_prefix_of(line)
+}
+
+fn add_news(edit lines: Text, line: Str) {
+  proved require is_news(lines) and is_news_line(line)
+  claim is_news(lines)
+
+  proof one_more_line(lines, line)
+  lines += "{line}\n"
+}
+
 fn format_dropoff(slope: Slope) -> Text {
+  claim is_news_line(result)
+
   Slope { from, to } = slope
   direction = if slope.is_down() { "down" } else { "up" }
   depths = "from={meters(from.depth)} to={meters(to.depth)}"
-  "DROPOFF {direction} pings={from.number}-{to.number} {depths}\n"
+  "DROPOFF {direction} pings={from.number}-{to.number} {depths}"
 }
 
 fn format_event(event: Event) -> Text {
+  claim is_news_line(result)
+
   match event {
-    :below(id, school) => "SCHOOL {id} below {format_span(school)} {format_patch(school.latest)}\n"
+    :below(id, school) => "SCHOOL {id} below {format_span(school)} {format_patch(school.latest)}"
     :passed(id, school) =>
-      "SCHOOL {id} passed {format_span(school)} {format_patch(school.thickest)}\n"
-    :joined(id, into) => "SCHOOL {id} joined {into}\n"
+      "SCHOOL {id} passed {format_span(school)} {format_patch(school.thickest)}"
+    :joined(id, into) => "SCHOOL {id} joined {into}"
   }
 }
 
 fn format_span(school: School) -> Text {
   last = school.latest.over
-  seconds = (last.time - school.first.time).float_seconds()
-  "pings={school.first.number}-{last.number} seconds={seconds.to_fixed(1)}"
+  tenths = ((last.time - school.first.time).ms() + 50) / 100
+  "pings={school.first.number}-{last.number} seconds={tenths / 10}.{tenths % 10}"
 }
 
 fn format_patch(patch: Patch) -> Text {

@@ -13,7 +13,8 @@ test "a depth is in meters, and an unknown one has a reason and no number" {
 test "a drop-off says which way it was crossed" {
   from = Sounding { number: 3, time: Moment.epoch(), depth: 2000 }
   to = Sounding { number: 5, time: Moment.epoch(), depth: 450 }
-  expect format_dropoff(Slope { from, to }) == "DROPOFF up pings=3-5 from=20.00 to=4.50\n"
+  expect format_news(News { dropoff: Slope { from, to }, schools: [] })
+    == "DROPOFF up pings=3-5 from=20.00 to=4.50\n"
 }
 
 test "a school is shown as it is now, and once it has passed, at its thickest" {
