@@ -13,7 +13,15 @@ pub table Flaw | word: Str {
 
 pub type Request = ping(Ping) | bad_ping(Flaw) | blank | end | unknown
 
+pub spec fn Request.is_ping(self) -> Bool { self is :ping(_) | :bad_ping(_) }
+
+pub spec fn is_ping_line(line: [u8]) -> Bool {
+  line.word_list().first() is some(word) and word == "PING"
+}
+
 pub fn parse(line: [u8]) -> Request {
+  claim result.is_ping() == is_ping_line(line)
+
   words = line.words().list()
   command = words.first() else return :blank
   if command == "END" and words.size == 1 { return :end }
@@ -23,6 +31,8 @@ pub fn parse(line: [u8]) -> Request {
 
 // Reads the start of a line that didn't arrive whole. If it's a ping, it's still owed an answer.
 pub fn parse_partial(start: [u8], flaw: Flaw) -> Request {
+  claim result.is_ping() == is_ping_line(start) and result is not :ping(_)
+
   match parse(start) {
     :ping(_) | :bad_ping(_) => :bad_ping(flaw)
     :end => :end

@@ -5,7 +5,7 @@ import server/listener
 import ./echoes { Levels }
 import ./protocol { Request }
 import ./replies
-import ./survey { Survey }
+import ./survey { Answer, Survey }
 
 const max_line_size = 32 << 10  // about twice what the largest ping needs
 
@@ -17,6 +17,8 @@ pub const options: listener.Options = listener.Options {
 }
 
 pub fn handle_connection(edit connection: listener.Connection, levels: Levels) {
+  claim never uses network except [answer_pings, send_last_news, send_news]
+
   var trip = Survey(levels)
   goodbye = answer_pings(edit connection, edit trip) catch reason {
     // The client may still be listening in these cases.
@@ -25,17 +27,56 @@ pub fn handle_connection(edit connection: listener.Connection, levels: Levels) {
   }
 
   send_last_news(edit connection, edit trip)
-  connection.send(goodbye)
+  send_news(edit connection, goodbye)
+}
+
+spec fn answers_sent() -> Int { listener.Connection.send.calls.size }
+
+spec fn pings_read() -> Int {
+  read_request.calls.count(call => call.result is some(read) and read.0.is_ping())
+}
+
+spec fn overlong_lines() -> Int {
+  read_request.calls.count(call => call.result is some(read) and read.1)
+}
+
+spec fn is_answer(text: [u8], number: Int, answer: Answer) -> Bool {
+  answer.number == number
+    and replies.is_whole_lines(text)
+    and replies.depth_lines(text) == [replies.depth_line(number, answer.depth)]
 }
 
 // Returns the last line to send, once a request ends the stream.
 fn answer_pings(edit connection: listener.Connection, edit trip: Survey) -> Text {
-  // Every ping so far has had exactly one answer before another line is read.
-  claim before read_request(_) {
-    listener.Connection.send.calls.size == Survey.hear.calls.size + Survey.miss.calls.size
+  proved require trip.pings == 0
+
+  // Every ping so far has had exactly one answer before another line is read, or the trip ends.
+  claim before read_request(_) { answers_sent() == pings_read() }
+  claim if succeeds { answers_sent() == pings_read() }
+
+  // Each answer has one DEPTH line. It has the latest ping's number, and what was made of that
+  // ping.
+  claim before listener.Connection.send(_, text) {
+    answers_sent() + 1 == pings_read()
+      and ((last Survey.hear returned heard and is_answer(text, pings_read(), heard))
+        or (last Survey.miss returned missed and is_answer(text, pings_read(), missed)))
   }
 
+  claim before Survey.hear(_, heard) {
+    last read_request returned read and read.0 is :ping(sent) and sent == heard
+  }
+
+  // Nothing else is read, apart from the rest of an overlong line.
+  claim before read_request(_) { discard_line.calls.size == overlong_lines() }
+  claim never uses network except [read_request, discard_line, listener.Connection.send]
+  claim never uses listener.Connection.skip except [discard_line]
+
+  claim if succeeds { replies.is_news(result) }
+
   loop {
+    invariant discard_line.calls.size == overlong_lines()
+    invariant answers_sent() == pings_read() == trip.pings
+
     connection.mark_idle()  // A shutdown doesn't wait for a connection that is between requests.
     (request, is_overlong) = read_request(edit connection)
     answer = match request {
@@ -54,13 +95,36 @@ fn answer_pings(edit connection: listener.Connection, edit trip: Survey) -> Text
 }
 
 fn send_last_news(edit connection: listener.Connection, edit trip: Survey) {
-  connection.send(replies.format_news(trip.finish()))
+  send_news(edit connection, replies.format_news(trip.finish()))
   connection.flush()
   connection.mark_idle()
 }
 
+fn send_news(edit connection: listener.Connection, text: Str) {
+  proved require replies.is_news(text)
+
+  connection.send(text)
+}
+
 // Also returns whether the line was too long, in which case it's left unread.
 fn read_request(edit connection: listener.Connection) -> (Request, Bool) {
+  // It reads one line, which counts as a ping if its first word is PING, even if it's incomplete.
+  claim listener.Connection.read_line.calls.size <= 1
+  claim never uses network except [listener.Connection.read_line, listener.Connection.read_exact]
+  claim every listener.Connection.read_line(_, _) returned line {
+    succeeds and result == (protocol.parse(line), false)
+  }
+
+  claim if succeeds and result.1 {
+    connection.consumed == old connection.consumed
+      and result.0.is_ping()
+        == protocol.is_ping_line(connection.buffered().first_items(max_line_size))
+  }
+
+  claim every listener.Connection.read_exact(_, _) returned start {
+    succeeds and result.0.is_ping() == protocol.is_ping_line(start)
+  }
+
   line = connection.read_line(max_line_size) catch reason {
     if reason is :too_long {
       start = connection.buffered().first_items(max_line_size)
@@ -81,7 +145,14 @@ fn read_request(edit connection: listener.Connection) -> (Request, Bool) {
 // With `Connection.skip_line`, a stream that ended inside the line would be reset, and the client
 // could lose its last answers.
 fn discard_line(edit connection: listener.Connection) {
+  claim if succeeds {
+    connection.consumed.count_of('\n') == (old connection.consumed).count_of('\n') + 1
+      and connection.consumed.last() == some('\n')
+  }
+
   loop {
+    invariant connection.consumed.count_of('\n') == (old connection.consumed).count_of('\n')
+
     if connection.buffered().find('\n') is some(end) { return connection.skip(end + 1) }
     connection.skip(connection.buffered_size())
     connection.mark_idle()
