@@ -1,6 +1,7 @@
 // Decides which of a ping's echoes is the seabed.
 import ./bounces
 import ./echoes { Echo, Profile, clear_rise, near_peak, surface_zone }
+import ./samples { is_bounce, is_third_bounce }
 import ./sighting { Sighting, is_expected }
 
 const max_hard_echoes = 16   // A ping with more is taken to be noise.
@@ -21,21 +22,53 @@ pub table Loss | word: Str {
   unconfirmed  | "unconfirmed"
 }
 
-// Whether the echo is within 20 cm of twice the depth of another that's at least as strong.
+spec fn may_repeat(echo: Echo, above: Echo) -> Bool {
+  above.face < echo.face and above.peak >= echo.peak
+}
+
+// Whether the echo is at twice the depth of another that's at least as strong.
 spec fn is_second_bottom(profile: Profile, echo: Echo) -> Bool {
   any first in profile.echoes {
-    first.face < echo.face and first.peak >= echo.peak and -20 <= echo.face - 2 * first.face <= 20
+    may_repeat(echo, first) and is_bounce(echo.face, 2 * first.face, profile.spacing)
   }
 }
 
-// Whether the echo is within 20 cm of twice the depth of a sample among the bubbles that's at least
-// as strong, and is over 30 stronger than the sample above it.
-spec fn is_second_of_buried(profile: Profile, echo: Echo) -> Bool {
+// Whether it's the next bounce after such a pair, which are both at least as strong.
+spec fn is_third_bottom(profile: Profile, echo: Echo) -> Bool {
+  any first in profile.echoes {
+    may_repeat(echo, first) and any second in profile.echoes {
+      may_repeat(echo, second)
+        and first.face < second.face
+        and second.bottom - second.top >= 15
+        and is_bounce(second.face, 2 * first.face, profile.spacing)
+        and is_bounce(echo.face, first.face + second.face, profile.spacing)
+    }
+  }
+}
+
+// Whether the echo is at twice the depth of the sample `at`, or at three times with another sample
+// between them for the second bottom. Those samples are above it, and at least as strong.
+spec fn repeats_sample(profile: Profile, echo: Echo, at: Int) -> Bool {
+  Profile { spacing, strengths, .. } = profile
+  may_repeat_sample(profile, echo, at)
+    and (is_bounce(echo.face, 2 * at * spacing, spacing) or any second in 0..strengths.size {
+      may_repeat_sample(profile, echo, second)
+        and is_third_bounce(echo.face, at * spacing, second * spacing, spacing)
+    })
+}
+
+spec fn may_repeat_sample(profile: Profile, echo: Echo, at: Int) -> Bool {
+  at * profile.spacing < echo.top
+    and profile.strengths.get(at) is some(strength)
+    and strength >= echo.peak
+}
+
+// Whether it repeats a sample among the bubbles that's over 30 stronger than the one above it.
+spec fn is_repeat_of_buried(profile: Profile, echo: Echo) -> Bool {
   any at in 1..profile.strengths.size {
     at * profile.spacing < profile.bubbles_end
-      and profile.strengths[at] >= echo.peak
       and profile.strengths[at] > profile.strengths[at - 1] + 30
-      and -20 <= echo.face - 2 * at * profile.spacing <= 20
+      and repeats_sample(profile, echo, at)
   }
 }
 
@@ -44,7 +77,8 @@ pub spec fn may_be_seabed(profile: Profile, echo: Echo) -> Bool {
   echo.is_hard
     and echo.top >= profile.bubbles_end
     and not is_second_bottom(profile, echo)
-    and not is_second_of_buried(profile, echo)
+    and not is_third_bottom(profile, echo)
+    and not is_repeat_of_buried(profile, echo)
 }
 
 // Returns the echo that's most like the seabed, given the one that was being followed and the
@@ -110,7 +144,7 @@ pub fn repeat_of_hidden(profile: Profile, followed: Sighting?) -> Echo? {
 
 // Bubbles fade with depth. Where they clearly grow again, a seabed may be showing through them.
 fn repeats_surface_rise(profile: Profile, echo: Echo) -> Bool {
-  claim if echo.top >= profile.bubbles_end and is_second_of_buried(profile, echo) { result }
+  claim if echo.top >= profile.bubbles_end and is_repeat_of_buried(profile, echo) { result }
 
   bounces.repeats_buried(profile, echo, at => {
     at * profile.spacing < profile.bubbles_end
@@ -159,6 +193,7 @@ fn candidates(profile: Profile) -> List<Echo> {
       and echo.is_hard
       and echo.top >= profile.bubbles_end
       and not is_second_bottom(profile, echo)
+      and not is_third_bottom(profile, echo)
   }
 
   profile.echoes.filter(echo => {
