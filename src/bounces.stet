@@ -68,11 +68,17 @@ fn is_firm(profile: Profile, repeat: Echo, source: Echo) -> Bool {
 }
 
 // Whether the echo could be the second or third bottom of a seabed that has no echo of its own,
-// and begins at a sample that `may_be_face` accepts.
-pub fn repeats_buried(profile: Profile, echo: Echo, may_be_face: fn(Int) -> Bool) -> Bool {
+// and begins at a sample that `may_be_face` accepts. A third bottom may be stronger than the
+// second by the `leeway`.
+pub fn repeats_buried(
+  profile: Profile,
+  echo: Echo,
+  may_be_face: fn(Int) -> Bool,
+  leeway: Int = 0,
+) -> Bool {
   has_source(profile, echo, 1, 2, may_be_face)
     or (has_source(profile, echo, 1, 3, may_be_face)
-      and has_source(profile, echo, 2, 3, at => profile.strengths[at] >= echo.peak))
+      and has_source(profile, echo, 2, 3, at => profile.strengths[at] >= echo.peak - leeway))
 }
 
 // Whether `accepts` takes any sample at this fraction of the echo's depth.

@@ -161,15 +161,14 @@ fn repeats_covered(profile: Profile, followed: Sighting?, echo: Echo) -> Bool {
   is_as_before = is_expected(followed, echo.face, profile.spacing)
     and followed is some(seen)
     and echo.peak >= near_peak(seen.peak)
-  has_own_second = bounces.is_first_bottom(profile, echo)
-    and (not is_suspect or bounces.has_firm_repeat(profile, echo))
+  has_own_second = bounces.is_first_bottom(profile, echo) and bounces.has_firm_repeat(profile, echo)
   if has_own_second or (is_as_before and not is_suspect) { return false }
 
   level = if is_suspect { echo.peak - clear_rise } else { echo.peak }
   bounces.repeats_buried(profile, echo, at => {
     profile.strengths[at] >= level
       and (at * profile.spacing >= profile.bubbles_end or profile.rise_at(at) > 0)
-  })
+  }, clear_rise)
 }
 
 // Whether one of the others may be the second bottom of a seabed that's further down in this echo.

@@ -66,6 +66,17 @@ test "a seabed under a hard school at half its depth needs a past, or its own se
   expect readings([under_school + [(4000, 100)]]) == "2000"
 }
 
+test "a stray sample doesn't pass for that second bottom" {
+  var tracker = Tracker(), noisy = sketch.ping(0, school_at_half(200) + [(2000, 180)])
+  noisy.strengths[4000 / 25] = 55
+  expect tracker.follow(noisy.time, Profile(noisy, echoes.Levels {})) fails :ambiguous
+}
+
+test "a third bottom isn't the depth when noise makes it a little stronger than the second" {
+  covered: Marks = [(800, 200), (850, 200)] + school_at_half(200) + [(2000, 170), (3000, 180)]
+  expect readings([covered, covered]) == "ambiguous ambiguous"
+}
+
 test "a ledge at half the depth, with a school on it, doesn't leave its second bottom as the depth" {
   deep: Marks = [(2000, 240), (4000, 100)]
   ledge: Marks = [(800, 200), (850, 200)] + school_at_half(200) + [(2000, 180)]
