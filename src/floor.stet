@@ -86,9 +86,10 @@ fn Floor.shows_as(self, profile: Profile, echo: Echo) -> Bool {
   is_in_place = echo.ends_near(@foot) or echo.ends_near(@foot + @heave)
   if not is_strong(profile, echo, @faintest) or not is_in_place { return false }
 
+  has_room = 2 * (echo.face + bounces.max_draft) <= profile.strengths.size * profile.spacing
   is_suspect = @may_be_second
     or bounces.has_firm_third(profile, echo)
-    or (@has_second and not bounces.has_repeat(profile, echo))
+    or (@has_second and has_room and not bounces.has_repeat(profile, echo))
   not (is_suspect and profile.echoes.any(first => {
     first.peak >= echo.peak and bounces.is_double(profile, echo, first)
   }))

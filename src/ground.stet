@@ -41,8 +41,10 @@ pub fn Ground.doubt(self, echo: Echo) -> Size {
 pub fn Ground.goes_on(self, echo: Echo, last: Echo) -> Bool {
   if @is_covered_in(last) { return (echo.foot - @bare.foot).abs() < swell }
 
+  // Faint fish can draw the foot up, so it may really be anywhere down to the echo's bottom.
   nearest = min(max(echo.foot, @shallowest_foot), @deepest_foot)
-  is_in_place = echo.ends_near(@bare.foot) or (echo.ends_near(nearest) and @is_in_swell(echo.foot))
+  foot = max(echo.foot, min(nearest, echo.bottom))
+  is_in_place = echo.ends_near(@bare.foot) or (echo.ends_near(nearest) and @is_in_swell(foot))
 
   // A wall lengthens the echo downward, even as it rises. Fish can't.
   is_in_place and echo.foot <= max(last.bottom, @deepest_foot) + wobble

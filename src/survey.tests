@@ -492,3 +492,31 @@ test "a swell and a thin layer of fish don't add up to a drop-off" {
   water = mound(level_ground(3500, 220), 250, 10, 40)
   expect_no_dropoff(voyage.in_swell(water, 100, 37.5), 25, each(0..20), error: 200)
 }
+
+type Period = Int where 25 <= it <= 70
+type Growth = Int where 4 <= it <= 60
+type Delay = Int where 3 <= it <= 40
+
+test "no school on a level seabed makes a drop-off in a swell of 2 m" (
+  school: Density,
+  growth: Growth,
+  delay: Delay,
+  period: Period,
+  depth: Floor,
+  strength: Sand,
+  seed: u16,
+) {
+  set_time_limit(120s)
+  water = mound(level_ground(depth - 100, strength), school, growth, delay)
+  expect_no_dropoff(
+    voyage.in_swell(water, 100, F64(period)),
+    [5, 10, 25][seed % 3],
+    seed,
+    error: 250,
+  )
+}
+
+test "nor does a spike in a faint one, in the ping in which the sand dips" {
+  water = mound(level_ground(1109, 160), 97, 4, 3)
+  expect_no_dropoff(voyage.in_swell(water, 100, 30.0), 25, 17, error: 250)
+}

@@ -106,6 +106,12 @@ test "and so does a seabed that bubbles hid from the start" {
   expect tracker.say(7000, marks) == "300"
 }
 
+test "the second bottom hasn't changed if a swell has only put it out of range" {
+  bottom: Marks = [(4950, 180), (9900, 100)]
+  under: Marks = [(2500, 200), (5025, 180)]
+  expect readings([bottom] + List.filled(30, under)) == "4950{" ambiguous".repeat(30)}"
+}
+
 test "a hard school that lifts off the seabed doesn't take the depth with it" {
   bottom: Marks = [(2000, 160)]
   rising = [1900, 1800, 1700, 1600].map(depth => bottom + [(depth, 255)])
