@@ -1,7 +1,7 @@
 // A school that lies on the seabed makes one echo with it, whose face is then the school's. This
 // looks under such a face for the seabed's own.
 import ./bounces
-import ./echoes { Echo, Levels, Profile, clear_rise, is_hard_at, near_peak }
+import ./echoes { Echo, Levels, Profile, clear_rise, has_bare_faces, near_peak }
 import ./ping { Ping, Strength, follows_closely }
 
 const fading_length = 100  // Level ground's echo has begun to fade this far below its face,
@@ -10,13 +10,22 @@ const slowest_fade = 1200  // and does so fast enough to be gone within this.
 // A sample that's clearly stronger than the `cover`, which is the peak of the echo above it.
 data Step { at: Int, cover: Strength, peak: Strength }
 
+// Whether the echo is hard from its first sample, and never clearly stronger than there.
+spec fn never_steps_up(profile: Profile, levels: Levels, echo: Echo) -> Bool {
+  (start, end) = (echo.top / profile.spacing, echo.bottom / profile.spacing)
+  start < end <= profile.strengths.size
+    and profile.strengths[start] >= levels.seabed
+    and every at in start..end {
+      profile.strengths[at] <= profile.strengths[start] + clear_rise
+    }
+}
+
 // Measures the ping, with the face of each hard echo under whatever lies on it.
 pub fn look_under(ping: Ping, levels: Levels, last: Ping?) -> Profile {
   claim result.strengths == ping.strengths and result.spacing == ping.spacing
   claim result.bubbles_end == Profile(ping, levels).bubbles_end
-  claim every echo in result.echoes {
-    if echo.is_hard { is_hard_at(ping, levels, echo.face) }
-  }
+  claim every echo in result.echoes { echo.fits(ping, levels) }
+  claim has_bare_faces(result.echoes, ping, levels, 0, ping.strengths.size)
 
   profile = Profile(ping, levels)
   is_recent = last is some(heard) and follows_closely(heard.time, ping.time)
@@ -32,7 +41,13 @@ pub fn look_under(ping: Ping, levels: Levels, last: Ping?) -> Profile {
 
 // Moves the face down to the echo's strongest step, if it has one that's real.
 fn step_down(profile: Profile, levels: Levels, echo: Echo, previous: Ping?) -> Echo {
-  claim result.is_hard == echo.is_hard
+  claim result == Echo { ..echo, face: result.face, peak: result.peak }
+  claim result.peak == echo.peak
+    or any at in echo.top / profile.spacing..echo.bottom / profile.spacing {
+      profile.strengths[at] >= result.peak
+    }
+
+  claim if never_steps_up(profile, levels, echo) { result == echo }
   claim result.face == echo.face
     or (profile.strengths.get(result.face / profile.spacing) is some(strength)
       and strength >= levels.seabed)
@@ -50,8 +65,14 @@ fn step_down(profile: Profile, levels: Levels, echo: Echo, previous: Ping?) -> E
 
 fn find_steps(profile: Profile, levels: Levels, echo: Echo) -> List<Step> {
   claim every step in result {
-    profile.strengths.get(step.at) is some(strength) and strength >= levels.seabed
+    profile.strengths.get(step.at) is some(strength)
+      and strength >= levels.seabed
+      and any at in echo.top / profile.spacing..echo.bottom / profile.spacing {
+        profile.strengths[at] >= step.peak
+      }
   }
+
+  claim if never_steps_up(profile, levels, echo) { result.is_empty() }
 
   start = echo.top / profile.spacing
   samples = profile.strengths[..echo.bottom / profile.spacing]

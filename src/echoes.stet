@@ -1,6 +1,7 @@
 // Divides one ping into its separate echoes, and finds where the surface bubbles end.
 import ./bounces
 import ./ping { Depth, Ping, Spacing, Strength }
+import ./terms { is_bare_face, is_unbroken }
 
 pub const surface_zone = 100  // The transducer rings this far down, even in calm water.
 const clear_water = 50        // This much quiet water ends the bubbles.
@@ -69,10 +70,30 @@ pub spec fn is_hard_at(ping: Ping, levels: Levels, depth: Int) -> Bool {
   ping.strengths.get(depth / ping.spacing) is some(strength) and strength >= levels.seabed
 }
 
-pub fn Profile.new(ping: Ping, levels: Levels) -> Profile {
-  claim every echo in result.echoes {
-    if echo.is_hard { is_hard_at(ping, levels, echo.face) }
+// What ties a measured echo to the ping's samples.
+pub spec fn Echo.fits(self, ping: Ping, levels: Levels) -> Bool {
+  (start, end) = (@top / ping.spacing, @bottom / ping.spacing)
+  @top == start * ping.spacing
+    and @bottom == end * ping.spacing
+    and is_unbroken(ping, levels, start, end)
+    and (any at in start..end { ping.strengths[at] >= @peak })
+    and (not @is_hard or is_hard_at(ping, levels, @face))
+    and (not is_bare_face(ping, levels, start)
+      or (@is_hard and @top == @onset == @face and @peak >= ping.strengths[start]))
+}
+
+// Whether one of the echoes begins at each bare face among the samples `from..to`.
+pub spec fn has_bare_faces(echoes: [Echo], ping: Ping, levels: Levels, from: Int, to: Int) -> Bool {
+  every at in from..to {
+    if is_bare_face(ping, levels, at) {
+      any echo in echoes { echo.top == at * ping.spacing }
+    }
   }
+}
+
+pub fn Profile.new(ping: Ping, levels: Levels) -> Profile {
+  claim every echo in result.echoes { echo.fits(ping, levels) }
+  claim has_bare_faces(result.echoes, ping, levels, 0, ping.strengths.size)
 
   bubbles = count_bubble_samples(ping, levels)
   Profile {
@@ -147,12 +168,15 @@ fn find_shallow_seabed(ping: Ping, levels: Levels, count: Int) -> Int? {
 }
 
 fn find_echoes(ping: Ping, levels: Levels, from: Int, to: Int) -> List<Echo> {
-  claim every echo in result {
-    if echo.is_hard { is_hard_at(ping, levels, echo.face) }
-  }
+  claim every echo in result { echo.fits(ping, levels) }
+  claim has_bare_faces(result, ping, levels, from, to)
 
   var echoes = List<Echo>(), start = from
   for at in from..to {
+    invariant every echo in echoes { echo.fits(ping, levels) }
+    invariant from <= start <= at and (start == at or is_unbroken(ping, levels, start, at))
+    invariant has_bare_faces(echoes, ping, levels, from, start)
+
     if ping.strengths[at] < levels.echo {
       if start < at { echoes.push(measure(ping, levels, start, at)) }
       start = at + 1
@@ -164,7 +188,9 @@ fn find_echoes(ping: Ping, levels: Levels, from: Int, to: Int) -> List<Echo> {
 }
 
 fn measure(ping: Ping, levels: Levels, start: Int, end: Int) -> Echo {
-  claim if result.is_hard { is_hard_at(ping, levels, result.face) }
+  proved require is_unbroken(ping, levels, start, end)
+  claim result.top == start * ping.spacing and result.bottom == end * ping.spacing
+  claim result.fits(ping, levels)
 
   samples = ping.strengths[start..end]
   hard_samples = samples.count(strength => strength >= levels.seabed)
@@ -199,6 +225,10 @@ pub fn near_peak(peak: Strength) -> Strength { (peak * 4).ceil_div(5) }
 // An echo rises within two samples. After that, a strength only counts if it lasts for two, so that
 // interference in the seabed's tail doesn't pull the face down.
 fn find_peak(samples: [Strength], onset: Size) -> Strength {
+  claim if onset < samples.size {
+    result >= samples[onset] and any strength in samples { strength >= result }
+  }
+
   var peak: Strength = 0
   for at, strength in samples {
     peak = max(peak, if at < onset + 2 { strength } else { min(strength, samples[at - 1]) })

@@ -1,7 +1,7 @@
 // Decides which of a ping's echoes is the seabed.
 import ./bounces
 import ./echoes { Echo, Profile, clear_rise, near_peak, surface_zone }
-import ./samples { is_bounce, is_third_bounce }
+import ./terms { is_bounce, is_third_bounce }
 import ./sighting { Sighting, is_expected }
 
 const max_hard_echoes = 16   // A ping with more is taken to be noise.

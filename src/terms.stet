@@ -1,0 +1,39 @@
+// Words for the claims, in terms of depths and raw samples. They share no code or limit with what
+// measures a ping, so a slip there can't change what they mean.
+import ./echoes { Levels }
+import ./ping { Ping }
+
+// Whether a bounce that's due at `due` could show at this depth. It's late by up to 50 cm of draft,
+// give or take 20 cm and a sample.
+pub spec fn is_bounce(depth: Int, due: Int, spacing: Int) -> Bool {
+  -20 - spacing <= depth - due <= 70 + spacing
+}
+
+// The same for a third bottom, which is late by twice the draft.
+pub spec fn is_third_bounce(depth: Int, first: Int, second: Int, spacing: Int) -> Bool {
+  -20 - spacing <= depth - 3 * first <= 120 + spacing and is_bounce(depth, second * 3 / 2, spacing)
+}
+
+// Whether the ping has all of the samples `start..end`, and none of them is noise.
+pub spec fn is_unbroken(ping: Ping, levels: Levels, start: Int, end: Int) -> Bool {
+  0 <= start < end <= ping.strengths.size
+    and every at in start..end { ping.strengths[at] >= levels.echo }
+}
+
+// Whether no sample of the unbroken echo around the sample `at` is over this strength.
+pub spec fn is_no_stronger(ping: Ping, levels: Levels, at: Int, strength: Int) -> Bool {
+  every other in 0..ping.strengths.size {
+    if is_unbroken(ping, levels, min(at, other), max(at, other) + 1) {
+      ping.strengths[other] <= strength
+    }
+  }
+}
+
+// Whether a hard echo begins at this sample, straight out of quiet water, and nowhere grows by over
+// 30 or a quarter.
+pub spec fn is_bare_face(ping: Ping, levels: Levels, at: Int) -> Bool {
+  1 <= at < ping.strengths.size
+    and ping.strengths[at - 1] < levels.echo
+    and ping.strengths[at] >= levels.seabed
+    and is_no_stronger(ping, levels, at, ping.strengths[at] + min(30, ping.strengths[at] / 4))
+}
