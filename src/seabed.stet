@@ -1,7 +1,7 @@
 // Decides which of a ping's echoes is the seabed.
 import ./bounces
 import ./echoes { Echo, Profile, clear_rise, near_peak, surface_zone }
-import ./terms { is_bounce, is_third_bounce }
+import ./terms { is_about_double, is_bounce, is_third_bounce }
 import ./sighting { Sighting, is_expected }
 
 const max_hard_echoes = 16   // A ping with more is taken to be noise.
@@ -72,6 +72,16 @@ spec fn is_repeat_of_buried(profile: Profile, echo: Echo) -> Bool {
   }
 }
 
+// Whether it repeats any sample but those of fading bubbles, and has no second bottom of its own.
+pub spec fn may_repeat_covered(profile: Profile, echo: Echo) -> Bool {
+  (every below in profile.echoes { not is_about_double(below.face, echo.face, profile.spacing) })
+    and any at in 1..profile.strengths.size {
+      (at * profile.spacing >= profile.bubbles_end
+          or profile.strengths[at] > profile.strengths[at - 1])
+        and repeats_sample(profile, echo, at)
+    }
+}
+
 // What's true of any echo that's taken for the seabed, however the scores fall.
 pub spec fn may_be_seabed(profile: Profile, echo: Echo) -> Bool {
   echo.is_hard
@@ -86,6 +96,10 @@ pub spec fn may_be_seabed(profile: Profile, echo: Echo) -> Bool {
 pub fn choose(profile: Profile, followed: Sighting?, previous: [Echo]) -> Echo fails Loss {
   claim if succeeds {
     profile.echoes.has(result) and may_be_seabed(profile, result)
+  }
+
+  claim if succeeds and may_repeat_covered(profile, result) {
+    is_expected(followed, result.face, profile.spacing)
   }
 
   if is_noise(profile) { fail Loss.noise }
@@ -156,6 +170,10 @@ fn repeats_surface_rise(profile: Profile, echo: Echo) -> Bool {
 // Whether the echo may be the repeat of a seabed that can't be told from the school or the bubbles
 // that lie on it.
 fn repeats_covered(profile: Profile, followed: Sighting?, echo: Echo) -> Bool {
+  claim if may_repeat_covered(profile, echo) {
+    result or is_expected(followed, echo.face, profile.spacing)
+  }
+
   is_suspect =
     is_expected(followed, echo.face / 2, profile.spacing) or bounces.has_third(profile, echo)
   is_as_before = is_expected(followed, echo.face, profile.spacing)

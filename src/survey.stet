@@ -1,12 +1,15 @@
 // All that's known about one stream of pings, and the answer to each of them.
+part proofs/survey
+
 import ./cover
 import ./dropoffs { Slope }
-import ./echoes { Levels, Profile }
+import ./echoes { Echo, Levels, Profile }
 import ./patches
 import ./ping { Depth, Ping, Sounding }
 import ./protocol { Flaw }
 import ./schools
 import ./seabed { Loss }
+import ./terms
 import ./tracker { Tracker }
 
 pub type Reading = known(Depth) | lost(Loss) | unreadable(Flaw)
@@ -46,6 +49,13 @@ pub type Survey {
 
 pub fn Survey.new(levels: Levels) -> Survey { Survey { levels } }
 
+spec fn may_repeat_a_sample(ping: Ping, levels: Levels, bubbles_end: Int, depth: Int) -> Bool {
+  any first in 1..ping.strengths.size {
+    (first * ping.spacing >= bubbles_end or ping.strengths[first] > ping.strengths[first - 1])
+      and terms.is_repeat_of(ping, levels, depth, first)
+  }
+}
+
 pub fn Survey.hear(edit self, ping: Ping) -> Answer {
   claim result.number == @pings == old @pings + 1
   claim @answered == old @answered + [result.depth.if_known()]
@@ -57,6 +67,22 @@ pub fn Survey.hear(edit self, ping: Ping) -> Answer {
   claim if result.depth is :known(depth) {
     heard = cover.look_under(ping, @levels, old @last_ping)
     any echo in heard.echoes { echo.face == depth and seabed.may_be_seabed(heard, echo) }
+  }
+
+  // Going by the raw samples, it's never the second bottom of a bare seabed.
+  claim if result.depth is :known(depth) {
+    every first in 0..ping.strengths.size {
+      not (terms.is_bare_face(ping, @levels, first)
+        and terms.is_second_of(ping, @levels, depth, first))
+    }
+  }
+
+  // Fish or bubbles may hide where the seabed begins. So if the depth could be a repeat of any
+  // sample but those of fading bubbles, it has a second bottom of its own, or was being followed.
+  claim if result.depth is :known(depth)
+      and may_repeat_a_sample(ping, @levels, Profile(ping, @levels).bubbles_end, depth) {
+    terms.has_own_second(ping, @levels, depth)
+      or (old @tracker).expects(ping.time, depth, ping.spacing)
   }
 
   // Fish are only shown between this ping's bubbles and the depth that it's answered with.
@@ -83,6 +109,7 @@ pub fn Survey.hear(edit self, ping: Ping) -> Answer {
   }
 
   @answered = proof_only(@answered + [some(bottom.face)])
+  proof holds_of_samples(ping, @levels, profile, bottom)
   doubt = @tracker.doubt(bottom)
   sounding = Sounding { number: @pings, time: ping.time, depth: bottom.face, doubt }
   news = News {

@@ -1,7 +1,7 @@
 // Words for the claims, in terms of depths and raw samples. They share no code or limit with what
 // measures a ping, so a slip there can't change what they mean.
 import ./echoes { Levels }
-import ./ping { Ping }
+import ./ping { Depth, Ping }
 
 // Whether a bounce that's due at `due` could show at this depth. It's late by up to 50 cm of draft,
 // give or take 20 cm and a sample.
@@ -36,4 +36,39 @@ pub spec fn is_bare_face(ping: Ping, levels: Levels, at: Int) -> Bool {
     and ping.strengths[at - 1] < levels.echo
     and ping.strengths[at] >= levels.seabed
     and is_no_stronger(ping, levels, at, ping.strengths[at] + min(30, ping.strengths[at] / 4))
+}
+
+// Whether the sample `at` is above the echo at this depth, apart from it, and at least as strong.
+pub spec fn outshines(ping: Ping, levels: Levels, at: Int, depth: Int) -> Bool {
+  below = depth / ping.spacing
+  0 <= at < below < ping.strengths.size
+    and not is_unbroken(ping, levels, at, below + 1)
+    and is_no_stronger(ping, levels, below, ping.strengths[at])
+}
+
+// Whether the echo at this depth could be the second bottom of a seabed at the sample `first`.
+pub spec fn is_second_of(ping: Ping, levels: Levels, depth: Int, first: Int) -> Bool {
+  outshines(ping, levels, first, depth) and is_bounce(depth, 2 * first * ping.spacing, ping.spacing)
+}
+
+// Whether it could be that seabed's second or third bottom.
+pub spec fn is_repeat_of(ping: Ping, levels: Levels, depth: Int, first: Int) -> Bool {
+  is_second_of(ping, levels, depth, first) or any second in 0..ping.strengths.size {
+    outshines(ping, levels, first, depth)
+      and outshines(ping, levels, second, depth)
+      and is_third_bounce(depth, first * ping.spacing, second * ping.spacing, ping.spacing)
+  }
+}
+
+// Whether `second` is twice the depth, give or take 70 cm, a sample and 3%.
+pub spec fn is_about_double(second: Int, depth: Int, spacing: Int) -> Bool {
+  second > depth and (second - 2 * depth).abs() <= 70 + spacing + second * 3 / 100
+}
+
+pub spec fn has_own_second(ping: Ping, levels: Levels, depth: Int) -> Bool {
+  any second: Depth {
+    is_about_double(second, depth, ping.spacing)
+      and ping.strengths.get(second / ping.spacing) is some(strength)
+      and strength >= levels.echo
+  }
 }

@@ -2,7 +2,7 @@
 import ./bounces
 import ./echoes { Echo, Profile }
 import ./floor { Floor }
-import ./ping { Depth }
+import ./ping { Depth, Spacing }
 import ./seabed { Loss }
 import ./sighting { Sighting, is_expected }
 import ./trail { Trail }
@@ -19,11 +19,20 @@ pub type Tracker {
 
 pub fn Tracker.new() -> Tracker { Tracker {} }
 
+// Whether a seabed has been followed in the last 5 s, and leads to this depth.
+pub spec fn Tracker.expects(self, time: Moment, depth: Depth, spacing: Spacing) -> Bool {
+  @followed is some(seen) and 0s <= time - seen.time <= 5s and is_expected(seen, depth, spacing)
+}
+
 // Returns this ping's echo of the seabed. An echo in an unexpected place is only believed if it has
 // a second bottom, or once the next ping bears it out.
 pub fn Tracker.follow(edit self, time: Moment, profile: Profile) -> Echo fails Loss {
   claim if succeeds {
     profile.echoes.has(result) and seabed.may_be_seabed(profile, result)
+  }
+
+  claim if succeeds and seabed.may_repeat_covered(profile, result) {
+    (old self).expects(time, result.face, profile.spacing)
   }
 
   previous = if_recent(@latest.take(), time)

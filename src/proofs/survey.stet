@@ -1,0 +1,39 @@
+part of survey
+
+// What's proved of the measured echoes carries over to the samples that they were measured from.
+proof fn holds_of_samples(ping: Ping, levels: Levels, profile: Profile, echo: Echo) {
+  require profile.strengths == ping.strengths, profile.spacing == ping.spacing
+  require every each in profile.echoes { each.fits(ping, levels) }
+  require echoes.has_bare_faces(profile.echoes, ping, levels, 0, ping.strengths.size)
+  require echo.fits(ping, levels), seabed.may_be_seabed(profile, echo)
+  claim every first in 0..ping.strengths.size {
+    not (terms.is_bare_face(ping, levels, first)
+      and terms.is_second_of(ping, levels, echo.face, first))
+  }
+
+  claim if may_repeat_a_sample(ping, levels, profile.bubbles_end, echo.face) {
+    terms.has_own_second(ping, levels, echo.face) or seabed.may_repeat_covered(profile, echo)
+  }
+
+  prove every at in 0..ping.strengths.size {
+    if terms.outshines(ping, levels, at, echo.face) {
+      at * ping.spacing < echo.top and ping.strengths[at] >= echo.peak
+    }
+  } by {
+    outshines_peak(ping, levels, at, echo)
+  }
+}
+
+proof fn outshines_peak(ping: Ping, levels: Levels, at: Int, echo: Echo) {
+  require echo.fits(ping, levels), terms.outshines(ping, levels, at, echo.face)
+  claim at * ping.spacing < echo.top and ping.strengths[at] >= echo.peak
+
+  (start, face, end) =
+    (echo.top / ping.spacing, echo.face / ping.spacing, echo.bottom / ping.spacing)
+  prove start <= face < end
+  prove every other in start..end {
+    terms.is_unbroken(ping, levels, min(face, other), max(face, other) + 1)
+  }
+
+  prove at < start
+}
