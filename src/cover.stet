@@ -26,6 +26,7 @@ pub fn look_under(ping: Ping, levels: Levels, last: Ping?) -> Profile {
   claim result.bubbles_end == Profile(ping, levels).bubbles_end
   claim every echo in result.echoes { echo.fits(ping, levels) }
   claim has_bare_faces(result.echoes, ping, levels, 0, ping.strengths.size)
+  claim result.is_in_order()
 
   profile = Profile(ping, levels)
   is_recent = last is some(heard) and follows_closely(heard.time, ping.time)

@@ -1,7 +1,7 @@
 // Divides one ping into its separate echoes, and finds where the surface bubbles end.
 import ./bounces
 import ./ping { Depth, Ping, Spacing, Strength }
-import ./terms { is_bare_face, is_unbroken }
+import ./terms { is_about_double, is_bare_face, is_unbroken }
 
 pub const surface_zone = 100  // The transducer rings this far down, even in calm water.
 const clear_water = 50        // This much quiet water ends the bubbles.
@@ -31,12 +31,17 @@ pub data Echo {
   is_hard: Bool,             // whether the face is strong enough to be the seabed
   is_spike: Bool,            // whether just one of its samples is that strong
   is_blurred: Bool = false,  // whether it's too long for bare, level ground
-} where top <= face < bottom
+} where top <= onset <= face < bottom and top <= foot <= bottom and (face < foot or not is_hard)
 
 // How much of the echo is hard above its face, as fish that lie on the seabed are.
 pub fn Echo.cover(self) -> Int { @face - @onset }
 
 pub fn Echo.length(self) -> Int { @foot - @face }
+
+// Whether it's short and fading, with nothing on top of it.
+pub spec fn Echo.is_bare(self) -> Bool {
+  @onset == @face and @foot - @face <= 200 and not @is_blurred
+}
 
 // Faint fish can draw the foot up, so anywhere in the echo's last fade is near.
 pub fn Echo.ends_near(self, depth: Int) -> Bool {
@@ -91,9 +96,16 @@ pub spec fn has_bare_faces(echoes: [Echo], ping: Ping, levels: Levels, from: Int
   }
 }
 
+spec fn are_in_order(echoes: [Echo]) -> Bool {
+  every at, echo in echoes {
+    every above in 0..at { echoes[above].bottom <= echo.top }
+  }
+}
+
 pub fn Profile.new(ping: Ping, levels: Levels) -> Profile {
   claim every echo in result.echoes { echo.fits(ping, levels) }
   claim has_bare_faces(result.echoes, ping, levels, 0, ping.strengths.size)
+  claim result.is_in_order()
 
   bubbles = count_bubble_samples(ping, levels)
   Profile {
@@ -103,6 +115,12 @@ pub fn Profile.new(ping: Ping, levels: Levels) -> Profile {
     echoes: find_echoes(ping, levels, 0, bubbles)
       + find_echoes(ping, levels, bubbles, ping.strengths.size),
   }
+}
+
+pub spec fn Profile.is_in_order(self) -> Bool { are_in_order(@echoes) }
+
+pub spec fn Profile.has_no_second(self, echo: Echo) -> Bool {
+  every below in @echoes { not is_about_double(below.face, echo.face, @spacing) }
 }
 
 // Whether the echo is of something in the water, as opposed to bubbles or interference.
@@ -170,11 +188,20 @@ fn find_shallow_seabed(ping: Ping, levels: Levels, count: Int) -> Int? {
 fn find_echoes(ping: Ping, levels: Levels, from: Int, to: Int) -> List<Echo> {
   claim every echo in result { echo.fits(ping, levels) }
   claim has_bare_faces(result, ping, levels, from, to)
+  claim are_in_order(result)
+  claim every echo in result {
+    from * ping.spacing <= echo.top and echo.bottom <= to * ping.spacing
+  }
 
   var echoes = List<Echo>(), start = from
   for at in from..to {
     invariant every echo in echoes { echo.fits(ping, levels) }
     invariant from <= start <= at and (start == at or is_unbroken(ping, levels, start, at))
+    invariant are_in_order(echoes)
+    invariant every echo in echoes {
+      from * ping.spacing <= echo.top and echo.bottom <= start * ping.spacing
+    }
+
     invariant has_bare_faces(echoes, ping, levels, from, start)
 
     if ping.strengths[at] < levels.echo {

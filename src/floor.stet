@@ -2,6 +2,7 @@
 import ./bounces
 import ./echoes { Echo, Profile, clear_rise, near_peak }
 import ./ping { Depth, Strength }
+import ./terms { is_about_double }
 
 // In less water than this, a seabed and its bounces are too close to tell apart by their feet. Nor
 // is there room over it for a drop-off.
@@ -23,6 +24,7 @@ pub type Floor {
   may_be_second: Bool,  // whether bubbles could have hidden a real seabed at half its depth
   fish: List<Echo>,     // the strong echoes above it, when it last showed
 }
+  claim -150 <= @heave <= 150
 
 // `before` is what was known of the same seabed, if it hasn't jumped since.
 pub fn describe(profile: Profile, seabed: Echo, before: Floor?) -> Floor? {
@@ -42,6 +44,12 @@ pub fn describe(profile: Profile, seabed: Echo, before: Floor?) -> Floor? {
 
 // Notes a ping that gave no depth, and returns the seabed's echo if it still shows.
 pub fn Floor.look_again(edit self, profile: Profile) -> Echo? {
+  claim if any echo in profile.echoes { (old self).plainly_shows_as(profile, echo) } {
+    result is not none
+  }
+
+  claim @foot == old @foot
+
   seabed = try profile.echoes.last_where(echo => @shows_as(profile, echo))
 
   @heave = (seabed.foot - @foot).clamp(-max_heave, max_heave)
@@ -52,11 +60,37 @@ pub fn Floor.look_again(edit self, profile: Profile) -> Echo? {
   seabed
 }
 
+// Whether a hard echo ends within 1.5 m of where the seabed did, and can't be a second bottom.
+pub spec fn Floor.plainly_shows_as(self, profile: Profile, seabed: Echo) -> Bool {
+  seabed.is_hard
+    and seabed.top >= profile.bubbles_end
+    and seabed.bottom - seabed.top >= 15
+    and (seabed.foot - @foot).abs() <= 150
+    and every above in profile.echoes {
+      above.peak < seabed.peak or not is_about_double(seabed.face, above.face, profile.spacing)
+    }
+}
+
+// Whether the seabed plainly shows, and this echo ends over 3 m above it, with no second bottom.
+pub spec fn Floor.is_plainly_under(self, profile: Profile, echo: Echo) -> Bool {
+  echo.bottom < @foot - 300
+    and profile.has_no_second(echo)
+    and any seabed in profile.echoes { @plainly_shows_as(profile, seabed) }
+}
+
 // Whether the seabed still shows under this echo, which may then be a school.
 pub fn Floor.lies_under(self, profile: Profile, echo: Echo) -> Bool {
+  claim if profile.is_in_order() and profile.echoes.has(echo) and @is_plainly_under(profile, echo) {
+    result
+  }
+
+  claim if result {
+    any below in profile.echoes { below.face > echo.face }
+  }
+
   seabed = profile.echoes.last_where(below => @shows_as(profile, below)) else return false
-  foot = @foot + @heave
-  is_under = seabed.face > echo.face and (seabed.foot - foot).abs() <= (echo.foot - foot).abs()
+  is_under = seabed.face > echo.face
+    and [@foot, @foot + @heave].any(foot => (seabed.foot - foot).abs() <= (echo.foot - foot).abs())
   is_under and not @is_coral_head(profile, echo, seabed)
 }
 

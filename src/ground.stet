@@ -12,11 +12,16 @@ pub type Ground {
   was_seen_bare: Bool,      // as opposed to only ever as a step in a longer echo
 
   // In a swell, its foot comes and goes between these.
-  shallowest_foot: Depth,
-  deepest_foot: Depth,
+  pub readonly shallowest_foot: Depth,
+  pub readonly deepest_foot: Depth,
 }
+  // A slope is never followed so far that it hides a drop-off.
+  claim 0 <= @deepest_foot - @shallowest_foot < 300
+  claim @bare.is_hard and @shallowest_foot <= @bare.foot <= @deepest_foot
 
 pub fn Ground.new(bare: Echo) -> Ground {
+  proved require bare.is_hard
+
   was_seen_bare = bare.cover() <= clear_layer
   Ground { bare, was_seen_bare, shallowest_foot: bare.foot, deepest_foot: bare.foot }
 }
@@ -37,8 +42,15 @@ pub fn Ground.doubt(self, echo: Echo) -> Size {
   if is_layer { growth - wobble } else { 0 }
 }
 
+// Whether the echo ends where this ground has been seen to, at some point of the swell.
+pub spec fn Ground.ends_like(self, echo: Echo) -> Bool {
+  @shallowest_foot <= echo.foot <= @deepest_foot
+}
+
 // Whether the echo is of this same ground, given the `last` one that was.
 pub fn Ground.goes_on(self, echo: Echo, last: Echo) -> Bool {
+  claim if @ends_like(echo) { result }
+
   if @is_covered_in(last) { return (echo.foot - @bare.foot).abs() < swell }
 
   // Faint fish can draw the foot up, so it may really be anywhere down to the echo's bottom.
@@ -52,13 +64,14 @@ pub fn Ground.goes_on(self, echo: Echo, last: Echo) -> Bool {
 
 // Notes an echo whose face was believed.
 pub fn Ground.add(edit self, echo: Echo, is_barest: Bool) {
-  if is_barest {
-    if @is_in_swell(echo.foot) { @bare = echo } else { self = Ground(echo) }
-  }
+  proved require echo.is_hard
 
+  if is_barest and not @is_in_swell(echo.foot) { self = Ground(echo) }
   if @is_growing_in(echo) { return }
+
   if echo.cover() <= clear_layer { @was_seen_bare = true }
   @ride_to(echo.foot)
+  if is_barest { @bare = echo }
 }
 
 // Notes where the foot is while the face is in doubt. Ground that was never seen bare may be just

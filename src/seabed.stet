@@ -1,7 +1,7 @@
 // Decides which of a ping's echoes is the seabed.
 import ./bounces
 import ./echoes { Echo, Profile, clear_rise, near_peak, surface_zone }
-import ./terms { is_about_double, is_bounce, is_third_bounce }
+import ./terms { is_bounce, is_third_bounce }
 import ./sighting { Sighting, is_expected }
 
 const max_hard_echoes = 16   // A ping with more is taken to be noise.
@@ -74,12 +74,11 @@ spec fn is_repeat_of_buried(profile: Profile, echo: Echo) -> Bool {
 
 // Whether it repeats any sample but those of fading bubbles, and has no second bottom of its own.
 pub spec fn may_repeat_covered(profile: Profile, echo: Echo) -> Bool {
-  (every below in profile.echoes { not is_about_double(below.face, echo.face, profile.spacing) })
-    and any at in 1..profile.strengths.size {
-      (at * profile.spacing >= profile.bubbles_end
-          or profile.strengths[at] > profile.strengths[at - 1])
-        and repeats_sample(profile, echo, at)
-    }
+  profile.has_no_second(echo) and any at in 1..profile.strengths.size {
+    (at * profile.spacing >= profile.bubbles_end
+        or profile.strengths[at] > profile.strengths[at - 1])
+      and repeats_sample(profile, echo, at)
+  }
 }
 
 // What's true of any echo that's taken for the seabed, however the scores fall.

@@ -63,10 +63,14 @@ pub fn Survey.hear(edit self, ping: Ping) -> Answer {
   // A depth is never an old one: this very ping has a hard echo there.
   claim if result.depth is :known(depth) { echoes.is_hard_at(ping, @levels, depth) }
 
-  // That echo is neither bubbles nor a second bottom.
+  // That echo is neither bubbles, a false bottom nor a plain school.
   claim if result.depth is :known(depth) {
     heard = cover.look_under(ping, @levels, old @last_ping)
-    any echo in heard.echoes { echo.face == depth and seabed.may_be_seabed(heard, echo) }
+    any echo in heard.echoes {
+      echo.face == depth
+        and seabed.may_be_seabed(heard, echo)
+        and not (old @tracker).knows_as_school(ping.time, heard, echo)
+    }
   }
 
   // Going by the raw samples, it's never the second bottom of a bare seabed.

@@ -24,6 +24,15 @@ pub spec fn Tracker.expects(self, time: Moment, depth: Depth, spacing: Spacing) 
   @followed is some(seen) and 0s <= time - seen.time <= 5s and is_expected(seen, depth, spacing)
 }
 
+// Whether the echo has all the marks of a school, over or on the seabed that's being followed.
+pub spec fn Tracker.knows_as_school(self, time: Moment, profile: Profile, echo: Echo) -> Bool {
+  is_over = @followed is some(seen)
+    and 0s <= time - seen.time <= 5s
+    and @floor is some(ground)
+    and ground.is_plainly_under(profile, echo)
+  is_over or @trail.is_plainly_covered(time, profile, echo)
+}
+
 // Returns this ping's echo of the seabed. An echo in an unexpected place is only believed if it has
 // a second bottom, or once the next ping bears it out.
 pub fn Tracker.follow(edit self, time: Moment, profile: Profile) -> Echo fails Loss {
@@ -33,6 +42,10 @@ pub fn Tracker.follow(edit self, time: Moment, profile: Profile) -> Echo fails L
 
   claim if succeeds and seabed.may_repeat_covered(profile, result) {
     (old self).expects(time, result.face, profile.spacing)
+  }
+
+  claim if succeeds and profile.is_in_order() {
+    not (old self).knows_as_school(time, profile, result)
   }
 
   previous = if_recent(@latest.take(), time)

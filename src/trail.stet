@@ -32,8 +32,40 @@ pub type Trail {
 
 pub fn Trail.new() -> Trail { Trail {} }
 
+// Whether the echo ends where the level seabed of the last 5 s has, but is over 2 m longer, and has
+// no second bottom.
+pub spec fn Trail.is_plainly_covered(self, time: Moment, profile: Profile, echo: Echo) -> Bool {
+  @marks.last() is some(last)
+    and 0s <= time - last.time <= 5s
+    and @ground is some(level)
+    and level.ends_like(echo)
+    and echo.foot - echo.face > level.bare.foot - level.bare.face + 200
+    and profile.has_no_second(echo)
+}
+
+// Whether both ends of the echo have moved alike since the last ping, within 3 s, by a meter and
+// two samples but no more than its length. Nothing may lie on it, or have made it longer.
+pub spec fn Trail.has_moved_as_wall(self, time: Moment, echo: Echo, spacing: Spacing) -> Bool {
+  last = @marks.last() else return false
+  (fall, foot_fall) = (echo.onset - last.echo.onset, echo.foot - last.echo.foot)
+  0s <= time - last.time <= 3s
+    and max(100, 2 * spacing) <= fall.abs() <= echo.bottom - echo.onset
+    and 2 * (foot_fall - fall).abs() <= fall.abs()
+    and echo.face - echo.onset < 100
+    and not (@ground is some(level)
+      and echo.foot - echo.face > level.bare.foot - level.bare.face + 100)
+}
+
 // Takes the echo that's most like the seabed, and returns whether its face is the seabed's own.
 pub fn Trail.add(edit self, time: Moment, profile: Profile, echo: Echo) -> Bool {
+  proved require echo.is_hard
+
+  // The top of a thick school is never believed.
+  claim if (old self).is_plainly_covered(time, profile, echo) { not result }
+
+  // A wall always is, and so is a bare seabed.
+  claim if (old self).has_moved_as_wall(time, echo, profile.spacing) or echo.is_bare() { result }
+
   @forget(time, echo)
   var now = Mark {
     time,
@@ -57,6 +89,8 @@ pub fn Trail.add(edit self, time: Moment, profile: Profile, echo: Echo) -> Bool 
 }
 
 fn Trail.add_to_ground(edit self, now: Mark) {
+  proved require now.echo.is_hard
+
   is_barest = @is_barest(now)
   if edit @ground is some(level) {
     level.add(now.echo, is_barest)
