@@ -1,8 +1,11 @@
 // A school that lies on the seabed makes one echo with it, whose face is then the school's. This
 // looks under such a face for the seabed's own.
+part proofs/cover
+
 import ./bounces
 import ./echoes { Echo, Levels, Profile, clear_rise, has_bare_faces, near_peak }
 import ./ping { Ping, Strength, follows_closely }
+import ./terms { is_plain_seabed }
 
 const fading_length = 100  // Level ground's echo has begun to fade this far below its face,
 const slowest_fade = 1200  // and does so fast enough to be gone within this.
@@ -27,6 +30,11 @@ pub fn look_under(ping: Ping, levels: Levels, last: Ping?) -> Profile {
   claim every echo in result.echoes { echo.fits(ping, levels) }
   claim has_bare_faces(result.echoes, ping, levels, 0, ping.strengths.size)
   claim result.is_in_order()
+  claim every face in 0..ping.strengths.size {
+    if is_plain_seabed(ping, levels, face) { result.shows_only(face * ping.spacing) }
+  } by {
+    shows_plain_seabed(ping, levels, result, face)
+  }
 
   profile = Profile(ping, levels)
   is_recent = last is some(heard) and follows_closely(heard.time, ping.time)
@@ -115,6 +123,13 @@ fn is_real(profile: Profile, echo: Echo, step: Step, previous: Ping?) -> Bool {
 // Whether the echo goes on too long without fading to be bare, level ground, and no second bottom
 // shows that its face is the seabed's.
 fn is_blurred(profile: Profile, echo: Echo, previous: Ping?) -> Bool {
+  claim if result {
+    any at in echo.top / profile.spacing..echo.bottom / profile.spacing {
+      (at - echo.face / profile.spacing) * profile.spacing >= 100
+        and 5 * profile.strengths[at] >= 4 * echo.peak
+    }
+  }
+
   face = echo.face / profile.spacing
   from = face + max(fading_length.ceil_div(profile.spacing), 2)
   run = profile.strengths[face..echo.bottom / profile.spacing]

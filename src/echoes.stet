@@ -1,7 +1,7 @@
 // Divides one ping into its separate echoes, and finds where the surface bubbles end.
 import ./bounces
 import ./ping { Depth, Ping, Spacing, Strength }
-import ./terms { is_about_double, is_bare_face, is_unbroken }
+import ./terms { is_about_double, is_bare_face, is_loud, is_plain_seabed, is_unbroken }
 
 pub const surface_zone = 100  // The transducer rings this far down, even in calm water.
 const clear_water = 50        // This much quiet water ends the bubbles.
@@ -83,6 +83,9 @@ pub spec fn Echo.fits(self, ping: Ping, levels: Levels) -> Bool {
     and is_unbroken(ping, levels, start, end)
     and (any at in start..end { ping.strengths[at] >= @peak })
     and (not @is_hard or is_hard_at(ping, levels, @face))
+    and (not @is_blurred or any at in start..end {
+      (at - @face / ping.spacing) * ping.spacing >= 100 and 5 * ping.strengths[at] >= 4 * @peak
+    })
     and (not is_bare_face(ping, levels, start)
       or (@is_hard and @top == @onset == @face and @peak >= ping.strengths[start]))
 }
@@ -96,6 +99,27 @@ pub spec fn has_bare_faces(echoes: [Echo], ping: Ping, levels: Levels, from: Int
   }
 }
 
+// Whether the echo goes on each way as far as quiet water, or one of these depths.
+pub spec fn Echo.is_whole(self, ping: Ping, levels: Levels, from: Int, to: Int) -> Bool {
+  (@top == from or not is_loud(ping, levels, @top / ping.spacing - 1))
+    and (@bottom == to or not is_loud(ping, levels, @bottom / ping.spacing))
+}
+
+// Whether all that shows under the surface's echo is a bare seabed at this depth.
+pub spec fn Profile.shows_only(self, depth: Int) -> Bool {
+  seabed = @echoes.last() else return false
+  seabed.is_hard
+    and seabed.is_bare()
+    and seabed.top == seabed.face == depth
+    and seabed.bottom - depth >= 15
+    and depth >= 300 + 3 * @spacing
+    and @bubbles_end < 100 + @spacing
+    and (@echoes.size == 1 or (@echoes.size == 2 and @echoes[0].bottom <= @bubbles_end))
+    and every at, strength in @strengths {
+      if 100 <= at * @spacing < depth { strength < seabed.peak - 30 }
+    }
+}
+
 spec fn are_in_order(echoes: [Echo]) -> Bool {
   every at, echo in echoes {
     every above in 0..at { echoes[above].bottom <= echo.top }
@@ -106,6 +130,13 @@ pub fn Profile.new(ping: Ping, levels: Levels) -> Profile {
   claim every echo in result.echoes { echo.fits(ping, levels) }
   claim has_bare_faces(result.echoes, ping, levels, 0, ping.strengths.size)
   claim result.is_in_order()
+  claim every echo in result.echoes {
+    echo.is_whole(ping, levels, result.bubbles_end, result.bubbles_end)
+  }
+
+  claim if any face in 0..ping.strengths.size { is_plain_seabed(ping, levels, face) } {
+    result.bubbles_end == surface_zone.ceil_div(ping.spacing) * ping.spacing
+  }
 
   bubbles = count_bubble_samples(ping, levels)
   Profile {
@@ -149,10 +180,20 @@ pub fn Profile.rise_at(self, at: Int) -> Int {
 // Bubbles hang from the surface, with small gaps, and fade with depth. So they end at clear water,
 // or where the strength leaps, as it does at a seabed that they reach all the way down to.
 fn count_bubble_samples(ping: Ping, levels: Levels) -> Int {
+  spec is_plain = any face in 0..ping.strengths.size { is_plain_seabed(ping, levels, face) }
+  claim if is_plain { result == surface_zone.ceil_div(ping.spacing) }
+
   window = clear_water.ceil_div(ping.spacing)
   first = min(surface_zone.ceil_div(ping.spacing), ping.strengths.size)
+  prove if is_plain {
+    first == surface_zone.ceil_div(ping.spacing)
+      and every at in first..first + window { not is_loud(ping, levels, at) }
+  }
+
   var count = first
   for at in first..ping.strengths.size {
+    invariant if is_plain { count == first }
+
     strength = ping.strengths[at]
     above = ping.strengths[..at].last_items(window)
 
@@ -190,6 +231,10 @@ fn find_echoes(ping: Ping, levels: Levels, from: Int, to: Int) -> List<Echo> {
   claim has_bare_faces(result, ping, levels, from, to)
   claim are_in_order(result)
   claim every echo in result {
+    echo.is_whole(ping, levels, from * ping.spacing, to * ping.spacing)
+  }
+
+  claim every echo in result {
     from * ping.spacing <= echo.top and echo.bottom <= to * ping.spacing
   }
 
@@ -197,6 +242,11 @@ fn find_echoes(ping: Ping, levels: Levels, from: Int, to: Int) -> List<Echo> {
   for at in from..to {
     invariant every echo in echoes { echo.fits(ping, levels) }
     invariant from <= start <= at and (start == at or is_unbroken(ping, levels, start, at))
+    invariant start == from or not is_loud(ping, levels, start - 1)
+    invariant every echo in echoes {
+      echo.is_whole(ping, levels, from * ping.spacing, to * ping.spacing)
+    }
+
     invariant are_in_order(echoes)
     invariant every echo in echoes {
       from * ping.spacing <= echo.top and echo.bottom <= start * ping.spacing

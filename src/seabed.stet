@@ -90,6 +90,10 @@ pub spec fn may_be_seabed(profile: Profile, echo: Echo) -> Bool {
     and not is_repeat_of_buried(profile, echo)
 }
 
+pub spec fn is_plain(profile: Profile) -> Bool {
+  profile.echoes.last() is some(echo) and profile.shows_only(echo.face)
+}
+
 // Returns the echo that's most like the seabed, given the one that was being followed and the
 // echoes of the previous ping.
 pub fn choose(profile: Profile, followed: Sighting?, previous: [Echo]) -> Echo fails Loss {
@@ -100,6 +104,8 @@ pub fn choose(profile: Profile, followed: Sighting?, previous: [Echo]) -> Echo f
   claim if succeeds and may_repeat_covered(profile, result) {
     is_expected(followed, result.face, profile.spacing)
   }
+
+  claim if is_plain(profile) { succeeds and profile.echoes.last() == result }
 
   if is_noise(profile) { fail Loss.noise }
 
@@ -135,6 +141,8 @@ pub fn choose(profile: Profile, followed: Sighting?, previous: [Echo]) -> Echo f
 // Where bubbles reach the seabed, the first thing to show below them is the second bottom. Returns
 // that echo, if this seems to have happened.
 pub fn repeat_of_hidden(profile: Profile, followed: Sighting?) -> Echo? {
+  claim if is_plain(profile) { result is none }
+
   if is_noise(profile) { return none }
 
   echo = try candidates(profile).first()
@@ -158,6 +166,7 @@ pub fn repeat_of_hidden(profile: Profile, followed: Sighting?) -> Echo? {
 // Bubbles fade with depth. Where they clearly grow again, a seabed may be showing through them.
 fn repeats_surface_rise(profile: Profile, echo: Echo) -> Bool {
   claim if echo.top >= profile.bubbles_end and is_repeat_of_buried(profile, echo) { result }
+  claim if is_plain(profile) and profile.echoes.last() == echo { not result }
 
   bounces.repeats_buried(profile, echo, at => {
     at * profile.spacing < profile.bubbles_end
@@ -172,6 +181,8 @@ fn repeats_covered(profile: Profile, followed: Sighting?, echo: Echo) -> Bool {
   claim if may_repeat_covered(profile, echo) {
     result or is_expected(followed, echo.face, profile.spacing)
   }
+
+  claim if is_plain(profile) and profile.echoes.last() == echo { not result }
 
   is_suspect =
     is_expected(followed, echo.face / 2, profile.spacing) or bounces.has_third(profile, echo)
@@ -211,6 +222,8 @@ fn candidates(profile: Profile) -> List<Echo> {
       and not is_second_bottom(profile, echo)
       and not is_third_bottom(profile, echo)
   }
+
+  claim if is_plain(profile) { result.size == 1 and profile.echoes.last() == result[0] }
 
   profile.echoes.filter(echo => {
     echo.is_hard and profile.is_target(echo) and not bounces.is_repeat(profile, echo)

@@ -46,6 +46,13 @@ pub type Survey {
 }
   claim @answered.size == @pings
   claim @slopes.is_in(@answered) and @fish.is_in(@answered)
+  claim if @last_ping is some(last) {
+    every face in 0..last.strengths.size {
+      if terms.is_plain_seabed(last, @levels, face) {
+        @tracker.has_just_seen(last.time, face * last.spacing)
+      }
+    }
+  }
 
 pub fn Survey.new(levels: Levels) -> Survey { Survey { levels } }
 
@@ -56,9 +63,29 @@ spec fn may_repeat_a_sample(ping: Ping, levels: Levels, bubbles_end: Int, depth:
   }
 }
 
+// Whether the last ping came in the 5 s before this one, with a plain seabed within a sample of the
+// depth.
+spec fn Survey.was_plain_at(self, ping: Ping, depth: Int) -> Bool {
+  last = @last_ping else return false
+  0s <= ping.time - last.time <= 5s and any face in 0..last.strengths.size {
+    terms.is_plain_seabed(last, @levels, face)
+      and (face * last.spacing - depth).abs() <= ping.spacing
+  }
+}
+
 pub fn Survey.hear(edit self, ping: Ping) -> Answer {
   claim result.number == @pings == old @pings + 1
   claim @answered == old @answered + [result.depth.if_known()]
+  claim @last_ping == ping and @levels == old @levels
+
+  // A plain, bare seabed gets its depth by its second ping, whatever came before.
+  claim every face in 0..ping.strengths.size {
+    if terms.is_plain_seabed(ping, @levels, face) {
+      (result.depth is :known(depth) and depth == face * ping.spacing)
+        or (result.depth is :lost(:unconfirmed)
+          and not (old self).was_plain_at(ping, face * ping.spacing))
+    }
+  }
 
   // A depth is never an old one: this very ping has a hard echo there.
   claim if result.depth is :known(depth) { echoes.is_hard_at(ping, @levels, depth) }

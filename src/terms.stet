@@ -14,6 +14,10 @@ pub spec fn is_third_bounce(depth: Int, first: Int, second: Int, spacing: Int) -
   -20 - spacing <= depth - 3 * first <= 120 + spacing and is_bounce(depth, second * 3 / 2, spacing)
 }
 
+pub spec fn is_loud(ping: Ping, levels: Levels, at: Int) -> Bool {
+  ping.strengths.get(at) is some(strength) and strength >= levels.echo
+}
+
 // Whether the ping has all of the samples `start..end`, and none of them is noise.
 pub spec fn is_unbroken(ping: Ping, levels: Levels, start: Int, end: Int) -> Bool {
   0 <= start < end <= ping.strengths.size
@@ -67,8 +71,43 @@ pub spec fn is_about_double(second: Int, depth: Int, spacing: Int) -> Bool {
 
 pub spec fn has_own_second(ping: Ping, levels: Levels, depth: Int) -> Bool {
   any second: Depth {
-    is_about_double(second, depth, ping.spacing)
-      and ping.strengths.get(second / ping.spacing) is some(strength)
-      and strength >= levels.echo
+    is_about_double(second, depth, ping.spacing) and is_loud(ping, levels, second / ping.spacing)
+  }
+}
+
+// Whether the ping shows a bare seabed that begins at the sample `face`, and nothing else but noise
+// and the surface's echo in the top meter. The seabed is at least 3 m and three samples down, and
+// 30 over the echo level. Its echo is 15 cm to 2 m long, and has lost a fifth after the first
+// meter.
+pub spec fn is_plain_seabed(ping: Ping, levels: Levels, face: Int) -> Bool {
+  Ping { spacing, strengths, .. } = ping
+  is_bare_face(ping, levels, face)
+    and face * spacing >= 300 + 3 * spacing
+    and strengths[face] >= levels.echo + 30
+    and is_unbroken(ping, levels, face, face + 14 / spacing + 1)
+    and every at, strength in strengths {
+      below = (at - face) * spacing
+      goes_on = at == 0 or at == face or strengths[at - 1] >= levels.echo
+      is_seabed =
+        0 <= below <= 200 - spacing and (below < 100 or 5 * strength < 4 * strengths[face])
+      strength < levels.echo or (goes_on and (at * spacing < 100 or is_seabed))
+    }
+}
+
+// A slip in these terms could leave the claims true of no ping at all, so here's one for each.
+pub proof fn terms_fit_real_pings(ping: Ping, levels: Levels) {
+  require ping.spacing == 100, levels.echo == 48, levels.seabed == 128
+  claim if ping.strengths == [255, 9, 0, 40, 0, 20, 220, 110, 7] {
+    is_plain_seabed(ping, levels, 6)
+  }
+
+  claim if ping.strengths == [255, 0, 0, 220, 90, 0, 160, 80] {
+    is_bare_face(ping, levels, 3) and is_second_of(ping, levels, 600, 3)
+  }
+
+  claim if ping.strengths == [255, 0, 180, 220, 0, 0, 160, 0, 0, 130] {
+    is_repeat_of(ping, levels, 900, 3) and not has_own_second(ping, levels, 900)
+  } by {
+    prove outshines(ping, levels, 6, 900)
   }
 }

@@ -33,6 +33,22 @@ pub spec fn Tracker.knows_as_school(self, time: Moment, profile: Profile, echo: 
   is_over or @trail.is_plainly_covered(time, profile, echo)
 }
 
+// Whether the last ping came at this time, and showed a seabed at this depth, believed or not.
+pub spec fn Tracker.has_just_seen(self, time: Moment, depth: Int) -> Bool {
+  @latest is some(seen)
+    and seen.time == time
+    and seen.depth == depth
+    and any echo in @echoes { echo.is_hard and echo.face == depth }
+}
+
+// Whether that was in the last 5 s, and within a sample of this depth.
+pub spec fn Tracker.bears_out(self, time: Moment, depth: Int, spacing: Spacing) -> Bool {
+  @latest is some(seen)
+    and @has_just_seen(seen.time, seen.depth)
+    and 0s <= time - seen.time <= 5s
+    and (seen.depth - depth).abs() <= spacing
+}
+
 // Returns this ping's echo of the seabed. An echo in an unexpected place is only believed if it has
 // a second bottom, or once the next ping bears it out.
 pub fn Tracker.follow(edit self, time: Moment, profile: Profile) -> Echo fails Loss {
@@ -46,6 +62,15 @@ pub fn Tracker.follow(edit self, time: Moment, profile: Profile) -> Echo fails L
 
   claim if succeeds and profile.is_in_order() {
     not (old self).knows_as_school(time, profile, result)
+  }
+
+  claim if seabed.is_plain(profile) and profile.echoes.last() is some(bare) {
+    @has_just_seen(time, bare.face)
+      and if succeeds {
+        result == bare
+      } else {
+        fails :unconfirmed and not (old self).bears_out(time, bare.face, profile.spacing)
+      }
   }
 
   previous = if_recent(@latest.take(), time)
