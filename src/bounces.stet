@@ -6,7 +6,9 @@ pub const max_draft = 50  // A bounce comes later by the transducer's own depth 
 
 // Whether a bounce that's due at the depth `due` could show as this echo.
 fn lines_up(profile: Profile, echo: Echo, due: Int) -> Bool {
-  -max_draft - slack(profile, echo) <= due - echo.face <= slack(profile, echo)
+  // The seabed's depth was rounded down to a sample, so twice that can fall short by two.
+  latest = max(max_draft + slack(profile, echo), 2 * profile.spacing)
+  -latest <= due - echo.face <= slack(profile, echo)
 }
 
 fn slack(profile: Profile, echo: Echo) -> Int { profile.spacing + 20 + echo.face * 3 / 100 }

@@ -1,3 +1,4 @@
+import ./ping
 import ./sketch
 
 fn chosen(marks: [(Int, Int)], bubbles: Int = 50) -> Int {
@@ -10,6 +11,16 @@ test "a second bottom is passed over, even when it's as strong as the first" {
 
 test "so is one that comes out stronger, with a fourth bottom to back it up" {
   expect chosen([(1000, 200), (2000, 220), (4000, 80)]) == 1000
+}
+
+test "so is one that coarse samples make two samples late" {
+  coarse = ping.Ping {
+    time: Moment.epoch(),
+    spacing: 100,
+    strengths: [255, 0, 0, 200, 110, 0, 0, 0, 170, 93],
+  }
+
+  expect choose(Profile(coarse, echoes.Levels {}), none, []).face == 300
 }
 
 test "so is a whole train of repeats in shallow water" {

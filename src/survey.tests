@@ -184,6 +184,20 @@ test "the depth holds through a long stop over a noisy school" {
   }
 }
 
+type Open = Int where 300 <= it <= 4000
+
+test "a bare seabed gets its depth from its second ping on, with noise and bounces" (
+  bottom: Bottom,
+  grain: Grain,
+  truth: Open,
+  seed: u16,
+) {
+  for at, (_, reading) in sail_shallows(bottom, grain.spacing, 100, [truth, truth], seed) {
+    if at == 0 and reading == :lost(:unconfirmed) { continue }
+    expect reading == :known(truth / grain.spacing * grain.spacing)
+  }
+}
+
 type Shallow = Int where 25 <= it < 200
 type Ring = Int where 25 <= it <= 300
 
