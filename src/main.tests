@@ -48,6 +48,37 @@ test "an overlong ping is answered, and so is the next" with scenarios {
   })
 }
 
+type Line = quiet | indented | garbled | blank | longest | overlong
+type Lines = List<Line> where it.size <= 8
+
+table text_of(line: Line) -> Text {
+  :quiet    => "PING 0 100 0\n"
+  :indented => " \tPING 0 100 0\r\n"
+  :garbled  => "PING PING\n"
+  :blank    => "\r\n"
+  :longest  => "PING 0 100 0".pad_end(32 << 10) + "\r\n"
+  :overlong => "PING 0 100 0".pad_end(32 << 10) + "PING 0 100 0\n"
+}
+
+table reason_for(line: Line) -> Str? {
+  :quiet or :indented or :longest => "no-echo"
+  :garbled                        => "bad-time"
+  :blank                          => none
+  :overlong                       => "too-long"
+}
+
+test "any mix of lines, split anywhere, gets one answer for each ping" (lines: Lines, split: u32)
+    with scenarios {
+  text = lines.map(text_of).join("") + "END\n"
+  at = Int(split) % text.size
+  reasons = lines.filter_map(reason_for)
+  expected =
+    List.filled_by(reasons.size, number => "DEPTH {number + 1} unknown {reasons[number]}\n")
+  with_server(() => {
+    expect send("a", text[..at]) + send("a", text[at..]) == expected.join("") + "BYE end\n"
+  })
+}
+
 test "END, or a line that isn't a command, closes the connection" with scenarios {
   with_server(() => {
     for (line, goodbye) in [("END", "BYE end\n"), ("HELLO", "BYE bad-command\n")] {
