@@ -64,9 +64,9 @@ pub spec fn is_repeat_of(ping: Ping, levels: Levels, depth: Int, first: Int) -> 
   }
 }
 
-// Whether `second` is twice the depth, give or take 70 cm, a sample and 3%.
+// Whether `second` is twice the depth, give or take 70 cm, a sample and 3%, or else two samples.
 pub spec fn is_about_double(second: Int, depth: Int, spacing: Int) -> Bool {
-  second > depth and (second - 2 * depth).abs() <= 70 + spacing + second * 3 / 100
+  second > depth and (second - 2 * depth).abs() <= max(70 + spacing + second * 3 / 100, 2 * spacing)
 }
 
 pub spec fn has_own_second(ping: Ping, levels: Levels, depth: Int) -> Bool {
