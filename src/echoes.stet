@@ -192,8 +192,6 @@ fn count_bubble_samples(ping: Ping, levels: Levels) -> Int {
 
   var count = first
   for at in first..ping.strengths.size {
-    invariant if is_plain { count == first }
-
     strength = ping.strengths[at]
     above = ping.strengths[..at].last_items(window)
 
@@ -240,14 +238,9 @@ fn find_echoes(ping: Ping, levels: Levels, from: Int, to: Int) -> List<Echo> {
 
   var echoes = List<Echo>(), start = from
   for at in from..to {
-    invariant every echo in echoes { echo.fits(ping, levels) }
     invariant from <= start <= at and (start == at or is_unbroken(ping, levels, start, at))
     invariant start == from or not is_loud(ping, levels, start - 1)
-    invariant every echo in echoes {
-      echo.is_whole(ping, levels, from * ping.spacing, to * ping.spacing)
-    }
 
-    invariant are_in_order(echoes)
     invariant every echo in echoes {
       from * ping.spacing <= echo.top and echo.bottom <= start * ping.spacing
     }

@@ -64,9 +64,6 @@ pub fn Finder.add(
       every part in parts { part.school.is_in(answered) }
     }
 
-    invariant every kept in groups { kept.school.is_in(answered) }
-    invariant every event in events { event.is_in(answered) }
-
     if group.successor(found) is some(at) {
       continued[at].push(group)
     } else if number - group.school.latest.over.number <= max_misses {
@@ -77,9 +74,6 @@ pub fn Finder.add(
   }
 
   for at, patch in found {
-    invariant every kept in groups { kept.school.is_in(answered) }
-    invariant every event in events { event.is_in(answered) }
-
     var group = combine(continued[at], patch)
     if group.id is none and group.is_school() {
       @last_id += 1

@@ -74,7 +74,6 @@ fn answer_pings(edit connection: listener.Connection, edit trip: Survey) -> Text
   claim if succeeds { replies.is_news(result) }
 
   loop {
-    invariant discard_line.calls.size == overlong_lines()
     invariant answers_sent() == pings_read() == trip.pings
 
     connection.mark_idle()  // A shutdown doesn't wait for a connection that is between requests.

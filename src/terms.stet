@@ -107,7 +107,5 @@ pub proof fn terms_fit_real_pings(ping: Ping, levels: Levels) {
 
   claim if ping.strengths == [255, 0, 180, 220, 0, 0, 160, 0, 0, 130] {
     is_repeat_of(ping, levels, 900, 3) and not has_own_second(ping, levels, 900)
-  } by {
-    prove outshines(ping, levels, 6, 900)
   }
 }

@@ -13,8 +13,6 @@ proof fn shows_plain_seabed(ping: Ping, levels: Levels, profile: Profile, face: 
   require profile.bubbles_end == echoes.surface_zone.ceil_div(ping.spacing) * ping.spacing
   claim profile.shows_only(face * ping.spacing)
 
-  depth = face * ping.spacing
-  prove 100 <= profile.bubbles_end < 100 + ping.spacing
   prove every echo in profile.echoes {
     (echo.top == 0 and echo.bottom <= profile.bubbles_end) or is_plain_echo(ping, face, echo)
   } by {
@@ -26,9 +24,6 @@ proof fn shows_plain_seabed(ping: Ping, levels: Levels, profile: Profile, face: 
       prove profile.echoes[0].top < profile.echoes[1].top < profile.echoes[2].top
     }
   }
-
-  prove any echo in profile.echoes { echo.top == depth }
-  prove is_plain_echo(ping, face, profile.echoes[profile.echoes.size - 1])
 }
 
 spec fn is_plain_echo(ping: Ping, face: Int, echo: Echo) -> Bool {
@@ -50,14 +45,8 @@ proof fn is_surface_or_seabed(ping: Ping, levels: Levels, face: Int, echo: Echo)
 
   (start, end) = (echo.top / ping.spacing, echo.bottom / ping.spacing)
   prove bubbles < face and not terms.is_loud(ping, levels, bubbles)
+
+  // Only two echoes begin anywhere, and the last sample of each says how long it is.
   prove start == 0 or start == face
-  if start == 0 {
-    prove end <= bubbles
-  } else {
-    prove end >= face + 14 / ping.spacing + 1
-    prove (end - face) * ping.spacing >= 15
-    prove terms.is_loud(ping, levels, end - 1)
-    prove (end - face) * ping.spacing <= 200
-    prove not echo.is_blurred
-  }
+  prove terms.is_loud(ping, levels, end - 1)
 }

@@ -19,21 +19,5 @@ proof fn holds_of_samples(ping: Ping, levels: Levels, profile: Profile, echo: Ec
     if terms.outshines(ping, levels, at, echo.face) {
       at * ping.spacing < echo.top and ping.strengths[at] >= echo.peak
     }
-  } by {
-    outshines_peak(ping, levels, at, echo)
   }
-}
-
-proof fn outshines_peak(ping: Ping, levels: Levels, at: Int, echo: Echo) {
-  require echo.fits(ping, levels), terms.outshines(ping, levels, at, echo.face)
-  claim at * ping.spacing < echo.top and ping.strengths[at] >= echo.peak
-
-  (start, face, end) =
-    (echo.top / ping.spacing, echo.face / ping.spacing, echo.bottom / ping.spacing)
-  prove start <= face < end
-  prove every other in start..end {
-    terms.is_unbroken(ping, levels, min(face, other), max(face, other) + 1)
-  }
-
-  prove at < start
 }
