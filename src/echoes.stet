@@ -130,6 +130,7 @@ pub fn Profile.new(ping: Ping, levels: Levels) -> Profile {
   claim every echo in result.echoes { echo.fits(ping, levels) }
   claim has_bare_faces(result.echoes, ping, levels, 0, ping.strengths.size)
   claim result.is_in_order()
+  claim result.bubbles_end >= min(100, ping.strengths.size * ping.spacing)
   claim every echo in result.echoes {
     echo.is_whole(ping, levels, result.bubbles_end, result.bubbles_end)
   }

@@ -7,8 +7,8 @@ const surf_zone = 200  // An echo that begins above this is taken for loose bubb
 
 // A stretch of water with fish in it, over the seabed that was measured in the same ping.
 pub type Patch { pub readonly over: Sounding, pub readonly top: Depth, pub readonly bottom: Depth }
-  // Nothing at or below the seabed is fish.
-  claim @top < @bottom < @over.depth
+  // Nothing in the top 2 m is fish, and nor is anything at or below the seabed.
+  claim 200 <= @top < @bottom < @over.depth
 
 pub fn Patch.thickness(self) -> Size { @bottom - @top }
 pub fn Patch.height_above_seabed(self) -> Size { @over.depth - @bottom }

@@ -90,6 +90,9 @@ pub fn Survey.hear(edit self, ping: Ping) -> Answer {
   // A depth is never an old one: this very ping has a hard echo there.
   claim if result.depth is :known(depth) { echoes.is_hard_at(ping, @levels, depth) }
 
+  // Wherever the bubbles were found to end, the top meter is never the seabed.
+  claim if result.depth is :known(depth) { depth >= 100 }
+
   // That echo is neither bubbles, a false bottom nor a plain school.
   claim if result.depth is :known(depth) {
     heard = cover.look_under(ping, @levels, old @last_ping)

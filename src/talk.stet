@@ -54,8 +54,7 @@ fn answer_pings(edit connection: listener.Connection, edit trip: Survey) -> Text
   claim before read_request(_) { answers_sent() == pings_read() }
   claim if succeeds { answers_sent() == pings_read() }
 
-  // Each answer has one DEPTH line. It has the latest ping's number, and what was made of that
-  // ping.
+  // Each answer has one DEPTH line, with the latest ping's number and what was made of that ping.
   claim before listener.Connection.send(_, text) {
     answers_sent() + 1 == pings_read()
       and ((last Survey.hear returned heard and is_answer(text, pings_read(), heard))
