@@ -6,6 +6,7 @@
 - **How long is a school, and how steep is a drop-off?** A ping has no position or speed, so both are measured against time, and not against distance.
 - **Can the sounder tell more than strengths?** Without that, some things look alike. A school or a loose cloud of bubbles that's as hard as rock can be given as the depth, if the seabed is weaker or out of range, though a thick one is mostly `ambiguous`. So can interference, now and then, in samples of 15 cm or more. A wall's echo from the side of the beam can be given as fish. And if bubbles hide the seabed from the start, and it makes no rise in them, a second bottom with no third can be given as the depth.
 - **Is it a ledge or a school at half the depth?** A coral head has to get its depth, and a school must never make a drop-off, but one ping can be either. It's taken for a ledge only if it's thin and new, and the old seabed has dimmed in that same ping.
+- **Can the sounder take out the boat's rise and fall?** It's taken not to, so a swell shows in the depths. Rule 6 then allows for 2 m from crest to trough. A swell of 3 m is a drop-off by itself, and a lesser one can break a slow wall into several, against rule 7.
 
 ## Rules that always hold
 1. Every ping gets exactly one depth answer, in order.
@@ -29,7 +30,7 @@
 - An echo is a wall's if its start has moved by 1 m and two samples, at a meter in 3 s or faster, and its end has moved the same way by half to twice as much (a quarter to four times, once the wall is known). If its end is out of range, its start is enough.
 - An echo that has grown by over 2 m while its end stayed in place is a school on the seabed, unless its face has a second bottom. It isn't a wall until that end has moved by 3 m. Nor is a short echo that has grown by over 1 m, until its end is 1.5 m from anywhere that a swell of under 3 m has taken it.
 - On a slope, a face that's suddenly 1 m further into its echo is `ambiguous` for three pings.
-- An echo is `ambiguous` if a school at half its depth is anywhere as strong, since the same ping could be a school on the seabed and a second bottom. It's still believed if it has a second bottom of its own and no third, or is the followed seabed with at least four fifths of its strength.
+- An echo is `ambiguous` if a school at half its depth is anywhere as strong, since the same ping could be a school on the seabed and a second bottom. So is one at three times a school's depth, with something nearly as strong at twice. It's still believed if it has a second bottom of its own and no third, or is the followed seabed with at least four fifths of its strength.
 - A followed seabed that's at least 4 m deep still shows while an echo ends within 1.5 m of where it did, and is at the seabed level or has two thirds of its lowest average strength. It's then remembered through any number of pings without a depth, in which a swell may move that place by 1.5 m more.
 - An echo above such a seabed is only the depth if it has a second bottom of its own, as a coral head does. If it's over 3 m thick, steps up over 1 m in, or was already there over the seabed, that second bottom has to be below the seabed.
 - At half the depth, the old seabed's place holds a ledge's second bottom if a third has appeared, or its own second has gone though it would be in range. Otherwise the ledge has to be thin and new, and what's at the old depth a fifth weaker than before and over 30 weaker than the ledge, with no second bottom.
