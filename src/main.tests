@@ -242,10 +242,10 @@ test "a shallow seabed is found under a surface echo that only fades" with scena
 }
 
 // Returns a ping of 44 m in samples of a meter. Each part is a depth and the strengths from there.
-fn column(parts: [(Int, Str)]) -> Text {
-  var samples = List.filled_by(44, at => "{if at == 0 { 255 } else { 0 }}")
+fn column(parts: [(Int, Str)], size: Size = 44) -> Text {
+  var samples = List.filled_by(size, at => "{if at == 0 { 255 } else { 0 }}")
   for (depth, strengths) in parts {
-    for at, strength in strengths.words().list().first_items(44 - depth) {
+    for at, strength in strengths.words().list().first_items(size - depth) {
       samples[depth + at] = strength
     }
   }
@@ -262,8 +262,8 @@ fn wall(depths: [Int]) -> List<Text> { columns("220 220 220 220 110", depths) }
 fn open_water() -> List<Text> { List.filled(2, column([])) }
 
 // Like `play`, with the depths on one line and each loss as just its reason.
-fn cross(pings: [Text]) -> (Text, List<Text>) {
-  (depths, news) = play(100, pings.map(strengths => strengths[..]))
+fn cross(pings: [Text], spacing: Int = 100) -> (Text, List<Text>) {
+  (depths, news) = play(spacing, pings.map(strengths => strengths[..]))
   (depths.map(depth => depth.trim_prefix("unknown ")).join(" "), news)
 }
 
@@ -374,5 +374,48 @@ test "so does one whose second bottom is all that shows at the old depth" with s
     expect depths == "unconfirmed 30.00 no-echo 15.00 15.00 unconfirmed 30.00"
     expect news
       == ["DROPOFF up pings=2-4 from=30.00 to=15.00", "DROPOFF down pings=4-7 from=15.00 to=30.00"]
+  })
+}
+
+// Returns a ping of 50 m in samples of 50 cm, with parts as for `column`.
+fn fine_column(parts: [(Int, Str)]) -> Text {
+  column(parts.map(((depth, strengths)) => (2 * depth, strengths)), size: 100)
+}
+
+fn blue_water(count: Int) -> List<Text> { List.filled(count, fine_column([])) }
+
+fn rock(depth: Int, count: Int) -> List<Text> {
+  List.filled(count, fine_column([(depth, "220 110")]))
+}
+
+// A school from 15 to 22 m, with a stray sample at each of these depths in turn.
+fn soft_school(strays: [Int]) -> List<Text> {
+  fish = "100 ".repeat(14)
+  strays.map(depth => fine_column([(15, fish), (depth, "135")]))
+}
+
+test "a stray sample in a soft school isn't the depth, whether it stays or moves" with scenarios {
+  strays: List<Int> = each([17, 17, 17, 17], [16, 16, 17, 18, 19, 19])
+  with_server(() => {
+    (depths, news) = cross(blue_water(2) + soft_school(strays) + blue_water(2), spacing: 50)
+    expect depths == "no-echo no-echo{" ambiguous".repeat(strays.size)} no-echo no-echo"
+    expect news == []
+  })
+}
+
+test "nor is one where the seabed has just been" with scenarios {
+  with_server(() => {
+    (depths, news) = cross(rock(16, 3) + blue_water(1) + soft_school([16, 17, 16]), spacing: 50)
+    expect depths == "unconfirmed 16.00 16.00 no-echo ambiguous ambiguous ambiguous"
+    expect news == []
+  })
+}
+
+test "sand with one hard sample gets its depth, bare or under soft fish" with scenarios {
+  seabed = each(fine_column([(40, "160 90")]), fine_column([(38, "90 90 90 90 160 90")]))
+  with_server(() => {
+    (depths, news) = cross(blue_water(2) + List.filled(4, seabed), spacing: 50)
+    expect depths == "no-echo no-echo unconfirmed 40.00 40.00 40.00"
+    expect news == []
   })
 }
