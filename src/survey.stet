@@ -119,6 +119,12 @@ pub fn Survey.hear(edit self, ping: Ping) -> Answer {
       or (old @tracker).expects(ping.time, depth, ping.spacing)
   }
 
+  // Nor is it a stray sample in a thick, soft school, unless something shows at twice its depth.
+  claim if result.depth is :known(depth)
+      and terms.is_stray(ping, @levels, Profile(ping, @levels).bubbles_end, depth) {
+    terms.has_own_second(ping, @levels, depth)
+  }
+
   // Fish are only shown between this ping's bubbles and the depth that it's answered with.
   claim every event in result.news.schools {
     if event is :below(_, school) {

@@ -534,3 +534,25 @@ test "nor does a spike in a faint one, in the ping in which the sand dips" {
   water = mound(level_ground(1109, 160), 97, 4, 3)
   expect_no_dropoff(voyage.in_swell(water, 100, 30.0), 25, 17, error: 250)
 }
+
+// Returns the depths that were given in 12 s over the same water.
+fn linger(layers: List<Layer>, spacing: Int, seed: Int) -> List<Int> {
+  voyage.sail(List.filled(60, layers), spacing, seed).depths.filter_map(depth => depth)
+}
+
+test "at most one trip in twenty over a soft school in blue water has a depth" {
+  set_time_limit(120s)
+  (top, flat) = each((1500, 200), (1500, 600), (300, 600))
+  (strength, spacing) = (each(90, 100), each(5, 10, 25))
+  trips = List.filled_by(20, seed => linger([Layer { top, flat, strength }], spacing, seed))
+  expect trips.count(depths => not depths.is_empty()) <= 1
+}
+
+test "bare sand, and rock under such a school, keep 95% of their depths" {
+  set_time_limit(120s)
+  ((strength, fish), spacing) = (each((160, 0), (220, 200)), each(5, 10, 25))
+  seabed = Layer { top: 4000, flat: 0, fade: 120, strength }
+  school = Layer { top: 4000 - fish, flat: fish, strength: 100 }
+  trips = List.filled_by(20, seed => linger([seabed, school], spacing, seed))
+  expect trips.sum(depths => depths.count(depth => (depth - 4000).abs() <= 25)) >= 1140
+}

@@ -94,6 +94,38 @@ pub spec fn is_plain_seabed(ping: Ping, levels: Levels, face: Int) -> Bool {
     }
 }
 
+// Whether the samples `start..end` are a soft school, with quiet water above and below, and the
+// sample `at` is a stray in it, under 25 over the seabed level. The others are within a quarter of
+// `strength`, which is at least 25 under that level. The school is at least 2 m thick, and more if
+// it begins with the stray, since it could otherwise be a plain seabed.
+pub spec fn is_stray_in(
+  ping: Ping,
+  levels: Levels,
+  at: Int,
+  start: Int,
+  end: Int,
+  strength: Int,
+) -> Bool {
+  is_unbroken(ping, levels, start, end)
+    and not is_loud(ping, levels, start - 1)
+    and not is_loud(ping, levels, end)
+    and start <= at < end
+    and (end - start) * ping.spacing >= (if at == start { 201 } else { 200 })
+    and ping.strengths[at] < levels.seabed + 25
+    and strength <= levels.seabed - 25
+    and every other in start..end {
+      other == at or 3 * strength <= 4 * ping.strengths[other] <= 4 * strength
+    }
+}
+
+// Whether the sample at this depth is such a stray, in a school that's under the bubbles.
+pub spec fn is_stray(ping: Ping, levels: Levels, bubbles_end: Int, depth: Int) -> Bool {
+  any start: Int, end: Int, strength: Int {
+    start * ping.spacing >= bubbles_end
+      and is_stray_in(ping, levels, depth / ping.spacing, start, end, strength)
+  }
+}
+
 // A slip in these terms could leave the claims true of no ping at all, so here's one for each.
 pub proof fn terms_fit_real_pings(ping: Ping, levels: Levels) {
   require ping.spacing == 100, levels.echo == 48, levels.seabed == 128
@@ -107,5 +139,11 @@ pub proof fn terms_fit_real_pings(ping: Ping, levels: Levels) {
 
   claim if ping.strengths == [255, 0, 180, 220, 0, 0, 160, 0, 0, 130] {
     is_repeat_of(ping, levels, 900, 3) and not has_own_second(ping, levels, 900)
+  }
+
+  claim if ping.strengths == [255, 0, 0, 100, 135, 90, 0] {
+    is_stray_in(ping, levels, 4, 3, 6, 100)
+      and is_stray(ping, levels, 100, 400)
+      and not has_own_second(ping, levels, 400)
   }
 }
