@@ -16,11 +16,14 @@
 5. The bubbles that hang from the surface are never shown as the seabed, or as fish.
 6. A drop-off is a real change between two depths that were measured. A school never makes one on a level seabed that's being followed and still shows, whether it lies on that seabed or swims above it.
 7. When I cross a steep reef edge, I get its depths and one drop-off, whether or not its second bottom is in range.
+8. With no seabed in range, a stray strong sample in a thick, soft school doesn't give me a depth. But a plain, bare seabed gets its depth by its second ping.
 
 ## Other rules
 - The top meter always counts as bubbles, so no depth is under 1 m. They go on down to 50 cm of quiet water, or to a sample at the seabed level that's twice as strong as the 50 cm above it, and wasn't already that strong in the top meter.
 - They also end at a seabed between 1 and 2 m that's their only rise of over 30 from one sample to the next, if it has a second bottom.
 - An echo under 15 cm thick is interference, and is neither seabed nor fish.
+- A soft school's 2 m take in gaps of up to 20 cm. One hard sample with fish above it and 2 m of them below is a stray, however strong. Hard samples aren't strays if the echo's first two or three average the seabed level, or any four in a row do (and one more for each 50 samples in the echo).
+- A thick echo with only strays is still a seabed if it's just 2 m long, begins hard and has lost a fifth after a meter, or if it goes on for 2 m from its face and the lower half of that is over a quarter weaker than the upper. So is one with a second bottom that's under 2 m thick, over 1 m below it and more than noise.
 - A ping with over 16 echoes at the seabed level is `noise`.
 - A rise in the bubbles of over 30 within 50 cm may be a seabed, so its second and third bottoms are never the depth, unless they're over 20 stronger than it. A smaller rise counts as a school would, in the rule on half depths below.
 - A seabed that's buried in the top meter with no rise is given away by a third bottom, or by having been followed there.

@@ -26,8 +26,11 @@ spec fn never_steps_up(profile: Profile, levels: Levels, echo: Echo) -> Bool {
 // Measures the ping, with the face of each hard echo under whatever lies on it.
 pub fn look_under(ping: Ping, levels: Levels, last: Ping?) -> Profile {
   claim result.strengths == ping.strengths and result.spacing == ping.spacing
-  claim result.bubbles_end == Profile(ping, levels).bubbles_end
-  claim every echo in result.echoes { echo.fits(ping, levels) }
+  claim result.levels == levels and result.bubbles_end == Profile(ping, levels).bubbles_end
+  claim every echo in result.echoes {
+    echo.fits(ping, levels) and echo.is_whole(ping, levels, result.bubbles_end, result.bubbles_end)
+  }
+
   claim has_bare_faces(result.echoes, ping, levels, 0, ping.strengths.size)
   claim result.is_in_order()
   claim every face in 0..ping.strengths.size {

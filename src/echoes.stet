@@ -64,6 +64,7 @@ pub fn Echo.may_be_stray(self, previous: [Echo], spacing: Spacing) -> Bool {
 
 // The echoes are in order from the surface down, and include those of the bubbles.
 pub data Profile {
+  levels: Levels,
   spacing: Spacing,
   strengths: List<Strength>,
   bubbles_end: Depth,
@@ -105,13 +106,21 @@ pub spec fn Echo.is_whole(self, ping: Ping, levels: Levels, from: Int, to: Int) 
     and (@bottom == to or not is_loud(ping, levels, @bottom / ping.spacing))
 }
 
+// Whether the echo is under four fifths of its peak, from a meter below its top.
+spec fn Profile.has_lost_a_fifth(self, echo: Echo) -> Bool {
+  echo.bottom <= @strengths.size * @spacing and every at, strength in @strengths {
+    if echo.top + 100 <= at * @spacing < echo.bottom { 5 * strength < 4 * echo.peak }
+  }
+}
+
 // Whether all that shows under the surface's echo is a bare seabed at this depth.
 pub spec fn Profile.shows_only(self, depth: Int) -> Bool {
   seabed = @echoes.last() else return false
   seabed.is_hard
     and seabed.is_bare()
     and seabed.top == seabed.face == depth
-    and seabed.bottom - depth >= 15
+    and 15 <= seabed.bottom - depth <= 200
+    and @has_lost_a_fifth(seabed)
     and depth >= 300 + 3 * @spacing
     and @bubbles_end < 100 + @spacing
     and (@echoes.size == 1 or (@echoes.size == 2 and @echoes[0].bottom <= @bubbles_end))
@@ -141,6 +150,7 @@ pub fn Profile.new(ping: Ping, levels: Levels) -> Profile {
 
   bubbles = count_bubble_samples(ping, levels)
   Profile {
+    levels,
     spacing: ping.spacing,
     strengths: ping.strengths,
     bubbles_end: bubbles * ping.spacing,

@@ -1,6 +1,7 @@
 // Decides which of a ping's echoes is the seabed.
 import ./bounces
 import ./echoes { Echo, Profile, clear_rise, near_peak, surface_zone }
+import ./strays
 import ./terms { is_bounce, is_third_bounce }
 import ./sighting { Sighting, is_expected }
 
@@ -105,6 +106,7 @@ pub fn choose(profile: Profile, followed: Sighting?, previous: [Echo]) -> Echo f
     is_expected(followed, result.face, profile.spacing)
   }
 
+  claim if succeeds { not strays.is_plain_school(profile, result) }
   claim if is_plain(profile) { succeeds and profile.echoes.last() == result }
 
   if is_noise(profile) { fail Loss.noise }
@@ -135,6 +137,7 @@ pub fn choose(profile: Profile, followed: Sighting?, previous: [Echo]) -> Echo f
   if has_rival or hangs_over(profile, followed, chosen) { fail Loss.ambiguous }
   if may_cover(profile, chosen, choices) { fail Loss.ambiguous }
   if repeats_covered(profile, followed, chosen) { fail Loss.ambiguous }
+  if strays.is_soft_school(profile, chosen) { fail Loss.ambiguous }
   chosen
 }
 

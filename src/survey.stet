@@ -9,6 +9,7 @@ import ./ping { Depth, Ping, Sounding }
 import ./protocol { Flaw }
 import ./schools
 import ./seabed { Loss }
+import ./strays
 import ./terms
 import ./tracker { Tracker }
 
@@ -150,6 +151,7 @@ pub fn Survey.hear(edit self, ping: Ping) -> Answer {
 
   @answered = proof_only(@answered + [some(bottom.face)])
   proof holds_of_samples(ping, @levels, profile, bottom)
+  proof stray_is_known(ping, @levels, profile, bottom)
   doubt = @tracker.doubt(bottom)
   sounding = Sounding { number: @pings, time: ping.time, depth: bottom.face, doubt }
   news = News {

@@ -5,6 +5,7 @@ import ./floor { Floor }
 import ./ping { Depth, Spacing }
 import ./seabed { Loss }
 import ./sighting { Sighting, is_expected }
+import ./strays
 import ./trail { Trail }
 
 const max_slope_step = 1500  // A larger change in one ping is a jump, and not a slope that goes on.
@@ -53,7 +54,9 @@ pub spec fn Tracker.bears_out(self, time: Moment, depth: Int, spacing: Spacing) 
 // a second bottom, or once the next ping bears it out.
 pub fn Tracker.follow(edit self, time: Moment, profile: Profile) -> Echo fails Loss {
   claim if succeeds {
-    profile.echoes.has(result) and seabed.may_be_seabed(profile, result)
+    profile.echoes.has(result)
+      and seabed.may_be_seabed(profile, result)
+      and not strays.is_plain_school(profile, result)
   }
 
   claim if succeeds and seabed.may_repeat_covered(profile, result) {
@@ -97,7 +100,7 @@ pub fn Tracker.follow(edit self, time: Moment, profile: Profile) -> Echo fails L
 
   // A stray spike can't carry on from a seabed that looked solid, or from nothing.
   is_alike = previous?.is_spike == true or not echo.may_be_stray(previous_echoes, profile.spacing)
-  is_confirmed = (is_in_place and is_alike) or bounces.has_fading_repeat(profile, echo)
+  is_confirmed = (is_in_place and is_alike) or has_second_bottom(profile, echo)
   if not is_confirmed { fail Loss.unconfirmed }
 
   @followed = @latest
@@ -121,6 +124,12 @@ fn Tracker.keep_place(edit self, time: Moment, profile: Profile) {
     @followed = @followed.map(seen => Sighting { ..seen, time })
     @trail.renew(time, echo.foot)
   }
+}
+
+// A stray in a school and another in the quiet water under it mustn't bear each other out.
+fn has_second_bottom(profile: Profile, echo: Echo) -> Bool {
+  bounces.has_fading_repeat(profile, echo)
+    and (bounces.has_firm_repeat(profile, echo) or not strays.is_weak_and_thick(profile, echo))
 }
 
 fn if_recent(seen: Sighting?, now: Moment) -> Sighting? {

@@ -224,3 +224,10 @@ test "a seabed that's one sample thick is followed" {
   expect tracker.say_with_spike(200, [], 1100) == "1100"
   expect tracker.say_with_spike(400, [], 1300) == "1300"
 }
+
+test "a stray sample doesn't confirm a weak, thick echo either" {
+  var tracker = Tracker()
+  var noisy = sketch.ping(0, [(1000, 130), (1050, 100), (1100, 100), (1150, 100)])
+  noisy.strengths[2000 / 25] = 55
+  expect tracker.follow(noisy.time, Profile(noisy, echoes.Levels {})) fails :unconfirmed
+}

@@ -21,3 +21,14 @@ proof fn holds_of_samples(ping: Ping, levels: Levels, profile: Profile, echo: Ec
     }
   }
 }
+
+proof fn stray_is_known(ping: Ping, levels: Levels, profile: Profile, echo: Echo) {
+  require profile.strengths == ping.strengths, profile.spacing == ping.spacing
+  require profile.levels == levels
+  require every each in profile.echoes { each.fits(ping, levels) }
+  require echo.fits(ping, levels), echo.is_hard
+  require echo.is_whole(ping, levels, profile.bubbles_end, profile.bubbles_end)
+  claim if terms.is_stray(ping, levels, profile.bubbles_end, echo.face) {
+    terms.has_own_second(ping, levels, echo.face) or strays.is_plain_school(profile, echo)
+  }
+}

@@ -1,0 +1,25 @@
+part of strays
+
+proof fn one_stray_adds_little(samples: [Strength], stray: Int, level: Int) {
+  claim if every at, strength in samples {
+    strength <= level + if at == stray { 24 } else { -25 }
+  } {
+    samples.sum(strength => min(strength, level + 30))
+      <= samples.size * (level - 25) + if 0 <= stray < samples.size { 49 } else { 0 }
+  }
+
+  if samples.size > 0 {
+    one_stray_adds_little(samples[..samples.size - 1], stray, level)
+  }
+}
+
+proof fn even_halves(upper: [Strength], lower: [Strength]) {
+  require upper.size == lower.size
+  claim if every at in 0..upper.size { 4 * lower[at] >= 3 * upper[at] } {
+    4 * lower.sum() >= 3 * upper.sum()
+  }
+
+  if upper.size > 0 {
+    even_halves(upper[..upper.size - 1], lower[..lower.size - 1])
+  }
+}
