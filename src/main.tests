@@ -419,3 +419,31 @@ test "sand with one hard sample gets its depth, bare or under soft fish" with sc
     expect news == []
   })
 }
+
+// Sand at 40 m, and then a ledge at 20 m whose second bottom looks just like that sand.
+fn onto_ledge(then: [Text]) -> (Text, List<Text>) {
+  cross(List.filled(4, deep_sand()) + List.filled(4, ledge()) + then, spacing: 50)
+}
+
+fn deep_sand() -> Text { fine_column([(40, "160 90")]) }
+
+fn ledge(first: Int = 220, second: Int = 160) -> Text {
+  fine_column([(20, "{first} 120"), (40, "{second} 90")])
+}
+
+test "a ledge's second bottom isn't the depth in the one ping where it's stronger" with scenarios {
+  with_server(() => {
+    (depths, news) = onto_ledge([ledge(195, 200), ledge(), ledge()])
+    expect depths == "unconfirmed 40.00 40.00 40.00 no-echo{" ambiguous".repeat(6)}"
+    expect news == []
+  })
+}
+
+test "the depth is back as soon as the echo at half of it has gone" with scenarios {
+  with_server(() => {
+    (depths, news) = onto_ledge(List.filled(3, deep_sand()))
+    expect depths
+      == "unconfirmed 40.00 40.00 40.00 no-echo{" ambiguous".repeat(3)} 40.00 40.00 40.00"
+    expect news == []
+  })
+}
