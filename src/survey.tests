@@ -556,3 +556,11 @@ test "bare sand, and rock under such a school, keep 95% of their depths" {
   trips = List.filled_by(20, seed => linger([seabed, school], spacing, seed))
   expect trips.sum(depths => depths.count(depth => (depth - 4000).abs() <= 25)) >= 1140
 }
+
+test "a noisy ledge at half the depth never gives the old depth back" {
+  set_time_limit(120s)
+  sand: List<Layer> = [Layer { top: 4000, flat: 0, fade: 120, strength: 160 }]
+  ledge = Layer { top: 2000, flat: 0, fade: 120, strength: 220 }.with_second(73)
+  trip = voyage.sail(List.filled(10, sand) + List.filled(100, ledge), 10, each(0..40))
+  expect trip.depths[10..].filter_map(depth => depth).all(depth => (depth - 2000).abs() <= 25)
+}

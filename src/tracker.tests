@@ -231,3 +231,28 @@ test "a stray sample doesn't confirm a weak, thick echo either" {
   noisy.strengths[2000 / 25] = 55
   expect tracker.follow(noisy.time, Profile(noisy, echoes.Levels {})) fails :unconfirmed
 }
+
+type LedgeMeters = Int where 4 <= it <= 30
+type SandStrength = Int where 130 <= it <= 200
+type Lead = Int where 0 <= it <= 50
+type Leads = List<Lead> where 1 <= it.size <= 40
+
+// The ledge's last bounce falls where the sand was, and is as strong.
+test "no bounce of a ledge gets the refused depth back by being up to 20 stronger" (
+  meters: LedgeMeters,
+  strength: SandStrength,
+  is_third: Bool,
+  first: Lead,
+  later: Leads,
+) {
+  count = if is_third { 3 } else { 2 }
+  sand: Marks = [(count * 100 * meters, strength)]
+  ledges = ([Int(first)] + later.map(lead => lead - 20)).map(lead => {
+    sand + List.filled_by(count - 1, bounce => ((bounce + 1) * 100 * meters, strength + lead))
+  })
+
+  said = readings([sand, sand] + ledges + [sand, sand])
+  depths = said.words().map(word => word.to_int())
+  expect depths.last() == some(some(sand[0].0))
+  if depths[2] is none { expect not depths[2..2 + ledges.size].has(sand[0].0) }
+}
