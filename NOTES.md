@@ -37,6 +37,7 @@
 - A followed seabed that's at least 4 m deep still shows while an echo ends within 1.5 m of where it did, and is at the seabed level or has two thirds of its lowest average strength. It's then remembered through any number of pings without a depth, in which a swell may move that place by 1.5 m more.
 - An echo above such a seabed is only the depth if it has a second bottom of its own, as a coral head does. If it's over 3 m thick, steps up over 1 m in, or was already there over the seabed, that second bottom has to be below the seabed.
 - At half the depth, the old seabed's place holds a ledge's second bottom if a third has appeared, or its own second has gone though it would be in range. Otherwise the ledge has to be thin and new, and what's at the old depth a fifth weaker than before and over 30 weaker than the ledge, with no second bottom.
+- Once the followed depth has been refused with a ledge at half or a third of it, that ledge's second or third bottom is `ambiguous` even if it's up to 20 stronger. That lasts until any depth is given, or the seabed is forgotten. It goes by the ledge's face, so a thick school that only spans half the depth doesn't count.
 - To overrule the followed seabed, or to clear an echo that may be a second bottom itself, a second or third bottom has to be three samples thick, or as much over the noise as one sample of 80 is at the usual levels.
 - A seabed in a new place, as in a connection's first ping, is believed at once only if its second bottom shows.
 - Nothing is carried across a gap of over 5 s, or a clock that goes back: not the seabed's place, a slope or a school.

@@ -24,6 +24,17 @@ pub fn is_repeat(profile: Profile, echo: Echo) -> Bool {
   })
 }
 
+// Whether the echo may be the second or third bottom of something under the bubbles, if noise can
+// have made it the stronger by the `leeway`.
+pub fn may_repeat_target(profile: Profile, echo: Echo, leeway: Int) -> Bool {
+  sources =
+    profile.echoes.filter(above => profile.is_target(above) and above.peak + leeway >= echo.peak)
+  sources.any(above => {
+    is_double(profile, echo, above)
+      or (is_third(profile, echo, above) and sources.any(first => is_double(profile, above, first)))
+  })
+}
+
 // Whether something shows at twice the echo's depth. Fish seldom reflect enough for that.
 pub fn has_repeat(profile: Profile, echo: Echo) -> Bool {
   profile.echoes.any(below => is_double(profile, below, echo))

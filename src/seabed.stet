@@ -138,7 +138,19 @@ pub fn choose(profile: Profile, followed: Sighting?, previous: [Echo]) -> Echo f
   if may_cover(profile, chosen, choices) { fail Loss.ambiguous }
   if repeats_covered(profile, followed, chosen) { fail Loss.ambiguous }
   if strays.is_soft_school(profile, chosen) { fail Loss.ambiguous }
+  if followed?.is_contested == true and bounces.may_repeat_target(profile, chosen, flicker) {
+    fail Loss.ambiguous
+  }
+
   chosen
+}
+
+// Whether what's in the followed seabed's place looks like the repeat of a ledge above it.
+pub fn is_contested(profile: Profile, followed: Sighting) -> Bool {
+  in_place = profile.echoes.filter(echo => is_expected(followed, echo.face, profile.spacing))
+  echo = in_place.max_by(echo => echo.peak) else return false
+  leeway = if bounces.has_third(profile, echo) { clear_rise } else { 0 }
+  bounces.may_repeat_target(profile, echo, leeway)
 }
 
 // Where bubbles reach the seabed, the first thing to show below them is the second bottom. Returns

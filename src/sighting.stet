@@ -9,6 +9,9 @@ pub data Sighting {
   peak: Strength,
   is_spike: Bool,
   step: Int = 0,  // how much deeper it was than in the ping before
+
+  // Whether its depth has since been refused, while it looked like a ledge's repeat.
+  is_contested: Bool = false,
 }
 
 pub fn Sighting.new(time: Moment, echo: Echo) -> Sighting {

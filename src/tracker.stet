@@ -88,7 +88,13 @@ pub fn Tracker.follow(edit self, time: Moment, profile: Profile) -> Echo fails L
   }
 
   echo = @choose(time, profile, previous_echoes) catch loss {
-    if loss is not :noise { @keep_place(time, profile) }
+    if loss is not :noise {
+      @keep_place(time, profile)
+      if edit @followed is some(seen) and seabed.is_contested(profile, seen) {
+        seen.is_contested = true
+      }
+    }
+
     fail loss
   }
 

@@ -256,3 +256,18 @@ test "no bounce of a ledge gets the refused depth back by being up to 20 stronge
   expect depths.last() == some(some(sand[0].0))
   if depths[2] is none { expect not depths[2..2 + ledges.size].has(sand[0].0) }
 }
+
+test "a refused depth is back once it's 21 stronger, even if the ledge is no longer hard" {
+  sand: Marks = [(4000, 140)]
+  pings = [0, 0, 160, 120, 119, 120].map(strength => sand + [(2000, strength)])
+  expect readings(pings) == "unconfirmed 4000 ambiguous ambiguous 4000 4000"
+}
+
+test "a weaker school at half the depth doesn't prolong a refusal that it didn't cause" {
+  sand: Marks = [(4000, 160)]
+  under = sand + [(2000, 150)]
+  expect readings([sand, sand, under, under + [(3300, 255)], under])
+    == "unconfirmed 4000 4000 ambiguous 4000"
+  expect readings([sand, sand, under, under + [(6000, 90)], under])
+    == "unconfirmed 4000 4000 ambiguous ambiguous"
+}
