@@ -447,3 +447,15 @@ test "the depth is back as soon as the echo at half of it has gone" with scenari
     expect news == []
   })
 }
+
+test "a step keeps its drop-off when the echo lengthens downward near the lip" with scenarios {
+  lip = ["220 180 110", "220 180 150 110", "220 180 150 130 110"].map(strengths => fine_column([
+    (18, strengths),
+  ]))
+  beyond = List.filled(4, fine_column([(21, "0 220 110")]))
+  with_server(() => {
+    (depths, news) = cross(rock(18, 3) + lip + beyond, spacing: 50)
+    expect depths == "unconfirmed{" 18.00".repeat(5)} unconfirmed 21.50 21.50 21.50"
+    expect news == ["DROPOFF down pings=6-8 from=18.00 to=21.50"]
+  })
+}
