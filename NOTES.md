@@ -31,7 +31,7 @@
 - Under a school that lies on it, the seabed begins where the echo steps up by over 30. The step has to last for two samples, have shown in the ping before, or have a second bottom.
 - An echo that hasn't begun to fade 1 m below its face (or two samples, if that's more) is `ambiguous`, unless that face has a second bottom, or the echo is a wall's.
 - An echo is a wall's if its start has moved by 1 m and two samples, at a meter in 3 s or faster, and its end has moved the same way by half to twice as much (a quarter to four times, once the wall is known). If its end is out of range, its start is enough.
-- An echo that has grown by over 2 m while its end stayed in place is a school on the seabed, unless its face has a second bottom. It isn't a wall until that end has moved by 3 m. Nor is a short echo that has grown by over 1 m, until its end is 1.5 m from anywhere that a swell of under 3 m has taken it.
+- An echo that has grown by over 2 m while its end stayed in place is a school on the seabed, unless its face has a second bottom, or has stayed within 50 cm while the end went down. It isn't a wall until that end has moved by 3 m. Nor is a short echo that has grown by over 1 m, until its end is 1.5 m from anywhere that a swell of under 3 m has taken it.
 - On a slope, a face that's suddenly 1 m further into its echo is `ambiguous` for three pings.
 - An echo is `ambiguous` if a school at half its depth is anywhere as strong, since the same ping could be a school on the seabed and a second bottom. So is one at three times a school's depth, with something nearly as strong at twice. It's still believed if it has a second bottom of its own and no third, or is the followed seabed with at least four fifths of its strength.
 - A followed seabed that's at least 4 m deep still shows while an echo ends within 1.5 m of where it did, and is at the seabed level or has two thirds of its lowest average strength. It's then remembered through any number of pings without a depth, in which a swell may move that place by 1.5 m more.
@@ -42,7 +42,7 @@
 - A seabed in a new place, as in a connection's first ping, is believed at once only if its second bottom shows.
 - Nothing is carried across a gap of over 5 s, or a clock that goes back: not the seabed's place, a slope or a school.
 - A drop-off changes by at least 0.5 m a second. It's reported once it has stalled for 2 s or turned back by 1 m, and its range of pings may take in some nearly level ground at either end.
-- A drop-off's 3 m don't include what may be a thin layer of fish at its shallow end. That's what the echo has grown by on the same ground, beyond 50 cm.
+- A drop-off's 3 m don't include what may be a thin layer of fish at its shallow end. That's what the echo has grown by on the same ground, beyond 50 cm, but no more than its depth has risen since it began to grow.
 - A wall that runs out of range is reported as far as it was measured. A sheer one with no depth beyond its lip gives only `unknown`.
 - Fish begin at least 2 m down, and have quiet water between them and both the bubbles and the seabed.
 - Echoes within 1 m of each other, in a ping or from one ping to the next, are one group. It's a school once it has shown in 3 pings and been 50 cm thick, and has passed once 3 pings in a row have missed it.

@@ -10,6 +10,7 @@ const swell = 300           // The boat may rise and fall by less than this.
 pub type Ground {
   pub readonly bare: Echo,  // the shortest echo that it has had
   was_seen_bare: Bool,      // as opposed to only ever as a step in a longer echo
+  held_face: Depth,         // the deepest that was believed since the echo began to grow
 
   // In a swell, its foot comes and goes between these.
   pub readonly shallowest_foot: Depth,
@@ -23,23 +24,37 @@ pub fn Ground.new(bare: Echo) -> Ground {
   proved require bare.is_hard
 
   was_seen_bare = bare.cover() <= clear_layer
-  Ground { bare, was_seen_bare, shallowest_foot: bare.foot, deepest_foot: bare.foot }
+  Ground {
+    bare,
+    was_seen_bare,
+    held_face: bare.face,
+    shallowest_foot: bare.foot,
+    deepest_foot: bare.foot,
+  }
 }
 
 fn Ground.growth(self, echo: Echo) -> Int { echo.length() - @bare.length() }
 
+// Whether the echo has grown at its foot while its face stayed put, as it does near a lip.
+fn Ground.has_grown_down_in(self, echo: Echo) -> Bool {
+  @growth(echo) > wobble and echo.foot > @deepest_foot and (echo.face - @held_face).abs() <= wobble
+}
+
 // Whether the echo has grown upward from the bare seabed, as under a school.
-pub fn Ground.is_covered_in(self, echo: Echo) -> Bool { @growth(echo) > thin_layer }
+pub fn Ground.is_covered_in(self, echo: Echo) -> Bool {
+  @growth(echo) > thin_layer and not @has_grown_down_in(echo)
+}
 
 pub fn Ground.is_growing_in(self, echo: Echo) -> Bool {
   @bare.length() <= thin_layer and @growth(echo) > clear_layer
 }
 
-// How much of an echo that was believed may be a thin layer of fish.
+// How much of an echo that was believed may be a thin layer of fish. They lengthen it upward, so
+// that's no more than its face has risen.
 pub fn Ground.doubt(self, echo: Echo) -> Size {
-  growth = @growth(echo)
+  (growth, rise) = (@growth(echo), @held_face - echo.face)
   is_layer = wobble < growth <= thin_layer and echo.foot > @shallowest_foot - clear_layer
-  if is_layer { growth - wobble } else { 0 }
+  if is_layer and rise > 0 { min(growth - wobble, rise) } else { 0 }
 }
 
 // Whether the echo ends where this ground has been seen to, at some point of the swell.
@@ -67,6 +82,7 @@ pub fn Ground.add(edit self, echo: Echo, is_barest: Bool) {
   proved require echo.is_hard
 
   if is_barest and not @is_in_swell(echo.foot) { self = Ground(echo) }
+  @held_face = if @growth(echo) > wobble { max(@held_face, echo.face) } else { echo.face }
   if @is_growing_in(echo) { return }
 
   if echo.cover() <= clear_layer { @was_seen_bare = true }
@@ -76,8 +92,8 @@ pub fn Ground.add(edit self, echo: Echo, is_barest: Bool) {
 
 // Notes where the foot is while the face is in doubt. Ground that was never seen bare may be just
 // noise in a wall's echo, so it isn't followed then.
-pub fn Ground.keep_up(edit self, foot: Depth) {
-  if @was_seen_bare { @ride_to(foot) }
+pub fn Ground.keep_up(edit self, echo: Echo) {
+  if @was_seen_bare and not @has_grown_down_in(echo) { @ride_to(echo.foot) }
 }
 
 fn Ground.ride_to(edit self, foot: Depth) {

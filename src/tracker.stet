@@ -128,7 +128,7 @@ fn Tracker.choose(edit self, time: Moment, profile: Profile, previous: [Echo]) -
 fn Tracker.keep_place(edit self, time: Moment, profile: Profile) {
   if edit @floor is some(ground) and ground.look_again(profile) is some(echo) {
     @followed = @followed.map(seen => Sighting { ..seen, time })
-    @trail.renew(time, echo.foot)
+    @trail.renew(time, echo)
   }
 }
 

@@ -102,9 +102,9 @@ fn Trail.add_to_ground(edit self, now: Mark) {
 // How much of the echo that was just believed may be a thin layer of fish.
 pub fn Trail.doubt(self, echo: Echo) -> Size { @ground?.doubt(echo) else 0 }
 
-// Notes that the seabed still shows, with this foot, though this ping's choice was in doubt.
-pub fn Trail.renew(edit self, time: Moment, foot: Depth) {
-  if edit @ground is some(level) { level.keep_up(foot) }
+// Notes that the seabed still shows, as this echo, though this ping's choice was in doubt.
+pub fn Trail.renew(edit self, time: Moment, echo: Echo) {
+  if edit @ground is some(level) { level.keep_up(echo) }
   if @marks.pop() is some(last) { @marks.push(Mark { ..last, time }) }
 }
 

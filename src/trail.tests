@@ -2,16 +2,20 @@ import ./cover
 import ./echoes { Levels }
 import ./ping { Ping, Strength }
 
-// Adds a ping of 60 m, whose one echo has a strength of 220 from `face` down to `foot`, and of 170
-// for the length `fish` above that. Returns "+" if its face is believed.
-fn Trail.say(edit self, ms: Int, face: Int, foot: Int, fish: Int = 0) -> Text {
-  time = Moment.from_ms(ms)
+// Returns a ping of 60 m, whose one echo has a strength of 220 from `face` down to `foot`, and of
+// 170 for the length `fish` above that.
+fn one_echo(face: Int, foot: Int, fish: Int = 0) -> Profile {
   strengths: List<Strength> = List.filled_by(240, at => {
     if face <= 25 * at < foot { 220 } else if face - fish <= 25 * at < face { 170 } else { 0 }
   })
 
-  profile = cover.look_under(Ping { time, spacing: 25, strengths }, Levels {}, none)
-  if @add(time, profile, profile.echoes[0]) { "+" } else { "-" }
+  cover.look_under(Ping { time: Moment.epoch(), spacing: 25, strengths }, Levels {}, none)
+}
+
+// Adds such a ping, and returns "+" if its face is believed.
+fn Trail.say(edit self, ms: Int, face: Int, foot: Int, fish: Int = 0) -> Text {
+  profile = one_echo(face, foot, fish)
+  if @add(Moment.from_ms(ms), profile, profile.echoes[0]) { "+" } else { "-" }
 }
 
 // Each ping is a face and a foot, in meters.
@@ -71,7 +75,10 @@ test "nor is one that grows at the other end of the swell from where the seabed 
 test "nor one that kept the depth in doubt while the swell went there" {
   var trail = Trail()
   _ = trail.say(0, 4200, 4250)
-  for at in 1..=4 { trail.renew(Moment.from_ms(500 * at), 4250 - 50 * at) }
+  for at in 1..=4 {
+    trail.renew(Moment.from_ms(500 * at), one_echo(4200 - 50 * at, 4250 - 50 * at).echoes[0])
+  }
+
   expect trail.say(2500, 3600, 4050) + trail.say(3000, 3700, 4150) == "--"
 }
 
