@@ -5,8 +5,6 @@
 - **Should fish be shown while the depth is unknown?** They aren't, since a faint echo could then be the seabed itself. So no school is reported over water that's deeper than the sounder's range.
 - **How long is a school, and how steep is a drop-off?** A ping has no position or speed, so both are measured against time, and not against distance.
 - **Can the sounder tell more than strengths?** Without that, some things look alike. A school or a loose cloud of bubbles that's as hard as rock can be given as the depth, if the seabed is weaker or out of range, though a thick one is mostly `ambiguous`. So can interference, now and then, in samples of 15 cm or more. A wall's echo from the side of the beam can be given as fish. And if bubbles hide the seabed from the start, and it makes no rise in them, a second bottom with no third can be given as the depth.
-- **Is it a ledge or a school at half the depth?** A coral head has to get its depth, and a school must never make a drop-off, but one ping can be either. It's taken for a ledge only if it's thin and new, and the old seabed has dimmed in that same ping.
-- **Can the sounder take out the boat's rise and fall?** It's taken not to, so a swell shows in the depths. Rule 6 then allows for 2 m from crest to trough. A swell of 3 m is a drop-off by itself, and a lesser one can break a slow wall into several, against rule 7.
 
 ## Rules that always hold
 1. Every ping gets exactly one depth answer, in order.
@@ -14,8 +12,8 @@
 3. Nothing at or below the seabed is shown as fish.
 4. The false second bottom is never given as the depth when the real one shows above it, at least as strongly, even if fish or the surface's echo touch the seabed.
 5. The bubbles that hang from the surface are never shown as the seabed, or as fish.
-6. A drop-off is a real change between two depths that were measured. A school never makes one on a level seabed that's being followed and still shows, whether it lies on that seabed or swims above it.
-7. When I cross a steep reef edge, I get its depths and one drop-off, whether or not its second bottom is in range.
+6. A drop-off is a real change between two depths that were measured. A school never makes one on a level seabed that's being followed and still shows, whether it lies on that seabed or swims above it. That allows for a swell of up to 2 m from crest to trough, as surely as README.md says, since the sounder doesn't take out the boat's rise and fall. The exception is a hard school at half the depth that's thin and new, and arrives in the same ping in which the seabed dims. It's taken for a ledge, which is the safe choice for a boat.
+7. When I cross a steep reef edge, I get its depths and one drop-off, whether or not its second bottom is in range. That allows for the same swell of 2 m, unless the edge is only just steep enough or the swell all but cancels its fall, when it may give several.
 8. With no seabed in range, a stray strong sample in a thick, soft school doesn't give me a depth. But a plain, bare seabed gets its depth by its second ping.
 
 ## Other rules
