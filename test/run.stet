@@ -78,6 +78,13 @@ fn check_longest_wall(port: net.Port) {
   check("the longest wall", exchange(port, pings.join(""))[1..], expected)
 }
 
+// A soft school fills the water, with a stray in every tenth sample.
+fn check_thickest_soft_school(port: net.Port) {
+  pings = full_pings(10, 100, at => if at < 6 { 0 } else if at % 10 == 0 { 135 } else { 100 })
+  expected = List.filled_by(10, at => "DEPTH {at + 1} unknown ambiguous")
+  check("the thickest soft school", exchange(port, pings), expected)
+}
+
 fn main() {
   program = Env.get("PROGRAM") else panic("PROGRAM isn't set")
   port = settings.port("PORT") else panic("PORT isn't set")
@@ -91,6 +98,7 @@ fn main() {
   check_most_schools(port)
   check_thickest_school(port)
   check_longest_wall(port)
+  check_thickest_soft_school(port)
 
   if exec.stop(server, :term, 10s) is not :exited(0) { panic("the server didn't stop cleanly") }
 }
