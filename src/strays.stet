@@ -104,7 +104,6 @@ fn has_long_fade(profile: Profile, echo: Echo) -> Bool {
 
   tail = samples_from(profile, echo, echo.face)[1..]
   (upper, lower) = (tail.first_items(tail.size / 2), tail.last_items(tail.size / 2))
-  proof even_halves(upper, lower)
   echo.bottom - echo.face >= thick_school and 4 * lower.sum() < 3 * upper.sum()
 }
 

@@ -12,14 +12,3 @@ proof fn one_stray_adds_little(samples: [Strength], stray: Int, level: Int) {
     one_stray_adds_little(samples[..samples.size - 1], stray, level)
   }
 }
-
-proof fn even_halves(upper: [Strength], lower: [Strength]) {
-  require upper.size == lower.size
-  claim if every at in 0..upper.size { 4 * lower[at] >= 3 * upper[at] } {
-    4 * lower.sum() >= 3 * upper.sum()
-  }
-
-  if upper.size > 0 {
-    even_halves(upper[..upper.size - 1], lower[..lower.size - 1])
-  }
-}
