@@ -21,7 +21,7 @@
 - They also end at a seabed between 1 and 2 m that's their only rise of over 30 from one sample to the next, if it has a second bottom.
 - An echo under 15 cm thick is interference, and is neither seabed nor fish.
 - A soft school's 2 m take in gaps of up to 20 cm. One hard sample with fish above it and 2 m of them below is a stray, however strong. Hard samples aren't strays if the echo's first two or three average the seabed level, or any four in a row do (and one more for each 50 samples in the echo).
-- A thick echo with only strays is still a seabed if it's just 2 m long, begins hard and has lost a fifth after a meter, or if it goes on for 2 m from its face and the lower half of that is over a quarter weaker than the upper. So is one with a second bottom that's under 2 m thick, over 1 m below it and more than noise.
+- A thick echo with only strays is still a seabed if it's just 2 m long, begins hard and has lost a fifth after a meter, or if it goes on for 2 m from its face and the lower half of that is over a quarter weaker than the upper. So is one with a second bottom that's under 2 m thick, over 1 m below it and more than noise, and one that has begun hard in two pings running while both its ends moved the same way.
 - A ping with over 16 echoes at the seabed level is `noise`.
 - A rise in the bubbles of over 30 within 50 cm may be a seabed, so its second and third bottoms are never the depth, unless they're over 20 stronger than it. A smaller rise counts as a school would, in the rule on half depths below.
 - A seabed that's buried in the top meter with no rise is given away by a third bottom, or by having been followed there.

@@ -395,7 +395,7 @@ fn soft_school(strays: [Int]) -> List<Text> {
 }
 
 test "a stray sample in a soft school isn't the depth, whether it stays or moves" with scenarios {
-  strays: List<Int> = each([17, 17, 17, 17], [16, 16, 17, 18, 19, 19])
+  strays: List<Int> = each([17, 17, 17, 17], [16, 16, 17, 18, 19, 19], [15, 15, 15, 21, 21, 21])
   with_server(() => {
     (depths, news) = cross(blue_water(2) + soft_school(strays) + blue_water(2), spacing: 50)
     expect depths == "no-echo no-echo{" ambiguous".repeat(strays.size)} no-echo no-echo"
@@ -417,6 +417,15 @@ test "sand with one hard sample gets its depth, bare or under soft fish" with sc
     (depths, news) = cross(blue_water(2) + List.filled(4, seabed), spacing: 50)
     expect depths == "no-echo no-echo unconfirmed 40.00 40.00 40.00"
     expect news == []
+  })
+}
+
+test "a wall that's hardly stronger than a soft school is still followed" with scenarios {
+  weak = [19, 20, 21, 22, 23, 24].map(depth => fine_column([(depth, "135 100 100 100 100 100")]))
+  with_server(() => {
+    (depths, news) = cross(rock(18, 3) + weak + rock(25, 2), spacing: 50)
+    expect depths == "unconfirmed 18.00 18.00 19.00 20.00 21.00 22.00 23.00 24.00 25.00 25.00"
+    expect news == ["DROPOFF down pings=3-10 from=18.00 to=25.00"]
   })
 }
 

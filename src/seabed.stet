@@ -137,7 +137,7 @@ pub fn choose(profile: Profile, followed: Sighting?, previous: [Echo]) -> Echo f
   if has_rival or hangs_over(profile, followed, chosen) { fail Loss.ambiguous }
   if may_cover(profile, chosen, choices) { fail Loss.ambiguous }
   if repeats_covered(profile, followed, chosen) { fail Loss.ambiguous }
-  if strays.is_soft_school(profile, chosen) { fail Loss.ambiguous }
+  if strays.is_soft_school(profile, chosen, previous) { fail Loss.ambiguous }
   if followed?.is_contested == true and bounces.may_repeat_target(profile, chosen, flicker) {
     fail Loss.ambiguous
   }

@@ -15,9 +15,10 @@ const steady_samples = 4
 const samples_per_extra = 50
 
 // Whether the echo is thick, even and soft but for its face, which is under 25 over the seabed
-// level, and has no second bottom.
+// level and below its top, and has no second bottom.
 pub spec fn is_plain_school(profile: Profile, echo: Echo) -> Bool {
-  echo.bottom - echo.top >= (if echo.top == echo.face { 201 } else { 200 })
+  echo.bottom - echo.top >= 200
+    and echo.top < echo.face
     and echo.peak < profile.levels.seabed + 25
     and profile.has_no_second(echo)
     and any strength: Int { is_even(profile, echo, strength) }
@@ -35,7 +36,8 @@ spec fn is_even(profile: Profile, echo: Echo, strength: Int) -> Bool {
 }
 
 // Whether the echo may be just a thick, soft school, with stray samples at the seabed level.
-pub fn is_soft_school(profile: Profile, echo: Echo) -> Bool {
+// `previous` has the last ping's echoes.
+pub fn is_soft_school(profile: Profile, echo: Echo, previous: [Echo]) -> Bool {
   claim if is_plain_school(profile, echo) { result }
   claim if profile.shows_only(echo.face) and profile.echoes.last() == echo { not result }
 
@@ -44,6 +46,7 @@ pub fn is_soft_school(profile: Profile, echo: Echo) -> Bool {
     and not looks_bare(profile, echo)
     and not has_long_fade(profile, echo)
     and not has_second_bottom(profile, echo)
+    and not previous.any(before => moves_as_wall(before, echo))
 }
 
 // One sample with fish above it and a thick school below counts as weak, however strong it is.
@@ -105,6 +108,15 @@ fn has_long_fade(profile: Profile, echo: Echo) -> Bool {
   tail = samples_from(profile, echo, echo.face)[1..]
   (upper, lower) = (tail.first_items(tail.size / 2), tail.last_items(tail.size / 2))
   echo.bottom - echo.face >= thick_school and 4 * lower.sum() < 3 * upper.sum()
+}
+
+// Whether the whole echo has moved, and begun hard both times. Strays don't keep to a school's top.
+fn moves_as_wall(before: Echo, echo: Echo) -> Bool {
+  before.is_hard
+    and before.top == before.onset
+    and echo.top == echo.face
+    and echo.is_near(before)
+    and (echo.top - before.top) * (echo.bottom - before.bottom) > 0
 }
 
 // A shred of the same school, or another thick one, doesn't count.

@@ -6,10 +6,8 @@ import ./ping { Ping, Spacing }
 fn is_school(spacing: Spacing, samples: List<Strength>) -> Bool {
   heard = Ping { time: Moment.epoch(), spacing, strengths: run(1000 / spacing, 0) + samples }
   profile = cover.look_under(heard, Levels {}, none)
-  is_soft_school(
-    profile,
-    profile.echoes.first_where(echo => echo.is_hard) else panic("none is hard"),
-  )
+  hard = profile.echoes.first_where(echo => echo.is_hard) else panic("no echo is hard")
+  is_soft_school(profile, hard, profile.echoes)
 }
 
 fn run(count: Int, strength: Strength) -> List<Strength> { List.filled(count, strength) }

@@ -96,8 +96,8 @@ pub spec fn is_plain_seabed(ping: Ping, levels: Levels, face: Int) -> Bool {
 
 // Whether the samples `start..end` are a soft school, with quiet water above and below, and the
 // sample `at` is a stray in it, under 25 over the seabed level. The others are within a quarter of
-// `strength`, which is at least 25 under that level. The school is at least 2 m thick, and more if
-// it begins with the stray, since it could otherwise be a plain seabed.
+// `strength`, which is at least 25 under that level. The school is at least 2 m thick, and doesn't
+// begin with the stray, as a plain seabed or a weak wall could.
 pub spec fn is_stray_in(
   ping: Ping,
   levels: Levels,
@@ -109,8 +109,8 @@ pub spec fn is_stray_in(
   is_unbroken(ping, levels, start, end)
     and not is_loud(ping, levels, start - 1)
     and not is_loud(ping, levels, end)
-    and start <= at < end
-    and (end - start) * ping.spacing >= (if at == start { 201 } else { 200 })
+    and start < at < end
+    and (end - start) * ping.spacing >= 200
     and ping.strengths[at] < levels.seabed + 25
     and strength <= levels.seabed - 25
     and every other in start..end {
