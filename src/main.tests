@@ -468,3 +468,13 @@ test "a step keeps its drop-off when the echo lengthens downward near the lip" w
     expect news == ["DROPOFF down pings=6-8 from=18.00 to=21.50"]
   })
 }
+
+test "a third bottom that's stronger than the second isn't the depth, with the seabed as fish"
+    with scenarios {
+  train = column([(6, "230 110"), (12, "200 100"), (18, "210 100"), (24, "160"), (36, "90 60")])
+  with_server(() => {
+    (depths, news) = cross(List.filled(4, train))
+    expect depths == "ambiguous ambiguous ambiguous ambiguous"
+    expect news == []
+  })
+}
