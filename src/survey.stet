@@ -112,6 +112,14 @@ pub fn Survey.hear(edit self, ping: Ping) -> Answer {
     }
   }
 
+  // Nor is it a later bottom of one, even if it's a quarter stronger than those between them.
+  claim if result.depth is :known(depth) {
+    every first in 0..ping.strengths.size {
+      not (terms.is_bare_face(ping, @levels, first)
+        and terms.is_later_of(ping, @levels, depth, first))
+    }
+  }
+
   // Fish or bubbles may hide where the seabed begins. So if the depth could be a repeat of any
   // sample but those of fading bubbles, it has a second bottom of its own, or was being followed.
   claim if result.depth is :known(depth)

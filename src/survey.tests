@@ -595,3 +595,46 @@ test "even if it grows as much as a thick school would make it, and stays so" {
   edge = Edge { lip: 1800, height: 350, stretch: 400, pause: 30 }
   expect_one_dropoff(edge, each(5, 10, 25), each(0..5))
 }
+
+type Reef = Int where 150 <= it <= 900
+type Rock = Int where 230 <= it <= 255
+type Repeats = Int where 3 <= it <= 12
+
+// A hard seabed and its bounces, which are `count` echoes in all.
+data Train { depth: Reef, draft: flat.Draft, strength: Rock, count: Repeats }
+
+// Each bounce is about 12 weaker than the last, so that noise often makes it the stronger. Even
+// bubbles of the strength `surf` reach down to the depth `reach`.
+fn Train.ping(
+  self,
+  edit rng: random.Rng,
+  number: Int,
+  spacing: Int,
+  surf: Int,
+  reach: Int,
+) -> Ping {
+  size = (@count * (@depth + @draft) + 200) / spacing
+  var strengths: List<ping.Strength> =
+    List.filled_by(size, at => if at * spacing < reach { surf } else { 0 })
+  for bounce in 0..@count {
+    face = (@depth + bounce * (@depth + @draft)) / spacing
+    strength = @strength - 12 * bounce - if bounce > 0 { rng.below(30) } else { 0 }
+    for at in face..face + 20.ceil_div(spacing) { strengths[at] = max(strengths[at], strength) }
+  }
+
+  Ping { time: Moment.from_ms(200 * number), spacing, strengths }
+}
+
+test "no bounce is the depth while the seabed shows above it, in whatever order their strengths come" (
+  train: Train,
+  reach: Percent,
+  seed: u16,
+) {
+  spacing = each(5, 10, 25)
+  var rng = random.new(seed), trip = Survey(Levels {})
+  for number in 0..20 {
+    answer = trip.hear(train.ping(edit rng, number, spacing, 125, 3 * train.depth * reach / 100))
+    if answer.depth is :known(depth) { expect depth == train.depth / spacing * spacing }
+    expect answer.news == News { dropoff: none, schools: [] }
+  }
+}

@@ -64,6 +64,48 @@ pub spec fn is_repeat_of(ping: Ping, levels: Levels, depth: Int, first: Int) -> 
   }
 }
 
+// Whether the depth is that of the `count`th bottom of a seabed at `first`. Each bounce is late by
+// up to 50 cm of draft.
+pub spec fn is_nth_bounce(depth: Int, first: Int, count: Int, spacing: Int) -> Bool {
+  -20 - spacing <= depth - count * first <= (count - 1) * 50 + 20 + spacing
+}
+
+// Whether the sample `at` is within 20 cm and a sample of the bottom that's `back` before the last,
+// if `count` of them are evenly spaced from `first` to `depth`.
+pub spec fn is_earlier_bounce(
+  at: Int,
+  back: Int,
+  depth: Int,
+  first: Int,
+  count: Int,
+  spacing: Int,
+) -> Bool {
+  count > 1
+    and (at * spacing - (depth - (depth - first) * back / (count - 1))).abs() <= 20 + spacing
+}
+
+// Like `outshines`, for a sample that has four fifths of the echo's strength.
+pub spec fn rivals(ping: Ping, levels: Levels, at: Int, depth: Int) -> Bool {
+  below = depth / ping.spacing
+  0 <= at < below < ping.strengths.size
+    and is_loud(ping, levels, at)
+    and not is_unbroken(ping, levels, at, below + 1)
+    and is_no_stronger(ping, levels, below, ping.strengths[at] * 5 / 4)
+}
+
+// Whether the echo at this depth could be any bottom, from the third to the sixteenth, of a seabed
+// at the sample `first`. Those between them may be a fifth weaker than it is.
+pub spec fn is_later_of(ping: Ping, levels: Levels, depth: Int, first: Int) -> Bool {
+  outshines(ping, levels, first, depth) and any count in 3..17 {
+    is_nth_bounce(depth, first * ping.spacing, count, ping.spacing) and every back in 1..count - 1 {
+      any at in 0..ping.strengths.size {
+        rivals(ping, levels, at, depth)
+          and is_earlier_bounce(at, back, depth, first * ping.spacing, count, ping.spacing)
+      }
+    }
+  }
+}
+
 // Whether `second` is twice the depth, give or take 70 cm, a sample and 3%, or else two samples.
 pub spec fn is_about_double(second: Int, depth: Int, spacing: Int) -> Bool {
   second > depth and (second - 2 * depth).abs() <= max(70 + spacing + second * 3 / 100, 2 * spacing)
@@ -139,6 +181,10 @@ pub proof fn terms_fit_real_pings(ping: Ping, levels: Levels) {
 
   claim if ping.strengths == [255, 0, 180, 220, 0, 0, 160, 0, 0, 130] {
     is_repeat_of(ping, levels, 900, 3) and not has_own_second(ping, levels, 900)
+  }
+
+  claim if ping.strengths == [255, 0, 0, 230, 0, 0, 170, 0, 0, 210] {
+    is_bare_face(ping, levels, 3) and is_later_of(ping, levels, 900, 3)
   }
 
   claim if ping.strengths == [255, 0, 0, 100, 135, 90, 0] {
