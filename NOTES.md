@@ -10,7 +10,7 @@
 1. Every ping gets exactly one depth answer, in order.
 2. When the bottom is lost, I'm told that the depth is unknown. An old depth is never passed off as current.
 3. Nothing at or below the seabed is shown as fish.
-4. The false second bottom is never given as the depth when the real one shows above it, at least as strongly, even if fish or the surface's echo touch the seabed.
+4. The false second bottom is never given as the depth when the real one shows above it, at least as strongly, even if fish or the surface's echo touch the seabed. Nor is a later one, if those between them show nearly as strongly.
 5. The bubbles that hang from the surface are never shown as the seabed, or as fish.
 6. A drop-off is a real change between two depths that were measured. A school never makes one on a level seabed that's being followed and still shows, whether it lies on that seabed or swims above it. That allows for a swell of up to 2 m from crest to trough, as surely as README.md says, since the sounder doesn't take out the boat's rise and fall. The exception is a hard school at half the depth that's thin and new, and arrives in the same ping in which the seabed dims. It's taken for a ledge, which is the safe choice for a boat.
 7. When I cross a steep reef edge, I get its depths and one drop-off, whether or not its second bottom is in range. That allows for the same swell of 2 m, unless the edge is only just steep enough or the swell all but cancels its fall, when it may give several.
@@ -24,6 +24,7 @@
 - A thick echo with only strays is still a seabed if it's just 2 m long, begins hard and has lost a fifth after a meter, or if it goes on for 2 m from its face and the lower half of that is over a quarter weaker than the upper. So is one with a second bottom that's under 2 m thick, over 1 m below it and more than noise, and one that has begun hard in two pings running while both its ends moved the same way.
 - A ping with over 16 echoes at the seabed level is `noise`.
 - A rise in the bubbles of over 30 within 50 cm may be a seabed, so its second and third bottoms are never the depth, unless they're over 20 stronger than it. A smaller rise counts as a school would, in the rule on half depths below.
+- An echo is `ambiguous` if it could be any bottom from the third to the sixteenth. The first must be an echo's face or such a rise, and at most 20 weaker than it. Those between must be evenly spaced, with four fifths of its strength.
 - A seabed that's buried in the top meter with no rise is given away by a third bottom, or by having been followed there.
 - A lost bottom is blamed on `bubbles` if they reach below 2 m, or if only the second bottom shows under them.
 - Under a school that lies on it, the seabed begins where the echo steps up by over 30. The step has to last for two samples, have shown in the ping before, or have a second bottom.

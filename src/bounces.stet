@@ -1,8 +1,11 @@
 // Sound that comes up from the seabed bounces off the surface and goes down again. So a false
 // bottom shows at twice the depth, and fainter ones at three times and more.
 import ./echoes { Echo, Profile }
+import ./terms { is_earlier_bounce }
 
 pub const max_draft = 50  // A bounce comes later by the transducer's own depth below the surface.
+
+pub const max_bounces = 16  // No later bottom than this is looked for.
 
 // Whether a bounce that's due at the depth `due` could show as this echo.
 fn lines_up(profile: Profile, echo: Echo, due: Int) -> Bool {
@@ -92,6 +95,62 @@ pub fn repeats_buried(
   has_source(profile, echo, 1, 2, may_be_face)
     or (has_source(profile, echo, 1, 3, may_be_face)
       and has_source(profile, echo, 2, 3, at => profile.strengths[at] >= echo.peak - leeway))
+}
+
+// Whether the echo could be the last of `count` evenly spaced bottoms. The first begins at a sample
+// that `may_be_face` accepts, and those between them reach the `strength`.
+pub fn is_last_of(
+  profile: Profile,
+  echo: Echo,
+  count: Int,
+  may_be_face: fn(Int) -> Bool,
+  strength: Int,
+) -> Bool {
+  has_source(profile, echo, 1, count, at => {
+    may_be_face(at) and has_bounces_between(profile, echo, at * profile.spacing, count, strength)
+  })
+}
+
+pub spec fn shows_bounces_between(
+  profile: Profile,
+  echo: Echo,
+  first: Int,
+  count: Int,
+  strength: Int,
+) -> Bool {
+  every back in 1..count - 1 {
+    any at in 0..profile.strengths.size {
+      at * profile.spacing < echo.top
+        and profile.strengths[at] >= strength
+        and is_earlier_bounce(at, back, echo.face, first, count, profile.spacing)
+    }
+  }
+}
+
+fn has_bounces_between(
+  profile: Profile,
+  echo: Echo,
+  first: Int,
+  count: Int,
+  strength: Int,
+) -> Bool {
+  claim if shows_bounces_between(profile, echo, first, count, strength) { result }
+
+  // The last of them is at least about halfway down.
+  claim if result and count > 2 and 0 <= first <= echo.face {
+    any at in 0..profile.strengths.size {
+      echo.face / 2 - slack(profile, echo) <= at * profile.spacing < echo.top
+        and profile.strengths[at] >= strength
+    }
+  }
+
+  for back in 1..count - 1 {
+    due = echo.face - (echo.face - first) * back / (count - 1)
+    (from, to) = (max(due - slack(profile, echo), 0), min(due + slack(profile, echo) + 1, echo.top))
+    if not profile.any_sample(from, to, at => profile.strengths[at] >= strength) { return false }
+  }
+
+  true
 }
 
 // Whether `accepts` takes any sample at this fraction of the echo's depth.

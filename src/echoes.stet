@@ -125,7 +125,7 @@ pub spec fn Profile.shows_only(self, depth: Int) -> Bool {
     and @bubbles_end < 100 + @spacing
     and (@echoes.size == 1 or (@echoes.size == 2 and @echoes[0].bottom <= @bubbles_end))
     and every at, strength in @strengths {
-      if 100 <= at * @spacing < depth { strength < seabed.peak - 30 }
+      if 100 <= at * @spacing < depth { strength < @levels.echo <= seabed.peak - 30 }
     }
 }
 

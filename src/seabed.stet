@@ -2,7 +2,7 @@
 import ./bounces
 import ./echoes { Echo, Profile, clear_rise, near_peak, surface_zone }
 import ./strays
-import ./terms { is_bounce, is_third_bounce }
+import ./terms { is_bounce, is_nth_bounce, is_third_bounce }
 import ./sighting { Sighting, is_expected }
 
 const max_hard_echoes = 16   // A ping with more is taken to be noise.
@@ -47,6 +47,22 @@ spec fn is_third_bottom(profile: Profile, echo: Echo) -> Bool {
   }
 }
 
+// Whether it's the `count`th bottom of an echo that begins at the sample `at`, and the bottoms
+// between them have four fifths of its strength.
+pub spec fn is_nth_bottom(profile: Profile, echo: Echo, at: Int, count: Int) -> Bool {
+  (first, strength) = (at * profile.spacing, max((4 * echo.peak + 4) / 5, profile.levels.echo))
+  0 < first < echo.top
+    and (any above in profile.echoes { above.face == first and above.peak >= echo.peak })
+    and is_nth_bounce(echo.face, first, count, profile.spacing)
+    and bounces.shows_bounces_between(profile, echo, first, count, strength)
+}
+
+spec fn is_later_bottom(profile: Profile, echo: Echo) -> Bool {
+  any count in 3..17 {
+    any at in 0..profile.strengths.size { is_nth_bottom(profile, echo, at, count) }
+  }
+}
+
 // Whether the echo is at twice the depth of the sample `at`, or at three times with another sample
 // between them for the second bottom. Those samples are above it, and at least as strong.
 spec fn repeats_sample(profile: Profile, echo: Echo, at: Int) -> Bool {
@@ -88,6 +104,7 @@ pub spec fn may_be_seabed(profile: Profile, echo: Echo) -> Bool {
     and echo.top >= profile.bubbles_end
     and not is_second_bottom(profile, echo)
     and not is_third_bottom(profile, echo)
+    and not is_later_bottom(profile, echo)
     and not is_repeat_of_buried(profile, echo)
 }
 
@@ -122,7 +139,10 @@ pub fn choose(profile: Profile, followed: Sighting?, previous: [Echo]) -> Echo f
   is_masked = profile.bubbles_end > masking_bubbles
     or choices.any(echo => repeats_surface_rise(profile, echo))
   choices.retain(echo => not repeats_surface_rise(profile, echo))
-  prove every echo in choices { profile.echoes.has(echo) and may_be_seabed(profile, echo) }
+  prove every echo in choices {
+    profile.echoes.has(echo) and (may_be_seabed(profile, echo) or is_later_bottom(profile, echo))
+  }
+
   if is_holding {
     choices.retain(echo => not echo.may_be_stray(previous, profile.spacing))
   }
@@ -137,6 +157,7 @@ pub fn choose(profile: Profile, followed: Sighting?, previous: [Echo]) -> Echo f
   if has_rival or hangs_over(profile, followed, chosen) { fail Loss.ambiguous }
   if may_cover(profile, chosen, choices) { fail Loss.ambiguous }
   if repeats_covered(profile, followed, chosen) { fail Loss.ambiguous }
+  if ends_train(profile, chosen) { fail Loss.ambiguous }
   if strays.is_soft_school(profile, chosen, previous) { fail Loss.ambiguous }
   if followed?.is_contested == true and bounces.may_repeat_target(profile, chosen, flicker) {
     fail Loss.ambiguous
@@ -188,6 +209,40 @@ fn repeats_surface_rise(profile: Profile, echo: Echo) -> Bool {
       and profile.strengths[at] >= echo.peak - flicker
       and profile.rise_at(at) > clear_rise
   })
+}
+
+// Whether the echo ends a train of evenly spaced ones, as a third or later bottom does. Bounces
+// only fade on average, so it may be stronger than those just before it.
+fn ends_train(profile: Profile, echo: Echo) -> Bool {
+  claim if is_later_bottom(profile, echo) { result }
+  claim if is_plain(profile) and profile.echoes.last() == echo { not result }
+
+  for count in 3..=bounces.max_bounces {
+    if ends_train_of(profile, echo, count) { return true }
+  }
+
+  false
+}
+
+fn ends_train_of(profile: Profile, echo: Echo, count: Int) -> Bool {
+  proved require count >= 3
+  claim every at in 0..profile.strengths.size {
+    if is_nth_bottom(profile, echo, at, count) { result }
+  }
+
+  claim if is_plain(profile) and profile.echoes.last() == echo { not result }
+
+  (first, between) = (echo.peak - flicker, max(near_peak(echo.peak), profile.levels.echo))
+  bounces.is_last_of(profile, echo, count, at => begins_echo(profile, at, first), between)
+}
+
+// Whether an echo of this strength has its face at the sample, or clearly rises there in bubbles.
+fn begins_echo(profile: Profile, at: Int, strength: Int) -> Bool {
+  depth = at * profile.spacing
+  is_rise = depth < profile.bubbles_end
+    and profile.strengths[at] >= strength
+    and profile.rise_at(at) > clear_rise
+  is_rise or (at > 0 and profile.echoes.any(echo => echo.face == depth and echo.peak >= strength))
 }
 
 // Whether the echo may be the repeat of a seabed that can't be told from the school or the bubbles

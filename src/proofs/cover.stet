@@ -2,6 +2,7 @@ part of cover
 
 proof fn shows_plain_seabed(ping: Ping, levels: Levels, profile: Profile, face: Int) {
   require profile.strengths == ping.strengths, profile.spacing == ping.spacing
+  require profile.levels == levels
   require profile.is_in_order(),
     has_bare_faces(profile.echoes, ping, levels, 0, ping.strengths.size)
   require every echo in profile.echoes {

@@ -3,12 +3,18 @@ part of survey
 // What's proved of the measured echoes carries over to the samples that they were measured from.
 proof fn holds_of_samples(ping: Ping, levels: Levels, profile: Profile, echo: Echo) {
   require profile.strengths == ping.strengths, profile.spacing == ping.spacing
+  require profile.levels == levels
   require every each in profile.echoes { each.fits(ping, levels) }
   require echoes.has_bare_faces(profile.echoes, ping, levels, 0, ping.strengths.size)
   require echo.fits(ping, levels), seabed.may_be_seabed(profile, echo)
   claim every first in 0..ping.strengths.size {
     not (terms.is_bare_face(ping, levels, first)
       and terms.is_second_of(ping, levels, echo.face, first))
+  }
+
+  claim every first in 0..ping.strengths.size {
+    not (terms.is_bare_face(ping, levels, first)
+      and terms.is_later_of(ping, levels, echo.face, first))
   }
 
   claim if may_repeat_a_sample(ping, levels, profile.bubbles_end, echo.face) {
@@ -18,6 +24,37 @@ proof fn holds_of_samples(ping: Ping, levels: Levels, profile: Profile, echo: Ec
   prove every at in 0..ping.strengths.size {
     if terms.outshines(ping, levels, at, echo.face) {
       at * ping.spacing < echo.top and ping.strengths[at] >= echo.peak
+    }
+  }
+
+  prove every first in 0..ping.strengths.size {
+    not (terms.is_bare_face(ping, levels, first)
+      and terms.is_later_of(ping, levels, echo.face, first))
+  } by {
+    if terms.is_bare_face(ping, levels, first)
+        and terms.is_later_of(ping, levels, echo.face, first) {
+      train_is_known(ping, levels, profile, echo, first)
+    }
+  }
+}
+
+proof fn train_is_known(ping: Ping, levels: Levels, profile: Profile, echo: Echo, first: Int) {
+  require profile.strengths == ping.strengths, profile.spacing == ping.spacing
+  require profile.levels == levels, echo.fits(ping, levels)
+  require every each in profile.echoes { each.fits(ping, levels) }
+  require echoes.has_bare_faces(profile.echoes, ping, levels, 0, ping.strengths.size)
+  require terms.is_bare_face(ping, levels, first), terms.is_later_of(ping, levels, echo.face, first)
+  claim any count in 3..17 { seabed.is_nth_bottom(profile, echo, first, count) }
+
+  prove first * ping.spacing < echo.top and ping.strengths[first] >= echo.peak
+  prove any above in profile.echoes {
+    above.face == first * ping.spacing and above.peak >= echo.peak
+  }
+
+  prove every at in 0..ping.strengths.size {
+    if terms.rivals(ping, levels, at, echo.face) {
+      at * ping.spacing < echo.top
+        and ping.strengths[at] >= max((4 * echo.peak + 4) / 5, levels.echo)
     }
   }
 }
