@@ -478,3 +478,18 @@ test "a third bottom that's stronger than the second isn't the depth, with the s
     expect news == []
   })
 }
+
+test "a step down to twice the depth is followed under faint bubbles" with scenarios {
+  (top, foot) = ("255 255 60 60 60 60 220 120", "255 255 60 60 60 60 60 0 0 0 0 0 220 120")
+  with_server(() => {
+    expect play(25, [top, top, foot, foot, foot]).0[1..]
+      == ["1.50", "unknown unconfirmed", "3.00", "3.00"]
+  })
+}
+
+test "one speck of noise doesn't lose a shallow seabed for good" with scenarios {
+  (bare, speck) = ("255 255 255 0 0 0 0 200 110 0 0", "255 255 255 0 0 0 0 200 110 0 50")
+  with_server(() => {
+    expect play(25, [bare, bare, speck, bare, bare]).0[1..] == List.filled(4, "1.75")
+  })
+}
