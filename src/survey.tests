@@ -598,13 +598,13 @@ test "even if it grows as much as a thick school would make it, and stays so" {
 
 type Reef = Int where 150 <= it <= 900
 type Rock = Int where 230 <= it <= 255
-type Repeats = Int where 3 <= it <= 12
+type Repeats = Int where 1 <= it <= 12
 
 // A hard seabed and its bounces, which are `count` echoes in all.
 data Train { depth: Reef, draft: flat.Draft, strength: Rock, count: Repeats }
 
-// Each bounce is about 12 weaker than the last, so that noise often makes it the stronger. Even
-// bubbles of the strength `surf` reach down to the depth `reach`.
+// Each bounce is 12 weaker than the last, and then loses up to `noise`. Even bubbles of the
+// strength `surf` reach down to the depth `reach`.
 fn Train.ping(
   self,
   edit rng: random.Rng,
@@ -612,13 +612,14 @@ fn Train.ping(
   spacing: Int,
   surf: Int,
   reach: Int,
+  noise: Size = 10,
 ) -> Ping {
   size = (@count * (@depth + @draft) + 200) / spacing
   var strengths: List<ping.Strength> =
     List.filled_by(size, at => if at * spacing < reach { surf } else { 0 })
   for bounce in 0..@count {
     face = (@depth + bounce * (@depth + @draft)) / spacing
-    strength = @strength - 12 * bounce - if bounce > 0 { rng.below(30) } else { 0 }
+    strength = @strength - 12 * bounce - if bounce > 0 { rng.below(noise + 1) } else { 0 }
     for at in face..face + 20.ceil_div(spacing) { strengths[at] = max(strengths[at], strength) }
   }
 
@@ -630,11 +631,43 @@ test "no bounce is the depth while the seabed shows above it, in whatever order 
   reach: Percent,
   seed: u16,
 ) {
-  spacing = each(5, 10, 25)
+  (spacing, bubbles) = (each(5, 10, 25), 3 * train.depth * reach / 100)
   var rng = random.new(seed), trip = Survey(Levels {})
   for number in 0..20 {
-    answer = trip.hear(train.ping(edit rng, number, spacing, 125, 3 * train.depth * reach / 100))
+    answer = trip.hear(train.ping(edit rng, number, spacing, 125, bubbles, noise: 29))
     if answer.depth is :known(depth) { expect depth == train.depth / spacing * spacing }
     expect answer.news == News { dropoff: none, schools: [] }
+  }
+}
+
+type Faint = Int where 48 <= it <= 79
+
+test "a seabed under faint bubbles gets its depth, after any step down or speck" (
+  train: Train,
+  before: Reef,
+  faint: Faint,
+  reach: Percent,
+  place: Percent,
+) {
+  (spacing, specked) = (each(5, 10, 25), each(0, 3))
+  var rng = random.new(0), trip = Survey(Levels {})
+  first = Train { ..train, depth: min(before, train.depth) }
+  bubbles = first.depth * reach / 100
+
+  // In a first ping, a lone echo under 2 m and a speck can be the bounces of a seabed that's
+  // buried.
+  if specked == 0 and train.count == 1 and first.depth < 200 { return }
+
+  for number in 0..9 {
+    var heard =
+      (if number < 4 { first } else { train }).ping(edit rng, number, spacing, faint, bubbles)
+    for at in 0..50 / spacing { heard.strengths[at] = 255 }
+    if number == specked {
+      edit sample = heard.strengths[(heard.strengths.size - 1) * place / 100]
+      sample = max(sample, faint)
+    }
+
+    reading = trip.hear(heard).depth
+    if number > 4 { expect reading == :known(train.depth / spacing * spacing) }
   }
 }
