@@ -187,9 +187,16 @@ pub fn repeat_of_hidden(profile: Profile, followed: Sighting?) -> Echo? {
 
   is_new = not is_expected(followed, echo.face, profile.spacing)
   was_at_half = is_new and is_expected(followed, half, profile.spacing)
-  has_third = bounces.has_third(profile, echo)
+  has_third = if is_new {
+    bounces.has_third(profile, echo)
+  } else {
+    bounces.has_firm_third(profile, echo)
+  }
+
   is_hidden = if half >= surface_zone {
-    was_at_half or (is_new and has_third)
+    // Bubbles that are much fainter than this echo can't hide the stronger one that it repeats.
+    bounces.repeats_buried(profile, echo, at => profile.strengths[at] >= echo.peak * 2 / 3)
+      and (was_at_half or (is_new and has_third))
   } else {
     // Here a seabed and its second bottom are so close that either can pass for the followed one.
     bounces.repeats_buried(profile, echo, at => profile.strengths[at] >= echo.peak - flicker)
