@@ -493,3 +493,17 @@ test "one speck of noise doesn't lose a shallow seabed for good" with scenarios 
     expect play(25, [bare, bare, speck, bare, bare]).0[1..] == List.filled(4, "1.75")
   })
 }
+
+test "surf that hides the seabed doesn't leave a later or a late bounce as the depth"
+    with scenarios {
+  (calm, surf) = each(
+    ("255 0 0 0 240 0 0 0 200 0 0 0 160 0", "255 ".repeat(9) + "0 0 0 160 0"),
+    ("255 0 0 0 240 0 0 0 0 0 200 0", "255 ".repeat(5) + "0 0 0 0 0 200 0"),
+  )
+
+  with_server(() => {
+    (depths, news) = cross([calm, calm, surf, surf, surf, calm], spacing: 50)
+    expect depths == "2.00 2.00 bubbles bubbles bubbles 2.00"
+    expect news == []
+  })
+}
