@@ -671,3 +671,22 @@ test "a seabed under faint bubbles gets its depth, after any step down or speck"
     if number > 4 { expect reading == :known(train.depth / spacing * spacing) }
   }
 }
+
+test "no surf over a followed seabed makes the water deeper, and the depth is back once it clears" (
+  train: Train,
+  seed: u16,
+) {
+  spacing = each(5, 10, 25)
+  var rng = random.new(seed), trip = Survey(Levels {})
+  truth = Reading.known(train.depth / spacing * spacing)
+
+  // The surf never hides the last bounce, by which the seabed is followed for over 5 s.
+  deepest = max((train.count - 1) * (train.depth + train.draft), 100) + 50
+  for number in 0..40 {
+    is_calm = number < 3 or number >= 37
+    reach = if is_calm { 50 } else { rng.between(50, deepest) }
+    answer = trip.hear(train.ping(edit rng, number, spacing, 255, reach))
+    expect answer.depth == truth or (answer.depth is :lost(_) and number < 39)
+    expect answer.news == News { dropoff: none, schools: [] }
+  }
+}
