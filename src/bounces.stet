@@ -111,6 +111,11 @@ pub fn is_last_of(
   })
 }
 
+// The least that a seabed's depth can be measured as, if its `count`th bottom is this echo.
+pub fn shallowest_source(profile: Profile, echo: Echo, count: Int) -> Int {
+  max((echo.face - (count - 1) * max_draft) / count - profile.spacing, 0)
+}
+
 pub spec fn shows_bounces_between(
   profile: Profile,
   echo: Echo,
@@ -174,6 +179,13 @@ pub fn is_first_bottom(profile: Profile, echo: Echo) -> Bool {
     echo.face < below.face < 2 * echo.face - profile.spacing
       and lines_up(profile, below, echo.face * 3 / 2)
   })
+}
+
+// The same, but firmer, since that second bottom is the strongest thing below the echo.
+pub fn leads_train(profile: Profile, echo: Echo) -> Bool {
+  below = profile.echoes.filter(other => is_under(other, echo))
+  strongest = below.max_by(other => other.peak) else return false
+  is_first_bottom(profile, echo) and is_double(profile, strongest, echo)
 }
 
 fn is_under(below: Echo, echo: Echo) -> Bool { below.face > echo.face and not below.is_blip() }

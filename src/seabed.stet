@@ -1,6 +1,7 @@
 // Decides which of a ping's echoes is the seabed.
 import ./bounces
 import ./echoes { Echo, Profile, clear_rise, near_peak, surface_zone }
+import ./ping { Depth }
 import ./strays
 import ./terms { is_bounce, is_nth_bounce, is_third_bounce }
 import ./sighting { Sighting, is_expected }
@@ -174,16 +175,58 @@ pub fn is_contested(profile: Profile, followed: Sighting) -> Bool {
   bounces.may_repeat_target(profile, echo, leeway)
 }
 
-// Where bubbles reach the seabed, the first thing to show below them is the second bottom. Returns
-// that echo, if this seems to have happened.
-pub fn repeat_of_hidden(profile: Profile, followed: Sighting?) -> Echo? {
+// Where bubbles reach the seabed, the first thing to show below them is one of its bounces. If this
+// seems to have happened, returns that echo and about where the seabed is.
+pub fn repeat_of_hidden(profile: Profile, followed: Sighting?) -> (Echo, Depth)? {
   claim if is_plain(profile) { result is none }
 
   if is_noise(profile) { return none }
 
   echo = try candidates(profile).first()
+  if followed is some(seen) and follow_hidden(profile, seen, echo) is some(depth) {
+    return (echo, depth)
+  }
+
+  if is_second_of_hidden(profile, followed, echo) { (echo, echo.face / 2) } else { none }
+}
+
+// If the echo can be a bounce of the followed seabed, and bubbles can be hiding all those before
+// it, returns about where that seabed now is.
+fn follow_hidden(profile: Profile, followed: Sighting, echo: Echo) -> Depth? {
+  claim if is_plain(profile) and profile.echoes.last() == echo { result is none }
+
+  if is_expected(followed, echo.face, profile.spacing) or bounces.leads_train(profile, echo) {
+    return none
+  }
+
+  var depths = List<Depth>()
+  for count in 2..=bounces.max_bounces {
+    // The draft isn't known, so the seabed is moved no further than it has to be.
+    depth = followed.depth.clamp(bounces.shallowest_source(profile, echo, count), echo.face / count)
+    if is_expected(followed, depth, profile.spacing) and may_hide_earlier(profile, echo, count) {
+      depths.push(depth)
+    }
+  }
+
+  depths.min_by(depth => (depth - followed.depth).abs())
+}
+
+// Whether the bubbles are strong enough to hide the earlier bottoms, if this is the last of
+// `count`.
+fn may_hide_earlier(profile: Profile, echo: Echo, count: Int) -> Bool {
+  proved require count >= 2
+  claim if is_plain(profile) and profile.echoes.last() == echo { not result }
+
+  strength = echo.peak - clear_rise
+  shallowest = bounces.shallowest_source(profile, echo, count)
+  bounces.is_last_of(profile, echo, count, at => {
+    shallowest < at * profile.spacing < profile.bubbles_end and profile.strengths[at] >= strength
+  }, strength)
+}
+
+fn is_second_of_hidden(profile: Profile, followed: Sighting?, echo: Echo) -> Bool {
   half = echo.face / 2
-  if half >= profile.bubbles_end { return none }
+  if half >= profile.bubbles_end { return false }
 
   is_new = not is_expected(followed, echo.face, profile.spacing)
   was_at_half = is_new and is_expected(followed, half, profile.spacing)
@@ -193,7 +236,7 @@ pub fn repeat_of_hidden(profile: Profile, followed: Sighting?) -> Echo? {
     bounces.has_firm_third(profile, echo)
   }
 
-  is_hidden = if half >= surface_zone {
+  if half >= surface_zone {
     // Bubbles that are much fainter than this echo can't hide the stronger one that it repeats.
     bounces.repeats_buried(profile, echo, at => profile.strengths[at] >= echo.peak * 2 / 3)
       and (was_at_half or (is_new and has_third))
@@ -202,8 +245,6 @@ pub fn repeat_of_hidden(profile: Profile, followed: Sighting?) -> Echo? {
     bounces.repeats_buried(profile, echo, at => profile.strengths[at] >= echo.peak - flicker)
       and (has_third or (was_at_half and not bounces.has_fading_repeat(profile, echo)))
   }
-
-  if is_hidden { echo } else { none }
 }
 
 // Bubbles fade with depth. Where they clearly grow again, a seabed may be showing through them.

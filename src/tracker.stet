@@ -80,9 +80,9 @@ pub fn Tracker.follow(edit self, time: Moment, profile: Profile) -> Echo fails L
   previous_echoes = replace(edit @echoes, profile.echoes)
   @followed = if_recent(@followed, time)
   if @followed is none { @floor = none }
-  if seabed.repeat_of_hidden(profile, @followed) is some(repeat) {
+  if seabed.repeat_of_hidden(profile, @followed) is some((repeat, depth)) {
     // Keep up with the seabed by its repeat, for however long the bubbles last.
-    @followed = Sighting { ..Sighting(time, repeat), depth: repeat.face / 2 }
+    @followed = Sighting { ..Sighting(time, repeat), depth }
     @floor = none
     fail Loss.bubbles
   }
