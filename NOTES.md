@@ -24,7 +24,7 @@
 - A thick echo with only strays is still a seabed if it's just 2 m long, begins hard and has lost a fifth after a meter, or if it goes on for 2 m from its face and the lower half of that is over a quarter weaker than the upper. So is one with a second bottom that's under 2 m thick, over 1 m below it and more than noise, and one that has begun hard in two pings running while both its ends moved the same way.
 - A ping with over 16 echoes at the seabed level is `noise`.
 - A rise in the bubbles of over 30 within 50 cm may be a seabed, so its second and third bottoms are never the depth, unless they're over 20 stronger than it. A smaller rise counts as a school would, in the rule on half depths below.
-- An echo is `ambiguous` if it could be any bottom from the third to the sixteenth. The first must be an echo's face or such a rise, and at most 20 weaker than it. Those between must be evenly spaced, with four fifths of its strength.
+- An echo is `ambiguous` if it could be any bottom from the third to the sixteenth. The first must be such a rise, or an echo that ends by halfway down to it, and at most 20 weaker. Those between must be evenly spaced, with four fifths of its strength.
 - A seabed that's buried in the top meter with no rise is given away by a third bottom, or by having been followed there. So is one in deeper bubbles, if they have two thirds of the strength of its second bottom there. In a first ping, a speck of noise can pass for that third.
 - A followed seabed that bubbles hide is kept up with by whichever of its first 16 bottoms shows first, if the places of all the earlier ones are at most 30 weaker than that. An echo isn't taken for such a bounce if its own second bottom is the strongest thing below it.
 - A lost bottom is blamed on `bubbles` if they reach below 2 m, or if only its bounces show under them.

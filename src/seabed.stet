@@ -53,7 +53,9 @@ spec fn is_third_bottom(profile: Profile, echo: Echo) -> Bool {
 pub spec fn is_nth_bottom(profile: Profile, echo: Echo, at: Int, count: Int) -> Bool {
   (first, strength) = (at * profile.spacing, max((4 * echo.peak + 4) / 5, profile.levels.echo))
   0 < first < echo.top
-    and (any above in profile.echoes { above.face == first and above.peak >= echo.peak })
+    and (any above in profile.echoes {
+      above.face == first and above.peak >= echo.peak and 2 * above.bottom <= first + echo.face
+    })
     and is_nth_bounce(echo.face, first, count, profile.spacing)
     and bounces.shows_bounces_between(profile, echo, first, count, strength)
 }
@@ -280,17 +282,21 @@ fn ends_train_of(profile: Profile, echo: Echo, count: Int) -> Bool {
 
   claim if is_plain(profile) and profile.echoes.last() == echo { not result }
 
-  (first, between) = (echo.peak - flicker, max(near_peak(echo.peak), profile.levels.echo))
-  bounces.is_last_of(profile, echo, count, at => begins_echo(profile, at, first), between)
+  strength = max(near_peak(echo.peak), profile.levels.echo)
+  bounces.is_last_of(profile, echo, count, at => may_begin_train(profile, at, echo), strength)
 }
 
-// Whether an echo of this strength has its face at the sample, or clearly rises there in bubbles.
-fn begins_echo(profile: Profile, at: Int, strength: Int) -> Bool {
-  depth = at * profile.spacing
-  is_rise = depth < profile.bubbles_end
+// Whether something about as strong as the `last` echo has its face at this sample, or clearly
+// rises there among the bubbles. A school that goes on halfway down to it is one thing, and not a
+// train.
+fn may_begin_train(profile: Profile, at: Int, last: Echo) -> Bool {
+  (depth, strength) = (at * profile.spacing, last.peak - flicker)
+  is_rise = depth <= profile.bubbles_end
     and profile.strengths[at] >= strength
     and profile.rise_at(at) > clear_rise
-  is_rise or (at > 0 and profile.echoes.any(echo => echo.face == depth and echo.peak >= strength))
+  is_rise or profile.echoes.any(first => {
+    0 < first.face == depth and first.peak >= strength and 2 * first.bottom <= depth + last.face
+  })
 }
 
 // Whether the echo may be the repeat of a seabed that can't be told from the school or the bubbles

@@ -94,16 +94,20 @@ pub spec fn rivals(ping: Ping, levels: Levels, at: Int, depth: Int) -> Bool {
 }
 
 // Whether the echo at this depth could be any bottom, from the third to the sixteenth, of a seabed
-// at the sample `first`. Those between them may be a fifth weaker than it is.
+// at the sample `first`, whose own echo ends by halfway there. Those between may be a fifth weaker.
 pub spec fn is_later_of(ping: Ping, levels: Levels, depth: Int, first: Int) -> Bool {
-  outshines(ping, levels, first, depth) and any count in 3..17 {
-    is_nth_bounce(depth, first * ping.spacing, count, ping.spacing) and every back in 1..count - 1 {
-      any at in 0..ping.strengths.size {
-        rivals(ping, levels, at, depth)
-          and is_earlier_bounce(at, back, depth, first * ping.spacing, count, ping.spacing)
-      }
+  halfway = (first + depth / ping.spacing) / 2
+  outshines(ping, levels, first, depth)
+    and not is_unbroken(ping, levels, first, halfway + 1)
+    and any count in 3..17 {
+      is_nth_bounce(depth, first * ping.spacing, count, ping.spacing)
+        and every back in 1..count - 1 {
+          any at in 0..ping.strengths.size {
+            rivals(ping, levels, at, depth)
+              and is_earlier_bounce(at, back, depth, first * ping.spacing, count, ping.spacing)
+          }
+        }
     }
-  }
 }
 
 // Whether `second` is twice the depth, give or take 70 cm, a sample and 3%, or else two samples.

@@ -271,3 +271,9 @@ test "a weaker school at half the depth doesn't prolong a refusal that it didn't
   expect readings([sand, sand, under, under + [(6000, 90)], under])
     == "unconfirmed 4000 4000 ambiguous ambiguous"
 }
+
+test "one thick school from a third to two thirds of the depth isn't two bottoms" {
+  bottom: Marks = [(1800, 180)]
+  under = bottom + List.filled_by(14, at => (600 + 50 * at, 170))
+  expect readings([bottom, bottom, under, under]) == "unconfirmed 1800 1800 1800"
+}

@@ -48,7 +48,9 @@ proof fn train_is_known(ping: Ping, levels: Levels, profile: Profile, echo: Echo
 
   prove first * ping.spacing < echo.top and ping.strengths[first] >= echo.peak
   prove any above in profile.echoes {
-    above.face == first * ping.spacing and above.peak >= echo.peak
+    above.face == first * ping.spacing
+      and above.peak >= echo.peak
+      and 2 * above.bottom <= above.face + echo.face
   }
 
   prove every at in 0..ping.strengths.size {
