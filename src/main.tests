@@ -507,3 +507,16 @@ test "surf that hides the seabed doesn't leave a later or a late bounce as the d
     expect news == []
   })
 }
+
+test "the ragged underside of the bubbles isn't a school" with scenarios {
+  bubbles = each(
+    "255 255 240 200 190 0 170 150 0 90 60 0 0 0 0 0 0 0",
+    "255 200 180 160 140 130 120 110 100 90 80 70 60 55 45 45 52 50",
+  )
+
+  with_server(() => {
+    (depths, news) = cross(List.filled(5, "{bubbles}{" 0".repeat(34)} 220 110"), spacing: 25)
+    expect depths == "unconfirmed{" 13.00".repeat(4)}"
+    expect news == []
+  })
+}
