@@ -690,3 +690,35 @@ test "no surf over a followed seabed makes the water deeper, and the depth is ba
     expect answer.news == News { dropoff: none, schools: [] }
   }
 }
+
+type Froth = List<ping.Strength> where it.size <= 12
+
+test "bubbles of any strengths are never fish, while their gaps are under half a meter" (
+  froth: Froth,
+  seed: u16,
+) {
+  spacing = each(5, 10, 25)
+  var rng = random.new(seed), trip = Survey(Levels {})
+  var bubbles: List<ping.Strength> = List.filled(100 / spacing, 255)
+  for strength in froth {
+    bubbles.grow_by(rng.below(50 / spacing), 0)
+    bubbles.grow_by(rng.between(1, 75 / spacing), max(strength, 48))
+  }
+
+  for number in 0..6 {
+    var strengths: List<ping.Strength> = if number < 2 { [] } else { bubbles }
+    strengths.grow_to(4000 / spacing, 0)
+    strengths.grow_by(50 / spacing, 255)
+    answer = trip.hear(Ping { time: Moment.from_ms(200 * number), spacing, strengths })
+    expect answer.news.schools == []
+  }
+}
+
+test "noisy bubbles that fade slowly make at most one school in twenty minutes" {
+  set_time_limit(120s)
+  water: List<Layer> = [
+    level_ground(2000, 220),
+    Layer { top: 0, flat: 0, fade: 500, strength: 200 },
+  ]
+  expect voyage.sail(List.filled(6000, water), each(25, 50), 0).schools <= 1
+}

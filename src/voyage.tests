@@ -4,7 +4,7 @@ import random
 import ./dropoffs { Slope }
 import ./echoes { Levels }
 import ./ping { Ping, Spacing, Strength }
-import ./survey { Survey }
+import ./survey { News, Survey }
 
 pub const range = 6000
 
@@ -34,12 +34,12 @@ pub fn in_swell(water: [List<Layer>], reach: Int, period: F64) -> List<List<Laye
   })
 }
 
-pub data Voyage { depths: List<Int?>, dropoffs: List<Slope> }
+pub data Voyage { depths: List<Int?>, dropoffs: List<Slope>, schools: Int }
 
 // `water` has the layers of each ping. The noise is bell-shaped, with a standard deviation of 15.
 pub fn sail(water: [List<Layer>], spacing: Spacing, seed: Int) -> Voyage {
   var rng = random.new(seed), trip = Survey(Levels {})
-  var depths = List<Int?>(), ended = List<Slope?>()
+  var depths = List<Int?>(), told = List<News>()
   for number, layers in water {
     strengths = List.filled_by(range / spacing, at => {
       var signal = 7  // With the noise, quiet water now and then reaches the echo level.
@@ -50,9 +50,10 @@ pub fn sail(water: [List<Layer>], spacing: Spacing, seed: Int) -> Voyage {
 
     answer = trip.hear(Ping { time: Moment.from_ms(200 * number), spacing, strengths })
     depths.push(if answer.depth is :known(depth) { some(Int(depth)) } else { none })
-    ended.push(answer.news.dropoff)
+    told.push(answer.news)
   }
 
-  ended.push(trip.finish().dropoff)
-  Voyage { depths, dropoffs: ended.filter_map(slope => slope) }
+  told.push(trip.finish())
+  schools = told.sum(news => news.schools.count(event => event is :passed(_, _)))
+  Voyage { depths, dropoffs: told.filter_map(news => news.dropoff), schools }
 }
