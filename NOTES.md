@@ -44,7 +44,7 @@
 - A drop-off changes by at least 0.5 m a second. It's reported once it has stalled for 2 s or turned back by 1 m, and its range of pings may take in some nearly level ground at either end.
 - A drop-off's 3 m don't include what may be a thin layer of fish at its shallow end. That's what the echo has grown by on the same ground, beyond 50 cm, but no more than its depth has risen since it began to grow.
 - A wall that runs out of range is reported as far as it was measured. A sheer one with no depth beyond its lip gives only `unknown`.
-- Fish begin at least 2 m down, and have quiet water between them and both the bubbles and the seabed.
+- Fish begin at least 2 m down, with quiet water between them and the seabed, and 50 cm of it somewhere between them and the bubbles. An echo up to 1 m thick that begins under 1 m below the bubbles is a shred of them, and not fish.
 - Echoes within 1 m of each other, in a ping or from one ping to the next, are one group. It's a school once it has shown in 3 pings and been 50 cm thick, and has passed once 3 pings in a row have missed it.
 - Schools that meet keep the lower id. When one splits, the part that overlaps it most keeps the id.
 - An unfinished drop-off or school is reported when the stream ends, if the client can still be reached.

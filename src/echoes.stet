@@ -4,7 +4,7 @@ import ./ping { Depth, Ping, Spacing, Strength }
 import ./terms { is_about_double, is_bare_face, is_loud, is_plain_seabed, is_unbroken }
 
 pub const surface_zone = 100  // The transducer rings this far down, even in calm water.
-const clear_water = 50        // This much quiet water ends the bubbles.
+pub const clear_water = 50    // This much quiet water ends the bubbles.
 const shallows = 200          // A seabed down to here may touch the surface's echo on a calm day.
 const min_thickness = 15      // A real echo is at least as long as the sounder's pulse.
 const foot_wander = 150       // A level seabed's foot may seem to move this far, in coarse samples.
