@@ -71,3 +71,10 @@ test "a wall that goes out of range is reported as far as it was measured" {
   expect finder.skip(Moment.from_ms(2200)) == Slope { from: top, to: foot }
   expect finder.finish() is none
 }
+
+test "a wobble just before a drop-off doesn't hide it" {
+  slope = List.filled_by(25, at => 1000 + 15 * at)
+  expect found([1010, 1000, 1000, 1000, 1000] + slope) == [(1000, 1360)]
+  expect found([1000, 1020, 950, 1260]) == [(950, 1260)]
+  expect found([1020, 1000, 991, 982, 973, 1280]) == [(973, 1280)]
+}
