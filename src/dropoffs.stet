@@ -49,6 +49,19 @@ pub spec fn Finder.is_in(self, answered: [Depth?]) -> Bool {
 }
 
 pub fn Finder.add(edit self, next: Sounding) -> Slope? {
+  // A step of 3 m within 5 s is always part of the open slope, which is then at least as high.
+  claim if old @last is some(before) and 0s <= next.time - before.time <= 5s {
+    fall = next.depth - before.depth
+    fall.abs() < 300
+      or (@open is some(slope)
+        and slope.to == next
+        and if fall > 0 {
+          slope.from.depth <= before.depth
+        } else {
+          slope.from.depth >= before.depth
+        })
+  }
+
   var start = replace(edit @last, next) else return none
   if @open is some(slope) {
     progress = slope.progress(next)

@@ -78,3 +78,20 @@ test "a wobble just before a drop-off doesn't hide it" {
   expect found([1000, 1020, 950, 1260]) == [(950, 1260)]
   expect found([1020, 1000, 991, 982, 973, 1280]) == [(973, 1280)]
 }
+
+type Bump = Int where 0 <= it < 100
+type Bumps = List<Bump> where it.size <= 15
+type Pace = Int where 10 <= it <= 150
+type Rest = Int where 1 <= it <= 12
+
+test "any steep 3 m is one drop-off, at its full height, whatever bumps lead up to it" (
+  bumps: Bumps,
+  lip: Bump,
+  rest: Rest,
+  pace: Pace,
+) {
+  (way, steps) = (each(1, -1), 300.ceil_div(pace))
+  slope = List.filled_by(steps, at => 1000 + lip + way * pace * (at + 1))
+  all = found(bumps.map(bump => 1000 + bump) + List.filled(rest, 1000 + lip) + slope)
+  expect all is [(from, to)] and to == slope.last() and way * (to - from) >= pace * steps
+}
