@@ -46,6 +46,8 @@ pub fn find(profile: Profile, over: Sounding) -> List<Patch> {
 
 // The bubbles were taken to end at any leap that might be the seabed, but may go on below it.
 fn find_fringe_end(profile: Profile) -> Depth {
+  claim result >= profile.bubbles_end
+
   var end = profile.bubbles_end
   for echo in profile.echoes {
     if echo.top < end + clear_water { end = max(end, echo.bottom) }
