@@ -5,8 +5,8 @@ import ./ping { Depth, Sounding, follows_closely }
 const min_height = 300
 const max_time_per_centimeter = 20ms  // half a meter a second
 
-// A slope ends when it has stalled for this long, or has turned back by this much.
-// the time that a slope which is only just steep takes to cross the coarsest sample
+// A slope ends when it has stalled for this long, or has turned back by this much. That's the time
+// that a slope which is only just steep takes to cross the coarsest sample.
 const stall = 2s
 const reversal = 100
 
@@ -38,14 +38,32 @@ fn Slope.progress(self, next: Sounding) -> Int {
 
 fn Slope.has_stalled(self, now: Moment) -> Bool { not (0s <= now - @to.time < stall) }
 
+// Returns the other slope if it goes the same way, and further.
+fn Slope.or_higher(self, other: Slope?) -> Slope {
+  if other is some(rival) and rival.is_down() == @is_down() and rival.height() > @height() {
+    rival
+  } else {
+    self
+  }
+}
+
 // Each method returns the drop-off that has just ended, if there is one.
-pub type Finder { last: Sounding? = none, open: Slope? = none }
+pub type Finder {
+  last: Sounding? = none,
+  open: Slope? = none,
+  waiting: Slope? = none,  // one that has begun since the open one last went on, and may follow it
+}
+  claim if @open is some(slope) {
+    @last is some(last) and (last.depth - slope.to.depth).abs() < 100
+  }
+  claim if @waiting is some(slope) { @last is some(last) and last.depth == slope.to.depth }
 
 pub fn Finder.new() -> Finder { Finder {} }
 
 pub spec fn Finder.is_in(self, answered: [Depth?]) -> Bool {
   (if @last is some(sounding) { sounding.is_in(answered) } else { true })
     and (if @open is some(slope) { slope.is_in(answered) } else { true })
+    and (if @waiting is some(slope) { slope.is_in(answered) } else { true })
 }
 
 pub fn Finder.add(edit self, next: Sounding) -> Slope? {
@@ -62,32 +80,50 @@ pub fn Finder.add(edit self, next: Sounding) -> Slope? {
         })
   }
 
-  var start = replace(edit @last, next) else return none
+  last = replace(edit @last, next) else return none
+  var fresh = carry_on(@waiting.take(), Slope { from: last, to: next })
   if @open is some(slope) {
-    progress = slope.progress(next)
-    if progress > 0 and Slope { from: slope.to, to: next }.is_steep() {
-      @open = Slope { from: slope.from, to: next }
+    (progress, onward) = (slope.progress(next), Slope { from: slope.to, to: next })
+    if progress > 0 and onward.is_steep() {
+      @open = Slope { from: slope.from, to: next }.or_higher(fresh)
       return none
     }
 
     if not slope.has_stalled(next.time) {
-      if progress > -reversal { return none }
-      start = slope.to
+      if progress > -reversal {
+        @waiting = fresh
+        return none
+      }
+
+      fresh = onward.or_higher(fresh)
     }
   }
 
-  ended = @finish()
-  fresh = Slope { from: start, to: next }
-  if fresh.is_steep() { @open = fresh }
-  ended
+  if_dropoff(replace(edit @open, fresh))
+}
+
+// Lengthens the slope by the step, or begins again from the step, as long as that's steep.
+fn carry_on(slope: Slope?, step: Slope) -> Slope? {
+  if slope is some(so_far) and not so_far.has_stalled(step.to.time) {
+    if step.height() == 0 { return so_far }
+
+    longer = Slope { from: so_far.from, to: step.to }
+    if so_far.is_down() == step.is_down() and longer.is_steep() { return longer }
+  }
+
+  if step.is_steep() { step } else { none }
 }
 
 // Notes a ping that gave no depth.
 pub fn Finder.skip(edit self, now: Moment) -> Slope? {
-  if @open is some(slope) and slope.has_stalled(now) { @finish() } else { none }
+  if not (try @open).has_stalled(now) { return none }
+
+  next = @waiting.take()
+  if_dropoff(replace(edit @open, next))
 }
 
-pub fn Finder.finish(edit self) -> Slope? {
-  slope = try @open.take()
-  if slope.sure_height() >= min_height { slope } else { none }
+pub fn Finder.finish(edit self) -> Slope? { if_dropoff(@open.take()) }
+
+fn if_dropoff(ended: Slope?) -> Slope? {
+  if (try ended).sure_height() >= min_height { ended } else { none }
 }

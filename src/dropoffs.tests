@@ -95,3 +95,8 @@ test "any steep 3 m is one drop-off, at its full height, whatever bumps lead up 
   all = found(bumps.map(bump => 1000 + bump) + List.filled(rest, 1000 + lip) + slope)
   expect all is [(from, to)] and to == slope.last() and way * (to - from) >= pace * steps
 }
+
+test "even if a ping is lost just as the last bump stalls" {
+  slope = List.filled_by(22, at => if at == 7 { lost } else { 1000 + 15 * at })
+  expect found([1010, 1000, 1000, 1000] + slope) == [(1000, 1315)]
+}
