@@ -65,6 +65,11 @@ fn answer_pings(edit connection: listener.Connection, edit trip: Survey) -> Text
     last read_request returned read and read.0 is :ping(sent) and sent == heard
   }
 
+  // A ping that could be read is never answered as if it couldn't.
+  claim before Survey.miss(_, flaw) {
+    last read_request returned read and read.0 is :bad_ping(found) and found == flaw
+  }
+
   // Nothing else is read, apart from the rest of an overlong line.
   claim before read_request(_) { discard_line.calls.size == overlong_lines() }
   claim never uses network except [read_request, discard_line, listener.Connection.send]
