@@ -5,6 +5,9 @@
 - **Should fish be shown while the depth is unknown?** They aren't, since a faint echo could then be the seabed itself. So no school is reported over water that's deeper than the sounder's range.
 - **How long is a school, and how steep is a drop-off?** A ping has no position or speed, so both are measured against time, and not against distance.
 - **Can the sounder tell more than strengths?** Without that, some things look alike. A school or a loose cloud of bubbles that's as hard as rock can be given as the depth, if the seabed is weaker or out of range, though a thick one is mostly `ambiguous`. So can interference, now and then, in samples of 15 cm or more. A wall's echo from the side of the beam can be given as fish. And if bubbles hide the seabed from the start, and it makes no rise in them, a second bottom with no third can be given as the depth.
+- **Can the sounder send samples of 10 cm or less in the shallows?** Rule 5 needs them, and so does running aground, as README.md says. Hard bubbles under a quiet gap are given as a shallow depth today. Asking for a second bottom there would stop that, but would cost the depth of soft ground under bubbles.
+- **Should rule 6 have more exceptions, or should ledges be refused more often?** Two hard schools at a third and two thirds of the depth are the same ping as a ledge and its bounces, and are given as one, with a drop-off. So, now and then, is one hard school at half the depth, in samples of 25 cm or more under deep bubbles. Refusing them would cost real ledges their depth.
+- **Is weak sand under soft fish worth more than rule 8?** The two look alike, so in samples of 25 cm such sand gets under half of its depths. Believing it would bring back false shoals in blue water.
 
 ## Rules that always hold
 1. Every ping gets exactly one depth answer, in order.

@@ -4,7 +4,7 @@ import ./ping { Depth, Sounding }
 
 pub const reach = 100  // Fish with no more than this between them are together.
 const surf_zone = 200  // An echo that begins above this is taken for loose bubbles.
-const max_shred = 100
+const max_shred = 100  // A thicker echo near the bubbles is fish.
 
 // A stretch of water with fish in it, over the seabed that was measured in the same ping.
 pub type Patch { pub readonly over: Sounding, pub readonly top: Depth, pub readonly bottom: Depth }

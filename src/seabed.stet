@@ -213,8 +213,7 @@ fn follow_hidden(profile: Profile, followed: Sighting, echo: Echo) -> Depth? {
   depths.min_by(depth => (depth - followed.depth).abs())
 }
 
-// Whether the bubbles are strong enough to hide the earlier bottoms, if this is the last of
-// `count`.
+// Whether the bubbles can be hiding the earlier bottoms, if the echo is the last of `count`.
 fn may_hide_earlier(profile: Profile, echo: Echo, count: Int) -> Bool {
   proved require count >= 2
   claim if is_plain(profile) and profile.echoes.last() == echo { not result }
@@ -226,6 +225,7 @@ fn may_hide_earlier(profile: Profile, echo: Echo, count: Int) -> Bool {
   }, strength)
 }
 
+// A second bottom is given away by a third, even if its seabed was never followed.
 fn is_second_of_hidden(profile: Profile, followed: Sighting?, echo: Echo) -> Bool {
   half = echo.face / 2
   if half >= profile.bubbles_end { return false }
@@ -287,8 +287,7 @@ fn ends_train_of(profile: Profile, echo: Echo, count: Int) -> Bool {
 }
 
 // Whether something about as strong as the `last` echo has its face at this sample, or clearly
-// rises there among the bubbles. A school that goes on halfway down to it is one thing, and not a
-// train.
+// rises there among the bubbles. A school that goes on past halfway to it isn't a train.
 fn may_begin_train(profile: Profile, at: Int, last: Echo) -> Bool {
   (depth, strength) = (at * profile.spacing, last.peak - flicker)
   is_rise = depth <= profile.bubbles_end
