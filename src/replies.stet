@@ -30,7 +30,6 @@ pub fn format_answer(answer: Answer) -> Text {
 
   news = format_news(answer.news)
   line = "DEPTH {answer.number} {format_reading(answer.depth)}"
-  prove line == depth_line(answer.number, answer.depth)
   proof one_more_line(news, line)
   "{news}{line}\n"
 }

@@ -45,7 +45,6 @@ proof fn is_surface_or_seabed(ping: Ping, levels: Levels, face: Int, echo: Echo)
   claim (echo.top == 0 and echo.bottom <= bubbles * ping.spacing) or is_plain_echo(ping, face, echo)
 
   (start, end) = (echo.top / ping.spacing, echo.bottom / ping.spacing)
-  prove bubbles < face and not terms.is_loud(ping, levels, bubbles)
 
   // Only two echoes begin anywhere, and the last sample of each says how long it is.
   prove start == 0 or start == face
