@@ -520,3 +520,81 @@ test "the ragged underside of the bubbles isn't a school" with scenarios {
     expect news == []
   })
 }
+
+// Returns a ping in samples of 25 cm. Each part is a depth in centimeters and the strengths from
+// there.
+fn close_up(parts: [(Int, Str)], size: Size = 100) -> Text {
+  column([(0, "255 200")] + parts.map(((depth, strengths)) => (depth / 25, strengths)), size)
+}
+
+const first_chop = "255 255 255 162 194 164 178 65 96 171 134 55 24 48 98 87"
+const second_chop = "255 249 225 182 163 195 133 123 138 34 42 46 74"
+
+fn lagoon(bubbles: Str = "") -> Text { close_up([(0, bubbles), (2000, "200 150 85")]) }
+fn reef_flat() -> Text { close_up([(200, "220 120"), (400, "160 90")]) }
+fn mud(depths: [Int]) -> List<Text> { depths.map(depth => close_up([(depth, "160 90")])) }
+
+test "a wake isn't a depth" with scenarios {
+  (calm, wake) = (close_up([]), close_up([(150, "160 160 160")]))
+  with_server(() => {
+    (depths, news) = cross([calm, calm, wake, wake, wake, wake, calm, calm], spacing: 25)
+    expect depths == "no-echo no-echo{" bubbles".repeat(4)} no-echo no-echo"
+    expect news == []
+  })
+}
+
+test "nor is chop that has a second bottom in one ping" with scenarios {
+  pings = ["", "", first_chop, second_chop, "", ""].map(bubbles => close_up([(0, bubbles)]))
+  with_server(() => {
+    (depths, news) = play(25, pings.map(strengths => strengths[..]))
+    expect depths.size == 6 and depths.all(depth => depth.starts_with("unknown "))
+    expect news == []
+  })
+}
+
+test "nor does it make drop-offs over a deep seabed" with scenarios {
+  pings = ["", "", "", first_chop, second_chop, "", "", ""].map(bubbles => lagoon(bubbles))
+  with_server(() => {
+    (depths, news) = play(25, pings.map(strengths => strengths[..]))
+    expect depths[1..3] + depths[6..] == List.filled(4, "20.00")
+    expect depths[3..6].all(depth => depth == "20.00" or depth.starts_with("unknown "))
+    expect news == []
+  })
+}
+
+test "a new depth of under 3 m takes two pings, even with a second bottom" with scenarios {
+  with_server(() => {
+    expect cross(List.filled(3, reef_flat()), spacing: 25) == ("unconfirmed 2.00 2.00", [])
+  })
+}
+
+test "and its drop-off ends at the second" with scenarios {
+  with_server(() => {
+    (depths, news) = cross(List.filled(3, lagoon()) + List.filled(3, reef_flat()), spacing: 25)
+    expect depths == "unconfirmed 20.00 20.00 unconfirmed 2.00 2.00"
+    expect news == ["DROPOFF up pings=3-5 from=20.00 to=2.00"]
+  })
+}
+
+test "soft ground keeps its depths when it's followed into the shallows" with scenarios {
+  with_server(() => {
+    (depths, news) = cross(mud([350, 350, 325, 300, 275, 250, 225, 200, 200, 200]), spacing: 25)
+    expect depths == "unconfirmed 3.50 3.25 3.00 2.75 2.50 2.25 2.00 2.00 2.00"
+    expect news == []
+  })
+}
+
+test "a trip that starts on it has no depth until it's 3 m" with scenarios {
+  with_server(() => {
+    (depths, news) = cross(mud([275; 3]) + [close_up([])] + mud([300; 3]), spacing: 25)
+    expect depths == "bubbles bubbles bubbles no-echo unconfirmed 3.00 3.00"
+    expect news == []
+  })
+}
+
+test "a ping that ends short of the second bottom needn't show it" with scenarios {
+  with_server(() => {
+    short = close_up([(200, "160 90")], size: 14)
+    expect cross([short, short, short], spacing: 25) == ("unconfirmed 2.00 2.00", [])
+  })
+}
