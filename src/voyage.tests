@@ -8,8 +8,9 @@ import ./survey { News, Survey }
 
 pub const range = 6000
 
-// An echo that keeps its strength for the length `flat`, and then fades evenly over `fade`.
-pub data Layer { top: Int, flat: Int, fade: Int = 0, strength: Int }
+// An echo that keeps its strength for the length `flat`, and then fades evenly over `fade`. If
+// it's ragged, its samples vary by 30 in all.
+pub data Layer { top: Int, flat: Int, fade: Int = 0, strength: Int, is_ragged: Bool = false }
 
 pub fn level_ground(depth: Int, strength: Int) -> Layer {
   Layer { top: depth, flat: 30, fade: 60, strength }
@@ -43,7 +44,15 @@ pub fn sail(water: [List<Layer>], spacing: Spacing, seed: Int) -> Voyage {
   for number, layers in water {
     strengths = List.filled_by(range / spacing, at => {
       var signal = 7  // With the noise, quiet water now and then reaches the echo level.
-      for layer in layers { signal = max(signal, layer.strength_at(at * spacing)) }
+      for layer in layers {
+        var strength = layer.strength_at(at * spacing)
+        if layer.is_ragged and strength > 0 {
+          for _ in 0..3 { strength += rng.between(-26, 26) }
+        }
+
+        signal = max(signal, strength)
+      }
+
       for _ in 0..3 { signal += rng.between(-15, 15) }
       Strength(signal.clamp(0, 255))
     })
