@@ -1,11 +1,13 @@
 // Sound that comes up from the seabed bounces off the surface and goes down again. So a false
 // bottom shows at twice the depth, and fainter ones at three times and more.
-import ./echoes { Echo, Profile }
+import ./echoes { Echo, Profile, clear_rise }
 import ./terms { is_earlier_bounce }
 
 pub const max_draft = 50  // A bounce comes later by the transducer's own depth below the surface.
 
 pub const max_bounces = 16  // No later bottom than this is looked for.
+
+const rise_length = 25  // Noise in an echo's tail is averaged over this much.
 
 // Whether a bounce that's due at the depth `due` could show as this echo.
 fn lines_up(profile: Profile, echo: Echo, due: Int) -> Bool {
@@ -46,6 +48,37 @@ pub fn has_repeat(profile: Profile, echo: Echo) -> Bool {
 // The same, but firmer, since what's there is no stronger than the echo.
 pub fn has_fading_repeat(profile: Profile, echo: Echo) -> Bool {
   profile.echoes.any(below => is_double(profile, below, echo) and below.peak <= echo.peak)
+}
+
+// Whether a second bottom of any strength stands out of this ping's noise. It needn't have a face
+// of its own there, since it may come up out of the echo's tail.
+pub fn shows_second(profile: Profile, echo: Echo) -> Bool {
+  profile.echoes.any(other => {
+    (is_double(profile, other, echo) or rises_at_double(profile, other, echo))
+      and not is_lost_in_noise(profile, other)
+  })
+}
+
+// Whether the samples of `other` clearly rise at twice the first echo's depth.
+fn rises_at_double(profile: Profile, other: Echo, first: Echo) -> Bool {
+  Profile { spacing, strengths, .. } = profile
+  count = rise_length.ceil_div(spacing)
+  from = max(2 * first.face - slack(profile, first), first.face + count * spacing)
+  to = 2 * first.face + max_draft + slack(profile, first)
+  not other.is_blip() and profile.any_sample(max(from, other.top), min(to, other.bottom), at => {
+    strengths[at..].first_items(count).sum() > strengths[at - count..at].sum() + count * clear_rise
+  })
+}
+
+// Whether the echo is a speck, and there's a stronger one further down.
+fn is_lost_in_noise(profile: Profile, echo: Echo) -> Bool {
+  is_speck(profile, echo) and profile.echoes.any(below => {
+    below.face > echo.face and below.peak > echo.peak and is_speck(profile, below)
+  })
+}
+
+fn is_speck(profile: Profile, echo: Echo) -> Bool {
+  echo.bottom - echo.top == profile.spacing and echo.peak <= profile.levels.echo + clear_rise
 }
 
 pub fn is_double(profile: Profile, second: Echo, first: Echo) -> Bool {

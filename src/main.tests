@@ -220,7 +220,7 @@ test "running up onto a reef flat doesn't deepen the water" with scenarios {
   (f, g, h) = (reef_at_125, reef_at_100, reef_at_75)
   with_server(() => {
     (depths, _) = play(25, [f, f, g, g, h, h, h, h, h, h])
-    expect depths[..4] == ["1.25", "1.25", "1.00", "1.00"]
+    expect depths[..4] == ["unknown unconfirmed", "1.25", "1.00", "1.00"]
     expect depths[4..] == List.filled(6, "unknown bubbles")
   })
 }
@@ -236,8 +236,9 @@ test "a shallow seabed is found under a surface echo that only fades" with scena
   (before, i) = (each(reef_at_150, reef_at_75), reef_at_150)
   with_server(() => {
     (depths, _) = play(25, [before, before, i, i, i, i])
-    expect depths[2..] == List.filled(4, "1.50")
-    if before == i { expect depths[..2] == ["1.50", "1.50"] }
+    first = if before == i { 0 } else { 2 }
+    expect depths[first] == "unknown unconfirmed"
+    expect depths[first + 1..] == List.filled(5 - first, "1.50")
   })
 }
 
@@ -503,7 +504,7 @@ test "surf that hides the seabed doesn't leave a later or a late bounce as the d
 
   with_server(() => {
     (depths, news) = cross([calm, calm, surf, surf, surf, calm], spacing: 50)
-    expect depths == "2.00 2.00 bubbles bubbles bubbles 2.00"
+    expect depths == "unconfirmed 2.00 bubbles bubbles bubbles 2.00"
     expect news == []
   })
 }

@@ -1,6 +1,8 @@
 import random
 import ./echoes { Levels }
+import ./flat { Bottom }
 import ./ping { Ping, Strength }
+import ./sketch
 import ./survey { Reading, Survey }
 import ./voyage { Layer, Voyage }
 
@@ -91,5 +93,128 @@ test "a new depth of under 3 m is given just when two pings running have its sec
     last = now
     if look.sight is not :soft { witness = now }
     if reading is :known(_) { given.push(now) }
+  }
+}
+
+type Shoal = Int where 150 <= it < 300
+
+test "any shallow seabed with a second bottom gets its depth from its second ping on" (
+  bottom: Bottom,
+  truth: Shoal,
+  seed: u16,
+) {
+  (spacing, bounces) = (each(5, 10, 25), max(bottom.bounces, 2))
+  var rng = random.new(seed), trip = Survey(Levels {})
+  for number in 0..4 {
+    heard = Bottom { ..bottom, bounces }.ping(edit rng, number, spacing, truth, _ => 0)
+    reading = trip.hear(heard).depth
+
+    // A tail that runs on into its bounces may be refused as a school, or hide its second bottom.
+    is_one_echo = bottom.shape is :tail and truth + bottom.draft < 200 + spacing
+    (second, near) = ((2 * truth + bottom.draft) / spacing, 25.ceil_div(spacing))
+    shows = heard.strengths[second..second + near].all(strength => {
+      heard.strengths[second - near..second].all(tail => strength > tail + 30)
+    })
+
+    if is_one_echo and (reading == :lost(:ambiguous) or not shows) { return }
+
+    // Noise can put a hard bounce's face so deep that it's a rival, as it can at any depth.
+    if bottom.is_noisy and reading == :lost(:ambiguous) { return }
+
+    expect reading
+      == if number == 0 { :lost(:unconfirmed) } else { :known(truth / spacing * spacing) }
+  }
+}
+
+// Returns what's made of each ping, when they come `ms` apart.
+fn readings(pings: [Ping], ms: Int = 500) -> Text {
+  var trip = Survey(Levels {}), said = List<Text>()
+  for at, heard in pings {
+    said.push(match trip.hear(Ping { ..heard, time: Moment.from_ms(ms * at) }).depth {
+      :known(depth) => "{depth}"
+      :lost(loss) => loss.word
+      :unreadable(flaw) => flaw.word
+    })
+  }
+
+  said.join(" ")
+}
+
+fn rock(depth: Int, bubbles: Int = 50) -> Ping {
+  sketch.ping(0, [(depth, 220), (2 * depth, 160)], bubbles)
+}
+
+fn mud(depth: Int) -> Ping { sketch.ping(0, [(depth, 160)]) }
+
+test "a second bottom counts when noise has made it the stronger" {
+  heard = sketch.ping(0, [(200, 200), (400, 210)])
+  expect readings([heard, heard, heard]) == "unconfirmed 200 200"
+}
+
+test "or when it comes up out of the seabed's own tail, but the tail alone doesn't" {
+  (second, expected) = each((140, "unconfirmed 125 125"), (70, "bubbles bubbles bubbles"))
+  heard = sketch.ping(0, [(125, 220), (175, 140), (225, 90), (275, second)])
+  expect readings([heard, heard, heard]) == expected
+}
+
+test "or when noise has put its face too deep" {
+  bottom = Bottom { shape: :block, strength: 200, fall: 67, bounces: 3, draft: 50, is_noisy: true }
+  var rng = random.new(2)
+  pings = List.filled_by(4, number => bottom.ping(edit rng, number, 10, 225, _ => 0))
+  expect readings(pings) == "unconfirmed 220 220 220"
+}
+
+test "one faint sample is a second bottom, unless the noise below it is stronger" {
+  (noise, expected) = each((0, "unconfirmed 200"), (55, "unconfirmed 200"), (56, "bubbles bubbles"))
+  var heard = mud(200)
+  heard.strengths[400 / 25] = 55
+  heard.strengths[3000 / 25] = noise
+  expect readings([heard, heard]) == expected
+}
+
+test "a shoal whose depth was held back is still known by its bounce under surf" {
+  surf = rock(200, bubbles: 300)
+  expect readings([rock(200), surf, surf]) == "unconfirmed bubbles bubbles"
+}
+
+test "one that was only followed under surf for over 5 s is new again" {
+  (seconds, expected) = each((4, "200 200"), (5, "unconfirmed 200"))
+  calm = [rock(200), rock(200)]
+  said = readings(calm + List.filled(seconds, rock(200, bubbles: 300)) + calm, ms: 1000)
+  expect said == "unconfirmed 200{" bubbles".repeat(seconds)} {expected}"
+}
+
+test "soft ground is picked up again beyond a hole, until 5 s have passed" {
+  (seconds, expected) = each((3, "250"), (4, "bubbles"))
+  pings = [mud(300), mud(300), mud(250)] + List.filled(seconds, mud(800)) + [mud(250), mud(250)]
+  expect readings(pings, ms: 1000).ends_with(" {expected}")
+}
+
+test "a wall that steepens is followed into the shallows, with no second bottom" {
+  wall = [600, 500, 400, 375, 225, 150].map(top => {
+    sketch.ping(0, List.filled_by(6, at => (top + 50 * at, 220)))
+  })
+
+  expect readings(wall) == "ambiguous 500 400 375 225 150"
+}
+
+test "the depths that were given are forgotten when the clock goes back" {
+  var trip = Survey(Levels {})
+  said = [0, 1000, 2000, 1500, 2500].map(ms => {
+    heard = if ms % 1000 == 0 { rock(200) } else { mud(200) }
+    trip.hear(Ping { ..heard, time: Moment.from_ms(ms) }).depth
+  })
+
+  expect said[2..] == [:known(200), :lost(:bubbles), :lost(:bubbles)]
+}
+
+test "and don't pile up when it runs slowly or stands still" {
+  var given = Given()
+  ms = each(0, 1, 60, 200)
+  for at in 0..10_000 {
+    time = Moment.from_ms(ms * at)
+    given.forget(time)
+    given.add(Sighting { time, depth: 100 + at % 200, peak: 200, is_spike: false })
+    expect given.depths.size <= 52 and given.depths.last()?.time == time
   }
 }

@@ -180,6 +180,7 @@ pub fn Survey.miss(edit self, flaw: Flaw) -> Answer {
 
   @pings += 1
   @answered = proof_only(@answered + [none])
+  @tracker.miss()
   news = News { dropoff: none, schools: @fish.add(@pings, [], @answered) }
   Answer { number: @pings, depth: :unreadable(flaw), news }
 }

@@ -254,6 +254,11 @@ test "a false depth in the shallows isn't kept alive by the real seabed near it"
   expect sail_shallows(bottom, 5, 150, [36, 100, 100, 100], 0)[15].1 == :known(100)
 }
 
+test "a bounce that's refused as bubbles doesn't keep the real seabed out" {
+  bottom = Bottom { shape: :crest, strength: 200, fall: 30, bounces: 3, draft: 16, is_noisy: false }
+  expect sail_shallows(bottom, 10, 150, [47, 100], 0)[5].1 == :known(100)
+}
+
 type WallEnd = Int where 800 <= it <= 6400
 type Pace = Int where 20 <= it <= 150
 
@@ -603,6 +608,13 @@ type Repeats = Int where 1 <= it <= 12
 // A hard seabed and its bounces, which are `count` echoes in all.
 data Train { depth: Reef, draft: flat.Draft, strength: Rock, count: Repeats }
 
+fn Train.samples(self, spacing: Int) -> Int { (@count * (@depth + @draft) + 200) / spacing }
+
+// Whether it's a lone echo, in a ping that has room for its second bottom. It's then under 3 m.
+fn Train.is_like_wake(self, spacing: Int) -> Bool {
+  @count == 1 and 2 * (@depth / spacing * spacing) + 50 <= @samples(spacing) * spacing
+}
+
 // Each bounce is 12 weaker than the last, and then loses up to `noise`. Even bubbles of the
 // strength `surf` reach down to the depth `reach`.
 fn Train.ping(
@@ -614,9 +626,8 @@ fn Train.ping(
   reach: Int,
   noise: Size = 10,
 ) -> Ping {
-  size = (@count * (@depth + @draft) + 200) / spacing
   var strengths: List<ping.Strength> =
-    List.filled_by(size, at => if at * spacing < reach { surf } else { 0 })
+    List.filled_by(@samples(spacing), at => if at * spacing < reach { surf } else { 0 })
   for bounce in 0..@count {
     face = (@depth + bounce * (@depth + @draft)) / spacing
     strength = @strength - 12 * bounce - if bounce > 0 { rng.below(noise + 1) } else { 0 }
@@ -658,6 +669,8 @@ test "a seabed under faint bubbles gets its depth, after any step down or speck"
   // buried.
   if specked == 0 and train.count == 1 and first.depth < 200 { return }
 
+  is_wake = first.is_like_wake(spacing) and train.is_like_wake(spacing)
+  truth = if is_wake { Reading.lost(:bubbles) } else { :known(train.depth / spacing * spacing) }
   for number in 0..9 {
     var heard =
       (if number < 4 { first } else { train }).ping(edit rng, number, spacing, faint, bubbles)
@@ -668,7 +681,7 @@ test "a seabed under faint bubbles gets its depth, after any step down or speck"
     }
 
     reading = trip.hear(heard).depth
-    if number > 4 { expect reading == :known(train.depth / spacing * spacing) }
+    if number > 4 { expect reading == truth }
   }
 }
 
@@ -678,7 +691,8 @@ test "no surf over a followed seabed makes the water deeper, and the depth is ba
 ) {
   spacing = each(5, 10, 25)
   var rng = random.new(seed), trip = Survey(Levels {})
-  truth = Reading.known(train.depth / spacing * spacing)
+  is_wake = train.is_like_wake(spacing)
+  truth = if is_wake { Reading.lost(:bubbles) } else { :known(train.depth / spacing * spacing) }
 
   // The surf never hides the last bounce, by which the seabed is followed for over 5 s.
   deepest = max((train.count - 1) * (train.depth + train.draft), 100) + 50

@@ -4,6 +4,7 @@ import ./echoes { Echo, Profile }
 import ./floor { Floor }
 import ./ping { Depth, Spacing }
 import ./seabed { Loss }
+import ./shallows { Given }
 import ./sighting { Sighting, is_expected }
 import ./strays
 import ./trail { Trail }
@@ -14,8 +15,10 @@ pub type Tracker {
   followed: Sighting? = none,  // the last seabed that was believed
   floor: Floor? = none,        // what it looks like
   latest: Sighting? = none,    // what the last ping showed, whether or not it was believed
+  witness: Sighting? = none,   // the same, unless it lacked its second bottom
   echoes: List<Echo> = [],     // all those of the last ping
   trail: Trail = Trail(),
+  given: Given = Given(),
 }
 
 pub fn Tracker.new() -> Tracker { Tracker {} }
@@ -51,7 +54,7 @@ pub spec fn Tracker.bears_out(self, time: Moment, depth: Int, spacing: Spacing) 
 }
 
 // Returns this ping's echo of the seabed. An echo in an unexpected place is only believed if it has
-// a second bottom, or once the next ping bears it out.
+// a second bottom, or once the next ping bears it out. A new one in the shallows needs both.
 pub fn Tracker.follow(edit self, time: Moment, profile: Profile) -> Echo fails Loss {
   claim if succeeds {
     profile.echoes.has(result)
@@ -77,9 +80,11 @@ pub fn Tracker.follow(edit self, time: Moment, profile: Profile) -> Echo fails L
   }
 
   previous = if_recent(@latest.take(), time)
+  witness = if_recent(@witness.take(), time)
   previous_echoes = replace(edit @echoes, profile.echoes)
   @followed = if_recent(@followed, time)
   if @followed is none { @floor = none }
+  @given.forget(time)
   if seabed.repeat_of_hidden(profile, @followed) is some((repeat, depth)) {
     // Keep up with the seabed by its repeat, for however long the bubbles last.
     @followed = Sighting { ..Sighting(time, repeat), depth }
@@ -98,7 +103,15 @@ pub fn Tracker.follow(edit self, time: Moment, profile: Profile) -> Echo fails L
     fail loss
   }
 
-  @latest = Sighting { ..Sighting(time, echo), step: step(previous, echo.face) }
+  now = Sighting { ..Sighting(time, echo), step: step(previous, echo.face) }
+  @latest = now
+  is_new_shoal = @given.is_new_shoal(echo, profile.spacing)
+  if not shallows.lacks_second(profile, echo) {
+    @witness = now
+  } else if is_new_shoal {
+    fail Loss.bubbles
+  }
+
   is_followed = is_expected(@followed, echo.face, profile.spacing)
   is_in_place = is_followed
     or is_expected(previous, echo.face, profile.spacing)
@@ -109,10 +122,19 @@ pub fn Tracker.follow(edit self, time: Moment, profile: Profile) -> Echo fails L
   is_confirmed = (is_in_place and is_alike) or has_second_bottom(profile, echo)
   if not is_confirmed { fail Loss.unconfirmed }
 
-  @followed = @latest
+  @followed = now
   @floor = floor.describe(profile, echo, if is_followed { @floor } else { none })
+
+  // A shoal is followed even while its depth is held back, so that its bounces are still known.
+  is_witnessed = is_expected(witness, echo.face, profile.spacing) and is_alike
+  if is_new_shoal and not is_witnessed { fail Loss.unconfirmed }
+
+  @given.add(now)
   echo
 }
+
+// Notes a ping that couldn't be read. Those on either side of it aren't two pings running.
+pub fn Tracker.miss(edit self) { @witness = none }
 
 pub fn Tracker.doubt(self, bottom: Echo) -> Size { @trail.doubt(bottom) }
 

@@ -1,0 +1,44 @@
+// Bubbles can look just like a shallow seabed, but they seldom have a second bottom in two pings
+// running. This says which echoes have to show that, and whether one does.
+import ./bounces
+import ./echoes { Echo, Profile }
+import ./ping { Spacing, follows_closely }
+import ./sighting { Sighting, is_expected }
+
+const deep_enough = 300  // Bubbles seldom pass for a seabed at this depth or more.
+
+const given_interval = 100ms  // Depths that come faster than this don't lengthen the list.
+
+// The depths that were given in the last 5 s. A seabed may also be followed without being given,
+// as it is under surf, and that doesn't count here.
+pub type Given { pub readonly depths: List<Sighting> = [] }  // oldest first
+
+pub fn Given.new() -> Given { Given {} }
+
+pub fn Given.add(edit self, seen: Sighting) {
+  if @depths.last_items(2) is [kept, last] and last.time - kept.time < given_interval {
+    _ = @depths.pop()
+  }
+
+  @depths.push(seen)
+}
+
+pub fn Given.forget(edit self, now: Moment) {
+  if @depths.last() is some(last) and not follows_closely(last.time, now) { @depths.clear() }
+  @depths.retain(seen => follows_closely(seen.time, now))
+}
+
+// Whether the echo is shallow, and none of the depths leads to it. The trail only takes a blurred
+// echo as a wall, which may have moved by as much as its length.
+pub fn Given.is_new_shoal(self, echo: Echo, spacing: Spacing) -> Bool {
+  echo.face < deep_enough and not @depths.any(seen => {
+    is_expected(seen, echo.face, spacing)
+      or (echo.is_blurred and (seen.depth - echo.face).abs() <= echo.bottom - echo.face)
+  })
+}
+
+// Whether the echo has no second bottom, though the ping is long enough to show one.
+pub fn lacks_second(profile: Profile, echo: Echo) -> Bool {
+  2 * echo.face + bounces.max_draft <= profile.strengths.size * profile.spacing
+    and not bounces.shows_second(profile, echo)
+}
