@@ -1,7 +1,7 @@
 // Sound that comes up from the seabed bounces off the surface and goes down again. So a false
 // bottom shows at twice the depth, and fainter ones at three times and more.
 import ./echoes { Echo, Profile, clear_rise }
-import ./terms { is_earlier_bounce }
+import ./terms { is_about_double, is_earlier_bounce }
 
 pub const max_draft = 50  // A bounce comes later by the transducer's own depth below the surface.
 
@@ -59,8 +59,18 @@ pub fn shows_second(profile: Profile, echo: Echo) -> Bool {
   })
 }
 
+// Whether the echo has a sample at about twice this depth, other than the depth's own.
+pub spec fn spans_double(profile: Profile, echo: Echo, depth: Int) -> Bool {
+  any at: Int {
+    max(echo.top, depth + profile.spacing) <= at * profile.spacing < echo.bottom
+      and is_about_double(at * profile.spacing, depth, profile.spacing)
+  }
+}
+
 // Whether the samples of `other` clearly rise at twice the first echo's depth.
 fn rises_at_double(profile: Profile, other: Echo, first: Echo) -> Bool {
+  claim if result { spans_double(profile, other, first.face) }
+
   Profile { spacing, strengths, .. } = profile
   count = rise_length.ceil_div(spacing)
   from = max(2 * first.face - slack(profile, first), first.face + count * spacing)

@@ -4,6 +4,7 @@ import ./bounces
 import ./echoes { Echo, Profile }
 import ./ping { Spacing, follows_closely }
 import ./sighting { Sighting, is_expected }
+import ./terms { is_about_double }
 
 const deep_enough = 300  // Bubbles seldom pass for a seabed at this depth or more.
 
@@ -14,6 +15,15 @@ const given_interval = 100ms  // Depths that come faster than this don't lengthe
 pub type Given { pub readonly depths: List<Sighting> = [] }  // oldest first
 
 pub fn Given.new() -> Given { Given {} }
+
+// Whether one from the last 5 s leads to the echo, or the echo is a wall's and is within its own
+// length of one.
+pub spec fn Given.leads_to(self, time: Moment, echo: Echo, spacing: Spacing) -> Bool {
+  any seen in @depths {
+    is_on_wall = echo.is_blurred and (seen.depth - echo.face).abs() <= echo.bottom - echo.face
+    0s <= time - seen.time <= 5s and (is_expected(seen, echo.face, spacing) or is_on_wall)
+  }
+}
 
 pub fn Given.add(edit self, seen: Sighting) {
   if @depths.last_items(2) is [kept, last] and last.time - kept.time < given_interval {
@@ -37,8 +47,18 @@ pub fn Given.is_new_shoal(self, echo: Echo, spacing: Spacing) -> Bool {
   })
 }
 
+// Whether something shows at about twice the depth, or the ping ends short of 50 cm beyond there.
+pub spec fn may_have_second(profile: Profile, depth: Int) -> Bool {
+  profile.strengths.size * profile.spacing < 2 * depth + 50 or any other in profile.echoes {
+    is_about_double(other.face, depth, profile.spacing)
+      or bounces.spans_double(profile, other, depth)
+  }
+}
+
 // Whether the echo has no second bottom, though the ping is long enough to show one.
 pub fn lacks_second(profile: Profile, echo: Echo) -> Bool {
+  claim result or may_have_second(profile, echo.face)
+
   2 * echo.face + bounces.max_draft <= profile.strengths.size * profile.spacing
     and not bounces.shows_second(profile, echo)
 }

@@ -1,6 +1,7 @@
 // All that's known about one stream of pings, and the answer to each of them.
 part proofs/survey
 
+import ./bounces
 import ./cover
 import ./dropoffs { Slope }
 import ./echoes { Echo, Levels, Profile }
@@ -9,6 +10,7 @@ import ./ping { Depth, Ping, Sounding }
 import ./protocol { Flaw }
 import ./schools
 import ./seabed { Loss }
+import ./shallows
 import ./strays
 import ./terms
 import ./tracker { Tracker }
@@ -54,6 +56,12 @@ pub type Survey {
       }
     }
   }
+  claim if @tracker.witness is some(seen) {
+    @last_ping is some(last)
+      and last.time == seen.time
+      and echoes.is_hard_at(last, @levels, seen.depth)
+      and terms.has_second_if_in_range(last, @levels, seen.depth)
+  }
 
 pub fn Survey.new(levels: Levels) -> Survey { Survey { levels } }
 
@@ -93,6 +101,23 @@ pub fn Survey.hear(edit self, ping: Ping) -> Answer {
 
   // Wherever the bubbles were found to end, the top meter is never the seabed.
   claim if result.depth is :known(depth) { depth >= 100 }
+
+  // A new depth of under 3 m has a second bottom, in this ping and in the one just before.
+  claim if result.depth is :known(depth) and depth < 300 {
+    is_led_to = any echo in cover.look_under(ping, @levels, old @last_ping).echoes {
+      echo.face == depth and (old @tracker).given.leads_to(ping.time, echo, ping.spacing)
+    }
+
+    is_led_to
+      or (terms.has_second_if_in_range(ping, @levels, depth)
+        and (old @tracker).has_witness(ping.time, depth, ping.spacing))
+  }
+
+  // Only a depth that was answered keeps a later one from being new.
+  claim every seen in @tracker.given.depths {
+    (old @tracker).given.depths.has(seen)
+      or (seen.time == ping.time and result.depth == :known(seen.depth))
+  }
 
   // That echo is neither bubbles, a false bottom nor a plain school.
   claim if result.depth is :known(depth) {
@@ -148,6 +173,8 @@ pub fn Survey.hear(edit self, ping: Ping) -> Answer {
 
   @pings += 1
   profile = cover.look_under(ping, @levels, @last_ping)
+  spec before = @tracker
+  proof seconds_are_samples(ping, @levels, profile)
   @last_ping = ping
   bottom = @tracker.follow(ping.time, profile) catch loss {
     @answered = proof_only(@answered + [none])
@@ -158,6 +185,12 @@ pub fn Survey.hear(edit self, ping: Ping) -> Answer {
   }
 
   @answered = proof_only(@answered + [some(bottom.face)])
+  prove any echo in profile.echoes {
+    echo.face == bottom.face
+      and seabed.may_be_seabed(profile, echo)
+      and not before.knows_as_school(ping.time, profile, echo)
+  }
+
   proof holds_of_samples(ping, @levels, profile, bottom)
   proof stray_is_known(ping, @levels, profile, bottom)
   doubt = @tracker.doubt(bottom)
@@ -174,6 +207,7 @@ pub fn Survey.hear(edit self, ping: Ping) -> Answer {
 pub fn Survey.miss(edit self, flaw: Flaw) -> Answer {
   claim result.number == @pings == old @pings + 1
   claim @answered == old @answered + [none]
+  claim @tracker.witness is none and @tracker.given == old @tracker.given
   claim result.depth is not :known(_) and result.news.dropoff is none
   claim every event in result.news.schools { event is not :below(_, _) }
   claim result.news.has_only_midwater_schools(@answered)

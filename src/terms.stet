@@ -121,6 +121,16 @@ pub spec fn has_own_second(ping: Ping, levels: Levels, depth: Int) -> Bool {
   }
 }
 
+// Whether a later sample is over the noise at about twice the depth, or the ping ends short of 50
+// cm beyond there.
+pub spec fn has_second_if_in_range(ping: Ping, levels: Levels, depth: Int) -> Bool {
+  ping.strengths.size * ping.spacing < 2 * depth + 50 or any second: Depth {
+    second / ping.spacing > depth / ping.spacing
+      and is_about_double(second, depth, ping.spacing)
+      and is_loud(ping, levels, second / ping.spacing)
+  }
+}
+
 // Whether the ping shows a bare seabed that begins at the sample `face`, and nothing else but noise
 // and the surface's echo in the top meter. The seabed is at least 3 m and three samples down, and
 // 30 over the echo level. Its echo is 15 cm to 2 m long, and has lost a fifth after the first
@@ -185,6 +195,10 @@ pub proof fn terms_fit_real_pings(ping: Ping, levels: Levels) {
 
   claim if ping.strengths == [255, 0, 180, 220, 0, 0, 160, 0, 0, 130] {
     is_repeat_of(ping, levels, 900, 3) and not has_own_second(ping, levels, 900)
+  }
+
+  claim if ping.strengths == [255, 0, 160, 0, 0, 0] {
+    not has_second_if_in_range(ping, levels, 200)
   }
 
   claim if ping.strengths == [255, 0, 0, 230, 0, 0, 170, 0, 0, 210] {

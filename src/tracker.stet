@@ -15,10 +15,12 @@ pub type Tracker {
   followed: Sighting? = none,  // the last seabed that was believed
   floor: Floor? = none,        // what it looks like
   latest: Sighting? = none,    // what the last ping showed, whether or not it was believed
-  witness: Sighting? = none,   // the same, unless it lacked its second bottom
   echoes: List<Echo> = [],     // all those of the last ping
   trail: Trail = Trail(),
-  given: Given = Given(),
+  pub readonly given: Given = Given(),
+
+  // What the ping just before showed, unless it lacked its second bottom.
+  pub readonly witness: Sighting? = none,
 }
 
 pub fn Tracker.new() -> Tracker { Tracker {} }
@@ -53,6 +55,11 @@ pub spec fn Tracker.bears_out(self, time: Moment, depth: Int, spacing: Spacing) 
     and (seen.depth - depth).abs() <= spacing
 }
 
+// Whether the witness is from the last 5 s, and leads to this depth.
+pub spec fn Tracker.has_witness(self, time: Moment, depth: Depth, spacing: Spacing) -> Bool {
+  @witness is some(seen) and 0s <= time - seen.time <= 5s and is_expected(seen, depth, spacing)
+}
+
 // Returns this ping's echo of the seabed. An echo in an unexpected place is only believed if it has
 // a second bottom, or once the next ping bears it out. A new one in the shallows needs both.
 pub fn Tracker.follow(edit self, time: Moment, profile: Profile) -> Echo fails Loss {
@@ -68,6 +75,23 @@ pub fn Tracker.follow(edit self, time: Moment, profile: Profile) -> Echo fails L
 
   claim if succeeds and profile.is_in_order() {
     not (old self).knows_as_school(time, profile, result)
+  }
+
+  claim if succeeds
+      and result.face < 300
+      and not (old @given).leads_to(time, result, profile.spacing) {
+    shallows.may_have_second(profile, result.face)
+      and (old self).has_witness(time, result.face, profile.spacing)
+  }
+
+  claim if @witness is some(seen) {
+    seen.time == time
+      and shallows.may_have_second(profile, seen.depth)
+      and any echo in profile.echoes { echo.is_hard and echo.face == seen.depth }
+  }
+
+  claim every seen in @given.depths {
+    (old @given.depths).has(seen) or (succeeds and seen.time == time and seen.depth == result.face)
   }
 
   claim if seabed.is_plain(profile) and profile.echoes.last() is some(bare) {

@@ -71,3 +71,47 @@ proof fn stray_is_known(ping: Ping, levels: Levels, profile: Profile, echo: Echo
     terms.has_own_second(ping, levels, echo.face) or strays.is_plain_school(profile, echo)
   }
 }
+
+proof fn seconds_are_samples(ping: Ping, levels: Levels, profile: Profile) {
+  require profile.strengths == ping.strengths, profile.spacing == ping.spacing
+  require profile.is_in_order(), every each in profile.echoes { each.fits(ping, levels) }
+  claim every echo in profile.echoes {
+    if shallows.may_have_second(profile, echo.face) {
+      terms.has_second_if_in_range(ping, levels, echo.face)
+    }
+  } by {
+    prove every other in profile.echoes {
+      if terms.is_about_double(other.face, echo.face, ping.spacing)
+          or bounces.spans_double(profile, other, echo.face) {
+        terms.has_second_if_in_range(ping, levels, echo.face)
+      }
+    } by {
+      if terms.is_about_double(other.face, echo.face, ping.spacing) {
+        prove echo.bottom <= other.top
+        prove other.face / ping.spacing > echo.face / ping.spacing
+        is_second_sample(ping, levels, other, echo.face, other.face)
+      } else {
+        prove every at: Int {
+          if max(other.top, echo.face + ping.spacing) <= at * ping.spacing < other.bottom
+              and terms.is_about_double(at * ping.spacing, echo.face, ping.spacing) {
+            terms.has_second_if_in_range(ping, levels, echo.face)
+          }
+        } by {
+          if max(other.top, echo.face + ping.spacing) <= at * ping.spacing < other.bottom
+              and terms.is_about_double(at * ping.spacing, echo.face, ping.spacing) {
+            is_second_sample(ping, levels, other, echo.face, at * ping.spacing)
+          }
+        }
+      }
+    }
+  }
+}
+
+proof fn is_second_sample(ping: Ping, levels: Levels, other: Echo, depth: Depth, second: Depth) {
+  require other.fits(ping, levels), other.top <= second < other.bottom
+  require second / ping.spacing > depth / ping.spacing,
+    terms.is_about_double(second, depth, ping.spacing)
+  claim terms.has_second_if_in_range(ping, levels, depth)
+
+  prove terms.is_loud(ping, levels, second / ping.spacing)
+}
