@@ -87,7 +87,6 @@ proof fn seconds_are_samples(ping: Ping, levels: Levels, profile: Profile) {
       }
     } by {
       if terms.is_about_double(other.face, echo.face, ping.spacing) {
-        prove echo.bottom <= other.top
         prove other.face / ping.spacing > echo.face / ping.spacing
         is_second_sample(ping, levels, other, echo.face, other.face)
       } else {
@@ -95,11 +94,6 @@ proof fn seconds_are_samples(ping: Ping, levels: Levels, profile: Profile) {
           if max(other.top, echo.face + ping.spacing) <= at * ping.spacing < other.bottom
               and terms.is_about_double(at * ping.spacing, echo.face, ping.spacing) {
             terms.has_second_if_in_range(ping, levels, echo.face)
-          }
-        } by {
-          if max(other.top, echo.face + ping.spacing) <= at * ping.spacing < other.bottom
-              and terms.is_about_double(at * ping.spacing, echo.face, ping.spacing) {
-            is_second_sample(ping, levels, other, echo.face, at * ping.spacing)
           }
         }
       }
@@ -112,6 +106,4 @@ proof fn is_second_sample(ping: Ping, levels: Levels, other: Echo, depth: Depth,
   require second / ping.spacing > depth / ping.spacing,
     terms.is_about_double(second, depth, ping.spacing)
   claim terms.has_second_if_in_range(ping, levels, depth)
-
-  prove terms.is_loud(ping, levels, second / ping.spacing)
 }
