@@ -2,25 +2,26 @@
 
 ## Open questions
 - **What does the real sounder send?** SPEC.md gives no format, and there are no recordings. Strengths are taken to be 0 to 255, already corrected for range, with depths counted from the transducer. Every threshold here needs a trial at sea.
-- **Should fish be shown while the depth is unknown?** They aren't, since a faint echo could then be the seabed itself. So no school is reported over water that's deeper than the sounder's range.
 - **How long is a school, and how steep is a drop-off?** A ping has no position or speed, so both are measured against time, and not against distance.
 - **Can the sounder tell more than strengths?** Without that, some things look alike. A school that's as hard as rock, or such a cloud of bubbles at 3 m or deeper, can be given as the depth, if the seabed is weaker or out of range, though a thick one is mostly `ambiguous`. So can interference, now and then, in samples of 15 cm or more. A wall's echo from the side of the beam can be given as fish. And if bubbles hide the seabed from the start, and it makes no rise in them, a second bottom with no third can be given as the depth.
-- **Is a sheer step up onto soft ground, under 3 m, worth its depth?** With no second bottom it's the same ping as a wake, so rule 9 makes it `unknown bubbles`, with no drop-off. Rule 7 gives way there.
 
 ## Rules that always hold
 1. Every ping gets exactly one depth answer, in order.
 2. When the bottom is lost, I'm told that the depth is unknown. An old depth is never passed off as current.
-3. Nothing at or below the seabed is shown as fish.
+3. Nothing at or below the seabed is shown as fish. In a ping without a depth, that rests on the depth that I gave with `OPEN`.
 4. The false second bottom is never given as the depth when the real one shows above it, at least as strongly, even if fish or the surface's echo touch the seabed. Nor is a later one, if those between them show nearly as strongly.
 5. The bubbles that hang from the surface are never shown as the seabed, or as fish.
 6. A drop-off is a real change between two depths that were measured. A school never makes one on a level seabed that's being followed and still shows, whether it lies on that seabed or swims above it. That allows for a swell of up to 2 m from crest to trough, as surely as README.md says, since the sounder doesn't take out the boat's rise and fall. There are three exceptions, which are taken for a ledge. That's the safe choice for a boat, and ledges aren't to be refused more often.
    - A hard school at half the depth that's thin and new, and arrives in the same ping in which the seabed dims.
    - Two hard schools at a third and two thirds of the depth.
    - Now and then, one hard school at half the depth, in samples of 25 cm or more under deep bubbles.
-7. When I cross a steep reef edge, I get its depths and one drop-off, whether or not its second bottom is in range. That allows for the same swell of 2 m, unless the edge is only just steep enough or the swell all but cancels its fall, when it may give several. A depth of under 3 m also has to meet rule 9.
+7. When I cross a steep reef edge, I get its depths and one drop-off, whether or not its second bottom is in range. That allows for the same swell of 2 m, unless the edge is only just steep enough or the swell all but cancels its fall, when it may give several. A depth of under 3 m also has to meet rule 9, so a sheer step up onto soft ground that shallow has no depth and no drop-off. It isn't worth a false depth in every wake.
 8. With no seabed in range, a stray strong sample in a thick, soft school doesn't give me a depth. That's worth more than the depth of weak sand under soft fish. But a plain, bare seabed at 3 m or more gets its depth by its second ping.
 9. A new depth of under 3.00 m is given only if this ping and the one just before it both show the seabed there, each with its second bottom. A ping that ends short of twice the depth plus 50 cm needn't show that. A depth is new unless one that I was given in the last 5 s leads to it.
 10. Rule 9 costs a shallow seabed that shows its second bottom at most one ping, and a seabed that I follow into the shallows keeps its depths.
+11. `OPEN` never changes a `DEPTH` or `DROPOFF` line, and a trip without it has no fish in a ping without a depth.
+12. A ping without a depth has a school `below` only while `OPEN` is on, wholly above my depth, and never within 5 s after a shallower depth. A clock that goes back ends those 5 s.
+13. A school's height above the bottom never comes from an old depth, or from mine.
 
 ## Other rules
 - The top meter always counts as bubbles, so no depth is under 1 m. They go on down to 50 cm of quiet water, or to a sample at the seabed level that's twice as strong as the 50 cm above it, and wasn't already that strong in the top meter.
@@ -49,13 +50,16 @@
 - A new echo under 3 m is `bubbles` if it lacks its second bottom, and isn't followed. It's `unconfirmed` in the first ping that has one, and again after a ping that couldn't be read.
 - For that, a second bottom may be stronger than the seabed, or be a rise of over 30 in its tail, averaged over 25 cm. One sample that's at most 30 over the echo level doesn't count if there's a stronger such speck below it.
 - Any depth that was given in the last 5 s may lead to a shallow one, and not just the last. At over ten pings a second, that's the last and about one in each 100 ms. A depth also leads to a wall's echo that's within its own length of it. Following a seabed under surf, with no depth given, doesn't count.
-- Nothing is carried across a gap of over 5 s, or a clock that goes back: not the seabed's place, a slope or a school.
+- Nothing is carried across a gap of over 5 s, or a clock that goes back: not the seabed's place, a slope, a school or the depths that overrule `OPEN`. That goes by the pings that could be read. But `OPEN` stays on, and a school that hasn't yet passed can still be withdrawn.
 - A drop-off changes by at least 0.5 m a second. It's reported once it has stalled for 2 s or turned back by 1 m, and its range of pings may take in some nearly level ground at either end.
 - A drop-off's 3 m don't include what may be a thin layer of fish at its shallow end. That's what the echo has grown by on the same ground, beyond 50 cm, but no more than its depth has risen since it began to grow.
 - A wall that runs out of range is reported as far as it was measured. A sheer one with no depth beyond its lip gives only `unknown`.
 - Fish begin at least 2 m down, with quiet water between them and the seabed, and 50 cm of it somewhere between them and the bubbles. An echo up to 1 m thick that begins under 1 m below the bubbles is a shred of them, and not fish.
 - Echoes within 1 m of each other, in a ping or from one ping to the next, are one group. It's a school once it has shown in 3 pings and been 50 cm thick, and has passed once 3 pings in a row have missed it.
 - Schools that meet keep the lower id. When one splits, the part that overlaps it most keeps the id.
+- A depth overrules `OPEN` if it's shallower than my latest one, whatever mine was when it was given. One that's exactly mine doesn't. Depths that are as deep or deeper don't break the 10 s that turn it off.
+- A school is withdrawn, and doesn't pass, if the ping that shows it up is also the third to miss it. Only its last sighting counts, so one that has since been seen over a depth stays.
+- `OPEN`'s number is digits alone, and is answered without any leading zeros. `off` is in lower case.
 - An unfinished drop-off or school is reported when the stream ends, if the client can still be reached.
-- A blank line is ignored. Any other that isn't `PING …` or `END` closes the connection, and nothing after it is read.
+- A blank line is ignored. Any other that isn't `PING …`, `OPEN …` or `END` closes the connection, and nothing after it is read.
 - A ping without its newline is answered `cut-off` if the client closes its side. If the client just falls silent, or the server shuts down, it never arrived, and has no answer.
