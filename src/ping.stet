@@ -29,6 +29,13 @@ pub spec fn Sounding.is_in(self, answered: [Depth?]) -> Bool {
   1 <= @number <= answered.size and answered[@number - 1] == some(@depth)
 }
 
+// Where the boat was at the ping with this number. Unlike a sounding, it may have no depth.
+pub data Spot { number: Int, time: Moment, depth: Depth? }
+
+pub spec fn Spot.is_in(self, answered: [Depth?]) -> Bool {
+  1 <= @number <= answered.size and answered[@number - 1] == @depth
+}
+
 // Whether the boat can be taken to be in about the same place at both times. It can't after a long
 // pause, or if the clock was set back.
 pub fn follows_closely(earlier: Moment, later: Moment) -> Bool { 0s <= later - earlier <= 5s }

@@ -82,7 +82,7 @@ fn format_span(school: School) -> Text {
 }
 
 fn format_patch(patch: Patch) -> Text {
-  height = meters(patch.height_above_seabed())
+  height = patch.height_above_seabed().map(length => meters(length)) else "unknown"
   "top={meters(patch.top)} thickness={meters(patch.thickness())} above-bottom={height}"
 }
 

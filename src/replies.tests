@@ -1,4 +1,4 @@
-import ./ping { Sounding }
+import ./ping { Sounding, Spot }
 import ./sketch
 
 const no_news = News { dropoff: none, schools: [] }
@@ -18,8 +18,8 @@ test "a drop-off says which way it was crossed" {
 }
 
 test "a school is shown as it is now, and once it has passed, at its thickest" {
-  first = Sounding { number: 3, time: Moment.from_ms(600), depth: 2000 }
-  last = Sounding { number: 9, time: Moment.from_ms(1800), depth: 1500 }
+  first = Spot { number: 3, time: Moment.from_ms(600), depth: 2000 }
+  last = Spot { number: 9, time: Moment.from_ms(1800), depth: 1500 }
   thickest = patches.find(sketch.profile([(500, 90), (600, 90)]), first)[0]
   latest = patches.find(sketch.profile([(725, 90)]), last)[0]
   school = School { first, latest, thickest }
@@ -27,6 +27,19 @@ test "a school is shown as it is now, and once it has passed, at its thickest" {
   expect format_news(news).lines() == [
     "SCHOOL 2 joined 1",
     "SCHOOL 1 below pings=3-9 seconds=1.2 top=7.25 thickness=0.50 above-bottom=7.25",
+    "SCHOOL 1 passed pings=3-9 seconds=1.2 top=5.00 thickness=1.50 above-bottom=13.50",
+  ]
+}
+
+test "a line that's measured in a ping without a depth has no height" {
+  first = Spot { number: 3, time: Moment.from_ms(600), depth: 2000 }
+  last = Spot { number: 9, time: Moment.from_ms(1800), depth: none }
+  thickest = patches.find(sketch.profile([(500, 90), (600, 90)]), first)[0]
+  latest = patches.find(sketch.profile([(725, 90)]), last, least_depth: 1500)[0]
+  school = School { first, latest, thickest }
+  news = News { dropoff: none, schools: [:below(1, school), :passed(1, school)] }
+  expect format_news(news).lines() == [
+    "SCHOOL 1 below pings=3-9 seconds=1.2 top=7.25 thickness=0.50 above-bottom=unknown",
     "SCHOOL 1 passed pings=3-9 seconds=1.2 top=5.00 thickness=1.50 above-bottom=13.50",
   ]
 }

@@ -1,6 +1,6 @@
 // Groups the patches of successive pings into schools.
 import ./patches { Patch }
-import ./ping { Depth, Sounding, follows_closely }
+import ./ping { Depth, Spot, follows_closely }
 
 // A group is a school once it has shown in this many pings, and has been this thick in one.
 const min_hits = 3
@@ -8,9 +8,9 @@ const min_thickness = 50
 
 const max_misses = 2  // the pings in a row that a group may be missing from
 
-pub data School { first: Sounding, latest: Patch, thickest: Patch }
+pub data School { first: Spot, latest: Patch, thickest: Patch }
 
-// Whether its patches are over depths that were answered, for pings that are in its span.
+// Whether its patches have the depths, if any, that were answered for pings that are in its span.
 pub spec fn School.is_in(self, answered: [Depth?]) -> Bool {
   @latest.over.is_in(answered)
     and @thickest.over.is_in(answered)

@@ -17,7 +17,7 @@ fn describe(event: Event) -> Text {
 fn story(pings: [Fish], ms: Int = 200) -> List<Text> {
   var finder = Finder(), told = List<List<Event>>()
   for at, fish in pings {
-    over = Sounding { number: at + 1, time: Moment.from_ms(at * ms), depth: 3000 }
+    over = Spot { number: at + 1, time: Moment.from_ms(at * ms), depth: 3000 }
     found = patches.find(sketch.profile(fish.map(depth => (depth, 90))), over)
     told.push(finder.add(over.number, found, proof_only([])))
   }
@@ -40,7 +40,7 @@ test "a lone fish isn't a school" {
   lone.strengths[40] = 90
   profile = echoes.Profile(lone, echoes.Levels {})
   for number in 1..10 {
-    found = patches.find(profile, Sounding { number, time: lone.time, depth: 3000 })
+    found = patches.find(profile, Spot { number, time: lone.time, depth: 3000 })
     expect found.size == 1 and finder.add(number, found, proof_only([])).is_empty()
   }
 }
@@ -82,7 +82,7 @@ test "when a school splits, the larger part keeps its id" {
 test "every school that's reported ends exactly once" (pings: List<List<u8>>) {
   var finder = Finder(), events = List<Event>()
   for at, fish in pings {
-    over = Sounding { number: at + 1, time: Moment.epoch(), depth: 3000 }
+    over = Spot { number: at + 1, time: Moment.epoch(), depth: 3000 }
     profile = sketch.profile(fish.map(place => (500 + Int(place) % 8 * 100, 90)))
     events += finder.add(over.number, patches.find(profile, over), proof_only([]))
   }

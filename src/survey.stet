@@ -6,7 +6,7 @@ import ./cover
 import ./dropoffs { Slope }
 import ./echoes { Echo, Levels, Profile }
 import ./patches
-import ./ping { Depth, Ping, Sounding }
+import ./ping { Depth, Ping, Sounding, Spot }
 import ./protocol { Flaw }
 import ./schools
 import ./seabed { Loss }
@@ -30,7 +30,8 @@ spec fn News.has_only_real_dropoff(self, answered: [Depth?]) -> Bool {
   slope.is_in(answered) and (slope.to.depth - slope.from.depth).abs() >= 300
 }
 
-// A patch lies wholly above its sounding, so each school lies above a depth that was answered.
+// A patch lies wholly above its spot's depth, and takes its height from that alone. So each school
+// is measured against the depth that its ping was answered with, or against none.
 spec fn News.has_only_midwater_schools(self, answered: [Depth?]) -> Bool {
   every event in @schools { event.is_in(answered) }
 }
@@ -195,10 +196,8 @@ pub fn Survey.hear(edit self, ping: Ping) -> Answer {
   proof stray_is_known(ping, @levels, profile, bottom)
   doubt = @tracker.doubt(bottom)
   sounding = Sounding { number: @pings, time: ping.time, depth: bottom.face, doubt }
-  news = News {
-    dropoff: @slopes.add(sounding),
-    schools: @fish.add(@pings, patches.find(profile, sounding), @answered),
-  }
+  found = patches.find(profile, Spot { number: @pings, time: ping.time, depth: bottom.face })
+  news = News { dropoff: @slopes.add(sounding), schools: @fish.add(@pings, found, @answered) }
 
   Answer { number: @pings, depth: :known(bottom.face), news }
 }

@@ -45,7 +45,7 @@ fn expect_true_schools(answers: [Answer], error: Int) {
     true_height = sea.depth_at(patch.over.number - 1) - shoal.middle - shoal.thickness / 2
     expect shoal.first < patch.over.number <= shoal.last
     expect (patch.thickness() - shoal.thickness).abs() <= error
-    expect (patch.height_above_seabed() - true_height).abs() <= error
+    expect patch.height_above_seabed() is some(height) and (height - true_height).abs() <= error
   }
 }
 
