@@ -599,3 +599,162 @@ test "a ping that ends short of the second bottom needn't show it" with scenario
     expect cross([short, short, short], spacing: 25) == ("unconfirmed 2.00 2.00", [])
   })
 }
+
+// Returns a ping of 60 m in samples of 50 cm, with parts as for `column`.
+fn offshore(parts: [(Int, Str)]) -> Text {
+  column([(0, "255 200")] + parts.map(((depth, strengths)) => (2 * depth, strengths)), size: 120)
+}
+
+const bait: (Int, Str) = (20, "90 90 90 90 90 90 90 90")
+const tuna: (Int, Str) = (20, "170 170 170 170 170 170 170 170 170 170 170 170")
+
+fn pings(count: Int, parts: [(Int, Str)]) -> List<Text> { List.filled(count, offshore(parts)) }
+fn open(words: Str) -> List<Text> { ["OPEN {words}".trim()] }
+fn seabed_at(depth: Int) -> (Int, Str) { (depth, "200 150 85") }
+
+// Sends these pings a second apart, with any OPEN lines among them, and then END.
+fn go_offshore(lines: [Text]) -> List<Text> {
+  var text = "", time = 0
+  for line in lines {
+    if line.starts_with("OPEN") {
+      text += "{line}\n"
+    } else {
+      text += "PING {time} 50 {line}\n"
+      time += 1000
+    }
+  }
+
+  send("boat", text + "END\n").lines().map(line => "{line}")
+}
+
+fn no_echo(first: Int, last: Int) -> List<Text> {
+  List.filled_by(last - first + 1, at => "DEPTH {first + at} unknown no-echo")
+}
+
+// The line for school 1, when it's at 20 m.
+fn school(verb: Str, first: Int, last: Int, thickness: Int = 4, height: Str = "unknown") -> Text {
+  span = "pings={first}-{last} seconds={last - first}.0"
+  "SCHOOL 1 {verb} {span} top=20.00 thickness={thickness}.00 above-bottom={height}"
+}
+
+test "a school is shown in open water" with scenarios {
+  with_server(() => {
+    expect go_offshore(open("100") + pings(1, []) + pings(4, [bait]) + pings(3, [])) == [
+      "OPEN 100",
+      "DEPTH 1 unknown no-echo",
+      "DEPTH 2 unknown no-echo",
+      "DEPTH 3 unknown no-echo",
+      "SCHOOL 1 below pings=2-4 seconds=2.0 top=20.00 thickness=4.00 above-bottom=unknown",
+      "DEPTH 4 unknown no-echo",
+      "SCHOOL 1 below pings=2-5 seconds=3.0 top=20.00 thickness=4.00 above-bottom=unknown",
+      "DEPTH 5 unknown no-echo",
+      "DEPTH 6 unknown no-echo",
+      "DEPTH 7 unknown no-echo",
+      "SCHOOL 1 passed pings=2-5 seconds=3.0 top=20.00 thickness=4.00 above-bottom=unknown",
+      "DEPTH 8 unknown no-echo",
+      "BYE end",
+    ]
+  })
+}
+
+test "but not to another boat, which hasn't said that it's there" with scenarios {
+  with_server(() => {
+    expect send("other", "OPEN 100\n") == "OPEN 100\n"
+    expect go_offshore(pings(4, [bait])) == no_echo(1, 4) + ["BYE end"]
+  })
+}
+
+test "it's shown even if it's as hard as rock, or under bubbles" with scenarios {
+  lines =
+    open("100") + pings(1, [bait]) + pings(2, [tuna]) + pings(1, [(1, "100 100 100 100"), bait])
+  with_server(() => {
+    expect go_offshore(lines) == [
+      "OPEN 100",
+      "DEPTH 1 unknown no-echo",
+      "DEPTH 2 unknown ambiguous",
+      school("below", 1, 3, thickness: 6),
+      "DEPTH 3 unknown ambiguous",
+      school("below", 1, 4),
+      "DEPTH 4 unknown bubbles",
+      school("passed", 1, 4, thickness: 6),
+      "BYE end",
+    ]
+  })
+}
+
+test "an echo that reaches the fisher's depth, or the ping's end, isn't fish" with scenarios {
+  lines = open("24")
+    + pings(3, [bait])
+    + open("25")
+    + pings(3, [bait, (40, "90 90 90 90")])
+    + open("100")
+    + pings(3, [bait, (56, bait.1)])
+  with_server(() => {
+    expect go_offshore(lines)
+      == ["OPEN 24"]
+        + no_echo(1, 3)
+        + ["OPEN 25"]
+        + no_echo(4, 5)
+        + [school("below", 4, 6)]
+        + no_echo(6, 6)
+        + ["OPEN 100"]
+        + [7, 8, 9].flat_map(number => [school("below", 4, number)] + no_echo(number, number))
+        + [school("passed", 4, 9), "BYE end"]
+  })
+}
+
+test "a school keeps its id, and only has a height in the pings that have a depth" with scenarios {
+  over_ground = [bait, seabed_at(50)]
+  lines = open("30") + pings(4, over_ground) + pings(1, [bait]) + pings(1, over_ground)
+  with_server(() => {
+    expect go_offshore(lines) == [
+      "OPEN 30",
+      "DEPTH 1 unknown unconfirmed",
+      "DEPTH 2 50.00",
+      "DEPTH 3 50.00",
+      school("below", 2, 4, height: "26.00"),
+      "DEPTH 4 50.00",
+      school("below", 2, 5),
+      "DEPTH 5 unknown no-echo",
+      school("below", 2, 6, height: "26.00"),
+      "DEPTH 6 50.00",
+      school("passed", 2, 6, height: "26.00"),
+      "BYE end",
+    ]
+  })
+}
+
+test "an OPEN that's refused changes nothing, and OPEN off ends the search" with scenarios {
+  lines = ["100", "9", "4001", "50.5", ""].flat_map(words => open(words))
+    + pings(3, [bait])
+    + open("off")
+    + pings(3, [bait])
+  with_server(() => {
+    expect go_offshore(lines)
+      == ["OPEN 100"]
+        + List<Text>.filled(4, "OPEN refused")
+        + no_echo(1, 2)
+        + [school("below", 1, 3)]
+        + no_echo(3, 3)
+        + ["OPEN off"]
+        + no_echo(4, 5)
+        + [school("passed", 1, 3)]
+        + no_echo(6, 6)
+        + ["BYE end"]
+  })
+}
+
+test "an OPEN line doesn't come between two pings running" with scenarios {
+  (words, reply) = each(("100", "100"), ("off", "off"), ("x", "refused"))
+  with_server(() => {
+    expect send("a", "PING 0 25 {reef_flat()}\nOPEN {words}\nPING 500 25 {reef_flat()}\n").lines()
+      == ["DEPTH 1 unknown unconfirmed", "OPEN {reply}", "DEPTH 2 2.00"]
+  })
+}
+
+test "an overlong OPEN closes the connection" with scenarios {
+  with_server(() => {
+    reply = write_bytes("a", "OPEN 100".pad_end(33 << 10) + "\n", 1s)
+    expect reply.bytes() == "BYE bad-command\n" and reply.is_closed()
+  })
+}

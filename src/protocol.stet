@@ -1,4 +1,5 @@
 // The lines that a client sends.
+import ./open_water { Meters }
 import ./ping { Ping, Spacing, Strength, max_samples }
 
 // What was wrong with a ping that couldn't be read.
@@ -11,7 +12,14 @@ pub table Flaw | word: Str {
   cut_off      | "cut-off"
 }
 
-pub type Request = ping(Ping) | bad_ping(Flaw) | blank | end | unknown
+pub type Request =
+  | ping(Ping)
+  | bad_ping(Flaw)
+  | open(Meters?)  // `OPEN off` has no depth.
+  | bad_open
+  | blank
+  | end
+  | unknown
 
 pub spec fn Request.is_ping(self) -> Bool { self is :ping(_) | :bad_ping(_) }
 
@@ -25,6 +33,7 @@ pub fn parse(line: [u8]) -> Request {
   words = line.words().list()
   command = words.first() else return :blank
   if command == "END" and words.size == 1 { return :end }
+  if command == "OPEN" { return parse_open(words[1..]) }
   if command != "PING" { return :unknown }
   :ping(parse_ping(words[1..]) catch flaw { return :bad_ping(flaw) })
 }
@@ -36,8 +45,14 @@ pub fn parse_partial(start: [u8], flaw: Flaw) -> Request {
   match parse(start) {
     :ping(_) | :bad_ping(_) => :bad_ping(flaw)
     :end => :end
-    :blank | :unknown => :unknown
+    :open(_) | :bad_open | :blank | :unknown => :unknown
   }
+}
+
+fn parse_open(fields: [[u8]]) -> Request {
+  [field] = fields else return :bad_open
+  if field == "off" { return :open(none) }
+  :open(parse_meters(field) else return :bad_open)
 }
 
 fn parse_ping(fields: [[u8]]) -> Ping {
@@ -53,3 +68,4 @@ fn parse_ping(fields: [[u8]]) -> Ping {
 fn parse_time(field: [u8]) -> Moment? { Moment.checked_from_ms(try Int.of(try field.to_u64())) }
 fn parse_spacing(field: [u8]) -> Spacing? { Spacing.of(try field.to_u64()) }
 fn parse_strength(field: [u8]) -> Strength? { Strength.of(try field.to_u64()) }
+fn parse_meters(field: [u8]) -> Meters? { Meters.of(try field.to_u64()) }

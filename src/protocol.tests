@@ -12,6 +12,13 @@ expect parse("PING 0 10") == :bad_ping(:no_samples)
 expect parse("PING 0 100" + " 255".repeat(4096)) is :ping(_)
 expect parse("PING 0 100" + " 255".repeat(4097)) == :bad_ping(:too_long)
 
+expect parse("OPEN 10") == :open(10) and parse(" OPEN  04000 ") == :open(4000)
+expect parse("OPEN off") == :open(none)
+expect parse(each("OPEN", "OPEN 9", "OPEN 4001", "OPEN 18446744073709551716")) == :bad_open
+expect parse(each("OPEN 50.5", "OPEN +50", "OPEN 50 m", "OPEN OFF", "OPEN off seabed")) == :bad_open
+expect parse(each("open 50", "OPEN50")) == :unknown
+expect parse_partial(each("OPEN 10", "OPEN off", "OPEN"), each(Flaw.cut_off, :too_long)) == :unknown
+
 expect parse_partial("PING 0 10 0 25", :cut_off) == :bad_ping(:cut_off)
 expect parse_partial("HELLO", :cut_off) == :unknown
 

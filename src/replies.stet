@@ -1,7 +1,8 @@
-// The lines that the server sends about pings.
+// The lines that the server sends about pings, and about OPEN.
 part proofs/replies
 
 import ./dropoffs { Slope }
+import ./open_water { Meters }
 import ./patches { Patch }
 import ./schools { Event, School }
 import ./survey { Answer, News, Reading }
@@ -41,6 +42,10 @@ pub fn format_news(news: News) -> Text {
   if news.dropoff is some(slope) { add_news(edit lines, format_dropoff(slope)) }
   for event in news.schools { add_news(edit lines, format_event(event)) }
   lines
+}
+
+pub fn format_open(at_least: Meters?) -> Text {
+  if at_least is some(least) { "OPEN {least}\n" } else { "OPEN off\n" }
 }
 
 spec fn is_news_line(line: [u8]) -> Bool {

@@ -5,6 +5,7 @@ import ./bounces
 import ./cover
 import ./dropoffs { Slope }
 import ./echoes { Echo, Levels, Profile }
+import ./open_water { OpenWater }
 import ./patches
 import ./ping { Depth, Ping, Sounding, Spot }
 import ./protocol { Flaw }
@@ -47,6 +48,7 @@ pub type Survey {
   tracker: Tracker = Tracker(),
   slopes: dropoffs.Finder = dropoffs.Finder(),
   fish: schools.Finder = schools.Finder(),
+  open: OpenWater = OpenWater(),
 }
   claim @answered.size == @pings
   claim @slopes.is_in(@answered) and @fish.is_in(@answered)
@@ -160,12 +162,16 @@ pub fn Survey.hear(edit self, ping: Ping) -> Answer {
     terms.has_own_second(ping, @levels, depth)
   }
 
-  // Fish are only shown between this ping's bubbles and the depth that it's answered with.
+  // Fish are only shown between this ping's bubbles and the depth that it's answered with. Without
+  // one, they're above both the fisher's depth and the ping's end.
   claim every event in result.news.schools {
     if event is :below(_, school) {
-      result.depth is :known(depth)
-        and Profile(ping, @levels).bubbles_end < school.latest.top
-        and school.latest.bottom < depth
+      Profile(ping, @levels).bubbles_end < school.latest.top and match result.depth {
+        :known(depth) => school.latest.bottom < depth
+        :lost(:no_echo | :ambiguous | :bubbles) => (old @open).at_least is some(meters)
+          and school.latest.bottom < min(100 * meters, ping.strengths.size * ping.spacing)
+        else => false
+      }
     }
   }
 
@@ -180,8 +186,11 @@ pub fn Survey.hear(edit self, ping: Ping) -> Answer {
   bottom = @tracker.follow(ping.time, profile) catch loss {
     @answered = proof_only(@answered + [none])
 
-    // Without a depth, any echo might be at or below the seabed, so none counts as fish.
-    news = News { dropoff: @slopes.skip(ping.time), schools: @fish.add(@pings, [], @answered) }
+    // A ping that's noise, or that seems to show a seabed, isn't searched even in open water.
+    least_depth = if loss is :noise | :unconfirmed { none } else { @open.least_depth() }
+    found =
+      patches.find(profile, Spot { number: @pings, time: ping.time, depth: none }, least_depth)
+    news = News { dropoff: @slopes.skip(ping.time), schools: @fish.add(@pings, found, @answered) }
     return Answer { number: @pings, depth: :lost(loss), news }
   }
 
@@ -217,6 +226,9 @@ pub fn Survey.miss(edit self, flaw: Flaw) -> Answer {
   news = News { dropoff: none, schools: @fish.add(@pings, [], @answered) }
   Answer { number: @pings, depth: :unreadable(flaw), news }
 }
+
+// Takes the fisher's word that the water is at least this deep, or with none, drops it.
+pub fn Survey.set_open(edit self, at_least: open_water.Meters?) { @open.set(at_least) }
 
 // Returns what was still in progress when the pings stopped.
 pub fn Survey.finish(edit self) -> News {

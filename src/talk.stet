@@ -85,6 +85,15 @@ fn answer_pings(edit connection: listener.Connection, edit trip: Survey) -> Text
     answer = match request {
       :ping(ping) => trip.hear(ping)
       :bad_ping(flaw) => trip.miss(flaw)
+      :open(at_least) => {
+        trip.set_open(at_least)
+        send_news(edit connection, replies.format_open(at_least))
+        continue
+      }
+      :bad_open => {
+        send_news(edit connection, "OPEN refused\n")
+        continue
+      }
       :blank => continue
       :end => return "BYE end\n"
       :unknown => return "BYE bad-command\n"  // The client may be speaking some other protocol.

@@ -28,6 +28,10 @@ fn check_endings(port: net.Port) {
     "DROPOFF down pings=1-2 from=3.00 to=7.00",
   ])
 
+  check("an OPEN that's cut off", exchange(port, "OPEN 100\nOPEN 10"), [
+    "OPEN 100", "BYE bad-command",
+  ])
+
   endless = "PING 0 100" + " 0".repeat(10_000_000)
   check("a ping with no end", exchange(port, endless), ["DEPTH 1 unknown too-long"])
 }
