@@ -724,6 +724,18 @@ test "a school keeps its id, and only has a height in the pings that have a dept
   })
 }
 
+test "nothing is searched for 5 s after a shallower depth, even one from before OPEN"
+    with scenarios {
+  with_server(() => {
+    expect go_offshore(pings(2, [seabed_at(50)]) + open("100") + pings(8, [bait]))
+      == ["DEPTH 1 unknown unconfirmed", "DEPTH 2 50.00", "OPEN 100"]
+        + no_echo(3, 9)
+        + [school("below", 8, 10)]
+        + no_echo(10, 10)
+        + [school("passed", 8, 10), "BYE end"]
+  })
+}
+
 test "an OPEN that's refused changes nothing, and OPEN off ends the search" with scenarios {
   lines = ["100", "9", "4001", "50.5", ""].flat_map(words => open(words))
     + pings(3, [bait])

@@ -1,15 +1,41 @@
-// What the fisher has said with OPEN about the depth of the water.
-import ./ping { Depth }
+// What the fisher has said with OPEN about the depth of the water, and whether the sounder has
+// overruled it.
+import ./ping { Depth, follows_closely }
 
 pub type Meters = Int where 10 <= it <= 4000
 
+// A depth that was given, rounded down, which is all that it takes to compare it with OPEN's.
+data Measured { time: Moment, meters: Size }
+
 pub type OpenWater {
   pub readonly at_least: Meters? = none,  // none while it's off
+  now: Moment = Moment.epoch(),           // the time of the last ping
+
+  // The depths of the last 5 s, kept even while it's off. Each is deeper than the one before, so
+  // there's at most one for each meter, however fast the pings come.
+  recent: List<Measured> = [],
 }
 
 pub fn OpenWater.new() -> OpenWater { OpenWater {} }
 
 pub fn OpenWater.set(edit self, at_least: Meters?) { @at_least = at_least }
 
-// The depth that may stand in for the seabed.
-pub fn OpenWater.least_depth(self) -> Depth? { 100 * try @at_least }
+// Notes a ping that was read, and the depth that it was given, if any.
+pub fn OpenWater.note(edit self, time: Moment, depth: Depth?) {
+  if not follows_closely(@now, time) { @recent.clear() }
+  @recent.retain(seen => follows_closely(seen.time, time))
+  @now = time
+
+  meters = (depth else return) / 100
+  @recent.retain(seen => seen.meters < meters)
+  @recent.push(Measured { time, meters })
+}
+
+// The depth that may stand in for the seabed in the last ping.
+pub fn OpenWater.least_depth(self) -> Depth? {
+  if @is_overruled() { none } else { 100 * try @at_least }
+}
+
+fn OpenWater.is_overruled(self) -> Bool {
+  @at_least is some(meters) and @recent.any(seen => seen.meters < meters)
+}

@@ -185,6 +185,7 @@ pub fn Survey.hear(edit self, ping: Ping) -> Answer {
   @last_ping = ping
   bottom = @tracker.follow(ping.time, profile) catch loss {
     @answered = proof_only(@answered + [none])
+    @open.note(ping.time, none)
 
     // A ping that's noise, or that seems to show a seabed, isn't searched even in open water.
     least_depth = if loss is :noise | :unconfirmed { none } else { @open.least_depth() }
@@ -203,6 +204,7 @@ pub fn Survey.hear(edit self, ping: Ping) -> Answer {
 
   proof holds_of_samples(ping, @levels, profile, bottom)
   proof stray_is_known(ping, @levels, profile, bottom)
+  @open.note(ping.time, bottom.face)
   doubt = @tracker.doubt(bottom)
   sounding = Sounding { number: @pings, time: ping.time, depth: bottom.face, doubt }
   found = patches.find(profile, Spot { number: @pings, time: ping.time, depth: bottom.face })

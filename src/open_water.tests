@@ -1,0 +1,56 @@
+// Each ping is a time in milliseconds, and the depth that it was given, if any.
+fn OpenWater.sail(edit self, pings: [(Int, Depth?)]) {
+  for (ms, depth) in pings { @note(Moment.from_ms(ms), depth) }
+}
+
+// Whether the last of these pings is searched. It's the same if OPEN 100 only comes before that
+// one.
+fn is_searched(pings: [(Int, Depth?)]) -> Bool {
+  var early = OpenWater(), late = OpenWater()
+  early.set(100)
+  early.sail(pings)
+  late.sail(pings[..pings.size - 1])
+  late.set(100)
+  late.sail(pings.last_items(1))
+  expect early.least_depth() == late.least_depth()
+  early.least_depth() == 10_000
+}
+
+test "a shallower depth overrules the fisher's for 5 s, exactly 5 s included" {
+  expect not is_searched([(1000, 9999), (each(1000, 6000), none)])
+  expect is_searched([(1000, 9999), (3000, none), (6001, none)])
+}
+
+test "one that's as deep or deeper doesn't" {
+  expect is_searched([(1000, each(10_000, 10_001)), (1001, none)])
+}
+
+test "nor does it end the 5 s, however soon it comes" {
+  expect not is_searched([(0, 20_000), (1, 5000), (2, 20_000), (3, 20_000), (5001, none)])
+}
+
+test "the 5 s run from the last shallower depth, even if it isn't the shallowest" {
+  expect not is_searched([(0, 5000), (3000, each(4000, 5000, 9000)), (8000, none)])
+}
+
+test "a clock that goes back forgets the depths, but leaves it on" {
+  expect is_searched([(1000, 5000), (4000, none), (each(0, 1000, 3999), none)])
+}
+
+test "the depths are compared with the latest OPEN, and outlast OPEN off" {
+  var open = OpenWater()
+  open.set(100)
+  open.sail([(0, 5000)])
+  open.set(50)
+  expect open.least_depth() == 5000
+  open.set(none)
+  expect open.least_depth() is none
+  open.set(51)
+  expect open.least_depth() is none
+}
+
+test "a clock that stands still doesn't make the depths pile up" {
+  var open = OpenWater()
+  for depth in 100..10_000 { open.sail([(0, depth)]) }
+  expect open.recent.size == 99
+}
