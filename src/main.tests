@@ -736,6 +736,21 @@ test "nothing is searched for 5 s after a shallower depth, even one from before 
   })
 }
 
+test "a school that may have been the seabed is withdrawn, even once OPEN is off" with scenarios {
+  with_server(() => {
+    lines = go_offshore(open("100") + pings(3, [bait]) + open("off") + pings(2, [seabed_at(24)]))
+    expect lines[3..] == [
+      school("below", 1, 3),
+      "DEPTH 3 unknown no-echo",
+      "OPEN off",
+      "DEPTH 4 unknown unconfirmed",
+      "SCHOOL 1 withdrawn",
+      "DEPTH 5 24.00",
+      "BYE end",
+    ]
+  })
+}
+
 test "an OPEN that's refused changes nothing, and OPEN off ends the search" with scenarios {
   lines = ["100", "9", "4001", "50.5", ""].flat_map(words => open(words))
     + pings(3, [bait])

@@ -77,6 +77,7 @@ fn format_event(event: Event) -> Text {
     :passed(id, school) =>
       "SCHOOL {id} passed {format_span(school)} {format_patch(school.thickest)}"
     :joined(id, into) => "SCHOOL {id} joined {into}"
+    :withdrawn(id) => "SCHOOL {id} withdrawn"
   }
 }
 

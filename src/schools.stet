@@ -21,11 +21,12 @@ pub type Event =
   | below(id: Int, school: School)
   | passed(id: Int, school: School)
   | joined(id: Int, into: Int)
+  | withdrawn(id: Int)
 
 pub spec fn Event.is_in(self, answered: [Depth?]) -> Bool {
   match self {
     :below(_, school) | :passed(_, school) => school.is_in(answered)
-    :joined(_, _) => true
+    :joined(_, _) | :withdrawn(_) => true
   }
 }
 
@@ -95,12 +96,23 @@ pub fn Finder.add(
   events
 }
 
+// Drops the groups that may have been the seabed, now that it has been found at this depth.
+pub fn Finder.withdraw(edit self, seabed: Depth) -> List<Event> {
+  ids = @groups.filter_map(group => if group.may_be_seabed(seabed) { group.id } else { none })
+  @groups.retain(group => not group.may_be_seabed(seabed))
+  ids.sorted().map(id => Event.withdrawn(id))
+}
+
 pub fn Finder.finish(edit self) -> List<Event> {
   replace(edit @groups, []).filter_map(group => Event.passed(try group.id, group.school))
 }
 
 fn Group.is_school(self) -> Bool {
   @hits >= min_hits and @school.thickest.thickness() >= min_thickness
+}
+
+fn Group.may_be_seabed(self, seabed: Depth) -> Bool {
+  @school.latest.over.depth is none and seabed <= @school.latest.bottom
 }
 
 // Returns the position of the patch that carries this group on. If a school splits, the other parts

@@ -208,7 +208,8 @@ pub fn Survey.hear(edit self, ping: Ping) -> Answer {
   doubt = @tracker.doubt(bottom)
   sounding = Sounding { number: @pings, time: ping.time, depth: bottom.face, doubt }
   found = patches.find(profile, Spot { number: @pings, time: ping.time, depth: bottom.face })
-  news = News { dropoff: @slopes.add(sounding), schools: @fish.add(@pings, found, @answered) }
+  events = @fish.withdraw(bottom.face) + @fish.add(@pings, found, @answered)
+  news = News { dropoff: @slopes.add(sounding), schools: events }
 
   Answer { number: @pings, depth: :known(bottom.face), news }
 }
