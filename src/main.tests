@@ -751,6 +751,34 @@ test "a school that may have been the seabed is withdrawn, even once OPEN is off
   })
 }
 
+test "a faint seabed is withdrawn once it gets a depth, and 10 s of those turn OPEN off"
+    with scenarios {
+  lines = open("100")
+    + pings(3, [bait, (30, "100 100")])
+    + pings(12, [bait, seabed_at(30)])
+    + pings(9, [bait])
+  over_ground = List.filled_by(11, at => {
+    last_words: List<Text> = if at == 10 { ["OPEN off seabed"] } else { [] }
+    [school("below", 1, at + 5, height: "6.00")] + last_words + ["DEPTH {at + 5} 30.00"]
+  })
+
+  start: List<Text> = [
+    "OPEN 100",
+    "DEPTH 1 unknown no-echo",
+    "DEPTH 2 unknown no-echo",
+    school("below", 1, 3),
+    "SCHOOL 2 below pings=1-3 seconds=2.0 top=30.00 thickness=1.00 above-bottom=unknown",
+    "DEPTH 3 unknown no-echo",
+    "DEPTH 4 unknown unconfirmed",
+    "SCHOOL 2 withdrawn",
+  ]
+
+  end = no_echo(16, 17) + [school("passed", 1, 15, height: "6.00")] + no_echo(18, 24) + ["BYE end"]
+  with_server(() => {
+    expect go_offshore(lines) == start + over_ground.join([]) + end
+  })
+}
+
 test "an OPEN that's refused changes nothing, and OPEN off ends the search" with scenarios {
   lines = ["100", "9", "4001", "50.5", ""].flat_map(words => open(words))
     + pings(3, [bait])

@@ -1,6 +1,6 @@
 // Each ping is a time in milliseconds, and the depth that it was given, if any.
 fn OpenWater.sail(edit self, pings: [(Int, Depth?)]) {
-  for (ms, depth) in pings { @note(Moment.from_ms(ms), depth) }
+  for (ms, depth) in pings { expect not @note(Moment.from_ms(ms), depth) }
 }
 
 // Whether the last of these pings is searched. It's the same if OPEN 100 only comes before that
@@ -53,4 +53,45 @@ test "a clock that stands still doesn't make the depths pile up" {
   var open = OpenWater()
   for depth in 100..10_000 { open.sail([(0, depth)]) }
   expect open.recent.size == 99
+}
+
+// Returns the time of the ping that turns OPEN 100 off. Each has a time and a depth in meters.
+fn turns_off_at(pings: [(Int, Int)]) -> Int? {
+  var open = OpenWater()
+  open.set(100)
+  for (ms, meters) in pings {
+    has_ended = open.note(Moment.from_ms(ms), 100 * meters)
+    expect has_ended == (open.at_least is none)
+    if has_ended { return ms }
+  }
+
+  none
+}
+
+fn shoal(times: [Int]) -> List<(Int, Int)> { times.map(ms => (ms, 99)) }
+
+test "it turns itself off once shallower depths span 10 s" {
+  expect turns_off_at(shoal([0, 5000, 9999, 10_000])) == 10_000
+  expect turns_off_at(shoal([0, 5000, 10_000])) == 10_000
+}
+
+test "other depths neither break that span nor lengthen it" {
+  expect turns_off_at([(0, 99), (2000, 100), (5000, 9), (8000, 99), (10_000, 100), (11_000, 99)])
+    == 11_000
+}
+
+test "it begins again after over 5 s without one, or a clock that goes back" {
+  expect turns_off_at([(0, 99), (3000, 100)] + shoal([5001, 10_000, 15_000, 15_001])) == 15_001
+  expect turns_off_at(shoal([0, 5001, 10_000, 15_000, 15_001])) == 15_001
+  expect turns_off_at(shoal([0, 5000, 4999, 9999, 14_998, 14_999])) == 14_999
+}
+
+test "and after any OPEN, even of the same depth" {
+  var open = OpenWater()
+  open.set(100)
+  open.sail([(0, 5000), (5000, 5000)])
+  open.set(100)
+  open.sail([(6000, 5000), (11_000, 5000), (15_999, 5000)])
+  expect open.note(Moment.from_ms(16_000), 5000)
+  open.sail([(17_000, 5000)])
 }

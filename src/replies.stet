@@ -41,6 +41,7 @@ pub fn format_news(news: News) -> Text {
   var lines = ""
   if news.dropoff is some(slope) { add_news(edit lines, format_dropoff(slope)) }
   for event in news.schools { add_news(edit lines, format_event(event)) }
+  if news.has_ended_open { add_news(edit lines, "OPEN off seabed") }
   lines
 }
 

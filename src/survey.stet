@@ -23,7 +23,11 @@ spec fn Reading.if_known(self) -> Depth? {
 }
 
 // What there is to tell besides the depth.
-pub data News { dropoff: Slope?, schools: List<schools.Event> }
+pub data News {
+  dropoff: Slope?,
+  schools: List<schools.Event>,
+  has_ended_open: Bool = false,  // whether the seabed has turned OPEN off
+}
 
 // A drop-off's ends are the depths that its two pings were answered with, at least 3 m apart.
 spec fn News.has_only_real_dropoff(self, answered: [Depth?]) -> Bool {
@@ -185,7 +189,7 @@ pub fn Survey.hear(edit self, ping: Ping) -> Answer {
   @last_ping = ping
   bottom = @tracker.follow(ping.time, profile) catch loss {
     @answered = proof_only(@answered + [none])
-    @open.note(ping.time, none)
+    _ = @open.note(ping.time, none)
 
     // A ping that's noise, or that seems to show a seabed, isn't searched even in open water.
     least_depth = if loss is :noise | :unconfirmed { none } else { @open.least_depth() }
@@ -204,12 +208,12 @@ pub fn Survey.hear(edit self, ping: Ping) -> Answer {
 
   proof holds_of_samples(ping, @levels, profile, bottom)
   proof stray_is_known(ping, @levels, profile, bottom)
-  @open.note(ping.time, bottom.face)
+  has_ended_open = @open.note(ping.time, bottom.face)
   doubt = @tracker.doubt(bottom)
   sounding = Sounding { number: @pings, time: ping.time, depth: bottom.face, doubt }
   found = patches.find(profile, Spot { number: @pings, time: ping.time, depth: bottom.face })
   events = @fish.withdraw(bottom.face) + @fish.add(@pings, found, @answered)
-  news = News { dropoff: @slopes.add(sounding), schools: events }
+  news = News { dropoff: @slopes.add(sounding), schools: events, has_ended_open }
 
   Answer { number: @pings, depth: :known(bottom.face), news }
 }
