@@ -3,6 +3,7 @@ import math { tau }
 import random
 import ./dropoffs { Slope }
 import ./echoes { Levels }
+import ./open_water { Meters }
 import ./ping { Ping, Spacing, Strength }
 import ./survey { News, Survey }
 
@@ -38,8 +39,9 @@ pub fn in_swell(water: [List<Layer>], reach: Int, period: F64) -> List<List<Laye
 pub data Voyage { depths: List<Int?>, dropoffs: List<Slope>, schools: Int }
 
 // `water` has the layers of each ping. The noise is bell-shaped, with a standard deviation of 15.
-pub fn sail(water: [List<Layer>], spacing: Spacing, seed: Int) -> Voyage {
+pub fn sail(water: [List<Layer>], spacing: Spacing, seed: Int, open: Meters? = none) -> Voyage {
   var rng = random.new(seed), trip = Survey(Levels {})
+  trip.set_open(open)
   var depths = List<Int?>(), told = List<News>()
   for number, layers in water {
     strengths = List.filled_by(range / spacing, at => {

@@ -59,6 +59,18 @@ fn check_most_schools(port: net.Port) {
   if lines.count(line => line.contains("passed")) != 1364 { panic("wrong number of schools") }
 }
 
+// The same in open water, down to the greatest depth that OPEN takes. Then a seabed shows above
+// them.
+fn check_most_schools_in_open_water(port: net.Port) {
+  fish = full_pings(10, 100, at => if at % 3 == 0 { 100 } else { 0 })
+  lines = exchange(port, "OPEN 4000\n{fish}PING 2000 100 255 0 0 220 0 0 90\n")
+  expected = List.filled_by(1332, at => "SCHOOL {at + 1} withdrawn") + ["DEPTH 11 3.00"]
+  check("the most withdrawals", lines.last_items(1333), expected)
+  if lines.count(line => line.ends_with("above-bottom=unknown")) != 8 * 1332 {
+    panic("wrong number of schools in open water")
+  }
+}
+
 // A school fills nearly all the water, and every third sample of it is a step to look into.
 fn check_thickest_school(port: net.Port) {
   pings = full_pings(10, 100, at => {
@@ -100,6 +112,7 @@ fn main() {
   check_endings(port)
   check_many_boats(port)
   check_most_schools(port)
+  check_most_schools_in_open_water(port)
   check_thickest_school(port)
   check_longest_wall(port)
   check_thickest_soft_school(port)
