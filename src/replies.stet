@@ -46,7 +46,11 @@ pub fn format_news(news: News) -> Text {
 }
 
 pub fn format_open(at_least: Meters?) -> Text {
-  if at_least is some(least) { "OPEN {least}\n" } else { "OPEN off\n" }
+  claim is_news(result)
+
+  var lines = ""
+  add_news(edit lines, if at_least is some(least) { "OPEN {least}" } else { "OPEN off" })
+  lines
 }
 
 spec fn is_news_line(line: [u8]) -> Bool {

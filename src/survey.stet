@@ -70,7 +70,11 @@ pub type Survey {
       and terms.has_second_if_in_range(last, @levels, seen.depth)
   }
 
-pub fn Survey.new(levels: Levels) -> Survey { Survey { levels } }
+pub fn Survey.new(levels: Levels) -> Survey {
+  claim result.open.at_least is none
+
+  Survey { levels }
+}
 
 spec fn may_repeat_a_sample(ping: Ping, levels: Levels, bubbles_end: Int, depth: Int) -> Bool {
   any first in 1..ping.strengths.size {
@@ -167,17 +171,30 @@ pub fn Survey.hear(edit self, ping: Ping) -> Answer {
   }
 
   // Fish are only shown between this ping's bubbles and the depth that it's answered with. Without
-  // one, they're above both the fisher's depth and the ping's end.
+  // one, they're above both the fisher's depth and the ping's end, and are never shown within 5 s
+  // after a depth that's shallower than the fisher's.
   claim every event in result.news.schools {
     if event is :below(_, school) {
       Profile(ping, @levels).bubbles_end < school.latest.top and match result.depth {
         :known(depth) => school.latest.bottom < depth
-        :lost(:no_echo | :ambiguous | :bubbles) => (old @open).at_least is some(meters)
-          and school.latest.bottom < min(100 * meters, ping.strengths.size * ping.spacing)
+        :lost(:no_echo | :ambiguous | :bubbles) => @open.vouches_for(school.latest.bottom)
+          and school.latest.bottom < ping.strengths.size * ping.spacing
         else => false
       }
     }
   }
+
+  // Their height comes from this ping's own depth, or there's none.
+  claim every event in result.news.schools {
+    if event is :below(_, school) {
+      school.latest.height_above_seabed()
+        == if result.depth is :known(depth) { some(depth - school.latest.bottom) } else { none }
+    }
+  }
+
+  // A ping never turns OPEN on or changes its depth, and only turns it off with a word about it.
+  claim @open.has_noted(old @open, ping.time, result.depth.if_known())
+  claim @open.at_least == if result.news.has_ended_open { none } else { (old @open).at_least }
 
   claim result.news.has_only_real_dropoff(@answered)
   claim result.news.has_only_midwater_schools(@answered)
@@ -223,6 +240,7 @@ pub fn Survey.miss(edit self, flaw: Flaw) -> Answer {
   claim result.number == @pings == old @pings + 1
   claim @answered == old @answered + [none]
   claim @tracker.witness is none and @tracker.given == old @tracker.given
+  claim identical(@open, old @open) and not result.news.has_ended_open
   claim result.depth is not :known(_) and result.news.dropoff is none
   claim every event in result.news.schools { event is not :below(_, _) }
   claim result.news.has_only_midwater_schools(@answered)
@@ -235,7 +253,13 @@ pub fn Survey.miss(edit self, flaw: Flaw) -> Answer {
 }
 
 // Takes the fisher's word that the water is at least this deep, or with none, drops it.
-pub fn Survey.set_open(edit self, at_least: open_water.Meters?) { @open.set(at_least) }
+pub fn Survey.set_open(edit self, at_least: open_water.Meters?) {
+  claim @open.at_least == at_least
+  claim @open.given == (old @open).given and @open.now == (old @open).now
+  claim identical(self, Survey { ..old self, open: @open })
+
+  @open.set(at_least)
+}
 
 // Returns what was still in progress when the pings stopped.
 pub fn Survey.finish(edit self) -> News {

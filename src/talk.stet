@@ -30,11 +30,21 @@ pub fn handle_connection(edit connection: listener.Connection, levels: Levels) {
   send_news(edit connection, goodbye)
 }
 
-spec fn answers_sent() -> Int { listener.Connection.send.calls.size }
+spec fn replies_sent() -> Int { listener.Connection.send.calls.size }
 
 spec fn pings_read() -> Int {
   read_request.calls.count(call => call.result is some(read) and read.0.is_ping())
 }
+
+spec fn opens_read() -> Int {
+  read_request.calls.count(call => call.result is some(read) and read.0 is :open(_) | :bad_open)
+}
+
+spec fn opens_accepted() -> Int {
+  read_request.calls.count(call => call.result is some(read) and read.0 is :open(_))
+}
+
+spec fn replies_owed() -> Int { pings_read() + opens_read() }
 
 spec fn overlong_lines() -> Int {
   read_request.calls.count(call => call.result is some(read) and read.1)
@@ -50,16 +60,30 @@ spec fn is_answer(text: [u8], number: Int, answer: Answer) -> Bool {
 fn answer_pings(edit connection: listener.Connection, edit trip: Survey) -> Text {
   proved require trip.pings == 0
 
-  // Every ping so far has had exactly one answer before another line is read, or the trip ends.
-  claim before read_request(_) { answers_sent() == pings_read() }
-  claim if succeeds { answers_sent() == pings_read() }
+  // Every ping or OPEN so far has had exactly one reply before another line is read, or the trip
+  // ends.
+  claim before read_request(_) { replies_sent() == replies_owed() }
+  claim if succeeds { replies_sent() == replies_owed() }
+  claim before listener.Connection.send(_, _) { replies_sent() + 1 == replies_owed() }
 
-  // Each answer has one DEPTH line, with the latest ping's number and what was made of that ping.
+  // The reply to a ping has one DEPTH line, with that ping's number and what was made of it. The
+  // reply to an OPEN has none.
   claim before listener.Connection.send(_, text) {
-    answers_sent() + 1 == pings_read()
-      and ((last Survey.hear returned heard and is_answer(text, pings_read(), heard))
-        or (last Survey.miss returned missed and is_answer(text, pings_read(), missed)))
+    last read_request returned read
+      and if read.0.is_ping() {
+        (last Survey.hear returned heard and is_answer(text, pings_read(), heard))
+          or (last Survey.miss returned missed and is_answer(text, pings_read(), missed))
+      } else {
+        replies.is_news(text)
+      }
   }
+
+  // The fisher's depth is set by each OPEN that's accepted, and by no other line.
+  claim before Survey.set_open(_, at_least) {
+    last read_request returned read and read.0 is :open(sent) and sent == at_least
+  }
+
+  claim before read_request(_) { Survey.set_open.calls.size == opens_accepted() }
 
   claim before Survey.hear(_, heard) {
     last read_request returned read and read.0 is :ping(sent) and sent == heard
@@ -78,7 +102,7 @@ fn answer_pings(edit connection: listener.Connection, edit trip: Survey) -> Text
   claim if succeeds { replies.is_news(result) }
 
   loop {
-    invariant answers_sent() == pings_read() == trip.pings
+    invariant replies_sent() == replies_owed() and pings_read() == trip.pings
 
     connection.mark_idle()  // A shutdown doesn't wait for a connection that is between requests.
     (request, is_overlong) = read_request(edit connection)

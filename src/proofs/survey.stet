@@ -107,3 +107,36 @@ proof fn is_second_sample(ping: Ping, levels: Levels, other: Echo, depth: Depth,
     terms.is_about_double(second, depth, ping.spacing)
   claim terms.has_second_if_in_range(ping, levels, depth)
 }
+
+// Whether two trips differ in nothing but OPEN and their schools.
+spec fn Survey.sounds_like(self, other: Survey) -> Bool {
+  identical(self, Survey { ..other, open: @open, fish: @fish })
+}
+
+// Two such trips answer a ping with the same depth and drop-off, whether or not it can be read.
+// They're still alike afterward, and would have the same last drop-off if they ended there.
+pub fn open_is_ignored(
+  take one: Survey,
+  take other: Survey,
+  ping: Ping,
+  flaw: Flaw?,
+) -> ProofOnly<Bool> {
+  proved require one.sounds_like(other)
+  claim result
+
+  var a = one, b = other
+  (first, second) = if flaw is some(why) {
+    (a.miss(why), b.miss(why))
+  } else {
+    (a.hear(ping), b.hear(ping))
+  }
+
+  spec are_alike = a.sounds_like(b)
+  ends_alike = a.finish().dropoff == b.finish().dropoff
+  proof_only(
+    first.depth == second.depth
+      and first.news.dropoff == second.news.dropoff
+      and are_alike
+      and ends_alike
+  )
+}
