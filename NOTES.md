@@ -1,11 +1,14 @@
 # Notes
 
 ## Open questions
-- **What does the real sounder send?** SPEC.md gives no format, and there are no recordings. Strengths are taken to be 0 to 255, already corrected for range, with depths counted from the transducer. Every threshold here needs a trial at sea.
+- **Is `OPEN`'s depth from the surface too?** The ticket on `DRAFT` doesn't name it. It's taken to be, like the `DEPTH` lines that overrule it, since otherwise a school could be shown below my depth, against rule 12. So within a draft of my depth, `DRAFT` can change which schools are shown in open water, and whether `OPEN` turns itself off.
+- **What does the real sounder send?** SPEC.md gives no format, and there are no recordings. Strengths are taken to be 0 to 255, already corrected for range, with samples counted from the transducer. Every threshold here needs a trial at sea.
 - **How long is a school, and how steep is a drop-off?** A ping has no position or speed, so both are measured against time, and not against distance.
 - **Can the sounder tell more than strengths?** Without that, some things look alike. A school that's as hard as rock, or such a cloud of bubbles at 3 m or deeper, can be given as the depth, if the seabed is weaker or out of range, though a thick one is mostly `ambiguous`. So can interference, now and then, in samples of 15 cm or more. A wall's echo from the side of the beam can be given as fish. And if bubbles hide the seabed from the start, and it makes no rise in them, a second bottom with no third can be given as the depth.
 
 ## Rules that always hold
+The depths that I'm told, and the one that I give with `OPEN`, are from the surface. The rules on bubbles, shallow water and bounces, here and below, measure from the transducer, whatever the draft. That includes their 1, 2 and 3 m.
+
 1. Every ping gets exactly one depth answer, in order.
 2. When the bottom is lost, I'm told that the depth is unknown. An old depth is never passed off as current.
 3. Nothing at or below the seabed is shown as fish. In a ping without a depth, that rests on the depth that I gave with `OPEN`.
@@ -22,6 +25,8 @@
 11. `OPEN` never changes a `DEPTH` or `DROPOFF` line, and a trip without it has no fish in a ping without a depth.
 12. A ping without a depth has a school `below` only while `OPEN` is on, wholly above my depth, and never within 5 s after a shallower depth. A clock that goes back ends those 5 s.
 13. A school's height above the bottom never comes from an old depth, or from mine.
+14. Without `DRAFT`, or with `DRAFT 0`, every ping is answered with depths from the transducer.
+15. `DRAFT` never changes which pings get a depth, and each depth is greater by exactly the draft. It can't change once a ping has come, even one that couldn't be read.
 
 ## Other rules
 - The top meter always counts as bubbles, so no depth is under 1 m. They go on down to 50 cm of quiet water, or to a sample at the seabed level that's twice as strong as the 50 cm above it, and wasn't already that strong in the top meter.
@@ -59,7 +64,8 @@
 - Schools that meet keep the lower id. When one splits, the part that overlaps it most keeps the id.
 - A depth overrules `OPEN` if it's shallower than my latest one, whatever mine was when it was given. One that's exactly mine doesn't. Depths that are as deep or deeper don't break the 10 s that turn it off.
 - A school is withdrawn, and doesn't pass, if the ping that shows it up is also the third to miss it. Only its last sighting counts, so one that has since been seen over a depth stays.
-- `OPEN`'s number is digits alone, and is answered without any leading zeros. `off` is in lower case.
+- The number in `OPEN` or `DRAFT` is digits alone, and is answered without any leading zeros. `off` is in lower case.
+- `OPEN` and `DRAFT` may come in either order, and mean the same.
 - An unfinished drop-off or school is reported when the stream ends, if the client can still be reached.
-- A blank line is ignored. Any other that isn't `PING …`, `OPEN …` or `END` closes the connection, and nothing after it is read.
+- A blank line is ignored. Any other that isn't `PING …`, `OPEN …`, `DRAFT …` or `END` closes the connection, and nothing after it is read.
 - A ping without its newline is answered `cut-off` if the client closes its side. If the client just falls silent, or the server shuts down, it never arrived, and has no answer.
