@@ -612,11 +612,11 @@ fn pings(count: Int, parts: [(Int, Str)]) -> List<Text> { List.filled(count, off
 fn open(words: Str) -> List<Text> { ["OPEN {words}".trim()] }
 fn seabed_at(depth: Int) -> (Int, Str) { (depth, "200 150 85") }
 
-// Sends these pings a second apart, with any OPEN lines among them, and then END.
+// Sends these pings a second apart, with any OPEN or DRAFT lines among them, and then END.
 fn go_offshore(lines: [Text]) -> List<Text> {
   var text = "", time = 0
   for line in lines {
-    if line.starts_with("OPEN") {
+    if line.starts_with("OPEN") or line.starts_with("DRAFT") {
       text += "{line}\n"
     } else {
       text += "PING {time} 50 {line}\n"
@@ -810,6 +810,112 @@ test "an OPEN line doesn't come between two pings running" with scenarios {
 test "an overlong OPEN closes the connection" with scenarios {
   with_server(() => {
     reply = write_bytes("a", "OPEN 100".pad_end(33 << 10) + "\n", 1s)
+    expect reply.bytes() == "BYE bad-command\n" and reply.is_closed()
+  })
+}
+
+fn draft(words: Str) -> List<Text> { ["DRAFT {words}".trim()] }
+
+test "the draft is added to a depth" with scenarios {
+  with_server(() => {
+    expect go_offshore(draft("35") + pings(2, [seabed_at(20)]) + pings(1, [])) == [
+      "DRAFT 35",
+      "DEPTH 1 unknown unconfirmed",
+      "DEPTH 2 20.35",
+      "DEPTH 3 unknown no-echo",
+      "BYE end",
+    ]
+  })
+}
+
+test "and to a school's top, but not its thickness or its height" with scenarios {
+  with_server(() => {
+    expect go_offshore(draft("40") + pings(4, [bait, seabed_at(50)])) == [
+      "DRAFT 40",
+      "DEPTH 1 unknown unconfirmed",
+      "DEPTH 2 50.40",
+      "DEPTH 3 50.40",
+      "SCHOOL 1 below pings=2-4 seconds=2.0 top=20.40 thickness=4.00 above-bottom=26.00",
+      "DEPTH 4 50.40",
+      "SCHOOL 1 passed pings=2-4 seconds=2.0 top=20.40 thickness=4.00 above-bottom=26.00",
+      "BYE end",
+    ]
+  })
+}
+
+test "and to both ends of a drop-off" with scenarios {
+  with_server(() => {
+    expect go_offshore(draft("25") + pings(3, [seabed_at(10)]) + pings(5, [seabed_at(16)])) == [
+      "DRAFT 25",
+      "DEPTH 1 unknown unconfirmed",
+      "DEPTH 2 10.25",
+      "DEPTH 3 10.25",
+      "DEPTH 4 unknown unconfirmed",
+      "DEPTH 5 16.25",
+      "DEPTH 6 16.25",
+      "DROPOFF down pings=3-5 from=10.25 to=16.25",
+      "DEPTH 7 16.25",
+      "DEPTH 8 16.25",
+      "BYE end",
+    ]
+  })
+}
+
+test "the 3 m of shallow water are still from the transducer" with scenarios {
+  shoal = column([(0, "255 200 0 0 0 200 150 85")], size: 120)  // at 2.5 m
+  with_server(() => {
+    expect go_offshore(draft("50") + List.filled(3, shoal)) == [
+      "DRAFT 50",
+      "DEPTH 1 unknown bubbles",
+      "DEPTH 2 unknown bubbles",
+      "DEPTH 3 unknown bubbles",
+      "BYE end",
+    ]
+  })
+}
+
+test "a DRAFT replaces the one before, unless it's refused" with scenarios {
+  lines = ["50", "020", "51", "-1", "0.3", ""].flat_map(words => draft(words))
+  with_server(() => {
+    expect go_offshore(lines + pings(2, [seabed_at(20)]))
+      == ["DRAFT 50", "DRAFT 20"]
+        + List<Text>.filled(4, "DRAFT refused")
+        + ["DEPTH 1 unknown unconfirmed", "DEPTH 2 20.20", "BYE end"]
+  })
+}
+
+test "it's refused after a ping, and doesn't come between two pings running" with scenarios {
+  sand = pings(1, [seabed_at(20)])
+  late = each("30", "10", "x")
+  with_server(() => {
+    expect go_offshore(draft("10") + sand + draft(late) + sand)
+      == ["DRAFT 10", "DEPTH 1 unknown unconfirmed", "DRAFT refused", "DEPTH 2 20.10", "BYE end"]
+  })
+}
+
+test "it's refused even if that ping couldn't be read" with scenarios {
+  (first, why) = each(("PING x", "bad-time"), ("PING".pad_end(33 << 10), "too-long"))
+  with_server(() => {
+    expect send("boat", "{first}\n") == "DEPTH 1 unknown {why}\n"
+    expect go_offshore(draft("30") + pings(2, [seabed_at(20)]))
+      == ["DRAFT refused", "DEPTH 2 unknown unconfirmed", "DEPTH 3 20.00", "BYE end"]
+  })
+}
+
+test "boats that send at once each have their own draft, or none" with scenarios {
+  starts = ["DRAFT 35\n", "", "DRAFT 5\n"]
+  with_server(() => {
+    answers = simulate(only: [], () => tasks.map_index(3, boat => {
+      send("boat-{boat}", starts[boat]) + send("boat-{boat}", "PING 0 100 {bare_at_10}\n")
+    }))
+
+    expect answers == ["DRAFT 35\nDEPTH 1 10.35\n", "DEPTH 1 10.00\n", "DRAFT 5\nDEPTH 1 10.05\n"]
+  })
+}
+
+test "an overlong DRAFT closes the connection" with scenarios {
+  with_server(() => {
+    reply = write_bytes("a", "DRAFT 30".pad_end(33 << 10) + "\n", 1s)
     expect reply.bytes() == "BYE bad-command\n" and reply.is_closed()
   })
 }

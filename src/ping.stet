@@ -12,6 +12,11 @@ pub type Spacing = Int where 1 <= it <= max_spacing
 // Centimeters below the transducer. Every length in this program is in centimeters.
 pub type Depth = Int where 0 <= it <= max_samples * max_spacing
 
+// Centimeters from the surface down to the transducer. It's added to the depths that the fisher is
+// told, and plays no part in finding them. So it mustn't be over the `bounces.max_draft` that every
+// ping allows for.
+pub type Draft = Int where 0 <= it <= 50
+
 // Sample i begins at the depth `i * spacing`. The time is by the sounder's own clock.
 pub data Ping { time: Moment, spacing: Spacing, strengths: List<Strength> }
   where strengths.size <= max_samples

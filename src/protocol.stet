@@ -1,6 +1,6 @@
 // The lines that a client sends.
 import ./open_water { Meters }
-import ./ping { Ping, Spacing, Strength, max_samples }
+import ./ping { Draft, Ping, Spacing, Strength, max_samples }
 
 // What was wrong with a ping that couldn't be read.
 pub table Flaw | word: Str {
@@ -17,6 +17,8 @@ pub type Request =
   | bad_ping(Flaw)
   | open(Meters?)  // `OPEN off` has no depth.
   | bad_open
+  | draft(Draft)
+  | bad_draft
   | blank
   | end
   | unknown
@@ -34,6 +36,7 @@ pub fn parse(line: [u8]) -> Request {
   command = words.first() else return :blank
   if command == "END" and words.size == 1 { return :end }
   if command == "OPEN" { return parse_open(words[1..]) }
+  if command == "DRAFT" { return parse_draft(words[1..]) }
   if command != "PING" { return :unknown }
   :ping(parse_ping(words[1..]) catch flaw { return :bad_ping(flaw) })
 }
@@ -45,7 +48,7 @@ pub fn parse_partial(start: [u8], flaw: Flaw) -> Request {
   match parse(start) {
     :ping(_) | :bad_ping(_) => :bad_ping(flaw)
     :end => :end
-    :open(_) | :bad_open | :blank | :unknown => :unknown
+    :open(_) | :bad_open | :draft(_) | :bad_draft | :blank | :unknown => :unknown
   }
 }
 
@@ -53,6 +56,11 @@ fn parse_open(fields: [[u8]]) -> Request {
   [field] = fields else return :bad_open
   if field == "off" { return :open(none) }
   :open(parse_meters(field) else return :bad_open)
+}
+
+fn parse_draft(fields: [[u8]]) -> Request {
+  [field] = fields else return :bad_draft
+  :draft(parse_centimeters(field) else return :bad_draft)
 }
 
 fn parse_ping(fields: [[u8]]) -> Ping {
@@ -69,3 +77,4 @@ fn parse_time(field: [u8]) -> Moment? { Moment.checked_from_ms(try Int.of(try fi
 fn parse_spacing(field: [u8]) -> Spacing? { Spacing.of(try field.to_u64()) }
 fn parse_strength(field: [u8]) -> Strength? { Strength.of(try field.to_u64()) }
 fn parse_meters(field: [u8]) -> Meters? { Meters.of(try field.to_u64()) }
+fn parse_centimeters(field: [u8]) -> Draft? { Draft.of(try field.to_u64()) }

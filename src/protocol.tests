@@ -19,6 +19,12 @@ expect parse(each("OPEN 50.5", "OPEN +50", "OPEN 50 m", "OPEN OFF", "OPEN off se
 expect parse(each("open 50", "OPEN50")) == :unknown
 expect parse_partial(each("OPEN 10", "OPEN off", "OPEN"), each(Flaw.cut_off, :too_long)) == :unknown
 
+expect parse("DRAFT 0") == :draft(0) and parse(" DRAFT  050 ") == :draft(50)
+expect parse(each("DRAFT", "DRAFT 51", "DRAFT -1", "DRAFT 18446744073709551636")) == :bad_draft
+expect parse(each("DRAFT 0.3", "DRAFT +5", "DRAFT -0", "DRAFT 5 cm", "DRAFT off")) == :bad_draft
+expect parse(each("draft 5", "DRAFT5")) == :unknown
+expect parse_partial(each("DRAFT 3", "DRAFT"), each(Flaw.cut_off, :too_long)) == :unknown
+
 expect parse_partial("PING 0 10 0 25", :cut_off) == :bad_ping(:cut_off)
 expect parse_partial("HELLO", :cut_off) == :unknown
 

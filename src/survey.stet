@@ -7,7 +7,7 @@ import ./dropoffs { Slope }
 import ./echoes { Echo, Levels, Profile }
 import ./open_water { OpenWater }
 import ./patches
-import ./ping { Depth, Ping, Sounding, Spot }
+import ./ping { Depth, Draft, Ping, Sounding, Spot }
 import ./protocol { Flaw }
 import ./schools
 import ./seabed { Loss }
@@ -41,11 +41,12 @@ spec fn News.has_only_midwater_schools(self, answered: [Depth?]) -> Bool {
   every event in @schools { event.is_in(answered) }
 }
 
-// Pings are numbered from 1, in the order that they arrive.
+// Pings are numbered from 1, in the order that they arrive. Depths are still from the transducer.
 pub data Answer { number: Int, depth: Reading, news: News }
 
 pub type Survey {
   pub readonly levels: Levels,
+  pub readonly draft: Draft = 0,
   pub readonly pings: Int = 0,
   answered: ProofOnly<List<Depth?>> = proof_only([]),  // each ping's depth, if it had one
   last_ping: Ping? = none,
@@ -259,6 +260,13 @@ pub fn Survey.set_open(edit self, at_least: open_water.Meters?) {
   claim identical(self, Survey { ..old self, open: @open })
 
   @open.set(at_least)
+}
+
+// Returns false if it's too late, since all of a trip's depths have to be from the same place.
+pub fn Survey.set_draft(edit self, draft: Draft) -> Bool {
+  if @pings > 0 { return false }
+  @draft = draft
+  true
 }
 
 // Returns what was still in progress when the pings stopped.

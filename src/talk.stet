@@ -44,7 +44,22 @@ spec fn opens_accepted() -> Int {
   read_request.calls.count(call => call.result is some(read) and read.0 is :open(_))
 }
 
-spec fn replies_owed() -> Int { pings_read() + opens_read() }
+spec fn drafts_read() -> Int {
+  read_request.calls.count(call => call.result is some(read) and read.0 is :draft(_) | :bad_draft)
+}
+
+spec fn replies_owed() -> Int { pings_read() + opens_read() + drafts_read() }
+
+// The last draft that came before any ping, or else 0.
+spec fn draft_among(requests: [Request]) -> Int {
+  request = requests.last() else return 0
+  earlier = requests[..requests.size - 1]
+  is_in_time = earlier.count(each => each.is_ping()) == 0
+  if is_in_time and request is :draft(draft) { draft } else { draft_among(earlier) }
+}
+
+spec fn requests_read() -> [Request] { read_request.calls.filter_map(call => (try call.result).0) }
+spec fn draft_given() -> Int { draft_among(requests_read()) }
 
 spec fn overlong_lines() -> Int {
   read_request.calls.count(call => call.result is some(read) and read.1)
@@ -53,21 +68,21 @@ spec fn overlong_lines() -> Int {
 spec fn is_answer(text: [u8], number: Int, answer: Answer) -> Bool {
   answer.number == number
     and replies.is_whole_lines(text)
-    and replies.depth_lines(text) == [replies.depth_line(number, answer.depth)]
+    and replies.depth_lines(text) == [replies.depth_line(number, answer.depth, draft_given())]
 }
 
 // Returns the last line to send, once a request ends the stream.
 fn answer_pings(edit connection: listener.Connection, edit trip: Survey) -> Text {
-  proved require trip.pings == 0
+  proved require trip.pings == 0 and trip.draft == 0
 
-  // Every ping or OPEN so far has had exactly one reply before another line is read, or the trip
-  // ends.
+  // Every ping, OPEN or DRAFT so far has had exactly one reply before another line is read, or
+  // the trip ends.
   claim before read_request(_) { replies_sent() == replies_owed() }
   claim if succeeds { replies_sent() == replies_owed() }
   claim before listener.Connection.send(_, _) { replies_sent() + 1 == replies_owed() }
 
-  // The reply to a ping has one DEPTH line, with that ping's number and what was made of it. The
-  // reply to an OPEN has none.
+  // The reply to a ping has one DEPTH line, with that ping's number and what was made of it, plus
+  // the draft. The reply to an OPEN or a DRAFT has none.
   claim before listener.Connection.send(_, text) {
     last read_request returned read
       and if read.0.is_ping() {
@@ -103,6 +118,7 @@ fn answer_pings(edit connection: listener.Connection, edit trip: Survey) -> Text
 
   loop {
     invariant replies_sent() == replies_owed() and pings_read() == trip.pings
+    invariant trip.draft == draft_given()
 
     connection.mark_idle()  // A shutdown doesn't wait for a connection that is between requests.
     (request, is_overlong) = read_request(edit connection)
@@ -118,12 +134,22 @@ fn answer_pings(edit connection: listener.Connection, edit trip: Survey) -> Text
         send_news(edit connection, "OPEN refused\n")
         continue
       }
+      :draft(draft) => {
+        is_accepted = trip.set_draft(draft)
+        reply = if is_accepted { replies.format_draft(draft) } else { "DRAFT refused\n" }
+        send_news(edit connection, reply)
+        continue
+      }
+      :bad_draft => {
+        send_news(edit connection, "DRAFT refused\n")
+        continue
+      }
       :blank => continue
       :end => return "BYE end\n"
       :unknown => return "BYE bad-command\n"  // The client may be speaking some other protocol.
     }
 
-    connection.send(replies.format_answer(answer))
+    connection.send(replies.format_answer(answer, trip.draft))
 
     // This comes after the answer, since the line may never end.
     if is_overlong { discard_line(edit connection) }
@@ -131,7 +157,7 @@ fn answer_pings(edit connection: listener.Connection, edit trip: Survey) -> Text
 }
 
 fn send_last_news(edit connection: listener.Connection, edit trip: Survey) {
-  send_news(edit connection, replies.format_news(trip.finish()))
+  send_news(edit connection, replies.format_news(trip.finish(), trip.draft))
   connection.flush()
   connection.mark_idle()
 }

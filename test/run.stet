@@ -32,6 +32,17 @@ fn check_endings(port: net.Port) {
     "OPEN 100", "BYE bad-command",
   ])
 
+  check("a DRAFT that's cut off", exchange(port, "DRAFT 30\nDRAFT 3"), [
+    "DRAFT 30", "BYE bad-command",
+  ])
+
+  check("a drop-off that's left unfinished", exchange(port, "DRAFT 30\n{cliff}"), [
+    "DRAFT 30",
+    "DEPTH 1 3.30",
+    "DEPTH 2 7.30",
+    "DROPOFF down pings=1-2 from=3.30 to=7.30",
+  ])
+
   endless = "PING 0 100" + " 0".repeat(10_000_000)
   check("a ping with no end", exchange(port, endless), ["DEPTH 1 unknown too-long"])
 }
