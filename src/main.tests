@@ -919,3 +919,38 @@ test "an overlong DRAFT closes the connection" with scenarios {
     expect reply.bytes() == "BYE bad-command\n" and reply.is_closed()
   })
 }
+
+// Returns a ping as `offshore` does, with one echo that begins this many centimeters down.
+fn echo_at(depth: Int, strengths: Str) -> Text {
+  column([(0, "255 200"), (depth / 50, strengths)], size: 120)
+}
+
+test "a school has to be above OPEN's depth from the surface, whichever line came first"
+    with scenarios {
+  (centimeters, is_open_first) = (each(49, 50), each(true, false))
+  (said, hung) = (open("24"), draft("{centimeters}"))
+  start = if is_open_first { said + hung } else { hung + said }
+  fish = echo_at(1950, bait.1)  // They end 23.5 m below the transducer.
+  size = "pings=1-3 seconds=2.0 top=19.99 thickness=4.00 above-bottom=unknown"
+  end = if centimeters == 50 {
+    no_echo(3, 3)
+  } else {
+    ["SCHOOL 1 below {size}"] + no_echo(3, 3) + ["SCHOOL 1 passed {size}"]
+  }
+
+  with_server(() => {
+    expect go_offshore(start + List.filled(3, fish)) == start + no_echo(1, 2) + end + ["BYE end"]
+  })
+}
+
+test "only a DEPTH line that's shallower than OPEN's overrules it" with scenarios {
+  (centimeters, depth, is_overruled) = each((49, "29.99", true), (50, "30.00", false))
+  start = open("30") + draft("{centimeters}")
+  sand = echo_at(2950, "200 150 85")
+  with_server(() => {
+    lines = go_offshore(start + List.filled(2, sand) + pings(3, [bait]) + List.filled(12, sand))
+    expect lines[3] == "DEPTH 2 {depth}"
+    expect lines.any(line => line.starts_with("SCHOOL 1 below pings=3-5")) == not is_overruled
+    expect lines.has("OPEN off seabed") == is_overruled
+  })
+}

@@ -2,7 +2,7 @@
 import random { Rng }
 import ./echoes { Levels }
 import ./open_water { Meters }
-import ./ping { Ping, Strength }
+import ./ping { Draft, Ping, Strength }
 import ./schools { Event }
 import ./survey { Reading, Survey }
 import ./voyage { Layer }
@@ -39,8 +39,10 @@ fn Scene.ping(self, ms: Int) -> Ping {
 data Given { ms: Int, depth: Int, is_since_open: Bool }
 data Group { top: Int, id: Int?, hits: Int, number: Int, ms: Int, had_depth: Bool }
 
-// The rules in the fisher's words. It keeps every depth, and takes them from a trip without OPEN.
+// The rules in the fisher's words. It keeps every depth, and takes them from a trip without OPEN or
+// DRAFT. `mine`, `given` and `limit` are from the surface.
 type Model {
+  draft: Draft,
   mine: Int? = none,
   ms: Int = 0,
   given: List<Given> = [],
@@ -57,7 +59,9 @@ fn Model.open(edit self, meters: Meters?) {
 fn Model.note(edit self, ms: Int, reading: Reading) -> Bool {
   if ms < @ms or ms > @ms + 5000 { @given.clear() }
   @ms = ms
-  if reading is :known(depth) { @given.push(Given { ms, depth, is_since_open: true }) }
+  if reading is :known(depth) {
+    @given.push(Given { ms, depth: depth + @draft, is_since_open: true })
+  }
 
   mine = @mine else return false
   times = @given.filter(given => given.is_since_open and given.depth < mine).map(given => given.ms)
@@ -70,11 +74,11 @@ fn Model.note(edit self, ms: Int, reading: Reading) -> Bool {
 
 // The depth that fish have to be above, or 0 if the ping isn't searched.
 fn Model.limit(self, reading: Reading) -> Int {
-  if reading is :known(depth) { return depth }
+  if reading is :known(depth) { return depth + @draft }
   mine = @mine else return 0
   is_overruled = @given.any(given => given.depth < mine and @ms - given.ms <= 5000)
   is_searched = reading is :lost(:no_echo | :ambiguous | :bubbles) and not is_overruled
-  if is_searched { min(mine, 4000) } else { 0 }
+  if is_searched { min(mine, 4000 + @draft) } else { 0 }
 }
 
 fn Model.schools(edit self, number: Int, scene: Scene, reading: Reading) -> List<Text> {
@@ -91,7 +95,7 @@ fn Model.schools(edit self, number: Int, scene: Scene, reading: Reading) -> List
 
   var below = List<Text>()
   for lane, top in lanes {
-    if scene.marks[lane] is :quiet or top + 150 >= @limit(reading) { continue }
+    if scene.marks[lane] is :quiet or top + 150 + @draft >= @limit(reading) { continue }
     var seen = Group { top, id: none, hits: 1, number, ms: @ms, had_depth: reading is :known(_) }
     for group in @groups {
       if group.top == top and 0 <= @ms - group.ms <= 5000 {
@@ -136,11 +140,13 @@ fn pick<T: Copy>(edit rng: Rng, choices: [T]) -> T { choices[rng.below(choices.s
 test "any trip keeps the rules of OPEN, and has the depths and drop-offs of one without it" (
   seed: u32,
 ) {
-  var rng = random.new(seed), trip = Survey(Levels {}), plain = Survey(Levels {}), model = Model {}
+  var rng = random.new(seed), trip = Survey(Levels {}), plain = Survey(Levels {})
+  var model = Model { draft: each(0, 49, 50) }
+  expect trip.set_draft(model.draft)
   var scene = Scene { marks: List.filled(4, Mark.quiet), water: :calm }, ms = 100_000
   for _ in 0..200 {
     if rng.chance(0.08) {
-      meters = Meters.of(pick(edit rng, [0, 11, 12, 23, 24, 30, 31, 100, 100, 4000]))
+      meters = Meters.of(pick(edit rng, [0, 11, 12, 23, 24, 25, 29, 30, 31, 100, 100, 4000]))
       trip.set_open(meters)
       model.open(meters)
     }

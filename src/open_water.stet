@@ -1,6 +1,6 @@
 // What the fisher has said with OPEN about the depth of the water, and whether the sounder has
-// overruled it.
-import ./ping { Depth, follows_closely }
+// overruled it. Every depth here is from the surface, as the fisher's is.
+import ./ping { follows_closely }
 
 const max_overruled = 10s  // It turns itself off once shallower depths have gone on this long.
 
@@ -10,7 +10,7 @@ pub type Meters = Int where 10 <= it <= 4000
 data Measured { time: Moment, meters: Size }
 
 // The same, exactly, for the claims.
-pub data Given { time: Moment, depth: Depth }
+pub data Given { time: Moment, depth: Size }
 
 pub type OpenWater {
   pub readonly at_least: Meters? = none,      // none while it's off
@@ -34,7 +34,7 @@ pub type OpenWater {
   }
 
 // Whether its clock and its given depths are those of `before`, followed by this ping.
-pub spec fn OpenWater.has_noted(self, before: OpenWater, time: Moment, depth: Depth?) -> Bool {
+pub spec fn OpenWater.has_noted(self, before: OpenWater, time: Moment, depth: Size?) -> Bool {
   kept = if 0s <= time - before.now <= 5s { before.given } else { [] }
   @now == time
     and @given == if depth is some(known) { kept + [Given { time, depth: known }] } else { kept }
@@ -57,7 +57,7 @@ pub fn OpenWater.set(edit self, at_least: Meters?) {
 
 // Notes a ping that was read, and the depth that it was given, if any. Returns whether that turned
 // it off.
-pub fn OpenWater.note(edit self, time: Moment, depth: Depth?) -> Bool {
+pub fn OpenWater.note(edit self, time: Moment, depth: Size?) -> Bool {
   claim @has_noted(old self, time, depth)
   claim @at_least == if result { none } else { old @at_least }
   claim if result {
@@ -88,7 +88,7 @@ pub fn OpenWater.note(edit self, time: Moment, depth: Depth?) -> Bool {
 }
 
 // The depth that may stand in for the seabed in the last ping.
-pub fn OpenWater.least_depth(self) -> Depth? {
+pub fn OpenWater.least_depth(self) -> Size? {
   claim if result is some(least) { @vouches_for(least - 1) }
 
   if @is_overruled() { none } else { 100 * try @at_least }

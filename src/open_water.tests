@@ -1,11 +1,11 @@
 // Each ping is a time in milliseconds, and the depth that it was given, if any.
-fn OpenWater.sail(edit self, pings: [(Int, Depth?)]) {
+fn OpenWater.sail(edit self, pings: [(Int, Size?)]) {
   for (ms, depth) in pings { expect not @note(Moment.from_ms(ms), depth) }
 }
 
 // Whether the last of these pings is searched. It's the same if OPEN 100 only comes before that
 // one.
-fn is_searched(pings: [(Int, Depth?)]) -> Bool {
+fn is_searched(pings: [(Int, Size?)]) -> Bool {
   var early = OpenWater(), late = OpenWater()
   early.set(100)
   early.sail(pings)

@@ -22,6 +22,10 @@ spec fn Reading.if_known(self) -> Depth? {
   if self is :known(depth) { depth } else { none }
 }
 
+spec fn Reading.from_surface(self, draft: Draft) -> Size? {
+  if self is :known(depth) { depth + draft } else { none }
+}
+
 // What there is to tell besides the depth.
 pub data News {
   dropoff: Slope?,
@@ -173,12 +177,12 @@ pub fn Survey.hear(edit self, ping: Ping) -> Answer {
 
   // Fish are only shown between this ping's bubbles and the depth that it's answered with. Without
   // one, they're above both the fisher's depth and the ping's end, and are never shown within 5 s
-  // after a depth that's shallower than the fisher's.
+  // after a depth that's shallower than the fisher's. The fisher's is from the surface.
   claim every event in result.news.schools {
     if event is :below(_, school) {
       Profile(ping, @levels).bubbles_end < school.latest.top and match result.depth {
         :known(depth) => school.latest.bottom < depth
-        :lost(:no_echo | :ambiguous | :bubbles) => @open.vouches_for(school.latest.bottom)
+        :lost(:no_echo | :ambiguous | :bubbles) => @open.vouches_for(school.latest.bottom + @draft)
           and school.latest.bottom < ping.strengths.size * ping.spacing
         else => false
       }
@@ -194,7 +198,7 @@ pub fn Survey.hear(edit self, ping: Ping) -> Answer {
   }
 
   // A ping never turns OPEN on or changes its depth, and only turns it off with a word about it.
-  claim @open.has_noted(old @open, ping.time, result.depth.if_known())
+  claim @open.has_noted(old @open, ping.time, result.depth.from_surface(@draft))
   claim @open.at_least == if result.news.has_ended_open { none } else { (old @open).at_least }
 
   claim result.news.has_only_real_dropoff(@answered)
@@ -210,7 +214,8 @@ pub fn Survey.hear(edit self, ping: Ping) -> Answer {
     _ = @open.note(ping.time, none)
 
     // A ping that's noise, or that seems to show a seabed, isn't searched even in open water.
-    least_depth = if loss is :noise | :unconfirmed { none } else { @open.least_depth() }
+    vouched = if loss is :noise | :unconfirmed { none } else { @open.least_depth() }
+    least_depth = vouched.map(depth => Depth(depth - @draft))  // from the transducer, as echoes are
     found =
       patches.find(profile, Spot { number: @pings, time: ping.time, depth: none }, least_depth)
     news = News { dropoff: @slopes.skip(ping.time), schools: @fish.add(@pings, found, @answered) }
@@ -226,7 +231,7 @@ pub fn Survey.hear(edit self, ping: Ping) -> Answer {
 
   proof holds_of_samples(ping, @levels, profile, bottom)
   proof stray_is_known(ping, @levels, profile, bottom)
-  has_ended_open = @open.note(ping.time, bottom.face)
+  has_ended_open = @open.note(ping.time, bottom.face + @draft)
   doubt = @tracker.doubt(bottom)
   sounding = Sounding { number: @pings, time: ping.time, depth: bottom.face, doubt }
   found = patches.find(profile, Spot { number: @pings, time: ping.time, depth: bottom.face })
