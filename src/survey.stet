@@ -76,7 +76,7 @@ pub type Survey {
   }
 
 pub fn Survey.new(levels: Levels) -> Survey {
-  claim result.open.at_least is none
+  claim result.open.at_least is none and result.draft == 0
 
   Survey { levels }
 }
@@ -101,7 +101,7 @@ spec fn Survey.was_plain_at(self, ping: Ping, depth: Int) -> Bool {
 pub fn Survey.hear(edit self, ping: Ping) -> Answer {
   claim result.number == @pings == old @pings + 1
   claim @answered == old @answered + [result.depth.if_known()]
-  claim @last_ping == ping and @levels == old @levels
+  claim @last_ping == ping and @levels == old @levels and @draft == old @draft
 
   // A plain, bare seabed gets its depth by its second ping, whatever came before.
   claim every face in 0..ping.strengths.size {
@@ -244,7 +244,7 @@ pub fn Survey.hear(edit self, ping: Ping) -> Answer {
 // Answers a ping that couldn't be read.
 pub fn Survey.miss(edit self, flaw: Flaw) -> Answer {
   claim result.number == @pings == old @pings + 1
-  claim @answered == old @answered + [none]
+  claim @answered == old @answered + [none] and @draft == old @draft
   claim @tracker.witness is none and @tracker.given == old @tracker.given
   claim identical(@open, old @open) and not result.news.has_ended_open
   claim result.depth is not :known(_) and result.news.dropoff is none
@@ -269,6 +269,9 @@ pub fn Survey.set_open(edit self, at_least: open_water.Meters?) {
 
 // Returns false if it's too late, since all of a trip's depths have to be from the same place.
 pub fn Survey.set_draft(edit self, draft: Draft) -> Bool {
+  claim result == (@pings == 0) and @draft == if result { draft } else { old @draft }
+  claim identical(self, Survey { ..old self, draft: @draft })
+
   if @pings > 0 { return false }
   @draft = draft
   true
@@ -276,7 +279,7 @@ pub fn Survey.set_draft(edit self, draft: Draft) -> Bool {
 
 // Returns what was still in progress when the pings stopped.
 pub fn Survey.finish(edit self) -> News {
-  claim @answered == old @answered
+  claim @answered == old @answered and @draft == old @draft
   claim result.has_only_real_dropoff(@answered) and result.has_only_midwater_schools(@answered)
 
   News { dropoff: @slopes.finish(), schools: @fish.finish() }

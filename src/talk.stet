@@ -118,6 +118,7 @@ fn answer_pings(edit connection: listener.Connection, edit trip: Survey) -> Text
 
   loop {
     invariant replies_sent() == replies_owed() and pings_read() == trip.pings
+    invariant requests_read().count(each => each.is_ping()) == trip.pings
     invariant trip.draft == draft_given()
 
     connection.mark_idle()  // A shutdown doesn't wait for a connection that is between requests.

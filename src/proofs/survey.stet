@@ -108,14 +108,14 @@ proof fn is_second_sample(ping: Ping, levels: Levels, other: Echo, depth: Depth,
   claim terms.has_second_if_in_range(ping, levels, depth)
 }
 
-// Whether two trips differ in nothing but OPEN and their schools.
+// Whether two trips differ in nothing but OPEN, the draft and their schools.
 spec fn Survey.sounds_like(self, other: Survey) -> Bool {
-  identical(self, Survey { ..other, open: @open, fish: @fish })
+  identical(self, Survey { ..other, draft: @draft, open: @open, fish: @fish })
 }
 
-// Two such trips answer a ping with the same depth and drop-off, whether or not it can be read.
+// Two such trips find the same depth and drop-off for a ping, whether or not it can be read.
 // They're still alike afterward, and would have the same last drop-off if they ended there.
-pub fn open_is_ignored(
+pub fn open_and_draft_are_ignored(
   take one: Survey,
   take other: Survey,
   ping: Ping,
