@@ -1,4 +1,5 @@
 // These tests run the real main on a simulated network and clock.
+import random
 import tasks
 import server/scenarios { checkpoint, send_sigterm, wait, write_bytes }
 
@@ -952,5 +953,40 @@ test "only a DEPTH line that's shallower than OPEN's overrules it" with scenario
     expect lines[3] == "DEPTH 2 {depth}"
     expect lines.any(line => line.starts_with("SCHOOL 1 below pings=3-5")) == not is_overruled
     expect lines.has("OPEN off seabed") == is_overruled
+  })
+}
+
+// Takes the draft off each depth in a line, and leaves its other words as they are.
+fn from_transducer(line: Str, centimeters: Int) -> Text {
+  words = line.words().map(word => {
+    label = word[..word.find('=').map(at => at + 1) else 0]
+    is_depth = line.starts_with("DEPTH") or label is "from=" | "to=" | "top="
+    if not (is_depth and word.has('.')) { return "{word}" }
+    depth = (word[label.size..].replace(".", "").to_int() else panic("not a depth")) - centimeters
+    "{label}{depth / 100}.{(depth % 100).zero_pad(2)}"
+  })
+
+  words.join(" ")
+}
+
+test "on any trip, DRAFT adds itself to each depth and changes nothing else" (seed: u32)
+    with scenarios {
+  var rng = random.new(seed), text = "", seabed = 1000, fish = 500
+  for at in 0..30 {
+    if rng.chance(0.25) {
+      seabed = rng.between(100, if rng.chance(0.5) { 400 } else { 3000 })
+    }
+
+    if rng.chance(0.2) { fish = rng.between(100, 2000) }
+    second = if rng.chance(0.7) { "150 90" } else { "" }
+    parts = [(fish, "90 90 90"), (seabed, "200 150 85"), (2 * seabed + rng.between(0, 50), second)]
+    text += "PING {500 * at} 25 {close_up(parts.filter(part => part.0 < 2500))}\n"
+  }
+
+  centimeters = rng.between(0, 50)
+  with_server(() => {
+    lines = send("with", "DRAFT {centimeters}\n{text}END\n").lines()
+    expect lines.map(line => from_transducer(line, centimeters)).join("\n") + "\n"
+      == "DRAFT {centimeters}\n" + send("without", "{text}END\n")
   })
 }

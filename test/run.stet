@@ -82,6 +82,13 @@ fn check_most_schools_in_open_water(port: net.Port) {
   }
 }
 
+// The deepest seabed that a ping can hold, under the greatest draft.
+fn check_greatest_depth(port: net.Port) {
+  pings = full_pings(10, 100, at => if at == 4095 { 200 } else { 0 })
+  expected = List.filled_by(9, at => "DEPTH {at + 2} 4095.50")
+  check("the greatest depth", exchange(port, "DRAFT 50\nOPEN 4000\n{pings}")[3..], expected)
+}
+
 // A school fills nearly all the water, and every third sample of it is a step to look into.
 fn check_thickest_school(port: net.Port) {
   pings = full_pings(10, 100, at => {
@@ -124,6 +131,7 @@ fn main() {
   check_many_boats(port)
   check_most_schools(port)
   check_most_schools_in_open_water(port)
+  check_greatest_depth(port)
   check_thickest_school(port)
   check_longest_wall(port)
   check_thickest_soft_school(port)
