@@ -25,7 +25,7 @@ The depths that I'm told, and the one that I give with `OPEN`, are from the surf
 11. `OPEN` never changes a `DEPTH` or `DROPOFF` line, and a trip without it has no fish in a ping without a depth.
 12. A ping without a depth has a school `below` only while `OPEN` is on, wholly above my depth, and never within 5 s after a shallower depth. A clock that goes back ends those 5 s.
 13. A school's height above the bottom never comes from an old depth, or from mine.
-14. Without `DRAFT`, or with `DRAFT 0`, every ping is answered with depths from the transducer.
+14. A trip without `DRAFT` is answered just as one with `DRAFT 0`, with depths from the transducer.
 15. `DRAFT` never changes which pings get a depth, and each depth is greater by exactly the draft. It can't change once a ping has come, even one that couldn't be read.
 
 ## Other rules
