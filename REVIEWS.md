@@ -1,0 +1,56 @@
+# Reviews
+
+## 2027-01-08, at a0adfe1
+
+Five bugs were found, all with the built server at the usual levels.
+
+### What was tried
+- Odd `DRAFT`, `OPEN` and `PING` lines, lines at the 32 KB limit, cut off or sent a byte at a time, huge times, 51 boats at once with different drafts, a stranger's protocol, a shutdown and a minute of silence. Nothing was wrong.
+- Two million random pings at five pairs of levels. Each got one answer, in order, nothing crashed, and each school was ended once. The slowest of 27 kinds of the largest ping took 8 ms.
+- About 6,800 made-up trips whose truth is known, over level ground, shallows and walls, with noise, bounces and soft or hard schools, at 25 ms to 2 s between pings. These led to bugs 1 and 3. The others came from cases made by hand.
+
+### Bugs, worst first
+Each case is a new connection that ends with `END`. Unless it says otherwise, its pings are 1,000 ms apart from time 0, with a spacing of 50 and 120 samples. The first two samples are 255 200, and the rest are 0, except:
+
+    S(d)   200 150 85 from d m: level ground
+    W(d)   200 200 200 200 200 150 85 from d m: a wall
+    A      150 110 60 from 5 m, and 90 60 from 10 m: sand, with its second bottom
+    R      230 160 90 from 13 m
+    B      nothing, but the ping begins 255 240 220 200 170 140 110 80 60: surf
+
+**1. A steep reef wall gets no depths and no drop-off, going up or down.**
+- Input: S(40)×4, W(35), W(30), W(25), W(20), W(15), S(10)×4.
+- Right: depths on the wall, and one `DROPOFF up` from 40.00 to 10.00. SPEC.md has the server follow the seabed across steep reef edges, and so does rule 7. The whole echo is moving, there's no noise, and none of README.md's limits on walls applies.
+- Seen: pings 5 to 9 are `unknown ambiguous`, 10 is `unconfirmed` and 11 is `10.00`. There's no `DROPOFF` line, though the seabed rose by 30 m in 6 s.
+- It's the same going down, and in samples of 10 cm. At 4.5 m a ping, or going down this same wall at two pings a second, every ping on it has its depth and the drop-off is given.
+
+**2. A followed seabed is shown as fish, and the depth is too deep, when a strong echo shows below it.**
+- Input: A×4, (A+R)×5, A×4. R might be a rock face off to the side, in the edge of the beam.
+- Right: `5.00` or `unknown` throughout, with no school or drop-off. The seabed hasn't changed at all, and still has its second bottom, while R has none though 26 m is in range. SPEC.md says that echoes at or below the seabed never count as fish, and so does rule 3.
+- Seen: pings 6 to 9 are `13.00`, in 5 m of water. Ping 7 has `DROPOFF down pings=4-6 from=5.00 to=13.00`, and ping 11 has one back up. From ping 8 the seabed is `SCHOOL 1 below … top=5.00`, and its second bottom is `SCHOOL 2 below … top=10.00`.
+- It was still so after a minute of R, and is the same in samples of 10 cm. If R begins with 200 to 224, the answer is `unknown ambiguous`.
+
+**3. A sheer reef edge has no drop-off if the depths on either side of it are over 5 s apart, though pings never stopped.**
+- Input: S(10)×4, S(30)×4, with pings 3,000 ms apart. Or at the usual 1,000 ms, with surf on the edge: S(5)×4, B×4, S(30)×5.
+- Right: `DROPOFF down pings=4-6 from=10.00 to=30.00`, and `DROPOFF down pings=4-10 from=5.00 to=30.00`, by rule 7. Both ends were measured, and the change is over 3 m a second, where NOTES.md asks for 0.5. Its rule on gaps of over 5 s goes by the pings that could be read, and there's no such gap.
+- Seen: the depths on both sides, and no `DROPOFF` line. The first is reported at 2,500 ms between pings and not at 2,501, and the second with B×3.
+- Also at 3,000 ms, S(10)×4, S(15), S(20), S(25), S(30), S(35), S(40)×4 gives `from=20.00`, and so leaves out the top 10 m.
+
+**4. In coarse samples, a plain seabed that's followed in to 1 or 2 m is `no-echo`.**
+- Input: a spacing of 100 and 30 samples. The first is 255, with 240 at the depth and 150 at twice the depth. The depths are 5, 5, 4, 3, 2, 2 and 2 m.
+- Right: `2.00` for the last three, and a drop-off up from 5.00. By rule 10, a seabed that's followed into the shallows keeps its depths, and this one stands in quiet water with its second bottom. README.md advises finer samples there, but only warns of bounces in water under a meter deep.
+- Seen: `unknown no-echo`, which is also the answer in blue water, and no drop-off. With a first sample of 230, the depths and the drop-off are given. At a spacing of 50, a seabed at 1.00 m is lost in the same way.
+
+**5. A school or a slope is carried across a clock that goes back.** This is minor, since it takes a clock that then comes forward again.
+- Input: four pings with S(40) and four samples of 90 from 10 m, at times 0 to 3000. Then S(40) alone at time 0, and the first kind again at 4000.
+- Right: school 1 ends at ping 4. NOTES.md says that nothing is carried across a clock that goes back, and names a slope and a school.
+- Seen: ping 6 has `SCHOOL 1 below pings=2-6`. Likewise, depths of 5.00 at time 10000 and 15.00 at 11000, with an empty ping at time 0 between them, make a `DROPOFF`.
+
+### For the owner to decide
+README.md or NOTES.md allows for each of these, but they could hurt. Each was seen.
+- **A coral head with no second bottom is shown as fish, over a confident, deep depth.** S(20)×4, (S(4)+S(20))×4 gives `20.00` throughout, and a school at 4.00. Should a hard echo that shallow make the depth `unknown`?
+- **A seabed that makes no rise in the bubbles gets double its depth.** Pings that begin 255 240 230 220 210 150, with 170 120 60 from 4 m, give `4.00`, though they could be of a seabed at 2 m.
+- **An `OPEN` that's left on shows a soft seabed as fish, and nothing turns it off.** After `OPEN 100`, 120 90 60 from 30 m is a school from the third ping on.
+- **Loose bubbles pass for fish or a shoal.** After `OPEN 100`, four samples of 90 from 3 m are a school. With nothing else in range, 180 140 70 from 3 m is a depth of `3.00` by the second ping.
+- **Interference makes schools in samples of 50 cm.** With one sample of 200 at a random depth in 3 pings out of 10, 12 one-minute trips in 100 had a school, and with one in every ping, 98 did. At 10 and 25 cm, none did. README.md advises fine samples, but the notes only warn of false depths.
+- **A centimeter of draft can decide whether `OPEN` stays on,** which is NOTES.md's first question. Over S(29.5), `OPEN 30` turns itself off with `DRAFT 49`, and stays on with `DRAFT 50`. That seems the right reading.
