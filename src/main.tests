@@ -613,15 +613,17 @@ fn pings(count: Int, parts: [(Int, Str)]) -> List<Text> { List.filled(count, off
 fn open(words: Str) -> List<Text> { ["OPEN {words}".trim()] }
 fn seabed_at(depth: Int) -> (Int, Str) { (depth, "200 150 85") }
 
-// Sends these pings a second apart, with any OPEN or DRAFT lines among them, and then END.
-fn go_offshore(lines: [Text]) -> List<Text> {
+// Sends these pings `ms` apart, with any OPEN or DRAFT lines among them, and then END. At a finer
+// spacing, each sample is repeated to fill its 50 cm.
+fn go_offshore(lines: [Text], spacing: Int = 50, ms: Int = 1000) -> List<Text> {
   var text = "", time = 0
   for line in lines {
     if line.starts_with("OPEN") or line.starts_with("DRAFT") {
       text += "{line}\n"
     } else {
-      text += "PING {time} 50 {line}\n"
-      time += 1000
+      samples = line.words().map(strength => " {strength}".repeat(50 / spacing))
+      text += "PING {time} {spacing}{samples.join("")}\n"
+      time += ms
     }
   }
 
@@ -988,5 +990,37 @@ test "on any trip, DRAFT adds itself to each depth and changes nothing else" (se
     lines = send("with", "DRAFT {centimeters}\n{text}END\n").lines()
     expect lines.map(line => from_transducer(line, centimeters)).join("\n") + "\n"
       == "DRAFT {centimeters}\n" + send("without", "{text}END\n")
+  })
+}
+
+// Like `go_offshore`, with the answers as `cross` returns them.
+fn cross_reef(lines: [Text], spacing: Int, ms: Int = 1000) -> (Text, List<Text>) {
+  answers = go_offshore(lines, spacing, ms)
+  depths =
+    answers.filter(line => line.starts_with("DEPTH")).map(line => "{line.cut_last(' ').1 else ""}")
+  (depths.join(" "), answers.filter(line => not line.starts_with("DEPTH") and line != "BYE end"))
+}
+
+const sand_at_5: List<(Int, Str)> = [(5, "150 110 60"), (10, "90 60")]
+const rock_face: (Int, Str) = (13, "230 160 90")
+
+test "a strong echo below a seabed that shows its second bottom isn't the depth" with scenarios {
+  (spacing, count, second) = (each(50, 10), each(5, 60), each("", "150 100 60"))
+  trip =
+    pings(4, sand_at_5) + pings(count, sand_at_5 + [rock_face, (26, second)]) + pings(4, sand_at_5)
+  with_server(() => {
+    (depths, news) = cross_reef(trip, spacing)
+    expect depths == "{"5.00 ".repeat(4)}{"ambiguous ".repeat(count)}5.00 5.00 5.00 5.00"
+    expect news == []
+  })
+}
+
+test "until that seabed has gone" with scenarios {
+  spacing = each(50, 10)
+  trip = pings(4, sand_at_5) + pings(3, sand_at_5 + [rock_face]) + pings(5, [rock_face])
+  with_server(() => {
+    (depths, news) = cross_reef(trip, spacing)
+    expect depths == "{"5.00 ".repeat(4)}{"ambiguous ".repeat(3)}unconfirmed{" 13.00".repeat(4)}"
+    expect news == ["DROPOFF down pings=4-9 from=5.00 to=13.00"]
   })
 }
