@@ -145,6 +145,17 @@ pub fn Survey.hear(edit self, ping: Ping) -> Answer {
     }
   }
 
+  // While the followed seabed still shows with its second bottom, the depth is never more than a
+  // meter and a sample below it.
+  claim if result.depth is :known(depth) {
+    heard = cover.look_under(ping, @levels, old @last_ping)
+    every echo in heard.echoes {
+      if (old @tracker).still_sees(ping.time, heard, echo) {
+        depth <= echo.face + 100 + ping.spacing
+      }
+    }
+  }
+
   // Going by the raw samples, it's never the second bottom of a bare seabed.
   claim if result.depth is :known(depth) {
     every first in 0..ping.strengths.size {

@@ -736,3 +736,38 @@ test "noisy bubbles that fade slowly make at most one school in twenty minutes" 
   ]
   expect voyage.sail(List.filled(6000, water), each(25, 50), 0).schools <= 1
 }
+
+type Inshore = Int where 250 <= it <= 2500
+type Beneath = Int where 125 <= it <= 3000
+type Heave = Int where 0 <= it <= 100
+
+// An echo that's some way beneath the seabed's face, as a rock face off to the side makes.
+data SideEcho { beneath: Beneath, strength: Density, has_second: Bool }
+
+test "nothing below a followed seabed is the depth, for as long as it shows its second bottom" (
+  depth: Inshore,
+  strength: Sand,
+  side: SideEcho,
+  heave: Heave,
+  seed: u16,
+) {
+  set_time_limit(120s)
+  spacing = [5, 10, 25][seed % 3]
+  bare = voyage.in_swell(List.filled(55, [level_ground(depth + heave, strength)]), heave, 37.5)
+  water = List.filled_by(bare.size, at => {
+    rock = level_ground(bare[at][0].top + side.beneath, side.strength)
+    rocks = rock.with_second(if side.has_second { 65 } else { 0 })
+    bare[at][0].with_second(65) + if 5 <= at < 50 { rocks } else { [] }
+  })
+
+  // The second bottom doesn't show in a ping in which the other echo lies over it.
+  if bare.any(layers => 0 <= layers[0].top + 30 - side.beneath <= 90 + spacing) { return }
+
+  trip = voyage.sail(water, spacing, seed)
+  expect trip.dropoffs == [] and trip.schools == 0
+  for at, layers in water {
+    if trip.depths[at] is some(given) { expect (given - layers[0].top).abs() <= 50 }
+  }
+
+  expect trip.depths.last_items(5).any(given => given is not none)
+}

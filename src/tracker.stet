@@ -7,6 +7,7 @@ import ./seabed { Loss }
 import ./shallows { Given }
 import ./sighting { Sighting, is_expected }
 import ./strays
+import ./terms { is_bounce }
 import ./trail { Trail }
 
 const max_slope_step = 1500  // A larger change in one ping is a jump, and not a slope that goes on.
@@ -37,6 +38,22 @@ pub spec fn Tracker.knows_as_school(self, time: Moment, profile: Profile, echo: 
     and @floor is some(ground)
     and ground.is_plainly_under(profile, echo)
   is_over or @trail.is_plainly_covered(time, profile, echo)
+}
+
+// Whether the seabed that was followed in the last 5 s shows as this echo, within 50 cm of where it
+// was, and has a second bottom that's at least 15 cm and two samples thick.
+pub spec fn Tracker.still_sees(self, time: Moment, profile: Profile, echo: Echo) -> Bool {
+  @followed is some(seen)
+    and 0s <= time - seen.time <= 5s
+    and (echo.face - seen.depth).abs() <= 50
+    and echo.is_hard
+    and echo.top >= profile.bubbles_end
+    and echo.bottom - echo.top >= 15
+    and any second in profile.echoes {
+      second.face > echo.face
+        and is_bounce(second.face, 2 * echo.face, profile.spacing)
+        and second.bottom - second.top >= max(15, 2 * profile.spacing)
+    }
 }
 
 // Whether the last ping came at this time, and showed a seabed at this depth, believed or not.
@@ -75,6 +92,12 @@ pub fn Tracker.follow(edit self, time: Moment, profile: Profile) -> Echo fails L
 
   claim if succeeds and profile.is_in_order() {
     not (old self).knows_as_school(time, profile, result)
+  }
+
+  claim every echo in profile.echoes {
+    if succeeds and (old self).still_sees(time, profile, echo) {
+      result.face <= echo.face + 100 + profile.spacing
+    }
   }
 
   claim if succeeds
