@@ -27,6 +27,7 @@ The depths that I'm told, and the one that I give with `OPEN`, are from the surf
 13. A school's height above the bottom never comes from an old depth, or from mine.
 14. A trip without `DRAFT` is answered just as one with `DRAFT 0`, with depths from the transducer.
 15. `DRAFT` never changes which pings get a depth, and each depth is greater by exactly the draft. It can't change once a ping has come, even one that couldn't be read.
+16. While the seabed that I'm following still shows in its place with its own second bottom, I'm never given a deeper echo as the depth.
 
 ## Other rules
 - The top meter always counts as bubbles, so no depth is under 1 m. They go on down to 50 cm of quiet water, or to a sample at the seabed level that's twice as strong as the 50 cm above it, and wasn't already that strong in the top meter.
@@ -48,6 +49,7 @@ The depths that I'm told, and the one that I give with `OPEN`, are from the surf
 - An echo is `ambiguous` if a school at half its depth is anywhere as strong, since the same ping could be a school on the seabed and a second bottom. So is one at three times a school's depth, with something nearly as strong at twice. It's still believed if it has a second bottom of its own and no third, or is the followed seabed with at least four fifths of its strength.
 - A followed seabed that's at least 4 m deep still shows while an echo ends within 1.5 m of where it did, and is at the seabed level or has two thirds of its lowest average strength. It's then remembered through any number of pings without a depth, in which a swell may move that place by 1.5 m more.
 - An echo above such a seabed is only the depth if it has a second bottom of its own, as a coral head does. If it's over 3 m thick, steps up over 1 m in, or was already there over the seabed, that second bottom has to be below the seabed.
+- For rule 16, a seabed at any depth shows if it's at the seabed level or has two thirds of its strength, and its second bottom counts as for rule 9, unless that fits the deeper echo better. An echo that's as near to the followed depth isn't a deeper one. A step that's over 1 m into the seabed's own echo is.
 - At half the depth, the old seabed's place holds a ledge's second bottom if a third has appeared, or its own second has gone though it would be in range. Otherwise the ledge has to be thin and new, and what's at the old depth a fifth weaker than before and over 30 weaker than the ledge, with no second bottom.
 - Once the followed depth has been refused with a ledge at half or a third of it, that ledge's second or third bottom is `ambiguous` even if it's up to 20 stronger. That lasts until any depth is given, or the seabed is forgotten. It goes by the ledge's face, so a thick school that only spans half the depth doesn't count.
 - To overrule the followed seabed, or to clear an echo that may be a second bottom itself, a second or third bottom has to be three samples thick, or as much over the noise as one sample of 80 is at the usual levels.

@@ -53,10 +53,13 @@ pub fn has_fading_repeat(profile: Profile, echo: Echo) -> Bool {
 // Whether a second bottom of any strength stands out of this ping's noise. It needn't have a face
 // of its own there, since it may come up out of the echo's tail.
 pub fn shows_second(profile: Profile, echo: Echo) -> Bool {
-  profile.echoes.any(other => {
-    (is_double(profile, other, echo) or rises_at_double(profile, other, echo))
-      and not is_lost_in_noise(profile, other)
-  })
+  profile.echoes.any(other => holds_second(profile, other, echo))
+}
+
+// Whether it's `other` that shows such a second bottom.
+pub fn holds_second(profile: Profile, other: Echo, echo: Echo) -> Bool {
+  (is_double(profile, other, echo) or rises_at_double(profile, other, echo))
+    and not is_lost_in_noise(profile, other)
 }
 
 // Whether the echo has a sample at about twice this depth, other than the depth's own.

@@ -137,6 +137,6 @@ fn strong_echoes_above(profile: Profile, seabed: Echo, level: Strength) -> List<
 }
 
 // Whether the echo is hard, or near enough to a seabed's `level` that the next ping's may be.
-fn is_strong(profile: Profile, echo: Echo, level: Strength) -> Bool {
+pub fn is_strong(profile: Profile, echo: Echo, level: Strength) -> Bool {
   profile.is_target(echo) and (echo.is_hard or echo.peak >= level * 2 / 3)
 }

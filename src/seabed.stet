@@ -1,6 +1,7 @@
 // Decides which of a ping's echoes is the seabed.
 import ./bounces
 import ./echoes { Echo, Profile, clear_rise, near_peak, surface_zone }
+import ./floor
 import ./ping { Depth }
 import ./strays
 import ./terms { is_bounce, is_nth_bounce, is_third_bounce }
@@ -13,7 +14,8 @@ const masking_bubbles = 200  // Bubbles that reach deeper than this get the blam
 const sign_bonus = 50
 const winning_margin = 25
 
-const flicker = 20  // how much the same seabed's peak may fall between pings
+const flicker = 20    // how much the same seabed's peak may fall between pings
+const max_rise = 100  // An echo that's hard for longer than this above its face may be two.
 
 // Why a ping gave no depth.
 pub table Loss | word: Str {
@@ -158,6 +160,10 @@ pub fn choose(profile: Profile, followed: Sighting?, previous: [Echo]) -> Echo f
   has_rival = scores.count(points => scores[best] - points < winning_margin) > 1
   chosen = choices[best]
   if has_rival or hangs_over(profile, followed, chosen) { fail Loss.ambiguous }
+  if followed is some(seen) and find_above(profile, seen, chosen) is not none {
+    fail Loss.ambiguous
+  }
+
   if may_cover(profile, chosen, choices) { fail Loss.ambiguous }
   if repeats_covered(profile, followed, chosen) { fail Loss.ambiguous }
   if ends_train(profile, chosen) { fail Loss.ambiguous }
@@ -175,6 +181,28 @@ pub fn is_contested(profile: Profile, followed: Sighting) -> Bool {
   echo = in_place.max_by(echo => echo.peak) else return false
   leeway = if bounces.has_third(profile, echo) { clear_rise } else { 0 }
   bounces.may_repeat_target(profile, echo, leeway)
+}
+
+// Returns the followed seabed's depth in this ping, if a deeper echo may be keeping it in doubt.
+// It isn't returned if a ledge may have taken over, and left only a bounce in its place.
+pub fn find_outshone(profile: Profile, followed: Sighting) -> Depth? {
+  seabed = try find_above(profile, followed, try candidates(profile).last())
+  if bounces.is_repeat(profile, seabed) { none } else { seabed.face }
+}
+
+// Returns the followed seabed's echo, if it still shows above the deeper one with a second bottom
+// of its own. Fish that are just over the seabed can't borrow its second bottom.
+fn find_above(profile: Profile, followed: Sighting, deeper: Echo) -> Echo? {
+  // A strong echo in the seabed's tail makes one echo with it, and draws the face down.
+  joined = profile.echoes.filter(echo => echo.cover() > max_rise)
+  (profile.echoes + joined.map(echo => Echo { ..echo, face: echo.onset })).first_where(echo => {
+    (echo.face - followed.depth).abs() < deeper.face - followed.depth
+      and is_expected(followed, echo.face, profile.spacing)
+      and floor.is_strong(profile, echo, followed.peak)
+      and profile.echoes.any(second => {
+        second.top <= echo.face + deeper.face and bounces.holds_second(profile, second, echo)
+      })
+  })
 }
 
 // Where bubbles reach the seabed, the first thing to show below them is one of its bounces. If this

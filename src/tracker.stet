@@ -193,8 +193,12 @@ fn Tracker.choose(edit self, time: Moment, profile: Profile, previous: [Echo]) -
   echo
 }
 
-// A seabed that still shows isn't forgotten, however long a school keeps its depth in doubt.
+// A seabed that still shows isn't forgotten, however long another echo keeps its depth in doubt.
 fn Tracker.keep_place(edit self, time: Moment, profile: Profile) {
+  if @followed is some(seen) and seabed.find_outshone(profile, seen) is some(depth) {
+    @followed = Sighting { ..seen, time, depth, step: step(seen, depth) }
+  }
+
   if edit @floor is some(ground) and ground.look_again(profile) is some(echo) {
     @followed = @followed.map(seen => Sighting { ..seen, time })
     @trail.renew(time, echo)
