@@ -1024,3 +1024,19 @@ test "until that seabed has gone" with scenarios {
     expect news == ["DROPOFF down pings=4-9 from=5.00 to=13.00"]
   })
 }
+
+// Rock with two bounces.
+fn ringing_rock(depth: Int) -> List<(Int, Str)> {
+  [(depth, "250 190 100"), (2 * depth, "190 140 70"), (3 * depth, "140 100 50")]
+}
+
+test "a step up to a third of the depth gets its depth and its drop-off" with scenarios {
+  (spacing, depth, is_open) = (each(50, 10), each(10, 5), each(false, true))
+  trip = pings(4, [(3 * depth, "150 110 60")]) + pings(20, ringing_rock(depth))
+  dropoff = "DROPOFF up pings=4-5 from={3 * depth}.00 to={depth}.00"
+  with_server(() => {
+    (depths, news) = cross_reef(if is_open { open("20") + trip } else { trip }, spacing)
+    expect depths == "unconfirmed{" {3 * depth}.00".repeat(3)}{" {depth}.00".repeat(20)}"
+    expect news == if is_open { ["OPEN 20", dropoff, "OPEN off seabed"] } else { [dropoff] }
+  })
+}
