@@ -771,3 +771,38 @@ test "nothing below a followed seabed is the depth, for as long as it shows its 
 
   expect trip.depths.last_items(5).any(given => given is not none)
 }
+
+type Times = Int where 3 <= it <= 6
+type Offset = Int where -100 <= it <= 100
+
+// The sand is about where one of the rock's bottoms will fall, and may be just as strong.
+test "any step up onto rock with hard bounces gets its depth by its second ping, and its drop-off" (
+  train: Train,
+  times: Times,
+  offset: Offset,
+  strength: Sand,
+) {
+  spacing = each(5, 10, 25)
+  rock = Train { ..train, depth: max(train.depth, 300), count: max(train.count, times) }
+  face = (times * (rock.depth + rock.draft) - rock.draft + offset) / spacing
+  var rng = random.new(0), trip = Survey(Levels {}), found = List<Slope?>()
+  for number in 0..30 {
+    var heard = rock.ping(edit rng, number, spacing, 255, 50, noise: 0)
+    if number < 4 {
+      for at in 50 / spacing..heard.strengths.size {
+        heard.strengths[at] = if face <= at < face + 50 / spacing { strength } else { 0 }
+      }
+    }
+
+    answer = trip.hear(heard)
+    if number > 4 {
+      expect answer.depth == :known(rock.depth / spacing * spacing)
+    }
+
+    found.push(answer.news.dropoff)
+  }
+
+  expect found.filter_map(slope => slope) is [step]
+    and step.from.depth == face * spacing
+    and step.to.depth == rock.depth / spacing * spacing
+}
