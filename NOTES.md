@@ -16,7 +16,7 @@ The depths that I'm told, and the one that I give with `OPEN`, are from the surf
 5. The bubbles that hang from the surface are never shown as the seabed, or as fish.
 6. A drop-off is a real change between two depths that were measured. A school never makes one on a level seabed that's being followed and still shows, whether it lies on that seabed or swims above it. That allows for a swell of up to 2 m from crest to trough, as surely as README.md says, since the sounder doesn't take out the boat's rise and fall. There are three exceptions, which are taken for a ledge. That's the safe choice for a boat, and ledges aren't to be refused more often.
    - A hard school at half the depth that's thin and new, and arrives in the same ping in which the seabed dims.
-   - Two hard schools at a third and two thirds of the depth.
+   - Two hard schools at a third and two thirds of the depth, or more that are evenly spaced like that.
    - Now and then, one hard school at half the depth, in samples of 25 cm or more under deep bubbles.
 7. When I cross a steep reef edge, I get its depths and one drop-off, whether or not its second bottom is in range. That allows for the same swell of 2 m, unless the edge is only just steep enough or the swell all but cancels its fall, when it may give several. A depth of under 3 m also has to meet rule 9, so a sheer step up onto soft ground that shallow has no depth and no drop-off. It isn't worth a false depth in every wake.
 8. With no seabed in range, a stray strong sample in a thick, soft school doesn't give me a depth. That's worth more than the depth of weak sand under soft fish. But a plain, bare seabed at 3 m or more gets its depth by its second ping.
@@ -49,6 +49,7 @@ The depths that I'm told, and the one that I give with `OPEN`, are from the surf
 - An echo is `ambiguous` if a school at half its depth is anywhere as strong, since the same ping could be a school on the seabed and a second bottom. So is one at three times a school's depth, with something nearly as strong at twice. It's still believed if it has a second bottom of its own and no third, or is the followed seabed with at least four fifths of its strength.
 - A followed seabed that's at least 4 m deep still shows while an echo ends within 1.5 m of where it did, and is at the seabed level or has two thirds of its lowest average strength. It's then remembered through any number of pings without a depth, in which a swell may move that place by 1.5 m more.
 - An echo above such a seabed is only the depth if it has a second bottom of its own, as a coral head does. If it's over 3 m thick, steps up over 1 m in, or was already there over the seabed, that second bottom has to be below the seabed.
+- What's in the old seabed's place is a ledge's third or later bottom, however strong, if each bottom between them is hard and at most 30 stronger than the ledge. It isn't if it has a second bottom of its own, and the ledge's bounces stop short of that.
 - For rule 16, a seabed at any depth shows if it's at the seabed level or has two thirds of its strength, and its second bottom counts as for rule 9, unless that fits the deeper echo better. An echo that's as near to the followed depth isn't a deeper one. A step that's over 1 m into the seabed's own echo is.
 - At half the depth, the old seabed's place holds a ledge's second bottom if a third has appeared, or its own second has gone though it would be in range. Otherwise the ledge has to be thin and new, and what's at the old depth a fifth weaker than before and over 30 weaker than the ledge, with no second bottom.
 - Once the followed depth has been refused with a ledge at half or a third of it, that ledge's second or third bottom is `ambiguous` even if it's up to 20 stronger. That lasts until any depth is given, or the seabed is forgotten. It goes by the ledge's face, so a thick school that only spans half the depth doesn't count.

@@ -234,4 +234,27 @@ pub fn leads_train(profile: Profile, echo: Echo) -> Bool {
   is_first_bottom(profile, echo) and is_double(profile, strongest, echo)
 }
 
+// Whether `last` is the third or a later bottom of `first`, and each one between them is hard and
+// not clearly stronger than `first`. A second bottom of its own rules that out, unless the bounces
+// go on below it.
+pub fn leads_down_to(profile: Profile, first: Echo, last: Echo) -> Bool {
+  var bottom = first
+  for next in profile.echoes {
+    if not is_next(profile, next, bottom, first) { continue }
+    if next == last {
+      goes_on = profile.echoes.any(below => is_next(profile, below, last, first))
+      return bottom != first and (goes_on or not has_firm_repeat(profile, last))
+    }
+
+    if next.is_hard and next.peak <= first.peak + clear_rise { bottom = next }
+  }
+
+  false
+}
+
+// Whether the echo is where the bounce after `bottom` would be, for a seabed at `first`.
+fn is_next(profile: Profile, echo: Echo, bottom: Echo, first: Echo) -> Bool {
+  is_under(echo, bottom) and lines_up(profile, echo, bottom.face + first.face)
+}
+
 fn is_under(below: Echo, echo: Echo) -> Bool { below.face > echo.face and not below.is_blip() }

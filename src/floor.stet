@@ -54,9 +54,12 @@ pub fn Floor.look_again(edit self, profile: Profile) -> Echo? {
 
   @heave = (seabed.foot - @foot).clamp(-max_heave, max_heave)
 
-  // An echo that comes just as the seabed dims may be a coral head.
-  @fish = strong_echoes_above(profile, seabed, @faintest)
-    .filter(echo => @is_undimmed(seabed) or @is_known_fish(echo))
+  // An echo may be a coral head if it comes just as the seabed dims, or with bounces down to it.
+  @fish = strong_echoes_above(profile, seabed, @faintest).filter(echo => {
+    @is_known_fish(echo)
+      or (@is_undimmed(seabed) and not bounces.leads_down_to(profile, echo, seabed))
+  })
+
   seabed
 }
 

@@ -394,7 +394,8 @@ fn score(profile: Profile, followed: Sighting?, echo: Echo, choices: [Echo]) -> 
 }
 
 // Whether the echo is new, and the followed seabed still shows below it as strongly as before. It
-// may then be a dense school, or a ledge whose second bottom falls at the old depth.
+// may then be a dense school, or a ledge whose second bottom falls at the old depth. If it's a
+// later bottom that falls there, those between them show that it's a ledge.
 fn hangs_over(profile: Profile, followed: Sighting?, echo: Echo) -> Bool {
   old_peak = followed?.peak else return false
   if is_expected(followed, echo.face, profile.spacing) { return false }
@@ -402,5 +403,6 @@ fn hangs_over(profile: Profile, followed: Sighting?, echo: Echo) -> Bool {
     below.face > echo.face
       and below.peak >= old_peak - flicker
       and is_expected(followed, below.face, profile.spacing)
+      and not bounces.leads_down_to(profile, echo, below)
   })
 }

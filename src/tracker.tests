@@ -277,3 +277,15 @@ test "one thick school from a third to two thirds of the depth isn't two bottoms
   under = bottom + List.filled_by(14, at => (600 + 50 * at, 170))
   expect readings([bottom, bottom, under, under]) == "unconfirmed 1800 1800 1800"
 }
+
+test "two schools aren't a ledge if one is soft or was there before, or the seabed has its second" {
+  sand: Marks = [(3000, 150)]
+  (upper, lower): (Marks, Marks) = ([(1000, 250)], [(2000, 190)])
+  (before, then) = each(
+    (sand, sand + upper + [(2000, 120)]),
+    (sand + upper, sand + upper + lower),
+    (sand, sand + upper + lower + [(6000, 90)]),
+  )
+
+  expect readings([sand, sand, before, then, then]).ends_with(" ambiguous ambiguous")
+}
