@@ -1040,3 +1040,62 @@ test "a step up to a third of the depth gets its depth and its drop-off" with sc
     expect news == if is_open { ["OPEN 20", dropoff, "OPEN off seabed"] } else { [dropoff] }
   })
 }
+
+fn level_at(depth: Int, count: Int = 1) -> List<Text> { pings(count, [seabed_at(depth)]) }
+fn slope_at(depths: [Int]) -> List<Text> { depths.flat_map(depth => level_at(depth)) }
+fn surf(count: Int) -> List<Text> { pings(count, [(0, "255 240 220 200 170 140 110 80 60")]) }
+
+test "a step keeps its drop-off when pings are slow" with scenarios {
+  (spacing, ms) = (each(50, 10), each(3000, 5000))
+  with_server(() => {
+    (depths, news) = cross_reef(level_at(10, 4) + level_at(30, 4), spacing, ms)
+    expect depths == "unconfirmed 10.00 10.00 10.00 unconfirmed 30.00 30.00 30.00"
+    expect news == ["DROPOFF down pings=4-6 from=10.00 to=30.00"]
+  })
+}
+
+test "and under surf, if its depths are at most 10 s apart" with scenarios {
+  (spacing, count) = (each(50, 10), each(4, 8, 9))
+  with_server(() => {
+    (_, news) = cross_reef(level_at(5, 4) + surf(count) + level_at(30, 5), spacing)
+    expect news
+      == if count > 8 { [] } else { ["DROPOFF down pings=4-{6 + count} from=5.00 to=30.00"] }
+  })
+}
+
+test "but 4 m in 9 s isn't steep enough" with scenarios {
+  spacing = each(50, 10)
+  with_server(() => {
+    expect cross_reef(level_at(10, 4) + surf(7) + level_at(14, 5), spacing).1 == []
+  })
+}
+
+test "surf on a slope doesn't lose its drop-off, or cut it in two" with scenarios {
+  spacing = each(50, 10)
+  (beyond, dropoff) = each(
+    (
+      slope_at([11, 12]) + surf(2) + pings(5, [(14, "0 200 150 85")]),
+      "DROPOFF down pings=4-9 from=10.00 to=14.50",
+    ),
+    (
+      slope_at([12, 14, 16]) + surf(2) + slope_at([22, 24, 26]) + level_at(28, 4),
+      "DROPOFF down pings=4-13 from=10.00 to=28.00",
+    ),
+  )
+
+  with_server(() => {
+    expect cross_reef(level_at(10, 4) + beyond, spacing).1 == [dropoff]
+  })
+}
+
+test "an edge whose depths stop is reported once they've stopped for over 10 s" with scenarios {
+  spacing = each(50, 10)
+  with_server(() => {
+    lines = go_offshore(level_at(10, 4) + slope_at([12, 14, 16]) + pings(14, []), spacing)
+    expect lines[7..]
+      == no_echo(8, 17)
+        + ["DROPOFF down pings=4-7 from=10.00 to=16.00"]
+        + no_echo(18, 21)
+        + ["BYE end"]
+  })
+}
