@@ -100,3 +100,58 @@ test "even if a ping is lost just as the last bump stalls" {
   slope = List.filled_by(22, at => if at == 7 { lost } else { 1000 + 15 * at })
   expect found([1010, 1000, 1000, 1000] + slope) == [(1000, 1315)]
 }
+
+type Gap = Int where 1 <= it <= 10_000
+type Extra = Int where 0 <= it <= 500
+type Losses = Int where 0 <= it <= 12
+
+// From one depth to the next: the time, how much more than half a meter a second the depth changes
+// by, and the least number of pings that give none.
+data Stretch { ms: Gap, extra: Extra, losses: Losses }
+type Stretches = List<Stretch> where 1 <= it.size <= 8
+
+test "a steep edge is one drop-off from end to end, whichever of its pings have no depth" (
+  stretches: Stretches,
+  after: Losses,
+) {
+  way = each(1, -1)
+  lip = Sounding { number: 0, time: Moment.epoch(), depth: 10_000 }
+  var finder = Finder(), last = lip
+  expect finder.add(lip) is none
+  for stretch in stretches {
+    count = max(stretch.losses + 1, stretch.ms.ceil_div(5000))
+    for at in 1..count {
+      expect finder.skip(last.time + Duration.from_ms(stretch.ms * at / count)) is none
+    }
+
+    last = Sounding {
+      number: last.number + count,
+      time: last.time + Duration.from_ms(stretch.ms),
+      depth: last.depth + way * (stretch.ms.ceil_div(20) + stretch.extra),
+    }
+
+    expect finder.add(last) is none
+  }
+
+  // It's reported by the first ping that's over 10 s later, and only once.
+  for at in 1..=after + 2 {
+    expect finder.skip(last.time + Duration.from_ms(10_000 * at / (after + 2))) is none
+  }
+
+  edge = Slope { from: lip, to: last }
+  expect finder.skip(last.time + 10_001ms) == if edge.height() >= 300 { some(edge) } else { none }
+  expect finder.finish() is none
+}
+
+test "a pause or a clock that goes back ends an edge, even among pings without a depth" {
+  times: List<Int> = each([6001], [2000, 7001], [999], [3000, 2999], [0, 2000])
+  top = Sounding { number: 1, time: Moment.from_ms(0), depth: 500 }
+  foot = Sounding { number: 2, time: Moment.from_ms(1000), depth: 1500 }
+  var finder = Finder(), ended = List<Slope?>()
+  for sounding in [top, foot] { ended.push(finder.add(sounding)) }
+  for ms in times { ended.push(finder.skip(Moment.from_ms(ms))) }
+
+  next = Sounding { number: 9, time: Moment.from_ms(times[times.size - 1] + 1000), depth: 3000 }
+  ended += [finder.add(next), finder.finish()]
+  expect ended.filter_map(slope => slope) == [Slope { from: top, to: foot }]
+}
