@@ -28,6 +28,7 @@ The depths that I'm told, and the one that I give with `OPEN`, are from the surf
 14. A trip without `DRAFT` is answered just as one with `DRAFT 0`, with depths from the transducer.
 15. `DRAFT` never changes which pings get a depth, and each depth is greater by exactly the draft. It can't change once a ping has come, even one that couldn't be read.
 16. While the seabed that I'm following still shows in its place with its own second bottom, I'm never given a deeper echo as the depth.
+17. A steep reef edge gets one drop-off, even if some pings on it have no depth. Two depths with only such pings between them are on one edge if they're at most 10 s apart, and differ by at least 0.5 m for each second between them.
 
 ## Other rules
 - The top meter always counts as bubbles, so no depth is under 1 m. They go on down to 50 cm of quiet water, or to a sample at the seabed level that's twice as strong as the 50 cm above it, and wasn't already that strong in the top meter.
@@ -58,8 +59,8 @@ The depths that I'm told, and the one that I give with `OPEN`, are from the surf
 - A new echo under 3 m is `bubbles` if it lacks its second bottom, and isn't followed. It's `unconfirmed` in the first ping that has one, and again after a ping that couldn't be read.
 - For that, a second bottom may be stronger than the seabed, or be a rise of over 30 in its tail, averaged over 25 cm. One sample that's at most 30 over the echo level doesn't count if there's a stronger such speck below it.
 - Any depth that was given in the last 5 s may lead to a shallow one, and not just the last. At over ten pings a second, that's the last and about one in each 100 ms. A depth also leads to a wall's echo that's within its own length of it. Following a seabed under surf, with no depth given, doesn't count.
-- Nothing is carried across a gap of over 5 s, or a clock that goes back: not the seabed's place, a slope, a school or the depths that overrule `OPEN`. That goes by the pings that could be read. But `OPEN` stays on, and a school that hasn't yet passed can still be withdrawn.
-- A drop-off changes by at least 0.5 m a second. It's reported once it has stalled for 2 s or turned back by 1 m, and its range of pings may take in some nearly level ground at either end.
+- Nothing is carried across a gap of over 5 s, or a clock that goes back: not the seabed's place, a slope, a school or the depths that overrule `OPEN`. That goes by the pings that could be read. But `OPEN` stays on, and a school that hasn't yet passed can still be withdrawn. A school also goes on if the clock is back for only a ping or two that miss it.
+- A drop-off changes by at least 0.5 m a second. It's reported once its depths have stalled for 2 s or turned back by 1 m, or at the first readable ping that's over 10 s after the last depth. Its range of pings may take in some nearly level ground at either end.
 - A drop-off's 3 m don't include what may be a thin layer of fish at its shallow end. That's what the echo has grown by on the same ground, beyond 50 cm, but no more than its depth has risen since it began to grow.
 - A wall that runs out of range is reported as far as it was measured. A sheer one with no depth beyond its lip gives only `unknown`.
 - Fish begin at least 2 m down, with quiet water between them and the seabed, and 50 cm of it somewhere between them and the bubbles. An echo up to 1 m thick that begins under 1 m below the bubbles is a shred of them, and not fish.

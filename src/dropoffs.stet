@@ -10,6 +10,8 @@ const max_time_per_centimeter = 20ms  // half a meter a second
 const stall = 2s
 const reversal = 100
 
+const max_loss = 10s  // Pings without a depth don't end a slope unless they go on for longer.
+
 pub data Slope { from: Sounding, to: Sounding }
 
 // Whether it runs from one ping's answered depth to a later one's.
@@ -26,17 +28,19 @@ fn Slope.sure_height(self) -> Int {
 }
 
 fn Slope.is_steep(self) -> Bool {
-  @height() > 0
-    and follows_closely(@from.time, @to.time)
-    and @to.time - @from.time <= max_time_per_centimeter * @height()
+  @height() > 0 and @to.time - @from.time <= max_time_per_centimeter * @height()
 }
+
+// Whether it's a steep step from one depth to the next that took as long as a stall. The time
+// without depths mustn't be taken for one.
+fn Slope.spans_loss(self) -> Bool { @is_steep() and @to.time - @from.time >= stall }
 
 // How far the sounding carries the slope on. It's negative if the sounding turns back.
 fn Slope.progress(self, next: Sounding) -> Int {
   if @is_down() { next.depth - @to.depth } else { @to.depth - next.depth }
 }
 
-fn Slope.has_stalled(self, now: Moment) -> Bool { not (0s <= now - @to.time < stall) }
+fn Slope.has_stalled(self, now: Moment) -> Bool { now - @to.time >= stall }
 
 // Returns the other slope if it goes the same way, and further.
 fn Slope.or_higher(self, other: Slope?) -> Slope {
@@ -49,7 +53,8 @@ fn Slope.or_higher(self, other: Slope?) -> Slope {
 
 // Each method returns the drop-off that has just ended, if there is one.
 pub type Finder {
-  last: Sounding? = none,
+  now: Moment = Moment.epoch(),  // the time of the last ping that could be read
+  last: Sounding? = none,  // the last depth, as long as the next could be on one slope with it
   open: Slope? = none,
   waiting: Slope? = none,  // one that has begun since the open one last went on, and may follow it
 }
@@ -66,11 +71,20 @@ pub spec fn Finder.is_in(self, answered: [Depth?]) -> Bool {
     and (if @waiting is some(slope) { slope.is_in(answered) } else { true })
 }
 
+// Whether a ping at this time comes within 5 s of the last, and within 10 s of the last depth.
+spec fn Finder.reaches(self, time: Moment) -> Bool {
+  @last is some(last) and 0s <= time - @now <= 5s and time - last.time <= 10s
+}
+
 pub fn Finder.add(edit self, next: Sounding) -> Slope? {
-  // A step of 3 m within 5 s is always part of the open slope, which is then at least as high.
-  claim if old @last is some(before) and 0s <= next.time - before.time <= 5s {
+  claim @last == next and @now == next.time
+
+  // A step of 3 m at half a meter a second is always part of the open slope, which is then at least
+  // as high.
+  claim if (old self).reaches(next.time) and old @last is some(before) {
     fall = next.depth - before.depth
     fall.abs() < 300
+      or next.time - before.time > 20ms * fall.abs()
       or (@open is some(slope)
         and slope.to == next
         and if fall > 0 {
@@ -80,11 +94,13 @@ pub fn Finder.add(edit self, next: Sounding) -> Slope? {
         })
   }
 
-  last = replace(edit @last, next) else return none
-  var fresh = carry_on(@waiting.take(), Slope { from: last, to: next })
+  ended = @skip(next.time)
+  last = replace(edit @last, next) else return ended
+  step = Slope { from: last, to: next }
+  var fresh = carry_on(@waiting.take(), step)
   if @open is some(slope) {
     (progress, onward) = (slope.progress(next), Slope { from: slope.to, to: next })
-    if progress > 0 and onward.is_steep() {
+    if progress > 0 and (onward.is_steep() or step.spans_loss()) {
       @open = Slope { from: slope.from, to: next }.or_higher(fresh)
       return none
     }
@@ -104,22 +120,33 @@ pub fn Finder.add(edit self, next: Sounding) -> Slope? {
 
 // Lengthens the slope by the step, or begins again from the step, as long as that's steep.
 fn carry_on(slope: Slope?, step: Slope) -> Slope? {
-  if slope is some(so_far) and not so_far.has_stalled(step.to.time) {
+  if slope is some(so_far) and (step.spans_loss() or not so_far.has_stalled(step.to.time)) {
     if step.height() == 0 { return so_far }
 
     longer = Slope { from: so_far.from, to: step.to }
-    if so_far.is_down() == step.is_down() and longer.is_steep() { return longer }
+    if so_far.is_down() == step.is_down() and (longer.is_steep() or step.spans_loss()) {
+      return longer
+    }
   }
 
   if step.is_steep() { step } else { none }
 }
 
-// Notes a ping that gave no depth.
+// Notes the time of a ping that was read, which is all there is to note if it gave no depth.
 pub fn Finder.skip(edit self, now: Moment) -> Slope? {
-  if not (try @open).has_stalled(now) { return none }
+  // Within those limits nothing is lost, and beyond them nothing is kept.
+  claim if (old self).reaches(now) {
+    result is none and self == Finder { ..old self, now }
+  } else {
+    result == if_dropoff(old @open) and self == Finder { now }
+  }
 
-  next = @waiting.take()
-  if_dropoff(replace(edit @open, next))
+  if follows_closely(@now, now) and @last is some(last) and now - last.time <= max_loss {
+    @now = now
+    return none
+  }
+
+  if_dropoff(replace(edit self, Finder { now }).open)
 }
 
 pub fn Finder.finish(edit self) -> Slope? { if_dropoff(@open.take()) }

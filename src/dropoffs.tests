@@ -30,6 +30,17 @@ test "a terrace divides two drop-offs" {
   expect found([500, 1000, 1000, 1000, 2000], ms: 1000) == [(500, 1000), (1000, 2000)]
 }
 
+test "a loss neither makes a stall nor hides one" {
+  expect found([500, 1000, 1000, lost, lost, lost, 1200, 2000], ms: 1000) == [(500, 2000)]
+  expect found([500, 1000, 1000, 1000, lost, 2000], ms: 1000) == [(500, 1000), (1000, 2000)]
+  expect found([500, 1000, lost, lost, lost, 1199, 2000], ms: 1000) == [(500, 1000), (1199, 2000)]
+}
+
+test "nor does it hide a turn, or lose the start of one" {
+  expect found([500, 1000, lost, lost, lost, 600], ms: 1000) == [(500, 1000), (1000, 600)]
+  expect found([1050, 1000, 1090, lost, lost, 1300], ms: 1000) == [(1000, 1300)]
+}
+
 test "a drop-off is at least three meters high" {
   expect found([500, 799]) == []
   expect found([500, 800]) == [(500, 800)]
@@ -58,7 +69,7 @@ test "a steep slope is one, even in coarse samples" {
 }
 
 test "nothing is made up across a long loss, a pause or a change of the clock" {
-  expect found([500, lost, lost, 3000], ms: 2000) == []
+  expect found([500, lost, lost, lost, lost, 3000], ms: 2001) == []
   expect found([500, 3000], ms: each(5001, -1)) == []
 }
 
@@ -67,8 +78,8 @@ test "a wall that goes out of range is reported as far as it was measured" {
   top = Sounding { number: 1, time: Moment.from_ms(0), depth: 500 }
   foot = Sounding { number: 2, time: Moment.from_ms(200), depth: 1500 }
   expect finder.add(top) is none and finder.add(foot) is none
-  expect finder.skip(Moment.from_ms(2199)) is none
-  expect finder.skip(Moment.from_ms(2200)) == Slope { from: top, to: foot }
+  for ms in [5200, 10_200] { expect finder.skip(Moment.from_ms(ms)) is none }
+  expect finder.skip(Moment.from_ms(10_201)) == Slope { from: top, to: foot }
   expect finder.finish() is none
 }
 
