@@ -1099,3 +1099,27 @@ test "an edge whose depths stop is reported once they've stopped for over 10 s" 
         + ["BYE end"]
   })
 }
+
+test "a wall that moves 5 m a ping gets its depths and one drop-off" with scenarios {
+  spacing = each(50, 10)
+  face = [35, 30, 25, 20, 15].map(depth => offshore([(depth, "200 200 200 200 200 150 85")]))
+  rising = level_at(40, 4) + face + level_at(10, 4)
+  (trip, expected, dropoff) = each(
+    (
+      rising,
+      "40.00 40.00 40.00 ambiguous 30.00 25.00 20.00 15.00 10.00 10.00 10.00 10.00",
+      "DROPOFF up pings=4-10 from=40.00 to=10.00",
+    ),
+    (
+      rising.reversed(),
+      "10.00 10.00 10.00 ambiguous 20.00 25.00 30.00 35.00 40.00 40.00 40.00 40.00",
+      "DROPOFF down pings=4-10 from=10.00 to=40.00",
+    ),
+  )
+
+  with_server(() => {
+    (depths, news) = cross_reef(trip, spacing)
+    expect depths == "unconfirmed {expected}"
+    expect news == [dropoff]
+  })
+}
