@@ -806,3 +806,36 @@ test "any step up onto rock with hard bounces gets its depth by its second ping,
     and step.from.depth == face * spacing
     and step.to.depth == rock.depth / spacing * spacing
 }
+
+type Stride = Int where 200 <= it <= 1000
+type Strides = List<Stride> where 4 <= it.size <= 12
+type WallLength = Int where 150 <= it <= 350
+type Interval = Int where 50 <= it <= 3000
+
+test "any wall that moves one way by up to 10 m a ping has its depths by its third, and a drop-off" (
+  strides: Strides,
+  length: WallLength,
+  ms: Interval,
+  is_down: Bool,
+) {
+  spacing = each(10, 25, 50)
+  var faces: List<Int> = [500]
+  for stride in strides { faces.push(faces[faces.size - 1] + stride) }
+  if not is_down { faces.reverse() }
+
+  var trip = Survey(Levels {}), found = List<Slope?>()
+  for at in -3..faces.size + 3 {
+    face = faces[at.clamp(0, faces.size - 1)] / spacing
+    is_wall = 0 < at < faces.size - 1
+    end = face + if is_wall { length / spacing } else { 50 / spacing }
+    strengths: List<ping.Strength> =
+      List.filled_by(13_000 / spacing, sample => if face <= sample < end { 200 } else { 0 })
+    answer = trip.hear(Ping { time: Moment.from_ms(ms * at), spacing, strengths })
+    expect answer.depth == :known(face * spacing)
+      or (answer.depth is :lost(_) and (at < 3 or at == faces.size - 1))
+    found.push(answer.news.dropoff)
+  }
+
+  found.push(trip.finish().dropoff)
+  expect found.filter_map(slope => slope).map(slope => slope.is_down()) == [is_down]
+}
