@@ -45,7 +45,8 @@ The depths that I'm told, and the one that I give with `OPEN`, are from the surf
 - Under a school that lies on it, the seabed begins where the echo steps up by over 30. The step has to last for two samples, have shown in the ping before, or have a second bottom.
 - An echo that hasn't begun to fade 1 m below its face (or two samples, if that's more) is `ambiguous`, unless that face has a second bottom, or the echo is a wall's.
 - An echo is a wall's if its start has moved by 1 m and two samples, at a meter in 3 s or faster, and its end has moved the same way by half to twice as much (a quarter to four times, once the wall is known). If its end is out of range, its start is enough.
-- An echo that has grown by over 2 m while its end stayed in place is a school on the seabed, unless its face has a second bottom, or has stayed within 50 cm while the end went down. It isn't a wall until that end has moved by 3 m. Nor is a short echo that has grown by over 1 m, until its end is 1.5 m from anywhere that a swell of under 3 m has taken it.
+- An echo that has moved further than its own length plus that meter is only a wall's if it moved the same way, as a whole, in the ping before too. Each move is at most 10 m, and leaves nothing hard behind. The first doesn't count if it's a short echo's, and under 3 m. After two such moves, a wall can be picked up again within 10 m and 5 s, across pings that don't show it.
+- An echo that has grown by over 2 m while its end stayed in place is a school on the seabed, unless its face has a second bottom, or has stayed within 50 cm while the end went down. It isn't a wall until that end has moved by 3 m. Nor is a short echo that has grown by over 1 m, until its end is 1.5 m from anywhere that a swell of under 3 m has taken it, or has moved 3 m in two pings.
 - On a slope, a face that's suddenly 1 m further into its echo is `ambiguous` for three pings.
 - An echo is `ambiguous` if a school at half its depth is anywhere as strong, since the same ping could be a school on the seabed and a second bottom. So is one at three times a school's depth, with something nearly as strong at twice. It's still believed if it has a second bottom of its own and no third, or is the followed seabed with at least four fifths of its strength.
 - A followed seabed that's at least 4 m deep still shows while an echo ends within 1.5 m of where it did, and is at the seabed level or has two thirds of its lowest average strength. It's then remembered through any number of pings without a depth, in which a swell may move that place by 1.5 m more.

@@ -5,7 +5,7 @@ import ./ping { Depth }
 pub const thin_layer = 200  // Fish up to this thick may pass for part of the seabed.
 const clear_layer = 100     // More than this is a sign of fish.
 const wobble = 50           // Noise alone can move a bare seabed's foot this far.
-const swell = 300           // The boat may rise and fall by less than this.
+pub const swell = 300       // The boat may rise and fall by less than this.
 
 pub type Ground {
   pub readonly bare: Echo,  // the shortest echo that it has had

@@ -1123,3 +1123,12 @@ test "a wall that moves 5 m a ping gets its depths and one drop-off" with scenar
     expect news == [dropoff]
   })
 }
+
+test "but not three schools that stay, or that have empty pings between them" with scenarios {
+  tops: List<List<Int>> = each([[15], [15, 22], [15, 22, 29]], [[15], [], [22], [], [29]])
+  trip = tops.map(depths => offshore(depths.map(depth => (depth, "170 170 170 170 170 170"))))
+  with_server(() => {
+    (depths, news) = cross_reef(trip, 50)
+    expect depths.words().all(word => word is "ambiguous" | "no-echo") and news == []
+  })
+}

@@ -815,6 +815,7 @@ type Interval = Int where 50 <= it <= 3000
 test "any wall that moves one way by up to 10 m a ping has its depths by its third, and a drop-off" (
   strides: Strides,
   length: WallLength,
+  is_fading: Bool,
   ms: Interval,
   is_down: Bool,
 ) {
@@ -828,8 +829,16 @@ test "any wall that moves one way by up to 10 m a ping has its depths by its thi
     face = faces[at.clamp(0, faces.size - 1)] / spacing
     is_wall = 0 < at < faces.size - 1
     end = face + if is_wall { length / spacing } else { 50 / spacing }
-    strengths: List<ping.Strength> =
-      List.filled_by(13_000 / spacing, sample => if face <= sample < end { 200 } else { 0 })
+    strengths: List<ping.Strength> = List.filled_by(13_000 / spacing, sample => {
+      if is_wall and is_fading and face + 50 / spacing <= sample < end + 100 / spacing {
+        150
+      } else if face <= sample < end {
+        200
+      } else {
+        0
+      }
+    })
+
     answer = trip.hear(Ping { time: Moment.from_ms(ms * at), spacing, strengths })
     expect answer.depth == :known(face * spacing)
       or (answer.depth is :lost(_) and (at < 3 or at == faces.size - 1))

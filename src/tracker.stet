@@ -163,6 +163,7 @@ pub fn Tracker.follow(edit self, time: Moment, profile: Profile) -> Echo fails L
   is_in_place = is_followed
     or is_expected(previous, echo.face, profile.spacing)
     or echo.is_blurred  // The trail only takes such an echo if it has followed it here, as a wall.
+    or @trail.is_on_wall()
 
   // A stray spike can't carry on from a seabed that looked solid, or from nothing.
   is_alike = previous?.is_spike == true or not echo.may_be_stray(previous_echoes, profile.spacing)
@@ -189,7 +190,7 @@ pub fn Tracker.doubt(self, bottom: Echo) -> Size { @trail.doubt(bottom) }
 fn Tracker.choose(edit self, time: Moment, profile: Profile, previous: [Echo]) -> Echo fails Loss {
   echo = seabed.choose(profile, @followed, previous)
   if @floor is some(ground) and ground.lies_under(profile, echo) { fail Loss.ambiguous }
-  if not @trail.add(time, profile, echo) { fail Loss.ambiguous }
+  if not @trail.add(time, profile, echo, previous) { fail Loss.ambiguous }
   echo
 }
 

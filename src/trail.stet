@@ -2,11 +2,12 @@
 // tell them apart, since a wall's echo moves as a whole, and under a school the foot stays put.
 import ./bounces
 import ./echoes { Echo, Profile }
-import ./ground { Ground, thin_layer }
+import ./ground { Ground, swell, thin_layer }
 import ./ping { Depth, Spacing, follows_closely }
 
 const min_move = 100                  // A wall moves at least this far, and two samples,
 const max_time_per_centimeter = 30ms  // at a meter in 3 s or faster.
+const max_leap = 1000                 // It's lost if it moves further than this in a ping.
 
 const settling = 1s  // A seabed that keeps its depth for this long is level.
 
@@ -16,14 +17,19 @@ const mark_interval = 100ms  // Pings that come faster than this don't lengthen 
 data Mark {
   time: Moment,
   echo: Echo,
-  is_cut: Bool,      // whether the ping ended before it did
-  is_covered: Bool,  // whether it has grown upward from the bare seabed, as under a school
+  is_cut: Bool,              // whether the ping ended before it did
+  is_covered: Bool,          // whether it has grown upward from the bare seabed, as under a school
+  fall: Int = 0,             // its move down as a whole, since the last ping or a sure wall's mark
+  carries_on: Bool = false,  // whether that carries on a move that was no swell's
   is_wall: Bool = false,
   is_clear: Bool = false,  // whether its face was taken for the seabed's own
 }
 
 // Whether the echo was still hard when the ping ended.
 fn Mark.is_open_ended(self) -> Bool { @is_cut and @echo.foot == @echo.bottom }
+
+fn Mark.is_long(self) -> Bool { @echo.is_blurred or @echo.length() > thin_layer }
+fn Mark.is_sure_wall(self) -> Bool { @is_wall and @carries_on and @is_long() }
 
 pub type Trail {
   marks: List<Mark> = [],  // oldest first
@@ -57,7 +63,8 @@ pub spec fn Trail.has_moved_as_wall(self, time: Moment, echo: Echo, spacing: Spa
 }
 
 // Takes the echo that's most like the seabed, and returns whether its face is the seabed's own.
-pub fn Trail.add(edit self, time: Moment, profile: Profile, echo: Echo) -> Bool {
+// `previous` has the last ping's echoes.
+pub fn Trail.add(edit self, time: Moment, profile: Profile, echo: Echo, previous: [Echo]) -> Bool {
   proved require echo.is_hard
 
   // The top of a thick school is never believed.
@@ -74,9 +81,17 @@ pub fn Trail.add(edit self, time: Moment, profile: Profile, echo: Echo) -> Bool 
     is_covered: @ground is some(level) and level.is_covered_in(echo),
   }
 
-  // In a swell, level ground moves as a whole too, so an echo that's growing on it is no wall.
-  is_growing = @ground is some(level) and level.is_growing_in(echo)
-  now.is_wall = not now.is_covered and not is_growing and @has_moved_whole(now, profile.spacing)
+  if @moved_whole_from(now, profile.spacing) is some(before) {
+    fall = echo.onset - before.echo.onset
+    is_same_echo = fall.abs() <= echo.bottom - echo.onset + least_move(profile.spacing)
+    is_next = before.is_sure_wall() or (@marks.last() == before and previous.has(before.echo))
+    if is_next and (is_same_echo or may_have_leapt(profile, before.echo, echo)) { now.fall = fall }
+
+    // One leap could be from one school to another, or from level ground in a swell to a school.
+    now.carries_on = now.fall * before.fall > 0 and (before.is_long() or before.fall.abs() >= swell)
+    now.is_wall = (is_same_echo or now.carries_on) and not now.is_covered and not @is_growing(echo)
+  }
+
   now.is_clear = (now.is_wall or now.looks_bare(profile)) and not @has_slipped(now)
   if now.is_clear { @add_to_ground(now) }
 
@@ -99,6 +114,9 @@ fn Trail.add_to_ground(edit self, now: Mark) {
   }
 }
 
+// Whether the echo that was just believed is a long one, which has moved the same way twice.
+pub fn Trail.is_on_wall(self) -> Bool { @marks.last() is some(last) and last.is_sure_wall() }
+
 // How much of the echo that was just believed may be a thin layer of fish.
 pub fn Trail.doubt(self, echo: Echo) -> Size { @ground?.doubt(echo) else 0 }
 
@@ -120,16 +138,24 @@ fn Trail.forget(edit self, time: Moment, echo: Echo) {
   @marks.retain(mark => follows_closely(mark.time, time))
 }
 
-// Whether the foot has kept up with the onset, over the onset's latest move.
-fn Trail.has_moved_whole(self, now: Mark, spacing: Spacing) -> Bool {
-  least = max(min_move, 2 * spacing)
+// In a swell, level ground moves as a whole too, so an echo that's growing on it is no wall. But no
+// swell takes its foot 3 m in two pings.
+fn Trail.is_growing(self, echo: Echo) -> Bool {
+  @ground is some(level)
+    and level.is_growing_in(echo)
+    and @marks.last_items(2).all(mark => (mark.echo.foot - echo.foot).abs() < swell)
+}
+
+fn least_move(spacing: Spacing) -> Int { max(min_move, 2 * spacing) }
+
+// Returns the mark that the onset's latest move was from, if the foot has kept up with it.
+fn Trail.moved_whole_from(self, now: Mark, spacing: Spacing) -> Mark? {
   before =
-    @marks.last_where(mark => (now.echo.onset - mark.echo.onset).abs() >= least) else return false
+    try @marks.last_where(mark => (now.echo.onset - mark.echo.onset).abs() >= least_move(spacing))
 
   fall = now.echo.onset - before.echo.onset
   (moved, foot_moved) = (fall.abs(), (now.echo.foot - before.echo.foot) * fall.sign())
   is_steep = now.time - before.time <= max_time_per_centimeter * moved
-  is_same_echo = moved <= now.echo.bottom - now.echo.onset + least
 
   // A wall's foot is the first of it to go out of range, and the last to come in. It lags as
   // soon as the tail is cut, which is excused if the seabed has been seen.
@@ -139,7 +165,19 @@ fn Trail.has_moved_whole(self, now: Mark, spacing: Spacing) -> Bool {
 
   // Noise blurs the foot of a long fade, so a wall that's already known has more leeway.
   leeway = if before.is_wall { 4 } else { 2 }
-  is_steep and is_same_echo and (is_foot_hidden or moved / leeway <= foot_moved <= leeway * moved)
+  is_whole = is_foot_hidden or moved / leeway <= foot_moved <= leeway * moved
+  if is_steep and is_whole { before } else { none }
+}
+
+// Whether the last ping's echo can have become this one, though they don't overlap. If it's still
+// in its old place, they're two things.
+fn may_have_leapt(profile: Profile, before: Echo, echo: Echo) -> Bool {
+  (echo.onset - before.onset).abs() < max_leap + profile.spacing
+    and not profile.echoes.any(other => {
+      other.is_hard
+        and (other.onset - before.onset).abs() < least_move(profile.spacing)
+        and not bounces.is_double(profile, other, echo)
+    })
 }
 
 // Whether the face has suddenly gone further into the echo, to where no seabed was seen. In an echo

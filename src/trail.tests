@@ -15,7 +15,8 @@ fn one_echo(face: Int, foot: Int, fish: Int = 0) -> Profile {
 // Adds such a ping, and returns "+" if its face is believed.
 fn Trail.say(edit self, ms: Int, face: Int, foot: Int, fish: Int = 0) -> Text {
   profile = one_echo(face, foot, fish)
-  if @add(Moment.from_ms(ms), profile, profile.echoes[0]) { "+" } else { "-" }
+  previous = @marks.last_items(1).map(mark => mark.echo)
+  if @add(Moment.from_ms(ms), profile, profile.echoes[0], previous) { "+" } else { "-" }
 }
 
 // Each ping is a face and a foot, in meters.
@@ -36,6 +37,18 @@ test "a boat that stops over a wall loses the depth" {
 
 test "a jump to another long echo isn't a wall" {
   expect verdicts([(40, 44), (15, 19), (15, 19)]) == "---"
+}
+
+test "nor are two, unless they go the same way by 10 m at most, in pings running" {
+  expect verdicts([(20, 23), (30, 33), (40, 43), (50, 53)]) == "--++"
+  expect verdicts([(20, 23), (31, 34), (42, 45), (53, 56)]) == "----"
+  expect verdicts([(20, 23), (28, 31), (20, 23), (28, 31)]) == "----"
+  expect verdicts([(20, 23), (28, 31), (28, 31), (36, 39), (36, 39)]) == "-----"
+}
+
+test "a swell doesn't count as the first, and nor does a slow drift" {
+  expect verdicts([(42, 45), (41, 44), (41, 44), (33, 36)]) == "-++-"
+  expect verdicts([(42, 43), (41, 42), (33, 36), (33, 36)]) == "++--"
 }
 
 test "nothing is carried across a pause or a change of the clock" {
