@@ -1132,3 +1132,13 @@ test "but not three schools that stay, or that have empty pings between them" wi
     expect depths.words().all(word => word is "ambiguous" | "no-echo") and news == []
   })
 }
+
+test "a ping with two hard echoes is ambiguous from the first" with scenarios {
+  bare = pings(4, [(40, "160 90")])
+  trip = bare + pings(4, [(40, "160 90"), (20, "220 120")]) + bare[..3]
+  with_server(() => {
+    (depths, news) = cross_reef(trip, 50)
+    expect depths == "unconfirmed 40.00 40.00 40.00{" ambiguous".repeat(4)} 40.00 40.00 40.00"
+    expect news == []
+  })
+}
