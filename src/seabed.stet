@@ -113,6 +113,18 @@ pub spec fn may_be_seabed(profile: Profile, echo: Echo) -> Bool {
     and not is_repeat_of_buried(profile, echo)
 }
 
+// Whether two hard echoes show under the bubbles, and one of them is at least 15 cm thick.
+pub spec fn has_two_hard_echoes(profile: Profile) -> Bool {
+  any one in profile.echoes {
+    one.bottom - one.top >= 15 and any other in profile.echoes {
+      one != other
+        and one.is_hard
+        and other.is_hard
+        and min(one.top, other.top) >= profile.bubbles_end
+    }
+  }
+}
+
 pub spec fn is_plain(profile: Profile) -> Bool {
   profile.echoes.last() is some(echo) and profile.shows_only(echo.face)
 }
@@ -129,6 +141,7 @@ pub fn choose(profile: Profile, followed: Sighting?, previous: [Echo]) -> Echo f
   }
 
   claim if succeeds { not strays.is_plain_school(profile, result) }
+  claim if fails :no_echo { not has_two_hard_echoes(profile) }
   claim if is_plain(profile) { succeeds and profile.echoes.last() == result }
 
   if is_noise(profile) { fail Loss.noise }

@@ -115,6 +115,11 @@ pub fn Survey.hear(edit self, ping: Ping) -> Answer {
   // A depth is never an old one: this very ping has a hard echo there.
   claim if result.depth is :known(depth) { echoes.is_hard_at(ping, @levels, depth) }
 
+  // A ping with two hard echoes is never passed off as blue water.
+  claim if result.depth is :lost(:no_echo) {
+    not seabed.has_two_hard_echoes(cover.look_under(ping, @levels, old @last_ping))
+  }
+
   // Wherever the bubbles were found to end, the top meter is never the seabed.
   claim if result.depth is :known(depth) { depth >= 100 }
 

@@ -94,6 +94,8 @@ pub fn Tracker.follow(edit self, time: Moment, profile: Profile) -> Echo fails L
     not (old self).knows_as_school(time, profile, result)
   }
 
+  claim if fails :no_echo { not seabed.has_two_hard_echoes(profile) }
+
   claim every echo in profile.echoes {
     if succeeds and (old self).still_sees(time, profile, echo) {
       result.face <= echo.face + 100 + profile.spacing
