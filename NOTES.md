@@ -55,6 +55,7 @@ The depths that I'm told, and the one that I give with `OPEN`, are from the surf
 - For rule 16, a seabed at any depth shows if it's at the seabed level or has two thirds of its strength, and its second bottom counts as for rule 9, unless that fits the deeper echo better. An echo that's as near to the followed depth isn't a deeper one. A step that's over 1 m into the seabed's own echo is.
 - At half the depth, the old seabed's place holds a ledge's second bottom if a third has appeared, or its own second has gone though it would be in range. Otherwise the ledge has to be thin and new, and what's at the old depth a fifth weaker than before and over 30 weaker than the ledge, with no second bottom.
 - Once the followed depth has been refused with a ledge at half or a third of it, that ledge's second or third bottom is `ambiguous` even if it's up to 20 stronger. That lasts until any depth is given, or the seabed is forgotten. It goes by the ledge's face, so a thick school that only spans half the depth doesn't count.
+- A ping with two hard echoes under the bubbles is never `no-echo`, unless both are interference. If neither can be the depth, it's `ambiguous`, or `bubbles` if they get the blame.
 - To overrule the followed seabed, or to clear an echo that may be a second bottom itself, a second or third bottom has to be three samples thick, or as much over the noise as one sample of 80 is at the usual levels.
 - A seabed in a new place, as in a connection's first ping, is believed at once only if its second bottom shows, and it's at 3 m or more or isn't new.
 - A new echo under 3 m is `bubbles` if it lacks its second bottom, and isn't followed. It's `unconfirmed` in the first ping that has one, and again after a ping that couldn't be read.

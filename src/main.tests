@@ -373,7 +373,7 @@ test "so does one whose second bottom is all that shows at the old depth" with s
   head = column([(15, "220 110"), (30, "150 90")])
   with_server(() => {
     (depths, news) = cross(level([30, 30]) + [head, head, head] + level([30, 30]))
-    expect depths == "unconfirmed 30.00 no-echo 15.00 15.00 unconfirmed 30.00"
+    expect depths == "unconfirmed 30.00 ambiguous 15.00 15.00 unconfirmed 30.00"
     expect news
       == ["DROPOFF up pings=2-4 from=30.00 to=15.00", "DROPOFF down pings=4-7 from=15.00 to=30.00"]
   })
@@ -445,7 +445,7 @@ fn ledge(first: Int = 220, second: Int = 160) -> Text {
 test "a ledge's second bottom isn't the depth in the one ping where it's stronger" with scenarios {
   with_server(() => {
     (depths, news) = onto_ledge([ledge(195, 200), ledge(), ledge()])
-    expect depths == "unconfirmed 40.00 40.00 40.00 no-echo{" ambiguous".repeat(6)}"
+    expect depths == "unconfirmed 40.00 40.00 40.00{" ambiguous".repeat(7)}"
     expect news == []
   })
 }
@@ -453,8 +453,7 @@ test "a ledge's second bottom isn't the depth in the one ping where it's stronge
 test "the depth is back as soon as the echo at half of it has gone" with scenarios {
   with_server(() => {
     (depths, news) = onto_ledge(List.filled(3, deep_sand()))
-    expect depths
-      == "unconfirmed 40.00 40.00 40.00 no-echo{" ambiguous".repeat(3)} 40.00 40.00 40.00"
+    expect depths == "unconfirmed 40.00 40.00 40.00{" ambiguous".repeat(4)} 40.00 40.00 40.00"
     expect news == []
   })
 }

@@ -167,7 +167,7 @@ pub fn choose(profile: Profile, followed: Sighting?, previous: [Echo]) -> Echo f
 
   scores = choices.map(echo => score(profile, followed, echo, choices))
   best = scores.find_max_by(points => points) else {
-    fail if is_masked { Loss.bubbles } else { Loss.no_echo }
+    fail if is_masked { Loss.bubbles } else { why_passed_over(profile) }
   }
 
   has_rival = scores.count(points => scores[best] - points < winning_margin) > 1
@@ -186,6 +186,12 @@ pub fn choose(profile: Profile, followed: Sighting?, previous: [Echo]) -> Echo f
   }
 
   chosen
+}
+
+// Two hard echoes can rule each other out, one as the other's repeat and that one as a stray.
+fn why_passed_over(profile: Profile) -> Loss {
+  hard = profile.echoes.filter(echo => echo.is_hard and echo.top >= profile.bubbles_end)
+  if hard.size > 1 and hard.any(echo => not echo.is_blip()) { :ambiguous } else { :no_echo }
 }
 
 // Whether what's in the followed seabed's place looks like the repeat of a ledge above it.
