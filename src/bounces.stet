@@ -234,10 +234,12 @@ pub fn leads_train(profile: Profile, echo: Echo) -> Bool {
   is_first_bottom(profile, echo) and is_double(profile, strongest, echo)
 }
 
-// Whether `last` is the third or a later bottom of `first`, and each one between them is hard and
+// Whether `last` is the third or a later bottom of `first`, and all those before it are hard and
 // not clearly stronger than `first`. A second bottom of its own rules that out, unless the bounces
 // go on below it.
 pub fn leads_down_to(profile: Profile, first: Echo, last: Echo) -> Bool {
+  if not first.is_hard { return false }
+
   var bottom = first
   for next in profile.echoes {
     if not is_next(profile, next, bottom, first) { continue }

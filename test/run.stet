@@ -119,6 +119,17 @@ fn check_thickest_soft_school(port: net.Port) {
   check("the thickest soft school", exchange(port, pings), expected)
 }
 
+// A much stronger echo shows below the seabed, and a soft one in every other sample around them.
+fn check_most_echoes_around_a_seabed(port: net.Port) {
+  bare = full_pings(1, 100, at => if at / 2 == 1000 { 140 } else if at == 4000 { 100 } else { 0 })
+  crowded = full_pings(10, 100, at => {
+    if at / 2 == 1500 { 255 } else if at / 2 == 1000 { 140 } else if at % 2 == 0 { 100 } else { 0 }
+  })
+
+  expected = List.filled_by(10, at => "DEPTH {at + 2} unknown ambiguous")
+  check("the most echoes", exchange(port, bare + crowded), ["DEPTH 1 2000.00"] + expected)
+}
+
 fn main() {
   program = Env.get("PROGRAM") else panic("PROGRAM isn't set")
   port = settings.port("PORT") else panic("PORT isn't set")
@@ -135,6 +146,7 @@ fn main() {
   check_thickest_school(port)
   check_longest_wall(port)
   check_thickest_soft_school(port)
+  check_most_echoes_around_a_seabed(port)
 
   if exec.stop(server, :term, 10s) is not :exited(0) { panic("the server didn't stop cleanly") }
 }
