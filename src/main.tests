@@ -1141,3 +1141,16 @@ test "a ping with two hard echoes is ambiguous from the first" with scenarios {
     expect news == []
   })
 }
+
+test "one ping of deep surf doesn't let a school at half the depth make drop-offs" with scenarios {
+  spacing = each(50, 10)
+  lagoon_floor: List<(Int, Str)> = [seabed_at(8), (16, "140 100 60")]
+  breaker = offshore([(0, List.filled_by(20, at => "{255 - 5 * at}").join(" ")), lagoon_floor[1]])
+  bare = pings(4, lagoon_floor)
+  trip = bare + [breaker] + pings(10, lagoon_floor + [(4, "220 220")]) + bare
+  with_server(() => {
+    (depths, news) = cross_reef(trip, spacing)
+    expect depths == "{"8.00 ".repeat(4)}bubbles{" ambiguous".repeat(10)}{" 8.00".repeat(4)}"
+    expect news == []
+  })
+}
