@@ -289,3 +289,23 @@ test "two schools aren't a ledge if one is soft or was there before, or the seab
 
   expect readings([sand, sand, before, then, then]).ends_with(" ambiguous ambiguous")
 }
+
+type HalfMeters = Int where 3 <= it <= 15
+type SurfPings = Int where 1 <= it <= 10
+
+test "surf over a level seabed never lets a school at half its depth become the depth" (
+  half: HalfMeters,
+  count: SurfPings,
+  strength: SandStrength,
+  lead: Lead,
+) {
+  depth = 200 * half
+  bottom: Marks = [(depth, strength), (2 * depth, 129)]
+  var tracker = Tracker()
+  for at in 0..2 + count + 10 {
+    is_surf = 2 <= at < 2 + count
+    marks = if at < 2 + count { bottom } else { bottom + [(depth / 2, strength + lead)] }
+    said = tracker.say(1000 * at, marks, if is_surf { depth + 100 } else { 50 })
+    expect said.to_int() is none or said == "{depth}"
+  }
+}
