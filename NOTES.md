@@ -40,7 +40,7 @@ The depths that I'm told, and the one that I give with `OPEN`, are from the surf
 - A rise in the bubbles of over 30 within 50 cm may be a seabed, so its second and third bottoms are never the depth, unless they're over 20 stronger than it. A smaller rise counts as a school would, in the rule on half depths below.
 - An echo is `ambiguous` if it could be any bottom from the third to the sixteenth. The first must be such a rise, or an echo that ends by halfway down to it, and at most 20 weaker. Those between must be evenly spaced, with four fifths of its strength.
 - A seabed that's buried in the top meter with no rise is given away by a third bottom, or by having been followed there. So is one in deeper bubbles, if they have two thirds of the strength of its second bottom there. In a first ping, a speck of noise can pass for that third.
-- A followed seabed that bubbles hide is kept up with by whichever of its first 16 bottoms shows first, if the places of all the earlier ones are at most 30 weaker than that. An echo isn't taken for such a bounce if its own second bottom is the strongest thing below it.
+- A followed seabed that bubbles hide is kept up with by whichever of its first 16 bottoms shows first, if the places of all the earlier ones are at most 30 weaker than that. An echo isn't taken for such a bounce if its own second bottom is the strongest thing below it. If the seabed hasn't moved meanwhile, it still shows under any school that comes after.
 - A lost bottom is blamed on `bubbles` if they reach below 2 m, or if only its bounces show under them.
 - Under a school that lies on it, the seabed begins where the echo steps up by over 30. The step has to last for two samples, have shown in the ping before, or have a second bottom.
 - An echo that hasn't begun to fade 1 m below its face (or two samples, if that's more) is `ambiguous`, unless that face has a second bottom, or the echo is a wall's.

@@ -135,9 +135,10 @@ pub fn Tracker.follow(edit self, time: Moment, profile: Profile) -> Echo fails L
   if @followed is none { @floor = none }
   @given.forget(time)
   if seabed.repeat_of_hidden(profile, @followed) is some((repeat, depth)) {
-    // Keep up with the seabed by its repeat, for however long the bubbles last.
+    // Keep up with the seabed by its repeat, for however long the bubbles last. What it looks like
+    // only holds as long as it hasn't moved.
+    if @followed?.depth != depth { @floor = none }
     @followed = Sighting { ..Sighting(time, repeat), depth }
-    @floor = none
     fail Loss.bubbles
   }
 
