@@ -1,5 +1,7 @@
 # Reviews
 
+Each says what was seen at its own commit. Bugs 1 to 3 of each have since been fixed, and so has the slope in the first one's bug 5. README.md gives the rest as limits.
+
 ## 2027-01-08, at a0adfe1
 
 Five bugs were found, all with the built server at the usual levels.
