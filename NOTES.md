@@ -1,7 +1,7 @@
 # Notes
 
 ## Open questions
-- **Are a few more false drop-offs the right price for fewer missed edges?** The ticket on reef edges allows none, but three of its own rules take in pings that schools or bubbles can make too. Those rules are kept, and nothing wider. Two hard schools at a third and two thirds of the depth are a ledge even if the seabed doesn't dim. Three brief schools in steps the same way are a wall. And a false depth, or a swell on a gentle slope, makes a drop-off across the 10 s of rule 17, as a true one does.
+- **Are a few more false drop-offs the right price for fewer missed edges?** The ticket on reef edges allows none, but three of its own rules take in pings that schools or bubbles can make too. Those rules are kept. Two hard schools at a third and two thirds of the depth are a ledge even if the seabed doesn't dim, and so are three at its quarters. Three brief schools in steps the same way are a wall. And a false depth, or a swell on a gentle slope, makes a drop-off across the 10 s of rule 17, as a true one does.
 - **What does the real sounder send?** SPEC.md gives no format, and there are no recordings. Strengths are taken to be 0 to 255, already corrected for range, with samples counted from the transducer. Every threshold here needs a trial at sea.
 - **How long is a school, and how steep is a drop-off?** A ping has no position or speed, so both are measured against time, and not against distance.
 - **Can the sounder tell more than strengths?** Without that, some things look alike. A school that's as hard as rock, or such a cloud of bubbles at 3 m or deeper, can be given as the depth, if the seabed is weaker or out of range, though a thick one is mostly `ambiguous`. So can interference, now and then, in samples of 15 cm or more. A wall's echo from the side of the beam can be given as fish. And if bubbles hide the seabed from the start, and it makes no rise in them, a second bottom with no third can be given as the depth.
@@ -18,7 +18,7 @@ The depths that I'm told, and the one that I give with `OPEN`, are from the surf
    - A hard school at half the depth that's thin and new, and arrives in the same ping in which the seabed dims.
    - Two hard schools at a third and two thirds of the depth, or more that are evenly spaced like that.
    - One hard school at half the depth, after surf has hidden a seabed that moved meanwhile, or now and then in samples of 25 cm or more under deep bubbles.
-   - A hard school that shades the seabed, if other fish or loud noise are at twice its depth. One that has hidden the seabed, or outlasted it when the range was shortened, stays the depth after the seabed is back.
+   - A hard school that shades the seabed, if other fish or loud noise are at twice its depth, or if it has already become the depth while the seabed didn't show.
 7. When I cross a steep reef edge, I get its depths and one drop-off, whether or not its second bottom is in range. A wall that moves one way by up to 10 m a ping has them from its third ping, unless it's one of those that README.md says look like a school. That allows for the same swell of 2 m, unless the edge is only just steep enough or the swell all but cancels its fall, when it may give several. A depth of under 3 m also has to meet rule 9, so a sheer step up onto soft ground that shallow has no depth and no drop-off. It isn't worth a false depth in every wake.
 8. With no seabed in range, a stray strong sample in a thick, soft school doesn't give me a depth. That's worth more than the depth of weak sand under soft fish. But a plain, bare seabed at 3 m or more gets its depth by its second ping, if that comes within 5 s and shows it in the same place.
 9. A new depth of under 3.00 m is given only if this ping and the one just before it both show the seabed there, each with its second bottom. A ping that ends short of twice the depth plus 50 cm needn't show that. A depth is new unless one that I was given in the last 5 s leads to it.

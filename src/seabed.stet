@@ -210,7 +210,8 @@ pub fn find_outshone(profile: Profile, followed: Sighting) -> Depth? {
 }
 
 // Returns the followed seabed's echo, if it still shows above the deeper one with a second bottom
-// of its own. Fish that are just over the seabed can't borrow its second bottom.
+// of its own. Fish that are just over the seabed mustn't pass for it, so the echo has to be the
+// nearer to the followed depth, and its second bottom mustn't fit the deeper one better.
 fn find_above(profile: Profile, followed: Sighting, deeper: Echo) -> Echo? {
   // A strong echo in the seabed's tail makes one echo with it, and draws the face down.
   joined = profile.echoes.filter(echo => echo.cover() > max_rise)

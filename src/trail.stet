@@ -29,6 +29,8 @@ data Mark {
 fn Mark.is_open_ended(self) -> Bool { @is_cut and @echo.foot == @echo.bottom }
 
 fn Mark.is_long(self) -> Bool { @echo.is_blurred or @echo.length() > thin_layer }
+
+// Whether it's a long echo that has moved as a whole, the same way, in two pings running.
 fn Mark.is_sure_wall(self) -> Bool { @is_wall and @carries_on and @is_long() }
 
 pub type Trail {
@@ -114,7 +116,7 @@ fn Trail.add_to_ground(edit self, now: Mark) {
   }
 }
 
-// Whether the echo that was just believed is a long one, which has moved the same way twice.
+// Whether the echo that was just believed is surely a wall's.
 pub fn Trail.is_on_wall(self) -> Bool { @marks.last() is some(last) and last.is_sure_wall() }
 
 // How much of the echo that was just believed may be a thin layer of fish.
