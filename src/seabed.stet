@@ -218,9 +218,11 @@ fn find_above(profile: Profile, followed: Sighting, deeper: Echo) -> Echo? {
   (profile.echoes + joined.map(echo => Echo { ..echo, face: echo.onset })).first_where(echo => {
     (echo.face - followed.depth).abs() < deeper.face - followed.depth
       and is_expected(followed, echo.face, profile.spacing)
-      and floor.is_strong(profile, echo, followed.peak)
+      and floor.is_strong(profile, echo, profile.levels.seabed)
       and profile.echoes.any(second => {
-        second.top <= echo.face + deeper.face and bounces.holds_second(profile, second, echo)
+        second.top <= echo.face + deeper.face
+          and (echo.is_hard or second.peak <= echo.peak + clear_rise)
+          and bounces.holds_second(profile, second, echo)
       })
   })
 }

@@ -744,14 +744,7 @@ type Heave = Int where 0 <= it <= 100
 // An echo that's some way beneath the seabed's face, as a rock face off to the side makes.
 data SideEcho { beneath: Beneath, strength: Density, has_second: Bool }
 
-test "nothing below a followed seabed is the depth, for as long as it shows its second bottom" (
-  depth: Inshore,
-  strength: Sand,
-  side: SideEcho,
-  heave: Heave,
-  seed: u16,
-) {
-  set_time_limit(120s)
+fn expect_level_over(side: SideEcho, depth: Int, strength: Int, heave: Int, seed: Int) {
   spacing = [5, 10, 25][seed % 3]
   bare = voyage.in_swell(List.filled(55, [level_ground(depth + heave, strength)]), heave, 37.5)
   water = List.filled_by(bare.size, at => {
@@ -770,6 +763,22 @@ test "nothing below a followed seabed is the depth, for as long as it shows its 
   }
 
   expect trip.depths.last_items(5).any(given => given is not none)
+}
+
+test "nothing below a followed seabed is the depth, for as long as it shows its second bottom" (
+  depth: Inshore,
+  strength: Sand,
+  side: SideEcho,
+  heave: Heave,
+  seed: u16,
+) {
+  set_time_limit(120s)
+  expect_level_over(side, depth, strength, heave, seed)
+}
+
+test "nor is an echo that runs into its second bottom in a swell" {
+  side = SideEcho { beneath: 518, strength: 127, has_second: true }
+  expect_level_over(side, 294, 160, 49, 19_844)
 }
 
 type Times = Int where 3 <= it <= 6

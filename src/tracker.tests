@@ -309,3 +309,9 @@ test "surf over a level seabed never lets a school at half its depth become the 
     expect said.to_int() is none or said == "{depth}"
   }
 }
+
+test "a step down to twice the depth isn't the second bottom of a soft school at the old depth" {
+  reef: Marks = [(800, 140)]
+  beyond: Marks = [(800, 110), (1600, 200)]
+  expect readings([reef, reef, beyond, beyond]) == "unconfirmed 800 unconfirmed 1600"
+}
