@@ -53,7 +53,7 @@ The depths that I'm told, and the one that I give with `OPEN`, are from the surf
 - A followed seabed that's at least 4 m deep still shows while an echo ends within 1.5 m of where it did, and is at the seabed level or has two thirds of its lowest average strength. It's then remembered through any number of pings without a depth, in which a swell may move that place by 1.5 m more.
 - An echo above such a seabed is only the depth if it has a second bottom of its own, as a coral head does. If it's over 3 m thick, steps up over 1 m in, or was already there over the seabed, that second bottom has to be below the seabed.
 - What's in the old seabed's place is a ledge's third or later bottom, however strong, if each bottom between them is hard and at most 30 stronger than the ledge. It isn't if it has a second bottom of its own, and the ledge's bounces stop short of that.
-- For rule 16, a seabed at any depth shows if it has two thirds of the seabed level. Its second bottom counts as for rule 9, unless that fits the deeper echo better, or is over 30 stronger than a seabed that's under the level. An echo that's as near to the followed depth isn't a deeper one. A step that's over 1 m into the seabed's own echo is.
+- For rule 16, a seabed at any depth shows if it has two thirds of the seabed level. Its second bottom counts as for rule 9, unless that fits the deeper echo better, or is that very echo while the seabed is under the level. An echo that's as near to the followed depth isn't a deeper one. A step that's over 1 m into the seabed's own echo is.
 - At half the depth, the old seabed's place holds a ledge's second bottom if a third has appeared, or its own second has gone though it would be in range. Otherwise the ledge has to be thin and new, and what's at the old depth a fifth weaker than before and over 30 weaker than the ledge, with no second bottom.
 - Once the followed depth has been refused with a ledge at half or a third of it, that ledge's second or third bottom is `ambiguous` even if it's up to 20 stronger. That lasts until any depth is given, or the seabed is forgotten. It goes by the ledge's face, so a thick school that only spans half the depth doesn't count.
 - A ping with two hard echoes under the bubbles is never `no-echo`, unless both are interference. If neither can be the depth, it's `ambiguous`, or `bubbles` if they get the blame.

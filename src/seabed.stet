@@ -221,7 +221,7 @@ fn find_above(profile: Profile, followed: Sighting, deeper: Echo) -> Echo? {
       and floor.is_strong(profile, echo, profile.levels.seabed)
       and profile.echoes.any(second => {
         second.top <= echo.face + deeper.face
-          and (echo.is_hard or second.peak <= echo.peak + clear_rise)
+          and (echo.is_hard or second != deeper)
           and bounces.holds_second(profile, second, echo)
       })
   })
