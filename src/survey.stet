@@ -252,6 +252,7 @@ pub fn Survey.hear(edit self, ping: Ping) -> Answer {
   sounding = Sounding { number: @pings, time: ping.time, depth: bottom.face, doubt }
   found = patches.find(profile, Spot { number: @pings, time: ping.time, depth: bottom.face })
   events = @fish.withdraw(bottom.face) + @fish.add(@pings, found, @answered)
+  prove @fish.is_in(@answered)
   news = News { dropoff: @slopes.add(sounding), schools: events, has_ended_open }
 
   Answer { number: @pings, depth: :known(bottom.face), news }
