@@ -1,7 +1,7 @@
 # Notes
 
 ## Open questions
-- **Are a few more false drop-offs the right price for fewer missed edges?** The ticket on reef edges allows none, but three of its own rules take in pings that schools or bubbles can make too. Those rules are kept. Two hard schools at a third and two thirds of the depth are a ledge even if the seabed doesn't dim, and so are three at its quarters. Three brief schools in steps the same way are a wall. And a false depth, or a swell on a gentle slope, makes a drop-off across the 10 s of rule 17, as a true one does.
+- **Are a few more false drop-offs the right price for fewer missed edges?** The ticket on reef edges allows none, but three of its own rules take in pings that schools or bubbles can make too. Those rules are kept. Two hard schools at a third and two thirds of the depth are a ledge even if the seabed doesn't dim, and so are three at its quarters. Three brief schools in steps the same way are a wall. And a false depth, or a swell on a gentle slope, makes a drop-off across the 10 s of rule 7, as a true one does.
 - **What does the real sounder send?** SPEC.md gives no format, and there are no recordings. Strengths are taken to be 0 to 255, already corrected for range, with samples counted from the transducer. Every threshold here needs a trial at sea.
 - **How long is a school, and how steep is a drop-off?** A ping has no position or speed, so both are measured against time, and not against distance.
 - **Can the sounder tell more than strengths?** Without that, some things look alike. A school that's as hard as rock, or such a cloud of bubbles at 3 m or deeper, can be given as the depth, if the seabed is weaker or out of range, though a thick one is mostly `ambiguous`. So can interference, now and then, in samples of 15 cm or more. A wall's echo from the side of the beam can be given as fish. And if bubbles hide the seabed from the start, and it makes no rise in them, a second bottom with no third can be given as the depth.
@@ -14,22 +14,23 @@ The depths that I'm told, and the one that I give with `OPEN`, are from the surf
 3. Nothing at or below the depth that I'm given is shown as fish. That depth can be too deep if the seabed shows no second bottom. In a ping without a depth, that rests on the depth that I gave with `OPEN`.
 4. The false second bottom is never given as the depth when the real one shows above it, at least as strongly, even if fish or the surface's echo touch the seabed. Nor is a later one, if those between them show nearly as strongly.
 5. The bubbles that hang from the surface are never shown as the seabed, or as fish.
-6. A drop-off is a real change between two depths that were measured. A school never makes one on a level seabed that's being followed and still shows, whether it lies on that seabed or swims above it. That allows for a swell of up to 2 m from crest to trough, as surely as README.md says, since the sounder doesn't take out the boat's rise and fall. There are four exceptions, which are taken for a ledge. That's the safe choice for a boat, and ledges aren't to be refused more often.
+6. A drop-off is a real change between two depths that were measured. A school never makes one on a level seabed that's being followed and still shows, whether it lies on that seabed or swims above it. That allows for a swell of up to 2 m from crest to trough, as surely as README.md says, since the sounder doesn't take out the boat's rise and fall. There are four exceptions, which are taken for a ledge. That's the safe choice for a boat, and matters more than ruling them out.
    - A hard school at half the depth that's thin and new, and arrives in the same ping in which the seabed dims.
    - Two hard schools at a third and two thirds of the depth, or more that are evenly spaced like that.
    - One hard school at half the depth, after surf has hidden a seabed that moved meanwhile, or now and then in samples of 25 cm or more under deep bubbles.
    - A hard school that shades the seabed, if other fish or loud noise are at twice its depth, or if it has already become the depth while the seabed didn't show.
-7. When I cross a steep reef edge, I get its depths and one drop-off, whether or not its second bottom is in range. A wall that moves one way by up to 10 m a ping has them from its third ping, unless it's one of those that README.md says look like a school. That allows for the same swell of 2 m, unless the edge is only just steep enough or the swell all but cancels its fall, when it may give several. A depth of under 3 m also has to meet rule 9, so a sheer step up onto soft ground that shallow has no depth and no drop-off. It isn't worth a false depth in every wake.
+7. When I cross a steep reef edge, I get its depths and one drop-off, whether or not its second bottom is in range, and even if some pings on it have no depth.
+   - Two depths with only such pings between them are on one edge if they're at most 10 s apart, and differ by at least 0.5 m for each second between them.
+   - A wall that moves one way by up to 10 m a ping has its depths from its third ping, unless it's one of those that README.md says look like a school.
+   - That allows for the same swell of 2 m, unless the edge is only just steep enough or the swell all but cancels its fall, when it may give several.
+   - A depth of under 3 m also has to meet rule 9, so a sheer step up onto soft ground that shallow has no depth and no drop-off. It isn't worth a false depth in every wake.
 8. With no seabed in range, a stray strong sample in a thick, soft school doesn't give me a depth. That's worth more than the depth of weak sand under soft fish. But a plain, bare seabed at 3 m or more gets its depth by its second ping, if that comes within 5 s and shows it in the same place.
-9. A new depth of under 3.00 m is given only if this ping and the one just before it both show the seabed there, each with its second bottom. A ping that ends short of twice the depth plus 50 cm needn't show that. A depth is new unless one that I was given in the last 5 s leads to it.
-10. Rule 9 costs a shallow seabed that shows its second bottom at most one ping, and a seabed that I follow into the shallows keeps its depths. In samples of 50 cm or more, one at 2 m or less may not.
-11. `OPEN` never changes a `DEPTH` or `DROPOFF` line, and a trip without it has no fish in a ping without a depth.
+9. A new depth of under 3.00 m is given only if this ping and the one just before it both show the seabed there, each with its second bottom. A ping that ends short of twice the depth plus 50 cm needn't show that. A depth is new unless one that I was given in the last 5 s leads to it. That costs a shallow seabed that shows its second bottom at most one ping, and a seabed that I follow into the shallows keeps its depths. In samples of 50 cm or more, one at 2 m or less may not.
+10. While the seabed that I'm following still shows in its place with its own second bottom, I'm never given a deeper echo as the depth.
+11. `OPEN` never changes a `DEPTH` or `DROPOFF` line.
 12. A ping without a depth has a school `below` only while `OPEN` is on, wholly above my depth, and never within 5 s after a shallower depth. A clock that goes back ends those 5 s.
 13. A school's height above the bottom never comes from an old depth, or from mine.
-14. A trip without `DRAFT` is answered just as one with `DRAFT 0`, with depths from the transducer.
-15. `DRAFT` never changes which pings get a depth, and each depth is greater by exactly the draft. It can't change once a ping has come, even one that couldn't be read.
-16. While the seabed that I'm following still shows in its place with its own second bottom, I'm never given a deeper echo as the depth.
-17. A steep reef edge gets one drop-off, even if some pings on it have no depth. Two depths with only such pings between them are on one edge if they're at most 10 s apart, and differ by at least 0.5 m for each second between them.
+14. `DRAFT` never changes which pings get a depth, and each depth is greater by exactly the draft, which is 0 if I give none. It can't change once a ping has come, even one that couldn't be read.
 
 ## Other rules
 - The top meter always counts as bubbles, so no depth is under 1 m. They go on down to 50 cm of quiet water, or to a sample at the seabed level that's twice as strong as the 50 cm above it, and wasn't already that strong in the top meter.
@@ -53,7 +54,7 @@ The depths that I'm told, and the one that I give with `OPEN`, are from the surf
 - A followed seabed that's at least 4 m deep still shows while an echo ends within 1.5 m of where it did, and is at the seabed level or has two thirds of its lowest average strength. It's then remembered through any number of pings without a depth, in which a swell may move that place by 1.5 m more.
 - An echo above such a seabed is only the depth if it has a second bottom of its own, as a coral head does. If it's over 3 m thick, steps up over 1 m in, or was already there over the seabed, that second bottom has to be below the seabed.
 - What's in the old seabed's place is a ledge's third or later bottom, however strong, if each bottom between them is hard and at most 30 stronger than the ledge. It isn't if it has a second bottom of its own, and the ledge's bounces stop short of that.
-- For rule 16, a seabed at any depth shows if it has two thirds of the seabed level. Its second bottom counts as for rule 9, unless that fits the deeper echo better, or is that very echo while the seabed is under the level. An echo that's as near to the followed depth isn't a deeper one. A step that's over 1 m into the seabed's own echo is.
+- For rule 10, a seabed at any depth shows if it has two thirds of the seabed level. Its second bottom counts as for rule 9, unless that fits the deeper echo better, or is that very echo while the seabed is under the level. An echo that's as near to the followed depth isn't a deeper one. A step that's over 1 m into the seabed's own echo is.
 - At half the depth, the old seabed's place holds a ledge's second bottom if a third has appeared, or its own second has gone though it would be in range. Otherwise the ledge has to be thin and new, and what's at the old depth a fifth weaker than before and over 30 weaker than the ledge, with no second bottom.
 - Once the followed depth has been refused with a ledge at half or a third of it, that ledge's second or third bottom is `ambiguous` even if it's up to 20 stronger. That lasts until any depth is given, or the seabed is forgotten. It goes by the ledge's face, so a thick school that only spans half the depth doesn't count.
 - A ping with two hard echoes under the bubbles is never `no-echo`, unless both are interference. If neither can be the depth, it's `ambiguous`, or `bubbles` if they get the blame.
