@@ -1,9 +1,8 @@
 // Sound that comes up from the seabed bounces off the surface and goes down again. So a false
 // bottom shows at twice the depth, and fainter ones at three times and more.
 import ./echoes { Echo, Profile, clear_rise }
+import ./ping { max_draft }
 import ./terms { is_about_double, is_earlier_bounce }
-
-pub const max_draft = 50  // A bounce comes later by the transducer's own depth below the surface.
 
 pub const max_bounces = 16  // No later bottom than this is looked for.
 

@@ -3,12 +3,11 @@
 part proofs/cover
 
 import ./bounces
-import ./echoes { Echo, Levels, Profile, clear_rise, has_bare_faces, near_peak }
-import ./ping { Ping, Strength, follows_closely }
+import ./echoes { Echo, Levels, Profile, clear_rise, fading_length, has_bare_faces, near_peak }
+import ./ping { Ping, Strength, follows_closely, max_draft }
 import ./terms { is_plain_seabed }
 
-const fading_length = 100  // Level ground's echo has begun to fade this far below its face,
-const slowest_fade = 1200  // and does so fast enough to be gone within this.
+const slowest_fade = 1200  // Level ground's echo fades fast enough to be gone within this.
 
 // A sample that's clearly stronger than the `cover`, which is the peak of the echo above it.
 data Step { at: Int, cover: Strength, peak: Strength }
@@ -119,7 +118,7 @@ fn is_real(profile: Profile, echo: Echo, step: Step, previous: Ping?) -> Bool {
     or profile.echoes.any(second => {
       bounces.is_double(profile, second, under)
         and second.peak + clear_rise <= step.peak
-        and second.face - bounces.max_draft > echo.face + depth  // It fits the step better.
+        and second.face - max_draft > echo.face + depth  // It fits the step better.
     })
 }
 

@@ -1,6 +1,5 @@
 // Divides one ping into its separate echoes, and finds where the surface bubbles end.
-import ./bounces
-import ./ping { Depth, Ping, Spacing, Strength }
+import ./ping { Depth, Ping, Spacing, Strength, max_draft }
 import ./terms { is_about_double, is_bare_face, is_loud, is_plain_seabed, is_unbroken }
 
 pub const surface_zone = 100  // The transducer rings this far down, even in calm water.
@@ -11,6 +10,9 @@ const foot_wander = 150       // A level seabed's foot may seem to move this far
 const drift = 100             // An echo may be this far from where it was in the last ping.
 
 pub const clear_rise = 30  // Noise alone doesn't make an echo grow by more than this.
+
+// A bare, level seabed's echo has lost a fifth this far below its face.
+pub const fading_length = 100
 
 pub const usual_echo_level = 48
 pub const usual_seabed_level = 128
@@ -165,6 +167,9 @@ pub spec fn Profile.has_no_second(self, echo: Echo) -> Bool {
   every below in @echoes { not is_about_double(below.face, echo.face, @spacing) }
 }
 
+// The depth at which the ping ends.
+pub fn Profile.range(self) -> Size { @strengths.size * @spacing }
+
 // Whether the echo is of something in the water, as opposed to bubbles or interference.
 pub fn Profile.is_target(self, echo: Echo) -> Bool {
   echo.top >= @bubbles_end and not echo.is_blip()
@@ -231,7 +236,7 @@ fn find_shallow_seabed(ping: Ping, levels: Levels, count: Int) -> Int? {
   if not is_shallow or strength < levels.seabed { return none }
 
   due = ping.strengths[min(2 * face, ping.strengths.size)..]
-  second = try due.first_items(bounces.max_draft / ping.spacing + 2).max()
+  second = try due.first_items(max_draft / ping.spacing + 2).max()
   if levels.echo <= second <= strength { face } else { none }
 }
 

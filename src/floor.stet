@@ -1,7 +1,7 @@
 // What the followed seabed looks like, so that it keeps its place while fish pass over it.
 import ./bounces
 import ./echoes { Echo, Profile, clear_rise, near_peak }
-import ./ping { Depth, Strength }
+import ./ping { Depth, Strength, max_draft }
 import ./terms { is_about_double }
 
 // In less water than this, a seabed and its bounces are too close to tell apart by their feet. Nor
@@ -37,7 +37,7 @@ pub fn describe(profile: Profile, seabed: Echo, before: Floor?) -> Floor? {
     usual,
     faintest,
     has_second: bounces.has_firm_repeat(profile, seabed),
-    may_be_second: seabed.face / 2 <= profile.bubbles_end + bounces.max_draft,
+    may_be_second: seabed.face / 2 <= profile.bubbles_end + max_draft,
     fish: strong_echoes_above(profile, seabed, faintest),
   }
 }
@@ -123,7 +123,7 @@ fn Floor.shows_as(self, profile: Profile, echo: Echo) -> Bool {
   is_in_place = echo.ends_near(@foot) or echo.ends_near(@foot + @heave)
   if not is_strong(profile, echo, @faintest) or not is_in_place { return false }
 
-  has_room = 2 * (echo.face + bounces.max_draft) <= profile.strengths.size * profile.spacing
+  has_room = 2 * (echo.face + max_draft) <= profile.range()
   is_suspect = @may_be_second
     or bounces.has_firm_third(profile, echo)
     or (@has_second and has_room and not bounces.has_repeat(profile, echo))

@@ -31,7 +31,7 @@ pub fn find(profile: Profile, over: Spot, least_depth: Depth? = none) -> List<Pa
         and patch.bottom < min(least, profile.strengths.size * profile.spacing))
   }
 
-  seabed = over.depth else min(least_depth else return [], profile.strengths.size * profile.spacing)
+  seabed = over.depth else min(least_depth else return [], profile.range())
   fringe_end = find_fringe_end(profile)
   var patches = List<Patch>()
   for echo in profile.echoes {

@@ -3,6 +3,7 @@
 pub const max_samples = 4096
 pub const max_spacing = 100
 pub const max_strength = 255
+pub const max_draft = 50
 
 pub type Strength = Int where 0 <= it <= max_strength
 
@@ -13,9 +14,9 @@ pub type Spacing = Int where 1 <= it <= max_spacing
 pub type Depth = Int where 0 <= it <= max_samples * max_spacing
 
 // Centimeters from the surface down to the transducer. It's added to the depths that the fisher is
-// told, and plays no part in finding them. So it mustn't be over the `bounces.max_draft` that every
-// ping allows for.
-pub type Draft = Int where 0 <= it <= 50
+// told, and plays no part in finding them. Each bounce comes later by the draft, so every ping
+// allows for the greatest.
+pub type Draft = Int where 0 <= it <= max_draft
 
 // Sample i begins at the depth `i * spacing`. The time is by the sounder's own clock.
 pub data Ping { time: Moment, spacing: Spacing, strengths: List<Strength> }

@@ -2,7 +2,7 @@
 // running. This says which echoes have to show that, and whether one does.
 import ./bounces
 import ./echoes { Echo, Profile }
-import ./ping { Spacing, follows_closely }
+import ./ping { Spacing, follows_closely, max_draft }
 import ./sighting { Sighting, is_expected }
 import ./terms { is_about_double }
 
@@ -59,6 +59,5 @@ pub spec fn may_have_second(profile: Profile, depth: Int) -> Bool {
 pub fn lacks_second(profile: Profile, echo: Echo) -> Bool {
   claim result or may_have_second(profile, echo.face)
 
-  2 * echo.face + bounces.max_draft <= profile.strengths.size * profile.spacing
-    and not bounces.shows_second(profile, echo)
+  2 * echo.face + max_draft <= profile.range() and not bounces.shows_second(profile, echo)
 }

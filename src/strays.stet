@@ -3,12 +3,11 @@
 part proofs/strays
 
 import ./bounces
-import ./echoes { Echo, Profile, clear_rise }
+import ./echoes { Echo, Profile, clear_rise, fading_length }
 import ./ping { Strength }
 
 const thick_school = 200
-const max_gap = 20         // Noise can break a school into pieces that are this far apart.
-const fading_length = 100  // A bare seabed's echo has lost a fifth this far below its face.
+const max_gap = 20  // Noise can break a school into pieces that are this far apart.
 
 // Noise evens out over this many samples. A long echo gives it more chances, and so needs more.
 const steady_samples = 4

@@ -79,7 +79,7 @@ pub fn Trail.add(edit self, time: Moment, profile: Profile, echo: Echo, previous
   var now = Mark {
     time,
     echo,
-    is_cut: echo.bottom == profile.strengths.size * profile.spacing,
+    is_cut: echo.bottom == profile.range(),
     is_covered: @ground is some(level) and level.is_covered_in(echo),
   }
 
