@@ -36,7 +36,7 @@ fn Scene.ping(self, ms: Int) -> Ping {
   Ping { time: Moment.from_ms(ms), spacing: 50, strengths }
 }
 
-data Given { ms: Int, depth: Int, is_since_open: Bool }
+data Answered { ms: Int, depth: Int, is_since_open: Bool }
 data Group { top: Int, id: Int?, hits: Int, number: Int, ms: Int, had_depth: Bool }
 
 // The rules in the fisher's words. It keeps every depth, and takes them from a trip without OPEN or
@@ -45,7 +45,7 @@ type Model {
   draft: Draft,
   mine: Int? = none,
   ms: Int = 0,
-  given: List<Given> = [],
+  given: List<Answered> = [],
   groups: List<Group> = [],
   ids: Int = 0,
 }
@@ -60,7 +60,7 @@ fn Model.note(edit self, ms: Int, reading: Reading) -> Bool {
   if ms < @ms or ms > @ms + 5000 { @given.clear() }
   @ms = ms
   if reading is :known(depth) {
-    @given.push(Given { ms, depth: depth + @draft, is_since_open: true })
+    @given.push(Answered { ms, depth: depth + @draft, is_since_open: true })
   }
 
   mine = @mine else return false

@@ -7,10 +7,10 @@ const max_overruled = 10s  // It turns itself off once shallower depths have gon
 pub type Meters = Int where 10 <= it <= 4000
 
 // A depth that was given, rounded down, which is all that it takes to compare it with OPEN's.
-data Measured { time: Moment, meters: Size }
+data RoundedDepth { time: Moment, meters: Size }
 
 // The same, exactly, for the claims.
-pub data Given { time: Moment, depth: Size }
+pub data ExactDepth { time: Moment, depth: Size }
 
 pub type OpenWater {
   pub readonly at_least: Meters? = none,      // none while it's off
@@ -18,13 +18,13 @@ pub type OpenWater {
 
   // The depths of the last 5 s, kept even while it's off. Each is deeper than the one before, so
   // there's at most one for each meter, however fast the pings come.
-  recent: List<Measured> = [],
+  recent: List<RoundedDepth> = [],
 
   // When the shallower depths began, counting only those since the last OPEN.
   overruled_since: Moment? = none,
 
   // Every depth since the last gap of over 5 s, or the last time that the clock went back.
-  pub readonly given: ProofOnly<List<Given>> = proof_only([]),
+  pub readonly given: ProofOnly<List<ExactDepth>> = proof_only([]),
 }
   claim every seen in @given {
     seen.time <= @now
@@ -37,7 +37,8 @@ pub type OpenWater {
 pub spec fn OpenWater.has_noted(self, before: OpenWater, time: Moment, depth: Size?) -> Bool {
   kept = if 0s <= time - before.now <= 5s { before.given } else { [] }
   @now == time
-    and @given == if depth is some(known) { kept + [Given { time, depth: known }] } else { kept }
+    and @given
+      == if depth is some(known) { kept + [ExactDepth { time, depth: known }] } else { kept }
 }
 
 // Whether it's on, this depth is above the fisher's, and no depth that was given in the last 5 s is
@@ -76,8 +77,8 @@ pub fn OpenWater.note(edit self, time: Moment, depth: Size?) -> Bool {
   known = depth else return false
   meters = known / 100
   @recent.retain(seen => seen.meters < meters)
-  @recent.push(Measured { time, meters })
-  @given = proof_only(@given + [Given { time, depth: known }])
+  @recent.push(RoundedDepth { time, meters })
+  @given = proof_only(@given + [ExactDepth { time, depth: known }])
   if meters >= (@at_least else return false) { return false }
 
   since = @overruled_since else time

@@ -2,46 +2,41 @@
 // running. This says which echoes have to show that, and whether one does.
 import ./bounces
 import ./echoes { Echo, Profile }
+import ./history
 import ./ping { Spacing, follows_closely, max_draft }
 import ./sighting { Sighting, is_expected }
 import ./terms { is_about_double }
 
 const deep_enough = 300  // Bubbles seldom pass for a seabed at this depth or more.
 
-const given_interval = 100ms  // Depths that come faster than this don't lengthen the list.
-
 // The depths that were given in the last 5 s. A seabed may also be followed without being given,
 // as it is under surf, and that doesn't count here.
-pub type Given { pub readonly depths: List<Sighting> = [] }  // oldest first
+pub type RecentDepths { pub readonly sightings: List<Sighting> = [] }  // oldest first
 
-pub fn Given.new() -> Given { Given {} }
+pub fn RecentDepths.new() -> RecentDepths { RecentDepths {} }
 
 // Whether one from the last 5 s leads to the echo, or the echo is a wall's and is within its own
 // length of one.
-pub spec fn Given.leads_to(self, time: Moment, echo: Echo, spacing: Spacing) -> Bool {
-  any seen in @depths {
+pub spec fn RecentDepths.leads_to(self, time: Moment, echo: Echo, spacing: Spacing) -> Bool {
+  any seen in @sightings {
     is_on_wall = echo.is_blurred and (seen.depth - echo.face).abs() <= echo.bottom - echo.face
     0s <= time - seen.time <= 5s and (is_expected(seen, echo.face, spacing) or is_on_wall)
   }
 }
 
-pub fn Given.add(edit self, seen: Sighting) {
-  if @depths.last_items(2) is [kept, last] and last.time - kept.time < given_interval {
-    _ = @depths.pop()
-  }
-
-  @depths.push(seen)
+pub fn RecentDepths.add(edit self, seen: Sighting) {
+  history.add(edit @sightings, seen, entry => entry.time)
 }
 
-pub fn Given.forget(edit self, now: Moment) {
-  if @depths.last() is some(last) and not follows_closely(last.time, now) { @depths.clear() }
-  @depths.retain(seen => follows_closely(seen.time, now))
+pub fn RecentDepths.forget(edit self, now: Moment) {
+  if @sightings.last() is some(last) and not follows_closely(last.time, now) { @sightings.clear() }
+  @sightings.retain(seen => follows_closely(seen.time, now))
 }
 
 // Whether the echo is shallow, and none of the depths leads to it. The trail only takes a blurred
 // echo as a wall, which may have moved by as much as its length.
-pub fn Given.is_new_shoal(self, echo: Echo, spacing: Spacing) -> Bool {
-  echo.face < deep_enough and not @depths.any(seen => {
+pub fn RecentDepths.is_new_shoal(self, echo: Echo, spacing: Spacing) -> Bool {
+  echo.face < deep_enough and not @sightings.any(seen => {
     is_expected(seen, echo.face, spacing)
       or (echo.is_blurred and (seen.depth - echo.face).abs() <= echo.bottom - echo.face)
   })

@@ -209,12 +209,12 @@ test "the depths that were given are forgotten when the clock goes back" {
 }
 
 test "and don't pile up when it runs slowly or stands still" {
-  var given = Given()
+  var recent = RecentDepths()
   ms = each(0, 1, 60, 200)
   for at in 0..10_000 {
     time = Moment.from_ms(ms * at)
-    given.forget(time)
-    given.add(Sighting { time, depth: 100 + at % 200, peak: 200, is_spike: false })
-    expect given.depths.size <= 52 and given.depths.last()?.time == time
+    recent.forget(time)
+    recent.add(Sighting { time, depth: 100 + at % 200, peak: 200, is_spike: false })
+    expect recent.sightings.size <= 52 and recent.sightings.last()?.time == time
   }
 }

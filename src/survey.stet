@@ -126,7 +126,7 @@ pub fn Survey.hear(edit self, ping: Ping) -> Answer {
   // A new depth of under 3 m has a second bottom, in this ping and in the one just before.
   claim if result.depth is :known(depth) and depth < 300 {
     is_led_to = any echo in cover.look_under(ping, @levels, old @last_ping).echoes {
-      echo.face == depth and (old @tracker).given.leads_to(ping.time, echo, ping.spacing)
+      echo.face == depth and (old @tracker).recent_depths.leads_to(ping.time, echo, ping.spacing)
     }
 
     is_led_to
@@ -135,8 +135,8 @@ pub fn Survey.hear(edit self, ping: Ping) -> Answer {
   }
 
   // Only a depth that was answered keeps a later one from being new.
-  claim every seen in @tracker.given.depths {
-    (old @tracker).given.depths.has(seen)
+  claim every seen in @tracker.recent_depths.sightings {
+    (old @tracker).recent_depths.sightings.has(seen)
       or (seen.time == ping.time and result.depth == :known(seen.depth))
   }
 
@@ -262,7 +262,7 @@ pub fn Survey.hear(edit self, ping: Ping) -> Answer {
 pub fn Survey.miss(edit self, flaw: Flaw) -> Answer {
   claim result.number == @pings == old @pings + 1
   claim @answered == old @answered + [none] and @draft == old @draft
-  claim @tracker.witness is none and @tracker.given == old @tracker.given
+  claim @tracker.witness is none and @tracker.recent_depths == old @tracker.recent_depths
   claim identical(@open, old @open) and not result.news.has_ended_open
   claim result.depth is not :known(_) and result.news.dropoff is none
   claim every event in result.news.schools { event is not :below(_, _) }

@@ -4,7 +4,7 @@ import ./echoes { Echo, Profile }
 import ./floor { Floor }
 import ./ping { Depth, Spacing }
 import ./seabed { Loss }
-import ./shallows { Given }
+import ./shallows { RecentDepths }
 import ./sighting { Sighting, is_expected }
 import ./strays
 import ./terms { is_bounce }
@@ -18,7 +18,7 @@ pub type Tracker {
   latest: Sighting? = none,    // what the last ping showed, whether or not it was believed
   echoes: List<Echo> = [],     // all those of the last ping
   trail: Trail = Trail(),
-  pub readonly given: Given = Given(),
+  pub readonly recent_depths: RecentDepths = RecentDepths(),
 
   // What the ping just before showed, unless it lacked its second bottom.
   pub readonly witness: Sighting? = none,
@@ -104,7 +104,7 @@ pub fn Tracker.follow(edit self, time: Moment, profile: Profile) -> Echo fails L
 
   claim if succeeds
       and result.face < 300
-      and not (old @given).leads_to(time, result, profile.spacing) {
+      and not (old @recent_depths).leads_to(time, result, profile.spacing) {
     shallows.may_have_second(profile, result.face)
       and (old self).has_witness(time, result.face, profile.spacing)
   }
@@ -115,8 +115,9 @@ pub fn Tracker.follow(edit self, time: Moment, profile: Profile) -> Echo fails L
       and any echo in profile.echoes { echo.is_hard and echo.face == seen.depth }
   }
 
-  claim every seen in @given.depths {
-    (old @given.depths).has(seen) or (succeeds and seen.time == time and seen.depth == result.face)
+  claim every seen in @recent_depths.sightings {
+    (old @recent_depths.sightings).has(seen)
+      or (succeeds and seen.time == time and seen.depth == result.face)
   }
 
   claim if seabed.is_plain(profile) and profile.echoes.last() is some(bare) {
@@ -133,7 +134,7 @@ pub fn Tracker.follow(edit self, time: Moment, profile: Profile) -> Echo fails L
   previous_echoes = replace(edit @echoes, profile.echoes)
   @followed = if_recent(@followed, time)
   if @followed is none { @floor = none }
-  @given.forget(time)
+  @recent_depths.forget(time)
   if seabed.repeat_of_hidden(profile, @followed) is some((repeat, depth)) {
     // Keep up with the seabed by its repeat, for however long the bubbles last. What it looks like
     // only holds as long as it hasn't moved.
@@ -155,7 +156,7 @@ pub fn Tracker.follow(edit self, time: Moment, profile: Profile) -> Echo fails L
 
   now = Sighting { ..Sighting(time, echo), step: step(previous, echo.face) }
   @latest = now
-  is_new_shoal = @given.is_new_shoal(echo, profile.spacing)
+  is_new_shoal = @recent_depths.is_new_shoal(echo, profile.spacing)
   if not shallows.lacks_second(profile, echo) {
     @witness = now
   } else if is_new_shoal {
@@ -180,7 +181,7 @@ pub fn Tracker.follow(edit self, time: Moment, profile: Profile) -> Echo fails L
   is_witnessed = is_expected(witness, echo.face, profile.spacing) and is_alike
   if is_new_shoal and not is_witnessed { fail Loss.unconfirmed }
 
-  @given.add(now)
+  @recent_depths.add(now)
   echo
 }
 

@@ -3,6 +3,7 @@
 import ./bounces
 import ./echoes { Echo, Profile }
 import ./ground { Ground, swell, thin_layer }
+import ./history
 import ./ping { Depth, Spacing, follows_closely }
 
 const min_move = 100                  // A wall moves at least this far, and two samples,
@@ -10,8 +11,6 @@ const max_time_per_centimeter = 30ms  // at a meter in 3 s or faster.
 const max_leap = 1000                 // It's lost if it moves further than this in a ping.
 
 const settling = 1s  // A seabed that keeps its depth for this long is level.
-
-const mark_interval = 100ms  // Pings that come faster than this don't lengthen the trail.
 
 // The echo that was most like the seabed in one ping.
 data Mark {
@@ -97,11 +96,7 @@ pub fn Trail.add(edit self, time: Moment, profile: Profile, echo: Echo, previous
   now.is_clear = (now.is_wall or now.looks_bare(profile)) and not @has_slipped(now)
   if now.is_clear { @add_to_ground(now) }
 
-  if @marks.last_items(2) is [kept, last] and last.time - kept.time < mark_interval {
-    _ = @marks.pop()
-  }
-
-  @marks.push(now)
+  history.add(edit @marks, now, mark => mark.time)
   now.is_clear
 }
 
