@@ -2,15 +2,7 @@
 import random
 import tasks
 import server/scenarios { checkpoint, send_sigterm, wait, write_bytes }
-
-fn with_server(scenario: fn()) {
-  scenarios.run(main, settings: ["--listen", "127.0.0.1:8090"], scenario)
-}
-
-// Sends text on the named connection, which stays open, and returns what arrives within a second.
-fn send(connection: Str, text: Str) -> Text {
-  write_bytes(connection, text, 1s).bytes().utf8_lossy()
-}
+import ./scenes/boat { send, with_server }
 
 fn receive(connection: Str) -> Text { send(connection, "") }
 
@@ -260,67 +252,11 @@ fn columns(strengths: Str, depths: [Int]) -> List<Text> {
 }
 
 fn level(depths: [Int]) -> List<Text> { columns("220 110", depths) }
-fn wall(depths: [Int]) -> List<Text> { columns("220 220 220 220 110", depths) }
-fn open_water() -> List<Text> { List.filled(2, column([])) }
 
 // Like `play`, with the depths on one line and each loss as just its reason.
 fn cross(pings: [Text], spacing: Int = 100) -> (Text, List<Text>) {
   (depths, news) = play(spacing, pings.map(strengths => strengths[..]))
   (depths.map(depth => depth.trim_prefix("unknown ")).join(" "), news)
-}
-
-test "a wall is followed down, with no second bottom in range" with scenarios {
-  with_server(() => {
-    (depths, news) = cross(level([23, 23, 23]) + wall([24, 25, 26, 27, 28, 29]) + level([30, 30]))
-    expect depths
-      == "unconfirmed 23.00 23.00 ambiguous ambiguous 26.00 27.00 28.00 29.00 30.00 30.00"
-    expect news == ["DROPOFF down pings=3-10 from=23.00 to=30.00"]
-  })
-}
-
-test "and up" with scenarios {
-  with_server(() => {
-    (depths, news) = cross(level([30, 30, 30]) + wall([29, 28, 27, 26, 25, 24]) + level([23, 23]))
-    expect depths
-      == "unconfirmed 30.00 30.00 ambiguous ambiguous 27.00 26.00 25.00 24.00 23.00 23.00"
-    expect news == ["DROPOFF up pings=3-10 from=30.00 to=23.00"]
-  })
-}
-
-test "a wall is followed until it's out of range" with scenarios {
-  fading = columns("220 210 200 190 150 110 70", [25, 27, 29, 31, 33, 35, 37])
-  with_server(() => {
-    (depths, news) = cross(level([23, 23, 23]) + fading + open_water())
-    expect depths
-      == "unconfirmed 23.00 23.00 ambiguous 27.00 29.00 31.00 33.00 35.00 37.00 no-echo no-echo"
-    expect news == ["DROPOFF down pings=3-10 from=23.00 to=37.00"]
-  })
-}
-
-test "and from when it comes into range" with scenarios {
-  with_server(() => {
-    (depths, news) = cross(open_water() + wall([40, 38, 36, 34, 32, 30, 28, 26]) + level([24, 24]))
-    expect depths
-      == "no-echo no-echo ambiguous 38.00 36.00 34.00 32.00 30.00 28.00 26.00 unconfirmed 24.00"
-    expect news == ["DROPOFF up pings=4-12 from=38.00 to=24.00"]
-  })
-}
-
-test "a mound of fish on a level seabed isn't a wall" with scenarios {
-  mound = [27, 26, 25, 24, 25, 26, 27].map(top => column([(top, "220 ".repeat(31 - top) + "110")]))
-  with_server(() => {
-    (depths, news) = cross(level([30, 30, 30]) + mound + level([30, 30]))
-    expect depths == "unconfirmed 30.00 30.00{" ambiguous".repeat(7)} unconfirmed 30.00"
-    expect news == []
-  })
-}
-
-test "nor is a hard school over deep water" with scenarios {
-  with_server(() => {
-    (depths, news) = cross(open_water() + columns("150 150 150 150 150 150", [15; 6]))
-    expect depths == "no-echo no-echo{" ambiguous".repeat(6)}"
-    expect news == []
-  })
 }
 
 fn sand(above: [(Int, Str)] = []) -> Text { column([(20, "170 90"), (40, "100 60")] + above) }
@@ -419,15 +355,6 @@ test "sand with one hard sample gets its depth, bare or under soft fish" with sc
     (depths, news) = cross(blue_water(2) + List.filled(4, seabed), spacing: 50)
     expect depths == "no-echo no-echo unconfirmed 40.00 40.00 40.00"
     expect news == []
-  })
-}
-
-test "a wall that's hardly stronger than a soft school is still followed" with scenarios {
-  weak = [19, 20, 21, 22, 23, 24].map(depth => fine_column([(depth, "135 100 100 100 100 100")]))
-  with_server(() => {
-    (depths, news) = cross(rock(18, 3) + weak + rock(25, 2), spacing: 50)
-    expect depths == "unconfirmed 18.00 18.00 19.00 20.00 21.00 22.00 23.00 24.00 25.00 25.00"
-    expect news == ["DROPOFF down pings=3-10 from=18.00 to=25.00"]
   })
 }
 
@@ -1096,39 +1023,6 @@ test "an edge whose depths stop is reported once they've stopped for over 10 s" 
         + ["DROPOFF down pings=4-7 from=10.00 to=16.00"]
         + no_echo(18, 21)
         + ["BYE end"]
-  })
-}
-
-test "a wall that moves 5 m a ping gets its depths and one drop-off" with scenarios {
-  spacing = each(50, 10)
-  face = [35, 30, 25, 20, 15].map(depth => offshore([(depth, "200 200 200 200 200 150 85")]))
-  rising = level_at(40, 4) + face + level_at(10, 4)
-  (trip, expected, dropoff) = each(
-    (
-      rising,
-      "40.00 40.00 40.00 ambiguous 30.00 25.00 20.00 15.00 10.00 10.00 10.00 10.00",
-      "DROPOFF up pings=4-10 from=40.00 to=10.00",
-    ),
-    (
-      rising.reversed(),
-      "10.00 10.00 10.00 ambiguous 20.00 25.00 30.00 35.00 40.00 40.00 40.00 40.00",
-      "DROPOFF down pings=4-10 from=10.00 to=40.00",
-    ),
-  )
-
-  with_server(() => {
-    (depths, news) = cross_reef(trip, spacing)
-    expect depths == "unconfirmed {expected}"
-    expect news == [dropoff]
-  })
-}
-
-test "but not three schools that stay, or that have empty pings between them" with scenarios {
-  tops: List<List<Int>> = each([[15], [15, 22], [15, 22, 29]], [[15], [], [22], [], [29]])
-  trip = tops.map(depths => offshore(depths.map(depth => (depth, "170 170 170 170 170 170"))))
-  with_server(() => {
-    (depths, news) = cross_reef(trip, 50)
-    expect depths.words().all(word => word is "ambiguous" | "no-echo") and news == []
   })
 }
 
