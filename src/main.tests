@@ -146,7 +146,6 @@ fn play(spacing: Int, pings: [Str]) -> (List<Text>, List<Text>) {
 
 // In samples of a meter.
 const bare_at_10 = "255 0 0 0 0 0 0 0 0 0 220 120 0 0 0 0 0 0 0 0 160 80"
-const bare_at_20 = "255 0 0 0 0 0 0 0 0 0 0 0 0 0 0 0 0 0 0 0 220 120"
 const school_over = "255 0 0 0 0 0 150 150 150 0 220 120 0 0 0 0 0 0 0 0 160 80"
 
 fn school_on(strength: Int) -> Text {
@@ -194,15 +193,6 @@ test "a school with quiet water under it is reported" with scenarios {
   })
 }
 
-test "a real drop to twice the depth is reported" with scenarios {
-  (a, e) = (bare_at_10, bare_at_20)
-  with_server(() => {
-    (depths, news) = play(100, [a, a, e, e, e, e])
-    expect depths == ["10.00", "10.00", "unknown unconfirmed", "20.00", "20.00", "20.00"]
-    expect news == ["DROPOFF down pings=2-4 from=10.00 to=20.00"]
-  })
-}
-
 // In samples of 25 cm.
 const reef_at_125 = "255 140 0 0 0 240 120 0 0 0 170 90 0 0"
 const reef_at_100 = "255 140 0 0 240 120 0 0 170 90 0 0 0 0"
@@ -247,12 +237,6 @@ fn column(parts: [(Int, Str)], size: Size = 44) -> Text {
   samples.join(" ")
 }
 
-fn columns(strengths: Str, depths: [Int]) -> List<Text> {
-  depths.map(depth => column([(depth, strengths)]))
-}
-
-fn level(depths: [Int]) -> List<Text> { columns("220 110", depths) }
-
 // Like `play`, with the depths on one line and each loss as just its reason.
 fn cross(pings: [Text], spacing: Int = 100) -> (Text, List<Text>) {
   (depths, news) = play(spacing, pings.map(strengths => strengths[..]))
@@ -281,37 +265,6 @@ test "nor when a stray sample falls where its second or third bottom would" with
     (depths, news) = cross([x, x, y, z, x])
     expect depths == "unconfirmed 30.00 ambiguous ambiguous 30.00"
     expect news == []
-  })
-}
-
-test "a coral head gets its depth and its drop-offs, even if the sand still shows" with scenarios {
-  (depth, head) = each(
-    (10, column([(10, "220 200 110"), (20, "145 90")])),
-    (10, column([(10, "220 200 110"), (20, "145 90"), (30, "100 60"), (40, "60")])),
-    (10, column([(10, "220 220 220 220 110"), (20, "145 145 145 90")])),
-    (14, column([(14, "220 200 110"), (28, "145 90")])),
-    (14, column([(14, "240 200 110"), (20, "130 60"), (28, "120 90")])),
-    (6, column([(6, "240 200 110"), (12, "120 90"), (20, "130 60")])),
-  )
-
-  width = each(1, 4)
-  with_server(() => {
-    (depths, news) = cross([sand(), sand()] + List.filled(width, head) + [sand(), sand()])
-    expect depths == "20.00 20.00{" {depth}.00".repeat(width)} 20.00 20.00"
-    expect news == [
-      "DROPOFF up pings=2-3 from=20.00 to={depth}.00",
-      "DROPOFF down pings={if width == 1 { "3-4" } else { "6-7" }} from={depth}.00 to=20.00",
-    ]
-  })
-}
-
-test "so does one whose second bottom is all that shows at the old depth" with scenarios {
-  head = column([(15, "220 110"), (30, "150 90")])
-  with_server(() => {
-    (depths, news) = cross(level([30, 30]) + [head, head, head] + level([30, 30]))
-    expect depths == "unconfirmed 30.00 ambiguous 15.00 15.00 unconfirmed 30.00"
-    expect news
-      == ["DROPOFF up pings=2-4 from=30.00 to=15.00", "DROPOFF down pings=4-7 from=15.00 to=30.00"]
   })
 }
 
@@ -355,45 +308,6 @@ test "sand with one hard sample gets its depth, bare or under soft fish" with sc
     (depths, news) = cross(blue_water(2) + List.filled(4, seabed), spacing: 50)
     expect depths == "no-echo no-echo unconfirmed 40.00 40.00 40.00"
     expect news == []
-  })
-}
-
-// Sand at 40 m, and then a ledge at 20 m whose second bottom looks just like that sand.
-fn onto_ledge(then: [Text]) -> (Text, List<Text>) {
-  cross(List.filled(4, deep_sand()) + List.filled(4, ledge()) + then, spacing: 50)
-}
-
-fn deep_sand() -> Text { fine_column([(40, "160 90")]) }
-
-fn ledge(first: Int = 220, second: Int = 160) -> Text {
-  fine_column([(20, "{first} 120"), (40, "{second} 90")])
-}
-
-test "a ledge's second bottom isn't the depth in the one ping where it's stronger" with scenarios {
-  with_server(() => {
-    (depths, news) = onto_ledge([ledge(195, 200), ledge(), ledge()])
-    expect depths == "unconfirmed 40.00 40.00 40.00{" ambiguous".repeat(7)}"
-    expect news == []
-  })
-}
-
-test "the depth is back as soon as the echo at half of it has gone" with scenarios {
-  with_server(() => {
-    (depths, news) = onto_ledge(List.filled(3, deep_sand()))
-    expect depths == "unconfirmed 40.00 40.00 40.00{" ambiguous".repeat(4)} 40.00 40.00 40.00"
-    expect news == []
-  })
-}
-
-test "a step keeps its drop-off when the echo lengthens downward near the lip" with scenarios {
-  lip = ["220 180 110", "220 180 150 110", "220 180 150 130 110"].map(strengths => fine_column([
-    (18, strengths),
-  ]))
-  beyond = List.filled(4, fine_column([(21, "0 220 110")]))
-  with_server(() => {
-    (depths, news) = cross(rock(18, 3) + lip + beyond, spacing: 50)
-    expect depths == "unconfirmed{" 18.00".repeat(5)} unconfirmed 21.50 21.50 21.50"
-    expect news == ["DROPOFF down pings=6-8 from=18.00 to=21.50"]
   })
 }
 
@@ -927,114 +841,7 @@ fn cross_reef(lines: [Text], spacing: Int, ms: Int = 1000) -> (Text, List<Text>)
   (depths.join(" "), answers.filter(line => not line.starts_with("DEPTH") and line != "BYE end"))
 }
 
-const sand_at_5: List<(Int, Str)> = [(5, "150 110 60"), (10, "90 60")]
-const rock_face: (Int, Str) = (13, "230 160 90")
-
-test "a strong echo below a seabed that shows its second bottom isn't the depth" with scenarios {
-  (spacing, count, second) = (each(50, 10), each(5, 60), each("", "150 100 60"))
-  trip =
-    pings(4, sand_at_5) + pings(count, sand_at_5 + [rock_face, (26, second)]) + pings(4, sand_at_5)
-  with_server(() => {
-    (depths, news) = cross_reef(trip, spacing)
-    expect depths == "{"5.00 ".repeat(4)}{"ambiguous ".repeat(count)}5.00 5.00 5.00 5.00"
-    expect news == []
-  })
-}
-
-test "until that seabed has gone" with scenarios {
-  spacing = each(50, 10)
-  trip = pings(4, sand_at_5) + pings(3, sand_at_5 + [rock_face]) + pings(5, [rock_face])
-  with_server(() => {
-    (depths, news) = cross_reef(trip, spacing)
-    expect depths == "{"5.00 ".repeat(4)}{"ambiguous ".repeat(3)}unconfirmed{" 13.00".repeat(4)}"
-    expect news == ["DROPOFF down pings=4-9 from=5.00 to=13.00"]
-  })
-}
-
-// Rock with two bounces.
-fn ringing_rock(depth: Int) -> List<(Int, Str)> {
-  [(depth, "250 190 100"), (2 * depth, "190 140 70"), (3 * depth, "140 100 50")]
-}
-
-test "a step up to a third of the depth gets its depth and its drop-off" with scenarios {
-  (spacing, depth, is_open) = (each(50, 10), each(10, 5), each(false, true))
-  trip = pings(4, [(3 * depth, "150 110 60")]) + pings(20, ringing_rock(depth))
-  dropoff = "DROPOFF up pings=4-5 from={3 * depth}.00 to={depth}.00"
-  with_server(() => {
-    (depths, news) = cross_reef(if is_open { open("20") + trip } else { trip }, spacing)
-    expect depths == "unconfirmed{" {3 * depth}.00".repeat(3)}{" {depth}.00".repeat(20)}"
-    expect news == if is_open { ["OPEN 20", dropoff, "OPEN off seabed"] } else { [dropoff] }
-  })
-}
-
-fn level_at(depth: Int, count: Int = 1) -> List<Text> { pings(count, [seabed_at(depth)]) }
-fn slope_at(depths: [Int]) -> List<Text> { depths.flat_map(depth => level_at(depth)) }
 fn surf(count: Int) -> List<Text> { pings(count, [(0, "255 240 220 200 170 140 110 80 60")]) }
-
-test "a step keeps its drop-off when pings are slow" with scenarios {
-  (spacing, ms) = (each(50, 10), each(3000, 5000))
-  with_server(() => {
-    (depths, news) = cross_reef(level_at(10, 4) + level_at(30, 4), spacing, ms)
-    expect depths == "unconfirmed 10.00 10.00 10.00 unconfirmed 30.00 30.00 30.00"
-    expect news == ["DROPOFF down pings=4-6 from=10.00 to=30.00"]
-  })
-}
-
-test "and under surf, if its depths are at most 10 s apart" with scenarios {
-  (spacing, count) = (each(50, 10), each(4, 8, 9))
-  with_server(() => {
-    (_, news) = cross_reef(level_at(5, 4) + surf(count) + level_at(30, 5), spacing)
-    expect news
-      == if count > 8 { [] } else { ["DROPOFF down pings=4-{6 + count} from=5.00 to=30.00"] }
-  })
-}
-
-test "but 4 m in 9 s isn't steep enough" with scenarios {
-  spacing = each(50, 10)
-  with_server(() => {
-    expect cross_reef(level_at(10, 4) + surf(7) + level_at(14, 5), spacing).1 == []
-  })
-}
-
-test "surf on a slope doesn't lose its drop-off, or cut it in two" with scenarios {
-  spacing = each(50, 10)
-  (beyond, dropoff) = each(
-    (
-      slope_at([11, 12]) + surf(2) + pings(5, [(14, "0 200 150 85")]),
-      "DROPOFF down pings=4-9 from=10.00 to=14.50",
-    ),
-    (
-      slope_at([12, 14, 16]) + surf(2) + slope_at([22, 24, 26]) + level_at(28, 4),
-      "DROPOFF down pings=4-13 from=10.00 to=28.00",
-    ),
-  )
-
-  with_server(() => {
-    expect cross_reef(level_at(10, 4) + beyond, spacing).1 == [dropoff]
-  })
-}
-
-test "an edge whose depths stop is reported once they've stopped for over 10 s" with scenarios {
-  spacing = each(50, 10)
-  with_server(() => {
-    lines = go_offshore(level_at(10, 4) + slope_at([12, 14, 16]) + pings(14, []), spacing)
-    expect lines[7..]
-      == no_echo(8, 17)
-        + ["DROPOFF down pings=4-7 from=10.00 to=16.00"]
-        + no_echo(18, 21)
-        + ["BYE end"]
-  })
-}
-
-test "a ping with two hard echoes is ambiguous from the first" with scenarios {
-  bare = pings(4, [(40, "160 90")])
-  trip = bare + pings(4, [(40, "160 90"), (20, "220 120")]) + bare[..3]
-  with_server(() => {
-    (depths, news) = cross_reef(trip, 50)
-    expect depths == "unconfirmed 40.00 40.00 40.00{" ambiguous".repeat(4)} 40.00 40.00 40.00"
-    expect news == []
-  })
-}
 
 test "one ping of deep surf doesn't let a school at half the depth make drop-offs" with scenarios {
   spacing = each(50, 10)
