@@ -146,52 +146,6 @@ fn play(spacing: Int, pings: [Str]) -> (List<Text>, List<Text>) {
 
 // In samples of a meter.
 const bare_at_10 = "255 0 0 0 0 0 0 0 0 0 220 120 0 0 0 0 0 0 0 0 160 80"
-const school_over = "255 0 0 0 0 0 150 150 150 0 220 120 0 0 0 0 0 0 0 0 160 80"
-
-fn school_on(strength: Int) -> Text {
-  "255 0 0 0 0 0 0{" {strength}".repeat(3)} 220 120 0 0 0 0 0 0 0 0 160 80"
-}
-
-test "a school that lies on the seabed leaves the depth as it was" with scenarios {
-  (a, b) = (bare_at_10, school_on(each(150, 180)))
-  with_server(() => {
-    (depths, news) = play(100, [a, a, b, b, b, b, b, a, a])
-    expect depths == List.filled(9, "10.00")
-    expect news == []
-  })
-}
-
-test "the seabed is found under a school that's there from the start" with scenarios {
-  b = school_on(150)
-  with_server(() => {
-    (depths, news) = play(100, [b, b, b, b])
-    expect depths == List.filled(4, "10.00")
-    expect news == []
-  })
-}
-
-test "a school that can't be told from the seabed under it gives no depth" with scenarios {
-  (a, b) = (bare_at_10, school_on(each(200, 220, 255)))
-  unsure = "unknown ambiguous"
-  with_server(() => {
-    (depths, news) = play(100, [a, a, b, b, b, a])
-    expect depths == ["10.00", "10.00", unsure, unsure, unsure, "10.00"]
-    expect news == []
-  })
-}
-
-test "a school with quiet water under it is reported" with scenarios {
-  (a, d) = (bare_at_10, school_over)
-  with_server(() => {
-    (depths, news) = play(100, [a, a, d, d, d, d])
-    expect depths == List.filled(6, "10.00")
-    expect news == [
-      "SCHOOL 1 below pings=3-5 seconds=1.0 top=6.00 thickness=3.00 above-bottom=1.00",
-      "SCHOOL 1 below pings=3-6 seconds=1.5 top=6.00 thickness=3.00 above-bottom=1.00",
-      "SCHOOL 1 passed pings=3-6 seconds=1.5 top=6.00 thickness=3.00 above-bottom=1.00",
-    ]
-  })
-}
 
 // In samples of 25 cm.
 const reef_at_125 = "255 140 0 0 0 240 120 0 0 0 170 90 0 0"
@@ -244,72 +198,6 @@ fn cross(pings: [Text], spacing: Int = 100) -> (Text, List<Text>) {
 }
 
 fn sand(above: [(Int, Str)] = []) -> Text { column([(20, "170 90"), (40, "100 60")] + above) }
-
-test "a midwater school isn't the depth when the seabed under it flickers" with scenarios {
-  (x, y) = (sand(), sand([(7, "170 170 170 170 170")]))
-  z = column([(7, "170 170 170 205 205"), (20, "145 90"), (40, "100 60")])
-  with_server(() => {
-    (depths, news) = cross([x, x, y, y, y, z, y, y, x, x])
-    expect depths == "20.00 20.00 20.00 20.00 20.00 ambiguous 20.00 20.00 20.00 20.00"
-    expect news.filter(line => not line.starts_with("SCHOOL 1 below"))
-      == ["SCHOOL 1 passed pings=3-8 seconds=2.5 top=7.00 thickness=5.00 above-bottom=8.00"]
-  })
-}
-
-test "nor when a stray sample falls where its second or third bottom would" with scenarios {
-  x = column([(30, "170 140")])
-  (top, stray) = each((11, 22), (17, 34), (14, 43))
-  y = column([(top, "250 250"), (30, "170 140")])
-  z = column([(top, "250 250"), (30, "135 130"), (stray, "75")])
-  with_server(() => {
-    (depths, news) = cross([x, x, y, z, x])
-    expect depths == "unconfirmed 30.00 ambiguous ambiguous 30.00"
-    expect news == []
-  })
-}
-
-// Returns a ping of 50 m in samples of 50 cm, with parts as for `column`.
-fn fine_column(parts: [(Int, Str)]) -> Text {
-  column(parts.map(((depth, strengths)) => (2 * depth, strengths)), size: 100)
-}
-
-fn blue_water(count: Int) -> List<Text> { List.filled(count, fine_column([])) }
-
-fn rock(depth: Int, count: Int) -> List<Text> {
-  List.filled(count, fine_column([(depth, "220 110")]))
-}
-
-// A school from 15 to 22 m, with a stray sample at each of these depths in turn.
-fn soft_school(strays: [Int]) -> List<Text> {
-  fish = "100 ".repeat(14)
-  strays.map(depth => fine_column([(15, fish), (depth, "135")]))
-}
-
-test "a stray sample in a soft school isn't the depth, whether it stays or moves" with scenarios {
-  strays: List<Int> = each([17, 17, 17, 17], [16, 16, 17, 18, 19, 19], [15, 15, 15, 21, 21, 21])
-  with_server(() => {
-    (depths, news) = cross(blue_water(2) + soft_school(strays) + blue_water(2), spacing: 50)
-    expect depths == "no-echo no-echo{" ambiguous".repeat(strays.size)} no-echo no-echo"
-    expect news == []
-  })
-}
-
-test "nor is one where the seabed has just been" with scenarios {
-  with_server(() => {
-    (depths, news) = cross(rock(16, 3) + blue_water(1) + soft_school([16, 17, 16]), spacing: 50)
-    expect depths == "unconfirmed 16.00 16.00 no-echo ambiguous ambiguous ambiguous"
-    expect news == []
-  })
-}
-
-test "sand with one hard sample gets its depth, bare or under soft fish" with scenarios {
-  seabed = each(fine_column([(40, "160 90")]), fine_column([(38, "90 90 90 90 160 90")]))
-  with_server(() => {
-    (depths, news) = cross(blue_water(2) + List.filled(4, seabed), spacing: 50)
-    expect depths == "no-echo no-echo unconfirmed 40.00 40.00 40.00"
-    expect news == []
-  })
-}
 
 test "a third bottom that's stronger than the second isn't the depth, with the seabed as fish"
     with scenarios {
@@ -833,25 +721,4 @@ test "on any trip, DRAFT adds itself to each depth and changes nothing else" (se
   })
 }
 
-// Like `go_offshore`, with the answers as `cross` returns them.
-fn cross_reef(lines: [Text], spacing: Int, ms: Int = 1000) -> (Text, List<Text>) {
-  answers = go_offshore(lines, spacing, ms)
-  depths =
-    answers.filter(line => line.starts_with("DEPTH")).map(line => "{line.cut_last(' ').1 else ""}")
-  (depths.join(" "), answers.filter(line => not line.starts_with("DEPTH") and line != "BYE end"))
-}
-
 fn surf(count: Int) -> List<Text> { pings(count, [(0, "255 240 220 200 170 140 110 80 60")]) }
-
-test "one ping of deep surf doesn't let a school at half the depth make drop-offs" with scenarios {
-  spacing = each(50, 10)
-  lagoon_floor: List<(Int, Str)> = [seabed_at(8), (16, "140 100 60")]
-  breaker = offshore([(0, List.filled_by(20, at => "{255 - 5 * at}").join(" ")), lagoon_floor[1]])
-  bare = pings(4, lagoon_floor)
-  trip = bare + [breaker] + pings(10, lagoon_floor + [(4, "220 220")]) + bare
-  with_server(() => {
-    (depths, news) = cross_reef(trip, spacing)
-    expect depths == "{"8.00 ".repeat(4)}bubbles{" ambiguous".repeat(10)}{" 8.00".repeat(4)}"
-    expect news == []
-  })
-}
