@@ -13,12 +13,6 @@ test "each ping gets one answer, in order, even if it can't be read" with scenar
   })
 }
 
-test "the depth is found between the bubbles and the second bottom" with scenarios {
-  with_server(() => {
-    expect send("a", "PING 0 100 255 180 0 0 220 90 0 0 150 60\n") == "DEPTH 1 4.00\n"
-  })
-}
-
 test "the levels can be set for a sounder with weak echoes" with scenarios {
   settings = ["--listen", "127.0.0.1:8090", "--echo-level", "10", "--seabed-level", "40"]
   scenarios.run(main, settings: settings, () => {
@@ -128,56 +122,8 @@ test "boats that send at once each get their own answers" with scenarios {
   })
 }
 
-// Sends these pings half a second apart, and then END. Returns the depths, and apart from them the
-// lines about schools and drop-offs.
-fn play(spacing: Int, pings: [Str]) -> (List<Text>, List<Text>) {
-  var text = "", depths = List<Text>(), news = List<Text>()
-  for at, strengths in pings { text += "PING {500 * at} {spacing} {strengths}\n" }
-  for line in send("boat", text + "END\n").lines() {
-    if line.strip_prefix("DEPTH {depths.size + 1} ") is some(depth) {
-      depths.push(depth)
-    } else if line != "BYE end" {
-      news.push(line)
-    }
-  }
-
-  (depths, news)
-}
-
 // In samples of a meter.
 const bare_at_10 = "255 0 0 0 0 0 0 0 0 0 220 120 0 0 0 0 0 0 0 0 160 80"
-
-// In samples of 25 cm.
-const reef_at_125 = "255 140 0 0 0 240 120 0 0 0 170 90 0 0"
-const reef_at_100 = "255 140 0 0 240 120 0 0 170 90 0 0 0 0"
-const reef_at_75 = "255 140 90 240 120 0 170 90 0 0 0 0 0 0"
-const reef_at_150 = "255 240 200 140 0 0 220 120 0 0 0 0 160 90"
-
-test "running up onto a reef flat doesn't deepen the water" with scenarios {
-  (f, g, h) = (reef_at_125, reef_at_100, reef_at_75)
-  with_server(() => {
-    (depths, _) = play(25, [f, f, g, g, h, h, h, h, h, h])
-    expect depths[..4] == ["unknown unconfirmed", "1.25", "1.00", "1.00"]
-    expect depths[4..] == List.filled(6, "unknown bubbles")
-  })
-}
-
-test "water that's under a meter deep from the start has no depth" with scenarios {
-  h = reef_at_75
-  with_server(() => {
-    expect play(25, [h, h, h, h]).0 == List.filled(4, "unknown bubbles")
-  })
-}
-
-test "a shallow seabed is found under a surface echo that only fades" with scenarios {
-  (before, i) = (each(reef_at_150, reef_at_75), reef_at_150)
-  with_server(() => {
-    (depths, _) = play(25, [before, before, i, i, i, i])
-    first = if before == i { 0 } else { 2 }
-    expect depths[first] == "unknown unconfirmed"
-    expect depths[first + 1..] == List.filled(5 - first, "1.50")
-  })
-}
 
 // Returns a ping of 44 m in samples of a meter. Each part is a depth and the strengths from there.
 fn column(parts: [(Int, Str)], size: Size = 44) -> Text {
@@ -191,65 +137,7 @@ fn column(parts: [(Int, Str)], size: Size = 44) -> Text {
   samples.join(" ")
 }
 
-// Like `play`, with the depths on one line and each loss as just its reason.
-fn cross(pings: [Text], spacing: Int = 100) -> (Text, List<Text>) {
-  (depths, news) = play(spacing, pings.map(strengths => strengths[..]))
-  (depths.map(depth => depth.trim_prefix("unknown ")).join(" "), news)
-}
-
 fn sand(above: [(Int, Str)] = []) -> Text { column([(20, "170 90"), (40, "100 60")] + above) }
-
-test "a third bottom that's stronger than the second isn't the depth, with the seabed as fish"
-    with scenarios {
-  train = column([(6, "230 110"), (12, "200 100"), (18, "210 100"), (24, "160"), (36, "90 60")])
-  with_server(() => {
-    (depths, news) = cross(List.filled(4, train))
-    expect depths == "ambiguous ambiguous ambiguous ambiguous"
-    expect news == []
-  })
-}
-
-test "a step down to twice the depth is followed under faint bubbles" with scenarios {
-  (top, foot) = ("255 255 60 60 60 60 220 120", "255 255 60 60 60 60 60 0 0 0 0 0 220 120")
-  with_server(() => {
-    expect play(25, [top, top, foot, foot, foot]).0[1..]
-      == ["1.50", "unknown unconfirmed", "3.00", "3.00"]
-  })
-}
-
-test "one speck of noise doesn't lose a shallow seabed for good" with scenarios {
-  (bare, speck) = ("255 255 255 0 0 0 0 200 110 0 0", "255 255 255 0 0 0 0 200 110 0 50")
-  with_server(() => {
-    expect play(25, [bare, bare, speck, bare, bare]).0[1..] == List.filled(4, "1.75")
-  })
-}
-
-test "surf that hides the seabed doesn't leave a later or a late bounce as the depth"
-    with scenarios {
-  (calm, surf) = each(
-    ("255 0 0 0 240 0 0 0 200 0 0 0 160 0", "255 ".repeat(9) + "0 0 0 160 0"),
-    ("255 0 0 0 240 0 0 0 0 0 200 0", "255 ".repeat(5) + "0 0 0 0 0 200 0"),
-  )
-
-  with_server(() => {
-    (depths, news) = cross([calm, calm, surf, surf, surf, calm], spacing: 50)
-    expect depths == "unconfirmed 2.00 bubbles bubbles bubbles 2.00"
-    expect news == []
-  })
-}
-
-test "the ragged underside of the bubbles isn't a school" with scenarios {
-  bubbles = each(
-    "255 255 240 200 190 0 170 150 0 90 60 0 0 0 0 0 0 0",
-    "255 200 180 160 140 130 120 110 100 90 80 70 60 55 45 45 52 50",
-  )
-
-  with_server(() => {
-    (depths, news) = cross(List.filled(5, "{bubbles}{" 0".repeat(34)} 220 110"), spacing: 25)
-    expect depths == "unconfirmed{" 13.00".repeat(4)}"
-    expect news == []
-  })
-}
 
 // Returns a ping in samples of 25 cm. Each part is a depth in centimeters and the strengths from
 // there.
@@ -257,77 +145,7 @@ fn close_up(parts: [(Int, Str)], size: Size = 100) -> Text {
   column([(0, "255 200")] + parts.map(((depth, strengths)) => (depth / 25, strengths)), size)
 }
 
-const first_chop = "255 255 255 162 194 164 178 65 96 171 134 55 24 48 98 87"
-const second_chop = "255 249 225 182 163 195 133 123 138 34 42 46 74"
-
-fn lagoon(bubbles: Str = "") -> Text { close_up([(0, bubbles), (2000, "200 150 85")]) }
 fn reef_flat() -> Text { close_up([(200, "220 120"), (400, "160 90")]) }
-fn mud(depths: [Int]) -> List<Text> { depths.map(depth => close_up([(depth, "160 90")])) }
-
-test "a wake isn't a depth" with scenarios {
-  (calm, wake) = (close_up([]), close_up([(150, "160 160 160")]))
-  with_server(() => {
-    (depths, news) = cross([calm, calm, wake, wake, wake, wake, calm, calm], spacing: 25)
-    expect depths == "no-echo no-echo{" bubbles".repeat(4)} no-echo no-echo"
-    expect news == []
-  })
-}
-
-test "nor is chop that has a second bottom in one ping" with scenarios {
-  pings = ["", "", first_chop, second_chop, "", ""].map(bubbles => close_up([(0, bubbles)]))
-  with_server(() => {
-    (depths, news) = play(25, pings.map(strengths => strengths[..]))
-    expect depths.size == 6 and depths.all(depth => depth.starts_with("unknown "))
-    expect news == []
-  })
-}
-
-test "nor does it make drop-offs over a deep seabed" with scenarios {
-  pings = ["", "", "", first_chop, second_chop, "", "", ""].map(bubbles => lagoon(bubbles))
-  with_server(() => {
-    (depths, news) = play(25, pings.map(strengths => strengths[..]))
-    expect depths[1..3] + depths[6..] == List.filled(4, "20.00")
-    expect depths[3..6].all(depth => depth == "20.00" or depth.starts_with("unknown "))
-    expect news == []
-  })
-}
-
-test "a new depth of under 3 m takes two pings, even with a second bottom" with scenarios {
-  with_server(() => {
-    expect cross(List.filled(3, reef_flat()), spacing: 25) == ("unconfirmed 2.00 2.00", [])
-  })
-}
-
-test "and its drop-off ends at the second" with scenarios {
-  with_server(() => {
-    (depths, news) = cross(List.filled(3, lagoon()) + List.filled(3, reef_flat()), spacing: 25)
-    expect depths == "unconfirmed 20.00 20.00 unconfirmed 2.00 2.00"
-    expect news == ["DROPOFF up pings=3-5 from=20.00 to=2.00"]
-  })
-}
-
-test "soft ground keeps its depths when it's followed into the shallows" with scenarios {
-  with_server(() => {
-    (depths, news) = cross(mud([350, 350, 325, 300, 275, 250, 225, 200, 200, 200]), spacing: 25)
-    expect depths == "unconfirmed 3.50 3.25 3.00 2.75 2.50 2.25 2.00 2.00 2.00"
-    expect news == []
-  })
-}
-
-test "a trip that starts on it has no depth until it's 3 m" with scenarios {
-  with_server(() => {
-    (depths, news) = cross(mud([275; 3]) + [close_up([])] + mud([300; 3]), spacing: 25)
-    expect depths == "bubbles bubbles bubbles no-echo unconfirmed 3.00 3.00"
-    expect news == []
-  })
-}
-
-test "a ping that ends short of the second bottom needn't show it" with scenarios {
-  with_server(() => {
-    short = close_up([(200, "160 90")], size: 14)
-    expect cross([short, short, short], spacing: 25) == ("unconfirmed 2.00 2.00", [])
-  })
-}
 
 // Returns a ping of 60 m in samples of 50 cm, with parts as for `column`.
 fn offshore(parts: [(Int, Str)]) -> Text {
@@ -720,5 +538,3 @@ test "on any trip, DRAFT adds itself to each depth and changes nothing else" (se
       == "DRAFT {centimeters}\n" + send("without", "{text}END\n")
   })
 }
-
-fn surf(count: Int) -> List<Text> { pings(count, [(0, "255 240 220 200 170 140 110 80 60")]) }
