@@ -21,6 +21,9 @@ pub const rock = "220 110"
 pub const ground = "200 150 85"
 pub const mud = "160 90"
 
+pub const reef: List<Echo> = [(1000, "220 120"), (2000, "160 80")]  // with its second bottom
+pub const bait: Echo = (2000, "90 90 90 90 90 90 90 90")            // a soft school
+
 pub type Step =
   | ping(List<Echo>)  // quiet water, but for the surface's echo and these
   | written(Text)     // a ping that has just these samples
@@ -46,6 +49,7 @@ pub fn resample(spacing: Int) -> Trip { [:resample(spacing)] }
 pub data Sounder { spacing: Int, range: Int, surface: Text, ms: Int }
 
 pub const coarse = Sounder { spacing: 100, range: 4400, surface: "255", ms: 500 }
+pub const short = Sounder { spacing: 100, range: 2200, surface: "255", ms: 500 }
 pub const medium = Sounder { spacing: 50, range: 5000, surface: "255", ms: 500 }
 pub const fine = Sounder { spacing: 25, range: 2500, surface: "255 200", ms: 500 }
 pub const slow = Sounder { spacing: 50, range: 6000, surface: "255 200", ms: 1000 }

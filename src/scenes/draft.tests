@@ -3,12 +3,11 @@ import random
 import tasks
 import server/scenarios { write_bytes }
 import ./boat {
-  Echo, Sounder, blue_water, coarse, command, fine, ground, no_echo, pings, send, slow, with_server,
+  Echo, bait, blue_water, command, fine, ground, no_echo, pings, reef, send, short, slow,
+  with_server,
 }
 
 with scenarios
-
-const bait: Echo = (2000, "90 ".repeat(8))
 
 test "the draft is added to a depth" {
   with_server(() => {
@@ -38,23 +37,21 @@ test "the draft is added to a school's top, but not its thickness or its height"
 }
 
 test "the draft is added to both ends of a drop-off" {
+  trip = command("DRAFT 25") + pings(3, [(1000, ground)]) + pings(5, [(1600, ground)])
   with_server(() => {
-    expect slow.play(
-      command("DRAFT 25") + pings(3, [(1000, ground)]) + pings(5, [(1600, ground)])
-    ).lines
-      == [
-        "DRAFT 25",
-        "DEPTH 1 unknown unconfirmed",
-        "DEPTH 2 10.25",
-        "DEPTH 3 10.25",
-        "DEPTH 4 unknown unconfirmed",
-        "DEPTH 5 16.25",
-        "DEPTH 6 16.25",
-        "DROPOFF down pings=3-5 from=10.25 to=16.25",
-        "DEPTH 7 16.25",
-        "DEPTH 8 16.25",
-        "BYE end",
-      ]
+    expect slow.play(trip).lines == [
+      "DRAFT 25",
+      "DEPTH 1 unknown unconfirmed",
+      "DEPTH 2 10.25",
+      "DEPTH 3 10.25",
+      "DEPTH 4 unknown unconfirmed",
+      "DEPTH 5 16.25",
+      "DEPTH 6 16.25",
+      "DROPOFF down pings=3-5 from=10.25 to=16.25",
+      "DEPTH 7 16.25",
+      "DEPTH 8 16.25",
+      "BYE end",
+    ]
   })
 }
 
@@ -129,11 +126,10 @@ test "a DRAFT is refused even after a ping that couldn't be read" {
 }
 
 test "boats that send at once each have their own draft, or none" {
-  reef = Sounder { ..coarse, range: 2200 }.samples([(1000, "220 120"), (2000, "160 80")])
   starts = ["DRAFT 35\n", "", "DRAFT 5\n"]
   with_server(() => {
     answers = simulate(only: [], () => tasks.map_index(3, boat => {
-      send("boat-{boat}", starts[boat]) + send("boat-{boat}", "PING 0 100 {reef}\n")
+      send("boat-{boat}", starts[boat]) + send("boat-{boat}", "PING 0 100 {short.samples(reef)}\n")
     }))
 
     expect answers == ["DRAFT 35\nDEPTH 1 10.35\n", "DEPTH 1 10.00\n", "DRAFT 5\nDEPTH 1 10.05\n"]
@@ -174,6 +170,7 @@ test "on any trip, DRAFT adds itself to each depth and changes nothing else" (se
       (seabed, ground),
       (2 * seabed + rng.between(0, 50), second),
     ]
+
     text += "PING {500 * at} 25 {fine.samples(echoes.filter(echo => echo.0 < fine.range))}\n"
   }
 

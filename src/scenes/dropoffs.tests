@@ -1,17 +1,15 @@
 // A steep edge is one drop-off, even if some of its pings have no depth.
 import server/scenarios
 import ./boat {
-  Sounder, blue_water, coarse, ground, medium, no_echo, over, pings, resample, rock, slow, surf,
-  with_server,
+  Sounder, blue_water, ground, medium, no_echo, over, pings, reef, resample, rock, short, slow,
+  surf, with_server,
 }
 
 with scenarios
 
 test "a real drop to twice the depth is reported" {
-  reef = Sounder { ..coarse, range: 2200 }
   with_server(() => {
-    replies =
-      reef.play(pings(2, [(1000, "220 120"), (2000, "160 80")]) + over("220 120", [2000; 4]))
+    replies = short.play(pings(2, reef) + over("220 120", [2000; 4]))
     expect replies.depths == "10.00 10.00 unconfirmed 20.00 20.00 20.00"
     expect replies.news == ["DROPOFF down pings=2-4 from=10.00 to=20.00"]
   })

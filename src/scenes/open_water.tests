@@ -1,10 +1,11 @@
 // With OPEN, schools are shown in pings that have no depth, until the seabed overrules it.
 import server/scenarios { write_bytes }
-import ./boat { Echo, blue_water, command, fine, ground, no_echo, pings, send, slow, with_server }
+import ./boat {
+  Echo, bait, blue_water, command, fine, ground, no_echo, pings, send, slow, with_server,
+}
 
 with scenarios
 
-const bait: Echo = (2000, "90 ".repeat(8))
 const tuna: Echo = (2000, "170 ".repeat(12))
 
 // The line for school 1, when it's at 20 m.
@@ -14,23 +15,23 @@ fn school(verb: Str, first: Int, last: Int, thickness: Int = 4, height: Str = "u
 }
 
 test "a school is shown in open water" {
+  trip = command("OPEN 100") + blue_water(1) + pings(4, [bait]) + blue_water(3)
   with_server(() => {
-    expect slow.play(command("OPEN 100") + blue_water(1) + pings(4, [bait]) + blue_water(3)).lines
-      == [
-        "OPEN 100",
-        "DEPTH 1 unknown no-echo",
-        "DEPTH 2 unknown no-echo",
-        "DEPTH 3 unknown no-echo",
-        "SCHOOL 1 below pings=2-4 seconds=2.0 top=20.00 thickness=4.00 above-bottom=unknown",
-        "DEPTH 4 unknown no-echo",
-        "SCHOOL 1 below pings=2-5 seconds=3.0 top=20.00 thickness=4.00 above-bottom=unknown",
-        "DEPTH 5 unknown no-echo",
-        "DEPTH 6 unknown no-echo",
-        "DEPTH 7 unknown no-echo",
-        "SCHOOL 1 passed pings=2-5 seconds=3.0 top=20.00 thickness=4.00 above-bottom=unknown",
-        "DEPTH 8 unknown no-echo",
-        "BYE end",
-      ]
+    expect slow.play(trip).lines == [
+      "OPEN 100",
+      "DEPTH 1 unknown no-echo",
+      "DEPTH 2 unknown no-echo",
+      "DEPTH 3 unknown no-echo",
+      "SCHOOL 1 below pings=2-4 seconds=2.0 top=20.00 thickness=4.00 above-bottom=unknown",
+      "DEPTH 4 unknown no-echo",
+      "SCHOOL 1 below pings=2-5 seconds=3.0 top=20.00 thickness=4.00 above-bottom=unknown",
+      "DEPTH 5 unknown no-echo",
+      "DEPTH 6 unknown no-echo",
+      "DEPTH 7 unknown no-echo",
+      "SCHOOL 1 passed pings=2-5 seconds=3.0 top=20.00 thickness=4.00 above-bottom=unknown",
+      "DEPTH 8 unknown no-echo",
+      "BYE end",
+    ]
   })
 }
 
@@ -115,10 +116,9 @@ test "nothing is searched for 5 s after a shallower depth, even one from before 
 }
 
 test "a school that may have been the seabed is withdrawn, even once OPEN is off" {
+  trip = command("OPEN 100") + pings(3, [bait]) + command("OPEN off") + pings(2, [(2400, ground)])
   with_server(() => {
-    lines = slow.play(
-      command("OPEN 100") + pings(3, [bait]) + command("OPEN off") + pings(2, [(2400, ground)])
-    ).lines
+    lines = slow.play(trip).lines
     expect lines[3..] == [
       school("below", 1, 3),
       "DEPTH 3 unknown no-echo",

@@ -1,14 +1,11 @@
 // A school isn't the depth, whether it lies on the seabed, swims over it or has no seabed under it.
 import server/scenarios
 import ./boat {
-  Echo, Sounder, Trip, blue_water, coarse, ground, medium, mud, over, pings, resample, rock, slow,
-  with_server,
+  Echo, Trip, blue_water, coarse, ground, medium, mud, over, pings, reef, resample, rock, short,
+  slow, with_server,
 }
 
 with scenarios
-
-const short_range = Sounder { ..coarse, range: 2200 }
-const reef: List<Echo> = [(1000, "220 120"), (2000, "160 80")]
 
 // A school that's 3 m thick, and lies on the reef.
 fn school_on_reef(count: Int, strength: Int) -> Trip {
@@ -18,7 +15,7 @@ fn school_on_reef(count: Int, strength: Int) -> Trip {
 test "a school that lies on the seabed leaves the depth as it was" {
   trip = pings(2, reef) + school_on_reef(5, each(150, 180)) + pings(2, reef)
   with_server(() => {
-    replies = short_range.play(trip)
+    replies = short.play(trip)
     expect replies.depths == "10.00{" 10.00".repeat(8)}"
     expect replies.news == []
   })
@@ -26,7 +23,7 @@ test "a school that lies on the seabed leaves the depth as it was" {
 
 test "the seabed is found under a school that's there from the start" {
   with_server(() => {
-    replies = short_range.play(school_on_reef(4, 150))
+    replies = short.play(school_on_reef(4, 150))
     expect replies.depths == "10.00 10.00 10.00 10.00"
     expect replies.news == []
   })
@@ -35,7 +32,7 @@ test "the seabed is found under a school that's there from the start" {
 test "a school that can't be told from the seabed under it gives no depth" {
   trip = pings(2, reef) + school_on_reef(3, each(200, 220, 255)) + pings(1, reef)
   with_server(() => {
-    replies = short_range.play(trip)
+    replies = short.play(trip)
     expect replies.depths == "10.00 10.00 ambiguous ambiguous ambiguous 10.00"
     expect replies.news == []
   })
