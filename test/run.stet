@@ -1,5 +1,6 @@
-// Checks the built server for what a simulation can't show: half-closed sockets, the largest pings
-// and many boats at once. The program's path is in PROGRAM, and a free port is in PORT.
+// Checks the built server for what a simulation can't show: its exit code, half-closed sockets, the
+// largest pings and many boats at once. The program's path is in PROGRAM, and a free port is in
+// PORT.
 import exec
 import net
 import settings
@@ -130,9 +131,22 @@ fn check_most_echoes_around_a_seabed(port: net.Port) {
   check("the most echoes", exchange(port, bare + crowded), ["DEPTH 1 2000.00"] + expected)
 }
 
+fn check_bad_levels(program: Str, port: net.Port) {
+  for level in ["0", "129"] {
+    command = exec.any_program(program, ["--listen", "127.0.0.1:{port}", "--echo-level", level])
+    run = exec.run(command, timeout: 10s)
+    is_refused = run.status is :exited(2) and run.error.contains("--echo-level")
+    if not (is_refused and run.unchecked_output.is_empty()) {
+      panic("an echo level of {level} wasn't refused")
+    }
+  }
+}
+
 fn main() {
   program = Env.get("PROGRAM") else panic("PROGRAM isn't set")
   port = settings.port("PORT") else panic("PORT isn't set")
+  check_bad_levels(program, port)
+
   command = exec.any_program(program, ["--listen", "127.0.0.1:{port}"])
   :started(server) = exec.start(command, exec.Start { output: :pipe, error: :inherit })
     else panic("the server didn't start")

@@ -27,6 +27,7 @@ pub const bait: Echo = (2000, "90 90 90 90 90 90 90 90")            // a soft sc
 pub type Step =
   | ping(List<Echo>)  // quiet water, but for the surface's echo and these
   | written(Text)     // a ping that has just these samples
+  | garbled           // a ping that can't be read, which still takes its turn
   | command(Text)     // a line that isn't a ping
   | resample(Int)     // a finer spacing for the later pings, which repeat each sample to fill it
 
@@ -42,6 +43,7 @@ pub fn over(strengths: Str, depths: [Int]) -> Trip {
 }
 
 pub fn written(samples: [Str]) -> Trip { samples.map(strengths => Step.written(strengths)) }
+pub fn garbled(count: Int) -> Trip { List.filled(count, Step.garbled) }
 pub fn command(line: Str) -> Trip { [:command(line.trim())] }
 pub fn resample(spacing: Int) -> Trip { [:resample(spacing)] }
 
@@ -74,6 +76,11 @@ pub fn Sounder.play(self, trip: [Step]) -> Replies {
     samples: Text = match step {
       :ping(echoes) => @samples(echoes)
       :written(strengths) => strengths
+      :garbled => {
+        text += "PING x\n"
+        time += @ms
+        continue
+      }
       :command(line) => {
         text += "{line}\n"
         continue
@@ -111,6 +118,8 @@ fn Replies.new(text: Str) -> Replies {
 
   Replies { lines: text.lines().map(line => "{line}"), depths: depths.join(" "), news }
 }
+
+pub fn Replies.line_after(self, line: Text) -> Text? { @lines.get((try @lines.find(line)) + 1) }
 
 // The lines for a run of pings that show no seabed.
 pub fn no_echo(first: Int, last: Int) -> List<Text> {

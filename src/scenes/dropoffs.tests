@@ -1,8 +1,8 @@
 // A steep edge is one drop-off, even if some of its pings have no depth.
 import server/scenarios
 import ./boat {
-  Sounder, blue_water, ground, medium, no_echo, over, pings, reef, resample, rock, short, slow,
-  surf, with_server,
+  Sounder, blue_water, garbled, ground, medium, no_echo, over, pings, reef, resample, rock, short,
+  slow, surf, with_server,
 }
 
 with scenarios
@@ -68,6 +68,25 @@ test "surf on a slope doesn't lose its drop-off, or cut it in two" {
 
   with_server(() => {
     expect slow.play(resample(spacing) + over(ground, [1000; 4]) + beyond).news == [dropoff]
+  })
+}
+
+test "a step keeps its drop-off across pings that can't be read, if the others are 5 s apart" {
+  dropoff = "DROPOFF down pings=4-10 from=10.00 to=24.00"
+  with_server(() => {
+    replies = slow.play(over(ground, [1000; 4]) + garbled(4) + over(ground, [2400; 4]))
+    expect replies.depths
+      == "unconfirmed 10.00 10.00 10.00{" bad-time".repeat(4)} unconfirmed 24.00 24.00 24.00"
+    expect replies.news == [dropoff] and replies.line_after(dropoff) == "DEPTH 12 24.00"
+  })
+}
+
+test "a step has no drop-off if the pings that can be read are 6 s apart" {
+  with_server(() => {
+    replies = slow.play(over(ground, [1000; 4]) + garbled(5) + over(ground, [2400; 4]))
+    expect replies.depths
+      == "unconfirmed 10.00 10.00 10.00{" bad-time".repeat(5)} unconfirmed 24.00 24.00 24.00"
+    expect replies.news == []
   })
 }
 

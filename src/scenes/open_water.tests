@@ -1,7 +1,8 @@
 // With OPEN, schools are shown in pings that have no depth, until the seabed overrules it.
 import server/scenarios { write_bytes }
 import ./boat {
-  Echo, bait, blue_water, command, fine, ground, no_echo, pings, send, slow, with_server,
+  Echo, bait, blue_water, command, fine, ground, no_echo, over, pings, send, slow, surf,
+  with_server,
 }
 
 with scenarios
@@ -83,6 +84,16 @@ test "an echo that reaches the fisher's depth, or the ping's end, isn't fish" {
   })
 }
 
+test "a ping that's noise isn't searched for fish" {
+  noise = over("200 0 ".repeat(17), [300; 3])
+  trip = command("OPEN 30") + over(ground, [4000; 3]) + noise + over(ground, [4000])
+  with_server(() => {
+    replies = slow.play(trip)
+    expect replies.depths == "unconfirmed 40.00 40.00 noise noise noise 40.00"
+    expect replies.news == ["OPEN 30"]
+  })
+}
+
 test "a school keeps its id, and only has a height in the pings that have a depth" {
   over_ground: List<Echo> = [bait, (5000, ground)]
   trip = command("OPEN 30") + pings(4, over_ground) + pings(1, [bait]) + pings(1, over_ground)
@@ -155,6 +166,19 @@ test "a faint seabed is withdrawn once it gets a depth, and 10 s of those turn O
   end = no_echo(16, 17) + [school("passed", 1, 15, height: "6.00")] + no_echo(18, 24) + ["BYE end"]
   with_server(() => {
     expect slow.play(trip).lines == start + over_ground.join([]) + end
+  })
+}
+
+test "a boat that comes home through surf gets its drop-off, and the reef turns OPEN off" {
+  water = over(ground, [3000; 4]) + surf(4) + over(ground, [500; 13])
+  dropoff = "DROPOFF up pings=4-10 from=30.30 to=5.30"
+  with_server(() => {
+    replies = slow.play(command("DRAFT 30") + command("OPEN 20") + water)
+    expect replies.depths
+      == "unconfirmed 30.30 30.30 30.30{" bubbles".repeat(4)} unconfirmed{" 5.30".repeat(12)}"
+    expect replies.news == ["DRAFT 30", "OPEN 20", dropoff, "OPEN off seabed"]
+    expect replies.line_after(dropoff) == "DEPTH 12 5.30"
+    expect replies.line_after("OPEN off seabed") == "DEPTH 20 5.30"
   })
 }
 

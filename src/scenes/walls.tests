@@ -83,6 +83,17 @@ test "a wall that moves 5 m a ping gets its depths and one drop-off" {
   })
 }
 
+test "a wall that moves 11 m a ping has no depths, but still has its drop-off" {
+  trip = over(ground, [500; 4]) + over(sheer_wall, [1600, 2700, 3800]) + over(ground, [4900; 4])
+  dropoff = "DROPOFF down pings=4-9 from=5.00 to=49.00"
+  with_server(() => {
+    replies = slow.play(trip)
+    expect replies.depths
+      == "unconfirmed 5.00 5.00 5.00 ambiguous ambiguous ambiguous unconfirmed 49.00 49.00 49.00"
+    expect replies.news == [dropoff] and replies.line_after(dropoff) == "DEPTH 11 49.00"
+  })
+}
+
 test "a mound of fish on a level seabed isn't a wall" {
   mound = [2700, 2600, 2500, 2400, 2500, 2600, 2700].flat_map(top => {
     over("220 ".repeat((3000 - top) / 100) + rock, [top])
