@@ -1,11 +1,11 @@
 // Whole trips with OPEN: drawn ones against a slow model of its rules, and noisy made-up ones.
 import random { Rng }
-import ./echoes { Levels }
-import ./open_water { Meters }
-import ./ping { Draft, Ping, Strength }
-import ./schools { Event }
-import ./survey { Reading, Survey }
-import ./voyage { Layer }
+import ../echoes { Levels }
+import ../open_water { Meters }
+import ../ping { Draft, Ping, Strength }
+import ../schools { Event }
+import ../survey { Reading, Survey }
+import ../voyage { Layer }
 
 // The tops of the echoes that a ping of 40 m may have. Each is 1.5 m thick, so they never meet, and
 // the last reaches the ping's end.
