@@ -41,7 +41,7 @@ test "interference in a bare seabed's tail isn't a step" {
   expect (echo.face, echo.is_blurred) == (700, false)
 }
 
-test "nor is a second bottom that comes up out of the tail" {
+test "a second bottom that comes up out of the tail isn't a step" {
   shallow = heard(50, [0, 0, 0, 180, 120, 70, 220, 220, 90])
   echo = first_target(shallow, shallow)
   expect (echo.face, echo.is_blurred) == (150, false)

@@ -36,7 +36,7 @@ test "a loss neither makes a stall nor hides one" {
   expect found([500, 1000, lost, lost, lost, 1199, 2000], ms: 1000) == [(500, 1000), (1199, 2000)]
 }
 
-test "nor does it hide a turn, or lose the start of one" {
+test "a loss doesn't hide a turn, or lose the start of one" {
   expect found([500, 1000, lost, lost, lost, 600], ms: 1000) == [(500, 1000), (1000, 600)]
   expect found([1050, 1000, 1090, lost, lost, 1300], ms: 1000) == [(1000, 1300)]
 }
@@ -46,7 +46,7 @@ test "a drop-off is at least three meters high" {
   expect found([500, 800]) == [(500, 800)]
 }
 
-test "even if its shallow end was measured on a thin layer of fish" {
+test "a drop-off's three meters don't include a thin layer of fish at its shallow end" {
   (is_down, doubt) = (each(false, true), each(50, 51))
   shallow = Sounding { number: 1, time: Moment.epoch(), depth: 500, doubt }
   deep = Sounding { ..shallow, depth: 850, doubt: 100 }
@@ -58,13 +58,13 @@ test "even if its shallow end was measured on a thin layer of fish" {
   expect (finder.finish() is none) == (doubt > 50)
 }
 
-test "a gentle slope isn't one, even in coarse samples" {
+test "a gentle slope isn't a drop-off, even in coarse samples" {
   expect found(List.filled_by(100, at => 500 + 9 * at)) == []
   expect found(List.filled_by(100, at => 500 + at / 12 * 100)) == []
   expect found(List.filled_by(100, at => 500 + 10 * at)) == [(500, 1490)]
 }
 
-test "a steep slope is one, even in coarse samples" {
+test "a steep slope is a drop-off, even in coarse samples" {
   expect found(List.filled_by(40, at => 500 + at / 8 * 100)) == [(500, 900)]
 }
 
@@ -107,7 +107,7 @@ test "any steep 3 m is one drop-off, at its full height, whatever bumps lead up 
   expect all is [(from, to)] and to == slope.last() and way * (to - from) >= pace * steps
 }
 
-test "even if a ping is lost just as the last bump stalls" {
+test "a drop-off keeps its full height if a ping is lost just as the last bump stalls" {
   slope = List.filled_by(22, at => if at == 7 { lost } else { 1000 + 15 * at })
   expect found([1010, 1000, 1000, 1000] + slope) == [(1000, 1315)]
 }

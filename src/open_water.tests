@@ -21,19 +21,19 @@ test "a shallower depth overrules the fisher's for 5 s, exactly 5 s included" {
   expect is_searched([(1000, 9999), (3000, none), (6001, none)])
 }
 
-test "one that's as deep or deeper doesn't" {
+test "a depth that's as deep as the fisher's, or deeper, doesn't overrule it" {
   expect is_searched([(1000, each(10_000, 10_001)), (1001, none)])
 }
 
-test "nor does it end the 5 s, however soon it comes" {
+test "a deeper depth doesn't end the 5 s after a shallower one, however soon it comes" {
   expect not is_searched([(0, 20_000), (1, 5000), (2, 20_000), (3, 20_000), (5001, none)])
 }
 
-test "the 5 s run from the last shallower depth, even if it isn't the shallowest" {
+test "OPEN is overruled for 5 s from the last shallower depth, even if it isn't the shallowest" {
   expect not is_searched([(0, 5000), (3000, each(4000, 5000, 9000)), (8000, none)])
 }
 
-test "a clock that goes back forgets the depths, but leaves it on" {
+test "a clock that goes back forgets the depths, but leaves OPEN on" {
   expect is_searched([(1000, 5000), (4000, none), (each(0, 1000, 3999), none)])
 }
 
@@ -70,23 +70,23 @@ fn turns_off_at(pings: [(Int, Int)]) -> Int? {
 
 fn shoal(times: [Int]) -> List<(Int, Int)> { times.map(ms => (ms, 99)) }
 
-test "it turns itself off once shallower depths span 10 s" {
+test "OPEN turns itself off once shallower depths span 10 s" {
   expect turns_off_at(shoal([0, 5000, 9999, 10_000])) == 10_000
   expect turns_off_at(shoal([0, 5000, 10_000])) == 10_000
 }
 
-test "other depths neither break that span nor lengthen it" {
+test "deeper depths neither break nor lengthen the 10 s that turn OPEN off" {
   expect turns_off_at([(0, 99), (2000, 100), (5000, 9), (8000, 99), (10_000, 100), (11_000, 99)])
     == 11_000
 }
 
-test "it begins again after over 5 s without one, or a clock that goes back" {
+test "the 10 s that turn OPEN off begin again after a gap of over 5 s, or a clock that goes back" {
   expect turns_off_at([(0, 99), (3000, 100)] + shoal([5001, 10_000, 15_000, 15_001])) == 15_001
   expect turns_off_at(shoal([0, 5001, 10_000, 15_000, 15_001])) == 15_001
   expect turns_off_at(shoal([0, 5000, 4999, 9999, 14_998, 14_999])) == 14_999
 }
 
-test "and after any OPEN, even of the same depth" {
+test "the 10 s that turn OPEN off begin again after any OPEN, even of the same depth" {
   var open = OpenWater()
   open.set(100)
   open.sail([(0, 5000), (5000, 5000)])

@@ -20,12 +20,12 @@ test "the fringe of the bubbles isn't a patch" {
   expect spans([(325, 70), (500, 70)], bubbles: 300) == [(500, 550)]
 }
 
-test "nor is a cloud that has come loose from the surface" {
+test "a cloud that has come loose from the surface isn't a patch" {
   expect spans([(175, 200), (225, 150)]) == []
   expect spans([(200, 200)]) == [(200, 250)]
 }
 
-test "a shred within a meter of the bubbles isn't one either, but a thicker echo is" {
+test "a shred within a meter of the bubbles isn't a patch, but a thicker echo is" {
   expect spans([(375, 70), (425, 70)], bubbles: 300) == []
   expect spans([(400, 70)], bubbles: 300) == [(400, 450)]
   expect spans([(350, 70), (400, 70), (425, 70)], bubbles: 300) == [(350, 475)]

@@ -93,13 +93,13 @@ test "a school is withdrawn by a depth at or above its underside, and not by a d
   expect open_story(adrift(3, [900]) + [([], 951)])[3..] == ["", "1 passed 1-3 900..950"]
 }
 
-test "that holds up to the ping in which it would pass" {
+test "a school can be withdrawn up to the ping in which it would pass" {
   expect open_story(adrift(3, [900]) + adrift(2, []) + [([], 900)])[5..] == ["1 withdrawn", ""]
   expect open_story(adrift(3, [900]) + adrift(3, []) + [([], 900)])[5..]
     == ["1 passed 1-3 900..950", "", ""]
 }
 
-test "only its last sighting counts" {
+test "only a school's last sighting counts toward withdrawing it" {
   expect open_story(adrift(3, [900]) + [([900], 2000), ([], 900)])[4..]
     == ["", "1 passed 1-4 900..950"]
   expect open_story(adrift(3, [900, 950]) + adrift(1, [850]) + [([], 950)])[4..]

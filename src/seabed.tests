@@ -9,11 +9,11 @@ test "a second bottom is passed over, even when it's as strong as the first" {
   expect chosen([(1000, 255), (each(1950, 2000, 2050), each(100, 200, 255))]) == 1000
 }
 
-test "so is one that comes out stronger, with a fourth bottom to back it up" {
+test "a second bottom is passed over when it's the stronger, with a fourth to back it up" {
   expect chosen([(1000, 200), (2000, 220), (4000, 80)]) == 1000
 }
 
-test "so is one that coarse samples make two samples late" {
+test "a second bottom is passed over when coarse samples make it two samples late" {
   coarse = ping.Ping {
     time: Moment.epoch(),
     spacing: 100,
@@ -23,15 +23,15 @@ test "so is one that coarse samples make two samples late" {
   expect choose(Profile(coarse, echoes.Levels {}), none, []).face == 300
 }
 
-test "so is a whole train of repeats in shallow water" {
+test "a whole train of bounces in shallow water is passed over" {
   expect chosen(List.filled_by(7, bounce => (300 * (bounce + 1), 255))) == 300
 }
 
-test "a school at half the depth doesn't make the seabed a repeat" {
+test "a school at half the depth doesn't make the seabed a second bottom" {
   expect chosen([(1000, each(90, 150)), (2000, 230)]) == 2000
 }
 
-test "nor does a stronger school just above it" {
+test "a stronger school just above the seabed doesn't make it a bounce" {
   expect chosen([(3850, 220), (4000, 200)]) == 4000
 }
 
@@ -44,7 +44,7 @@ test "the seabed is found under bubbles that are stronger than it" {
   expect chosen([(800, 140)], bubbles: 400) == 800
 }
 
-test "the repeat of a seabed that's too shallow to measure isn't a depth" {
+test "the bounce of a seabed that's too shallow to measure isn't a depth" {
   expect chosen([(75, 255), (175, 200)], bubbles: 25) fails :no_echo
 }
 

@@ -28,7 +28,7 @@ fn sail_in_chop(ground: List<Layer>, spacing: Int, seed: Int) -> Voyage {
   voyage.sail(water, spacing, seed)
 }
 
-test "and at most one in twenty through chop" {
+test "at most one trip in twenty through chop in blue water has a depth" {
   set_time_limit(120s)
   spacing = each(5, 10, 25)
   expect List.filled_by(40, seed => sail_in_chop([], spacing, seed)).count(trip => trip.has_depth())
@@ -151,13 +151,13 @@ test "a second bottom counts when noise has made it the stronger" {
   expect readings([heard, heard, heard]) == "unconfirmed 200 200"
 }
 
-test "or when it comes up out of the seabed's own tail, but the tail alone doesn't" {
+test "a second bottom counts when it comes up out of the seabed's tail, but the tail alone doesn't" {
   (second, expected) = each((140, "unconfirmed 125 125"), (70, "bubbles bubbles bubbles"))
   heard = sketch.ping(0, [(125, 220), (175, 140), (225, 90), (275, second)])
   expect readings([heard, heard, heard]) == expected
 }
 
-test "or when noise has put its face too deep" {
+test "a second bottom counts when noise has put its face too deep" {
   bottom = Bottom { shape: :block, strength: 200, fall: 67, bounces: 3, draft: 50, is_noisy: true }
   var rng = random.new(2)
   pings = List.filled_by(4, number => bottom.ping(edit rng, number, 10, 225, _ => 0))
@@ -177,7 +177,7 @@ test "a shoal whose depth was held back is still known by its bounce under surf"
   expect readings([rock(200), surf, surf]) == "unconfirmed bubbles bubbles"
 }
 
-test "one that was only followed under surf for over 5 s is new again" {
+test "a shoal that was only followed under surf for over 5 s is new again" {
   (seconds, expected) = each((4, "200 200"), (5, "unconfirmed 200"))
   calm = [rock(200), rock(200)]
   said = readings(calm + List.filled(seconds, rock(200, bubbles: 300)) + calm, ms: 1000)
@@ -208,7 +208,7 @@ test "the depths that were given are forgotten when the clock goes back" {
   expect said[2..] == [:known(200), :lost(:bubbles), :lost(:bubbles)]
 }
 
-test "and don't pile up when it runs slowly or stands still" {
+test "the depths that were given don't pile up when the clock runs slowly or stands still" {
   var recent = RecentDepths()
   ms = each(0, 1, 60, 200)
   for at in 0..10_000 {

@@ -18,7 +18,7 @@ test "a stray is at most 30 over the seabed level, in a school of 2 m or more" {
   expect not is_school(50, [100, 135, 100])
 }
 
-test "but one that has a thick school under it may be any strength" {
+test "a stray that has a thick school under it may be any strength" {
   expect is_school(50, run(each(1, 5), 90) + [255] + run(4, 90))
   expect not is_school(50, run(1, 255) + run(4, 90))
 }
@@ -36,7 +36,7 @@ test "a weak seabed is known by its fade, whether that's quick or long" {
   expect not is_school(50, run(each(0, 4), 90) + [135, 115, 95, 75, 55])
 }
 
-test "or by a second bottom that's neither noise nor another thick school" {
+test "a weak seabed is known by a second bottom that's neither noise nor another thick school" {
   covered = run(3, 90) + [135, 90] + run(21, 0)
   expect not is_school(50, covered + [90, 60])
   expect is_school(50, covered + each(run(1, 55), run(4, 90)))

@@ -66,7 +66,7 @@ test "a seabed under a hard school at half its depth needs a past, or its own se
   expect readings([under_school + [(4000, 100)]]) == "2000"
 }
 
-test "a stray sample doesn't pass for that second bottom" {
+test "a stray sample doesn't pass for the second bottom of a seabed under a school" {
   var tracker = Tracker(), noisy = sketch.ping(0, school_at_half(200) + [(2000, 180)])
   noisy.strengths[4000 / 25] = 55
   expect tracker.follow(noisy.time, Profile(noisy, echoes.Levels {})) fails :ambiguous
@@ -89,14 +89,14 @@ test "a seabed that still shows isn't forgotten, however long a school stays at 
   expect said.ends_with(" 2000{" ambiguous".repeat(40)} 2000")
 }
 
-test "but a ledge there takes its place in five seconds, if the later bounces have changed" {
+test "a ledge at half the depth takes over in five seconds, if the later bounces have changed" {
   bottom: Marks = [(2000, 180), (4000, 100)]
   later: Marks = each([], [(3000, 120), (4000, 80)])
   said = readings([bottom] + List.filled(26, later + [(1000, 240), (2000, 180)]))
   expect said == "2000{" ambiguous".repeat(25)} 1000"
 }
 
-test "and so does a seabed that bubbles hid from the start" {
+test "a seabed that bubbles hid from the start takes over from its second bottom" {
   var tracker = Tracker()
   marks = [(300, 240), (600, 180)]
   for second in 0..7 {
@@ -165,7 +165,7 @@ test "a third bottom isn't the depth when the surface's echo takes in the first 
   ]) == "bubbles"
 }
 
-test "nor when each bounce is late by the draft" {
+test "a third bottom isn't the depth when each bounce is late by the draft" {
   var tracker = Tracker()
   third: List<ping.Strength> = each([132, 72], [0, 140, 77])
   late = ping.Ping {
@@ -225,7 +225,7 @@ test "a seabed that's one sample thick is followed" {
   expect tracker.say_with_spike(400, [], 1300) == "1300"
 }
 
-test "a stray sample doesn't confirm a weak, thick echo either" {
+test "a stray sample doesn't confirm a weak, thick echo" {
   var tracker = Tracker()
   var noisy = sketch.ping(0, [(1000, 130), (1050, 100), (1100, 100), (1150, 100)])
   noisy.strengths[2000 / 25] = 55

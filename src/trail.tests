@@ -39,14 +39,14 @@ test "a jump to another long echo isn't a wall" {
   expect verdicts([(40, 44), (15, 19), (15, 19)]) == "---"
 }
 
-test "nor are two, unless they go the same way by 10 m at most, in pings running" {
+test "two jumps aren't a wall, unless they go the same way by 10 m at most, in pings running" {
   expect verdicts([(20, 23), (30, 33), (40, 43), (50, 53)]) == "--++"
   expect verdicts([(20, 23), (31, 34), (42, 45), (53, 56)]) == "----"
   expect verdicts([(20, 23), (28, 31), (20, 23), (28, 31)]) == "----"
   expect verdicts([(20, 23), (28, 31), (28, 31), (36, 39), (36, 39)]) == "-----"
 }
 
-test "a swell doesn't count as the first, and nor does a slow drift" {
+test "neither a swell nor a slow drift counts as a wall's first leap" {
   expect verdicts([(42, 45), (41, 44), (41, 44), (33, 36)]) == "-++-"
   expect verdicts([(42, 43), (41, 42), (33, 36), (33, 36)]) == "++--"
 }
@@ -59,12 +59,12 @@ test "a school at the foot of a wall isn't more wall" {
   expect verdicts([(38, 42), (39, 43), (40, 41), (37, 41), (36, 41)]) == "-++--"
 }
 
-test "nor is one that grows on a seabed at the very end of the range" {
+test "a school that grows on a seabed at the very end of the range isn't a wall" {
   expect verdicts([(59, 60), (59, 60), (59, 60), (56, 60), (55, 60), (56, 60)]) == "+++---"
   expect verdicts([(59, 60), (58, 60), (57, 60), (56, 60), (55, 60), (54, 60)]) == "++++++"
 }
 
-test "a wall that rises from nearly there is one, since its echo reaches deeper" {
+test "a wall that rises from near the end of the range is one, since its echo reaches deeper" {
   expect verdicts([(58, 59), (58, 59), (58, 59), (56, 60), (55, 60), (54, 60)]) == "++++++"
   expect verdicts([(58, 59), (58, 59), (58, 60), (56, 60), (55, 60), (54, 60)]) == "++-+++"
 }
@@ -73,19 +73,19 @@ test "a school that was seen to arrive isn't made a wall by the swell" {
   expect verdicts([(40, 41), (35, 41), (36, 42), (37, 43), (36, 42), (35, 41)]) == "+-----"
 }
 
-test "nor is one that's only beginning to grow" {
+test "a school that's only beginning to grow isn't made a wall by the swell" {
   var trail = Trail()
   expect trail.say(0, 4000, 4050) + trail.say(500, 3900, 3950) + trail.say(1000, 3725, 3900)
     == "++-"
 }
 
-test "nor is one that grows at the other end of the swell from where the seabed was first seen" {
+test "a school isn't a wall if it grows at the far end of the swell from the first sighting" {
   var trail = Trail()
   for at, face in [4200, 4150, 4100, 4050] { _ = trail.say(500 * at, face, face + 50) }
   expect trail.say(2000, 3850, 4050) == "-"
 }
 
-test "nor one that kept the depth in doubt while the swell went there" {
+test "a school isn't a wall if it kept the depth in doubt while the swell moved the seabed" {
   var trail = Trail()
   _ = trail.say(0, 4200, 4250)
   for at in 1..=4 {
