@@ -17,48 +17,51 @@ fn lines_up(profile: Profile, echo: Echo, due: Int) -> Bool {
 
 fn slack(profile: Profile, echo: Echo) -> Int { profile.spacing + 20 + echo.face * 3 / 100 }
 
-// Whether the echo is a repeat of those above it. A repeat is no stronger than what it repeats, and
-// its depth is the sum of theirs: the seabed's twice over, or the seabed's and an earlier repeat's.
-pub fn is_repeat(profile: Profile, echo: Echo) -> Bool {
-  sources = profile.echoes.filter(above => above.face < echo.face and above.peak >= echo.peak)
-  sources.any(first => {
-    lines_up(profile, echo, 2 * first.face)
-      or (sources.any(second => is_double(profile, second, first))
-        and sources.any(later => lines_up(profile, echo, first.face + later.face)))
+// What has to show at twice an echo's depth, to count as its second bottom. `fading` and `firm`
+// each ask for more than `placed`, and neither takes in the other.
+pub type Evidence =
+  // Any echo but a blip, whose face is there. Use it for a hint, or to suspect that echo.
+  | placed
+  // It's also no stronger than the first, as a true bounce is. Use it to believe the first.
+  | fading
+  // It's also more than a sample or two of noise. Use it to overrule what earlier pings showed.
+  | firm
+  // It stands out of this ping's noise, at any strength, and may be just a rise in a tail. Use it
+  // where missing a real one would cost a depth, as in the shallows.
+  | audible
+
+// Whether `second` is the second bottom of `first`. It's inlined so that a caller only pays for the
+// evidence that it asks for.
+pub inline fn is_second(profile: Profile, second: Echo, first: Echo, evidence: Evidence) -> Bool {
+  is_placed = is_under(second, first) and lines_up(profile, second, 2 * first.face)
+  match evidence {
+    :placed => is_placed
+    :fading => is_placed and second.peak <= first.peak
+    :firm => is_placed and is_firm(profile, second, first)
+    :audible => (is_placed or rises_at_double(profile, second, first))
+      and not is_lost_in_noise(profile, second)
+  }
+}
+
+// Whether any echo is the second bottom of this one. Fish seldom reflect enough to have one.
+pub inline fn has_second(profile: Profile, first: Echo, evidence: Evidence) -> Bool {
+  profile.echoes.any(second => is_second(profile, second, first, evidence))
+}
+
+// Whether the echo has a second bottom, and nothing between them to make it a second itself.
+pub fn is_first_bottom(profile: Profile, echo: Echo) -> Bool {
+  has_second(profile, echo, :fading) and not profile.echoes.any(below => {
+    echo.face < below.face < 2 * echo.face - profile.spacing
+      and lines_up(profile, below, echo.face * 3 / 2)
   })
 }
 
-// Whether the echo may be the second or third bottom of something under the bubbles, if noise can
-// have made it the stronger by the `leeway`.
-pub fn may_repeat_target(profile: Profile, echo: Echo, leeway: Int) -> Bool {
-  sources =
-    profile.echoes.filter(above => profile.is_target(above) and above.peak + leeway >= echo.peak)
-  sources.any(above => {
-    is_double(profile, echo, above)
-      or (is_third(profile, echo, above) and sources.any(first => is_double(profile, above, first)))
-  })
-}
-
-// Whether something shows at twice the echo's depth. Fish seldom reflect enough for that.
-pub fn has_repeat(profile: Profile, echo: Echo) -> Bool {
-  profile.echoes.any(below => is_double(profile, below, echo))
-}
-
-// The same, but firmer, since what's there is no stronger than the echo.
-pub fn has_fading_repeat(profile: Profile, echo: Echo) -> Bool {
-  profile.echoes.any(below => is_double(profile, below, echo) and below.peak <= echo.peak)
-}
-
-// Whether a second bottom of any strength stands out of this ping's noise. It needn't have a face
-// of its own there, since it may come up out of the echo's tail.
-pub fn shows_second(profile: Profile, echo: Echo) -> Bool {
-  profile.echoes.any(other => holds_second(profile, other, echo))
-}
-
-// Whether it's `other` that shows such a second bottom.
-pub fn holds_second(profile: Profile, other: Echo, echo: Echo) -> Bool {
-  (is_double(profile, other, echo) or rises_at_double(profile, other, echo))
-    and not is_lost_in_noise(profile, other)
+// Whether there's more to the repeat than a stray sample or two of noise, or one of interference.
+// A faint echo's foot tells how far over the noise it is.
+fn is_firm(profile: Profile, repeat: Echo, source: Echo) -> Bool {
+  samples = (repeat.bottom - repeat.top) / profile.spacing
+  is_over_noise = 5 * (repeat.foot - repeat.top) >= 2 * profile.spacing
+  (samples > 2 or is_over_noise) and (samples > 1 or repeat.peak <= source.peak)
 }
 
 // Whether the echo has a sample at about twice this depth, other than the depth's own.
@@ -93,18 +96,6 @@ fn is_speck(profile: Profile, echo: Echo) -> Bool {
   echo.bottom - echo.top == profile.spacing and echo.peak <= profile.levels.echo + clear_rise
 }
 
-pub fn is_double(profile: Profile, second: Echo, first: Echo) -> Bool {
-  is_under(second, first) and lines_up(profile, second, 2 * first.face)
-}
-
-pub fn has_firm_repeat(profile: Profile, echo: Echo) -> Bool {
-  profile.echoes.any(below => is_firm_double(profile, below, echo))
-}
-
-pub fn is_firm_double(profile: Profile, second: Echo, first: Echo) -> Bool {
-  is_double(profile, second, first) and is_firm(profile, second, first)
-}
-
 // Whether something shows where the third bottom would be, if this echo were the second.
 pub fn has_third(profile: Profile, echo: Echo) -> Bool {
   profile.echoes.any(below => is_third(profile, below, echo))
@@ -117,15 +108,30 @@ pub fn has_firm_third(profile: Profile, echo: Echo) -> Bool {
 fn is_third(profile: Profile, third: Echo, second: Echo) -> Bool {
   is_under(third, second)
     and lines_up(profile, third, second.face * 3 / 2)
-    and not is_double(profile, third, second)
+    and not is_second(profile, third, second, :placed)
 }
 
-// Whether there's more to the repeat than a stray sample or two of noise, or one of interference.
-// A faint echo's foot tells how far over the noise it is.
-fn is_firm(profile: Profile, repeat: Echo, source: Echo) -> Bool {
-  samples = (repeat.bottom - repeat.top) / profile.spacing
-  is_over_noise = 5 * (repeat.foot - repeat.top) >= 2 * profile.spacing
-  (samples > 2 or is_over_noise) and (samples > 1 or repeat.peak <= source.peak)
+// Whether the echo is a repeat of those above it. A repeat is no stronger than what it repeats, and
+// its depth is the sum of theirs: the seabed's twice over, or the seabed's and an earlier repeat's.
+pub fn is_repeat(profile: Profile, echo: Echo) -> Bool {
+  sources = profile.echoes.filter(above => above.face < echo.face and above.peak >= echo.peak)
+  sources.any(first => {
+    lines_up(profile, echo, 2 * first.face)
+      or (sources.any(second => is_second(profile, second, first, :placed))
+        and sources.any(later => lines_up(profile, echo, first.face + later.face)))
+  })
+}
+
+// Whether the echo may be the second or third bottom of something under the bubbles, if noise can
+// have made it the stronger by the `leeway`.
+pub fn may_repeat_target(profile: Profile, echo: Echo, leeway: Int) -> Bool {
+  sources =
+    profile.echoes.filter(above => profile.is_target(above) and above.peak + leeway >= echo.peak)
+  sources.any(above => {
+    is_second(profile, echo, above, :placed)
+      or (is_third(profile, echo, above)
+        and sources.any(first => is_second(profile, above, first, :placed)))
+  })
 }
 
 // Whether the echo could be the second or third bottom of a seabed that has no echo of its own,
@@ -218,21 +224,6 @@ fn has_source(
   profile.any_sample(from, to, accepts)
 }
 
-// Whether the echo has a second bottom, and nothing between them to make it a second itself.
-pub fn is_first_bottom(profile: Profile, echo: Echo) -> Bool {
-  has_fading_repeat(profile, echo) and not profile.echoes.any(below => {
-    echo.face < below.face < 2 * echo.face - profile.spacing
-      and lines_up(profile, below, echo.face * 3 / 2)
-  })
-}
-
-// The same, but firmer, since that second bottom is the strongest thing below the echo.
-pub fn leads_train(profile: Profile, echo: Echo) -> Bool {
-  below = profile.echoes.filter(other => is_under(other, echo))
-  strongest = below.max_by(other => other.peak) else return false
-  is_first_bottom(profile, echo) and is_double(profile, strongest, echo)
-}
-
 // Whether `last` is the third or a later bottom of `first`, and all those before it are hard and
 // not clearly stronger than `first`. A second bottom of its own rules that out, unless the bounces
 // go on below it.
@@ -244,7 +235,7 @@ pub fn leads_down_to(profile: Profile, first: Echo, last: Echo) -> Bool {
     if not is_next(profile, next, bottom, first) { continue }
     if next == last {
       goes_on = profile.echoes.any(below => is_next(profile, below, last, first))
-      return bottom != first and (goes_on or not has_firm_repeat(profile, last))
+      return bottom != first and (goes_on or not has_second(profile, last, :firm))
     }
 
     if next.is_hard and next.peak <= first.peak + clear_rise { bottom = next }
@@ -258,4 +249,4 @@ fn is_next(profile: Profile, echo: Echo, bottom: Echo, first: Echo) -> Bool {
   is_under(echo, bottom) and lines_up(profile, echo, bottom.face + first.face)
 }
 
-fn is_under(below: Echo, echo: Echo) -> Bool { below.face > echo.face and not below.is_blip() }
+pub fn is_under(below: Echo, echo: Echo) -> Bool { below.face > echo.face and not below.is_blip() }

@@ -110,13 +110,13 @@ fn is_real(profile: Profile, echo: Echo, step: Step, previous: Ping?) -> Bool {
   depth = step.at * profile.spacing
   under = Echo { ..echo, face: max(depth, echo.face), peak: step.peak }
   has_faded = is_faded(profile.strengths[step.at - 1], step.cover)
-  if has_faded and bounces.is_double(profile, under, echo) { return false }
+  if has_faded and bounces.is_second(profile, under, echo, :placed) { return false }
 
   level = step.cover + clear_rise
   (profile.strengths.get(step.at + 1) is some(next) and next > level)
     or strength_near(previous, depth) > level
     or profile.echoes.any(second => {
-      bounces.is_double(profile, second, under)
+      bounces.is_second(profile, second, under, :placed)
         and second.peak + clear_rise <= step.peak
         and second.face - max_draft > echo.face + depth  // It fits the step better.
     })
@@ -142,7 +142,7 @@ fn is_blurred(profile: Profile, echo: Echo, previous: Ping?) -> Bool {
   if from >= to { return false }
 
   is_confirmed = profile.echoes.any(second => {
-    bounces.is_double(profile, second, echo)
+    bounces.is_second(profile, second, echo, :placed)
       and second.face / 2 < from * profile.spacing
       and (second.is_hard or second.top >= echo.bottom + fading_length)  // It's no shred of a tail.
   })

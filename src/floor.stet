@@ -36,7 +36,7 @@ pub fn describe(profile: Profile, seabed: Echo, before: Floor?) -> Floor? {
     foot: seabed.foot,
     usual,
     faintest,
-    has_second: bounces.has_firm_repeat(profile, seabed),
+    has_second: bounces.has_second(profile, seabed, :firm),
     may_be_second: seabed.face / 2 <= profile.bubbles_end + max_draft,
     fish: strong_echoes_above(profile, seabed, faintest),
   }
@@ -103,15 +103,15 @@ fn Floor.is_coral_head(self, profile: Profile, echo: Echo, seabed: Echo) -> Bool
     echo.cover() > head_cover or echo.bottom - echo.top > head_length or @is_known_fish(echo)
 
   // At half the depth, it's the seabed itself that can.
-  if bounces.is_double(profile, seabed, echo) {
+  if bounces.is_second(profile, seabed, echo, :placed) {
     is_weaker = not @is_undimmed(seabed) and seabed.peak + clear_rise < echo.peak
-    return is_weaker and not is_like_fish and not bounces.has_firm_repeat(profile, seabed)
+    return is_weaker and not is_like_fish and not bounces.has_second(profile, seabed, :firm)
   }
 
   // So can the seabed's own second bottom, a shred of its tail, or more fish above it.
   profile.echoes.any(second => {
-    bounces.is_firm_double(profile, second, echo)
-      and not bounces.is_double(profile, second, seabed)
+    bounces.is_second(profile, second, echo, :firm)
+      and not bounces.is_second(profile, second, seabed, :placed)
       and not second.ends_near(seabed.bottom)
       and (second.face > seabed.face or not is_like_fish)
   })
@@ -126,9 +126,9 @@ fn Floor.shows_as(self, profile: Profile, echo: Echo) -> Bool {
   has_room = 2 * (echo.face + max_draft) <= profile.range()
   is_suspect = @may_be_second
     or bounces.has_firm_third(profile, echo)
-    or (@has_second and has_room and not bounces.has_repeat(profile, echo))
+    or (@has_second and has_room and not bounces.has_second(profile, echo, :placed))
   not (is_suspect and profile.echoes.any(first => {
-    first.peak >= echo.peak and bounces.is_double(profile, echo, first)
+    first.peak >= echo.peak and bounces.is_second(profile, echo, first, :placed)
   }))
 }
 

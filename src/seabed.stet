@@ -222,7 +222,7 @@ fn find_above(profile: Profile, followed: Sighting, deeper: Echo) -> Echo? {
       and profile.echoes.any(second => {
         second.top <= echo.face + deeper.face
           and (echo.is_hard or second != deeper)
-          and bounces.holds_second(profile, second, echo)
+          and bounces.is_second(profile, second, echo, :audible)
       })
   })
 }
@@ -247,7 +247,7 @@ pub fn repeat_of_hidden(profile: Profile, followed: Sighting?) -> (Echo, Depth)?
 fn follow_hidden(profile: Profile, followed: Sighting, echo: Echo) -> Depth? {
   claim if is_plain(profile) and profile.echoes.last() == echo { result is none }
 
-  if is_expected(followed, echo.face, profile.spacing) or bounces.leads_train(profile, echo) {
+  if is_expected(followed, echo.face, profile.spacing) or is_plainly_no_bounce(profile, echo) {
     return none
   }
 
@@ -261,6 +261,13 @@ fn follow_hidden(profile: Profile, followed: Sighting, echo: Echo) -> Depth? {
   }
 
   depths.min_by(depth => (depth - followed.depth).abs())
+}
+
+// A bounce can have a second bottom too, but that's seldom the strongest thing below it.
+fn is_plainly_no_bounce(profile: Profile, echo: Echo) -> Bool {
+  below = profile.echoes.filter(other => bounces.is_under(other, echo))
+  strongest = below.max_by(other => other.peak) else return false
+  bounces.is_first_bottom(profile, echo) and bounces.is_second(profile, strongest, echo, :placed)
 }
 
 // Whether the bubbles can be hiding the earlier bottoms, if the echo is the last of `count`.
@@ -295,7 +302,7 @@ fn is_second_of_hidden(profile: Profile, followed: Sighting?, echo: Echo) -> Boo
   } else {
     // Here a seabed and its second bottom are so close that either can pass for the followed one.
     bounces.repeats_buried(profile, echo, at => profile.strengths[at] >= echo.peak - flicker)
-      and (has_third or (was_at_half and not bounces.has_fading_repeat(profile, echo)))
+      and (has_third or (was_at_half and not bounces.has_second(profile, echo, :fading)))
   }
 }
 
@@ -362,7 +369,8 @@ fn repeats_covered(profile: Profile, followed: Sighting?, echo: Echo) -> Bool {
   is_as_before = is_expected(followed, echo.face, profile.spacing)
     and followed is some(seen)
     and echo.peak >= near_peak(seen.peak)
-  has_own_second = bounces.is_first_bottom(profile, echo) and bounces.has_firm_repeat(profile, echo)
+  has_own_second =
+    bounces.is_first_bottom(profile, echo) and bounces.has_second(profile, echo, :firm)
   if has_own_second or (is_as_before and not is_suspect) { return false }
 
   level = if is_suspect { echo.peak - clear_rise } else { echo.peak }
@@ -407,11 +415,11 @@ fn score(profile: Profile, followed: Sighting?, echo: Echo, choices: [Echo]) -> 
   is_in_place = is_expected(followed, echo.face, profile.spacing)
 
   // A second bottom can come out stronger than the first, and would then have the other signs too.
-  may_be_second = choices.any(first => bounces.is_double(profile, echo, first))
+  may_be_second = choices.any(first => bounces.is_second(profile, echo, first, :placed))
   if may_be_second and not is_in_place { return echo.peak }
 
   is_deepest = choices.last() == echo  // Sound passes through fish, but not through rock.
-  signs = [is_in_place, is_deepest, bounces.has_repeat(profile, echo)]
+  signs = [is_in_place, is_deepest, bounces.has_second(profile, echo, :placed)]
   echo.peak + sign_bonus * signs.count(is_there => is_there)
 }
 

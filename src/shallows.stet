@@ -54,5 +54,5 @@ pub spec fn may_have_second(profile: Profile, depth: Int) -> Bool {
 pub fn lacks_second(profile: Profile, echo: Echo) -> Bool {
   claim result or may_have_second(profile, echo.face)
 
-  2 * echo.face + max_draft <= profile.range() and not bounces.shows_second(profile, echo)
+  2 * echo.face + max_draft <= profile.range() and not bounces.has_second(profile, echo, :audible)
 }

@@ -44,7 +44,7 @@ pub fn is_soft_school(profile: Profile, echo: Echo, previous: [Echo]) -> Bool {
     and not stays_hard(profile, echo)
     and not looks_bare(profile, echo)
     and not has_long_fade(profile, echo)
-    and not has_second_bottom(profile, echo)
+    and not bounces_clear_of_fish(profile, echo)
     and not previous.any(before => moves_as_wall(before, echo))
 }
 
@@ -118,10 +118,11 @@ fn moves_as_wall(before: Echo, echo: Echo) -> Bool {
     and (echo.top - before.top) * (echo.bottom - before.bottom) > 0
 }
 
-// A shred of the same school, or another thick one, doesn't count.
-fn has_second_bottom(profile: Profile, echo: Echo) -> Bool {
+// Whether it has a firm second bottom that's neither a shred of the same school nor another thick
+// one.
+fn bounces_clear_of_fish(profile: Profile, echo: Echo) -> Bool {
   profile.echoes.any(second => {
-    bounces.is_firm_double(profile, second, echo)
+    bounces.is_second(profile, second, echo, :firm)
       and not second.is_near(echo)
       and not is_thick(profile, second)
   })

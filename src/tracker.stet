@@ -171,7 +171,7 @@ pub fn Tracker.follow(edit self, time: Moment, profile: Profile) -> Echo fails L
 
   // A stray spike can't carry on from a seabed that looked solid, or from nothing.
   is_alike = previous?.is_spike == true or not echo.may_be_stray(previous_echoes, profile.spacing)
-  is_confirmed = (is_in_place and is_alike) or has_second_bottom(profile, echo)
+  is_confirmed = (is_in_place and is_alike) or confirms_itself(profile, echo)
   if not is_confirmed { fail Loss.unconfirmed }
 
   @followed = now
@@ -210,10 +210,11 @@ fn Tracker.keep_place(edit self, time: Moment, profile: Profile) {
   }
 }
 
-// A stray in a school and another in the quiet water under it mustn't bear each other out.
-fn has_second_bottom(profile: Profile, echo: Echo) -> Bool {
-  bounces.has_fading_repeat(profile, echo)
-    and (bounces.has_firm_repeat(profile, echo) or not strays.is_weak_and_thick(profile, echo))
+// Whether the echo's second bottom is reason enough to believe it from one ping. A stray in a
+// school and another in the quiet water under it mustn't bear each other out.
+fn confirms_itself(profile: Profile, echo: Echo) -> Bool {
+  bounces.has_second(profile, echo, :fading)
+    and (bounces.has_second(profile, echo, :firm) or not strays.is_weak_and_thick(profile, echo))
 }
 
 fn if_recent(seen: Sighting?, now: Moment) -> Sighting? {

@@ -125,7 +125,7 @@ pub fn Trail.renew(edit self, time: Moment, echo: Echo) {
 
 // Noise can make a school seem to fade, so over a seabed that was seen bare, that isn't enough.
 fn Mark.looks_bare(self, profile: Profile) -> Bool {
-  not @echo.is_blurred and (not @is_covered or bounces.has_firm_repeat(profile, @echo))
+  not @echo.is_blurred and (not @is_covered or bounces.has_second(profile, @echo, :firm))
 }
 
 fn Trail.forget(edit self, time: Moment, echo: Echo) {
@@ -173,7 +173,7 @@ fn may_have_leapt(profile: Profile, before: Echo, echo: Echo) -> Bool {
     and not profile.echoes.any(other => {
       other.is_hard
         and (other.onset - before.onset).abs() < least_move(profile.spacing)
-        and not bounces.is_double(profile, other, echo)
+        and not bounces.is_second(profile, other, echo, :placed)
     })
 }
 
