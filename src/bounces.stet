@@ -1,8 +1,9 @@
-// Sound that comes up from the seabed bounces off the surface and goes down again. So a false
-// bottom shows at twice the depth, and fainter ones at three times and more.
+// Sound that comes up from the seabed bounces off the surface and goes down again. So the seabed,
+// which is the first bottom, shows again as a second bottom at twice the depth, a fainter third at
+// three times, and so on. Any bottom after the first is a bounce, and together they're a train.
 import ./echoes { Echo, Profile, clear_rise }
 import ./ping { max_draft }
-import ./terms { is_about_double, is_earlier_bounce }
+import ./terms { is_about_twice, is_earlier_bounce }
 
 pub const max_bounces = 16  // No later bottom than this is looked for.
 
@@ -38,7 +39,7 @@ pub inline fn is_second(profile: Profile, second: Echo, first: Echo, evidence: E
     :placed => is_placed
     :fading => is_placed and second.peak <= first.peak
     :firm => is_placed and is_firm(profile, second, first)
-    :audible => (is_placed or rises_at_double(profile, second, first))
+    :audible => (is_placed or rises_at_second(profile, second, first))
       and not is_lost_in_noise(profile, second)
   }
 }
@@ -56,25 +57,25 @@ pub fn is_first_bottom(profile: Profile, echo: Echo) -> Bool {
   })
 }
 
-// Whether there's more to the repeat than a stray sample or two of noise, or one of interference.
+// Whether there's more to the bounce than a stray sample or two of noise, or one of interference.
 // A faint echo's foot tells how far over the noise it is.
-fn is_firm(profile: Profile, repeat: Echo, source: Echo) -> Bool {
-  samples = (repeat.bottom - repeat.top) / profile.spacing
-  is_over_noise = 5 * (repeat.foot - repeat.top) >= 2 * profile.spacing
-  (samples > 2 or is_over_noise) and (samples > 1 or repeat.peak <= source.peak)
+fn is_firm(profile: Profile, bounce: Echo, source: Echo) -> Bool {
+  samples = (bounce.bottom - bounce.top) / profile.spacing
+  is_over_noise = 5 * (bounce.foot - bounce.top) >= 2 * profile.spacing
+  (samples > 2 or is_over_noise) and (samples > 1 or bounce.peak <= source.peak)
 }
 
 // Whether the echo has a sample at about twice this depth, other than the depth's own.
-pub spec fn spans_double(profile: Profile, echo: Echo, depth: Int) -> Bool {
+pub spec fn spans_second(profile: Profile, echo: Echo, depth: Int) -> Bool {
   any at: Int {
     max(echo.top, depth + profile.spacing) <= at * profile.spacing < echo.bottom
-      and is_about_double(at * profile.spacing, depth, profile.spacing)
+      and is_about_twice(at * profile.spacing, depth, profile.spacing)
   }
 }
 
 // Whether the samples of `other` clearly rise at twice the first echo's depth.
-fn rises_at_double(profile: Profile, other: Echo, first: Echo) -> Bool {
-  claim if result { spans_double(profile, other, first.face) }
+fn rises_at_second(profile: Profile, other: Echo, first: Echo) -> Bool {
+  claim if result { spans_second(profile, other, first.face) }
 
   Profile { spacing, strengths, .. } = profile
   count = rise_length.ceil_div(spacing)
@@ -111,9 +112,9 @@ fn is_third(profile: Profile, third: Echo, second: Echo) -> Bool {
     and not is_second(profile, third, second, :placed)
 }
 
-// Whether the echo is a repeat of those above it. A repeat is no stronger than what it repeats, and
-// its depth is the sum of theirs: the seabed's twice over, or the seabed's and an earlier repeat's.
-pub fn is_repeat(profile: Profile, echo: Echo) -> Bool {
+// Whether the echo is a bounce of those above it. A bounce is no stronger than they are, and its
+// depth is the sum of theirs: the seabed's twice over, or the seabed's and an earlier bounce's.
+pub fn is_bounce_of_stronger(profile: Profile, echo: Echo) -> Bool {
   sources = profile.echoes.filter(above => above.face < echo.face and above.peak >= echo.peak)
   sources.any(first => {
     lines_up(profile, echo, 2 * first.face)
@@ -124,7 +125,7 @@ pub fn is_repeat(profile: Profile, echo: Echo) -> Bool {
 
 // Whether the echo may be the second or third bottom of something under the bubbles, if noise can
 // have made it the stronger by the `leeway`.
-pub fn may_repeat_target(profile: Profile, echo: Echo, leeway: Int) -> Bool {
+pub fn may_be_bounce_of_target(profile: Profile, echo: Echo, leeway: Int) -> Bool {
   sources =
     profile.echoes.filter(above => profile.is_target(above) and above.peak + leeway >= echo.peak)
   sources.any(above => {
@@ -137,7 +138,7 @@ pub fn may_repeat_target(profile: Profile, echo: Echo, leeway: Int) -> Bool {
 // Whether the echo could be the second or third bottom of a seabed that has no echo of its own,
 // and begins at a sample that `may_be_face` accepts. A third bottom may be stronger than the
 // second by the `leeway`.
-pub fn repeats_buried(
+pub fn may_be_bounce_of_buried(
   profile: Profile,
   echo: Echo,
   may_be_face: fn(Int) -> Bool,

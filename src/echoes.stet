@@ -1,6 +1,6 @@
 // Divides one ping into its separate echoes, and finds where the surface bubbles end.
 import ./ping { Depth, Ping, Spacing, Strength, max_draft }
-import ./terms { is_about_double, is_bare_face, is_loud, is_plain_seabed, is_unbroken }
+import ./terms { is_about_twice, is_bare_face, is_loud, is_plain_seabed, is_unbroken }
 
 pub const surface_zone = 100  // The transducer rings this far down, even in calm water.
 pub const clear_water = 50    // This much quiet water ends the bubbles.
@@ -164,7 +164,7 @@ pub fn Profile.new(ping: Ping, levels: Levels) -> Profile {
 pub spec fn Profile.is_in_order(self) -> Bool { are_in_order(@echoes) }
 
 pub spec fn Profile.has_no_second(self, echo: Echo) -> Bool {
-  every below in @echoes { not is_about_double(below.face, echo.face, @spacing) }
+  every below in @echoes { not is_about_twice(below.face, echo.face, @spacing) }
 }
 
 // The depth at which the ping ends.

@@ -2,7 +2,7 @@
 import ./bounces
 import ./echoes { Echo, Profile, clear_rise, near_peak }
 import ./ping { Depth, Strength, max_draft }
-import ./terms { is_about_double }
+import ./terms { is_about_twice }
 
 // In less water than this, a seabed and its bounces are too close to tell apart by their feet. Nor
 // is there room over it for a drop-off.
@@ -70,7 +70,7 @@ pub spec fn Floor.plainly_shows_as(self, profile: Profile, seabed: Echo) -> Bool
     and seabed.bottom - seabed.top >= 15
     and (seabed.foot - @foot).abs() <= 150
     and every above in profile.echoes {
-      above.peak < seabed.peak or not is_about_double(seabed.face, above.face, profile.spacing)
+      above.peak < seabed.peak or not is_about_twice(seabed.face, above.face, profile.spacing)
     }
 }
 

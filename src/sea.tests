@@ -1,6 +1,6 @@
 // A made-up trip whose truth is known: from a lagoon, over the reef flat, down the outer wall and
 // out of the sounder's range, and then up onto a bank. Its pings have noise, interference, ragged
-// bubbles and repeated bounces.
+// bubbles and bounces.
 import random { Rng }
 import ./ping { Ping, Spacing, Strength }
 

@@ -26,22 +26,22 @@ pub table Loss | word: Str {
   unconfirmed  | "unconfirmed"
 }
 
-spec fn may_repeat(echo: Echo, above: Echo) -> Bool {
+spec fn may_come_from(echo: Echo, above: Echo) -> Bool {
   above.face < echo.face and above.peak >= echo.peak
 }
 
 // Whether the echo is at twice the depth of another that's at least as strong.
 spec fn is_second_bottom(profile: Profile, echo: Echo) -> Bool {
   any first in profile.echoes {
-    may_repeat(echo, first) and is_bounce(echo.face, 2 * first.face, profile.spacing)
+    may_come_from(echo, first) and is_bounce(echo.face, 2 * first.face, profile.spacing)
   }
 }
 
 // Whether it's the next bounce after such a pair, which are both at least as strong.
 spec fn is_third_bottom(profile: Profile, echo: Echo) -> Bool {
   any first in profile.echoes {
-    may_repeat(echo, first) and any second in profile.echoes {
-      may_repeat(echo, second)
+    may_come_from(echo, first) and any second in profile.echoes {
+      may_come_from(echo, second)
         and first.face < second.face
         and second.bottom - second.top >= 15
         and is_bounce(second.face, 2 * first.face, profile.spacing)
@@ -70,36 +70,38 @@ spec fn is_later_bottom(profile: Profile, echo: Echo) -> Bool {
 
 // Whether the echo is at twice the depth of the sample `at`, or at three times with another sample
 // between them for the second bottom. Those samples are above it, and at least as strong.
-spec fn repeats_sample(profile: Profile, echo: Echo, at: Int) -> Bool {
+spec fn is_bounce_of_sample(profile: Profile, echo: Echo, at: Int) -> Bool {
   Profile { spacing, strengths, .. } = profile
-  may_repeat_sample(profile, echo, at)
+  may_come_from_sample(profile, echo, at)
     and (is_bounce(echo.face, 2 * at * spacing, spacing) or any second in 0..strengths.size {
-      may_repeat_sample(profile, echo, second)
+      may_come_from_sample(profile, echo, second)
         and is_third_bounce(echo.face, at * spacing, second * spacing, spacing)
     })
 }
 
-spec fn may_repeat_sample(profile: Profile, echo: Echo, at: Int) -> Bool {
+spec fn may_come_from_sample(profile: Profile, echo: Echo, at: Int) -> Bool {
   at * profile.spacing < echo.top
     and profile.strengths.get(at) is some(strength)
     and strength >= echo.peak
 }
 
-// Whether it repeats a sample among the bubbles that's over 30 stronger than the one above it.
-spec fn is_repeat_of_buried(profile: Profile, echo: Echo) -> Bool {
+// Whether it's a bounce of a sample among the bubbles that's over 30 stronger than the one above
+// it.
+spec fn is_bounce_of_buried(profile: Profile, echo: Echo) -> Bool {
   any at in 1..profile.strengths.size {
     at * profile.spacing < profile.bubbles_end
       and profile.strengths[at] > profile.strengths[at - 1] + 30
-      and repeats_sample(profile, echo, at)
+      and is_bounce_of_sample(profile, echo, at)
   }
 }
 
-// Whether it repeats any sample but those of fading bubbles, and has no second bottom of its own.
-pub spec fn may_repeat_covered(profile: Profile, echo: Echo) -> Bool {
+// Whether it's a bounce of any sample but those of fading bubbles, and has no second bottom of its
+// own.
+pub spec fn may_be_bounce_of_covered(profile: Profile, echo: Echo) -> Bool {
   profile.has_no_second(echo) and any at in 1..profile.strengths.size {
     (at * profile.spacing >= profile.bubbles_end
         or profile.strengths[at] > profile.strengths[at - 1])
-      and repeats_sample(profile, echo, at)
+      and is_bounce_of_sample(profile, echo, at)
   }
 }
 
@@ -110,7 +112,7 @@ pub spec fn may_be_seabed(profile: Profile, echo: Echo) -> Bool {
     and not is_second_bottom(profile, echo)
     and not is_third_bottom(profile, echo)
     and not is_later_bottom(profile, echo)
-    and not is_repeat_of_buried(profile, echo)
+    and not is_bounce_of_buried(profile, echo)
 }
 
 // Whether two hard echoes show under the bubbles, and one of them is at least 15 cm thick.
@@ -136,7 +138,7 @@ pub fn choose(profile: Profile, followed: Sighting?, previous: [Echo]) -> Echo f
     profile.echoes.has(result) and may_be_seabed(profile, result)
   }
 
-  claim if succeeds and may_repeat_covered(profile, result) {
+  claim if succeeds and may_be_bounce_of_covered(profile, result) {
     is_expected(followed, result.face, profile.spacing)
   }
 
@@ -155,8 +157,8 @@ pub fn choose(profile: Profile, followed: Sighting?, previous: [Echo]) -> Echo f
 
   var choices = candidates(profile)
   is_masked = profile.bubbles_end > masking_bubbles
-    or choices.any(echo => repeats_surface_rise(profile, echo))
-  choices.retain(echo => not repeats_surface_rise(profile, echo))
+    or choices.any(echo => bounces_from_surface_rise(profile, echo))
+  choices.retain(echo => not bounces_from_surface_rise(profile, echo))
   prove every echo in choices {
     profile.echoes.has(echo) and (may_be_seabed(profile, echo) or is_later_bottom(profile, echo))
   }
@@ -178,35 +180,35 @@ pub fn choose(profile: Profile, followed: Sighting?, previous: [Echo]) -> Echo f
   }
 
   if may_cover(profile, chosen, choices) { fail Loss.ambiguous }
-  if repeats_covered(profile, followed, chosen) { fail Loss.ambiguous }
+  if bounces_from_covered(profile, followed, chosen) { fail Loss.ambiguous }
   if ends_train(profile, chosen) { fail Loss.ambiguous }
   if strays.is_soft_school(profile, chosen, previous) { fail Loss.ambiguous }
-  if followed?.is_contested == true and bounces.may_repeat_target(profile, chosen, flicker) {
+  if followed?.is_contested == true and bounces.may_be_bounce_of_target(profile, chosen, flicker) {
     fail Loss.ambiguous
   }
 
   chosen
 }
 
-// Two hard echoes can rule each other out, one as the other's repeat and that one as a stray.
+// Two hard echoes can rule each other out, one as the other's bounce and that one as a stray.
 fn why_passed_over(profile: Profile) -> Loss {
   hard = profile.echoes.filter(echo => echo.is_hard and echo.top >= profile.bubbles_end)
   if hard.size > 1 and hard.any(echo => not echo.is_blip()) { :ambiguous } else { :no_echo }
 }
 
-// Whether what's in the followed seabed's place looks like the repeat of a ledge above it.
+// Whether what's in the followed seabed's place looks like the bounce of a ledge above it.
 pub fn is_contested(profile: Profile, followed: Sighting) -> Bool {
   in_place = profile.echoes.filter(echo => is_expected(followed, echo.face, profile.spacing))
   echo = in_place.max_by(echo => echo.peak) else return false
   leeway = if bounces.has_third(profile, echo) { clear_rise } else { 0 }
-  bounces.may_repeat_target(profile, echo, leeway)
+  bounces.may_be_bounce_of_target(profile, echo, leeway)
 }
 
 // Returns the followed seabed's depth in this ping, if a deeper echo may be keeping it in doubt.
 // It isn't returned if a ledge may have taken over, and left only a bounce in its place.
 pub fn find_outshone(profile: Profile, followed: Sighting) -> Depth? {
   seabed = try find_above(profile, followed, try candidates(profile).last())
-  if bounces.is_repeat(profile, seabed) { none } else { seabed.face }
+  if bounces.is_bounce_of_stronger(profile, seabed) { none } else { seabed.face }
 }
 
 // Returns the followed seabed's echo, if it still shows above the deeper one with a second bottom
@@ -229,7 +231,7 @@ fn find_above(profile: Profile, followed: Sighting, deeper: Echo) -> Echo? {
 
 // Where bubbles reach the seabed, the first thing to show below them is one of its bounces. If this
 // seems to have happened, returns that echo and about where the seabed is.
-pub fn repeat_of_hidden(profile: Profile, followed: Sighting?) -> (Echo, Depth)? {
+pub fn bounce_of_hidden(profile: Profile, followed: Sighting?) -> (Echo, Depth)? {
   claim if is_plain(profile) { result is none }
 
   if is_noise(profile) { return none }
@@ -296,22 +298,26 @@ fn is_second_of_hidden(profile: Profile, followed: Sighting?, echo: Echo) -> Boo
   }
 
   if half >= surface_zone {
-    // Bubbles that are much fainter than this echo can't hide the stronger one that it repeats.
-    bounces.repeats_buried(profile, echo, at => profile.strengths[at] >= echo.peak * 2 / 3)
+    // Bubbles that are much fainter than this echo can't hide the stronger one that it's a bounce
+    // of.
+    bounces.may_be_bounce_of_buried(profile, echo, at => profile.strengths[at] >= echo.peak * 2 / 3)
       and (was_at_half or (is_new and has_third))
   } else {
     // Here a seabed and its second bottom are so close that either can pass for the followed one.
-    bounces.repeats_buried(profile, echo, at => profile.strengths[at] >= echo.peak - flicker)
-      and (has_third or (was_at_half and not bounces.has_second(profile, echo, :fading)))
+    bounces.may_be_bounce_of_buried(
+      profile,
+      echo,
+      at => profile.strengths[at] >= echo.peak - flicker,
+    ) and (has_third or (was_at_half and not bounces.has_second(profile, echo, :fading)))
   }
 }
 
 // Bubbles fade with depth. Where they clearly grow again, a seabed may be showing through them.
-fn repeats_surface_rise(profile: Profile, echo: Echo) -> Bool {
-  claim if echo.top >= profile.bubbles_end and is_repeat_of_buried(profile, echo) { result }
+fn bounces_from_surface_rise(profile: Profile, echo: Echo) -> Bool {
+  claim if echo.top >= profile.bubbles_end and is_bounce_of_buried(profile, echo) { result }
   claim if is_plain(profile) and profile.echoes.last() == echo { not result }
 
-  bounces.repeats_buried(profile, echo, at => {
+  bounces.may_be_bounce_of_buried(profile, echo, at => {
     at * profile.spacing < profile.bubbles_end
       and profile.strengths[at] >= echo.peak - flicker
       and profile.rise_at(at) > clear_rise
@@ -355,10 +361,10 @@ fn may_begin_train(profile: Profile, at: Int, last: Echo) -> Bool {
   })
 }
 
-// Whether the echo may be the repeat of a seabed that can't be told from the school or the bubbles
+// Whether the echo may be the bounce of a seabed that can't be told from the school or the bubbles
 // that lie on it.
-fn repeats_covered(profile: Profile, followed: Sighting?, echo: Echo) -> Bool {
-  claim if may_repeat_covered(profile, echo) {
+fn bounces_from_covered(profile: Profile, followed: Sighting?, echo: Echo) -> Bool {
+  claim if may_be_bounce_of_covered(profile, echo) {
     result or is_expected(followed, echo.face, profile.spacing)
   }
 
@@ -374,17 +380,17 @@ fn repeats_covered(profile: Profile, followed: Sighting?, echo: Echo) -> Bool {
   if has_own_second or (is_as_before and not is_suspect) { return false }
 
   level = if is_suspect { echo.peak - clear_rise } else { echo.peak }
-  bounces.repeats_buried(profile, echo, at => {
+  bounces.may_be_bounce_of_buried(profile, echo, at => {
     profile.strengths[at] >= level
       and (at * profile.spacing >= profile.bubbles_end or profile.rise_at(at) > 0)
   }, clear_rise)
 }
 
 // Whether one of the others may be the second bottom of a seabed that's further down in this echo.
-// If the echo reaches to twice its own depth, what's down there is likelier to be its own repeat.
+// If the echo reaches to twice its own depth, what's down there is likelier to be its own bounce.
 fn may_cover(profile: Profile, echo: Echo, others: [Echo]) -> Bool {
   echo.bottom < 2 * echo.face and others.any(second => {
-    bounces.repeats_buried(profile, second, at => {
+    bounces.may_be_bounce_of_buried(profile, second, at => {
       echo.face < at * profile.spacing < echo.bottom and profile.strengths[at] >= second.peak
     }) and not bounces.is_first_bottom(profile, second)
   })
@@ -407,7 +413,7 @@ fn candidates(profile: Profile) -> List<Echo> {
   claim if is_plain(profile) { result.size == 1 and profile.echoes.last() == result[0] }
 
   profile.echoes.filter(echo => {
-    echo.is_hard and profile.is_target(echo) and not bounces.is_repeat(profile, echo)
+    echo.is_hard and profile.is_target(echo) and not bounces.is_bounce_of_stronger(profile, echo)
   })
 }
 

@@ -5,7 +5,7 @@ import ./echoes { Echo, Profile }
 import ./history
 import ./ping { Spacing, follows_closely, max_draft }
 import ./sighting { Sighting, is_expected }
-import ./terms { is_about_double }
+import ./terms { is_about_twice }
 
 const deep_enough = 300  // Bubbles seldom pass for a seabed at this depth or more.
 
@@ -45,8 +45,8 @@ pub fn RecentDepths.is_new_shoal(self, echo: Echo, spacing: Spacing) -> Bool {
 // Whether something shows at about twice the depth, or the ping ends short of 50 cm beyond there.
 pub spec fn may_have_second(profile: Profile, depth: Int) -> Bool {
   profile.strengths.size * profile.spacing < 2 * depth + 50 or any other in profile.echoes {
-    is_about_double(other.face, depth, profile.spacing)
-      or bounces.spans_double(profile, other, depth)
+    is_about_twice(other.face, depth, profile.spacing)
+      or bounces.spans_second(profile, other, depth)
   }
 }
 

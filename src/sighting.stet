@@ -10,7 +10,7 @@ pub data Sighting {
   is_spike: Bool,
   step: Int = 0,  // how much deeper it was than in the ping before
 
-  // Whether its depth has since been refused, while it looked like a ledge's repeat.
+  // Whether its depth has since been refused, while it looked like a ledge's bounce.
   is_contested: Bool = false,
 }
 

@@ -81,10 +81,15 @@ pub fn Survey.new(levels: Levels) -> Survey {
   Survey { levels }
 }
 
-spec fn may_repeat_a_sample(ping: Ping, levels: Levels, bubbles_end: Int, depth: Int) -> Bool {
+spec fn may_be_bounce_of_a_sample(
+  ping: Ping,
+  levels: Levels,
+  bubbles_end: Int,
+  depth: Int,
+) -> Bool {
   any first in 1..ping.strengths.size {
     (first * ping.spacing >= bubbles_end or ping.strengths[first] > ping.strengths[first - 1])
-      and terms.is_repeat_of(ping, levels, depth, first)
+      and terms.is_second_or_third_of(ping, levels, depth, first)
   }
 }
 
@@ -177,10 +182,10 @@ pub fn Survey.hear(edit self, ping: Ping) -> Answer {
     }
   }
 
-  // Fish or bubbles may hide where the seabed begins. So if the depth could be a repeat of any
+  // Fish or bubbles may hide where the seabed begins. So if the depth could be a bounce of any
   // sample but those of fading bubbles, it has a second bottom of its own, or was being followed.
   claim if result.depth is :known(depth)
-      and may_repeat_a_sample(ping, @levels, Profile(ping, @levels).bubbles_end, depth) {
+      and may_be_bounce_of_a_sample(ping, @levels, Profile(ping, @levels).bubbles_end, depth) {
     terms.has_own_second(ping, @levels, depth)
       or (old @tracker).expects(ping.time, depth, ping.spacing)
   }

@@ -56,7 +56,7 @@ pub spec fn is_second_of(ping: Ping, levels: Levels, depth: Int, first: Int) -> 
 }
 
 // Whether it could be that seabed's second or third bottom.
-pub spec fn is_repeat_of(ping: Ping, levels: Levels, depth: Int, first: Int) -> Bool {
+pub spec fn is_second_or_third_of(ping: Ping, levels: Levels, depth: Int, first: Int) -> Bool {
   is_second_of(ping, levels, depth, first) or any second in 0..ping.strengths.size {
     outshines(ping, levels, first, depth)
       and outshines(ping, levels, second, depth)
@@ -111,13 +111,13 @@ pub spec fn is_later_of(ping: Ping, levels: Levels, depth: Int, first: Int) -> B
 }
 
 // Whether `second` is twice the depth, give or take 70 cm, a sample and 3%, or else two samples.
-pub spec fn is_about_double(second: Int, depth: Int, spacing: Int) -> Bool {
+pub spec fn is_about_twice(second: Int, depth: Int, spacing: Int) -> Bool {
   second > depth and (second - 2 * depth).abs() <= max(70 + spacing + second * 3 / 100, 2 * spacing)
 }
 
 pub spec fn has_own_second(ping: Ping, levels: Levels, depth: Int) -> Bool {
   any second: Depth {
-    is_about_double(second, depth, ping.spacing) and is_loud(ping, levels, second / ping.spacing)
+    is_about_twice(second, depth, ping.spacing) and is_loud(ping, levels, second / ping.spacing)
   }
 }
 
@@ -126,7 +126,7 @@ pub spec fn has_own_second(ping: Ping, levels: Levels, depth: Int) -> Bool {
 pub spec fn has_second_if_in_range(ping: Ping, levels: Levels, depth: Int) -> Bool {
   ping.strengths.size * ping.spacing < 2 * depth + 50 or any second: Depth {
     second / ping.spacing > depth / ping.spacing
-      and is_about_double(second, depth, ping.spacing)
+      and is_about_twice(second, depth, ping.spacing)
       and is_loud(ping, levels, second / ping.spacing)
   }
 }
@@ -194,7 +194,7 @@ pub proof fn terms_fit_real_pings(ping: Ping, levels: Levels) {
   }
 
   claim if ping.strengths == [255, 0, 180, 220, 0, 0, 160, 0, 0, 130] {
-    is_repeat_of(ping, levels, 900, 3) and not has_own_second(ping, levels, 900)
+    is_second_or_third_of(ping, levels, 900, 3) and not has_own_second(ping, levels, 900)
   }
 
   claim if ping.strengths == [255, 0, 160, 0, 0, 0] {

@@ -86,7 +86,7 @@ pub fn Tracker.follow(edit self, time: Moment, profile: Profile) -> Echo fails L
       and not strays.is_plain_school(profile, result)
   }
 
-  claim if succeeds and seabed.may_repeat_covered(profile, result) {
+  claim if succeeds and seabed.may_be_bounce_of_covered(profile, result) {
     (old self).expects(time, result.face, profile.spacing)
   }
 
@@ -135,11 +135,11 @@ pub fn Tracker.follow(edit self, time: Moment, profile: Profile) -> Echo fails L
   @followed = if_recent(@followed, time)
   if @followed is none { @floor = none }
   @recent_depths.forget(time)
-  if seabed.repeat_of_hidden(profile, @followed) is some((repeat, depth)) {
-    // Keep up with the seabed by its repeat, for however long the bubbles last. What it looks like
+  if seabed.bounce_of_hidden(profile, @followed) is some((bounce, depth)) {
+    // Keep up with the seabed by its bounce, for however long the bubbles last. What it looks like
     // only holds as long as it hasn't moved.
     if @followed?.depth != depth { @floor = none }
-    @followed = Sighting { ..Sighting(time, repeat), depth }
+    @followed = Sighting { ..Sighting(time, bounce), depth }
     fail Loss.bubbles
   }
 

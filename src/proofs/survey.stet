@@ -17,8 +17,8 @@ proof fn holds_of_samples(ping: Ping, levels: Levels, profile: Profile, echo: Ec
       and terms.is_later_of(ping, levels, echo.face, first))
   }
 
-  claim if may_repeat_a_sample(ping, levels, profile.bubbles_end, echo.face) {
-    terms.has_own_second(ping, levels, echo.face) or seabed.may_repeat_covered(profile, echo)
+  claim if may_be_bounce_of_a_sample(ping, levels, profile.bubbles_end, echo.face) {
+    terms.has_own_second(ping, levels, echo.face) or seabed.may_be_bounce_of_covered(profile, echo)
   }
 
   prove every at in 0..ping.strengths.size {
@@ -81,18 +81,18 @@ proof fn seconds_are_samples(ping: Ping, levels: Levels, profile: Profile) {
     }
   } by {
     prove every other in profile.echoes {
-      if terms.is_about_double(other.face, echo.face, ping.spacing)
-          or bounces.spans_double(profile, other, echo.face) {
+      if terms.is_about_twice(other.face, echo.face, ping.spacing)
+          or bounces.spans_second(profile, other, echo.face) {
         terms.has_second_if_in_range(ping, levels, echo.face)
       }
     } by {
-      if terms.is_about_double(other.face, echo.face, ping.spacing) {
+      if terms.is_about_twice(other.face, echo.face, ping.spacing) {
         prove other.face / ping.spacing > echo.face / ping.spacing
         is_second_sample(ping, levels, other, echo.face, other.face)
       } else {
         prove every at: Int {
           if max(other.top, echo.face + ping.spacing) <= at * ping.spacing < other.bottom
-              and terms.is_about_double(at * ping.spacing, echo.face, ping.spacing) {
+              and terms.is_about_twice(at * ping.spacing, echo.face, ping.spacing) {
             terms.has_second_if_in_range(ping, levels, echo.face)
           }
         }
@@ -104,7 +104,7 @@ proof fn seconds_are_samples(ping: Ping, levels: Levels, profile: Profile) {
 proof fn is_second_sample(ping: Ping, levels: Levels, other: Echo, depth: Depth, second: Depth) {
   require other.fits(ping, levels), other.top <= second < other.bottom
   require second / ping.spacing > depth / ping.spacing,
-    terms.is_about_double(second, depth, ping.spacing)
+    terms.is_about_twice(second, depth, ping.spacing)
   claim terms.has_second_if_in_range(ping, levels, depth)
 }
 

@@ -5,10 +5,10 @@ import ../ping { Ping }
 
 pub type Reef = Int where 150 <= it <= 900
 pub type Rock = Int where 230 <= it <= 255
-pub type Repeats = Int where 1 <= it <= 12
+pub type Bottoms = Int where 1 <= it <= 12
 
 // A hard seabed and its bounces, which are `count` echoes in all.
-pub data Train { depth: Reef, draft: flat.Draft, strength: Rock, count: Repeats }
+pub data Train { depth: Reef, draft: flat.Draft, strength: Rock, count: Bottoms }
 
 fn Train.samples(self, spacing: Int) -> Int { (@count * (@depth + @draft) + 200) / spacing }
 
