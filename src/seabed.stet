@@ -1,8 +1,7 @@
 // Decides which of a ping's echoes is the seabed.
 import ./bounces
-import ./echoes { Echo, Profile, clear_rise, near_peak, surface_zone }
+import ./echoes { Echo, Profile, clear_rise, near_peak }
 import ./floor
-import ./ping { Depth }
 import ./strays
 import ./terms { is_bounce, is_nth_bounce, is_third_bounce }
 import ./sighting { Sighting, is_expected }
@@ -14,8 +13,8 @@ const masking_bubbles = 200  // Bubbles that reach deeper than this get the blam
 const sign_bonus = 50
 const winning_margin = 25
 
-const flicker = 20    // how much the same seabed's peak may fall between pings
-const max_rise = 100  // An echo that's hard for longer than this above its face may be two.
+pub const flicker = 20  // how much the same seabed's peak may fall between pings
+const max_rise = 100    // An echo that's hard for longer than this above its face may be two.
 
 // Why a ping gave no depth.
 pub table Loss | word: Str {
@@ -175,7 +174,7 @@ pub fn choose(profile: Profile, followed: Sighting?, previous: [Echo]) -> Echo f
   has_rival = scores.count(points => scores[best] - points < winning_margin) > 1
   chosen = choices[best]
   if has_rival or hangs_over(profile, followed, chosen) { fail Loss.ambiguous }
-  if followed is some(seen) and find_above(profile, seen, chosen) is not none {
+  if followed is some(seen) and find_followed_above(profile, seen, chosen) is not none {
     fail Loss.ambiguous
   }
 
@@ -196,25 +195,10 @@ fn why_passed_over(profile: Profile) -> Loss {
   if hard.size > 1 and hard.any(echo => not echo.is_blip()) { :ambiguous } else { :no_echo }
 }
 
-// Whether what's in the followed seabed's place looks like the bounce of a ledge above it.
-pub fn is_contested(profile: Profile, followed: Sighting) -> Bool {
-  in_place = profile.echoes.filter(echo => is_expected(followed, echo.face, profile.spacing))
-  echo = in_place.max_by(echo => echo.peak) else return false
-  leeway = if bounces.has_third(profile, echo) { clear_rise } else { 0 }
-  bounces.may_be_bounce_of_target(profile, echo, leeway)
-}
-
-// Returns the followed seabed's depth in this ping, if a deeper echo may be keeping it in doubt.
-// It isn't returned if a ledge may have taken over, and left only a bounce in its place.
-pub fn find_outshone(profile: Profile, followed: Sighting) -> Depth? {
-  seabed = try find_above(profile, followed, try candidates(profile).last())
-  if bounces.is_bounce_of_stronger(profile, seabed) { none } else { seabed.face }
-}
-
 // Returns the followed seabed's echo, if it still shows above the deeper one with a second bottom
 // of its own. Fish that are just over the seabed mustn't pass for it, so the echo has to be the
 // nearer to the followed depth, and its second bottom mustn't fit the deeper one better.
-fn find_above(profile: Profile, followed: Sighting, deeper: Echo) -> Echo? {
+pub fn find_followed_above(profile: Profile, followed: Sighting, deeper: Echo) -> Echo? {
   // A strong echo in the seabed's tail makes one echo with it, and draws the face down.
   joined = profile.echoes.filter(echo => echo.cover() > max_rise)
   (profile.echoes + joined.map(echo => Echo { ..echo, face: echo.onset })).first_where(echo => {
@@ -227,89 +211,6 @@ fn find_above(profile: Profile, followed: Sighting, deeper: Echo) -> Echo? {
           and bounces.is_second(profile, second, echo, :audible)
       })
   })
-}
-
-// Where bubbles reach the seabed, the first thing to show below them is one of its bounces. If this
-// seems to have happened, returns that echo and about where the seabed is.
-pub fn bounce_of_hidden(profile: Profile, followed: Sighting?) -> (Echo, Depth)? {
-  claim if is_plain(profile) { result is none }
-
-  if is_noise(profile) { return none }
-
-  echo = try candidates(profile).first()
-  if followed is some(seen) and follow_hidden(profile, seen, echo) is some(depth) {
-    return (echo, depth)
-  }
-
-  if is_second_of_hidden(profile, followed, echo) { (echo, echo.face / 2) } else { none }
-}
-
-// If the echo can be a bounce of the followed seabed, and bubbles can be hiding all those before
-// it, returns about where that seabed now is.
-fn follow_hidden(profile: Profile, followed: Sighting, echo: Echo) -> Depth? {
-  claim if is_plain(profile) and profile.echoes.last() == echo { result is none }
-
-  if is_expected(followed, echo.face, profile.spacing) or is_plainly_no_bounce(profile, echo) {
-    return none
-  }
-
-  var depths = List<Depth>()
-  for count in 2..=bounces.max_bounces {
-    // The draft isn't known, so the seabed is moved no further than it has to be.
-    depth = followed.depth.clamp(bounces.shallowest_source(profile, echo, count), echo.face / count)
-    if is_expected(followed, depth, profile.spacing) and may_hide_earlier(profile, echo, count) {
-      depths.push(depth)
-    }
-  }
-
-  depths.min_by(depth => (depth - followed.depth).abs())
-}
-
-// A bounce can have a second bottom too, but that's seldom the strongest thing below it.
-fn is_plainly_no_bounce(profile: Profile, echo: Echo) -> Bool {
-  below = profile.echoes.filter(other => bounces.is_under(other, echo))
-  strongest = below.max_by(other => other.peak) else return false
-  bounces.is_first_bottom(profile, echo) and bounces.is_second(profile, strongest, echo, :placed)
-}
-
-// Whether the bubbles can be hiding the earlier bottoms, if the echo is the last of `count`.
-fn may_hide_earlier(profile: Profile, echo: Echo, count: Int) -> Bool {
-  proved require count >= 2
-  claim if is_plain(profile) and profile.echoes.last() == echo { not result }
-
-  strength = echo.peak - clear_rise
-  shallowest = bounces.shallowest_source(profile, echo, count)
-  bounces.is_last_of(profile, echo, count, at => {
-    shallowest < at * profile.spacing < profile.bubbles_end and profile.strengths[at] >= strength
-  }, strength)
-}
-
-// A second bottom is given away by a third, even if its seabed was never followed.
-fn is_second_of_hidden(profile: Profile, followed: Sighting?, echo: Echo) -> Bool {
-  half = echo.face / 2
-  if half >= profile.bubbles_end { return false }
-
-  is_new = not is_expected(followed, echo.face, profile.spacing)
-  was_at_half = is_new and is_expected(followed, half, profile.spacing)
-  has_third = if is_new {
-    bounces.has_third(profile, echo)
-  } else {
-    bounces.has_firm_third(profile, echo)
-  }
-
-  if half >= surface_zone {
-    // Bubbles that are much fainter than this echo can't hide the stronger one that it's a bounce
-    // of.
-    bounces.may_be_bounce_of_buried(profile, echo, at => profile.strengths[at] >= echo.peak * 2 / 3)
-      and (was_at_half or (is_new and has_third))
-  } else {
-    // Here a seabed and its second bottom are so close that either can pass for the followed one.
-    bounces.may_be_bounce_of_buried(
-      profile,
-      echo,
-      at => profile.strengths[at] >= echo.peak - flicker,
-    ) and (has_third or (was_at_half and not bounces.has_second(profile, echo, :fading)))
-  }
 }
 
 // Bubbles fade with depth. Where they clearly grow again, a seabed may be showing through them.
@@ -396,12 +297,13 @@ fn may_cover(profile: Profile, echo: Echo, others: [Echo]) -> Bool {
   })
 }
 
-fn is_noise(profile: Profile) -> Bool {
+pub fn is_noise(profile: Profile) -> Bool {
   profile.echoes.count(echo => echo.is_hard) > max_hard_echoes
 }
 
-// This compares the hard echoes with each other, so rule out noise first.
-fn candidates(profile: Profile) -> List<Echo> {
+// Returns the hard echoes that aren't plainly bounces, from the top down. This compares them with
+// each other, so rule out noise first.
+pub fn candidates(profile: Profile) -> List<Echo> {
   claim every echo in result {
     profile.echoes.has(echo)
       and echo.is_hard

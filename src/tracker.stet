@@ -1,12 +1,13 @@
 // Follows the seabed from ping to ping.
 import ./bounces
-import ./echoes { Echo, Profile }
+import ./echoes { Echo, Profile, clear_rise }
 import ./floor { Floor }
 import ./ping { Depth, Spacing }
 import ./seabed { Loss }
 import ./shallows { RecentDepths }
 import ./sighting { Sighting, is_expected }
 import ./strays
+import ./surf
 import ./terms { is_bounce }
 import ./trail { Trail }
 
@@ -135,7 +136,7 @@ pub fn Tracker.follow(edit self, time: Moment, profile: Profile) -> Echo fails L
   @followed = if_recent(@followed, time)
   if @followed is none { @floor = none }
   @recent_depths.forget(time)
-  if seabed.bounce_of_hidden(profile, @followed) is some((bounce, depth)) {
+  if surf.find_hidden(profile, @followed) is some((bounce, depth)) {
     // Keep up with the seabed by its bounce, for however long the bubbles last. What it looks like
     // only holds as long as it hasn't moved.
     if @followed?.depth != depth { @floor = none }
@@ -146,9 +147,7 @@ pub fn Tracker.follow(edit self, time: Moment, profile: Profile) -> Echo fails L
   echo = @choose(time, profile, previous_echoes) catch loss {
     if loss is not :noise {
       @keep_place(time, profile)
-      if edit @followed is some(seen) and seabed.is_contested(profile, seen) {
-        seen.is_contested = true
-      }
+      if edit @followed is some(seen) and is_contested(profile, seen) { seen.is_contested = true }
     }
 
     fail loss
@@ -200,7 +199,7 @@ fn Tracker.choose(edit self, time: Moment, profile: Profile, previous: [Echo]) -
 
 // A seabed that still shows isn't forgotten, however long another echo keeps its depth in doubt.
 fn Tracker.keep_place(edit self, time: Moment, profile: Profile) {
-  if @followed is some(seen) and seabed.find_outshone(profile, seen) is some(depth) {
+  if @followed is some(seen) and find_outshone(profile, seen) is some(depth) {
     @followed = Sighting { ..seen, time, depth, step: step(seen, depth) }
   }
 
@@ -208,6 +207,22 @@ fn Tracker.keep_place(edit self, time: Moment, profile: Profile) {
     @followed = @followed.map(seen => Sighting { ..seen, time })
     @trail.renew(time, echo)
   }
+}
+
+// Whether what's in the followed seabed's place looks like the bounce of a ledge above it.
+fn is_contested(profile: Profile, followed: Sighting) -> Bool {
+  in_place = profile.echoes.filter(echo => is_expected(followed, echo.face, profile.spacing))
+  echo = in_place.max_by(echo => echo.peak) else return false
+  leeway = if bounces.has_third(profile, echo) { clear_rise } else { 0 }
+  bounces.may_be_bounce_of_target(profile, echo, leeway)
+}
+
+// Returns the followed seabed's depth in this ping, if a deeper echo may be keeping it in doubt.
+// It isn't returned if a ledge may have taken over, and left only a bounce in its place.
+fn find_outshone(profile: Profile, followed: Sighting) -> Depth? {
+  deepest = try seabed.candidates(profile).last()
+  echo = try seabed.find_followed_above(profile, followed, deepest)
+  if bounces.is_bounce_of_stronger(profile, echo) { none } else { echo.face }
 }
 
 // Whether the echo's second bottom is reason enough to believe it from one ping. A stray in a
