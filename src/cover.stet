@@ -40,18 +40,18 @@ pub fn look_under(ping: Ping, levels: Levels, last: Ping?) -> Profile {
 
   profile = Profile(ping, levels)
   is_recent = last is some(heard) and follows_closely(heard.time, ping.time)
-  previous = if is_recent { last } else { none }
+  previous_ping = if is_recent { last } else { none }
   uncovered = profile.echoes.map(echo => {
     if not (echo.is_hard and profile.is_target(echo)) { return echo }
-    found = step_down(profile, levels, echo, previous)
-    Echo { ..found, is_blurred: is_blurred(profile, found, previous) }
+    found = step_down(profile, levels, echo, previous_ping)
+    Echo { ..found, is_blurred: is_blurred(profile, found, previous_ping) }
   })
 
   Profile { ..profile, echoes: uncovered }
 }
 
 // Moves the face down to the echo's strongest step, if it has one that's real.
-fn step_down(profile: Profile, levels: Levels, echo: Echo, previous: Ping?) -> Echo {
+fn step_down(profile: Profile, levels: Levels, echo: Echo, previous_ping: Ping?) -> Echo {
   claim result == Echo { ..echo, face: result.face, peak: result.peak }
   claim result.peak == echo.peak
     or any at in echo.top / profile.spacing..echo.bottom / profile.spacing {
@@ -63,7 +63,8 @@ fn step_down(profile: Profile, levels: Levels, echo: Echo, previous: Ping?) -> E
     or (profile.strengths.get(result.face / profile.spacing) is some(strength)
       and strength >= levels.seabed)
 
-  steps = find_steps(profile, levels, echo).filter(step => is_real(profile, echo, step, previous))
+  steps =
+    find_steps(profile, levels, echo).filter(step => is_real(profile, echo, step, previous_ping))
   step = steps.max_by(step => step.peak) else return echo
   depth = step.at * profile.spacing
   peak = max(echo.peak, step.peak)
@@ -106,7 +107,7 @@ fn find_steps(profile: Profile, levels: Levels, echo: Echo) -> List<Step> {
 
 // Interference makes steps too, but doesn't last, come twice in one place or have a second bottom.
 // Nor is a step real if it's the echo's own second bottom, coming up out of its tail.
-fn is_real(profile: Profile, echo: Echo, step: Step, previous: Ping?) -> Bool {
+fn is_real(profile: Profile, echo: Echo, step: Step, previous_ping: Ping?) -> Bool {
   depth = step.at * profile.spacing
   under = Echo { ..echo, face: max(depth, echo.face), peak: step.peak }
   has_faded = is_faded(profile.strengths[step.at - 1], step.cover)
@@ -114,7 +115,7 @@ fn is_real(profile: Profile, echo: Echo, step: Step, previous: Ping?) -> Bool {
 
   level = step.cover + clear_rise
   (profile.strengths.get(step.at + 1) is some(next) and next > level)
-    or strength_near(previous, depth) > level
+    or strength_near(previous_ping, depth) > level
     or profile.echoes.any(second => {
       bounces.is_second(profile, second, under, :placed)
         and second.peak + clear_rise <= step.peak
@@ -124,7 +125,7 @@ fn is_real(profile: Profile, echo: Echo, step: Step, previous: Ping?) -> Bool {
 
 // Whether the echo goes on too long without fading to be bare, level ground, and no second bottom
 // shows that its face is the seabed's.
-fn is_blurred(profile: Profile, echo: Echo, previous: Ping?) -> Bool {
+fn is_blurred(profile: Profile, echo: Echo, previous_ping: Ping?) -> Bool {
   claim if result {
     any at in echo.top / profile.spacing..echo.bottom / profile.spacing {
       (at - echo.face / profile.spacing) * profile.spacing >= 100
@@ -153,7 +154,7 @@ fn is_blurred(profile: Profile, echo: Echo, previous: Ping?) -> Bool {
   mean = head.sum() / head.size
   for at in from..to {
     // One sample could be interference, unless the one above it or the last ping bears it out.
-    again = max(profile.strengths[at - 1], strength_near(previous, at * profile.spacing))
+    again = max(profile.strengths[at - 1], strength_near(previous_ping, at * profile.spacing))
     is_unfaded = profile.strengths[at] >= unfaded(echo, mean, (at - face) * profile.spacing)
       and again >= unfaded(echo, mean, (max(at - 1, from) - face) * profile.spacing)
     if is_unfaded { return true }

@@ -60,8 +60,9 @@ pub fn Echo.is_blip(self) -> Bool { @bottom - @top < min_thickness }
 
 // Where samples are coarse, interference and a real seabed can both be one sample thick. But
 // interference doesn't come at the same depth in two pings running.
-pub fn Echo.may_be_stray(self, previous: [Echo], spacing: Spacing) -> Bool {
-  @is_spike and not previous.any(echo => echo.is_hard and (echo.face - @face).abs() <= spacing)
+pub fn Echo.may_be_stray(self, previous_echoes: [Echo], spacing: Spacing) -> Bool {
+  @is_spike
+    and not previous_echoes.any(echo => echo.is_hard and (echo.face - @face).abs() <= spacing)
 }
 
 // The echoes are in order from the surface down, and include those of the bubbles.

@@ -11,11 +11,12 @@ fn may_be_too_shallow(
   followed: Sighting?,
   echo: Echo,
   choices: [Echo],
-  previous: [Echo],
+  previous_echoes: [Echo],
 ) -> Bool {
   hangs_over(profile, followed, echo)  // a school over the followed seabed
-    or may_cover(profile, echo, choices)               // a school that lies on the seabed
-    or strays.is_soft_school(profile, echo, previous)  // a soft school that noise has made hard
+    or may_cover(profile, echo, choices)  // a school that lies on the seabed
+    // a soft school that noise has made hard
+    or strays.is_soft_school(profile, echo, previous_echoes)
 }
 
 // Whether the real seabed may be above the echo. As the depth, it would promise water that isn't

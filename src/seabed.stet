@@ -28,7 +28,7 @@ pub table Loss | word: Str {
 
 // Returns the echo that's most like the seabed, given the one that was being followed and the
 // echoes of the previous ping.
-pub fn choose(profile: Profile, followed: Sighting?, previous: [Echo]) -> Echo fails Loss {
+pub fn choose(profile: Profile, followed: Sighting?, previous_echoes: [Echo]) -> Echo fails Loss {
   claim if succeeds {
     profile.echoes.has(result) and may_be_seabed(profile, result)
   }
@@ -46,7 +46,7 @@ pub fn choose(profile: Profile, followed: Sighting?, previous: [Echo]) -> Echo f
   is_holding = profile.echoes.any(echo => {
     echo.is_hard
       and profile.is_target(echo)
-      and not echo.may_be_stray(previous, profile.spacing)
+      and not echo.may_be_stray(previous_echoes, profile.spacing)
       and is_expected(followed, echo.face, profile.spacing)
   })
 
@@ -59,7 +59,7 @@ pub fn choose(profile: Profile, followed: Sighting?, previous: [Echo]) -> Echo f
   }
 
   if is_holding {
-    choices.retain(echo => not echo.may_be_stray(previous, profile.spacing))
+    choices.retain(echo => not echo.may_be_stray(previous_echoes, profile.spacing))
   }
 
   scores = choices.map(echo => score(profile, followed, echo, choices))
@@ -70,7 +70,7 @@ pub fn choose(profile: Profile, followed: Sighting?, previous: [Echo]) -> Echo f
   chosen = choices[best]
   has_rival = scores.count(points => scores[best] - points < winning_margin) > 1
   is_in_doubt = has_rival
-    or may_be_too_shallow(profile, followed, chosen, choices, previous)
+    or may_be_too_shallow(profile, followed, chosen, choices, previous_echoes)
     or may_be_too_deep(profile, followed, chosen)
   if is_in_doubt { fail Loss.ambiguous }
 

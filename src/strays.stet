@@ -35,8 +35,7 @@ spec fn is_even(profile: Profile, echo: Echo, strength: Int) -> Bool {
 }
 
 // Whether the echo may be just a thick, soft school, with stray samples at the seabed level.
-// `previous` has the last ping's echoes.
-pub fn is_soft_school(profile: Profile, echo: Echo, previous: [Echo]) -> Bool {
+pub fn is_soft_school(profile: Profile, echo: Echo, previous_echoes: [Echo]) -> Bool {
   claim if is_plain_school(profile, echo) { result }
   claim if profile.shows_only(echo.face) and profile.echoes.last() == echo { not result }
 
@@ -45,7 +44,7 @@ pub fn is_soft_school(profile: Profile, echo: Echo, previous: [Echo]) -> Bool {
     and not looks_bare(profile, echo)
     and not has_long_fade(profile, echo)
     and not bounces_clear_of_fish(profile, echo)
-    and not previous.any(before => moves_as_wall(before, echo))
+    and not previous_echoes.any(before => moves_as_wall(before, echo))
 }
 
 // One sample with fish above it and a thick school below counts as weak, however strong it is.

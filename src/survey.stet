@@ -68,7 +68,7 @@ pub type Survey {
       }
     }
   }
-  claim if @tracker.witness is some(seen) {
+  claim if @tracker.glimpse.shoal_sign is some(seen) {
     @last_ping is some(last)
       and last.time == seen.time
       and echoes.is_hard_at(last, @levels, seen.depth)
@@ -136,7 +136,7 @@ pub fn Survey.hear(edit self, ping: Ping) -> Answer {
 
     is_led_to
       or (terms.has_second_if_in_range(ping, @levels, depth)
-        and (old @tracker).has_witness(ping.time, depth, ping.spacing))
+        and (old @tracker).has_shoal_sign(ping.time, depth, ping.spacing))
   }
 
   // Only a depth that was answered keeps a later one from being new.
@@ -267,7 +267,7 @@ pub fn Survey.hear(edit self, ping: Ping) -> Answer {
 pub fn Survey.miss(edit self, flaw: Flaw) -> Answer {
   claim result.number == @pings == old @pings + 1
   claim @answered == old @answered + [none] and @draft == old @draft
-  claim @tracker.witness is none and @tracker.recent_depths == old @tracker.recent_depths
+  claim @tracker.glimpse.shoal_sign is none and @tracker.recent_depths == old @tracker.recent_depths
   claim identical(@open, old @open) and not result.news.has_ended_open
   claim result.depth is not :known(_) and result.news.dropoff is none
   claim every event in result.news.schools { event is not :below(_, _) }

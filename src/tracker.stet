@@ -13,16 +13,22 @@ import ./trail { Trail }
 
 const max_slope_step = 1500  // A larger change in one ping is a jump, and not a slope that goes on.
 
-pub type Tracker {
-  followed: Sighting? = none,  // the last seabed that was believed
-  floor: Floor? = none,        // what it looks like
-  latest: Sighting? = none,    // what the last ping showed, whether or not it was believed
-  echoes: List<Echo> = [],     // all those of the last ping
-  trail: Trail = Trail(),
-  pub readonly recent_depths: RecentDepths = RecentDepths(),
+// What one ping showed, whether or not it was believed.
+pub data Glimpse {
+  echoes: List<Echo> = [],
+  choice: Sighting? = none,  // the echo that was most like the seabed, unless it was refused
 
-  // What the ping just before showed, unless it lacked its second bottom.
-  pub readonly witness: Sighting? = none,
+  // The same, if it can bear out a new shoal in the next ping. For that it mustn't lack its second
+  // bottom, and no unreadable ping may come between them.
+  shoal_sign: Sighting? = none,
+}
+
+pub type Tracker {
+  followed: Sighting? = none,  // where the seabed is believed to be, even if no depth was given
+  floor: Floor? = none,        // what it looks like there
+  trail: Trail = Trail(),
+  pub readonly glimpse: Glimpse = Glimpse {},  // of the latest ping that could be read
+  pub readonly recent_depths: RecentDepths = RecentDepths(),
 }
 
 pub fn Tracker.new() -> Tracker { Tracker {} }
@@ -36,8 +42,8 @@ pub spec fn Tracker.expects(self, time: Moment, depth: Depth, spacing: Spacing) 
 pub spec fn Tracker.knows_as_school(self, time: Moment, profile: Profile, echo: Echo) -> Bool {
   is_over = @followed is some(seen)
     and 0s <= time - seen.time <= 5s
-    and @floor is some(ground)
-    and ground.is_plainly_under(profile, echo)
+    and @floor is some(floor)
+    and floor.is_plainly_under(profile, echo)
   is_over or @trail.is_plainly_covered(time, profile, echo)
 }
 
@@ -59,23 +65,25 @@ pub spec fn Tracker.still_sees(self, time: Moment, profile: Profile, echo: Echo)
 
 // Whether the last ping came at this time, and showed a seabed at this depth, believed or not.
 pub spec fn Tracker.has_just_seen(self, time: Moment, depth: Int) -> Bool {
-  @latest is some(seen)
+  @glimpse.choice is some(seen)
     and seen.time == time
     and seen.depth == depth
-    and any echo in @echoes { echo.is_hard and echo.face == depth }
+    and any echo in @glimpse.echoes { echo.is_hard and echo.face == depth }
 }
 
 // Whether that was in the last 5 s, and within a sample of this depth.
 pub spec fn Tracker.bears_out(self, time: Moment, depth: Int, spacing: Spacing) -> Bool {
-  @latest is some(seen)
+  @glimpse.choice is some(seen)
     and @has_just_seen(seen.time, seen.depth)
     and 0s <= time - seen.time <= 5s
     and (seen.depth - depth).abs() <= spacing
 }
 
-// Whether the witness is from the last 5 s, and leads to this depth.
-pub spec fn Tracker.has_witness(self, time: Moment, depth: Depth, spacing: Spacing) -> Bool {
-  @witness is some(seen) and 0s <= time - seen.time <= 5s and is_expected(seen, depth, spacing)
+// Whether the last ping came in the last 5 s, and had the sign of a shoal that leads to this depth.
+pub spec fn Tracker.has_shoal_sign(self, time: Moment, depth: Depth, spacing: Spacing) -> Bool {
+  @glimpse.shoal_sign is some(seen)
+    and 0s <= time - seen.time <= 5s
+    and is_expected(seen, depth, spacing)
 }
 
 // Returns this ping's echo of the seabed. An echo in an unexpected place is only believed if it has
@@ -107,10 +115,10 @@ pub fn Tracker.follow(edit self, time: Moment, profile: Profile) -> Echo fails L
       and result.face < 300
       and not (old @recent_depths).leads_to(time, result, profile.spacing) {
     shallows.may_have_second(profile, result.face)
-      and (old self).has_witness(time, result.face, profile.spacing)
+      and (old self).has_shoal_sign(time, result.face, profile.spacing)
   }
 
-  claim if @witness is some(seen) {
+  claim if @glimpse.shoal_sign is some(seen) {
     seen.time == time
       and shallows.may_have_second(profile, seen.depth)
       and any echo in profile.echoes { echo.is_hard and echo.face == seen.depth }
@@ -130,70 +138,58 @@ pub fn Tracker.follow(edit self, time: Moment, profile: Profile) -> Echo fails L
       }
   }
 
-  previous = if_recent(@latest.take(), time)
-  witness = if_recent(@witness.take(), time)
-  previous_echoes = replace(edit @echoes, profile.echoes)
-  @followed = if_recent(@followed, time)
-  if @followed is none { @floor = none }
-  @recent_depths.forget(time)
-  if surf.find_hidden(profile, @followed) is some((bounce, depth)) {
-    // Keep up with the seabed by its bounce, for however long the bubbles last. What it looks like
-    // only holds as long as it hasn't moved.
-    if @followed?.depth != depth { @floor = none }
-    @followed = Sighting { ..Sighting(time, bounce), depth }
-    fail Loss.bubbles
-  }
+  previous = replace(edit @glimpse, Glimpse { echoes: profile.echoes }).as_of(time)
+  @forget(time)
+  if @follow_under_surf(time, profile) { fail Loss.bubbles }
 
-  echo = @choose(time, profile, previous_echoes) catch loss {
-    if loss is not :noise {
-      @keep_place(time, profile)
-      if edit @followed is some(seen) and is_contested(profile, seen) { seen.is_contested = true }
-    }
-
+  echo = @choose(time, profile, previous.echoes) catch loss {
+    if loss is not :noise { @keep_place(time, profile) }
     fail loss
   }
 
-  now = Sighting { ..Sighting(time, echo), step: step(previous, echo.face) }
-  @latest = now
+  now = Sighting { ..Sighting(time, echo), step: step(previous.choice, echo.face) }
+  lacks_second = shallows.lacks_second(profile, echo)
+  @glimpse.choice = now
+  if not lacks_second { @glimpse.shoal_sign = now }
+
   is_new_shoal = @recent_depths.is_new_shoal(echo, profile.spacing)
-  if not shallows.lacks_second(profile, echo) {
-    @witness = now
-  } else if is_new_shoal {
-    fail Loss.bubbles
-  }
-
-  is_followed = is_expected(@followed, echo.face, profile.spacing)
-  is_in_place = is_followed
-    or is_expected(previous, echo.face, profile.spacing)
-    or echo.is_blurred  // The trail only takes such an echo if it has followed it here, as a wall.
-    or @trail.is_on_wall()
-
-  // A stray spike can't carry on from a seabed that looked solid, or from nothing.
-  is_alike = previous?.is_spike == true or not echo.may_be_stray(previous_echoes, profile.spacing)
-  is_confirmed = (is_in_place and is_alike) or confirms_itself(profile, echo)
-  if not is_confirmed { fail Loss.unconfirmed }
-
-  @followed = now
-  @floor = floor.describe(profile, echo, if is_followed { @floor } else { none })
+  if is_new_shoal and lacks_second { fail Loss.bubbles }
+  if not @is_confirmed(profile, echo, previous) { fail Loss.unconfirmed }
 
   // A shoal is followed even while its depth is held back, so that its bounces are still known.
-  is_witnessed = is_expected(witness, echo.face, profile.spacing) and is_alike
-  if is_new_shoal and not is_witnessed { fail Loss.unconfirmed }
+  @believe(profile, echo, now)
+  if is_new_shoal and not previous.bears_out_shoal(echo, profile.spacing) { fail Loss.unconfirmed }
 
   @recent_depths.add(now)
   echo
 }
 
 // Notes a ping that couldn't be read. Those on either side of it aren't two pings running.
-pub fn Tracker.miss(edit self) { @witness = none }
+pub fn Tracker.miss(edit self) { @glimpse.shoal_sign = none }
 
 pub fn Tracker.doubt(self, bottom: Echo) -> Size { @trail.doubt(bottom) }
 
+fn Tracker.forget(edit self, now: Moment) {
+  @followed = if_recent(@followed, now)
+  if @followed is none { @floor = none }
+  @recent_depths.forget(now)
+}
+
+// Returns whether surf hides the seabed. It's then followed by its bounce, for however long that
+// lasts, but what it looks like only holds as long as it hasn't moved.
+fn Tracker.follow_under_surf(edit self, time: Moment, profile: Profile) -> Bool {
+  (bounce, depth) = surf.find_hidden(profile, @followed) else return false
+  if @followed?.depth != depth { @floor = none }
+  @followed = Sighting { ..Sighting(time, bounce), depth }
+  true
+}
+
 // Returns the echo that's most like the seabed, unless earlier pings show that it may be a school.
-fn Tracker.choose(edit self, time: Moment, profile: Profile, previous: [Echo]) -> Echo fails Loss {
-  echo = seabed.choose(profile, @followed, previous)
-  if @floor is some(ground) and ground.lies_under(profile, echo) { fail Loss.ambiguous }
-  if not @trail.add(time, profile, echo, previous) { fail Loss.ambiguous }
+fn Tracker.choose(edit self, time: Moment, profile: Profile, previous_echoes: [Echo]) -> Echo
+    fails Loss {
+  echo = seabed.choose(profile, @followed, previous_echoes)
+  if @floor is some(floor) and floor.lies_under(profile, echo) { fail Loss.ambiguous }
+  if not @trail.add(time, profile, echo, previous_echoes) { fail Loss.ambiguous }
   echo
 }
 
@@ -203,10 +199,12 @@ fn Tracker.keep_place(edit self, time: Moment, profile: Profile) {
     @followed = Sighting { ..seen, time, depth, step: step(seen, depth) }
   }
 
-  if edit @floor is some(ground) and ground.look_again(profile) is some(echo) {
+  if edit @floor is some(floor) and floor.look_again(profile) is some(echo) {
     @followed = @followed.map(seen => Sighting { ..seen, time })
     @trail.renew(time, echo)
   }
+
+  if edit @followed is some(seen) and is_contested(profile, seen) { seen.is_contested = true }
 }
 
 // Whether what's in the followed seabed's place looks like the bounce of a ledge above it.
@@ -225,11 +223,40 @@ fn find_outshone(profile: Profile, followed: Sighting) -> Depth? {
   if bounces.is_bounce_of_stronger(profile, echo) { none } else { echo.face }
 }
 
+// Whether the echo is where earlier pings lead, or else has a second bottom to show for itself.
+fn Tracker.is_confirmed(self, profile: Profile, echo: Echo, previous: Glimpse) -> Bool {
+  is_in_place = is_expected(@followed, echo.face, profile.spacing)
+    or is_expected(previous.choice, echo.face, profile.spacing)
+    or echo.is_blurred  // The trail only takes such an echo if it has followed it here, as a wall.
+    or @trail.is_on_wall()
+  (is_in_place and previous.may_go_on_as(echo, profile.spacing)) or confirms_itself(profile, echo)
+}
+
 // Whether the echo's second bottom is reason enough to believe it from one ping. A stray in a
 // school and another in the quiet water under it mustn't bear each other out.
 fn confirms_itself(profile: Profile, echo: Echo) -> Bool {
   bounces.has_second(profile, echo, :fading)
     and (bounces.has_second(profile, echo, :firm) or not strays.is_weak_and_thick(profile, echo))
+}
+
+fn Tracker.believe(edit self, profile: Profile, echo: Echo, sighting: Sighting) {
+  has_jumped = not is_expected(@followed, echo.face, profile.spacing)
+  @followed = sighting
+  @floor = floor.describe(profile, echo, if has_jumped { none } else { @floor })
+}
+
+// Drops the sightings if they're too old to say where the seabed is now.
+fn Glimpse.as_of(take self, now: Moment) -> Glimpse {
+  Glimpse { ..self, choice: if_recent(@choice, now), shoal_sign: if_recent(@shoal_sign, now) }
+}
+
+// A stray spike can't carry on from a seabed that looked solid, or from nothing.
+fn Glimpse.may_go_on_as(self, echo: Echo, spacing: Spacing) -> Bool {
+  @choice?.is_spike == true or not echo.may_be_stray(@echoes, spacing)
+}
+
+fn Glimpse.bears_out_shoal(self, echo: Echo, spacing: Spacing) -> Bool {
+  is_expected(@shoal_sign, echo.face, spacing) and @may_go_on_as(echo, spacing)
 }
 
 fn if_recent(seen: Sighting?, now: Moment) -> Sighting? {

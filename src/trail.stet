@@ -64,8 +64,13 @@ pub spec fn Trail.has_moved_as_wall(self, time: Moment, echo: Echo, spacing: Spa
 }
 
 // Takes the echo that's most like the seabed, and returns whether its face is the seabed's own.
-// `previous` has the last ping's echoes.
-pub fn Trail.add(edit self, time: Moment, profile: Profile, echo: Echo, previous: [Echo]) -> Bool {
+pub fn Trail.add(
+  edit self,
+  time: Moment,
+  profile: Profile,
+  echo: Echo,
+  previous_echoes: [Echo],
+) -> Bool {
   proved require echo.is_hard
 
   // The top of a thick school is never believed.
@@ -85,7 +90,8 @@ pub fn Trail.add(edit self, time: Moment, profile: Profile, echo: Echo, previous
   if @moved_whole_from(now, profile.spacing) is some(before) {
     fall = echo.onset - before.echo.onset
     is_same_echo = fall.abs() <= echo.bottom - echo.onset + least_move(profile.spacing)
-    is_next = before.is_sure_wall() or (@marks.last() == before and previous.has(before.echo))
+    is_next =
+      before.is_sure_wall() or (@marks.last() == before and previous_echoes.has(before.echo))
     if is_next and (is_same_echo or may_have_leapt(profile, before.echo, echo)) { now.fall = fall }
 
     // One leap could be from one school to another, or from level ground in a swell to a school.
