@@ -1,4 +1,8 @@
 // What the followed seabed looks like, so that it keeps its place while fish pass over it.
+//
+// A Floor is for a school with an echo of its own, above the seabed's. It's the believed seabed as
+// it last showed, and goes when the tracker loses that. A school whose echo joins the seabed's
+// needs a different memory, which is ground.stet's.
 import ./bounces
 import ./echoes { Echo, Profile, clear_rise, near_peak }
 import ./ping { Depth, Strength, max_draft }

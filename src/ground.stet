@@ -1,4 +1,8 @@
 // A stretch of level seabed, remembered so that fish which settle on it aren't taken for a rise.
+//
+// Such fish make one echo with the seabed, and lengthen it a little in each ping. A Floor is
+// renewed by each believed echo, and so would drift with them. A Ground keeps the barest echo
+// instead, at any depth, and the trail learns it before the tracker believes anything.
 import ./echoes { Echo }
 import ./ping { Depth }
 

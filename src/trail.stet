@@ -44,9 +44,9 @@ pub fn Trail.new() -> Trail { Trail {} }
 pub spec fn Trail.is_plainly_covered(self, time: Moment, profile: Profile, echo: Echo) -> Bool {
   @marks.last() is some(last)
     and 0s <= time - last.time <= 5s
-    and @ground is some(level)
-    and level.ends_like(echo)
-    and echo.foot - echo.face > level.bare.foot - level.bare.face + 200
+    and @ground is some(ground)
+    and ground.ends_like(echo)
+    and echo.foot - echo.face > ground.bare.foot - ground.bare.face + 200
     and profile.has_no_second(echo)
 }
 
@@ -59,8 +59,8 @@ pub spec fn Trail.has_moved_as_wall(self, time: Moment, echo: Echo, spacing: Spa
     and max(100, 2 * spacing) <= fall.abs() <= echo.bottom - echo.onset
     and 2 * (foot_fall - fall).abs() <= fall.abs()
     and echo.face - echo.onset < 100
-    and not (@ground is some(level)
-      and echo.foot - echo.face > level.bare.foot - level.bare.face + 100)
+    and not (@ground is some(ground)
+      and echo.foot - echo.face > ground.bare.foot - ground.bare.face + 100)
 }
 
 // Takes the echo that's most like the seabed, and returns whether its face is the seabed's own.
@@ -84,7 +84,7 @@ pub fn Trail.add(
     time,
     echo,
     is_cut: echo.bottom == profile.range(),
-    is_covered: @ground is some(level) and level.is_covered_in(echo),
+    is_covered: @ground is some(ground) and ground.is_covered_in(echo),
   }
 
   if @moved_whole_from(now, profile.spacing) is some(before) {
@@ -110,8 +110,8 @@ fn Trail.add_to_ground(edit self, now: Mark) {
   proved require now.echo.is_hard
 
   is_barest = @is_barest(now)
-  if edit @ground is some(level) {
-    level.add(now.echo, is_barest)
+  if edit @ground is some(ground) {
+    ground.add(now.echo, is_barest)
   } else if is_barest {
     @ground = Ground(now.echo)
   }
@@ -125,7 +125,7 @@ pub fn Trail.doubt(self, echo: Echo) -> Size { @ground?.doubt(echo) else 0 }
 
 // Notes that the seabed still shows, as this echo, though this ping's choice was in doubt.
 pub fn Trail.renew(edit self, time: Moment, echo: Echo) {
-  if edit @ground is some(level) { level.keep_up(echo) }
+  if edit @ground is some(ground) { ground.keep_up(echo) }
   if @marks.pop() is some(last) { @marks.push(Mark { ..last, time }) }
 }
 
@@ -137,15 +137,15 @@ fn Mark.looks_bare(self, profile: Profile) -> Bool {
 fn Trail.forget(edit self, time: Moment, echo: Echo) {
   last = @marks.last() else return
   if not follows_closely(last.time, time) { self = Trail() }
-  if @ground is some(level) and not level.goes_on(echo, last.echo) { @ground = none }
+  if @ground is some(ground) and not ground.goes_on(echo, last.echo) { @ground = none }
   @marks.retain(mark => follows_closely(mark.time, time))
 }
 
 // In a swell, level ground moves as a whole too, so an echo that's growing on it is no wall. But no
 // swell takes its foot 3 m in two pings.
 fn Trail.is_growing(self, echo: Echo) -> Bool {
-  @ground is some(level)
-    and level.is_growing_in(echo)
+  @ground is some(ground)
+    and ground.is_growing_in(echo)
     and @marks.last_items(2).all(mark => (mark.echo.foot - echo.foot).abs() < swell)
 }
 
@@ -197,7 +197,7 @@ fn Trail.has_slipped(self, now: Mark) -> Bool {
 // A wall that's coming into range is short too. So a cut echo only counts if it fades as soon as
 // level ground's does, or once it has settled.
 fn Trail.is_barest(self, now: Mark) -> Bool {
-  if @ground is some(level) and level.bare.length() <= now.echo.length() { return false }
+  if @ground is some(ground) and ground.bare.length() <= now.echo.length() { return false }
 
   has_faded = not now.is_open_ended() and now.echo.length() <= thin_layer
   not now.is_cut or has_faded or @marks.any(mark => {
