@@ -1,5 +1,8 @@
 // A wall's echo is long, and so is that of a school that lies on the seabed. The last few seconds
 // tell them apart, since a wall's echo moves as a whole, and under a school the foot stays put.
+//
+// A wall that creeps overlaps its earlier echo, so one move is enough to know it by. One that leaps
+// doesn't, and could be a jump to a school, so it takes a run of two strides the same way.
 import ./bounces
 import ./echoes { Echo, Profile }
 import ./ground { Ground, swell, thin_layer }
@@ -8,18 +11,23 @@ import ./ping { Depth, Spacing, follows_closely }
 
 const min_move = 100                  // A wall moves at least this far, and two samples,
 const max_time_per_centimeter = 30ms  // at a meter in 3 s or faster.
-const max_leap = 1000                 // It's lost if it moves further than this in a ping.
+const max_leap = 1000                 // It's lost if it leaps further than this in a ping.
 
 const settling = 1s  // A seabed that keeps its depth for this long is level.
+
+// A move of the whole echo in one ping, or across pings that didn't show a sure wall.
+data Stride {
+  fall: Int,        // which is negative if it rose
+  is_in_run: Bool,  // whether the stride before went the same way, and was no swell's
+}
 
 // The echo that was most like the seabed in one ping.
 data Mark {
   time: Moment,
   echo: Echo,
-  is_cut: Bool,              // whether the ping ended before it did
-  is_covered: Bool,          // whether it has grown upward from the bare seabed, as under a school
-  fall: Int = 0,             // its move down as a whole, since the last ping or a sure wall's mark
-  carries_on: Bool = false,  // whether that carries on a move that was no swell's
+  is_cut: Bool,      // whether the ping ended before it did
+  is_covered: Bool,  // whether it has grown upward from the bare seabed, as under a school
+  stride: Stride? = none,
   is_wall: Bool = false,
   is_clear: Bool = false,  // whether its face was taken for the seabed's own
 }
@@ -29,8 +37,10 @@ fn Mark.is_open_ended(self) -> Bool { @is_cut and @echo.foot == @echo.bottom }
 
 fn Mark.is_long(self) -> Bool { @echo.is_blurred or @echo.length() > thin_layer }
 
+fn Mark.is_in_run(self) -> Bool { @stride?.is_in_run == true }
+
 // Whether it's a long echo that has moved as a whole, the same way, in two pings running.
-fn Mark.is_sure_wall(self) -> Bool { @is_wall and @carries_on and @is_long() }
+fn Mark.is_sure_wall(self) -> Bool { @is_wall and @is_in_run() and @is_long() }
 
 pub type Trail {
   marks: List<Mark> = [],  // oldest first
@@ -88,15 +98,9 @@ pub fn Trail.add(
   }
 
   if @moved_whole_from(now, profile.spacing) is some(before) {
-    fall = echo.onset - before.echo.onset
-    is_same_echo = fall.abs() <= echo.bottom - echo.onset + least_move(profile.spacing)
-    is_next =
-      before.is_sure_wall() or (@marks.last() == before and previous_echoes.has(before.echo))
-    if is_next and (is_same_echo or may_have_leapt(profile, before.echo, echo)) { now.fall = fall }
-
-    // One leap could be from one school to another, or from level ground in a swell to a school.
-    now.carries_on = now.fall * before.fall > 0 and (before.is_long() or before.fall.abs() >= swell)
-    now.is_wall = (is_same_echo or now.carries_on) and not now.is_covered and not @is_growing(echo)
+    now.stride = @stride_from(before, profile, echo, previous_echoes)
+    moves_as_wall = has_crept(before.echo, echo, profile.spacing) or now.is_in_run()
+    now.is_wall = moves_as_wall and not now.is_covered and not @is_growing(echo)
   }
 
   now.is_clear = (now.is_wall or now.looks_bare(profile)) and not @has_slipped(now)
@@ -170,6 +174,35 @@ fn Trail.moved_whole_from(self, now: Mark, spacing: Spacing) -> Mark? {
   leeway = if before.is_wall { 4 } else { 2 }
   is_whole = is_foot_hidden or moved / leeway <= foot_moved <= leeway * moved
   if is_steep and is_whole { before } else { none }
+}
+
+// Whether the echo has moved by little more than its own length, and so is plainly the same one.
+fn has_crept(before: Echo, echo: Echo, spacing: Spacing) -> Bool {
+  (echo.onset - before.onset).abs() <= echo.bottom - echo.onset + least_move(spacing)
+}
+
+// Returns the echo's move from that mark, if it counts as a stride.
+fn Trail.stride_from(
+  self,
+  before: Mark,
+  profile: Profile,
+  echo: Echo,
+  previous_echoes: [Echo],
+) -> Stride? {
+  is_from_last_ping = @marks.last() == before and previous_echoes.has(before.echo)
+  if not (is_from_last_ping or before.is_sure_wall()) { return none }
+
+  is_leap = not has_crept(before.echo, echo, profile.spacing)
+  if is_leap and not may_have_leapt(profile, before.echo, echo) { return none }
+
+  fall = echo.onset - before.echo.onset
+  Stride { fall, is_in_run: before.leads_on_to(fall) }
+}
+
+// Whether its own stride went the same way as this fall. A swell moves level ground as a whole too,
+// so a short echo's stride has to be more than that.
+fn Mark.leads_on_to(self, fall: Int) -> Bool {
+  @stride is some(own) and own.fall * fall > 0 and (@is_long() or own.fall.abs() >= swell)
 }
 
 // Whether the last ping's echo can have become this one, though they don't overlap. If it's still
