@@ -31,9 +31,11 @@ fn Slope.is_steep(self) -> Bool {
   @height() > 0 and @to.time - @from.time <= max_time_per_centimeter * @height()
 }
 
-// Whether it's a steep step from one depth to the next that took as long as a stall. The time
-// without depths mustn't be taken for one.
-fn Slope.spans_loss(self) -> Bool { @is_steep() and @to.time - @from.time >= stall }
+// Whether it's a steep step from one depth to the next that took as long as a stall, since pings
+// were slow or had no depth.
+fn Slope.spans_gap(self) -> Bool { @is_steep() and @to.time - @from.time >= stall }
+
+fn Slope.lengthened(self, to: Sounding) -> Slope { Slope { from: @from, to } }
 
 // How far the sounding carries the slope on. It's negative if the sounding turns back.
 fn Slope.progress(self, next: Sounding) -> Int {
@@ -94,14 +96,27 @@ pub fn Finder.add(edit self, next: Sounding) -> Slope? {
         })
   }
 
-  ended = @skip(next.time)
-  last = replace(edit @last, next) else return ended
+  ended = @advance_to(next.time)
+  last = @last else {
+    @last = next
+    return ended
+  }
+
   step = Slope { from: last, to: next }
+  if step.spans_gap() { @cross_gap(step) } else { @take_step(step) }
+}
+
+// Carries the open slope on if it's still steep, and otherwise waits until it stalls or turns back.
+fn Finder.take_step(edit self, step: Slope) -> Slope? {
+  proved require @last == step.from
+
+  next = step.to
+  @last = next
   var fresh = carry_on(@waiting.take(), step)
   if @open is some(slope) {
     (progress, onward) = (slope.progress(next), Slope { from: slope.to, to: next })
-    if progress > 0 and (onward.is_steep() or step.spans_loss()) {
-      @open = Slope { from: slope.from, to: next }.or_higher(fresh)
+    if progress > 0 and onward.is_steep() {
+      @open = slope.lengthened(next).or_higher(fresh)
       return none
     }
 
@@ -120,20 +135,39 @@ pub fn Finder.add(edit self, next: Sounding) -> Slope? {
 
 // Lengthens the slope by the step, or begins again from the step, as long as that's steep.
 fn carry_on(slope: Slope?, step: Slope) -> Slope? {
-  if slope is some(so_far) and (step.spans_loss() or not so_far.has_stalled(step.to.time)) {
+  if slope is some(so_far) and not so_far.has_stalled(step.to.time) {
     if step.height() == 0 { return so_far }
 
-    longer = Slope { from: so_far.from, to: step.to }
-    if so_far.is_down() == step.is_down() and (longer.is_steep() or step.spans_loss()) {
-      return longer
-    }
+    longer = so_far.lengthened(step.to)
+    if so_far.is_down() == step.is_down() and longer.is_steep() { return longer }
   }
 
   if step.is_steep() { step } else { none }
 }
 
-// Notes the time of a ping that was read, which is all there is to note if it gave no depth.
-pub fn Finder.skip(edit self, now: Moment) -> Slope? {
+// The time without depths mustn't be taken for a stall, so the step carries on any slope that goes
+// its way, however long ago that last moved.
+fn Finder.cross_gap(edit self, step: Slope) -> Slope? {
+  proved require @last == step.from
+
+  @last = step.to
+  fresh = if @waiting.take() is some(so_far) and so_far.is_down() == step.is_down() {
+    so_far.lengthened(step.to)
+  } else {
+    step
+  }
+
+  if @open is some(slope) and slope.progress(step.to) > 0 {
+    @open = slope.lengthened(step.to).or_higher(fresh)
+    return none
+  }
+
+  if_dropoff(replace(edit @open, fresh))
+}
+
+// Moves on to the time of a ping that was read, and ends the slope if that's too late to carry it
+// on. `add` begins with this, and it's all there is to do for a ping without a depth.
+pub fn Finder.advance_to(edit self, now: Moment) -> Slope? {
   // Within those limits nothing is lost, and beyond them nothing is kept.
   claim if (old self).reaches(now) {
     result is none and self == Finder { ..old self, now }

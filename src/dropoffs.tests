@@ -6,7 +6,11 @@ fn found(depths: [Int], ms: Int = 200) -> List<(Int, Int)> {
   for number, depth in depths {
     time = Moment.from_ms(number * ms)
     ended.push(
-      if depth == lost { finder.skip(time) } else { finder.add(Sounding { number, time, depth }) }
+      if depth == lost {
+        finder.advance_to(time)
+      } else {
+        finder.add(Sounding { number, time, depth })
+      }
     )
   }
 
@@ -78,8 +82,8 @@ test "a wall that goes out of range is reported as far as it was measured" {
   top = Sounding { number: 1, time: Moment.from_ms(0), depth: 500 }
   foot = Sounding { number: 2, time: Moment.from_ms(200), depth: 1500 }
   expect finder.add(top) is none and finder.add(foot) is none
-  for ms in [5200, 10_200] { expect finder.skip(Moment.from_ms(ms)) is none }
-  expect finder.skip(Moment.from_ms(10_201)) == Slope { from: top, to: foot }
+  for ms in [5200, 10_200] { expect finder.advance_to(Moment.from_ms(ms)) is none }
+  expect finder.advance_to(Moment.from_ms(10_201)) == Slope { from: top, to: foot }
   expect finder.finish() is none
 }
 
@@ -132,7 +136,7 @@ test "a steep edge is one drop-off from end to end, whichever of its pings have 
   for stretch in stretches {
     count = max(stretch.losses + 1, stretch.ms.ceil_div(5000))
     for at in 1..count {
-      expect finder.skip(last.time + Duration.from_ms(stretch.ms * at / count)) is none
+      expect finder.advance_to(last.time + Duration.from_ms(stretch.ms * at / count)) is none
     }
 
     last = Sounding {
@@ -146,11 +150,12 @@ test "a steep edge is one drop-off from end to end, whichever of its pings have 
 
   // It's reported by the first ping that's over 10 s later, and only once.
   for at in 1..=after + 2 {
-    expect finder.skip(last.time + Duration.from_ms(10_000 * at / (after + 2))) is none
+    expect finder.advance_to(last.time + Duration.from_ms(10_000 * at / (after + 2))) is none
   }
 
   edge = Slope { from: lip, to: last }
-  expect finder.skip(last.time + 10_001ms) == if edge.height() >= 300 { some(edge) } else { none }
+  expect finder.advance_to(last.time + 10_001ms)
+    == if edge.height() >= 300 { some(edge) } else { none }
   expect finder.finish() is none
 }
 
@@ -160,7 +165,7 @@ test "a pause or a clock that goes back ends an edge, even among pings without a
   foot = Sounding { number: 2, time: Moment.from_ms(1000), depth: 1500 }
   var finder = Finder(), ended = List<Slope?>()
   for sounding in [top, foot] { ended.push(finder.add(sounding)) }
-  for ms in times { ended.push(finder.skip(Moment.from_ms(ms))) }
+  for ms in times { ended.push(finder.advance_to(Moment.from_ms(ms))) }
 
   next = Sounding { number: 9, time: Moment.from_ms(times[times.size - 1] + 1000), depth: 3000 }
   ended += [finder.add(next), finder.finish()]

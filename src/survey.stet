@@ -239,7 +239,11 @@ pub fn Survey.hear(edit self, ping: Ping) -> Answer {
     least_depth = vouched.map(depth => Depth(depth - @draft))  // from the transducer, as echoes are
     found =
       patches.find(profile, Spot { number: @pings, time: ping.time, depth: none }, least_depth)
-    news = News { dropoff: @slopes.skip(ping.time), schools: @fish.add(@pings, found, @answered) }
+    news = News {
+      dropoff: @slopes.advance_to(ping.time),
+      schools: @fish.add(@pings, found, @answered),
+    }
+
     return Answer { number: @pings, depth: :lost(loss), news }
   }
 
