@@ -72,14 +72,13 @@ pub fn find_followed_above(profile: Profile, followed: Sighting, deeper: Echo) -
 
 // Whether `second` is the upper echo's second bottom, and isn't better explained by the deeper one.
 fn is_own_second(profile: Profile, second: Echo, upper: Echo, deeper: Echo) -> Bool {
-  fits_deeper_better = second.top > upper.face + deeper.face
+  if second.top > upper.face + deeper.face { return false }  // It's nearer to twice the deeper one.
 
   // After a step down to twice the depth, a soft school at the old depth has the new seabed just
   // where its second bottom would be. So only a hard echo may claim the deeper one as its own.
-  may_be_new_seabed = not upper.is_hard and second == deeper
-  not fits_deeper_better
-    and not may_be_new_seabed
-    and bounces.is_second(profile, second, upper, :audible)
+  if not upper.is_hard and second == deeper { return false }
+
+  bounces.is_second(profile, second, upper, :audible)
 }
 
 // Whether the echo may be the bounce of a seabed that can't be told from the school or the bubbles
