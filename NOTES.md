@@ -1,10 +1,7 @@
 # Notes
 
 ## Open questions
-- **Are a few more false drop-offs the right price for fewer missed edges?** The ticket on reef edges allows none, but three of its own rules take in pings that schools or bubbles can make too. Those rules are kept. Two hard schools at a third and two thirds of the depth are a ledge even if the seabed doesn't dim, and so are three at its quarters. Three brief schools in steps the same way are a wall. And a false depth, or a swell on a gentle slope, makes a drop-off across the 10 s of rule 7, as a true one does.
-- **What does the real sounder send?** SPEC.md gives no format, and there are no recordings. Strengths are taken to be 0 to 255, already corrected for range, with samples counted from the transducer. Every threshold here needs a trial at sea.
-- **How long is a school, and how steep is a drop-off?** A ping has no position or speed, so both are measured against time, and not against distance.
-- **Can the sounder tell more than strengths?** Without that, some things look alike. A school that's as hard as rock, or such a cloud of bubbles at 3 m or deeper, can be given as the depth, if the seabed is weaker or out of range, though a thick one is mostly `ambiguous`. So can interference, now and then, in samples of 15 cm or more. A wall's echo from the side of the beam can be given as fish. And if bubbles hide the seabed from the start, and it makes no rise in them, a second bottom with no third can be given as the depth.
+None.
 
 ## Rules that always hold
 The depths that I'm told, and the one that I give with `OPEN`, are from the surface. The rules on bubbles, shallow water and bounces, here and below, measure from the transducer, whatever the draft. That includes their 1, 2 and 3 m.
@@ -33,45 +30,66 @@ The depths that I'm told, and the one that I give with `OPEN`, are from the surf
 14. `DRAFT` never changes which pings get a depth, and each depth is greater by exactly the draft, which is 0 if I give none. It can't change once a ping has come, even one that couldn't be read.
 
 ## Other rules
-- The top meter always counts as bubbles, so no depth is under 1 m. They go on down to 50 cm of quiet water, or to a sample at the seabed level that's twice as strong as the 50 cm above it, and wasn't already that strong in the top meter.
+Their margins of 20 and 30 in strength are fixed, whatever the levels.
+
+### Bubbles and noise
+- The top meter always counts as bubbles. They go on down to 50 cm of quiet water, or to a sample at the seabed level that's twice as strong as the 50 cm above it, and wasn't already that strong in the top meter.
 - They also end at a seabed between 1 and 2 m that's their only rise of over 30 from one sample to the next, if it has a second bottom.
 - An echo under 15 cm thick is interference, and is neither seabed nor fish.
-- A soft school's 2 m take in gaps of up to 20 cm. One hard sample with fish above it and 2 m of them below is a stray, however strong. Hard samples aren't strays if the echo's first two or three average the seabed level, or any four in a row do (and one more for each 50 samples in the echo).
-- A thick echo with only strays is still a seabed if it's just 2 m long, begins hard and has lost a fifth after a meter, or if it goes on for 2 m from its face and the lower half of that is over a quarter weaker than the upper. So is one with a second bottom that's under 2 m thick, over 1 m below it and more than noise, and one that has begun hard in two pings running while both its ends moved the same way.
 - A ping with over 16 echoes at the seabed level is `noise`.
-- A rise in the bubbles of over 30 within 50 cm may be a seabed, so its second and third bottoms are never the depth, unless they're over 20 stronger than it. A smaller rise counts as a school would, in the rule on half depths below.
+- A lost bottom is blamed on `bubbles` if they reach below 2 m, or if only its bounces show under them.
+- If a ping has two hard echoes that aren't both interference, and neither can be the depth, it's `ambiguous`, or `bubbles` if they get the blame.
+
+### Bounces
+- A rise in the bubbles of over 30 within 50 cm may be a seabed, so its second and third bottoms are never the depth, unless they're over 20 stronger than it. A smaller rise counts as a school would, in the rule below on a school at half the depth.
 - An echo is `ambiguous` if it could be any bottom from the third to the sixteenth. The first must be such a rise, or an echo that ends by halfway down to it, and at most 20 weaker. Those between must be evenly spaced, with four fifths of its strength.
 - A seabed that's buried in the top meter with no rise is given away by a third bottom, or by having been followed there. So is one in deeper bubbles, if they have two thirds of the strength of its second bottom there. In a first ping, a speck of noise can pass for that third.
 - A followed seabed that bubbles hide is kept up with by whichever of its first 16 bottoms shows first, if the places of all the earlier ones are at most 30 weaker than that. An echo isn't taken for such a bounce if its own second bottom is the strongest thing below it. If the seabed hasn't moved meanwhile, it still shows under any school that comes after.
-- A lost bottom is blamed on `bubbles` if they reach below 2 m, or if only its bounces show under them.
+- An echo is `ambiguous` if a school at half its depth is anywhere as strong, since the same ping could be a school on the seabed and a second bottom. So is one at three times a school's depth, with something nearly as strong at twice. It's still believed if it has a second bottom of its own and no third, or is the followed seabed with at least four fifths of its strength.
+- To overrule the followed seabed, or to clear an echo that may be a second bottom itself, a second or third bottom has to be three samples thick, or as much over the noise as one sample of 80 is at the usual levels.
+
+### Schools that could pass for the seabed
+- An echo that's 2 m thick, and only reaches the seabed level by stray samples of up to 30 over it, is a soft school, and is `ambiguous`.
+- A soft school's 2 m take in gaps of up to 20 cm. One hard sample with fish above it and 2 m of them below is a stray, however strong. Hard samples aren't strays if the echo's first two or three average the seabed level, or any four in a row do (and one more for each 50 samples in the echo).
+- A thick echo with only strays is still a seabed if it's just 2 m long, begins hard and has lost a fifth after a meter, or if it goes on for 2 m from its face and the lower half of that is over a quarter weaker than the upper. So is one with a second bottom that's under 2 m thick, over 1 m below it and more than noise, and one that has begun hard in two pings running while both its ends moved the same way.
 - Under a school that lies on it, the seabed begins where the echo steps up by over 30. The step has to last for two samples, have shown in the ping before, or have a second bottom.
+- An echo that has grown by over 2 m while its end stayed in place is a school on the seabed, unless its face has a second bottom, or has stayed within 50 cm while the end went down. It isn't a wall until that end has moved by 3 m. Nor is a short echo that has grown by over 1 m, until its end is 1.5 m from anywhere that a swell of under 3 m has taken it, or has moved 3 m in two pings.
+
+### Walls
 - An echo that hasn't begun to fade 1 m below its face (or two samples, if that's more) is `ambiguous`, unless that face has a second bottom, or the echo is a wall's.
 - An echo is a wall's if its start has moved by 1 m and two samples, at a meter in 3 s or faster, and its end has moved the same way by half to twice as much (a quarter to four times, once the wall is known). If its end is out of range, its start is enough.
 - An echo that has moved further than its own length plus that meter is only a wall's if it moved the same way, as a whole, in the ping before too. Each move is at most 10 m, and leaves nothing hard behind. The first doesn't count if it's a short echo's, and under 3 m. After two such moves, a wall can be picked up again within 10 m and 5 s, across pings that don't show it.
-- An echo that has grown by over 2 m while its end stayed in place is a school on the seabed, unless its face has a second bottom, or has stayed within 50 cm while the end went down. It isn't a wall until that end has moved by 3 m. Nor is a short echo that has grown by over 1 m, until its end is 1.5 m from anywhere that a swell of under 3 m has taken it, or has moved 3 m in two pings.
 - On a slope, a face that's suddenly 1 m further into its echo is `ambiguous` for three pings.
-- An echo is `ambiguous` if a school at half its depth is anywhere as strong, since the same ping could be a school on the seabed and a second bottom. So is one at three times a school's depth, with something nearly as strong at twice. It's still believed if it has a second bottom of its own and no third, or is the followed seabed with at least four fifths of its strength.
+
+### Ledges, and other echoes above or below the followed seabed
 - A followed seabed that's at least 4 m deep still shows while an echo ends within 1.5 m of where it did, and is at the seabed level or has two thirds of its lowest average strength. It's then remembered through any number of pings without a depth, in which a swell may move that place by 1.5 m more.
-- An echo above such a seabed is only the depth if it has a second bottom of its own, as a coral head does. If it's over 3 m thick, steps up over 1 m in, or was already there over the seabed, that second bottom has to be below the seabed.
+- An echo above such a seabed is only the depth if it has a second bottom of its own, as a coral head does. If it's over 3 m thick, steps up over 1 m in, or was already there over the seabed, that second bottom has to be below the seabed. If the seabed looks unchanged, all of the echo's bounces down to there have to be hard, and it has to be thin and new.
 - What's in the old seabed's place is a ledge's third or later bottom, however strong, if each bottom between them is hard and at most 30 stronger than the ledge. It isn't if it has a second bottom of its own, and the ledge's bounces stop short of that.
-- For rule 10, a seabed at any depth shows if it has two thirds of the seabed level. Its second bottom counts as for rule 9, unless that fits the deeper echo better, or is that very echo while the seabed is under the level. An echo that's as near to the followed depth isn't a deeper one. A step that's over 1 m into the seabed's own echo is.
 - At half the depth, the old seabed's place holds a ledge's second bottom if a third has appeared, or its own second has gone though it would be in range. Otherwise the ledge has to be thin and new, and what's at the old depth a fifth weaker than before and over 30 weaker than the ledge, with no second bottom.
 - Once the followed depth has been refused with a ledge at half or a third of it, that ledge's second or third bottom is `ambiguous` even if it's up to 20 stronger. That lasts until any depth is given, or the seabed is forgotten. It goes by the ledge's face, so a thick school that only spans half the depth doesn't count.
-- A ping with two hard echoes under the bubbles is never `no-echo`, unless both are interference. If neither can be the depth, it's `ambiguous`, or `bubbles` if they get the blame.
-- To overrule the followed seabed, or to clear an echo that may be a second bottom itself, a second or third bottom has to be three samples thick, or as much over the noise as one sample of 80 is at the usual levels.
+- A deeper echo that rule 10 keeps from being the depth makes it `ambiguous`, for as long as both show.
+- For that rule, a seabed at any depth shows if it has two thirds of the seabed level. Its second bottom counts as for rule 9, unless that fits the deeper echo better, or is that very echo while the seabed is under the level. An echo that's as near to the followed depth isn't a deeper one. A step that's over 1 m into the seabed's own echo is.
+
+### New and shallow depths
 - A seabed in a new place, as in a connection's first ping, is believed at once only if its second bottom shows, and it's at 3 m or more or isn't new.
 - A new echo under 3 m is `bubbles` if it lacks its second bottom, and isn't followed. It's `unconfirmed` in the first ping that has one, and again after a ping that couldn't be read.
 - For that, a second bottom may be stronger than the seabed, or be a rise of over 30 in its tail, averaged over 25 cm. One sample that's at most 30 over the echo level doesn't count if there's a stronger such speck below it.
 - Any depth that was given in the last 5 s may lead to a shallow one, and not just the last. At over ten pings a second, that's the last and about one in each 100 ms. A depth also leads to a wall's echo that's within its own length of it. Following a seabed under surf, with no depth given, doesn't count.
-- Nothing is carried across a gap of over 5 s, or a clock that goes back: not the seabed's place, a slope, a school or the depths that overrule `OPEN`. That goes by the pings that could be read. But `OPEN` stays on, and a school that hasn't yet passed can still be withdrawn. A school also goes on if the clock is back for only a ping or two that miss it.
-- A drop-off changes by at least 0.5 m a second. It's reported once its depths have stalled for 2 s or turned back by 1 m, or at the first readable ping that's over 10 s after the last depth. Its range of pings may take in some nearly level ground at either end.
-- A drop-off's 3 m don't include what may be a thin layer of fish at its shallow end. That's what the echo has grown by on the same ground, beyond 50 cm, but no more than its depth has risen since it began to grow.
+
+### Drop-offs
+- A drop-off changes by at least 0.5 m a second. It's reported once its depths have stalled for 2 s or turned back by 1 m, or at the first readable ping that's over 10 s after the last depth. A gap of over 5 s between readable pings, or a clock that goes back, ends it at once. Its range of pings may take in some nearly level ground at either end.
+- A drop-off's 3 m don't include what may be a thin layer of fish at its shallow end. That's what the echo has grown by on the same ground, beyond 50 cm, but no more than its depth has risen since it began to grow. So an echo that only grows downward isn't taken for fish.
 - A wall that runs out of range is reported as far as it was measured. A sheer one with no depth beyond its lip gives only `unknown`.
+
+### Fish
 - Fish begin at least 2 m down, with quiet water between them and the seabed, and 50 cm of it somewhere between them and the bubbles. An echo up to 1 m thick that begins under 1 m below the bubbles is a shred of them, and not fish.
 - Echoes within 1 m of each other, in a ping or from one ping to the next, are one group. It's a school once it has shown in 3 pings and been 50 cm thick, and has passed once 3 pings in a row have missed it.
 - Schools that meet keep the lower id. When one splits, the part that overlaps it most keeps the id.
-- A depth overrules `OPEN` if it's shallower than my latest one, whatever mine was when it was given. One that's exactly mine doesn't. Depths that are as deep or deeper don't break the 10 s that turn it off.
 - A school is withdrawn, and doesn't pass, if the ping that shows it up is also the third to miss it. Only its last sighting counts, so one that has since been seen over a depth stays.
+
+### Lines, time and `OPEN`
+- Nothing is carried across a gap of over 5 s, or a clock that goes back: not the seabed's place, a slope, a school or the depths that overrule `OPEN`. That goes by the pings that could be read. But `OPEN` stays on, and a school that hasn't yet passed can still be withdrawn.
+- A depth overrules `OPEN` if it's shallower than my latest one, whatever mine was when it was given. One that's exactly mine doesn't. Depths that are as deep or deeper don't break the 10 s that turn it off.
 - The number in `OPEN` or `DRAFT` is digits alone, and is answered without any leading zeros. `off` is in lower case.
 - `OPEN` and `DRAFT` may come in either order, and mean the same.
 - An unfinished drop-off or school is reported when the stream ends, if the client can still be reached.
