@@ -187,6 +187,12 @@ fn Tracker.follow_under_surf(edit self, time: Moment, profile: Profile) -> Bool 
 // Returns the echo that's most like the seabed, unless earlier pings show that it may be a school.
 fn Tracker.choose(edit self, time: Moment, profile: Profile, previous_echoes: [Echo]) -> Echo
     fails Loss {
+  claim every shown in profile.echoes {
+    if succeeds and (old self).still_sees(time, profile, shown) {
+      result.face <= shown.face + 100 + profile.spacing
+    }
+  }
+
   echo = seabed.choose(profile, @followed, previous_echoes)
   if @floor is some(floor) and floor.lies_under(profile, echo) { fail Loss.ambiguous }
   if not @trail.add(time, profile, echo, previous_echoes) { fail Loss.ambiguous }
