@@ -199,7 +199,8 @@ fn Tracker.choose(edit self, time: Moment, profile: Profile, previous_echoes: [E
   echo
 }
 
-// A seabed that still shows isn't forgotten, however long another echo keeps its depth in doubt.
+// Notes a ping in which no echo could be chosen. A seabed that still shows isn't forgotten, however
+// long another echo keeps its depth in doubt, but it's marked if it now looks like a bounce.
 fn Tracker.keep_place(edit self, time: Moment, profile: Profile) {
   if @followed is some(seen) and find_outshone(profile, seen) is some(depth) {
     @followed = Sighting { ..seen, time, depth, step: step(seen, depth) }
@@ -269,7 +270,7 @@ fn if_recent(seen: Sighting?, now: Moment) -> Sighting? {
   if ping.follows_closely((try seen).time, now) { seen } else { none }
 }
 
-fn step(previous: Sighting?, depth: Depth) -> Int {
-  change = depth - (previous else return 0).depth
+fn step(from: Sighting?, depth: Depth) -> Int {
+  change = depth - (from else return 0).depth
   if change.abs() <= max_slope_step { change } else { 0 }
 }
